@@ -1,0 +1,80 @@
+// The air in one room. It's counted in whole units, so that none is ever lost to rounding.
+// Every cell is the same size, so the air in a cell is also its pressure.
+
+// A cell holds a kilogram of air at the pressure that the station was built for, which is 100 kPa.
+pub const kilogram = 10_000_000
+pub const kilopascal = kilogram / 100
+
+// Two cells that touch. `flow` is what last passed between them, and is negative if it went from
+// `to` to `from`.
+pub data Gap { from: Size, to: Size, flow: Int = 0 }
+
+// A hole lets out this many millionths of its cell's air at each step.
+pub type Bore = Int where 1 <= it <= 1_000_000
+
+// `flow` is what it let out at the last step, and `lost` is all that it has ever let out.
+pub data Hole { cell: Size, bore: Bore, is_patched: Bool = false, flow: Size = 0, lost: Size = 0 }
+
+pub data Room { cells: List<Size>, gaps: List<Gap>, holes: List<Hole> = [] }
+
+pub fn Room.air(self) -> Int { @cells.sum() }
+
+pub fn Room.is_holed(self) -> Bool { @holes.any(hole => not hole.is_patched) }
+
+// How much air a cell passes to its neighbor in one step. It's negative if the cell takes air in.
+pub fn passed(here: Size, there: Size) -> Int {
+  // Air goes toward the lower pressure, and never so much that it turns the difference around.
+  claim if here >= there {
+    0 <= 2 * result <= here - there
+  } else {
+    here - there <= 2 * result <= 0
+  }
+
+  claim (result == 0) == (-3 < here - there < 3)
+
+  (here - there) / 3
+}
+
+// Lets each cell pass air to its neighbors.
+pub fn Room.spread(edit self) {
+  claim @air() == old @air()
+  claim @holes == old @holes
+
+  // Air never piles up: no cell ends at a higher pressure than the highest that there was.
+  claim every highest: Int {
+    if (old @cells).all(air => air <= highest) { @cells.all(air => air <= highest) }
+  }
+
+  for edit gap in @gaps {
+    invariant @cells.sum() == (old @cells).sum()
+
+    gap.flow = passed(@cells[gap.from], @cells[gap.to])
+    @cells[gap.from] -= gap.flow
+    @cells[gap.to] += gap.flow
+  }
+}
+
+// Lets air out of each hole that isn't patched, and returns how much went.
+pub fn Room.leak(edit self) -> Size {
+  claim @air() + result == old @air()
+  claim @is_holed() == old @is_holed()
+  claim if not old @is_holed() { result == 0 }
+
+  var gone: Size = 0
+  for edit hole in @holes {
+    invariant @cells.sum() + gone == (old @cells).sum()
+
+    // Rounding up lets the very last of the air out too.
+    hole.flow = if hole.is_patched {
+      0
+    } else {
+      (@cells[hole.cell] * hole.bore).ceil_div(1_000_000)
+    }
+
+    hole.lost += hole.flow
+    @cells[hole.cell] -= hole.flow
+    gone += hole.flow
+  }
+
+  gone
+}
