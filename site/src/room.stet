@@ -17,7 +17,10 @@ pub data Hole { cell: Size, bore: Bore, is_patched: Bool = false, flow: Size = 0
 
 pub data Room { cells: List<Size>, gaps: List<Gap>, holes: List<Hole> = [] }
 
-pub fn Room.air(self) -> Int { @cells.sum() }
+pub spec fn Room.air(self) -> Int { @cells.sum() }
+
+// The average over its cells, as a gauge on the wall would show it.
+pub fn Room.pressure(self) -> Int { @cells.sum() / @cells.size }
 
 pub fn Room.is_holed(self) -> Bool { @holes.any(hole => not hole.is_patched) }
 

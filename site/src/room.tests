@@ -31,5 +31,5 @@ test "a hole draws the air toward itself, and empties the room" {
     _ = room.leak()
   }
 
-  expect room.air() < 20 and room.holes[0].lost == 5 * kilogram - room.air()
+  expect room.cells.sum() < 20 and room.holes[0].lost == 5 * kilogram - room.cells.sum()
 }

@@ -1,0 +1,213 @@
+// All of a station's air: in its rooms, in its tanks, and lost to space. Other modules can only
+// change it through these methods, so the rules here hold whatever they do.
+import ./room { Gap, Room, kilogram, kilopascal }
+
+// A hatch won't open against a greater difference in pressure than this.
+pub const hatch_limit = 20 * kilopascal
+
+// A pump moves at most this much in one step.
+const pump_stroke = kilogram / 10
+
+// A hatch joins two rooms. Each of its gaps runs from a cell of `near` to a cell of `far`.
+pub data Hatch { near: Size, far: Size, gaps: List<Gap>, is_open: Bool }
+
+pub type Setting = off | emptying | filling
+
+// Each room has a pump, which joins one of its cells to the tanks. `flow` is what it last drew from
+// the room, and is negative while it fills the room.
+pub data Pump { cell: Size, setting: Setting = :off, flow: Int = 0 }
+
+pub type Air {
+  pub readonly rooms: List<Room>,
+  pub readonly pumps: List<Pump>,
+  pub readonly hatches: List<Hatch>,
+  pub readonly tanks: Size,
+  pub readonly capacity: Size,
+  pub readonly space: Size = 0,
+  pub readonly supply: Int,
+}
+  // Air in rooms, tanks and space always adds up to the starting supply.
+  claim air_in(@rooms) + @tanks + @space == @supply
+  claim every method { @supply == old @supply and @space >= old @space }
+  claim @tanks <= @capacity
+  // No hatch ever opens against too great a difference in pressure.
+  claim every method {
+    @hatches.size == old @hatches.size and every k, hatch in old @hatches {
+      if @hatches[k].is_open and not hatch.is_open { is_balanced(hatch, old @rooms) }
+    }
+  }
+  // A sealed room without a hole loses nothing, and gains nothing.
+  claim every method {
+    @rooms.size == old @rooms.size and every k, room in old @rooms {
+      if (old self).is_sealed(k) and not room.is_holed() { @rooms[k].air() == room.air() }
+    }
+  }
+  // No air is lost to space unless there's an open hole.
+  claim every method {
+    if not (old @rooms).any(room => room.is_holed()) { @space == old @space }
+  }
+
+spec fn air_in(rooms: [Room]) -> Int { rooms.sum(room => room.air()) }
+
+spec fn is_balanced(hatch: Hatch, rooms: [Room]) -> Bool {
+  every gap in hatch.gaps {
+    -20 * kilopascal
+      <= rooms[hatch.near].cells[gap.from] - rooms[hatch.far].cells[gap.to]
+      <= 20 * kilopascal
+  }
+}
+
+spec fn is_shut_in(room: Int, hatches: [Hatch]) -> Bool {
+  every hatch in hatches {
+    if hatch.near == room or hatch.far == room { not hatch.is_open }
+  }
+}
+
+// A room is sealed if all of its hatches are shut and its pump is off.
+spec fn Air.is_sealed(self, room: Int) -> Bool {
+  is_shut_in(room, @hatches) and every k, pump in @pumps {
+    if k == room { pump.setting == :off }
+  }
+}
+
+// The tanks start with `reserve` in them, and can take `headroom` more.
+pub fn Air.new(
+  take rooms: List<Room>,
+  take pumps: List<Pump>,
+  take hatches: List<Hatch>,
+  reserve: Size,
+  headroom: Size,
+) -> Air {
+  claim result.supply == air_in(old rooms) + reserve and result.space == 0
+
+  supply = rooms.sum(room => room.cells.sum()) + reserve
+  Air { rooms, pumps, hatches, tanks: reserve, capacity: reserve + headroom, supply }
+}
+
+// ## What a person can do
+
+// The greatest difference in pressure between the two faces of a hatch.
+pub fn Air.strain(self, hatch: Size) -> Int {
+  claim (result <= hatch_limit) == is_balanced(@hatches[hatch], @rooms)
+
+  (near, far) = (@rooms[@hatches[hatch].near], @rooms[@hatches[hatch].far])
+  var greatest = 0
+  for gap in @hatches[hatch].gaps {
+    greatest = max(greatest, (near.cells[gap.from] - far.cells[gap.to]).abs())
+  }
+
+  greatest
+}
+
+// Returns false if the hatch refuses.
+pub fn Air.open(edit self, hatch: Size) -> Bool {
+  claim result == @hatches[hatch].is_open
+  claim result == (old @hatches[hatch].is_open or old is_balanced(@hatches[hatch], @rooms))
+  claim if not result { identical(self, old self) }
+
+  if @strain(hatch) <= hatch_limit { @hatches[hatch].is_open = true }
+  @hatches[hatch].is_open
+}
+
+// A hatch can always be shut.
+pub fn Air.shut(edit self, hatch: Size) {
+  claim not @hatches[hatch].is_open
+
+  @hatches[hatch].is_open = false
+}
+
+pub fn Air.set_pump(edit self, room: Size, setting: Setting) { @pumps[room].setting = setting }
+
+pub fn Air.patch(edit self, room: Size, hole: Size) {
+  claim @rooms[room].holes[hole].is_patched
+
+  @rooms[room].holes[hole].is_patched = true
+}
+
+// ## What the air does
+
+pub fn Air.step(edit self) {
+  @spread()
+  @cross_hatches()
+  @run_pumps()
+  @leak()
+}
+
+fn Air.spread(edit self) {
+  for edit room in @rooms {
+    invariant air_in(@rooms) == air_in(old @rooms)
+
+    room.spread()
+  }
+}
+
+fn Air.cross_hatches(edit self) {
+  for edit hatch in @hatches {
+    invariant air_in(@rooms) == air_in(old @rooms)
+
+    hatch.let_through(edit @rooms)
+  }
+}
+
+fn Hatch.let_through(edit self, edit rooms: List<Room>) {
+  claim air_in(rooms) == air_in(old rooms)
+
+  for edit gap in @gaps {
+    invariant air_in(rooms) == air_in(old rooms)
+
+    (here, there) = (rooms[@near].cells[gap.from], rooms[@far].cells[gap.to])
+    gap.flow = if @is_open { room.passed(here, there) } else { 0 }
+    rooms[@near].cells[gap.from] -= gap.flow
+    rooms[@far].cells[gap.to] += gap.flow
+  }
+}
+
+fn Air.run_pumps(edit self) {
+  for k, edit pump in @pumps {
+    invariant air_in(@rooms) + @tanks + @space == @supply
+
+    pump.flow = stroke(pump.setting, @rooms[k].cells[pump.cell], @tanks, @capacity)
+    @rooms[k].cells[pump.cell] -= pump.flow
+    @tanks += pump.flow
+  }
+}
+
+// How much a pump draws from a cell that holds `air`. It fills a room no further than 100 kPa.
+fn stroke(setting: Setting, air: Size, tanks: Size, capacity: Size) -> Int {
+  match setting {
+    :off => 0
+    :emptying => min(pump_stroke, min(air, capacity - tanks))
+    :filling => -min(pump_stroke, min(max(kilogram - air, 0), tanks))
+  }
+}
+
+fn Air.leak(edit self) {
+  for edit room in @rooms {
+    invariant air_in(@rooms) + @tanks + @space == @supply
+
+    @space += room.leak()
+  }
+}
+
+// ## The books
+
+// Where the air is, in whole kilograms.
+pub data Tally { rooms: Int, tanks: Int, space: Int }
+
+pub fn Tally.aboard(self) -> Int { @rooms + @tanks }
+
+pub fn Tally.supply(self) -> Int { @rooms + @tanks + @space }
+
+// The figures are rounded so that they still add up, and so that no loss is hidden.
+pub fn Air.tally(self) -> Tally {
+  claim if @supply % kilogram == 0 {
+    (result.rooms + result.tanks + result.space) * kilogram == @supply
+  }
+
+  claim 0 <= @tanks - result.tanks * kilogram < kilogram
+  claim 0 <= result.space * kilogram - @space < kilogram
+
+  aboard = @rooms.sum(room => room.cells.sum()) + @tanks
+  tanks = @tanks / kilogram
+  Tally { rooms: aboard / kilogram - tanks, tanks, space: @space.ceil_div(kilogram) }
+}
