@@ -1,0 +1,60 @@
+fn run_for(edit station: Station, seconds: Int) {
+  for _ in 0..seconds * steps_a_second { station.air.step() }
+}
+
+test "a station hides four to six leaks, each in the hull beside its hole's cell" (number: u32) {
+  station = Station(number)
+  expect 4 <= station.leaks.size <= 6
+  expect station.air.rooms.sum(room => room.holes.size) == station.leaks.size
+  for leak in station.leaks {
+    expect station.deck.floors[leak.room][station.hole(leak).cell] == leak.wall.tile
+    expect station.deck.place(leak.wall.tile.toward(leak.wall.side)) is none
+  }
+}
+
+test "the supply is whole kilograms, and the tanks can take any one room" (number: u32) {
+  station = Station(number)
+  expect station.air.tally().supply() * kilogram == station.air.supply
+  expect station.air.rooms.all(room => room.cells.size * kilogram <= headroom)
+}
+
+test "the breached room's hatches are shut and refuse to open" (number: u32) {
+  var station = Station(number)
+  breached = station.leaks[0].room
+  expect breached != 0
+  for k, link in copy station.deck.plan.links {
+    expect station.air.open(k) == (link.near != breached and link.far != breached)
+  }
+}
+
+test "with every hatch shut, just the rooms that have holes lose air" {
+  var station = Station(7)
+  for k in 0..station.air.hatches.size { station.air.shut(k) }
+  before = station.air.rooms.map(room => room.cells.sum())
+  run_for(edit station, 5)
+  for k, room in station.air.rooms {
+    expect (room.cells.sum() < before[k]) == station.leaks.any(leak => leak.room == k)
+  }
+}
+
+test "a station that's left alone loses about a tenth of its air in a minute" {
+  var station = Station(7)
+  run_for(edit station, 60)
+  tally = station.air.tally()
+  expect 8 <= tally.space * 100 / tally.supply() <= 18
+}
+
+test "a patch has to be within reach of a hole, and the last one makes the station airtight" {
+  var station = Station(7)
+  for k, leak in copy station.leaks {
+    along = leak.wall.side.direction().perpendicular()
+    expect not station.is_airtight()
+    expect station.patch_near(leak.wall.center() + along * 1.4) is none
+    expect station.patch_near(leak.wall.center() + along * 1.2) == leak
+    expect station.patch_near(leak.wall.center()) is none
+    expect station.patched_count() == k + 1
+  }
+
+  run_for(edit station, 1)
+  expect station.is_airtight() and station.air.space == 0
+}
