@@ -16,17 +16,17 @@ pub const module_count = 9
 // A tube is three tiles wide.
 pub const tube_radius: F32 = 1.5
 
-pub table Kind | title: Str | corner: F32 {
-  hub         | "Hub"         | 4.0
-  greenhouse  | "Greenhouse"  | 3.0
-  quarters    | "Quarters"    | 2.0
-  galley      | "Galley"      | 2.0
-  laboratory  | "Laboratory"  | 1.5
-  stores      | "Stores"      | 1.0
-  reactor     | "Reactor"     | 3.5
-  cupola      | "Cupola"      | 4.0
-  workshop    | "Workshop"    | 1.5
-  bridge      | "Bridge"      | 3.0
+pub table Kind | title: Str   | corner: F32 {
+  hub          | "Hub"        | 4.0
+  greenhouse   | "Greenhouse" | 3.0
+  quarters     | "Quarters"   | 2.0
+  galley       | "Galley"     | 2.0
+  laboratory   | "Laboratory" | 1.5
+  stores       | "Stores"     | 1.0
+  reactor      | "Reactor"    | 3.5
+  cupola       | "Cupola"     | 4.0
+  workshop     | "Workshop"   | 1.5
+  bridge       | "Bridge"     | 3.0
 }
 
 // A place in the grid that can hold a module. Tubes run through its middle.
@@ -40,7 +40,9 @@ pub fn Bay.of(tile: Tile) -> Bay {
   Bay { column: tile.x.floor_div(bay_width), row: tile.y.floor_div(bay_height) }
 }
 
-pub fn Bay.toward(self, side: Side) -> Bay { Bay { column: @column + side.dx, row: @row + side.dy } }
+pub fn Bay.toward(self, side: Side) -> Bay {
+  Bay { column: @column + side.dx, row: @row + side.dy }
+}
 
 pub fn Bay.middle(self) -> Tile {
   Tile { x: @column * bay_width + bay_width / 2, y: @row * bay_height + bay_height / 2 }

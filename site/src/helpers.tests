@@ -1,0 +1,31 @@
+// Helpers for the tests that open the page. They all use station 7, in a small window.
+import shading { Vec2, vec2 }
+import test_tabs { BrowserTab, TestColor, css, open_blank_tab, wait }
+import ./viewport { Viewport }
+
+pub const window = vec2(800, 560)
+
+pub fn open_station() -> BrowserTab {
+  tab = open_blank_tab()
+  tab.add_gpu()
+  tab.resize(800, 560)
+  tab.set_frame_rate(10)
+  tab.set_gpu_drawing(false)
+  tab.visit("/?station=7")
+  tab
+}
+
+// Drawing is slow in a test, so it's only done just before the test looks.
+pub fn draw(tab: BrowserTab) {
+  tab.set_gpu_drawing(true)
+  wait(100ms)
+  tab.set_gpu_drawing(false)
+}
+
+// The color that's drawn at a place in the world.
+pub fn color(tab: BrowserTab, at: Vec2) -> TestColor {
+  pixel = Viewport { window }.to_window(at)
+  tab.color_at(css("canvas"), F64(pixel.x), F64(pixel.y))
+}
+
+pub fn brightness(seen: TestColor) -> Int { (Int(seen.r) + Int(seen.g) + Int(seen.b)) / 3 }
