@@ -3,7 +3,7 @@ import browser
 import gpu
 import graphics
 import shading { vec2 }
-import ./draw/scene
+import ./draw/scene { Scene }
 import ./station { Station }
 import ./viewport { Viewport }
 
@@ -27,13 +27,16 @@ task play {
   run while @has_gpu == true and @screen is some(canvas)
 
   var here = Station(7)
-  start = await Window.next_frame()
+  var scene = Scene(here), time = 0.0, last_frame = await Window.next_frame()
   loop {
     now = await Window.next_frame()
     graphics.resize_to_display(canvas)
-    for _ in 0..4 { here.air.step() }
+    seconds = min(now - last_frame, 100.0) / 1000.0
+    (last_frame, time) = (now, time + seconds)
+    for _ in 0..(seconds * F64(station.steps_a_second)).round().to_int_clamped() { here.air.step() }
+    scene.step(here, F32(time), F32(seconds))
     viewport = Viewport { window: vec2(F32(canvas.client_width), F32(canvas.client_height)) }
-    scene.draw(canvas, here, viewport, F32((now - start) / 1000.0))
+    scene.draw(canvas, here, viewport, F32(time))
   }
 }
 

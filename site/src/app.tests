@@ -1,5 +1,5 @@
 import test_tabs { css, open_tab, wait }
-import ./helpers { brightness, color, draw, open_station }
+import ./helpers { brightness, color, colors_around, draw, open_station }
 
 with test_tabs
 
@@ -23,4 +23,17 @@ test "the station is drawn over the stars and the planet, and its breached room 
     floor = color(tab, module.bay.middle().center() + vec2(2.0, 2.0))
     if k == here.leaks[0].room { expect floor.r > floor.g }
   }
+}
+
+test "ribbons of mist are drawn through the tubes" {
+  set_time_limit(2m)
+  (tab, here) = (open_station(), Station(7))
+  wait(8s)
+  draw(tab)
+  misty = here.deck.plan.links.count(link => {
+    in_tube = here.deck.threshold(link)[1].toward(link.side, -1).center()
+    colors_around(tab, in_tube, 0.7).any(seen => seen.b > 90 and seen.g > seen.r)
+  })
+
+  expect misty >= 5
 }

@@ -29,3 +29,8 @@ pub fn color(tab: BrowserTab, at: Vec2) -> TestColor {
 }
 
 pub fn brightness(seen: TestColor) -> Int { (Int(seen.r) + Int(seen.g) + Int(seen.b)) / 3 }
+
+// The colors at points that are spread evenly over a square.
+pub fn colors_around(tab: BrowserTab, center: Vec2, radius: F32) -> List<TestColor> {
+  List.filled_by(25, k => color(tab, center + vec2(F32(k % 5 - 2), F32(k / 5 - 2)) * (radius / 2)))
+}

@@ -3,13 +3,31 @@ import browser
 import gpu
 import graphics { Fragment, Frame, RenderPass, Texture }
 import shading { Rgb, Vec2, black, exp, smoothstep, transparent, vec2 }
+import ../draft
 import ../station { Station }
 import ../viewport { Viewport }
 import ./hull
 import ./light { Light }
+import ./mist { Mist }
 import ./sky
 
-pub fn draw(canvas: HTMLCanvasElement, station: Station, viewport: Viewport, time: F32) {
+// What's kept on the GPU from one frame to the next.
+pub type Scene { mist: Mist }
+
+pub fn Scene.new(station: Station) -> Scene { Scene { mist: Mist(station.deck) } }
+
+pub fn Scene.step(edit self, station: Station, time: F32, seconds: F32) {
+  currents = gpu.Buffer.of(draft.currents(station))
+  @mist.step(currents, time, seconds)
+}
+
+pub fn Scene.draw(
+  self,
+  canvas: HTMLCanvasElement,
+  station: Station,
+  viewport: Viewport,
+  time: F32,
+) {
   var frame = Frame.new(canvas)
   is_upright = viewport.is_upright()
   (width, height) = if is_upright {
@@ -23,7 +41,7 @@ pub fn draw(canvas: HTMLCanvasElement, station: Station, viewport: Viewport, tim
   picture = frame.render_to_texture(width, height, transparent, (edit pass) => {
     pass.camera = camera
     draw_sky(edit pass, vec2(F32(width), F32(height)), light)
-    draw_station(edit pass, station, light)
+    @draw_station(edit pass, station, light)
   })
 
   glow = bloom(edit frame, picture)
@@ -37,7 +55,7 @@ fn draw_sky(edit pass: RenderPass, size: Vec2, light: Light) {
   pass.fill(pixel => sky.color_at((pixel.uv - 0.5) * size / size.y, 1 / size.y, light))
 }
 
-fn draw_station(edit pass: RenderPass, station: Station, light: Light) {
+fn Scene.draw_station(self, edit pass: RenderPass, station: Station, light: Light) {
   shells = gpu.Buffer.of(hull.shells(station))
   pass.draw_quads(
     shells,
@@ -51,6 +69,7 @@ fn draw_station(edit pass: RenderPass, station: Station, light: Light) {
     shell => shell.quad(),
     (pixel, shell) => shell.lighting_at(pixel.position_2d(), light),
   )
+  @mist.draw(edit pass, light)
   pass.draw_quads(
     shells,
     :alpha,
@@ -94,4 +113,6 @@ fn blurred(edit frame: Frame, source: Texture, stride: Vec2) -> Texture {
 }
 
 // Deepens the shadows, and lets bright colors fade gently to white.
-fn develop(color: Rgb) -> Rgb { color.map(amount => (1 - exp(-max(amount, 0) * 1.7)).pow(1.4)) }
+fn develop(color: Rgb) -> Rgb {
+  color.map(amount => (1 - exp(-max(amount, 0) * 1.7)).pow(1.4))
+}
