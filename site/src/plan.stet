@@ -66,6 +66,20 @@ pub fn Module.distance(self, at: Vec2) -> F32 {
   min(@body.distance(at), min(@across.distance(at), @down.distance(at)))
 }
 
+// The way toward the nearest wall from inside, and away from it from outside. It's 1.0 long.
+pub fn Module.outward(self, at: Vec2) -> Vec2 {
+  tube = if @across.distance(at) < @down.distance(at) { @across } else { @down }
+  nearest = if @body.distance(at) <= tube.distance(at) { @body } else { tube }
+  nearest.outward(at)
+}
+
+// The same point, moved in from the wall if it's less than `margin` inside.
+pub fn Module.kept_inside(self, at: Vec2, margin: F32) -> Vec2 {
+  var moved = at
+  for _ in 0..3 { moved -= @outward(moved) * max(@distance(moved) + margin, 0) }
+  moved
+}
+
 // A tube leaves module `near` by this side, and meets module `far` at a hatch on the bay's edge.
 pub data Link { near: Size, far: Size, side: Side }
 

@@ -34,6 +34,14 @@ pub fn Slab.between(top_left: Vec2, bottom_right: Vec2, corner: F32 = 0.0) -> Sl
 // How far a point is outside it. Inside, that's negative.
 pub fn Slab.distance(self, at: Vec2) -> F32 { box_distance(at - @center, @half, @corner) }
 
+// The way in which that distance grows. It's 1.0 long.
+pub fn Slab.outward(self, at: Vec2) -> Vec2 {
+  beyond = (at - @center).abs() - @half + @corner
+  on_a_side = if beyond.x > beyond.y { vec2(1, 0) } else { vec2(0, 1) }
+  unsigned = if min(beyond.x, beyond.y) > 0 { beyond.normalize_or_zero() } else { on_a_side }
+  unsigned * (at - @center).map(offset => if offset < 0 { -1 } else { 1 })
+}
+
 pub fn box_distance(offset: Vec2, half: Vec2, corner: F32) -> F32 {
   beyond = offset.abs() - half + corner
   beyond.max(Vec2.zero()).length() + min(max(beyond.x, beyond.y), 0.0) - corner

@@ -79,7 +79,7 @@ pub fn Shell.wall_at(self, at: Vec2, light: Light) -> Rgba? {
   is_tube = @module.body.distance(at) > thickness
   skin_end = if is_tube { thickness * 0.72 } else { thickness }
   if depth < -light.pixel or depth > skin_end + light.pixel { return none }
-  normal = @outward(at)
+  normal = @module.outward(at)
   along = @along_wall(at, normal)
 
   strip = light.cover(repeated(along, 3).abs() - 0.5) * light.line(depth - 0.09, 0.1)
@@ -101,11 +101,6 @@ pub fn Shell.wall_at(self, at: Vec2, light: Light) -> Rgba? {
 fn Shell.strip_color(self, light: Light) -> Rgb {
   alarm = rgb(2.2, 0.15, 0.08) * (0.6 + 0.4 * sin(light.time * 3.2))
   alarm.mix(rgb(1.7, 1.4, 0.95), smoothstep(0.45, 0.6, @fullness))
-}
-
-fn Shell.outward(self, at: Vec2) -> Vec2 {
-  ahead = vec2(@module.distance(at + vec2(0.02, 0)), @module.distance(at + vec2(0, 0.02)))
-  (ahead - @module.distance(at)).normalize_or_zero()
 }
 
 // A measure that runs along a wall. Around a corner, it runs from the middle of the curve.

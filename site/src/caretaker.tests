@@ -1,0 +1,50 @@
+import ./plan
+
+fn in_the_hub(here: Station) -> Caretaker { Caretaker { at: here.deck.pump_tile(0).center() } }
+
+// Travels for up to half a minute, and checks on the way that the caretaker stays on the floor.
+fn journey(edit caretaker: Caretaker, edit here: Station, goal: Vec2) -> Progress {
+  for _ in 0..1800 {
+    progress = caretaker.travel(edit here, goal, 1.0 / 60.0)
+    if progress != :on_the_way { return progress }
+    caretaker.coast(edit here, 1.0 / 60.0)
+    expect here.deck.room_at(caretaker.at) == caretaker.room
+    expect here.deck.plan.modules[caretaker.room].distance(caretaker.at) < -0.5
+  }
+
+  :on_the_way
+}
+
+test "the caretaker gets anywhere that no hatch refuses" (number: u32, stops: List<(u8, u8)>) {
+  var here = Station(number), caretaker = in_the_hub(here)
+  for (choice, cell) in stops {
+    room = Int(choice) % plan.module_count
+    tile = here.deck.floors[room][Int(cell) % here.deck.floors[room].size]
+    goal = here.deck.plan.modules[room].kept_inside(tile.center(), girth)
+    is_barred = route.distances(here.air, caretaker.room)[room] >= 100
+    progress = journey(edit caretaker, edit here, goal)
+    expect if is_barred { progress is :refused(_) } else { progress == :arrived }
+  }
+}
+
+test "the caretaker opens shut hatches to get through, and shuts them again" {
+  var here = Station(7), caretaker = in_the_hub(here)
+  for k in 0..here.air.hatches.size { here.air.shut(k) }
+  far = route.distances(here.air, 0).find(2) else panic("station 7 has a room two hatches away")
+  expect journey(edit caretaker, edit here, here.deck.pump_tile(far).center()) == :arrived
+  expect here.air.hatches.all(hatch => not hatch.is_open)
+}
+
+test "the caretaker stops short of the breached room" {
+  var here = Station(7), caretaker = in_the_hub(here)
+  breached = here.leaks[0].room
+  progress = journey(edit caretaker, edit here, here.deck.pump_tile(breached).center())
+  expect progress == :refused(route.hatches_of(here.air, breached)[0])
+  expect caretaker.room != breached
+}
+
+test "the caretaker reaches the corner where a tube meets a room" {
+  var here = Station(98), caretaker = in_the_hub(here)
+  goal = here.deck.plan.modules[5].kept_inside(vec2(43.5, 25.5), girth)
+  expect journey(edit caretaker, edit here, goal) == :arrived
+}
