@@ -1,0 +1,143 @@
+// One attempt at saving a station: what the player can ask for, and what happens as time passes.
+import shading { Vec2 }
+import ./air { Setting }
+import ./caretaker { Caretaker, girth }
+import ./room { kilogram, kilopascal }
+import ./station { Station, steps_a_second }
+import ./target { Target }
+
+pub const ticks_a_second = 60
+const tick_seconds: F32 = 1.0 / 60.0
+
+// A patch takes this long, whether or not there turns out to be a hole under it.
+const patch_ticks = 80
+
+pub type Job = puff | patch
+
+// The caretaker goes to `stand`, and does the job at `at`. `ticks` is how long that has taken so
+// far.
+pub data Errand { job: Job, at: Vec2, stand: Vec2, ticks: Int = 0 }
+
+pub fn Errand.progress(self) -> F32 { F32(@ticks) / F32(patch_ticks) }
+
+// Something that the player should hear about.
+pub type Event =
+  | puffed(at: Vec2)
+  | refused(hatch: Size)
+  | patched(room: Size)
+  | missed
+  | tanks_full
+  | tanks_empty
+
+pub type Game {
+  pub readonly station: Station,
+  pub readonly caretaker: Caretaker,
+  pub readonly errand: Errand? = none,
+  pub readonly ticks: Int = 0,
+  // The tick at which the last leak was patched.
+  pub readonly finished_at: Int? = none,
+  events: List<Event> = [],
+}
+
+pub fn Game.new(number: Size) -> Game {
+  here = Station(number)
+  start = here.deck.pump_tile(0).center() + shading.vec2(0, 2.4)
+  Game { station: here, caretaker: Caretaker { at: start } }
+}
+
+pub fn Game.seconds(self) -> F32 { F32(@ticks) * tick_seconds }
+
+// The air that's left, in kilograms, once every leak is patched.
+pub fn Game.score(self) -> Int? {
+  if @finished_at is none { none } else { @station.air.tally().aboard() }
+}
+
+pub fn Game.take_events(edit self) -> List<Event> { replace(edit @events, []) }
+
+// ## Orders
+// Hatches and pumps are worked from afar. For the rest, the caretaker has to go there.
+
+pub fn Game.act_on(edit self, target: Target) {
+  match target {
+    :hatch(number) => @toggle_hatch(number)
+    :pump(room) => @set_pump(room, @next_setting(room))
+    :floor(room, at) => @send(:puff, room, at)
+    :hull(room, at) => @send(:patch, room, at)
+  }
+}
+
+pub fn Game.toggle_hatch(edit self, hatch: Size) {
+  // The player's choice stands, even if the caretaker was going to shut this hatch.
+  if @caretaker.left_open == hatch { @caretaker.left_open = none }
+  if @station.air.hatches[hatch].is_open {
+    @station.air.shut(hatch)
+  } else if not @station.air.open(hatch) {
+    @events.push(:refused(hatch))
+  }
+}
+
+pub fn Game.set_pump(edit self, room: Size, setting: Setting) {
+  @station.air.set_pump(room, setting)
+}
+
+// A touch stops a pump that's running. Otherwise it empties a room, unless that's nearly empty.
+pub fn Game.next_setting(self, room: Size) -> Setting {
+  if @station.air.pumps[room].setting != :off { return :off }
+  if @station.fullness(room) < 0.1 { :filling } else { :emptying }
+}
+
+fn Game.send(edit self, job: Job, room: Size, at: Vec2) {
+  module = @station.deck.plan.modules[room]
+  @errand = Errand {
+    job,
+    at,
+    stand: module.kept_inside(at, if job == :patch { 1.25 } else { girth }),
+  }
+}
+
+// ## Time
+
+pub fn Game.tick(edit self) {
+  @ticks += 1
+  for _ in 0..steps_a_second / ticks_a_second { @station.air.step() }
+  for room in 0..@station.air.pumps.size { @stop_pump_if_done(room) }
+  if @errand.take() is some(errand) { @run(errand) } else { @caretaker.brake(tick_seconds) }
+  @caretaker.coast(edit @station, tick_seconds)
+}
+
+fn Game.stop_pump_if_done(edit self, room: Size) {
+  (pressure, tanks) = (@station.air.rooms[room].pressure(), @station.air.tanks)
+  match @station.air.pumps[room].setting {
+    :emptying if tanks == @station.air.capacity => @events.push(:tanks_full)
+    :filling if tanks == 0 => @events.push(:tanks_empty)
+    :emptying if pressure < kilopascal / 4 => {}
+    :filling if pressure > kilogram - kilopascal / 4 => {}
+    else => return
+  }
+
+  @set_pump(room, :off)
+}
+
+// Carries the errand on for one tick, and keeps it if there's more to do.
+fn Game.run(edit self, errand: Errand) {
+  match @caretaker.travel(edit @station, errand.stand, tick_seconds) {
+    :on_the_way => @errand = errand
+    :refused(hatch) => @events.push(:refused(hatch))
+    :arrived if errand.job == :puff => @events.push(:puffed(errand.at))
+    :arrived if errand.ticks < patch_ticks => {
+      @caretaker.turn(errand.at - errand.stand, tick_seconds)
+      @errand = Errand { ..errand, ticks: errand.ticks + 1 }
+    }
+    :arrived => @finish_patch(errand.at)
+  }
+}
+
+fn Game.finish_patch(edit self, at: Vec2) {
+  leak = @station.patch_near(at) else {
+    @events.push(:missed)
+    return
+  }
+
+  @events.push(:patched(leak.room))
+  if @station.is_airtight() { @finished_at = @ticks }
+}

@@ -1,0 +1,108 @@
+import shading { vec2 }
+import ./plan
+import ./route
+
+fn run_for(edit game: Game, seconds: Int) {
+  for _ in 0..seconds * ticks_a_second { game.tick() }
+}
+
+fn touch(edit game: Game, at: Vec2) {
+  if target.under(game.station.deck, at) is some(found) { game.act_on(found) }
+}
+
+// Touches a place, and waits until the caretaker has done all that can be done about it.
+fn send_to(edit game: Game, at: Vec2) -> List<Event> {
+  touch(edit game, at)
+  for _ in 0..30 * ticks_a_second {
+    if game.errand is not none { game.tick() }
+  }
+
+  expect game.errand is none
+  game.take_events()
+}
+
+test "a touch on the floor sends the caretaker to release a puff there" {
+  var game = Game(7)
+  at = game.station.deck.pump_tile(1).center() + vec2(2, 2)
+  expect send_to(edit game, at) == [:puffed(at)]
+  expect (game.caretaker.at - at).length() < 0.3
+}
+
+test "a touch on a hatch shuts it and opens it, and the breached room's refuses" {
+  var game = Game(7)
+  touch(edit game, game.station.deck.hatch_center(0))
+  expect not game.station.air.hatches[0].is_open
+  touch(edit game, game.station.deck.hatch_center(0))
+  expect game.station.air.hatches[0].is_open and game.take_events() == []
+
+  barred = route.hatches_of(game.station.air, game.station.leaks[0].room)[0]
+  expect send_to(edit game, game.station.deck.hatch_center(barred)) == [:refused(barred)]
+}
+
+test "a touch on a pump empties its room and then stops, and the next touch fills it" {
+  var game = Game(7)
+  room = game.station.leaks[0].room
+  touch(edit game, game.station.deck.pump_tile(room).center())
+  run_for(edit game, 8)
+  expect game.station.fullness(room) < 0.01 and game.station.air.pumps[room].setting == :off
+  expect game.station.air.tally().tanks > 150
+
+  touch(edit game, game.station.deck.pump_tile(room).center())
+  run_for(edit game, 8)
+  expect game.station.fullness(room) > 0.9
+}
+
+test "a pump says so when it has filled the tanks or emptied them" {
+  var game = Game(7)
+  game.set_pump(0, :emptying)
+  run_for(edit game, 20)
+  expect game.take_events() == [:tanks_full]
+
+  // Filling a station that still leaks goes on until the tanks run dry.
+  game.set_pump(0, :filling)
+  run_for(edit game, 90)
+  expect game.take_events() == [:tanks_empty]
+}
+
+test "a patch in the wrong place mends nothing" {
+  var game = Game(7)
+  wall = game.station.leaks[1].wall
+  expect send_to(edit game, wall.center() + wall.side.direction().perpendicular() * 2.0)
+    == [:missed]
+  expect game.station.patched_count() == 0
+}
+
+test "the score is the air that's left once every leak is patched, and it stays put" {
+  var game = Game(7)
+  leaks = copy game.station.leaks
+  for leak in leaks[1..] {
+    expect send_to(edit game, leak.wall.center()) == [:patched(leak.room)]
+  }
+
+  expect send_to(edit game, leaks[0].wall.center()) is [:refused(_)]
+  expect game.score() is none
+
+  // The room outside the breach serves as an airlock.
+  for hatch in route.hatches_of(game.station.air, game.caretaker.room) {
+    game.station.air.shut(hatch)
+  }
+
+  for room in [game.caretaker.room, leaks[0].room] { game.set_pump(room, :emptying) }
+  run_for(edit game, 8)
+  expect send_to(edit game, leaks[0].wall.center()) == [:patched(leaks[0].room)]
+
+  left = (game.station.air.supply - game.station.air.space) / kilogram
+  expect game.score() == left
+  run_for(edit game, 10)
+  expect game.score() == left
+}
+
+test "a touch anywhere comes to an end" (number: u32, touches: [(u16, u16); 4]) {
+  var game = Game(number)
+  for (x, y) in touches {
+    _ = send_to(
+      edit game,
+      vec2(F32(Int(x) % (plan.width * 8)), F32(Int(y) % (plan.height * 8))) / 8.0,
+    )
+  }
+}
