@@ -1,11 +1,10 @@
-// The page: it steps the air, and draws the station on each frame.
+// The page: it passes input to the session, and draws the game on each frame.
 import browser
 import gpu
 import graphics
 import shading { vec2 }
 import ./draw/scene { Scene }
-import ./station { Station }
-import ./viewport { Viewport }
+import ./session
 
 var screen: HTMLCanvasElement? = none
 var has_gpu: Bool? = none
@@ -26,17 +25,15 @@ task find_gpu {
 task play {
   run while @has_gpu == true and @screen is some(canvas)
 
-  var here = Station(7)
-  var scene = Scene(here), time = 0.0, last_frame = await Window.next_frame()
+  var scene = Scene(session.game), last_frame = await Window.next_frame()
   loop {
     now = await Window.next_frame()
     graphics.resize_to_display(canvas)
-    seconds = min(now - last_frame, 100.0) / 1000.0
-    (last_frame, time) = (now, time + seconds)
-    for _ in 0..(seconds * F64(station.steps_a_second)).round().to_int_clamped() { here.air.step() }
-    scene.step(here, F32(time), F32(seconds))
-    viewport = Viewport { window: vec2(F32(canvas.client_width), F32(canvas.client_height)) }
-    scene.draw(canvas, here, viewport, F32(time))
+    session.resize(vec2(F32(canvas.client_width), F32(canvas.client_height)))
+    events = session.advance(now - last_frame)
+    last_frame = now
+    scene.follow(session.game, events)
+    scene.draw(canvas, session.game, session.viewport, session.hovered)
   }
 }
 
@@ -46,6 +43,9 @@ view Page() {
       role="img"
       aria-label="A space station, seen from above"
       on.mount={@screen = element}
+      on.pointermove={session.move_pointer(event)}
+      on.pointerup={session.lift(event)}
+      on.pointerleave={session.leave()}
     ></canvas>
     if @has_gpu == false { <p>"This page needs WebGPU."</p> }
   </main>

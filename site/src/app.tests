@@ -1,5 +1,9 @@
 import test_tabs { css, open_tab, wait }
-import ./helpers { brightness, color, colors_around, draw, open_station }
+import ./route
+import ./station { Station }
+import ./helpers {
+  brightness, color, colors_around, draw, hue, hues_around, open_station, point_at, touch,
+}
 
 with test_tabs
 
@@ -36,4 +40,56 @@ test "ribbons of mist are drawn through the tubes" {
   })
 
   expect misty >= 5
+}
+
+test "a hatch's lamp is green while it's open, amber once it's shut, and red if it would refuse" {
+  set_time_limit(2m)
+  (tab, here) = (open_station(), Station(7))
+  barred = route.hatches_of(here.air, here.leaks[0].room)[0]
+  (door, side) =
+    (here.deck.hatch_center(0), here.deck.plan.links[0].side.direction().perpendicular())
+  barred_side = here.deck.plan.links[barred].side.direction().perpendicular()
+  draw(tab)
+  expect hue(color(tab, door + side * 2.0)) == :green
+  expect hue(color(tab, here.deck.hatch_center(barred) + barred_side * 2.0)) == :red
+  expect not hues_around(tab, door, 0.4).has(:orange)
+
+  touch(tab, door)
+  wait(500ms)
+  draw(tab)
+  expect hue(color(tab, door + side * 2.0)) == :orange
+  expect hues_around(tab, door, 0.4).has(:orange)
+}
+
+test "a pump's ring shows how full its room is, and turns amber while it runs" {
+  set_time_limit(2m)
+  (tab, here) = (open_station(), Station(7))
+  (full, breached) =
+    (here.deck.pump_tile(1).center(), here.deck.pump_tile(here.leaks[0].room).center())
+  draw(tab)
+  expect hue(color(tab, full + vec2(-0.88, 0))) == :blue
+  expect hue(color(tab, breached + vec2(0.88, 0))) == :blue
+  expect hue(color(tab, breached + vec2(-0.88, 0))) == :dull
+
+  touch(tab, breached)
+  draw(tab)
+  expect hue(color(tab, breached + vec2(0.88, 0))) == :orange
+}
+
+test "the caretaker goes where the floor is touched, and a ring shows what the pointer is over" {
+  set_time_limit(2m)
+  (tab, here) = (open_station(), Station(7))
+  (start, goal) =
+    (here.deck.pump_tile(0).center() + vec2(0, 2.4), here.deck.pump_tile(3).center() + vec2(2, -2))
+  draw(tab)
+  expect hues_around(tab, start, 0.7).has(:orange) and not hues_around(tab, goal, 0.7).has(:orange)
+
+  point_at(tab, goal)
+  draw(tab)
+  expect hues_around(tab, goal, 0.6).has(:green)
+
+  touch(tab, goal)
+  wait(12s)
+  draw(tab)
+  expect hues_around(tab, goal, 0.7).has(:orange) and not hues_around(tab, start, 0.7).has(:orange)
 }

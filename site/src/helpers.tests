@@ -34,3 +34,29 @@ pub fn brightness(seen: TestColor) -> Int { (Int(seen.r) + Int(seen.g) + Int(see
 pub fn colors_around(tab: BrowserTab, center: Vec2, radius: F32) -> List<TestColor> {
   List.filled_by(25, k => color(tab, center + vec2(F32(k % 5 - 2), F32(k / 5 - 2)) * (radius / 2)))
 }
+
+pub fn point_at(tab: BrowserTab, at: Vec2) {
+  pixel = Viewport { window }.to_window(at)
+  tab.point_at(css("canvas"), F64(pixel.x), F64(pixel.y))
+}
+
+pub fn touch(tab: BrowserTab, at: Vec2) {
+  point_at(tab, at)
+  tab.pointer_down()
+  tab.pointer_up()
+}
+
+// The nearest of a few plain colors, or :dull for one that's dark or gray.
+pub type Hue = dull | white | red | orange | green | blue
+
+pub fn hue(seen: TestColor) -> Hue {
+  (r, g, b) = (Int(seen.r), Int(seen.g), Int(seen.b))
+  if min(r, min(g, b)) > 170 and max(r, max(g, b)) - min(r, min(g, b)) < 60 { return :white }
+  if max(r, max(g, b)) < 140 or max(r, max(g, b)) - min(r, min(g, b)) < 50 { return :dull }
+  if r >= g and r > b { return if g - b > 25 { :orange } else { :red } }
+  if g > b { :green } else { :blue }
+}
+
+pub fn hues_around(tab: BrowserTab, center: Vec2, radius: F32) -> List<Hue> {
+  colors_around(tab, center, radius).map(hue)
+}

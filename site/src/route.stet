@@ -14,11 +14,15 @@ pub fn beyond(air: Air, hatch: Size, room: Size) -> Size? {
 }
 
 pub fn hatches_of(air: Air, room: Size) -> List<Size> {
-  List.filled_by(air.hatches.size, k => Size(k)).filter(hatch => beyond(air, hatch, room) is not none)
+  List
+    .filled_by(air.hatches.size, k => Size(k))
+    .filter(hatch => beyond(air, hatch, room) is not none)
 }
 
 // Any way around is better than a hatch that would refuse to open.
-fn toll(air: Air, hatch: Size) -> Int { if can_pass(air, hatch) { 1 } else { 100 } }
+fn toll(air: Air, hatch: Size) -> Int {
+  if can_pass(air, hatch) { 1 } else { 100 }
+}
 
 // The tolls on the best way between this room and each of the others.
 pub fn distances(air: Air, room: Size) -> List<Int> {

@@ -6,6 +6,7 @@ import shading {
 }
 import ../plan { Kind, Module }
 import ../station { Station }
+import ./figure { Figure }
 import ./light { Light, repeated }
 
 pub const thickness: F32 = 0.85
@@ -59,7 +60,7 @@ pub fn Shell.floor_at(self, at: Vec2, light: Light) -> Rgba? {
 
 // The light on the floor and on all that stands on it. As the air thins, the lamps turn cold and
 // dim, and a red beacon sweeps the room.
-pub fn Shell.lighting_at(self, at: Vec2, light: Light) -> Rgba? {
+pub fn Shell.lighting_at(self, at: Vec2, caretaker: Figure, light: Light) -> Rgba? {
   outside = @module.distance(at)
   if outside > 0.2 { return none }
   offset = (at - @module.body.center) / @module.body.half
@@ -70,7 +71,7 @@ pub fn Shell.lighting_at(self, at: Vec2, light: Light) -> Rgba? {
   beacon = rgb(2.2, 0.14, 0.06)
     * (smoothstep(0.6, 0.45, @fullness) * (0.06 + sweep * exp(-offset.length())))
   shadow = 0.4 + 0.6 * smoothstep(0, -1.1, outside)
-  ((lamps * (0.5 + pools * 0.75) + beacon) * shadow).opaque()
+  ((lamps * (0.5 + pools * 0.75) + beacon + caretaker.lamplight(at)) * shadow).opaque()
 }
 
 // From the inside out, a wall is a dark lining with strip lights, gold foil, and a white skin.

@@ -53,7 +53,11 @@ pub fn Mist.step(edit self, currents: gpu.Buffer<Current>, time: F32, seconds: F
 fn laid_out(all: [Current], source: Vec2, knot: Int, time: F32) -> Vec2 {
   var at = source
   for _ in 0..knot {
-    at = slide(all, at, swirled(smooth_velocity_at(all, at), at, time).normalize_or_zero() * knot_spacing)
+    at = slide(
+      all,
+      at,
+      swirled(smooth_velocity_at(all, at), at, time).normalize_or_zero() * knot_spacing,
+    )
   }
 
   at
