@@ -93,3 +93,18 @@ test "the caretaker goes where the floor is touched, and a ring shows what the p
   draw(tab)
   expect hues_around(tab, goal, 0.7).has(:orange) and not hues_around(tab, start, 0.7).has(:orange)
 }
+
+test "a puff of tracer glows green where it's released, and drifts away" {
+  set_time_limit(2m)
+  (tab, here) = (open_station(), Station(7))
+  at = here.deck.pump_tile(0).center() + vec2(-2.5, 1)
+  touch(tab, at)
+  point_at(tab, vec2(1, 1))
+  wait(1800ms)
+  draw(tab)
+  expect hues_around(tab, at, 2).count(seen => seen == :green) >= 3
+
+  wait(20s)
+  draw(tab)
+  expect not hues_around(tab, at, 2).has(:green)
+}

@@ -16,13 +16,15 @@ import ./marks
 import ./mist { Mist }
 import ./pumps { Fan }
 import ./sky
+import ./tracer { Tracer }
 
 // All that moves only for the eye. It follows the game, and can't change it.
-pub type Scene { mist: Mist, doors: List<Door>, fans: List<Fan>, time: F32 }
+pub type Scene { mist: Mist, tracer: Tracer, doors: List<Door>, fans: List<Fan>, time: F32 }
 
 pub fn Scene.new(game: Game) -> Scene {
   Scene {
     mist: Mist(game.station.deck),
+    tracer: Tracer(),
     doors: hatches.doors(game.station),
     fans: pumps.fans(game.station),
     time: game.seconds(),
@@ -35,12 +37,14 @@ pub fn Scene.follow(edit self, game: Game, events: [Event]) {
   @time = game.seconds()
   for event in events {
     if event is :refused(hatch) { @doors[hatch].rattle = 1 }
+    if event is :puffed(at) { @tracer.release(at) }
   }
 
   for k, edit door in @doors { door.follow(game.station, k, seconds) }
   for k, edit fan in @fans { fan.follow(game.station, k, seconds) }
   currents = Buffer.of(draft.currents(game.station))
   @mist.step(currents, @time, seconds)
+  @tracer.step(currents, @time, seconds)
 }
 
 pub fn Scene.draw(
@@ -100,6 +104,7 @@ fn Scene.draw_inside(self, edit pass: RenderPass, game: Game, light: Light) {
     (pixel, fan) => fan.color_at(pixel.position_2d(), light),
   )
   @mist.draw(edit pass, light)
+  @tracer.draw(edit pass, light)
 }
 
 fn Scene.draw_hull(self, edit pass: RenderPass, game: Game, light: Light) {
