@@ -108,3 +108,25 @@ test "a puff of tracer glows green where it's released, and drifts away" {
   draw(tab)
   expect not hues_around(tab, at, 2).has(:green)
 }
+
+test "frost grows around a hole, and melts once a patch is over it" {
+  set_time_limit(2m)
+  (tab, here) = (open_station(), Station(7))
+  wall = here.leaks[1].wall
+  inside = wall.center() - wall.side.direction() * 0.7
+  draw(tab)
+  expect colors_around(tab, inside, 0.3).all(seen => brightness(seen) < 90)
+
+  wait(60s)
+  draw(tab)
+  expect colors_around(tab, inside, 0.3).count(seen => brightness(seen) > 130) > 12
+  expect hue(color(tab, wall.center() + wall.side.direction().perpendicular() * 0.4)) != :orange
+
+  touch(tab, wall.center())
+  wait(8s)
+  touch(tab, here.deck.pump_tile(0).center() + vec2(2, -2))
+  wait(6s)
+  draw(tab)
+  expect hue(color(tab, wall.center() + wall.side.direction().perpendicular() * 0.4)) == :orange
+  expect colors_around(tab, inside, 0.3).count(seen => seen.b > 130) < 3
+}

@@ -73,8 +73,7 @@ fn puncture(deck: Deck, edit rooms: List<Room>, breached: Size, edit rng: Rng) -
   leaks
 }
 
-// Holes are only in flat stretches of a module's body, where a tile's edge is the hull as it's
-// drawn.
+// A hole is away from the tubes, at a place where a tile's edge lies on the hull as it's drawn.
 fn can_be_holed(deck: Deck, room: Size, wall: Wall) -> Bool {
   module = deck.plan.modules[room]
   module.body.distance(wall.center()).abs() < 0.05

@@ -9,6 +9,7 @@ import ../target { Target }
 import ../viewport { Viewport }
 import ./figure { Figure }
 import ./film
+import ./frost { Scar }
 import ./hatches { Door }
 import ./hull
 import ./light { Light }
@@ -19,7 +20,7 @@ import ./sky
 import ./tracer { Tracer }
 
 // All that moves only for the eye. It follows the game, and can't change it.
-pub type Scene { mist: Mist, tracer: Tracer, doors: List<Door>, fans: List<Fan>, time: F32 }
+pub type Scene { mist: Mist, tracer: Tracer, doors: List<Door>, fans: List<Fan>, scars: List<Scar>, time: F32 }
 
 pub fn Scene.new(game: Game) -> Scene {
   Scene {
@@ -27,6 +28,7 @@ pub fn Scene.new(game: Game) -> Scene {
     tracer: Tracer(),
     doors: hatches.doors(game.station),
     fans: pumps.fans(game.station),
+    scars: frost.scars(game.station),
     time: game.seconds(),
   }
 }
@@ -42,6 +44,7 @@ pub fn Scene.follow(edit self, game: Game, events: [Event]) {
 
   for k, edit door in @doors { door.follow(game.station, k, seconds) }
   for k, edit fan in @fans { fan.follow(game.station, k, seconds) }
+  for k, edit scar in @scars { scar.follow(game.station, k, seconds) }
   currents = Buffer.of(draft.currents(game.station))
   @mist.step(currents, @time, seconds)
   @tracer.step(currents, @time, seconds)
@@ -108,13 +111,16 @@ fn Scene.draw_inside(self, edit pass: RenderPass, game: Game, light: Light) {
 }
 
 fn Scene.draw_hull(self, edit pass: RenderPass, game: Game, light: Light) {
-  shells = Buffer.of(hull.shells(game.station))
+  (shells, scars) = (Buffer.of(hull.shells(game.station)), Buffer.of(@scars))
+  caretaker = Figure.of(game)
   pass.draw_quads(
     shells,
     :alpha,
     shell => shell.quad(),
     (pixel, shell) => shell.wall_at(pixel.position_2d(), light),
   )
+  pass.draw_quads(scars, :alpha, scar => scar.quad(), (pixel, scar) => scar.frost_at(pixel.position_2d(), caretaker, light))
+  pass.draw_quads(scars, :premultiplied, scar => scar.quad(), (pixel, scar) => scar.patch_at(pixel.position_2d(), light))
   pass.draw_quads(
     Buffer.of(@doors),
     :premultiplied,
