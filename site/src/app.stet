@@ -3,8 +3,12 @@ import browser
 import gpu
 import graphics
 import shading { vec2 }
+import widgets/toasts
+import widgets/tooltips
 import ./draw/scene { Scene }
+import ./panels
 import ./session
+import ./words
 
 var screen: HTMLCanvasElement? = none
 var has_gpu: Bool? = none
@@ -38,15 +42,34 @@ task play {
 }
 
 view Page() {
-  <main>
+  <main class="dark">
     <canvas
       role="img"
-      aria-label="A space station, seen from above"
+      aria-label="A space station seen from above, with mist drifting through its rooms"
+      class.aiming={session.hovered is not none}
       on.mount={@screen = element}
       on.pointermove={session.move_pointer(event)}
       on.pointerup={session.lift(event)}
       on.pointerleave={session.leave()}
     ></canvas>
-    if @has_gpu == false { <p>"This page needs WebGPU."</p> }
+    if @has_gpu == false { <p class="no-gpu">"This page needs WebGPU."</p> } else { <Instruments/> }
+    <toasts.ToastList/>
+    <tooltips.Tooltips/>
   </main>
+}
+
+view Instruments() {
+  <panels.Gauges/>
+  <header class="top">
+    <hgroup>
+      <h1>"Air on a Drifting Station"</h1>
+      <p>"Station {session.readings.number} · {words.clock(session.readings.seconds)}"</p>
+    </hgroup>
+    <panels.Ledger/>
+  </header>
+  <footer class="bottom">
+    <panels.Progress/>
+    <p class="hint">{session.hint}</p>
+    <panels.RoomControls/>
+  </footer>
 }

@@ -1,4 +1,4 @@
-import test_tabs { css, open_tab, wait }
+import test_tabs { BrowserTab, css, open_tab, wait }
 import ./route
 import ./station { Station }
 import ./helpers {
@@ -129,4 +129,61 @@ test "frost grows around a hole, and melts once a patch is over it" {
   draw(tab)
   expect hue(color(tab, wall.center() + wall.side.direction().perpendicular() * 0.4)) == :orange
   expect colors_around(tab, inside, 0.3).count(seen => seen.b > 130) < 3
+}
+
+fn figures(tab: BrowserTab) -> List<Int> {
+  tab.texts(css(".ledger dd")).filter_map(text => text.replace(",", "").replace(" kg", "").to_int())
+}
+
+test "the ledger shows air going to space and to the tanks, and always adds up" {
+  set_time_limit(2m)
+  tab = open_station()
+  expect tab.texts(css(".ledger dd")) == ["1,096", "120", "0", "1,216 kg"]
+  expect tab.is_visible("Station 7 · 0:00") and tab.is_visible("0 of 4 leaks patched")
+
+  tab.click("Pump out")
+  for _ in 0..4 {
+    wait(1s)
+    [rooms, tanks, space, supply] = figures(tab)[..] else panic("the ledger has four figures")
+    expect rooms + tanks + space == supply and supply == 1216
+  }
+
+  // A pump moves 24 kg in a second, and this station's holes let out 3.5 kg.
+  expect 205 <= figures(tab)[1] <= 220 and 12 <= figures(tab)[2] <= 15
+  expect tab.is_visible("Station 7 · 0:04") or tab.is_visible("Station 7 · 0:03")
+}
+
+test "a sealed room's gauge holds if it's sound, and falls if it has a hole" {
+  set_time_limit(2m)
+  (tab, here) = (open_station(), Station(7))
+  for room in [1, 3] {
+    touch(tab, here.deck.pump_tile(room).center() + vec2(2, 2))
+    expect tab.texts(css(".room h2")) == [here.title(room)]
+    tab.click("Seal")
+  }
+
+  wait(8s)
+  before = tab.texts(css(".gauges li"))
+  wait(5s)
+  after = tab.texts(css(".gauges li"))
+  expect before[1].starts_with("Greenhouse") and after[1] == before[1]
+  expect before[3].starts_with("Reactor") and after[3] < before[3]
+  falling = tab.texts(css(".falling b"))
+  expect falling.has("Reactor") and not falling.has("Greenhouse")
+}
+
+test "the page says what a touch would do, and why a hatch refuses" {
+  set_time_limit(2m)
+  (tab, here) = (open_station(), Station(7))
+  point_at(tab, here.deck.hatch_center(0))
+  expect tab.is_visible("Shut the hatch between the Hub and the Greenhouse.")
+  point_at(tab, here.deck.pump_tile(3).center())
+  expect tab.is_visible("Pump the Reactor into the tanks.")
+
+  touch(tab, here.deck.hatch_center(1))
+  wait(200ms)
+  expect tab.has_text(
+    css(".toast"),
+    "60 kPa across this hatch, and it opens at 20. Seal the Greenhouse and pump it out.",
+  )
 }

@@ -3,6 +3,7 @@ import shading { Vec2 }
 import ./air { Setting }
 import ./caretaker { Caretaker, girth }
 import ./room { kilogram, kilopascal }
+import ./route
 import ./station { Station, steps_a_second }
 import ./target { Target }
 
@@ -73,6 +74,19 @@ pub fn Game.toggle_hatch(edit self, hatch: Size) {
     @station.air.shut(hatch)
   } else if not @station.air.open(hatch) {
     @events.push(:refused(hatch))
+  }
+}
+
+// Shuts all of a room's hatches.
+pub fn Game.seal(edit self, room: Size) {
+  for hatch in route.hatches_of(@station.air, room) {
+    if @station.air.hatches[hatch].is_open { @toggle_hatch(hatch) }
+  }
+}
+
+pub fn Game.unseal(edit self, room: Size) {
+  for hatch in route.hatches_of(@station.air, room) {
+    if not @station.air.hatches[hatch].is_open { @toggle_hatch(hatch) }
   }
 }
 

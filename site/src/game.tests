@@ -83,9 +83,7 @@ test "the score is the air that's left once every leak is patched, and it stays 
   expect game.score() is none
 
   // The room outside the breach serves as an airlock.
-  for hatch in route.hatches_of(game.station.air, game.caretaker.room) {
-    game.station.air.shut(hatch)
-  }
+  game.seal(game.caretaker.room)
 
   for room in [game.caretaker.room, leaks[0].room] { game.set_pump(room, :emptying) }
   run_for(edit game, 8)

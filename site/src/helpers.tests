@@ -53,7 +53,10 @@ pub fn hue(seen: TestColor) -> Hue {
   (r, g, b) = (Int(seen.r), Int(seen.g), Int(seen.b))
   if min(r, min(g, b)) > 170 and max(r, max(g, b)) - min(r, min(g, b)) < 60 { return :white }
   if max(r, max(g, b)) < 140 or max(r, max(g, b)) - min(r, min(g, b)) < 50 { return :dull }
-  if r >= g and r > b { return if g - b > 25 { :orange } else { :red } }
+  if r >= g and r > b {
+    return if g - b > 25 { :orange } else { :red }
+  }
+
   if g > b { :green } else { :blue }
 }
 

@@ -1,17 +1,32 @@
 // The page's state: the game that's being played, and the part of it that the window shows.
 import router
 import shading { Vec2, vec2 }
+import widgets/toasts
+import ./air { Setting }
 import ./game { Event, Game }
+import ./readings { Readings }
 import ./target { Target }
 import ./viewport { Viewport }
+import ./words
 
 const tick_milliseconds = 1000.0 / 60.0
 
+// Figures that changed on every frame would be too restless to read.
+const ticks_between_readings = 15
+
 pub var game = Game(first_number())
+pub var readings = Readings.of(@game)
+pub var chosen_room: Size = 0
 pub var viewport = Viewport {}
 
 // What the pointer is over.
 pub var hovered: Target? = none
+
+pub live hint = if @hovered is some(target) {
+  words.hint(@game, target)
+} else {
+  "Follow the mist. Touch the floor for tracer, the hull to patch it, or a hatch to shut it."
+}
 
 // The time that has passed and hasn't yet made a whole tick, in milliseconds.
 var unspent = tick_milliseconds / 4.0
@@ -28,13 +43,47 @@ pub fn advance(milliseconds: F64) -> List<Event> {
   while @unspent >= tick_milliseconds {
     @game.tick()
     @unspent -= tick_milliseconds
+    if @game.ticks % ticks_between_readings == 0 { read_instruments() }
   }
 
-  @game.take_events()
+  events = @game.take_events()
+  for event in events { announce(event) }
+  events
+}
+
+fn read_instruments() { @readings = Readings.of(@game) }
+
+fn announce(event: Event) {
+  text = words.news(@game.station, event) else return
+  toasts.show(text, kind: if event is :patched(_) { :success } else { :info }, duration: 4s)
 }
 
 pub fn resize(window: Vec2) {
   if @viewport.window != window { @viewport.window = window }
+}
+
+// ## Orders
+
+fn touch(target: Target) {
+  @game.act_on(target)
+  @chosen_room = target.room() else @chosen_room
+  read_instruments()
+}
+
+pub fn toggle_seal() {
+  if @readings.gauges[@chosen_room].is_shut {
+    @game.unseal(@chosen_room)
+  } else {
+    @game.seal(@chosen_room)
+  }
+
+  read_instruments()
+}
+
+pub fn toggle_pump(setting: Setting) {
+  is_on = @game.station.air.pumps[@chosen_room].setting == setting
+  @game.set_pump(@chosen_room, if is_on { :off } else { setting })
+  read_instruments()
 }
 
 // ## The pointer
@@ -46,7 +95,7 @@ fn target_of(event: PointerEvent) -> Target? {
 pub fn move_pointer(event: PointerEvent) { @hovered = target_of(event) }
 
 pub fn lift(event: PointerEvent) {
-  if target_of(event) is some(found) { @game.act_on(found) }
+  if target_of(event) is some(found) { touch(found) }
 }
 
 pub fn leave() { @hovered = none }

@@ -13,6 +13,13 @@ pub type Target =
 
 pub const pump_radius: F32 = 1.15
 
+pub fn Target.room(self) -> Size? {
+  match self {
+    :hatch(_) => none
+    :pump(room) | :floor(room, _) | :hull(room, _) => room
+  }
+}
+
 pub fn under(deck: Deck, at: Vec2) -> Target? {
   for k in 0..deck.plan.links.size {
     if (deck.hatch_center(k) - at).length() < 2 { return :hatch(k) }

@@ -17,17 +17,19 @@ pub fn Viewport.turned(self, v: Vec2) -> Vec2 {
   if @is_upright() { vec2(v.y, v.x) } else { v }
 }
 
-// How many pixels a tile takes when the whole station is in view.
-fn Viewport.fit(self) -> F32 {
+// How many pixels a tile takes.
+pub fn Viewport.tile_pixels(self) -> F32 {
   free = @turned(vec2(@window.x, max(@window.y - 2 * panel_height, @window.y / 2)))
   max(min(free.x / F32(plan.width), free.y / F32(plan.height)), 0.01)
 }
 
 pub fn Viewport.to_world(self, pixel: Vec2) -> Vec2 {
-  middle + @turned(pixel - @window / 2.0) / @fit()
+  middle + @turned(pixel - @window / 2.0) / @tile_pixels()
 }
 
-pub fn Viewport.to_window(self, at: Vec2) -> Vec2 { @turned(at - middle) * @fit() + @window / 2.0 }
+pub fn Viewport.to_window(self, at: Vec2) -> Vec2 {
+  @turned(at - middle) * @tile_pixels() + @window / 2.0
+}
 
 pub fn Viewport.camera(self) -> Camera2d {
   top_left = @to_world(Vec2.zero())

@@ -46,7 +46,9 @@ pub fn Scar.frost_at(self, at: Vec2, caretaker: Figure, light: Light) -> Rgba? {
   glint = noise(at * 11.0).powi(8) * saturate(sin(light.time * 2.5 + noise(at * 4.0) * 30)) * 7
   color = rgb(0.16, 0.4, 0.85).mix(rgb(0.55, 0.75, 1), crystals) * (0.75 + lamp * 0.4 + glint)
   pinhole = light.cover(box_distance(offset + vec2(0, 0.3), vec2(0.07, 0.4), 0.07))
-  (color * (1 - pinhole)).with_alpha(saturate(crystals) * showing * smoothstep(-0.5, -0.2, offset.y))
+  (color * (1 - pinhole)).with_alpha(
+    saturate(crystals) * showing * smoothstep(-0.5, -0.2, offset.y)
+  )
 }
 
 // Spines spread from the hole, each to its own length, with barbs that slant away from them.
@@ -58,7 +60,8 @@ fn ferns(offset: Vec2, radius: F32, seed: F32) -> F32 {
   aside = (angle - spine * (pi / 8)).abs() * distance
   left = saturate(1 - distance / length)
   stem = smoothstep(0.06, 0.01, aside)
-  barbs = smoothstep(0.065, 0.02, repeated(distance - aside * 1.2, 0.22).abs()) * smoothstep(left * 0.7 + 0.01, 0, aside)
+  barbs = smoothstep(0.065, 0.02, repeated(distance - aside * 1.2, 0.22).abs())
+    * smoothstep(left * 0.7 + 0.01, 0, aside)
   crust = smoothstep(0.75, 0, distance / radius) * (0.45 + noise(offset * 9.0) * 0.6)
   max(stem, barbs * 0.8) * smoothstep(0, 0.3, left) * 0.85 + crust
 }
@@ -71,7 +74,8 @@ pub fn Scar.patch_at(self, at: Vec2, light: Light) -> Rgba? {
   edge = box_distance(offset, vec2(0.85, 0.55), 0.14)
   rivet = light.cover((offset.abs() - vec2(0.6, 0.3)).length() - 0.08)
   weld = (rgb(0.05, 0.04, 0.03) + rgb(5, 1.8, 0.5) * exp(-@mended * 0.6))
-  plate = rgb(0.75, 0.3, 0.05).mix(rgb(0.08, 0.04, 0.02), rivet)
+  plate = rgb(0.75, 0.3, 0.05)
+    .mix(rgb(0.08, 0.04, 0.02), rivet)
     .mix(rgb(0.2, 2, 0.8), light.cover(offset.length() - 0.15))
     .mix(weld, light.cover(-0.09 - edge))
   ring = exp(-((offset.length() - sqrt(@mended) * 3) * 6).powi(2)) * smoothstep(1.2, 0, @mended)

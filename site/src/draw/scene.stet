@@ -20,7 +20,14 @@ import ./sky
 import ./tracer { Tracer }
 
 // All that moves only for the eye. It follows the game, and can't change it.
-pub type Scene { mist: Mist, tracer: Tracer, doors: List<Door>, fans: List<Fan>, scars: List<Scar>, time: F32 }
+pub type Scene {
+  mist: Mist,
+  tracer: Tracer,
+  doors: List<Door>,
+  fans: List<Fan>,
+  scars: List<Scar>,
+  time: F32,
+}
 
 pub fn Scene.new(game: Game) -> Scene {
   Scene {
@@ -119,8 +126,18 @@ fn Scene.draw_hull(self, edit pass: RenderPass, game: Game, light: Light) {
     shell => shell.quad(),
     (pixel, shell) => shell.wall_at(pixel.position_2d(), light),
   )
-  pass.draw_quads(scars, :alpha, scar => scar.quad(), (pixel, scar) => scar.frost_at(pixel.position_2d(), caretaker, light))
-  pass.draw_quads(scars, :premultiplied, scar => scar.quad(), (pixel, scar) => scar.patch_at(pixel.position_2d(), light))
+  pass.draw_quads(
+    scars,
+    :alpha,
+    scar => scar.quad(),
+    (pixel, scar) => scar.frost_at(pixel.position_2d(), caretaker, light),
+  )
+  pass.draw_quads(
+    scars,
+    :premultiplied,
+    scar => scar.quad(),
+    (pixel, scar) => scar.patch_at(pixel.position_2d(), light),
+  )
   pass.draw_quads(
     Buffer.of(@doors),
     :premultiplied,

@@ -1,0 +1,88 @@
+// The instruments and the controls that lie over the picture.
+import icons { Icon }
+import ./session
+
+// Where the air is. The three parts always fill the bar.
+pub view Ledger() {
+  tally = session.readings.tally
+
+  <section class="ledger" aria-label="Air">
+    <div class="bar" aria-hidden="true">
+      <span class="rooms" style.flex-grow={tally.rooms}></span>
+      <span class="tanks" style.flex-grow={tally.tanks}></span>
+      <span class="space" style.flex-grow={tally.space}></span>
+    </div>
+    <dl>
+      <div class="rooms"><dt>"Rooms"</dt><dd>{tally.rooms.with_commas()}</dd></div>
+      <div class="tanks"><dt>"Tanks"</dt><dd>{tally.tanks.with_commas()}</dd></div>
+      <div class="space"><dt>"Space"</dt><dd>{tally.space.with_commas()}</dd></div>
+      <div class="supply"><dt>"of"</dt><dd>"{tally.supply().with_commas()} kg"</dd></div>
+    </dl>
+  </section>
+}
+
+pub view Progress() {
+  readings = session.readings
+
+  <p class="progress">
+    <span class="leaks">
+      for k in 0..readings.leaks { <i class.patched={k < readings.patched}></i> }
+    </span>
+    "{readings.patched} of {readings.leaks} leaks patched"
+  </p>
+}
+
+// Each room's name and pressure, above and below its pump.
+pub view Gauges() {
+  <ul class="gauges" aria-label="Rooms">
+    for gauge in session.readings.gauges {
+      at = session.viewport.to_window(gauge.at)
+      <li
+        class.falling={gauge.is_falling}
+        class.chosen={gauge.room == session.chosen_room}
+        style.left="{at.x.round()}px"
+        style.top="{at.y.round()}px"
+        style.gap="{(session.viewport.tile_pixels() * 2.5).round()}px"
+      >
+        <b>{gauge.title}</b>
+        <span>{gauge.kilopascals()}<small>" kPa"</small></span>
+      </li>
+    }
+  </ul>
+}
+
+// The controls of the room that was last touched.
+pub view RoomControls() {
+  gauge = session.readings.gauges.get(session.chosen_room) else return
+
+  <section class="room" aria-label="Room">
+    <h2>{gauge.title}</h2>
+    <button
+      class="ghost small"
+      aria-pressed={gauge.is_shut}
+      data-tip="Shut or open all of its hatches"
+      data-tip-keys="S"
+      on.click={session.toggle_seal()}
+    >
+      <Icon name={icons.door_closed}/>"Seal"
+    </button>
+    <button
+      class="ghost small"
+      aria-pressed={gauge.pump == :emptying}
+      data-tip="Move its air into the tanks"
+      data-tip-keys="P"
+      on.click={session.toggle_pump(:emptying)}
+    >
+      <Icon name={icons.fan}/>"Pump out"
+    </button>
+    <button
+      class="ghost small"
+      aria-pressed={gauge.pump == :filling}
+      data-tip="Fill it from the tanks"
+      data-tip-keys="F"
+      on.click={session.toggle_pump(:filling)}
+    >
+      <Icon name={icons.wind}/>"Refill"
+    </button>
+  </section>
+}

@@ -1,0 +1,82 @@
+// What the station's instruments show.
+import shading { Vec2 }
+import ./air { Air, Setting, Tally }
+import ./game { Game, ticks_a_second }
+import ./room { kilogram, kilopascal }
+import ./route
+
+// `pressure` is in the air's own units.
+pub data Gauge {
+  key room: Size,
+  title: Text,
+  at: Vec2,
+  pressure: Int,
+  is_falling: Bool,
+  is_shut: Bool,
+  pump: Setting,
+}
+
+pub fn Gauge.kilopascals(self) -> Text { (F64(@pressure) / F64(kilopascal)).to_fixed(1) }
+
+// `capacity` is the most that the tanks can hold, in kilograms.
+pub data Readings {
+  number: Size,
+  seconds: Int,
+  tally: Tally,
+  capacity: Int,
+  patched: Size,
+  leaks: Size,
+  gauges: List<Gauge>,
+}
+
+pub fn Readings.of(game: Game) -> Readings {
+  station = game.station
+  Readings {
+    number: station.number,
+    seconds: (game.finished_at else game.ticks) / ticks_a_second,
+    tally: station.air.tally(),
+    capacity: station.air.capacity / kilogram,
+    patched: station.patched_count(),
+    leaks: station.leaks.size,
+    gauges: List.filled_by(station.air.rooms.size, room => gauge(game, room)),
+  }
+}
+
+fn gauge(game: Game, room: Size) -> Gauge {
+  air = game.station.air
+  Gauge {
+    room,
+    title: game.station.title(room),
+    at: game.station.deck.pump_tile(room).center(),
+    pressure: air.rooms[room].pressure(),
+    is_falling: outflow(air, room) > kilogram / 10_000,
+    is_shut: route.hatches_of(air, room).all(hatch => not air.hatches[hatch].is_open),
+    pump: air.pumps[room].setting,
+  }
+}
+
+// How much air left a room at the last step, by any way.
+fn outflow(air: Air, room: Size) -> Int {
+  var total = air.pumps[room].flow + air.rooms[room].holes.sum(hole => hole.flow)
+  for hatch in air.hatches {
+    if hatch.near == room { total += hatch.gaps.sum(gap => gap.flow) }
+    if hatch.far == room { total -= hatch.gaps.sum(gap => gap.flow) }
+  }
+
+  total
+}
+
+test "with every hatch shut, just the gauges of the rooms that have holes are falling" {
+  var played = Game(each(1..=20))
+  for room in 0..played.station.air.rooms.size { played.seal(room) }
+  for _ in 0..600 { played.tick() }
+  for seen in Readings.of(played).gauges {
+    expect seen.is_shut and seen.is_falling == played.station.air.rooms[seen.room].is_holed()
+  }
+}
+
+test "with the hatches open, a leak anywhere lowers every gauge" {
+  var played = Game(7)
+  for _ in 0..1800 { played.tick() }
+  expect Readings.of(played).gauges.all(seen => seen.is_falling)
+}

@@ -1,0 +1,60 @@
+// What the page says about the game.
+import ./air { hatch_limit }
+import ./game { Event, Game }
+import ./room { kilopascal }
+import ./route
+import ./station { Station }
+import ./target { Target }
+
+// What touching a target would do.
+pub fn hint(game: Game, target: Target) -> Text {
+  station = game.station
+  match target {
+    :hatch(number) if station.air.hatches[number].is_open =>
+      "Shut the hatch {between(station, number)}."
+    :hatch(number) if route.can_pass(station.air, number) =>
+      "Open the hatch {between(station, number)}."
+    :hatch(number) => refusal(station, number)
+    :pump(room) => match game.next_setting(room) {
+      :off => "Stop the pump in the {station.title(room)}."
+      :emptying => "Pump the {station.title(room)} into the tanks."
+      :filling => "Refill the {station.title(room)} from the tanks."
+    }
+    :floor(_, _) => "Go there and release a puff of tracer."
+    :hull(_, _) => "Go there and patch the hull."
+  }
+}
+
+pub fn news(station: Station, event: Event) -> Text? {
+  match event {
+    :puffed(_) => none
+    :refused(hatch) => refusal(station, hatch)
+    :patched(room) => "Patched a leak in the {station.title(room)}."
+    :missed => "There's no hole there. Tracer will show just where it is."
+    :tanks_full => "The tanks are full, so the pump has stopped."
+    :tanks_empty => "The tanks are empty, so the pump has stopped."
+  }
+}
+
+fn between(station: Station, number: Size) -> Text {
+  hatch = station.air.hatches[number]
+  "between the {station.title(hatch.near)} and the {station.title(hatch.far)}"
+}
+
+// The difference is rounded up, so that it never looks as though the hatch should have opened.
+fn refusal(station: Station, number: Size) -> Text {
+  (near, far) = (station.air.hatches[number].near, station.air.hatches[number].far)
+  fuller = if station.fullness(near) > station.fullness(far) { near } else { far }
+  strain = station.air.strain(number).ceil_div(kilopascal)
+  "{strain} kPa across this hatch, and it opens at {hatch_limit / kilopascal}."
+    + " Seal the {station.title(fuller)} and pump it out."
+}
+
+pub fn clock(seconds: Int) -> Text { "{seconds / 60}:{(seconds % 60).zero_pad(2)}" }
+
+// A share of the supply. It's rounded down, so that it's only 100% if nothing was lost.
+pub fn percent(part: Int, whole: Int) -> Text { "{part * 100 / whole}.{part * 1000 / whole % 10}%" }
+
+expect clock(65) == "1:05"
+expect percent(9999, 10_000) == "99.9%"
+expect percent(1, 40) == "2.5%"
