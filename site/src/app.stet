@@ -6,6 +6,7 @@ import shading { vec2 }
 import widgets/toasts
 import widgets/tooltips
 import ./draw/scene { Scene }
+import ./input
 import ./panels
 import ./session
 import ./words
@@ -37,20 +38,23 @@ task play {
     events = session.advance(now - last_frame)
     last_frame = now
     scene.follow(session.game, events)
-    scene.draw(canvas, session.game, session.viewport, session.hovered)
+    scene.draw(canvas, session.game, session.viewport, input.hovered)
   }
 }
 
 view Page() {
-  <main class="dark">
+  <main class="dark" on.keydown={input.press_key(event)}>
     <canvas
       role="img"
       aria-label="A space station seen from above, with mist drifting through its rooms"
-      class.aiming={session.hovered is not none}
+      class.aiming={input.hovered is not none}
       on.mount={@screen = element}
-      on.pointermove={session.move_pointer(event)}
-      on.pointerup={session.lift(event)}
-      on.pointerleave={session.leave()}
+      on.pointerdown={input.press(event)}
+      on.pointermove={input.move(event)}
+      on.pointerup={input.lift(event)}
+      on.pointercancel={input.cancel(event)}
+      on.pointerleave={input.leave()}
+      on.wheel={input.turn_wheel(event)}
     ></canvas>
     if @has_gpu == false { <p class="no-gpu">"This page needs WebGPU."</p> } else { <Instruments/> }
     <toasts.ToastList/>
@@ -69,7 +73,7 @@ view Instruments() {
   </header>
   <footer class="bottom">
     <panels.Progress/>
-    <p class="hint">{session.hint}</p>
+    <panels.Hint/>
     <panels.RoomControls/>
   </footer>
 }

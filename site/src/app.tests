@@ -187,3 +187,36 @@ test "the page says what a touch would do, and why a hatch refuses" {
     "60 kPa across this hatch, and it opens at 20. Seal the Greenhouse and pump it out.",
   )
 }
+
+test "the wheel zooms in, and a drag pans without touching anything" {
+  set_time_limit(2m)
+  (tab, here) = (open_station(), Station(7))
+  label = css(".gauges b", text: "Hub")
+  spread = tab.bounding_box(css(".gauges b", text: "Cupola")).x - tab.bounding_box(label).x
+  point_at(tab, here.deck.hatch_center(0))
+  tab.scroll_by(css("canvas"), 0.0, -400.0)
+  zoomed = tab.bounding_box(label).x
+  expect tab.bounding_box(css(".gauges b", text: "Cupola")).x - zoomed > spread * 1.2
+
+  tab.point_at(css("canvas"), 400.0, 300.0)
+  tab.pointer_down()
+  tab.point_at(css("canvas"), 440.0, 300.0)
+  tab.pointer_up()
+  expect 25.0 < tab.bounding_box(label).x - zoomed < 42.0
+  expect tab.texts(css(".room h2")) == ["Hub"]
+}
+
+test "the keys aim at a hatch and shut it, and work the room's pump" {
+  set_time_limit(2m)
+  tab = open_station()
+  for _ in 0..5 { tab.press("down") }
+  tab.press("e")
+  expect tab.is_visible("Open the hatch between the Hub and the Reactor.")
+
+  tab.press("p")
+  expect tab.attribute("Pump out", "aria-pressed") == "true"
+  tab.press("f")
+  expect tab.attribute("Pump out", "aria-pressed") == "false"
+  tab.press("s")
+  expect tab.attribute("Seal", "aria-pressed") == "true"
+}

@@ -1,6 +1,8 @@
 // The instruments and the controls that lie over the picture.
 import icons { Icon }
+import ./input
 import ./session
+import ./words
 
 // Where the air is. The three parts always fill the bar.
 pub view Ledger() {
@@ -85,4 +87,14 @@ pub view RoomControls() {
       <Icon name={icons.wind}/>"Refill"
     </button>
   </section>
+}
+
+pub view Hint() {
+  <p class="hint">
+    if input.hovered is some(target) {
+      {words.hint(session.game, target)}
+    } else {
+      "Follow the mist. Touch the floor for tracer, the hull to patch it, or a hatch to shut it."
+    }
+  </p>
 }

@@ -1,6 +1,7 @@
 // The page's state: the game that's being played, and the part of it that the window shows.
+import extra/gestures { Motion }
 import router
-import shading { Vec2, vec2 }
+import shading { Vec2 }
 import widgets/toasts
 import ./air { Setting }
 import ./game { Event, Game }
@@ -18,15 +19,6 @@ pub var game = Game(first_number())
 pub var readings = Readings.of(@game)
 pub var chosen_room: Size = 0
 pub var viewport = Viewport {}
-
-// What the pointer is over.
-pub var hovered: Target? = none
-
-pub live hint = if @hovered is some(target) {
-  words.hint(@game, target)
-} else {
-  "Follow the mist. Touch the floor for tracer, the hull to patch it, or a hatch to shut it."
-}
 
 // The time that has passed and hasn't yet made a whole tick, in milliseconds.
 var unspent = tick_milliseconds / 4.0
@@ -58,13 +50,16 @@ fn announce(event: Event) {
   toasts.show(text, kind: if event is :patched(_) { :success } else { :info }, duration: 4s)
 }
 
+// A window of a new size shows the whole station again.
 pub fn resize(window: Vec2) {
-  if @viewport.window != window { @viewport.window = window }
+  if @viewport.window != window { @viewport = Viewport { window } }
 }
+
+pub fn look(motion: Motion) { @viewport.follow(motion) }
 
 // ## Orders
 
-fn touch(target: Target) {
+pub fn touch(target: Target) {
   @game.act_on(target)
   @chosen_room = target.room() else @chosen_room
   read_instruments()
@@ -85,17 +80,3 @@ pub fn toggle_pump(setting: Setting) {
   @game.set_pump(@chosen_room, if is_on { :off } else { setting })
   read_instruments()
 }
-
-// ## The pointer
-
-fn target_of(event: PointerEvent) -> Target? {
-  target.under(@game.station.deck, @viewport.to_world(vec2(F32(event.x), F32(event.y))))
-}
-
-pub fn move_pointer(event: PointerEvent) { @hovered = target_of(event) }
-
-pub fn lift(event: PointerEvent) {
-  if target_of(event) is some(found) { touch(found) }
-}
-
-pub fn leave() { @hovered = none }

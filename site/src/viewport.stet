@@ -1,5 +1,6 @@
 // Which part of the world the window shows.
 import shading { Camera2d, Vec2, vec2 }
+import extra/gestures { Motion, Placement }
 import ./plan
 
 const middle = vec2(F32(plan.width), F32(plan.height)) / 2.0
@@ -7,8 +8,10 @@ const middle = vec2(F32(plan.width), F32(plan.height)) / 2.0
 // The page's panels take this many pixels above the station, and as many below it.
 const panel_height: F32 = 56
 
-// `window` is in CSS pixels.
-pub data Viewport { window: Vec2 = vec2(960, 600) }
+const closest_zoom = 4.0
+
+// `window` is in CSS pixels, and `placement` is how far the viewer has zoomed in and panned.
+pub data Viewport { window: Vec2 = vec2(960, 600), placement: Placement = Placement {} }
 
 // In a tall window, x and y change places, so that the station stands on its end.
 pub fn Viewport.is_upright(self) -> Bool { @window.y > @window.x }
@@ -18,17 +21,30 @@ pub fn Viewport.turned(self, v: Vec2) -> Vec2 {
 }
 
 // How many pixels a tile takes.
-pub fn Viewport.tile_pixels(self) -> F32 {
+pub fn Viewport.tile_pixels(self) -> F32 { @fit() * F32(@placement.scale) }
+
+// The same when the whole station is in view.
+fn Viewport.fit(self) -> F32 {
   free = @turned(vec2(@window.x, max(@window.y - 2 * panel_height, @window.y / 2)))
   max(min(free.x / F32(plan.width), free.y / F32(plan.height)), 0.01)
 }
 
 pub fn Viewport.to_world(self, pixel: Vec2) -> Vec2 {
-  middle + @turned(pixel - @window / 2.0) / @tile_pixels()
+  (x, y) = @placement.point_under(F64(pixel.x), F64(pixel.y))
+  middle + @turned(vec2(F32(x), F32(y)) - @window / 2.0) / @fit()
 }
 
 pub fn Viewport.to_window(self, at: Vec2) -> Vec2 {
-  @turned(at - middle) * @tile_pixels() + @window / 2.0
+  unzoomed = @turned(at - middle) * @fit() + @window / 2.0
+  unzoomed * F32(@placement.scale) + vec2(F32(@placement.x), F32(@placement.y))
+}
+
+// Zooms or pans, but never to anything that isn't in the view of the whole station.
+pub fn Viewport.follow(edit self, motion: Motion) {
+  @placement.follow(motion, min_scale: 1.0, max_scale: closest_zoom)
+  slack = max(@placement.scale - 1.0, 0.0)
+  @placement.x = @placement.x.clamp(-slack * F64(@window.x), 0.0)
+  @placement.y = @placement.y.clamp(-slack * F64(@window.y), 0.0)
 }
 
 pub fn Viewport.camera(self) -> Camera2d {
@@ -45,4 +61,15 @@ test "the whole station is in view, in a wide window and in a tall one" {
       expect (viewport.to_world(pixel) - corner).length() < 0.01
     }
   }
+}
+
+test "zooming keeps what's under the pointer there, and panning stops at the edge" {
+  var viewport = Viewport {}
+  (whole, under) = (viewport.camera(), viewport.to_world(vec2(300, 200)))
+  viewport.follow(Motion { x: 300.0, y: 200.0, scale: 2.0 })
+  expect (viewport.to_window(under) - vec2(300, 200)).length() < 0.01
+  expect (viewport.camera().size * 2.0 - whole.size).length() < 0.01
+
+  viewport.follow(Motion { x: 0.0, y: 0.0, dx: 9000.0, dy: 9000.0 })
+  expect (viewport.camera().top_left - whole.top_left).length() < 0.01
 }

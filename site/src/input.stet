@@ -1,0 +1,79 @@
+// The pointer and the keyboard. Both aim at a place in the station, and touch it.
+import extra/gestures
+import shading { Vec2, vec2 }
+import widgets/shortcuts { Command }
+import ./plan
+import ./session
+import ./target
+import ./tiles { Side }
+
+var pointers = gestures.Pointers.new()
+var listener = shortcuts.Listener()
+
+// The place that's aimed at, and what's there.
+pub var aim: Vec2? = none
+pub live hovered = if @aim is some(at) { target.under(session.game.station.deck, at) } else { none }
+
+fn touch() {
+  if @hovered is some(found) { session.touch(found) }
+}
+
+// ## The pointer
+// A press that moves is a pan or a pinch, and one that doesn't is a touch.
+
+fn aim_with(event: PointerEvent) { @aim = session.viewport.to_world(vec2(F32(event.x), F32(event.y))) }
+
+pub fn press(event: PointerEvent) {
+  if event.button == 0 { @pointers.press(event) }
+}
+
+pub fn move(event: PointerEvent) {
+  if @pointers.move(event) is some(motion) { session.look(motion) }
+  aim_with(event)
+}
+
+pub fn lift(event: PointerEvent) {
+  aim_with(event)
+  if @pointers.lift(event) { touch() }
+}
+
+pub fn cancel(event: PointerEvent) { @pointers.cancel(event) }
+
+pub fn leave() { @aim = none }
+
+pub fn turn_wheel(event: PointerEvent) {
+  event.prevent_default()
+  session.look(gestures.wheel(event, always_zooms: true))
+}
+
+// ## The keyboard
+
+pub type Action = aim(Side) | touch | seal | pump_out | refill
+
+pub const commands: List<Command<Action>> = [
+  Command { id: :aim(:west), label: "Aim left", keys: "left" },
+  Command { id: :aim(:east), label: "Aim right", keys: "right" },
+  Command { id: :aim(:north), label: "Aim up", keys: "up" },
+  Command { id: :aim(:south), label: "Aim down", keys: "down" },
+  Command { id: :touch, label: "Touch what's aimed at", keys: "e" },
+  Command { id: :seal, label: "Seal or open the room", keys: "s" },
+  Command { id: :pump_out, label: "Pump the room out", keys: "p" },
+  Command { id: :refill, label: "Refill the room", keys: "f" },
+]
+
+pub fn press_key(event: KeyEvent) {
+  action = @listener.press(event, commands) else return
+  match action {
+    :aim(side) => nudge(side)
+    :touch => touch()
+    :seal => session.toggle_seal()
+    :pump_out => session.toggle_pump(:emptying)
+    :refill => session.toggle_pump(:filling)
+  }
+}
+
+// The keys begin aiming from the caretaker.
+fn nudge(side: Side) {
+  moved = (@aim else session.game.caretaker.at) + session.viewport.turned(side.direction())
+  @aim = moved.max(Vec2.zero()).min(vec2(F32(plan.width), F32(plan.height)))
+}
