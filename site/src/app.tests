@@ -1,6 +1,7 @@
 import test_tabs { BrowserTab, css, open_tab, wait }
 import ./route
 import ./station { Station }
+import ./draw/furniture
 import ./helpers {
   brightness, color, colors_around, draw, hue, hues_around, open_station, point_at, touch,
 }
@@ -219,4 +220,18 @@ test "the keys aim at a hatch and shut it, and work the room's pump" {
   expect tab.attribute("Pump out", "aria-pressed") == "false"
   tab.press("s")
   expect tab.attribute("Seal", "aria-pressed") == "true"
+}
+
+test "each room has its own furniture" {
+  set_time_limit(2m)
+  (tab, here) = (open_station(), Station(7))
+  draw(tab)
+  pieces = furniture.pieces(here.deck.plan)
+  for piece in pieces.filter(piece => piece.model == :core) {
+    seen = color(tab, piece.at)
+    expect seen.b > 150 and seen.r > seen.g
+  }
+
+  // The greenhouse is room 1, and each room has four pieces.
+  expect colors_around(tab, pieces[4].at, 0.6).count(seen => Int(seen.g) > Int(seen.b) + 35) > 8
 }

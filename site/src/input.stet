@@ -1,6 +1,6 @@
 // The pointer and the keyboard. Both aim at a place in the station, and touch it.
-import extra/gestures
 import shading { Vec2, vec2 }
+import extra/gestures
 import widgets/shortcuts { Command }
 import ./plan
 import ./session
@@ -21,7 +21,9 @@ fn touch() {
 // ## The pointer
 // A press that moves is a pan or a pinch, and one that doesn't is a touch.
 
-fn aim_with(event: PointerEvent) { @aim = session.viewport.to_world(vec2(F32(event.x), F32(event.y))) }
+fn aim_with(event: PointerEvent) {
+  @aim = session.viewport.to_world(vec2(F32(event.x), F32(event.y)))
+}
 
 pub fn press(event: PointerEvent) {
   if event.button == 0 { @pointers.press(event) }

@@ -63,8 +63,10 @@ pub data Module { kind: Kind, bay: Bay, body: Slab, across: Slab, down: Slab }
 
 // How far a point is outside the module's floor. On the floor, that's negative.
 pub fn Module.distance(self, at: Vec2) -> F32 {
-  min(@body.distance(at), min(@across.distance(at), @down.distance(at)))
+  min(@body.distance(at), @tube_distance(at))
 }
+
+pub fn Module.tube_distance(self, at: Vec2) -> F32 { min(@across.distance(at), @down.distance(at)) }
 
 // The way toward the nearest wall from inside, and away from it from outside. It's 1.0 long.
 pub fn Module.outward(self, at: Vec2) -> Vec2 {

@@ -1,7 +1,7 @@
 // The page's state: the game that's being played, and the part of it that the window shows.
-import extra/gestures { Motion }
 import router
 import shading { Vec2 }
+import extra/gestures { Motion }
 import widgets/toasts
 import ./air { Setting }
 import ./game { Event, Game }

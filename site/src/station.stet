@@ -77,7 +77,7 @@ fn puncture(deck: Deck, edit rooms: List<Room>, breached: Size, edit rng: Rng) -
 fn can_be_holed(deck: Deck, room: Size, wall: Wall) -> Bool {
   module = deck.plan.modules[room]
   module.body.distance(wall.center()).abs() < 0.05
-    and min(module.across.distance(wall.center()), module.down.distance(wall.center())) > 1.0
+    and module.tube_distance(wall.center()) > 1.0
 }
 
 pub fn Station.hole(self, leak: Leak) -> Hole { @air.rooms[leak.room].holes[leak.hole] }

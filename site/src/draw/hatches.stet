@@ -40,8 +40,6 @@ pub fn Door.quad(self) -> Quad { Quad.square(@at, 3) }
 pub fn Door.color_at(self, at: Vec2, light: Light) -> Rgba {
   shake = sin(light.time * 45) * @rattle * 0.12
   offset = vec2((at - @at).dot(@forward), (at - @at).cross(@forward).abs())
-  sill =
-    rgb(0.012, 0.014, 0.02).opaque() * (light.cover(box_distance(offset, vec2(0.42, 1.5), 0)) * 0.7)
 
   on_leaf = offset - vec2(shake, @opening * 1.42)
   stripe = light.cover(repeated(on_leaf.y + on_leaf.x, 0.62).abs() - 0.155)
@@ -58,8 +56,7 @@ pub fn Door.color_at(self, at: Vec2, light: Light) -> Rgba {
   halo = (
     lamp * (exp(-max(lamp_edge, 0) * 4.5) * 0.1 * shading.smoothstep(3, 2.6, offset.y))
   ).with_alpha(0)
-  sill
-      .mix(leaf.opaque(), light.cover(leaf_edge))
+  (leaf.opaque() * light.cover(leaf_edge))
       .mix(collar.opaque(), light.cover(collar_edge))
       .mix(lamp.opaque(), light.cover(lamp_edge))
     + halo

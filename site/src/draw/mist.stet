@@ -71,7 +71,7 @@ fn Knot.drift(edit self, all: [Current], modules: [Module], time: F32, seconds: 
   module = modules.get(here.room) else return
 
   // The hull is heated, so mist clears before it gets there. That keeps it from giving a hole away.
-  in_tube = smoothstep(-0.1, -0.9, min(module.across.distance(@at), module.down.distance(@at)))
+  in_tube = smoothstep(-0.1, -0.9, module.tube_distance(@at))
   in_body = smoothstep(-0.5, -2.2, module.body.distance(@at))
   from_intake = if here.is_at_intake { 0 } else { 1 }
   wanted = max(in_tube, in_body) * sqrt(saturate(here.density)) * F32(from_intake)
@@ -139,5 +139,5 @@ fn Thread.color(self, ribbon: Size) -> Rgba {
   crest = exp(-((@across - 0.45) * 4).powi(2)) * 0.5
   rush = smoothstep(0.05, 1.2, @speed)
   color = rgb(0.3, 0.42, 0.7).mix(rgb(0.5, 0.8, 1), rush)
-  color.with_alpha(saturate((body + crest) * @opacity * (0.42 + rush * 0.26)))
+  color.with_alpha(saturate((body + crest) * @opacity * (0.52 + rush * 0.26)))
 }

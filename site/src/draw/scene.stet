@@ -10,6 +10,7 @@ import ../viewport { Viewport }
 import ./figure { Figure }
 import ./film
 import ./frost { Scar }
+import ./furniture { Piece }
 import ./hatches { Door }
 import ./hull
 import ./light { Light }
@@ -23,6 +24,7 @@ import ./tracer { Tracer }
 pub type Scene {
   mist: Mist,
   tracer: Tracer,
+  furniture: Buffer<Piece>,
   doors: List<Door>,
   fans: List<Fan>,
   scars: List<Scar>,
@@ -33,6 +35,7 @@ pub fn Scene.new(game: Game) -> Scene {
   Scene {
     mist: Mist(game.station.deck),
     tracer: Tracer(),
+    furniture: Buffer.of(furniture.pieces(game.station.deck.plan)),
     doors: hatches.doors(game.station),
     fans: pumps.fans(game.station),
     scars: frost.scars(game.station),
@@ -100,6 +103,12 @@ fn Scene.draw_inside(self, edit pass: RenderPass, game: Game, light: Light) {
     :alpha,
     shell => shell.quad(),
     (pixel, shell) => shell.floor_at(pixel.position_2d(), light),
+  )
+  pass.draw_quads(
+    @furniture,
+    :premultiplied,
+    piece => piece.quad(),
+    (pixel, piece) => piece.color_at(pixel.position_2d(), light),
   )
   pass.draw_quads(
     shells,
