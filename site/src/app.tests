@@ -2,6 +2,7 @@ import test_tabs { BrowserTab, css, open_tab, wait }
 import ./route
 import ./station { Station }
 import ./draw/furniture
+import ./draw/outriggers
 import ./helpers {
   brightness, color, colors_around, draw, hue, hues_around, open_station, point_at, touch,
 }
@@ -17,7 +18,7 @@ test "the station is drawn over the stars and the planet, and its breached room 
   (tab, here) = (open_station(), Station(7))
   draw(tab)
   expect brightness(tab.color_at(css("canvas"), 8.0, 200.0)) < 30
-  planet = tab.color_at(css("canvas"), 790.0, 400.0)
+  planet = tab.color_at(css("canvas"), 790.0, 348.0)
   expect planet.b > 70
 
   for k, module in here.deck.plan.modules {
@@ -25,8 +26,9 @@ test "the station is drawn over the stars and the planet, and its breached room 
     skin = color(tab, corner - vec2(0.707, 0.707) * (module.body.corner + 0.6))
     expect brightness(skin) > 70
 
-    floor = color(tab, module.bay.middle().center() + vec2(2.0, 2.0))
-    if k == here.leaks[0].room { expect floor.r > floor.g }
+    // There's a strip light in each corner, just inside the skin.
+    strip = colors_around(tab, corner - vec2(0.707, 0.707) * (module.body.corner + 0.09), 0.12)
+    expect strip.any(seen => Int(seen.r) > Int(seen.g) + 50) == (k == here.leaks[0].room)
   }
 }
 
@@ -81,7 +83,7 @@ test "the caretaker goes where the floor is touched, and a ring shows what the p
   set_time_limit(2m)
   (tab, here) = (open_station(), Station(7))
   (start, goal) =
-    (here.deck.pump_tile(0).center() + vec2(0, 2.4), here.deck.pump_tile(3).center() + vec2(2, -2))
+    (here.deck.pump_tile(0).center() + vec2(0, 4), here.deck.pump_tile(3).center() + vec2(2, -2))
   draw(tab)
   expect hues_around(tab, start, 0.7).has(:orange) and not hues_around(tab, goal, 0.7).has(:orange)
 
@@ -210,7 +212,7 @@ test "the wheel zooms in, and a drag pans without touching anything" {
 test "the keys aim at a hatch and shut it, and work the room's pump" {
   set_time_limit(2m)
   tab = open_station()
-  for _ in 0..5 { tab.press("down") }
+  for _ in 0..3 { tab.press("down") }
   tab.press("e")
   expect tab.is_visible("Open the hatch between the Hub and the Reactor.")
 
@@ -234,4 +236,31 @@ test "each room has its own furniture" {
 
   // The greenhouse is room 1, and each room has four pieces.
   expect colors_around(tab, pieces[4].at, 0.6).count(seen => Int(seen.g) > Int(seen.b) + 35) > 8
+}
+
+test "the tanks fill one after another, and the wings, the dish and the capsule are there" {
+  set_time_limit(2m)
+  (tab, here) = (open_station(), Station(7))
+  draw(tab)
+  all = outriggers.outriggers(here.deck.plan)
+  expect Set.of(all.map(outrigger => outrigger.build)).size == 4
+  for outrigger in all {
+    seen = color(tab, outrigger.root + vec2(4.8, -1.6).rotate(outrigger.outward))
+    match outrigger.build {
+      :wing => expect seen.b > 70 and Int(seen.b) > Int(seen.r) + 30
+      :tanks => expect hue(seen) != :blue and brightness(seen) > 50
+      :dish | :capsule => expect brightness(seen) > 50
+    }
+  }
+
+  tanks = all.first_where(outrigger => outrigger.build == :tanks) else panic("there are tanks")
+  windows = [vec2(4.7, -2.7), vec2(4.7, 2.7), vec2(9.5, -2.7), vec2(9.5, 2.7)].map(
+    offset => tanks.root + offset.rotate(tanks.outward)
+  )
+  expect windows.map(at => hue(color(tab, at))) == [:orange, :orange, :dull, :dull]
+
+  tab.click("Pump out")
+  wait(6s)
+  draw(tab)
+  expect windows.map(at => hue(color(tab, at))) == [:orange, :orange, :orange, :dull]
 }

@@ -42,7 +42,7 @@ pub type Game {
 
 pub fn Game.new(number: Size) -> Game {
   here = Station(number)
-  start = here.deck.pump_tile(0).center() + shading.vec2(0, 2.4)
+  start = here.deck.pump_tile(0).center() + shading.vec2(0, 4)
   Game { station: here, caretaker: Caretaker { at: start } }
 }
 

@@ -16,6 +16,7 @@ import ./hull
 import ./light { Light }
 import ./marks
 import ./mist { Mist }
+import ./outriggers { Outrigger, Tanks }
 import ./pumps { Fan }
 import ./sky
 import ./tracer { Tracer }
@@ -25,6 +26,7 @@ pub type Scene {
   mist: Mist,
   tracer: Tracer,
   furniture: Buffer<Piece>,
+  outriggers: Buffer<Outrigger>,
   doors: List<Door>,
   fans: List<Fan>,
   scars: List<Scar>,
@@ -36,6 +38,7 @@ pub fn Scene.new(game: Game) -> Scene {
     mist: Mist(game.station.deck),
     tracer: Tracer(),
     furniture: Buffer.of(furniture.pieces(game.station.deck.plan)),
+    outriggers: Buffer.of(outriggers.outriggers(game.station.deck.plan)),
     doors: hatches.doors(game.station),
     fans: pumps.fans(game.station),
     scars: frost.scars(game.station),
@@ -80,6 +83,7 @@ pub fn Scene.draw(
   picture = frame.render_to_texture(width, height, transparent, (edit pass) => {
     pass.camera = camera
     draw_sky(edit pass, vec2(F32(width), F32(height)), light)
+    @draw_outriggers(edit pass, Tanks.of(game.station.air), light)
     @draw_inside(edit pass, game, light)
     @draw_hull(edit pass, game, light)
     draw_caretaker(edit pass, game, hovered, light)
@@ -94,6 +98,10 @@ pub fn Scene.draw(
 
 fn draw_sky(edit pass: RenderPass, size: Vec2, light: Light) {
   pass.fill(pixel => sky.color_at((pixel.uv - 0.5) * size / size.y, 1 / size.y, light))
+}
+
+fn Scene.draw_outriggers(self, edit pass: RenderPass, tanks: Tanks, light: Light) {
+  pass.draw_quads(@outriggers, :premultiplied, outrigger => outrigger.quad(), (pixel, outrigger) => outrigger.color_at(pixel.position_2d(), tanks, light))
 }
 
 fn Scene.draw_inside(self, edit pass: RenderPass, game: Game, light: Light) {

@@ -39,7 +39,7 @@ pub fn Tracer.release(edit self, at: Vec2) {
     if k / motes_per_puff == slot {
       angle = random(k * 3) * tau
       billow = 1 + 0.25 * (angle * 5 + F32(slot)).sin()
-      burst = direction(angle) * (sqrt(random(k * 3 + 1)) * billow * 4.6)
+      burst = direction(angle) * (sqrt(random(k * 3 + 1)) * billow * 6)
       mote = Mote { at, burst, life: 1, seed: random(k * 3 + 2) }
     }
   })
@@ -104,6 +104,6 @@ fn Mote.quad(self, light: Light) -> Quad {
 
 fn Mote.color_at(self, uv: Vec2) -> Rgba {
   softness = smoothstep(0.5, 0, (uv - 0.5).length())
-  fade = saturate(@life * 2) * (if @has_escaped { 0.9 } else if @is_haze() { 0.03 } else { 0.3 })
+  fade = saturate(@life * 2) * (if @has_escaped { 0.9 } else if @is_haze() { 0.06 } else { 0.5 })
   rgb(0.75, 1.2, 0.06).mix(rgb(0.12, 1.1, 0.3), @seed).with_alpha(softness * fade)
 }
