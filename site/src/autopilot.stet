@@ -1,0 +1,141 @@
+// How the caretaker works when nobody is playing. It gives the same orders as a player can. It
+// knows which rooms have holes, but finds each hole by following the draft.
+import shading { Vec2 }
+import ./air { Setting, hatch_limit }
+import ./draft
+import ./game { Game, ticks_a_second }
+import ./room { kilogram }
+import ./route
+import ./tiles { Tile }
+
+// It follows the draft for this many tiles before it releases another puff.
+const stride: F32 = 4
+
+pub type Intent = seeking | tracing(room: Size) | patching | locking_through(room: Size) | tidying
+
+// It rests between orders, so that someone who's watching can keep up.
+pub type Autopilot { pub readonly intent: Intent = :seeking, rest_ticks: Int = ticks_a_second }
+
+pub fn Autopilot.new() -> Autopilot { Autopilot {} }
+
+pub fn Autopilot.tick(edit self, edit game: Game) {
+  if game.errand is not none { return }
+  @rest_ticks -= 1
+  if @rest_ticks > 0 { return }
+  (intent, rest) = give_orders(edit game)
+  (@intent, @rest_ticks) = (intent, rest.ms() * ticks_a_second / 1000)
+}
+
+// Returns what it's up to, and how long to rest once the caretaker has done as it was told.
+fn give_orders(edit game: Game) -> (Intent, Duration) {
+  here = game.caretaker.room
+  goal = nearest_holed_room(game) else {
+    tidy(edit game)
+    return (:tidying, 500ms)
+  }
+
+  (hatch, next) =
+    route.first_hatch(game.station.air, here, goal) else return search(edit game, here)
+  if needs_airlock(game, hatch) {
+    even_out(edit game, here, next)
+    return (:locking_through(next), 200ms)
+  }
+
+  stop_pumps(edit game)
+  if not game.station.air.hatches[hatch].is_open { game.toggle_hatch(hatch) }
+  door = game.station.deck.hatch_center(hatch)
+  game.act_on(:floor(next, door.mix(game.station.deck.pump_tile(next).center(), 0.62)))
+  (:seeking, if next == goal { 1500ms } else { 700ms })
+}
+
+fn nearest_holed_room(game: Game) -> Size? {
+  distances = route.distances(game.station.air, game.caretaker.room)
+  game.station.leaks
+    .filter(leak => not game.station.hole(leak).is_patched)
+    .map(leak => leak.room)
+    .min_by(room => distances[room])
+}
+
+// ## Finding a hole
+
+fn search(edit game: Game, room: Size) -> (Intent, Duration) {
+  stop_pumps(edit game)
+  if route.hatches_of(game.station.air, room)
+      .any(hatch => game.station.air.hatches[hatch].is_open) {
+    game.seal(room)
+    return (:tracing(room), 1500ms)
+  }
+
+  // A room that's all but empty has no draft to follow, so there it goes by the frost.
+  is_empty = game.station.fullness(room) < 0.03
+  end = downwind(game)
+  for leak in copy game.station.leaks {
+    is_found = leak.room == room and (is_empty or leak.wall.tile == Tile.under(end))
+    if is_found and not game.station.hole(leak).is_patched {
+      game.act_on(:hull(room, leak.wall.center()))
+      return (:patching, 1200ms)
+    }
+  }
+
+  game.act_on(:floor(room, end))
+  (:tracing(room), 2500ms)
+}
+
+// Where the draft leads from the caretaker in one stride, or the hole that it gets to first.
+fn downwind(game: Game) -> Vec2 {
+  currents = draft.currents(game.station)
+  var at = game.caretaker.at
+  for _ in 0..40 {
+    if draft.current_at(currents, at).outlet != Vec2.zero() { break }
+    at = draft.slide(
+      currents,
+      at,
+      draft.velocity_at(currents, at).normalize_or_zero() * (stride / 40),
+    )
+  }
+
+  at
+}
+
+// ## Pumping
+
+// Once the pumps have started, they run until the hatch would open with plenty to spare.
+fn needs_airlock(game: Game, hatch: Size) -> Bool {
+  air = game.station.air
+  is_pumping = air.pumps.any(pump => pump.setting != :off)
+  not route.can_pass(air, hatch) or (is_pumping and air.strain(hatch) > hatch_limit / 3)
+}
+
+// Empties the fuller of two rooms into the tanks. If those are full, it fills the other from them.
+fn even_out(edit game: Game, one: Size, other: Size) {
+  game.seal(one)
+  game.seal(other)
+  (high, low) = if game.station.fullness(one) > game.station.fullness(other) {
+    (one, other)
+  } else {
+    (other, one)
+  }
+
+  has_room = game.station.air.tanks < game.station.air.capacity - 10 * kilogram
+  stop_pumps(edit game)
+  if has_room { game.set_pump(high, :emptying) } else { game.set_pump(low, :filling) }
+}
+
+fn stop_pumps(edit game: Game) {
+  for room in 0..game.station.air.pumps.size { game.set_pump(room, :off) }
+}
+
+// With every leak patched, it refills the rooms that are low, and opens the hatches one by one.
+fn tidy(edit game: Game) {
+  for room in 0..game.station.air.pumps.size {
+    is_low = game.station.fullness(room) < 0.85 and game.station.air.tanks > 15 * kilogram
+    game.set_pump(room, if is_low { :filling } else { :off })
+  }
+
+  for hatch in 0..game.station.air.hatches.size {
+    if not game.station.air.hatches[hatch].is_open and route.can_pass(game.station.air, hatch) {
+      game.toggle_hatch(hatch)
+      return
+    }
+  }
+}

@@ -1,0 +1,48 @@
+import ./plan
+
+// Lets the autopilot play for up to ten minutes, and returns whether it patched every leak.
+fn finishes(edit game: Game) -> Bool {
+  var pilot = Autopilot()
+  for _ in 0..600 * ticks_a_second {
+    if game.score() is not none { return true }
+    pilot.tick(edit game)
+    game.tick()
+  }
+
+  false
+}
+
+test "the autopilot saves most of the air on each of forty stations, and never misses a hole" {
+  var game = Game(each(1..=40))
+  expect finishes(edit game)
+  expect game.station.air.tally().aboard() * 100 > game.station.air.tally().supply() * 75
+  expect not game.take_events().has(:missed)
+}
+
+test "a station can still be patched after all of its rooms have emptied" {
+  set_time_limit(2m)
+  var game = Game(7)
+  for _ in 0..1800 * ticks_a_second { game.tick() }
+  expect game.station.fullness(0) < 0.03
+  expect finishes(edit game)
+}
+
+type Meddling = hatch(u8) | pump(u8, Setting) | seal(u8) | wait(u8)
+
+test "nothing that a player does to the hatches and pumps makes a station impossible" (
+  number: u32,
+  moves: [Meddling; 12],
+) {
+  set_time_limit(3m)
+  var game = Game(number)
+  for move in moves {
+    match move {
+      :hatch(k) => game.toggle_hatch(Int(k) % game.station.air.hatches.size)
+      :pump(k, setting) => game.set_pump(Int(k) % plan.module_count, setting)
+      :seal(k) => game.seal(Int(k) % plan.module_count)
+      :wait(time) => for _ in 0..Int(time) * 5 { game.tick() }
+    }
+  }
+
+  expect finishes(edit game)
+}
