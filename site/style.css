@@ -74,7 +74,8 @@ canvas.aiming { cursor: pointer; }
 .room { justify-self: end; display: flex; align-items: center; gap: 4px; padding: 3px 3px 3px 14px; }
 .room h2 { margin: 0 8px 0 0; font-size: 13px; }
 .room button { white-space: nowrap; }
-.room button[aria-pressed="true"] { color: #1b1200; background: var(--tanks); }
+.hint span { color: var(--dim); }
+.top button[aria-pressed="true"], .room button[aria-pressed="true"] { color: #1b1200; background: var(--tanks); }
 
 /* A pile of toasts would hide a room, so the newest takes the place of the hint. */
 .toasts { --toasts-inset: auto 0 10px 0; width: fit-content; max-width: min(620px, 100vw - 12px); margin-inline: auto; pointer-events: none; }

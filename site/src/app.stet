@@ -29,6 +29,7 @@ task find_gpu {
 
 task play {
   run while @has_gpu == true and @screen is some(canvas)
+  restart on session.round
 
   var scene = Scene(session.game), last_frame = await Window.next_frame()
   loop {
@@ -70,6 +71,7 @@ view Instruments() {
       <p>"Station {session.readings.number} · {words.clock(session.readings.seconds)}"</p>
     </hgroup>
     <panels.Ledger/>
+    <panels.Menu/>
   </header>
   <footer class="bottom">
     <panels.Progress/>

@@ -1,4 +1,4 @@
-import test_tabs { BrowserTab, css, open_tab, wait }
+import test_tabs { BrowserTab, becomes_true, css, open_tab, wait }
 import ./route
 import ./station { Station }
 import ./draw/furniture
@@ -263,4 +263,28 @@ test "the tanks fill one after another, and the wings, the dish and the capsule 
   wait(6s)
   draw(tab)
   expect windows.map(at => hue(color(tab, at))) == [:orange, :orange, :orange, :dull]
+}
+
+test "the caretaker works alone until the station is touched" {
+  set_time_limit(2m)
+  tab = open_station(address: "/")
+  expect tab.attribute("Watch", "aria-pressed") == "true"
+  expect tab.has_text(
+    css(".hint"),
+    "The caretaker is following the mist. Touch the station to take over.",
+  )
+
+  tab.click("Seal")
+  expect tab.attribute("Watch", "aria-pressed") == "false"
+  expect tab.has_text(css(".hint"), "Follow the mist.")
+}
+
+test "left to watch, the caretaker saves the station and moves on to another" {
+  set_time_limit(3m)
+  tab = open_station()
+  tab.click("Watch")
+  expect becomes_true(90s, () => tab.is_visible("4 of 4 leaks patched"))
+  wait(13s)
+  expect not tab.has_text(css("hgroup"), "Station 7 ")
+  expect tab.has_text(css(".progress"), "0 of ") and figures(tab)[2] < 10
 }

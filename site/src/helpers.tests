@@ -1,17 +1,17 @@
-// Helpers for the tests that open the page. They all use station 7, in a small window.
+// Helpers for the tests that open the page. They use a small window, and mostly station 7.
 import shading { Vec2, vec2 }
 import test_tabs { BrowserTab, TestColor, css, open_blank_tab, wait }
 import ./viewport { Viewport }
 
 pub const window = vec2(800, 560)
 
-pub fn open_station() -> BrowserTab {
+pub fn open_station(address: Str = "/?station=7") -> BrowserTab {
   tab = open_blank_tab()
   tab.add_gpu()
   tab.resize(800, 560)
   tab.set_frame_rate(10)
   tab.set_gpu_drawing(false)
-  tab.visit("/?station=7")
+  tab.visit(address)
   tab
 }
 

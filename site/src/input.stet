@@ -50,7 +50,7 @@ pub fn turn_wheel(event: PointerEvent) {
 
 // ## The keyboard
 
-pub type Action = aim(Side) | touch | seal | pump_out | refill
+pub type Action = aim(Side) | touch | seal | pump_out | refill | watch | new_station
 
 pub const commands: List<Command<Action>> = [
   Command { id: :aim(:west), label: "Aim left", keys: "left" },
@@ -61,6 +61,8 @@ pub const commands: List<Command<Action>> = [
   Command { id: :seal, label: "Seal or open the room", keys: "s" },
   Command { id: :pump_out, label: "Pump the room out", keys: "p" },
   Command { id: :refill, label: "Refill the room", keys: "f" },
+  Command { id: :watch, label: "Watch, or take over", keys: "w" },
+  Command { id: :new_station, label: "Go to a new station", keys: "n" },
 ]
 
 pub fn press_key(event: KeyEvent) {
@@ -71,6 +73,8 @@ pub fn press_key(event: KeyEvent) {
     :seal => session.toggle_seal()
     :pump_out => session.toggle_pump(:emptying)
     :refill => session.toggle_pump(:filling)
+    :watch => session.watch(not session.is_watching)
+    :new_station => session.start_another()
   }
 }
 

@@ -93,8 +93,22 @@ pub view Hint() {
   <p class="hint">
     if input.hovered is some(target) {
       {words.hint(session.game, target)}
+    } else if session.intent is some(intent) {
+      "{words.narration(session.game.station, intent)} "
+      <span>"Touch the station to take over."</span>
     } else {
       "Follow the mist. Touch the floor for tracer, the hull to patch it, or a hatch to shut it."
     }
   </p>
+}
+
+pub view Menu() {
+  <nav aria-label="Game">
+    <button class="ghost small" aria-pressed={session.is_watching} aria-label="Watch" data-tip="Let the caretaker work alone" data-tip-keys="W" on.click={session.watch(not session.is_watching)}>
+      <Icon name={icons.eye}/><span class="wide-only">"Watch"</span>
+    </button>
+    <button class="ghost small" aria-label="New station" data-tip="Leave this station for another" data-tip-keys="N" on.click={session.start_another()}>
+      <Icon name={icons.satellite}/><span class="wide-only">"New station"</span>
+    </button>
+  </nav>
 }

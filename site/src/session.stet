@@ -4,6 +4,7 @@ import shading { Vec2 }
 import extra/gestures { Motion }
 import widgets/toasts
 import ./air { Setting }
+import ./autopilot { Autopilot }
 import ./game { Event, Game }
 import ./readings { Readings }
 import ./target { Target }
@@ -15,7 +16,18 @@ const tick_milliseconds = 1000.0 / 60.0
 // Figures that changed on every frame would be too restless to read.
 const ticks_between_readings = 15
 
-pub var game = Game(first_number())
+const last_station = 9999
+
+pub var game = Game(named_station() else any_station())
+
+// How many games there have been before this one.
+pub var round = 0
+
+// The caretaker works alone until someone takes over, unless the address asked for a station.
+var pilot: Autopilot? = if named_station() is none { Autopilot() } else { none }
+pub live intent = @pilot?.intent
+pub live is_watching = @pilot is not none
+
 pub var readings = Readings.of(@game)
 pub var chosen_room: Size = 0
 pub var viewport = Viewport {}
@@ -24,15 +36,31 @@ pub var viewport = Viewport {}
 var unspent = tick_milliseconds / 4.0
 
 // The address can name a station, as in /?station=7.
-fn first_number() -> Size {
-  named = router.query("station")?.parse_digits(10)
-  if named is some(number) and number <= 9999 { Size(number) } else { 1 + Random.below(9999) }
+fn named_station() -> Size? {
+  number = try (try router.query("station")).parse_digits(10)
+  if number <= last_station { Size(number) } else { none }
 }
+
+fn any_station() -> Size { 1 + Random.below(last_station) }
+
+pub fn start_another() { start(any_station()) }
+
+pub fn start(number: Size) {
+  @game = Game(number)
+  @round += 1
+  @chosen_room = 0
+  @viewport = Viewport { window: @viewport.window }
+  if @is_watching { @pilot = Autopilot() }
+  read_instruments()
+}
+
+pub fn watch(is_on: Bool) { @pilot = if is_on { Autopilot() } else { none } }
 
 // Moves the game on, and returns what happened. A hidden tab gets no frames, so the gap is limited.
 pub fn advance(milliseconds: F64) -> List<Event> {
   @unspent += min(milliseconds, 100.0)
   while @unspent >= tick_milliseconds {
+    if edit @pilot is some(pilot) { pilot.tick(edit @game) }
     @game.tick()
     @unspent -= tick_milliseconds
     if @game.ticks % ticks_between_readings == 0 { read_instruments() }
@@ -43,7 +71,18 @@ pub fn advance(milliseconds: F64) -> List<Event> {
   events
 }
 
-fn read_instruments() { @readings = Readings.of(@game) }
+// The autopilot goes from one station to the next for as long as it's left to.
+task keep_working {
+  run while @is_watching and @readings.patched == @readings.leaks
+
+  await sleep(12s)
+  start_another()
+}
+
+fn read_instruments() {
+  @readings = Readings.of(@game)
+  if @is_watching { @chosen_room = @game.caretaker.room }
+}
 
 fn announce(event: Event) {
   text = words.news(@game.station, event) else return
@@ -58,14 +97,17 @@ pub fn resize(window: Vec2) {
 pub fn look(motion: Motion) { @viewport.follow(motion) }
 
 // ## Orders
+// Any of these takes over from the autopilot.
 
 pub fn touch(target: Target) {
+  watch(false)
   @game.act_on(target)
   @chosen_room = target.room() else @chosen_room
   read_instruments()
 }
 
 pub fn toggle_seal() {
+  watch(false)
   if @readings.gauges[@chosen_room].is_shut {
     @game.unseal(@chosen_room)
   } else {
@@ -76,6 +118,7 @@ pub fn toggle_seal() {
 }
 
 pub fn toggle_pump(setting: Setting) {
+  watch(false)
   is_on = @game.station.air.pumps[@chosen_room].setting == setting
   @game.set_pump(@chosen_room, if is_on { :off } else { setting })
   read_instruments()

@@ -1,5 +1,6 @@
 // What the page says about the game.
 import ./air { hatch_limit }
+import ./autopilot { Intent }
 import ./game { Event, Game }
 import ./room { kilopascal }
 import ./route
@@ -33,6 +34,16 @@ pub fn news(station: Station, event: Event) -> Text? {
     :missed => "There's no hole there. Tracer will show just where it is."
     :tanks_full => "The tanks are full, so the pump has stopped."
     :tanks_empty => "The tanks are empty, so the pump has stopped."
+  }
+}
+
+pub fn narration(station: Station, intent: Intent) -> Text {
+  match intent {
+    :seeking => "The caretaker is following the mist."
+    :tracing(room) => "The caretaker has sealed the {station.title(room)}, and is tracing its draft."
+    :patching => "The caretaker has found a hole."
+    :locking_through(room) => "The caretaker is pumping, to get into the {station.title(room)}."
+    :tidying => "The station is airtight, with {station.air.tally().aboard().with_commas()} kg left."
   }
 }
 
