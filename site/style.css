@@ -84,6 +84,16 @@ canvas.aiming { cursor: pointer; }
 .toast:has(~ .toast), .toast button { display: none; }
 main:has(.toast) .hint { visibility: hidden; }
 
+dialog { border: 1px solid var(--edge); background: rgb(9 14 28 / 0.94); user-select: text; }
+dialog::backdrop { background: rgb(2 3 10 / 0.35); backdrop-filter: none; }
+dialog footer { display: flex; flex-wrap: wrap; justify-content: center; gap: 8px; margin-top: 18px; }
+.score { text-align: center; }
+.score p { margin: 6px 0; }
+.score .figure { font-size: 48px; font-weight: 700; line-height: 1.2; color: var(--mended); }
+.help { width: min(600px, 100vw - 24px); max-width: none; }
+.help li { margin-block: 6px; color: var(--dim); }
+.help li b { color: #fff; }
+
 .no-gpu { position: fixed; inset: 45% 0 auto; text-align: center; }
 
 @media (max-width: 900px) {

@@ -5,6 +5,7 @@ import graphics
 import shading { vec2 }
 import widgets/toasts
 import widgets/tooltips
+import ./dialogs
 import ./draw/scene { Scene }
 import ./input
 import ./panels
@@ -58,6 +59,8 @@ view Page() {
       on.wheel={input.turn_wheel(event)}
     ></canvas>
     if @has_gpu == false { <p class="no-gpu">"This page needs WebGPU."</p> } else { <Instruments/> }
+    if session.outcome is some(outcome) { <dialogs.Score outcome={outcome}/> }
+    if session.is_help_open { <dialogs.Help/> }
     <toasts.ToastList/>
     <tooltips.Tooltips/>
   </main>

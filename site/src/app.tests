@@ -288,3 +288,63 @@ test "left to watch, the caretaker saves the station and moves on to another" {
   expect not tab.has_text(css("hgroup"), "Station 7 ")
   expect tab.has_text(css(".progress"), "0 of ") and figures(tab)[2] < 10
 }
+
+// Plays station 7 through, using the greenhouse as an airlock for the breached quarters.
+fn patch_every_leak(tab: BrowserTab) {
+  here = Station(7)
+  for leak in here.leaks[1..] {
+    touch(tab, leak.wall.center())
+    wait(8s)
+  }
+
+  expect tab.is_visible("3 of 4 leaks patched")
+  touch(tab, here.deck.pump_tile(1).center() + vec2(2, 0))
+  wait(6s)
+  tab.click("Seal")
+  tab.click("Pump out")
+  touch(tab, here.deck.pump_tile(2).center())
+  wait(7s)
+  touch(tab, here.leaks[0].wall.center())
+}
+
+test "patching every leak gives a score, which is the air that's left" {
+  set_time_limit(3m)
+  tab = open_station()
+  patch_every_leak(tab)
+  expect tab.count(css(".score")) == 0
+  expect becomes_true(30s, () => tab.is_visible("Station 7 is airtight"))
+  left = 1216 - figures(tab)[2]
+  expect tab.texts(css(".figure")) == ["{left.with_commas()} kg"]
+  expect tab.has_text(css(".score"), "You saved {left * 100 / 1216}.")
+  expect tab.is_visible("That's your best yet.")
+    and tab.stored(:local, "best") == "{left * 1000 / 1216}"
+
+  tab.click("Try it again")
+  expect tab.is_visible("Station 7 · 0:00") and tab.is_visible("0 of 4 leaks patched")
+}
+
+test "no air is lost while the help is open" {
+  set_time_limit(2m)
+  tab = open_station()
+  tab.click("How to play")
+  wait(3s)
+  expect figures(tab)[2] == 0
+
+  tab.click("Back to the station")
+  wait(3s)
+  expect figures(tab)[2] > 5
+}
+
+test "the game goes on where it was after the GPU is lost and found" {
+  set_time_limit(2m)
+  tab = open_station()
+  wait(3s)
+  tab.lose_gpu(missing_for: 5s)
+  wait(3s)
+  expect tab.is_visible("This page needs WebGPU.")
+
+  wait(7s)
+  draw(tab)
+  expect figures(tab)[2] > 15
+  expect hues_around(tab, Station(7).deck.pump_tile(0).center() + vec2(0, 4), 0.7).has(:orange)
+}

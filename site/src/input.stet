@@ -50,7 +50,7 @@ pub fn turn_wheel(event: PointerEvent) {
 
 // ## The keyboard
 
-pub type Action = aim(Side) | touch | seal | pump_out | refill | watch | new_station
+pub type Action = aim(Side) | touch | seal | pump_out | refill | watch | new_station | help
 
 pub const commands: List<Command<Action>> = [
   Command { id: :aim(:west), label: "Aim left", keys: "left" },
@@ -63,6 +63,7 @@ pub const commands: List<Command<Action>> = [
   Command { id: :refill, label: "Refill the room", keys: "f" },
   Command { id: :watch, label: "Watch, or take over", keys: "w" },
   Command { id: :new_station, label: "Go to a new station", keys: "n" },
+  Command { id: :help, label: "Show how to play", keys: "?" },
 ]
 
 pub fn press_key(event: KeyEvent) {
@@ -75,6 +76,7 @@ pub fn press_key(event: KeyEvent) {
     :refill => session.toggle_pump(:filling)
     :watch => session.watch(not session.is_watching)
     :new_station => session.start_another()
+    :help => session.show_help(true)
   }
 }
 

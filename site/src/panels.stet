@@ -110,5 +110,8 @@ pub view Menu() {
     <button class="ghost small" aria-label="New station" data-tip="Leave this station for another" data-tip-keys="N" on.click={session.start_another()}>
       <Icon name={icons.satellite}/><span class="wide-only">"New station"</span>
     </button>
+    <button class="ghost small" aria-label="How to play" on.click={session.show_help(true)}>
+      <Icon name={icons.circle_question_mark}/><span class="wide-only">"How to play"</span>
+    </button>
   </nav>
 }

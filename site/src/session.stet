@@ -1,11 +1,13 @@
 // The page's state: the game that's being played, and the part of it that the window shows.
 import router
 import shading { Vec2 }
+import storage
 import extra/gestures { Motion }
 import widgets/toasts
 import ./air { Setting }
 import ./autopilot { Autopilot }
 import ./game { Event, Game }
+import ./outcome { Outcome }
 import ./readings { Readings }
 import ./target { Target }
 import ./viewport { Viewport }
@@ -28,6 +30,15 @@ var pilot: Autopilot? = if named_station() is none { Autopilot() } else { none }
 pub live intent = @pilot?.intent
 pub live is_watching = @pilot is not none
 
+var was_helped = false
+
+// The best share of a station's air that the player has saved, in thousandths.
+live best = storage.slot("best", 0)
+
+// The game that the player has just finished, until they've seen its score.
+pub var outcome: Outcome? = none
+pub var is_help_open = false
+
 pub var readings = Readings.of(@game)
 pub var chosen_room: Size = 0
 pub var viewport = Viewport {}
@@ -48,7 +59,8 @@ pub fn start_another() { start(any_station()) }
 pub fn start(number: Size) {
   @game = Game(number)
   @round += 1
-  @chosen_room = 0
+  show_outcome.stop()
+  (@chosen_room, @was_helped, @outcome) = (0, false, none)
   @viewport = Viewport { window: @viewport.window }
   if @is_watching { @pilot = Autopilot() }
   read_instruments()
@@ -58,6 +70,7 @@ pub fn watch(is_on: Bool) { @pilot = if is_on { Autopilot() } else { none } }
 
 // Moves the game on, and returns what happened. A hidden tab gets no frames, so the gap is limited.
 pub fn advance(milliseconds: F64) -> List<Event> {
+  if @is_help_open { return [] }
   @unspent += min(milliseconds, 100.0)
   while @unspent >= tick_milliseconds {
     if edit @pilot is some(pilot) { pilot.tick(edit @game) }
@@ -68,8 +81,29 @@ pub fn advance(milliseconds: F64) -> List<Event> {
 
   events = @game.take_events()
   for event in events { announce(event) }
+  if events.any(event => event is :patched(_)) { note_patch() }
   events
 }
+
+fn note_patch() {
+  if @is_watching { @was_helped = true }
+  if @game.score() is none or @is_watching { return }
+  finished = Outcome.of(@game.station.air.tally(), @best.value, @was_helped)
+  if finished.standing == :best { @best.set(finished.share) }
+  show_outcome(finished)
+}
+
+// It waits a moment, so that the last patch can be seen going on.
+action show_outcome(finished: Outcome) {
+  restart if running
+
+  await sleep(1500ms)
+  @outcome = finished
+}
+
+pub fn dismiss_outcome() { @outcome = none }
+
+pub fn show_help(is_open: Bool) { @is_help_open = is_open }
 
 // The autopilot goes from one station to the next for as long as it's left to.
 task keep_working {

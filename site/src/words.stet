@@ -63,9 +63,8 @@ fn refusal(station: Station, number: Size) -> Text {
 
 pub fn clock(seconds: Int) -> Text { "{seconds / 60}:{(seconds % 60).zero_pad(2)}" }
 
-// A share of the supply. It's rounded down, so that it's only 100% if nothing was lost.
-pub fn percent(part: Int, whole: Int) -> Text { "{part * 100 / whole}.{part * 1000 / whole % 10}%" }
+// `share` is in thousandths.
+pub fn percent(share: Int) -> Text { "{share / 10}.{share % 10}%" }
 
 expect clock(65) == "1:05"
-expect percent(9999, 10_000) == "99.9%"
-expect percent(1, 40) == "2.5%"
+expect percent(999) == "99.9%"
