@@ -100,7 +100,7 @@ test "the caretaker goes where the floor is touched, and a ring shows what the p
 test "a puff of tracer glows green where it's released, and drifts away" {
   set_time_limit(2m)
   (tab, here) = (open_station(), Station(7))
-  at = here.deck.pump_tile(0).center() + vec2(-2.5, 1)
+  at = here.deck.pump_tile(0).center() + vec2(2.5, -2.5)
   touch(tab, at)
   point_at(tab, vec2(1, 1))
   wait(1800ms)
@@ -141,7 +141,7 @@ fn figures(tab: BrowserTab) -> List<Int> {
 test "the ledger shows air going to space and to the tanks, and always adds up" {
   set_time_limit(2m)
   tab = open_station()
-  expect tab.texts(css(".ledger dd")) == ["1,096", "120", "0", "1,216 kg"]
+  expect tab.texts(css(".ledger dd")) == ["1,079", "120", "17", "1,216 kg"]
   expect tab.is_visible("Station 7 · 0:00") and tab.is_visible("0 of 4 leaks patched")
 
   tab.click("Pump out")
@@ -152,7 +152,7 @@ test "the ledger shows air going to space and to the tanks, and always adds up" 
   }
 
   // A pump moves 24 kg in a second, and this station's holes let out 3.5 kg.
-  expect 205 <= figures(tab)[1] <= 220 and 12 <= figures(tab)[2] <= 15
+  expect 205 <= figures(tab)[1] <= 220 and 29 <= figures(tab)[2] <= 32
   expect tab.is_visible("Station 7 · 0:04") or tab.is_visible("Station 7 · 0:03")
 }
 
@@ -187,7 +187,7 @@ test "the page says what a touch would do, and why a hatch refuses" {
   wait(200ms)
   expect tab.has_text(
     css(".toast"),
-    "60 kPa across this hatch, and it opens at 20. Seal the Greenhouse and pump it out.",
+    "63 kPa across this hatch, and it opens at 20. Seal the Greenhouse and pump it out.",
   )
 }
 
@@ -286,7 +286,7 @@ test "left to watch, the caretaker saves the station and moves on to another" {
   expect becomes_true(90s, () => tab.is_visible("4 of 4 leaks patched"))
   wait(13s)
   expect not tab.has_text(css("hgroup"), "Station 7 ")
-  expect tab.has_text(css(".progress"), "0 of ") and figures(tab)[2] < 10
+  expect tab.has_text(css(".progress"), "0 of ") and figures(tab)[2] < 27
 }
 
 // Plays station 7 through, using the greenhouse as an airlock for the breached quarters.
@@ -328,11 +328,11 @@ test "no air is lost while the help is open" {
   tab = open_station()
   tab.click("How to play")
   wait(3s)
-  expect figures(tab)[2] == 0
+  expect figures(tab)[2] == 17
 
   tab.click("Back to the station")
   wait(3s)
-  expect figures(tab)[2] > 5
+  expect figures(tab)[2] > 22
 }
 
 test "the game goes on where it was after the GPU is lost and found" {
@@ -345,6 +345,6 @@ test "the game goes on where it was after the GPU is lost and found" {
 
   wait(7s)
   draw(tab)
-  expect figures(tab)[2] > 15
+  expect figures(tab)[2] > 32
   expect hues_around(tab, Station(7).deck.pump_tile(0).center() + vec2(0, 4), 0.7).has(:orange)
 }

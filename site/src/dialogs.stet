@@ -8,6 +8,7 @@ import ./words
 
 pub view Score(outcome: Outcome) {
   readings = session.readings
+
   <Dialog class="score" aria-label="Score" on.close={session.dismiss_outcome()}>
     <h2>"Station {readings.number} is airtight"</h2>
     <p class="figure">"{outcome.score.with_commas()} kg"</p>
@@ -32,19 +33,35 @@ pub view Score(outcome: Outcome) {
 pub view Help() {
   <Dialog class="help" aria-label="How to play" on.close={session.show_help(false)}>
     <h2>"How to play"</h2>
-    <p>"The station is leaking, and no more air is coming. Your score is the air that's left when every leak is patched."</p>
+    <p>
+      "The station is leaking, and no more air is coming. Your score is the air that's left when every leak is patched."
+    </p>
     <ol>
-      <li><b>"Follow the mist. "</b>"It drifts toward the holes. Frost gathers on them too, and shows first in your lamp."</li>
-      <li><b>"Touch a hatch to shut it. "</b>"If a sealed room's gauge keeps falling, it has a hole."</li>
+      <li>
+        <b>"Follow the mist. "</b>
+        "It drifts toward the holes. Frost gathers on them too, and shows first in your lamp."
+      </li>
+      <li>
+        <b>"Touch a hatch to shut it. "</b>"If a sealed room's gauge keeps falling, it has a hole."
+      </li>
       <li><b>"Touch the floor to release tracer. "</b>"It streams right out through the hole."</li>
       <li><b>"Touch the hull to patch it. "</b>"A wrong guess only costs time."</li>
-      <li><b>"Touch a pump to save a room's air. "</b>"A hatch with red lamps has over 20 kPa across it. Seal the fuller room and pump it out, and then it will open."</li>
+      <li>
+        <b>"Touch a pump to save a room's air. "</b>
+        "A hatch with red lamps has over 20 kPa across it. Seal the fuller room and pump it out, and then it will open."
+      </li>
     </ol>
-    <p class="muted">"Scroll or pinch to zoom, and drag to pan. The air waits while you read this."</p>
+    <p class="muted">
+      "Scroll or pinch to zoom, and drag to pan. The air waits while you read this."
+    </p>
     <details class="wide-only">
       <summary>"Keys"</summary>
       <shortcuts.Sheet commands={input.commands}/>
     </details>
-    <footer><button class="primary" autofocus on.click={session.show_help(false)}>"Back to the station"</button></footer>
+    <footer>
+      <button class="primary" autofocus on.click={session.show_help(false)}>
+        "Back to the station"
+      </button>
+    </footer>
   </Dialog>
 }

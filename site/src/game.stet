@@ -10,6 +10,9 @@ import ./target { Target }
 pub const ticks_a_second = 60
 const tick_seconds: F32 = 1.0 / 60.0
 
+// The air has been leaking for this long when a game begins, so a draft is already blowing.
+const seconds_to_wake = 5
+
 // A patch takes this long, whether or not there turns out to be a hole under it.
 const patch_ticks = 80
 
@@ -41,8 +44,9 @@ pub type Game {
 }
 
 pub fn Game.new(number: Size) -> Game {
-  here = Station(number)
-  start = here.deck.pump_tile(0).center() + shading.vec2(0, 4)
+  var here = Station(number)
+  for _ in 0..seconds_to_wake * steps_a_second { here.air.step() }
+  start = here.deck.pump_tile(station.hub).center() + shading.vec2(0, 4)
   Game { station: here, caretaker: Caretaker { at: start } }
 }
 

@@ -66,9 +66,10 @@ test "a pump says so when it has filled the tanks or emptied them" {
 
 test "a patch in the wrong place mends nothing" {
   var game = Game(7)
-  wall = game.station.leaks[1].wall
-  expect send_to(edit game, wall.center() + wall.side.direction().perpendicular() * 2.0)
-    == [:missed]
+  leak = copy game.station.leaks[1]
+  nearby = game.station.deck.walls(leak.room)
+    .first_where(wall => 1.8 < (wall.center() - leak.wall.center()).length() < 2.8)
+  expect send_to(edit game, nearby?.center() else panic("the hull goes on")) == [:missed]
   expect game.station.patched_count() == 0
 }
 
@@ -102,5 +103,14 @@ test "a touch anywhere comes to an end" (number: u32, touches: [(u16, u16); 4]) 
       edit game,
       vec2(F32(Int(x) % (plan.width * 8)), F32(Int(y) % (plan.height * 8))) / 8.0,
     )
+  }
+}
+
+test "a touch on any hole means the hull right there" (number: u32) {
+  here = Station(number)
+  for leak in here.leaks {
+    expect target.under(here.deck, leak.wall.center()) is some(:hull(room, at))
+      and room == leak.room
+      and (at - leak.wall.center()).length() < 0.25
   }
 }

@@ -10,7 +10,14 @@ pub type Standing = best | behind(best: Int) | helped
 // `was_helped` is whether the autopilot patched any of the leaks.
 pub fn Outcome.of(tally: Tally, best: Int, was_helped: Bool) -> Outcome {
   share = tally.aboard() * 1000 / tally.supply()
-  standing: Standing = if was_helped { :helped } else if share > best { :best } else { :behind(best) }
+  standing: Standing = if was_helped {
+    :helped
+  } else if share > best {
+    :best
+  } else {
+    :behind(best)
+  }
+
   Outcome { score: tally.aboard(), share, standing }
 }
 

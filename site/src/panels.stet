@@ -104,10 +104,23 @@ pub view Hint() {
 
 pub view Menu() {
   <nav aria-label="Game">
-    <button class="ghost small" aria-pressed={session.is_watching} aria-label="Watch" data-tip="Let the caretaker work alone" data-tip-keys="W" on.click={session.watch(not session.is_watching)}>
+    <button
+      class="ghost small"
+      aria-pressed={session.is_watching}
+      aria-label="Watch"
+      data-tip="Let the caretaker work alone"
+      data-tip-keys="W"
+      on.click={session.watch(not session.is_watching)}
+    >
       <Icon name={icons.eye}/><span class="wide-only">"Watch"</span>
     </button>
-    <button class="ghost small" aria-label="New station" data-tip="Leave this station for another" data-tip-keys="N" on.click={session.start_another()}>
+    <button
+      class="ghost small"
+      aria-label="New station"
+      data-tip="Leave this station for another"
+      data-tip-keys="N"
+      on.click={session.start_another()}
+    >
       <Icon name={icons.satellite}/><span class="wide-only">"New station"</span>
     </button>
     <button class="ghost small" aria-label="How to play" on.click={session.show_help(true)}>

@@ -62,9 +62,7 @@ pub fn Bay.bounds(self) -> Slab {
 pub data Module { kind: Kind, bay: Bay, body: Slab, across: Slab, down: Slab }
 
 // How far a point is outside the module's floor. On the floor, that's negative.
-pub fn Module.distance(self, at: Vec2) -> F32 {
-  min(@body.distance(at), @tube_distance(at))
-}
+pub fn Module.distance(self, at: Vec2) -> F32 { min(@body.distance(at), @tube_distance(at)) }
 
 pub fn Module.tube_distance(self, at: Vec2) -> F32 { min(@across.distance(at), @down.distance(at)) }
 

@@ -66,7 +66,9 @@ pub fn start(number: Size) {
   read_instruments()
 }
 
-pub fn watch(is_on: Bool) { @pilot = if is_on { Autopilot() } else { none } }
+pub fn watch(is_on: Bool) {
+  @pilot = if is_on { Autopilot() } else { none }
+}
 
 // Moves the game on, and returns what happened. A hidden tab gets no frames, so the gap is limited.
 pub fn advance(milliseconds: F64) -> List<Event> {

@@ -21,6 +21,9 @@ const breach_pressure = 40 * kilopascal
 const reserve = 120 * kilogram
 const headroom = 280 * kilogram
 
+// The caretaker starts in the hub, which never has a hole.
+pub const hub = 0
+
 // Where one of the air's holes is in the hull.
 pub data Leak { room: Size, hole: Size, wall: Wall }
 
@@ -51,33 +54,35 @@ pub fn Station.new(number: Size) -> Station {
   Station { number, deck, leaks, air: Air.new(rooms, pumps, hatches, reserve, headroom) }
 }
 
-// A room at the edge of the station, and never the hub, where the caretaker starts.
+fn all_but_the_hub() -> List<Size> { List.filled_by(plan.module_count - 1, k => Size(k + 1)) }
+
+// A room at the edge of the station.
 fn least_connected(layout: Plan) -> Size {
-  rooms = List.filled_by(plan.module_count - 1, k => k + 1)
-  rooms.min_by(k => plan.exits(layout.links, k).size) else panic("a station has rooms")
+  all_but_the_hub().min_by(k => plan.exits(layout.links, k).size) else panic("a station has rooms")
 }
 
-// Makes the breach in its room, and scatters the pinholes over the others, well apart.
+// Makes the breach in its room, and gives each pinhole a room of its own.
 fn puncture(deck: Deck, edit rooms: List<Room>, breached: Size, edit rng: Rng) -> List<Leak> {
+  others = all_but_the_hub().filter(room => room != breached)
+  pinhole_count = 3 + rng.below(3)
+  holed = [breached] + rng.sample(others, pinhole_count)
   var leaks = List<Leak>()
-  bores = [breach] + pinholes[..3 + rng.below(3)]
-  while leaks.size < bores.size {
-    room = rng.below(rooms.size)
-    wall = rng.choice(deck.walls(room)) else continue
-    if (room == breached) != leaks.is_empty() or not can_be_holed(deck, room, wall) { continue }
-    if leaks.any(leak => (leak.wall.center() - wall.center()).length() < 7.0) { continue }
-    rooms[room].holes.push(Hole { cell: deck.cell(wall.tile), bore: bores[leaks.size] })
-    leaks.push(Leak { room, hole: rooms[room].holes.size - 1, wall })
+  for k, room in holed {
+    walls = deck.walls(room).filter(wall => can_be_holed(deck, room, wall))
+    wall = rng.choice(walls) else panic("every room has some bare hull")
+    bore = if room == breached { breach } else { pinholes[k - 1] }
+    rooms[room].holes.push(Hole { cell: deck.cell(wall.tile), bore })
+    leaks.push(Leak { room, hole: 0, wall })
   }
 
   leaks
 }
 
-// A hole is away from the tubes, at a place where a tile's edge lies on the hull as it's drawn.
+// A hole is away from the tubes, at a place where a tile's edge lies close to the hull as it's
+// drawn.
 fn can_be_holed(deck: Deck, room: Size, wall: Wall) -> Bool {
   module = deck.plan.modules[room]
-  module.body.distance(wall.center()).abs() < 0.05
-    and module.tube_distance(wall.center()) > 1.0
+  module.body.distance(wall.center()).abs() < 0.2 and module.tube_distance(wall.center()) > 1.0
 }
 
 pub fn Station.hole(self, leak: Leak) -> Hole { @air.rooms[leak.room].holes[leak.hole] }

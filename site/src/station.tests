@@ -4,8 +4,9 @@ fn run_for(edit station: Station, seconds: Int) {
 
 test "a station hides four to six leaks, each in the hull beside its hole's cell" (number: u32) {
   station = Station(number)
-  expect 4 <= station.leaks.size <= 6
+  expect 4 <= station.leaks.size <= 6 and station.air.rooms[hub].holes.is_empty()
   expect station.air.rooms.sum(room => room.holes.size) == station.leaks.size
+  expect station.air.rooms.all(room => room.holes.size <= 1)
   for leak in station.leaks {
     expect station.deck.floors[leak.room][station.hole(leak).cell] == leak.wall.tile
     expect station.deck.place(leak.wall.tile.toward(leak.wall.side)) is none
@@ -57,4 +58,9 @@ test "a patch has to be within reach of a hole, and the last one makes the stati
 
   run_for(edit station, 1)
   expect station.is_airtight() and station.air.space == 0
+}
+
+test "every station that the page can ask for can be built" {
+  set_time_limit(2m)
+  for number in 0..=9999 { expect Station(number).leaks.size >= 4 }
 }

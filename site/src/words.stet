@@ -40,10 +40,12 @@ pub fn news(station: Station, event: Event) -> Text? {
 pub fn narration(station: Station, intent: Intent) -> Text {
   match intent {
     :seeking => "The caretaker is following the mist."
-    :tracing(room) => "The caretaker has sealed the {station.title(room)}, and is tracing its draft."
+    :tracing(room) =>
+      "The caretaker has sealed the {station.title(room)}, and is tracing its draft."
     :patching => "The caretaker has found a hole."
     :locking_through(room) => "The caretaker is pumping, to get into the {station.title(room)}."
-    :tidying => "The station is airtight, with {station.air.tally().aboard().with_commas()} kg left."
+    :tidying =>
+      "The station is airtight, with {station.air.tally().aboard().with_commas()} kg left."
   }
 }
 

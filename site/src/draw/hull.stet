@@ -84,7 +84,8 @@ pub fn Shell.wall_at(self, at: Vec2, light: Light) -> Rgba? {
   along = @along_wall(at, normal)
 
   strip = light.cover(repeated(along, 3).abs() - 0.5) * light.line(depth - 0.09, 0.1)
-  lining = rgb(0.012, 0.015, 0.022) + @strip_color(light) * (if @module.tube_distance(at) < 0.6 { 0 } else { strip })
+  lining = rgb(0.012, 0.015, 0.022)
+    + @strip_color(light) * (if @module.tube_distance(at) < 0.6 { 0 } else { strip })
   foil = rgb(0.5, 0.27, 0.05) * (0.35 + noise(at * 5.0) * 0.6)
   joint = if is_tube {
     0.3 + 0.3 * sin(along * 12.6)

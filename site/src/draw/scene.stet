@@ -101,7 +101,12 @@ fn draw_sky(edit pass: RenderPass, size: Vec2, light: Light) {
 }
 
 fn Scene.draw_outriggers(self, edit pass: RenderPass, tanks: Tanks, light: Light) {
-  pass.draw_quads(@outriggers, :premultiplied, outrigger => outrigger.quad(), (pixel, outrigger) => outrigger.color_at(pixel.position_2d(), tanks, light))
+  pass.draw_quads(
+    @outriggers,
+    :premultiplied,
+    outrigger => outrigger.quad(),
+    (pixel, outrigger) => outrigger.color_at(pixel.position_2d(), tanks, light),
+  )
 }
 
 fn Scene.draw_inside(self, edit pass: RenderPass, game: Game, light: Light) {
