@@ -32,14 +32,15 @@ task play {
   run while @has_gpu == true and @screen is some(canvas)
   restart on session.round
 
-  var scene = Scene(session.game), last_frame = await Window.next_frame()
+  var scene = Scene(session.game, F32(session.seconds))
+  var last_frame = await Window.next_frame()
   loop {
     now = await Window.next_frame()
     graphics.resize_to_display(canvas)
     session.resize(vec2(F32(canvas.client_width), F32(canvas.client_height)))
     events = session.advance(now - last_frame)
     last_frame = now
-    scene.follow(session.game, events)
+    scene.follow(session.game, events, F32(session.seconds))
     scene.draw(canvas, session.game, session.viewport, input.hovered)
   }
 }

@@ -348,3 +348,17 @@ test "the game goes on where it was after the GPU is lost and found" {
   expect figures(tab)[2] > 32
   expect hues_around(tab, Station(7).deck.pump_tile(0).center() + vec2(0, 4), 0.7).has(:orange)
 }
+
+test "night falls on the planet and on the hull" {
+  set_time_limit(3m)
+  (tab, here) = (open_station(), Station(7))
+  capsule = outriggers.outriggers(here.deck.plan).first_where(it => it.build == :capsule)
+    else panic("there's a capsule")
+  cone = capsule.root + capsule.outward * 3.2
+  draw(tab)
+  (lit_cone, lit_ground) = (color(tab, cone), tab.color_at(css("canvas"), 720.0, 545.0))
+  wait(90s)
+  draw(tab)
+  expect 10 < brightness(color(tab, cone)) < brightness(lit_cone) / 2
+  expect brightness(tab.color_at(css("canvas"), 720.0, 545.0)) < brightness(lit_ground) / 2
+}

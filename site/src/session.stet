@@ -43,6 +43,9 @@ pub var readings = Readings.of(@game)
 pub var chosen_room: Size = 0
 pub var viewport = Viewport {}
 
+// How long all the games have been played for. The orbit goes on from one to the next.
+pub var seconds = 0.0
+
 // The time that has passed and hasn't yet made a whole tick, in milliseconds.
 var unspent = tick_milliseconds / 4.0
 
@@ -77,6 +80,7 @@ pub fn advance(milliseconds: F64) -> List<Event> {
   while @unspent >= tick_milliseconds {
     if edit @pilot is some(pilot) { pilot.tick(edit @game) }
     @game.tick()
+    @seconds += tick_milliseconds / 1000.0
     @unspent -= tick_milliseconds
     if @game.ticks % ticks_between_readings == 0 { read_instruments() }
   }

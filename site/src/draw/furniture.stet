@@ -1,5 +1,6 @@
 // What each room is furnished with. It's all fixed flat to the floor, and the air flows over it.
 import math { tau }
+import random
 import shading {
   Quad, Rgb, Rgba, Vec2, black, exp, floor, fract, noise, rgb, sin, smoothstep, vec2,
 }
@@ -37,7 +38,11 @@ pub fn pieces(layout: Plan) -> List<Piece> {
 fn fitted(model: Model, module: Module, quarter: Vec2) -> Piece {
   inner = module.bay.middle().center() + quarter * 1.55
   var outer = module.body.center + (module.body.half - 0.75) * quarter
-  while module.body.distance(outer) > -0.4 { outer -= quarter * 0.05 }
+  while module.body.distance(outer) > -0.4 {
+    size = (outer - inner).abs()
+    outer -= quarter * (if size.x > size.y { vec2(0.05, 0) } else { vec2(0, 0.05) })
+  }
+
   half = ((outer - inner).abs() / 2.0).min(vec2(1.7, 1.35))
   Piece { model, at: inner.mix(outer, 0.5), half, quarter }
 }
@@ -177,4 +182,13 @@ fn lockers(p: Vec2, half: Vec2, light: Light) -> Rgb {
   rgb(0.09, 0.14, 0.17)
     .mix(dark, max(light.line(x.abs() - width / 2, 0.09), vents))
     .mix(rgb(0.4, 0.3, 0.12), handle)
+}
+
+test "every piece is inside its room, and is large enough to make out" (number: u32) {
+  var rng = random.new(number)
+  layout = Plan.generate(edit rng)
+  for k, piece in pieces(layout) {
+    expect layout.modules[k / 4].body.distance(piece.at + piece.half * piece.quarter) < -0.35
+    expect min(piece.half.x, piece.half.y) > 0.5
+  }
 }

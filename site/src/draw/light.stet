@@ -10,15 +10,15 @@ pub data Light { time: F32, pixel: F32 }
 // The way to the sun, where z is toward the viewer. It goes behind the planet once in each orbit.
 pub fn Light.sun(self) -> Vec3 {
   angle = @time / orbit_seconds * tau
-  around = direction(angle * 0.5 - 2.3) * (0.75 + 0.2 * (angle + 0.9).cos().powi(2))
-  vec3(around.x, around.y, (angle + 0.9).cos() * 0.8 + 0.05).normalize_or_zero()
+  around = direction(angle * 0.5 - 2.3) * 0.9
+  vec3(around.x, around.y, (angle + 0.3).cos() * 0.62 + 0.05).normalize_or_zero()
 }
 
 // Sunlight reddens as it skims the planet, and then gives way to a little blue from the night side.
 pub fn Light.sunlight(self) -> Rgb {
   height = @sun().z
-  day = rgb(1.5, 0.62, 0.26).mix(rgb(1.15, 1.08, 0.98), smoothstep(-0.3, 0.15, height))
-  rgb(0.1, 0.16, 0.3).mix(day, smoothstep(-0.58, -0.35, height))
+  day = rgb(1.7, 0.72, 0.2).mix(rgb(1.12, 1.1, 1.06), smoothstep(-0.28, -0.08, height))
+  rgb(0.1, 0.16, 0.3).mix(day, smoothstep(-0.44, -0.3, height))
 }
 
 // The light on a surface outside the station. `slope` is the way that it leans, and is up to 1.0

@@ -124,7 +124,7 @@ fn Outrigger.wing(self, p: Vec2, light: Light) -> Rgba {
   lamp = if @outward.x > 0 { rgb(0.1, 1, 0.35) } else { rgb(1, 0.08, 0.05) }
   @truss(p, 17.6, light)
       .mix((metal * @lit(Vec2.zero(), light)).opaque(), strut)
-      .mix((panel * (light.sunlight() * 0.75 + 0.22)).opaque(), light.cover(edge))
+      .mix((panel * (light.sunlight().g * 0.75 + 0.22)).opaque(), light.cover(edge))
     + @beacon(p - vec2(17.7, 0), lamp, light)
 }
 

@@ -33,7 +33,7 @@ pub type Scene {
   time: F32,
 }
 
-pub fn Scene.new(game: Game) -> Scene {
+pub fn Scene.new(game: Game, time: F32) -> Scene {
   Scene {
     mist: Mist(game.station.deck),
     tracer: Tracer(),
@@ -42,14 +42,14 @@ pub fn Scene.new(game: Game) -> Scene {
     doors: hatches.doors(game.station),
     fans: pumps.fans(game.station),
     scars: frost.scars(game.station),
-    time: game.seconds(),
+    time,
   }
 }
 
 // Catches up with the game, in which these events have just happened.
-pub fn Scene.follow(edit self, game: Game, events: [Event]) {
-  seconds = game.seconds() - @time
-  @time = game.seconds()
+pub fn Scene.follow(edit self, game: Game, events: [Event], time: F32) {
+  seconds = time - @time
+  @time = time
   for event in events {
     if event is :refused(hatch) { @doors[hatch].rattle = 1 }
     if event is :puffed(at) { @tracer.release(at) }
