@@ -28,6 +28,7 @@ pub type Air {
 }
   // Air in rooms, tanks and space always adds up to the starting supply.
   claim air_in(@rooms) + @tanks + @space == @supply
+  // What has gone to space never comes back.
   claim every method { @supply == old @supply and @space >= old @space }
   claim @tanks <= @capacity
   // No hatch ever opens against too great a difference in pressure.
@@ -41,6 +42,11 @@ pub type Air {
     @rooms.size == old @rooms.size and every k, room in old @rooms {
       if (old self).is_sealed(k) and not room.is_holed() { @rooms[k].air() == room.air() }
     }
+  }
+  // A room that's sound stays sound, so a patch never comes off.
+  claim every method {
+    @rooms.size == old @rooms.size
+      and every k, room in old @rooms { room.is_holed() or not @rooms[k].is_holed() }
   }
   // No air is lost to space unless there's an open hole.
   claim every method {

@@ -22,7 +22,11 @@ pub spec fn Room.air(self) -> Int { @cells.sum() }
 // The average over its cells, as a gauge on the wall would show it.
 pub fn Room.pressure(self) -> Int { @cells.sum() / @cells.size }
 
-pub fn Room.is_holed(self) -> Bool { @holes.any(hole => not hole.is_patched) }
+pub fn Room.is_holed(self) -> Bool {
+  claim result != every hole in @holes { hole.is_patched }
+
+  @holes.any(hole => not hole.is_patched)
+}
 
 // How much air a cell passes to its neighbor in one step. It's negative if the cell takes air in.
 pub fn passed(here: Size, there: Size) -> Int {
