@@ -30,8 +30,18 @@ canvas.aiming { cursor: pointer; }
 }
 .top button, .bottom button { pointer-events: auto; }
 
-.top { top: 0; grid-template-columns: 1fr minmax(300px, 420px) 1fr; background: linear-gradient(rgb(2 3 10 / 0.85), transparent); }
-.top h1 { margin: 0; font-size: 15px; font-weight: 600; letter-spacing: 0.03em; white-space: nowrap; }
+.top {
+  top: 0;
+  grid-template-columns: 1fr minmax(300px, 420px) 1fr;
+  background: linear-gradient(rgb(2 3 10 / 0.85), transparent);
+}
+.top h1 {
+  margin: 0;
+  font-size: 15px;
+  font-weight: 600;
+  letter-spacing: 0.03em;
+  white-space: nowrap;
+}
 .top hgroup p { margin: 0; font-size: 12px; color: var(--dim); }
 .top nav { display: flex; justify-content: end; gap: 4px; }
 
@@ -45,7 +55,15 @@ canvas.aiming { cursor: pointer; }
 .ledger dt { color: var(--dim); font-weight: 400; }
 .ledger dd { margin: 0; color: var(--part, var(--dim)); font-weight: 600; }
 
-.gauges { position: fixed; inset: 0; margin: 0; padding: 0; overflow: hidden; list-style: none; pointer-events: none; }
+.gauges {
+  position: fixed;
+  inset: 0;
+  margin: 0;
+  padding: 0;
+  overflow: hidden;
+  list-style: none;
+  pointer-events: none;
+}
 .gauges li {
   position: absolute;
   display: grid;
@@ -58,35 +76,86 @@ canvas.aiming { cursor: pointer; }
   color: #d6e6f7;
   text-shadow: 0 0 3px #000, 0 0 6px #000, 0 1px 1px #000;
 }
-.gauges b { font-size: 9.5px; font-weight: 600; letter-spacing: 0.12em; text-transform: uppercase; opacity: 0.75; }
+.gauges b {
+  font-size: 9.5px;
+  font-weight: 600;
+  letter-spacing: 0.12em;
+  text-transform: uppercase;
+  opacity: 0.75;
+}
 .gauges small { font-size: 9px; color: inherit; opacity: 0.7; }
 .gauges .chosen b { opacity: 1; color: #fff; }
 .gauges .falling span { color: #ffcf8a; }
 .gauges .falling span::before { content: "▾"; margin-right: 2px; }
 
 .bottom { bottom: 0; grid-template-columns: 1fr minmax(0, auto) 1fr; font-size: 13px; }
-.progress, .hint, .room { margin: 0; border: 1px solid var(--edge); border-radius: 12px; background: var(--glass); }
-.progress { justify-self: start; display: flex; align-items: center; gap: 10px; padding: 8px 14px; white-space: nowrap; }
+.progress, .hint, .room {
+  margin: 0;
+  border: 1px solid var(--edge);
+  border-radius: 12px;
+  background: var(--glass);
+}
+.progress {
+  justify-self: start;
+  display: flex;
+  align-items: center;
+  gap: 10px;
+  padding: 8px 14px;
+  white-space: nowrap;
+}
 .leaks { display: flex; gap: 5px; }
 .leaks i { width: 9px; height: 9px; border: 1.5px solid var(--space); border-radius: 50%; }
-.leaks i.patched { border-color: var(--mended); background: var(--mended); box-shadow: 0 0 8px var(--mended); }
+.leaks i.patched {
+  border-color: var(--mended);
+  background: var(--mended);
+  box-shadow: 0 0 8px var(--mended);
+}
 .hint { padding: 8px 16px; text-align: center; }
-.room { justify-self: end; display: flex; align-items: center; gap: 4px; padding: 3px 3px 3px 14px; }
+.room {
+  justify-self: end;
+  display: flex;
+  align-items: center;
+  gap: 4px;
+  padding: 3px 3px 3px 14px;
+}
 .room h2 { margin: 0 8px 0 0; font-size: 13px; }
 .room button { white-space: nowrap; }
 .hint span { color: var(--dim); }
-.top button[aria-pressed="true"], .room button[aria-pressed="true"] { color: #1b1200; background: var(--tanks); }
+.top button[aria-pressed="true"], .room button[aria-pressed="true"] {
+  color: #1b1200;
+  background: var(--tanks);
+}
 
 /* A pile of toasts would hide a room, so the newest takes the place of the hint. */
-.toasts { --toasts-inset: auto 0 10px 0; width: fit-content; max-width: min(620px, 100vw - 12px); margin-inline: auto; pointer-events: none; }
-.toast { width: auto; padding: 8px 16px; border: 1px solid var(--tanks); border-radius: 12px; background: #0b1020; font-size: 13px; pointer-events: none; }
+.toasts {
+  --toasts-inset: auto 0 10px 0;
+  width: fit-content;
+  max-width: min(620px, 100vw - 12px);
+  margin-inline: auto;
+  pointer-events: none;
+}
+.toast {
+  width: auto;
+  padding: 8px 16px;
+  border: 1px solid var(--tanks);
+  border-radius: 12px;
+  background: #0b1020;
+  font-size: 13px;
+  pointer-events: none;
+}
 .toast[data-kind="success"] { border-color: var(--mended); }
 .toast:has(~ .toast), .toast button { display: none; }
 main:has(.toast) .hint { visibility: hidden; }
 
 dialog { border: 1px solid var(--edge); background: rgb(9 14 28 / 0.94); user-select: text; }
 dialog::backdrop { background: rgb(2 3 10 / 0.35); backdrop-filter: none; }
-dialog footer { display: flex; flex-wrap: wrap; justify-content: center; gap: 8px; margin-top: 18px; }
+dialog footer {
+  display: flex;
+  flex-wrap: wrap;
+  justify-content: center;
+  gap: 8px;
+  margin-top: 18px;
+}
 .score { text-align: center; }
 .score p { margin: 6px 0; }
 .score .figure { font-size: 48px; font-weight: 700; line-height: 1.2; color: var(--mended); }
@@ -107,9 +176,17 @@ dialog footer { display: flex; flex-wrap: wrap; justify-content: center; gap: 8p
 }
 
 @media (max-width: 620px) {
+  .top { padding-bottom: 44px; background: linear-gradient(rgb(2 3 10 / 0.88) 78%, transparent); }
   .bottom { grid-template-columns: 1fr; }
   .hint { grid-area: 1 / 1; }
-  .progress { position: fixed; top: 68px; left: 6px; padding: 2px 8px; border: 0; background: none; }
+  .progress {
+    position: fixed;
+    top: 76px;
+    left: 6px;
+    padding: 2px 8px;
+    border: 0;
+    background: none;
+  }
   .room { justify-self: center; }
   .gauges li { font-size: 10px; line-height: 12px; }
   .gauges b { font-size: 8px; }

@@ -1,6 +1,7 @@
 import test_tabs { BrowserTab, becomes_true, css, open_tab, wait }
 import ./route
 import ./station { Station }
+import ./viewport { Viewport }
 import ./draw/furniture
 import ./draw/outriggers
 import ./helpers {
@@ -361,4 +362,44 @@ test "night falls on the planet and on the hull" {
   draw(tab)
   expect 10 < brightness(color(tab, cone)) < brightness(lit_cone) / 2
   expect brightness(tab.color_at(css("canvas"), 720.0, 545.0)) < brightness(lit_ground) / 2
+}
+
+test "each new station is drawn afresh, with its own hatches and leaks" {
+  set_time_limit(2m)
+  tab = open_station()
+  for _ in 0..6 {
+    before = tab.texts(css("hgroup p"))
+    tab.press("n")
+    wait(300ms)
+    expect tab.texts(css("hgroup p")) != before
+  }
+
+  number = tab.texts(css("hgroup p"))[0].words().list()[1].to_int() else panic("it has a number")
+  here = Station(number)
+  draw(tab)
+  expect tab.is_visible("0 of {here.leaks.size} leaks patched")
+  for k, link in here.deck.plan.links {
+    lamp = color(tab, here.deck.hatch_center(k) + link.side.direction().perpendicular() * 2.0)
+    expect hue(lamp) == (if here.air.hatches[k].is_open { :green } else { :red })
+  }
+}
+
+test "on a phone the station stands on its end, and a touch lands where it's drawn" {
+  set_time_limit(2m)
+  (tab, here) = (open_station(), Station(7))
+  tab.resize(390, 800)
+  wait(200ms)
+  upright = Viewport { window: vec2(390, 800) }
+  door = upright.to_window(here.deck.hatch_center(0))
+  lamp = upright.to_window(here.deck.hatch_center(0) + vec2(2, 0))
+  tab.point_at(css("canvas"), F64(door.x), F64(door.y))
+  tab.pointer_down()
+  tab.pointer_up()
+  wait(500ms)
+  draw(tab)
+  expect hue(tab.color_at(css("canvas"), F64(lamp.x), F64(lamp.y))) == :orange
+  for bar in [".top nav", ".room"] {
+    box = tab.bounding_box(css(bar))
+    expect box.x >= 0.0 and box.x + box.width <= 390.0
+  }
 }
