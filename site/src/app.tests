@@ -152,6 +152,11 @@ test "the ledger shows air going to space and to the tanks, and always adds up" 
     expect rooms + tanks + space == supply and supply == 1216
   }
 
+  for k, part in ["rooms", "tanks", "space"] {
+    share = tab.bounding_box(css(".bar .{part}")).width / tab.bounding_box(css(".bar")).width
+    expect share.is_near(F64(figures(tab)[k]) / 1216.0, 0.002)
+  }
+
   // A pump moves 24 kg in a second, and this station's holes let out 3.5 kg.
   expect 205 <= figures(tab)[1] <= 220 and 29 <= figures(tab)[2] <= 32
   expect tab.is_visible("Station 7 · 0:04") or tab.is_visible("Station 7 · 0:03")
@@ -402,4 +407,30 @@ test "on a phone the station stands on its end, and a touch lands where it's dra
     box = tab.bounding_box(css(bar))
     expect box.x >= 0.0 and box.x + box.width <= 390.0
   }
+}
+
+test "each gauge is over its own room's pump" {
+  set_time_limit(2m)
+  (tab, here) = (open_station(), Station(7))
+  wait(200ms)
+  for room in 0..here.air.rooms.size {
+    label = tab.bounding_box(css(".gauges b", text: here.title(room)))
+    pump = Viewport { window: helpers.window }.to_window(here.deck.pump_tile(room).center())
+    expect (label.x + label.width / 2.0).is_near(F64(pump.x), 1.5)
+    expect 5.0 < F64(pump.y) - (label.y + label.height) < 20.0
+  }
+}
+
+test "the caretaker's lamp lights the floor ahead" {
+  set_time_limit(2m)
+  (tab, here) = (open_station(), Station(7))
+  hub = here.deck.pump_tile(0).center()
+
+  // The caretaker starts south of the pump, and faces south. Mist only adds light, so the darkest
+  // samples show the floor.
+  draw(tab)
+  darkest = [vec2(0, 6.3), vec2(0, -6.3)].map(
+    offset => colors_around(tab, hub + offset, 0.5).map(brightness).min() else 0
+  )
+  expect darkest[0] > darkest[1] * 3 / 2
 }
