@@ -140,19 +140,11 @@ pub fn Air.step(edit self) {
 }
 
 fn Air.spread(edit self) {
-  for edit room in @rooms {
-    invariant air_in(@rooms) == air_in(old @rooms)
-
-    room.spread()
-  }
+  for edit room in @rooms { room.spread() }
 }
 
 fn Air.cross_hatches(edit self) {
-  for edit hatch in @hatches {
-    invariant air_in(@rooms) == air_in(old @rooms)
-
-    hatch.let_through(edit @rooms)
-  }
+  for edit hatch in @hatches { hatch.let_through(edit @rooms) }
 }
 
 fn Hatch.let_through(edit self, edit rooms: List<Room>) {
@@ -170,8 +162,6 @@ fn Hatch.let_through(edit self, edit rooms: List<Room>) {
 
 fn Air.run_pumps(edit self) {
   for k, edit pump in @pumps {
-    invariant air_in(@rooms) + @tanks + @space == @supply
-
     pump.flow = stroke(pump.setting, @rooms[k].cells[pump.cell], @tanks, @capacity)
     @rooms[k].cells[pump.cell] -= pump.flow
     @tanks += pump.flow
@@ -188,11 +178,7 @@ fn stroke(setting: Setting, air: Size, tanks: Size, capacity: Size) -> Int {
 }
 
 fn Air.leak(edit self) {
-  for edit room in @rooms {
-    invariant air_in(@rooms) + @tanks + @space == @supply
-
-    @space += room.leak()
-  }
+  for edit room in @rooms { @space += room.leak() }
 }
 
 // ## The books

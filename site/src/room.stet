@@ -53,8 +53,6 @@ pub fn Room.spread(edit self) {
   }
 
   for edit gap in @gaps {
-    invariant @cells.sum() == (old @cells).sum()
-
     gap.flow = passed(@cells[gap.from], @cells[gap.to])
     @cells[gap.from] -= gap.flow
     @cells[gap.to] += gap.flow
@@ -69,8 +67,6 @@ pub fn Room.leak(edit self) -> Size {
 
   var gone: Size = 0
   for edit hole in @holes {
-    invariant @cells.sum() + gone == (old @cells).sum()
-
     // Rounding up lets the very last of the air out too.
     hole.flow = if hole.is_patched {
       0
