@@ -19,7 +19,7 @@ One room was breached before you woke, and its hatches won't open. To get in, se
 Scroll or pinch to zoom, and drag to pan. The arrow keys aim, E touches, and ? shows the rest. Your best share of the air is kept in the browser, unless the caretaker patched a leak alone.
 
 ## The rules
-Air is counted in whole units, in a grid of cells. These are **proved**, of every way that other modules can change the air (site/src/air.stet and room.stet):
+Air is counted in whole units, in a grid of cells. These are **proved** of every method that changes a station's air (site/src/air.stet and room.stet), and other modules can't write its fields:
 
 - Air in rooms, tanks and space always adds up to the starting supply. No cell holds less than nothing, the tanks never overflow, and what has gone to space never comes back.
 - A shut hatch opens when it's asked to if the pressures on its two faces are within 20 kPa, and never opens otherwise. It can always be shut.

@@ -325,6 +325,11 @@ test "patching every leak gives a score, which is the air that's left" {
   expect tab.is_visible("That's your best yet.")
     and tab.stored(:local, "best") == "{left * 1000 / 1216}"
 
+  // The last patch's toast covers the hint for a few seconds.
+  expect tab.is_visible("Patched a leak in the Quarters.")
+  wait(4s)
+  expect tab.has_text(css(".hint"), "The station is airtight, with {left.with_commas()} kg left.")
+
   tab.click("Try it again")
   expect tab.is_visible("Station 7 · 0:00") and tab.is_visible("0 of 4 leaks patched")
 }

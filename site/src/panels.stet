@@ -96,6 +96,8 @@ pub view Hint() {
     } else if session.intent is some(intent) {
       "{words.narration(session.game.station, intent)} "
       <span>"Touch the station to take over."</span>
+    } else if session.readings.patched == session.readings.leaks {
+      {words.narration(session.game.station, :tidying)}
     } else {
       "Follow the mist. Touch the floor for tracer, the hull to patch it, or a hatch to shut it."
     }
