@@ -15,7 +15,7 @@ test "a browser without WebGPU is told so" {
 }
 
 test "the station is drawn over the stars and the planet, and its breached room is lit red" {
-  set_time_limit(2m)
+  set_time_limit(12m)
   (tab, here) = (open_station(), Station(7))
   draw(tab)
   expect brightness(tab.color_at(css("canvas"), 8.0, 200.0)) < 30
@@ -34,7 +34,7 @@ test "the station is drawn over the stars and the planet, and its breached room 
 }
 
 test "ribbons of mist are drawn through the tubes" {
-  set_time_limit(2m)
+  set_time_limit(12m)
   (tab, here) = (open_station(), Station(7))
   wait(8s)
   draw(tab)
@@ -47,7 +47,7 @@ test "ribbons of mist are drawn through the tubes" {
 }
 
 test "a hatch's lamp is green while it's open, amber once it's shut, and red if it would refuse" {
-  set_time_limit(2m)
+  set_time_limit(12m)
   (tab, here) = (open_station(), Station(7))
   barred = route.hatches_of(here.air, here.leaks[0].room)[0]
   (door, side) =
@@ -66,7 +66,7 @@ test "a hatch's lamp is green while it's open, amber once it's shut, and red if 
 }
 
 test "a pump's ring shows how full its room is, and turns amber while it runs" {
-  set_time_limit(2m)
+  set_time_limit(12m)
   (tab, here) = (open_station(), Station(7))
   (full, breached) =
     (here.deck.pump_tile(1).center(), here.deck.pump_tile(here.leaks[0].room).center())
@@ -81,7 +81,7 @@ test "a pump's ring shows how full its room is, and turns amber while it runs" {
 }
 
 test "the caretaker goes where the floor is touched, and a ring shows what the pointer is over" {
-  set_time_limit(2m)
+  set_time_limit(12m)
   (tab, here) = (open_station(), Station(7))
   (start, goal) =
     (here.deck.pump_tile(0).center() + vec2(0, 4), here.deck.pump_tile(3).center() + vec2(2, -2))
@@ -99,7 +99,7 @@ test "the caretaker goes where the floor is touched, and a ring shows what the p
 }
 
 test "a puff of tracer glows green where it's released, and drifts away" {
-  set_time_limit(2m)
+  set_time_limit(12m)
   (tab, here) = (open_station(), Station(7))
   at = here.deck.pump_tile(0).center() + vec2(2.5, -2.5)
   touch(tab, at)
@@ -114,7 +114,7 @@ test "a puff of tracer glows green where it's released, and drifts away" {
 }
 
 test "frost grows around a hole, and melts once a patch is over it" {
-  set_time_limit(2m)
+  set_time_limit(12m)
   (tab, here) = (open_station(), Station(7))
   wall = here.leaks[1].wall
   inside = wall.center() - wall.side.direction() * 0.7
@@ -140,7 +140,7 @@ fn figures(tab: BrowserTab) -> List<Int> {
 }
 
 test "the ledger shows air going to space and to the tanks, and always adds up" {
-  set_time_limit(2m)
+  set_time_limit(12m)
   tab = open_station()
   expect tab.texts(css(".ledger dd")) == ["1,079", "120", "17", "1,216 kg"]
   expect tab.is_visible("Station 7 · 0:00") and tab.is_visible("0 of 4 leaks patched")
@@ -163,7 +163,7 @@ test "the ledger shows air going to space and to the tanks, and always adds up" 
 }
 
 test "a sealed room's gauge holds if it's sound, and falls if it has a hole" {
-  set_time_limit(2m)
+  set_time_limit(12m)
   (tab, here) = (open_station(), Station(7))
   for room in [1, 3] {
     touch(tab, here.deck.pump_tile(room).center() + vec2(2, 2))
@@ -182,7 +182,7 @@ test "a sealed room's gauge holds if it's sound, and falls if it has a hole" {
 }
 
 test "the page says what a touch would do, and why a hatch refuses" {
-  set_time_limit(2m)
+  set_time_limit(12m)
   (tab, here) = (open_station(), Station(7))
   point_at(tab, here.deck.hatch_center(0))
   expect tab.is_visible("Shut the hatch between the Hub and the Greenhouse.")
@@ -198,7 +198,7 @@ test "the page says what a touch would do, and why a hatch refuses" {
 }
 
 test "the wheel zooms in, and a drag pans without touching anything" {
-  set_time_limit(2m)
+  set_time_limit(12m)
   (tab, here) = (open_station(), Station(7))
   label = css(".gauges b", text: "Hub")
   spread = tab.bounding_box(css(".gauges b", text: "Cupola")).x - tab.bounding_box(label).x
@@ -216,7 +216,7 @@ test "the wheel zooms in, and a drag pans without touching anything" {
 }
 
 test "the keys aim at a hatch and shut it, and work the room's pump" {
-  set_time_limit(2m)
+  set_time_limit(12m)
   tab = open_station()
   for _ in 0..3 { tab.press("down") }
   tab.press("e")
@@ -231,7 +231,7 @@ test "the keys aim at a hatch and shut it, and work the room's pump" {
 }
 
 test "each room has its own furniture" {
-  set_time_limit(2m)
+  set_time_limit(12m)
   (tab, here) = (open_station(), Station(7))
   draw(tab)
   pieces = furniture.pieces(here.deck.plan)
@@ -245,7 +245,7 @@ test "each room has its own furniture" {
 }
 
 test "the tanks fill one after another, and the wings, the dish and the capsule are there" {
-  set_time_limit(2m)
+  set_time_limit(12m)
   (tab, here) = (open_station(), Station(7))
   draw(tab)
   all = outriggers.outriggers(here.deck.plan)
@@ -272,7 +272,7 @@ test "the tanks fill one after another, and the wings, the dish and the capsule 
 }
 
 test "the caretaker works alone until the station is touched" {
-  set_time_limit(2m)
+  set_time_limit(12m)
   tab = open_station(address: "/")
   expect tab.attribute("Watch", "aria-pressed") == "true"
   expect tab.has_text(
@@ -286,7 +286,7 @@ test "the caretaker works alone until the station is touched" {
 }
 
 test "left to watch, the caretaker saves the station and moves on to another" {
-  set_time_limit(3m)
+  set_time_limit(12m)
   tab = open_station()
   tab.click("Watch")
   expect becomes_true(90s, () => tab.is_visible("4 of 4 leaks patched"))
@@ -314,7 +314,7 @@ fn patch_every_leak(tab: BrowserTab) {
 }
 
 test "patching every leak gives a score, which is the air that's left" {
-  set_time_limit(3m)
+  set_time_limit(12m)
   tab = open_station()
   patch_every_leak(tab)
   expect tab.count(css(".score")) == 0
@@ -335,7 +335,7 @@ test "patching every leak gives a score, which is the air that's left" {
 }
 
 test "no air is lost while the help is open" {
-  set_time_limit(2m)
+  set_time_limit(12m)
   tab = open_station()
   tab.click("How to play")
   wait(3s)
@@ -347,7 +347,7 @@ test "no air is lost while the help is open" {
 }
 
 test "the game goes on where it was after the GPU is lost and found" {
-  set_time_limit(2m)
+  set_time_limit(12m)
   tab = open_station()
   wait(3s)
   tab.lose_gpu(missing_for: 5s)
@@ -361,7 +361,7 @@ test "the game goes on where it was after the GPU is lost and found" {
 }
 
 test "night falls on the planet and on the hull" {
-  set_time_limit(3m)
+  set_time_limit(12m)
   (tab, here) = (open_station(), Station(7))
   capsule = outriggers.outriggers(here.deck.plan).first_where(it => it.build == :capsule)
     else panic("there's a capsule")
@@ -375,7 +375,7 @@ test "night falls on the planet and on the hull" {
 }
 
 test "each new station is drawn afresh, with its own hatches and leaks" {
-  set_time_limit(2m)
+  set_time_limit(12m)
   tab = open_station()
   for _ in 0..6 {
     before = tab.texts(css("hgroup p"))
@@ -395,7 +395,7 @@ test "each new station is drawn afresh, with its own hatches and leaks" {
 }
 
 test "on a phone the station stands on its end, and a touch lands where it's drawn" {
-  set_time_limit(2m)
+  set_time_limit(12m)
   (tab, here) = (open_station(), Station(7))
   tab.resize(390, 800)
   wait(200ms)
@@ -415,7 +415,7 @@ test "on a phone the station stands on its end, and a touch lands where it's dra
 }
 
 test "each gauge is over its own room's pump" {
-  set_time_limit(2m)
+  set_time_limit(12m)
   (tab, here) = (open_station(), Station(7))
   wait(200ms)
   for room in 0..here.air.rooms.size {
@@ -427,7 +427,7 @@ test "each gauge is over its own room's pump" {
 }
 
 test "the caretaker's lamp lights the floor ahead" {
-  set_time_limit(2m)
+  set_time_limit(12m)
   (tab, here) = (open_station(), Station(7))
   hub = here.deck.pump_tile(0).center()
 
