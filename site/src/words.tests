@@ -1,4 +1,5 @@
 // These tests know of a refusal only what a player does: they read its words, and do as they say.
+import ./air { Setting }
 import ./game { ticks_a_second }
 
 // On station 7, this hatch is between the Greenhouse and the breached Quarters.
@@ -69,4 +70,47 @@ test "once the breached room is nearly empty, only the room outside it is to be 
   expect steps_in(game.station, message) == [(:seal, 1), (:pump_out, 1)]
   obey(edit game, message)
   expect opens(edit game, quarters_hatch)
+}
+
+// Station 7, once the Hub's pump has run with the hatches open until the tanks stopped it.
+fn after_pumping_the_hub(setting: Setting) -> Game {
+  var game = Game(7)
+  game.set_pump(0, setting)
+  while game.station.air.pumps[0].setting != :off { game.tick() }
+  game
+}
+
+test "with the tanks full, the advice isn't to pump out, and it opens the hatch" {
+  var game = after_pumping_the_hub(:emptying)
+  expect game.station.air.tally().tanks == 400
+  message = refusal_at(edit game, quarters_hatch)
+  expect steps_in(game.station, message).all(((deed, _)) => deed != :pump_out)
+  obey(edit game, message)
+  expect opens(edit game, quarters_hatch)
+}
+
+test "with the tanks empty, the advice isn't to refill, and it opens the hatch" {
+  var game = after_pumping_the_hub(:filling)
+  expect game.station.air.tanks == 0
+  message = refusal_at(edit game, quarters_hatch)
+  expect steps_in(game.station, message).all(((deed, _)) => deed != :refill)
+  obey(edit game, message)
+  expect opens(edit game, quarters_hatch)
+}
+
+test "going to the breach first, and obeying each refusal, makes a station airtight" {
+  set_time_limit(3m)
+  var game = Game(each(1..=100))
+  for leak in copy game.station.leaks {
+    // The way to a hole has fewer hatches than the station has rooms.
+    for _ in 0..game.station.air.rooms.size {
+      game.act_on(:hull(leak.room, leak.wall.center()))
+      while game.errand is not none { game.tick() }
+      some(:refused(hatch)) = game.take_events().last() else break
+      obey(edit game, news(game.station, :refused(hatch)) else panic("a refusal has a message"))
+      expect route.can_pass(game.station.air, hatch)
+    }
+  }
+
+  expect game.station.is_airtight()
 }
