@@ -1,6 +1,8 @@
 // These tests know of a refusal only what a player does: they read its words, and do as they say.
+import random
 import ./air { Setting }
 import ./game { ticks_a_second }
+import ./station { Leak }
 
 // On station 7, this hatch is between the Greenhouse and the breached Quarters.
 const quarters_hatch = 1
@@ -48,6 +50,12 @@ fn take_steps(edit game: Game, steps: [(Deed, Size)]) {
 }
 
 fn obey(edit game: Game, message: Str) { take_steps(edit game, steps_in(game.station, message)) }
+
+// Waits until the caretaker has patched the leak, or has been stopped on the way.
+fn go_to_patch(edit game: Game, leak: Leak) {
+  game.act_on(:hull(leak.room, leak.wall.center()))
+  while game.errand is not none { game.tick() }
+}
 
 fn opens(edit game: Game, hatch: Size) -> Bool {
   game.act_on(:hatch(hatch))
@@ -104,8 +112,7 @@ test "going to the breach first, and obeying each refusal, makes a station airti
   for leak in copy game.station.leaks {
     // The way to a hole has fewer hatches than the station has rooms.
     for _ in 0..game.station.air.rooms.size {
-      game.act_on(:hull(leak.room, leak.wall.center()))
-      while game.errand is not none { game.tick() }
+      go_to_patch(edit game, leak)
       some(:refused(hatch)) = game.take_events().last() else break
       obey(edit game, news(game.station, :refused(hatch)) else panic("a refusal has a message"))
       expect route.can_pass(game.station.air, hatch)
@@ -113,4 +120,57 @@ test "going to the breach first, and obeying each refusal, makes a station airti
   }
 
   expect game.station.is_airtight()
+}
+
+// A station after some careless play, which leaves its rooms and its tanks at any pressure. Its
+// pumps may still be running.
+fn meddled_with(seed: u32) -> Game {
+  var game = Game(seed % 10_000), rng = random.new(seed)
+  for _ in 0..1 + rng.below(8) {
+    room = rng.below(game.station.air.rooms.size)
+    if rng.below(4) > 0 { game.seal(room) } else { game.unseal(room) }
+    game.set_pump(room, Setting.all[rng.below(3)])
+    if rng.below(3) == 0 {
+      go_to_patch(edit game, copy game.station.leaks[rng.below(game.station.leaks.size)])
+    }
+
+    for _ in 0..rng.below(10 * ticks_a_second) { game.tick() }
+    if rng.below(2) == 0 { game.set_pump(room, :off) }
+  }
+
+  // The air of two rooms may be in the middle of evening out.
+  game.unseal(rng.below(game.station.air.rooms.size))
+  game
+}
+
+fn stop_pumps(edit game: Game) {
+  for room in 0..game.station.air.rooms.size { game.set_pump(room, :off) }
+}
+
+fn refusing_hatches(game: Game) -> List<Size> {
+  List
+    .filled_by(game.station.air.hatches.size, k => Size(k))
+    .filter(hatch => not route.can_pass(game.station.air, hatch))
+}
+
+test "whatever has been done, a refusal asks only what the tanks allow, and obeying it works" (
+  seed: u32,
+) {
+  set_time_limit(3m)
+  var before = meddled_with(seed)
+  stop_pumps(edit before)
+  air = before.station.air
+  for hatch in refusing_hatches(before) {
+    var game = copy before
+    message = refusal_at(edit game, hatch)
+    strain = air.strain(hatch).ceil_div(kilopascal)
+    expect message.starts_with("{strain} kPa across this hatch, and it opens at 20. ")
+    for (deed, _) in steps_in(game.station, message) {
+      if deed == :pump_out { expect air.tanks < air.capacity }
+      if deed == :refill { expect air.tanks > 0 }
+    }
+
+    obey(edit game, message)
+    expect opens(edit game, hatch)
+  }
 }
