@@ -6,7 +6,7 @@ import ./room { Gap, Room, kilogram, kilopascal }
 pub const hatch_limit = 20 * kilopascal
 
 // A pump moves at most this much in one step.
-const pump_stroke = kilogram / 10
+pub const pump_stroke = kilogram / 10
 
 // A hatch joins two rooms. Each of its gaps runs from a cell of `near` to a cell of `far`.
 pub data Hatch { near: Size, far: Size, gaps: List<Gap>, is_open: Bool }

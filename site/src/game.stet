@@ -16,6 +16,9 @@ const seconds_to_wake = 5
 // A patch takes this long, whether or not there turns out to be a hole under it.
 const patch_ticks = 80
 
+// A pump stops once its room is this close to empty, or to full.
+pub const pump_tolerance = kilopascal / 4
+
 pub type Job = puff | patch
 
 // The caretaker goes to `stand`, and does the job at `at`. `ticks` is how long that has taken so
@@ -128,8 +131,8 @@ fn Game.stop_pump_if_done(edit self, room: Size) {
   match @station.air.pumps[room].setting {
     :emptying if tanks == @station.air.capacity => @events.push(:tanks_full)
     :filling if tanks == 0 => @events.push(:tanks_empty)
-    :emptying if pressure < kilopascal / 4 => {}
-    :filling if pressure > kilogram - kilopascal / 4 => {}
+    :emptying if pressure < pump_tolerance => {}
+    :filling if pressure > kilogram - pump_tolerance => {}
     else => return
   }
 
