@@ -193,7 +193,8 @@ test "the page says what a touch would do, and why a hatch refuses" {
   wait(200ms)
   expect tab.has_text(
     css(".toast"),
-    "63 kPa across this hatch, and it opens at 20. Seal the Greenhouse and pump it out.",
+    "63 kPa across this hatch, and it opens at 20. Seal the Greenhouse and pump it out."
+      + " Pump out the Quarters. Then wait 15 seconds.",
   )
 }
 

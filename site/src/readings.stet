@@ -50,7 +50,7 @@ fn gauge(game: Game, room: Size) -> Gauge {
     at: game.station.deck.pump_tile(room).center(),
     pressure: air.rooms[room].pressure(),
     is_falling: outflow(air, room) > kilogram / 10_000,
-    is_shut: route.hatches_of(air, room).all(hatch => not air.hatches[hatch].is_open),
+    is_shut: route.is_shut(air, room),
     pump: air.pumps[room].setting,
   }
 }

@@ -19,6 +19,11 @@ pub fn hatches_of(air: Air, room: Size) -> List<Size> {
     .filter(hatch => beyond(air, hatch, room) is not none)
 }
 
+// Whether all of a room's hatches are shut.
+pub fn is_shut(air: Air, room: Size) -> Bool {
+  hatches_of(air, room).all(hatch => not air.hatches[hatch].is_open)
+}
+
 // Any way around is better than a hatch that would refuse to open.
 fn toll(air: Air, hatch: Size) -> Int {
   if can_pass(air, hatch) { 1 } else { 100 }

@@ -1,4 +1,5 @@
 // What the page says about the game.
+import ./advice { Advice, Step, seconds_to_wait }
 import ./air { hatch_limit }
 import ./autopilot { Intent }
 import ./game { Event, Game }
@@ -56,11 +57,27 @@ fn between(station: Station, number: Size) -> Text {
 
 // The difference is rounded up, so that it never looks as though the hatch should have opened.
 fn refusal(station: Station, number: Size) -> Text {
-  (near, far) = (station.air.hatches[number].near, station.air.hatches[number].far)
-  fuller = if station.fullness(near) > station.fullness(far) { near } else { far }
   strain = station.air.strain(number).ceil_div(kilopascal)
-  "{strain} kPa across this hatch, and it opens at {hatch_limit / kilopascal}."
-    + " Seal the {station.title(fuller)} and pump it out."
+  steps = Advice.of(station.air, number).steps.filter_map(step => instruction(station, step))
+  ending = if steps.is_empty() {
+    "Wait {seconds_to_wait} seconds for the pumps."
+  } else {
+    "{steps.join(" ")} Then wait {seconds_to_wait} seconds."
+  }
+
+  "{strain} kPa across this hatch, and it opens at {hatch_limit / kilopascal}. {ending}"
+}
+
+fn instruction(station: Station, step: Step) -> Text? {
+  title = station.title(step.room)
+  match (step.should_seal, step.pump) {
+    (true, some(:emptying)) => "Seal the {title} and pump it out."
+    (true, some(:filling)) => "Seal the {title} and refill it."
+    (true, _) => "Seal the {title}."
+    (false, some(:emptying)) => "Pump out the {title}."
+    (false, some(:filling)) => "Refill the {title}."
+    (false, _) => none
+  }
 }
 
 pub fn clock(seconds: Int) -> Text { "{seconds / 60}:{(seconds % 60).zero_pad(2)}" }

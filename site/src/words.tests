@@ -174,3 +174,50 @@ test "whatever has been done, a refusal asks only what the tanks allow, and obey
     expect opens(edit game, hatch)
   }
 }
+
+// The game itself tries each way of pumping out. The advice may play safe close to the limit.
+test "where pumping out plainly works it's the advice, and one room is named if that's enough" (
+  seed: u32,
+) {
+  set_time_limit(3m)
+  var game = meddled_with(seed)
+  stop_pumps(edit game)
+  air = game.station.air
+  for hatch in refusing_hatches(game) {
+    [low, high] = [air.hatches[hatch].near, air.hatches[hatch].far].sorted_by(
+      room => air.rooms[room].pressure()
+    )[..] else panic("a hatch has two sides")
+    steps = steps_in(game.station, hint(game, :hatch(hatch)))
+    saves_air = steps.all(((deed, _)) => deed != :refill)
+    has_space = air.tally().tanks < 399
+    if has_space and plainly_works(game, hatch, :pump_out, [high]) {
+      expect saves_air and steps.all(((_, room)) => room == high)
+    } else if has_space and plainly_works(game, hatch, :pump_out, [high, low]) {
+      expect saves_air
+    } else if not saves_air and plainly_works(game, hatch, :refill, [low]) {
+      expect steps.all(((_, room)) => room == low)
+    }
+  }
+}
+
+fn plainly_works(before: Game, hatch: Size, deed: Deed, rooms: [Size]) -> Bool {
+  var game = copy before
+  take_steps(edit game, rooms.flat_map(room => [(Deed.seal, room), (deed, room)]))
+  game.station.air.strain(hatch)
+    <= if deed == :pump_out { 16 * kilopascal } else { 12 * kilopascal }
+}
+
+test "the advice leaves out the steps that have been taken, since a second press undoes one" {
+  var game = Game(7)
+  start = "63 kPa across this hatch, and it opens at 20."
+  game.seal(1)
+  expect refusal_at(edit game, quarters_hatch)
+    == "{start} Pump out the Greenhouse. Pump out the Quarters. Then wait 15 seconds."
+  game.set_pump(1, :emptying)
+  expect refusal_at(edit game, quarters_hatch)
+    == "{start} Pump out the Quarters. Then wait 15 seconds."
+  game.set_pump(2, :emptying)
+  expect refusal_at(edit game, quarters_hatch) == "{start} Wait 15 seconds for the pumps."
+  run_for(edit game, 15)
+  expect opens(edit game, quarters_hatch)
+}
