@@ -88,7 +88,12 @@ canvas.aiming { cursor: pointer; }
 .gauges .falling span { color: #ffcf8a; }
 .gauges .falling span::before { content: "▾"; margin-right: 2px; }
 
-.bottom { bottom: 0; grid-template-columns: 1fr minmax(0, auto) 1fr; font-size: 13px; }
+.bottom {
+  bottom: 0;
+  grid-template-columns: 1fr minmax(0, auto) 1fr;
+  align-items: end;
+  font-size: 13px;
+}
 .progress, .hint, .room {
   margin: 0;
   border: 1px solid var(--edge);
@@ -126,7 +131,8 @@ canvas.aiming { cursor: pointer; }
   background: var(--tanks);
 }
 
-/* A pile of toasts would hide a room, so the newest takes the place of the hint. */
+/* A pile of toasts would hide a room, so the newest takes the place of the hint. A hatch's advice
+   is a warning, and shows beside that. */
 .toasts {
   --toasts-inset: auto 0 10px 0;
   width: fit-content;
@@ -144,8 +150,9 @@ canvas.aiming { cursor: pointer; }
   pointer-events: none;
 }
 .toast[data-kind="success"] { border-color: var(--mended); }
-.toast:has(~ .toast), .toast button { display: none; }
-main:has(.toast) .hint { visibility: hidden; }
+.toast:not([data-kind="warning"]):has(~ .toast:not([data-kind="warning"])),
+.toast button { display: none; }
+main:has(.toast) .hint:not(.foremost), main:has(.foremost) .toasts { visibility: hidden; }
 
 dialog { border: 1px solid var(--edge); background: rgb(9 14 28 / 0.94); user-select: text; }
 dialog::backdrop { background: rgb(2 3 10 / 0.35); backdrop-filter: none; }
@@ -165,6 +172,11 @@ dialog footer {
 
 .no-gpu { position: fixed; inset: 45% 0 auto; text-align: center; }
 
+/* A long toast doesn't fit beside the room's controls, so it goes above them. */
+@media (max-width: 1400px) {
+  .toasts { --toasts-inset: auto 0 48px 0; }
+}
+
 @media (max-width: 900px) {
   .top { grid-template-columns: 1fr auto; padding: 6px 12px; }
   .top h1 { font-size: 13px; }
@@ -172,7 +184,6 @@ dialog footer {
   .ledger { grid-area: 2 / 1 / 3 / 3; }
   .bottom { grid-template-columns: auto 1fr; gap: 4px; padding: 6px; font-size: 12px; }
   .hint { grid-area: 1 / 1 / 2 / 3; justify-self: center; padding: 4px 12px; }
-  .toasts { --toasts-inset: auto 0 48px 0; }
 }
 
 @media (max-width: 620px) {

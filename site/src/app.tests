@@ -1,3 +1,4 @@
+import shading { Vec2 }
 import test_tabs { BrowserTab, becomes_true, css, open_tab, wait }
 import ./route
 import ./station { Station }
@@ -139,6 +140,10 @@ fn figures(tab: BrowserTab) -> List<Int> {
   tab.texts(css(".ledger dd")).filter_map(text => text.replace(",", "").replace(" kg", "").to_int())
 }
 
+fn station_number(tab: BrowserTab) -> Size {
+  tab.texts(css("hgroup p"))[0].words().list()[1].to_int() else panic("it has a number")
+}
+
 test "the ledger shows air going to space and to the tanks, and always adds up" {
   set_time_limit(12m)
   tab = open_station()
@@ -196,6 +201,120 @@ test "the page says what a touch would do, and why a hatch refuses" {
     "63 kPa across this hatch, and it opens at 20. Seal the Greenhouse and pump it out."
       + " Pump out the Quarters. Then wait 15 seconds.",
   )
+}
+
+const phone = vec2(390, 800)
+const advice_toast = `.toast[data-kind="warning"]`
+
+const pump_both =
+  "Seal the Greenhouse and pump it out. Pump out the Quarters. Then wait 15 seconds."
+
+const refill_both = "Refill the Quarters. Seal the Greenhouse and refill it. Then wait 15 seconds."
+
+fn open_in(size: Vec2) -> BrowserTab {
+  tab = open_station()
+  tab.resize(size.x.to_int_clamped(0, 9999), size.y.to_int_clamped(0, 9999))
+  wait(200ms)
+  tab
+}
+
+// Whether an element is all in the window, isn't cut short, and is clear of the room's controls.
+fn can_be_read(tab: BrowserTab, selector: Str, size: Vec2) -> Bool {
+  (box, controls) = (tab.bounding_box(css(selector)), tab.bounding_box(css(".room")))
+  tab.is_visible(css(selector))
+    and not tab.overflows_horizontally(css(selector))
+    and box.x >= 0.0
+    and box.x + box.width <= F64(size.x)
+    and box.y >= 0.0
+    and box.y + box.height <= F64(size.y)
+    and (box.y + box.height <= controls.y or box.x + box.width <= controls.x)
+}
+
+test "on a phone, advice can be read whole and at leisure, and followed" {
+  set_time_limit(12m)
+  are_tanks_full = each(false, true)
+  (tab, here) = (open_in(phone), Station(7))
+  if are_tanks_full {
+    tab.click("Pump out")
+    expect becomes_true(20s, () => figures(tab)[1] == 400)
+  }
+
+  steps = if are_tanks_full { refill_both } else { pump_both }
+  touch(tab, here.deck.hatch_center(1), size: phone)
+  wait(10s)
+  expect tab.has_text(css(advice_toast), steps) and can_be_read(tab, advice_toast, phone)
+
+  // Touching a pump chooses its room, and starts to pump that out if the tanks allow.
+  for room in [1, 2] {
+    touch(tab, here.deck.pump_tile(room).center(), size: phone)
+    wait(500ms)
+    expect can_be_read(tab, advice_toast, phone)
+    if room == 1 { tab.click("Seal") }
+    if are_tanks_full { tab.click("Refill") }
+  }
+
+  wait(15s)
+  touch(tab, here.deck.hatch_center(1), size: phone)
+  expect tab.is_visible("Shut the hatch between the Greenhouse and the Quarters.")
+}
+
+test "pointing at a hatch and being stopped by it give the same advice, clear of the controls" {
+  set_time_limit(12m)
+  size = each(phone, vec2(960, 600), vec2(1410, 800))
+  (tab, here) = (open_in(size), Station(7))
+  point_at(tab, here.deck.hatch_center(1), size: size)
+  expect tab.has_text(css(".hint"), pump_both) and can_be_read(tab, ".hint", size)
+
+  touch(tab, here.leaks[0].wall.center(), size: size)
+  expect becomes_true(10s, () => tab.count(css(advice_toast)) == 1)
+  touch(tab, here.deck.pump_tile(1).center() + vec2(2, 0), size: size)
+  wait(1s)
+  expect tab.has_text(css(advice_toast), pump_both) and can_be_read(tab, advice_toast, size)
+}
+
+test "advice changes when the tanks fill, and goes when its hatch opens or its station is left" {
+  set_time_limit(12m)
+  (tab, here) = (open_station(), Station(7))
+  tab.click("Pump out")
+  touch(tab, here.deck.hatch_center(1))
+  wait(200ms)
+  first = tab.texts(css(advice_toast))
+  expect first.size == 1 and first[0].contains("pump it out")
+  expect becomes_true(14s, () => tab.is_visible("The tanks are full, so the pump has stopped."))
+  wait(500ms)
+  expect tab.count(css(advice_toast)) == 1 and tab.has_text(css(advice_toast), refill_both)
+
+  touch(tab, here.deck.pump_tile(2).center())
+  tab.click("Refill")
+  wait(1500ms)
+  touch(tab, here.deck.hatch_center(1))
+  wait(500ms)
+  expect tab.count(css(advice_toast)) == 0
+
+  tab.press("n")
+  here_now = Station(station_number(tab))
+  touch(tab, here_now.deck.hatch_center(route.hatches_of(here_now.air, here_now.leaks[0].room)[0]))
+  wait(200ms)
+  expect tab.count(css(advice_toast)) == 1
+  tab.press("n")
+  wait(500ms)
+  expect tab.count(css(advice_toast)) == 0
+}
+
+test "pointing at a second hatch that refuses shows its own advice, and not the first one's" {
+  set_time_limit(12m)
+  (tab, here) = (open_station(), Station(7))
+  touch(tab, here.deck.pump_tile(0).center())
+  tab.click("Seal")
+  wait(8s)
+  touch(tab, here.deck.hatch_center(0))
+  wait(200ms)
+  expect tab.is_visible(css(advice_toast)) and not tab.is_visible(css(".hint"))
+
+  point_at(tab, here.deck.hatch_center(1))
+  wait(200ms)
+  expect tab.is_visible(css(".hint")) and not tab.is_visible(css(advice_toast))
+  expect tab.has_text(css(".hint"), "the Quarters")
 }
 
 test "the wheel zooms in, and a drag pans without touching anything" {
@@ -385,8 +504,7 @@ test "each new station is drawn afresh, with its own hatches and leaks" {
     expect tab.texts(css("hgroup p")) != before
   }
 
-  number = tab.texts(css("hgroup p"))[0].words().list()[1].to_int() else panic("it has a number")
-  here = Station(number)
+  here = Station(station_number(tab))
   draw(tab)
   expect tab.is_visible("0 of {here.leaks.size} leaks patched")
   for k, link in here.deck.plan.links {

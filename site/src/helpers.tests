@@ -35,13 +35,13 @@ pub fn colors_around(tab: BrowserTab, center: Vec2, radius: F32) -> List<TestCol
   List.filled_by(25, k => color(tab, center + vec2(F32(k % 5 - 2), F32(k / 5 - 2)) * (radius / 2)))
 }
 
-pub fn point_at(tab: BrowserTab, at: Vec2) {
-  pixel = Viewport { window }.to_window(at)
+pub fn point_at(tab: BrowserTab, at: Vec2, size: Vec2 = window) {
+  pixel = Viewport { window: size }.to_window(at)
   tab.point_at(css("canvas"), F64(pixel.x), F64(pixel.y))
 }
 
-pub fn touch(tab: BrowserTab, at: Vec2) {
-  point_at(tab, at)
+pub fn touch(tab: BrowserTab, at: Vec2, size: Vec2 = window) {
+  point_at(tab, at, size: size)
   tab.pointer_down()
   tab.pointer_up()
 }

@@ -1,6 +1,7 @@
 // The instruments and the controls that lie over the picture.
 import icons { Icon }
 import ./input
+import ./route
 import ./session
 import ./words
 
@@ -90,7 +91,12 @@ pub view RoomControls() {
 }
 
 pub view Hint() {
-  <p class="hint">
+  // One hatch's advice mustn't be read as another's.
+  live is_at_another_refusal = input.hovered is some(:hatch(number))
+    and session.shown_advice is some(shown)
+    and shown.hatch != number and not route.can_pass(session.game.station.air, number)
+
+  <p class="hint" class.foremost={@is_at_another_refusal}>
     if input.hovered is some(target) {
       {words.hint(session.game, target)}
     } else if session.intent is some(intent) {

@@ -4,11 +4,13 @@ import shading { Vec2 }
 import storage
 import extra/gestures { Motion }
 import widgets/toasts
+import ./advice { Advice }
 import ./air { Setting }
 import ./autopilot { Autopilot }
 import ./game { Event, Game }
 import ./outcome { Outcome }
 import ./readings { Readings }
+import ./route
 import ./target { Target }
 import ./viewport { Viewport }
 import ./words
@@ -39,6 +41,9 @@ live best = storage.slot("best", 0)
 pub var outcome: Outcome? = none
 pub var is_help_open = false
 
+// The advice that a refusal's toast is giving, while that's up.
+pub var shown_advice: Advice? = none
+
 pub var readings = Readings.of(@game)
 pub var chosen_room: Size = 0
 pub var viewport = Viewport {}
@@ -63,6 +68,7 @@ pub fn start(number: Size) {
   @game = Game(number)
   @round += 1
   show_outcome.stop()
+  withdraw_advice()
   (@chosen_room, @was_helped, @outcome) = (0, false, none)
   @viewport = Viewport { window: @viewport.window }
   if @is_watching { @pilot = Autopilot() }
@@ -85,6 +91,7 @@ pub fn advance(milliseconds: F64) -> List<Event> {
     if @game.ticks % ticks_between_readings == 0 { read_instruments() }
   }
 
+  review_advice()
   events = @game.take_events()
   for event in events { announce(event) }
   if events.any(event => event is :patched(_)) { note_patch() }
@@ -126,7 +133,34 @@ fn read_instruments() {
 
 fn announce(event: Event) {
   text = words.news(@game.station, event) else return
-  toasts.show(text, kind: if event is :patched(_) { :success } else { :info }, duration: 4s)
+  if event is :refused(hatch) {
+    show_advice(Advice.of(@game.station.air, hatch), text)
+  } else {
+    toasts.show(text, kind: if event is :patched(_) { :success } else { :info }, duration: 4s)
+  }
+}
+
+// Advice stays up while it's read and followed. Only a toast with a button can be taken down early.
+action show_advice(advice: Advice, text: Text) {
+  restart if running
+
+  @shown_advice = advice
+  _ = await toasts.show_with_button(text, "Dismiss", kind: :warning, duration: 15s)
+  @shown_advice = none
+}
+
+fn withdraw_advice() {
+  show_advice.stop()
+  @shown_advice = none
+}
+
+// Advice goes once its hatch is open, and is replaced if the tanks no longer allow it.
+fn review_advice() {
+  shown = @shown_advice else return
+  air = @game.station.air
+  if shown.suits_tanks(air) and not air.hatches[shown.hatch].is_open { return }
+  withdraw_advice()
+  if not route.can_pass(air, shown.hatch) { announce(:refused(shown.hatch)) }
 }
 
 // A window of a new size shows the whole station again.
