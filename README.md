@@ -14,7 +14,9 @@ The caretaker works alone, on one station after another, until you take over. `/
 | the hull | send the caretaker to patch it. A wrong guess only costs time |
 | a pump | move its room's air into the tanks, or refill the room if it's empty |
 
-One room was breached before you woke, and its hatches won't open. To get in, seal the room next to it and pump that out. The tanks only have space for two rooms or so. The caretaker opens shut hatches to get through, and shuts them again afterward.
+The Seal, Pump out and Refill buttons work on the room that you last touched. The caretaker opens shut hatches to get through, and shuts them again afterward.
+
+One room was breached before you woke, and its hatches won't open. To get in, seal the room next to it and pump out both rooms, since the breached one still has some air. On the way out, the room that you emptied meets a full one, and the tanks only have space for two rooms or so. So that usually means refilling the emptied room. At any hatch, you can seal the rooms on both sides and pump both out, and if the tanks fill first, refill both. A hatch that refuses tells you which steps you need.
 
 Scroll or pinch to zoom, and drag to pan. The arrow keys aim, E touches, and ? shows the rest. Your best share of the air is kept in the browser, unless the caretaker patched a leak alone.
 
@@ -28,8 +30,11 @@ Air is counted in whole units, in a grid of cells. These are **proved** of every
 
 Two smaller things are proved too. The amount that one cell passes to another always goes toward the lower pressure, and never overshoots. The ledger's three figures, rounded to kilograms, add up to the supply if that's a whole number of kilograms.
 
+It's also proved that the steps chosen for a refused hatch never pump into full tanks or refill from empty ones, and only involve the rooms on its two sides (advice.stet).
+
 These are **only tested**:
 
+- That a refusal's words name those steps, that the hatch opens 15 seconds after they're taken, and that they're the ones that save air. The tests read the message and obey it, all through stations 1 to 100 and after random play.
 - That a generated station's cells, hatches and holes match its floor plan, and that its supply is whole kilograms.
 - That holes leak, pumps pump and open hatches even rooms out, at sensible rates.
 - That the draft leads to a hole, and that tracer leaves by one and stays in a sound, sealed room.
@@ -40,6 +45,20 @@ It has only been drawn by Chromium's software GPU, so its frame rate on a real o
 
 Mist and tracer are only for the eye. They go the way that the air does, with eddies added, at the square root of its speed, so that a faint draft and a rush can both be seen. The autopilot knows which rooms are holed, but finds each hole by following the draft, unless the room is empty.
 
+### A refused hatch's advice
+A refusal gives the difference in pressure, the limit, and the first of these that's forecast to leave 18 kPa or less after 15 seconds. The 2 kPa to spare cover the forecast's error.
+
+1. Pump out the fuller room. It may say to seal the other too.
+2. Pump out both rooms.
+3. Refill the emptier room.
+4. Refill both.
+
+A room that's pumped is always sealed. Steps that you've already taken are left out, because a second press of a button undoes it. Tanks within a kilogram of full or empty count as full or empty.
+
+The message stays for 15 seconds, or until the hatch is opened. If the tanks fill or empty meanwhile and no longer allow its steps, it's replaced.
+
+The steps can fail if something else moves the air during the wait. That means other pumps, or a caretaker who is still on an errand and opens a room that you've sealed. The hatch then gives new advice.
+
 ## The code
 It's all in site/src.
 
@@ -48,6 +67,7 @@ It's all in site/src.
 | room, air | the rules, and their claims |
 | tiles, plan, deck, station | generating a station |
 | draft | how the air is moving, for the mist, the tracer and the autopilot |
+| advice, forecast | how to get through a hatch that refuses |
 | game, target, route, caretaker, autopilot, outcome | playing |
 | draw/ | the shaders. Start with scene.stet. There are no images |
 | app, session, input, viewport, readings, words, panels, dialogs | the page |

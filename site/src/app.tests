@@ -466,6 +466,16 @@ test "no air is lost while the help is open" {
   expect figures(tab)[2] > 22
 }
 
+test "the help says how to get through a hatch that refuses" {
+  set_time_limit(12m)
+  tab = open_station()
+  tab.click("How to play")
+  expect tab.has_text(
+    css(".help"),
+    "seal the rooms on both sides and pump both out. If the tanks fill first, refill both instead.",
+  )
+}
+
 test "the game goes on where it was after the GPU is lost and found" {
   set_time_limit(12m)
   tab = open_station()

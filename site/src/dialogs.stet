@@ -48,7 +48,11 @@ pub view Help() {
       <li><b>"Touch the hull to patch it. "</b>"A wrong guess only costs time."</li>
       <li>
         <b>"Touch a pump to save a room's air. "</b>
-        "A hatch with red lamps has over 20 kPa across it. Seal the fuller room and pump it out, and then it will open."
+        "That also chooses the room for the Seal, Pump out and Refill buttons."
+      </li>
+      <li>
+        <b>"Touch a hatch with red lamps, and do what it says. "</b>
+        "It has over 20 kPa across it. Going in or coming out, seal the rooms on both sides and pump both out. If the tanks fill first, refill both instead. The hatch says when one room is enough."
       </li>
     </ol>
     <p class="muted">

@@ -221,3 +221,18 @@ test "the advice leaves out the steps that have been taken, since a second press
   run_for(edit game, 15)
   expect opens(edit game, quarters_hatch)
 }
+
+test "the help's way through always works: pump out both rooms, and failing that refill both" (
+  seed: u32,
+) {
+  set_time_limit(3m)
+  var game = meddled_with(seed)
+  stop_pumps(edit game)
+  hatch = refusing_hatches(game).first() else return
+  (near, far) = (game.station.air.hatches[hatch].near, game.station.air.hatches[hatch].far)
+  take_steps(edit game, [(:seal, near), (:seal, far), (:pump_out, near), (:pump_out, far)])
+  if opens(edit game, hatch) { return }
+  expect game.station.air.tanks == game.station.air.capacity
+  take_steps(edit game, [(:refill, near), (:refill, far)])
+  expect opens(edit game, hatch)
+}
