@@ -152,7 +152,7 @@ canvas.aiming { cursor: pointer; }
 .toast[data-kind="success"] { border-color: var(--mended); }
 .toast:not([data-kind="warning"]):has(~ .toast:not([data-kind="warning"])),
 .toast button { display: none; }
-main:has(.toast) .hint:not(.foremost), main:has(.foremost) .toasts { visibility: hidden; }
+main:has(.toast) .hint:not(.foremost), main:has(.foremost, .help) .toasts { visibility: hidden; }
 
 dialog { border: 1px solid var(--edge); background: rgb(9 14 28 / 0.94); user-select: text; }
 dialog::backdrop { background: rgb(2 3 10 / 0.35); backdrop-filter: none; }

@@ -466,10 +466,15 @@ test "no air is lost while the help is open" {
   expect figures(tab)[2] > 22
 }
 
-test "the help says how to get through a hatch that refuses" {
+test "the help says how to get through a hatch that refuses, and no advice covers it" {
   set_time_limit(12m)
   tab = open_station()
+  touch(tab, Station(7).deck.hatch_center(1))
+  wait(200ms)
+  expect tab.is_visible(css(advice_toast))
+
   tab.click("How to play")
+  expect not tab.is_visible(css(advice_toast))
   expect tab.has_text(
     css(".help"),
     "seal the rooms on both sides and pump both out. If the tanks fill first, refill both instead.",
