@@ -16,7 +16,7 @@ The caretaker works alone, on one station after another, until you take over. `/
 
 The Seal, Pump out and Refill buttons work on the room that you last touched. The caretaker opens shut hatches to get through, and shuts them again afterward.
 
-One room was breached before you woke, and its hatches won't open. To get in, seal the room next to it and pump out both rooms, since the breached one still has some air. On the way out, the room that you emptied meets a full one. Seal that and pump it out too if the tanks have the space, which is only two rooms or so. Otherwise refill the room that you emptied. At any hatch, you can seal the rooms on both sides and pump both out, and if the tanks fill first, refill both. A hatch that refuses tells you which steps you need.
+One room was breached before you woke, and its hatches won't open. To get in, seal the room next to it and pump out both rooms, since the breached one still has some air. On the way out, the room that you emptied meets a full one. Seal that and pump it out too if the tanks have the space, which is only two rooms or so. Otherwise seal the room that you emptied, and refill it. At any hatch, you can seal the rooms on both sides and pump both out, and if the tanks fill first, refill both. A hatch that refuses tells you which steps you need.
 
 Scroll or pinch to zoom, and drag to pan. The arrow keys aim, E touches, and ? shows the rest. Your best share of the air is kept in the browser, unless the caretaker patched a leak alone.
 

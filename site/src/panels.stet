@@ -94,7 +94,8 @@ pub view Hint() {
   // One hatch's advice mustn't be read as another's.
   live is_at_another_refusal = input.hovered is some(:hatch(number))
     and session.shown_advice is some(shown)
-    and shown.hatch != number and not route.can_pass(session.game.station.air, number)
+    and shown.hatch != number
+    and not route.can_pass(session.game.station.air, number)
 
   <p class="hint" class.foremost={@is_at_another_refusal}>
     if input.hovered is some(target) {
