@@ -52,6 +52,29 @@ pub type Air {
   claim every method {
     if not (old @rooms).any(room => room.is_holed()) { @space == old @space }
   }
+  // Working a hatch, a pump or a patch moves no air. That takes time.
+  claim every pub method except [step] {
+    @tanks == old @tanks
+      and @space == old @space
+      and every k, room in old @rooms { @rooms[k].cells == room.cells }
+  }
+  // A hatch always joins the same two rooms.
+  claim every method {
+    every k, hatch in old @hatches {
+      @hatches[k].near == hatch.near and @hatches[k].far == hatch.far
+    }
+  }
+  // Nothing opens, shuts, starts, stops or mends itself.
+  claim every method except [open, shut] {
+    every k, hatch in old @hatches { @hatches[k].is_open == hatch.is_open }
+  }
+  claim every method except [set_pump] {
+    @pumps.size == old @pumps.size
+      and every k, pump in old @pumps { @pumps[k].setting == pump.setting }
+  }
+  claim every method except [patch] {
+    every k, room in old @rooms { @rooms[k].has_the_holes_of(room) }
+  }
 
 spec fn air_in(rooms: [Room]) -> Int { rooms.sum(room => room.air()) }
 
@@ -110,6 +133,7 @@ pub fn Air.open(edit self, hatch: Size) -> Bool {
   claim result == @hatches[hatch].is_open
   claim result == (old @hatches[hatch].is_open or old is_balanced(@hatches[hatch], @rooms))
   claim if not result { identical(self, old self) }
+  claim every k, other in old @hatches { k == hatch or @hatches[k] == other }
 
   if @strain(hatch) <= hatch_limit { @hatches[hatch].is_open = true }
   @hatches[hatch].is_open
@@ -118,14 +142,24 @@ pub fn Air.open(edit self, hatch: Size) -> Bool {
 // A hatch can always be shut.
 pub fn Air.shut(edit self, hatch: Size) {
   claim not @hatches[hatch].is_open
+  claim every k, other in old @hatches { k == hatch or @hatches[k] == other }
 
   @hatches[hatch].is_open = false
 }
 
-pub fn Air.set_pump(edit self, room: Size, setting: Setting) { @pumps[room].setting = setting }
+pub fn Air.set_pump(edit self, room: Size, setting: Setting) {
+  claim @pumps.size == old @pumps.size and every k, pump in old @pumps {
+    @pumps[k].setting == if k == room { setting } else { pump.setting }
+  }
+
+  @pumps[room].setting = setting
+}
 
 pub fn Air.patch(edit self, room: Size, hole: Size) {
   claim @rooms[room].holes[hole].is_patched
+  claim @rooms[room].holes.size == old @rooms[room].holes.size
+  claim every k, other in old @rooms[room].holes { k == hole or @rooms[room].holes[k] == other }
+  claim every k, other in old @rooms { k == room or @rooms[k] == other }
 
   @rooms[room].holes[hole].is_patched = true
 }

@@ -19,6 +19,15 @@ pub data Room { cells: List<Size>, gaps: List<Gap>, holes: List<Hole> = [] }
 
 pub spec fn Room.air(self) -> Int { @cells.sum() }
 
+// Whether it has the same holes as another, with the same ones patched.
+pub spec fn Room.has_the_holes_of(self, other: Room) -> Bool {
+  @holes.size == other.holes.size and every k, hole in other.holes {
+    @holes[k].cell == hole.cell
+      and @holes[k].bore == hole.bore
+      and @holes[k].is_patched == hole.is_patched
+  }
+}
+
 // The average over its cells, as a gauge on the wall would show it.
 pub fn Room.pressure(self) -> Int { @cells.sum() / @cells.size }
 
@@ -63,6 +72,7 @@ pub fn Room.spread(edit self) {
 pub fn Room.leak(edit self) -> Size {
   claim @air() + result == old @air()
   claim @is_holed() == old @is_holed()
+  claim @has_the_holes_of(old self)
   claim if not old @is_holed() { result == 0 }
 
   var gone: Size = 0
