@@ -31,6 +31,7 @@ pub type Air {
   // What has gone to space never comes back.
   claim every method { @supply == old @supply and @space >= old @space }
   claim @tanks <= @capacity
+  claim @pumps.size == @rooms.size
   // No hatch ever opens against too great a difference in pressure.
   claim every method {
     @hatches.size == old @hatches.size and every k, hatch in old @hatches {
@@ -42,6 +43,23 @@ pub type Air {
     @rooms.size == old @rooms.size and every k, room in old @rooms {
       if (old self).is_sealed(k) and not room.is_holed() { @rooms[k].air() == room.air() }
     }
+  }
+  // A sealed room with a hole loses only what its holes let out, and all of that goes to space.
+  claim every method {
+    every k, room in old @rooms {
+      if (old self).is_sealed(k) {
+        room.air() - @rooms[k].air() == @rooms[k].lost() - room.lost()
+      }
+    }
+  }
+  claim every method {
+    @space - old @space == lost_from(@rooms) - lost_from(old @rooms)
+      and every k, room in old @rooms { @rooms[k].lost() >= room.lost() }
+  }
+  // The tanks only gain while a pump is emptying a room, and only lose while one is filling a room.
+  claim every method {
+    (@tanks <= old @tanks or any pump in old @pumps { pump.setting == :emptying })
+      and (@tanks >= old @tanks or any pump in old @pumps { pump.setting == :filling })
   }
   // A room that's sound stays sound, so a patch never comes off.
   claim every method {
@@ -78,6 +96,8 @@ pub type Air {
 
 spec fn air_in(rooms: [Room]) -> Int { rooms.sum(room => room.air()) }
 
+spec fn lost_from(rooms: [Room]) -> Int { rooms.sum(room => room.lost()) }
+
 spec fn is_balanced(hatch: Hatch, rooms: [Room]) -> Bool {
   every gap in hatch.gaps {
     -20 * kilopascal
@@ -107,6 +127,7 @@ pub fn Air.new(
   reserve: Size,
   headroom: Size,
 ) -> Air {
+  require pumps.size == rooms.size
   claim result.supply == air_in(old rooms) + reserve and result.space == 0
 
   supply = rooms.sum(room => room.cells.sum()) + reserve
@@ -166,7 +187,48 @@ pub fn Air.patch(edit self, room: Size, hole: Size) {
 
 // ## What the air does
 
+spec fn Pump.runs_as_set(self) -> Bool {
+  match @setting {
+    :off => @flow == 0
+    :emptying => 0 <= @flow <= pump_stroke
+    :filling => -pump_stroke <= @flow <= 0
+  }
+}
+
+// What a room gains when `amount` goes from one room to another.
+spec fn gained(room: Int, from: Int, to: Int, amount: Int) -> Int {
+  (if room == to { amount } else { 0 }) - (if room == from { amount } else { 0 })
+}
+
+// What a room last gained through a hatch.
+spec fn Hatch.flow_into(self, room: Int) -> Int {
+  gained(room, @near, @far, @gaps.sum(gap => gap.flow))
+}
+
 pub fn Air.step(edit self) {
+  // The flows account for every change in each room, and in the tanks. Air has no other way to go.
+  claim every k, room in old @rooms {
+    @rooms[k].air()
+      == room.air()
+        + @hatches.sum(hatch => hatch.flow_into(k))
+        - @pumps[k].flow
+        - @rooms[k].holes.sum(hole => hole.flow)
+  }
+
+  claim @tanks == old @tanks + @pumps.sum(pump => pump.flow)
+
+  // Nothing flows through a shut hatch or a patched hole.
+  claim every hatch in @hatches {
+    hatch.is_open or every gap in hatch.gaps { gap.flow == 0 }
+  }
+
+  claim every room in @rooms {
+    every hole in room.holes { not hole.is_patched or hole.flow == 0 }
+  }
+
+  // A pump that's off moves nothing, and one that's on never runs backward.
+  claim every pump in @pumps { pump.runs_as_set() }
+
   @spread()
   @cross_hatches()
   @run_pumps()
@@ -174,18 +236,41 @@ pub fn Air.step(edit self) {
 }
 
 fn Air.spread(edit self) {
+  claim every k, room in old @rooms { @rooms[k].air() == room.air() }
+
   for edit room in @rooms { room.spread() }
 }
 
 fn Air.cross_hatches(edit self) {
-  for edit hatch in @hatches { hatch.let_through(edit @rooms) }
+  claim every k, room in old @rooms {
+    @rooms[k].air() == room.air() + @hatches.sum(hatch => hatch.flow_into(k))
+  }
+
+  claim every hatch in @hatches {
+    hatch.is_open or every gap in hatch.gaps { gap.flow == 0 }
+  }
+
+  for done, edit hatch in @hatches {
+    invariant every k, room in old @rooms {
+      @rooms[k].air() == room.air() + @hatches[..done].sum(crossed => crossed.flow_into(k))
+    }
+
+    hatch.let_through(edit @rooms)
+  }
 }
 
 fn Hatch.let_through(edit self, edit rooms: List<Room>) {
   claim air_in(rooms) == air_in(old rooms)
+  claim rooms.size == old rooms.size
+    and every k, room in old rooms { rooms[k].air() == room.air() + @flow_into(k) }
+  claim @is_open or every gap in @gaps { gap.flow == 0 }
 
-  for edit gap in @gaps {
+  for done, edit gap in @gaps {
     invariant air_in(rooms) == air_in(old rooms)
+    invariant rooms.size == old rooms.size and every k, room in old rooms {
+      rooms[k].air()
+        == room.air() + gained(k, @near, @far, @gaps[..done].sum(crossed => crossed.flow))
+    }
 
     (here, there) = (rooms[@near].cells[gap.from], rooms[@far].cells[gap.to])
     gap.flow = if @is_open { room.passed(here, there) } else { 0 }
@@ -195,6 +280,10 @@ fn Hatch.let_through(edit self, edit rooms: List<Room>) {
 }
 
 fn Air.run_pumps(edit self) {
+  claim every k, room in old @rooms { @rooms[k].air() == room.air() - @pumps[k].flow }
+  claim @tanks == old @tanks + @pumps.sum(pump => pump.flow)
+  claim every pump in @pumps { pump.runs_as_set() }
+
   for k, edit pump in @pumps {
     pump.flow = stroke(pump.setting, @rooms[k].cells[pump.cell], @tanks, @capacity)
     @rooms[k].cells[pump.cell] -= pump.flow
@@ -212,6 +301,14 @@ fn stroke(setting: Setting, air: Size, tanks: Size, capacity: Size) -> Int {
 }
 
 fn Air.leak(edit self) {
+  claim every k, room in old @rooms {
+    @rooms[k].air() == room.air() - @rooms[k].holes.sum(hole => hole.flow)
+  }
+
+  claim every room in @rooms {
+    every hole in room.holes { not hole.is_patched or hole.flow == 0 }
+  }
+
   for edit room in @rooms { @space += room.leak() }
 }
 

@@ -92,3 +92,18 @@ test "whatever is done, the air adds up and no room goes over 100 kPa" (moves: L
     expect cells.all(amount => amount <= kilogram)
   }
 }
+
+// The air in the rooms from `first` on, with all that has leaked from them.
+fn accounted_for(air: Air, first: Size) -> Int {
+  air.rooms[first..].sum(room => room.cells.sum() + room.holes.sum(hole => hole.lost))
+}
+
+test "a shut hatch parts the station's air in two, whatever goes on at either side" {
+  shut = each(0, 1)
+  var air = three_rooms(kilogram, 90 * kilopascal, 80 * kilopascal)
+  expect air.open(1 - shut)
+  air.set_pump(0, each(Setting.off, :emptying, :filling))
+  beyond = accounted_for(air, shut + 1)
+  run(edit air, 500)
+  expect accounted_for(air, shut + 1) == beyond and air.space > kilogram
+}

@@ -19,6 +19,9 @@ pub data Room { cells: List<Size>, gaps: List<Gap>, holes: List<Hole> = [] }
 
 pub spec fn Room.air(self) -> Int { @cells.sum() }
 
+// All that its holes have ever let out.
+pub spec fn Room.lost(self) -> Int { @holes.sum(hole => hole.lost) }
+
 // Whether it has the same holes as another, with the same ones patched.
 pub spec fn Room.has_the_holes_of(self, other: Room) -> Bool {
   @holes.size == other.holes.size and every k, hole in other.holes {
@@ -71,6 +74,11 @@ pub fn Room.spread(edit self) {
 // Lets air out of each hole that isn't patched, and returns how much went.
 pub fn Room.leak(edit self) -> Size {
   claim @air() + result == old @air()
+  claim @lost() == old @lost() + result and result == @holes.sum(hole => hole.flow)
+  claim every hole in @holes {
+    if hole.is_patched { hole.flow == 0 }
+  }
+
   claim @is_holed() == old @is_holed()
   claim @has_the_holes_of(old self)
   claim if not old @is_holed() { result == 0 }
