@@ -32,6 +32,7 @@ pub type Air {
   claim every method { @supply == old @supply and @space >= old @space }
   claim @tanks <= @capacity
   claim @pumps.size == @rooms.size
+  claim are_apart(@hatches) and every hatch in @hatches { hatch.fits(@rooms) }
   // No hatch ever opens against too great a difference in pressure.
   claim every method {
     @hatches.size == old @hatches.size and every k, hatch in old @hatches {
@@ -76,11 +77,9 @@ pub type Air {
       and @space == old @space
       and every k, room in old @rooms { @rooms[k].cells == room.cells }
   }
-  // A hatch always joins the same two rooms.
+  // A hatch always joins the same cells of the same two rooms.
   claim every method {
-    every k, hatch in old @hatches {
-      @hatches[k].near == hatch.near and @hatches[k].far == hatch.far
-    }
+    every k, hatch in old @hatches { @hatches[k].joins_the_cells_of(hatch) }
   }
   // Nothing opens, shuts, starts, stops or mends itself.
   claim every method except [open, shut] {
@@ -106,6 +105,40 @@ spec fn is_balanced(hatch: Hatch, rooms: [Room]) -> Bool {
   }
 }
 
+// Whether the cells that it joins exist.
+fn Hatch.fits(self, rooms: [Room]) -> Bool {
+  @near < rooms.size and @far < rooms.size and @gaps.all(gap => {
+    gap.from < rooms[@near].cells.size and gap.to < rooms[@far].cells.size
+  })
+}
+
+// Whether each hatch joins two different rooms, and no cell is at more than one of all their gaps.
+// So what passes one gap makes no difference to another in the same step.
+fn are_apart(hatches: [Hatch]) -> Bool {
+  every j, one in hatches {
+    one.near != one.far and every k, other in hatches {
+      every m, first in one.gaps {
+        every n, second in other.gaps {
+          (j == k and m == n)
+            or not (other.is_at(second, one.near, first.from)
+              or other.is_at(second, one.far, first.to))
+        }
+      }
+    }
+  }
+}
+
+fn Hatch.is_at(self, gap: Gap, room: Size, cell: Size) -> Bool {
+  (room == @near and cell == gap.from) or (room == @far and cell == gap.to)
+}
+
+spec fn Hatch.joins_the_cells_of(self, other: Hatch) -> Bool {
+  @near == other.near
+    and @far == other.far
+    and @gaps.size == other.gaps.size
+    and every k, gap in other.gaps { @gaps[k].from == gap.from and @gaps[k].to == gap.to }
+}
+
 spec fn is_shut_in(room: Int, hatches: [Hatch]) -> Bool {
   every hatch in hatches {
     if hatch.near == room or hatch.far == room { not hatch.is_open }
@@ -128,6 +161,7 @@ pub fn Air.new(
   headroom: Size,
 ) -> Air {
   require pumps.size == rooms.size
+  require are_apart(hatches) and every hatch in hatches { hatch.fits(rooms) }
   claim result.supply == air_in(old rooms) + reserve and result.space == 0
 
   supply = rooms.sum(room => room.cells.sum()) + reserve
@@ -205,6 +239,20 @@ spec fn Hatch.flow_into(self, room: Int) -> Int {
   gained(room, @near, @far, @gaps.sum(gap => gap.flow))
 }
 
+// Whether each gap last passed what the pressures on its two faces call for, which `passed` claims
+// is toward the lower one.
+spec fn Hatch.flows_downhill(self, rooms: [Room]) -> Bool {
+  @fits(rooms) and every gap in @gaps {
+    gap.flow == room.passed(rooms[@near].cells[gap.from], rooms[@far].cells[gap.to])
+  }
+}
+
+// Whether every cell of one room is at least 3 units above every cell of another. Less than that
+// is too little for `passed` to share.
+spec fn is_above(high: Room, low: Room, level: Int) -> Bool {
+  high.is_at_least(level + 3) and low.is_at_most(level)
+}
+
 pub fn Air.step(edit self) {
   // The flows account for every change in each room, and in the tanks. Air has no other way to go.
   claim every k, room in old @rooms {
@@ -226,6 +274,19 @@ pub fn Air.step(edit self) {
     every hole in room.holes { not hole.is_patched or hole.flow == 0 }
   }
 
+  // If a hatch is open between a fuller room and an emptier one, air crosses toward the emptier.
+  claim every hatch in @hatches {
+    every level: Int {
+      every gap in hatch.gaps {
+        if hatch.is_open {
+          (gap.flow > 0 or not is_above((old @rooms)[hatch.near], (old @rooms)[hatch.far], level))
+            and (gap.flow < 0
+              or not is_above((old @rooms)[hatch.far], (old @rooms)[hatch.near], level))
+        }
+      }
+    }
+  }
+
   // A pump that's off moves nothing, and one that's on never runs backward.
   claim every pump in @pumps { pump.runs_as_set() }
 
@@ -237,6 +298,12 @@ pub fn Air.step(edit self) {
 
 fn Air.spread(edit self) {
   claim every k, room in old @rooms { @rooms[k].air() == room.air() }
+  claim every k, room in old @rooms {
+    every level: Int {
+      (@rooms[k].is_at_most(level) or not room.is_at_most(level))
+        and (@rooms[k].is_at_least(level) or not room.is_at_least(level))
+    }
+  }
 
   for edit room in @rooms { room.spread() }
 }
@@ -250,26 +317,74 @@ fn Air.cross_hatches(edit self) {
     hatch.is_open or every gap in hatch.gaps { gap.flow == 0 }
   }
 
+  claim every hatch in @hatches {
+    if hatch.is_open { hatch.flows_downhill(old @rooms) }
+  }
+
   for done, edit hatch in @hatches {
     invariant every k, room in old @rooms {
       @rooms[k].air() == room.air() + @hatches[..done].sum(crossed => crossed.flow_into(k))
+    }
+
+    invariant @hatches[done..] == (old @hatches)[done..]
+    invariant is_untouched_away_from((old @hatches)[..done], @rooms, old @rooms)
+    invariant every crossed in @hatches[..done] {
+      if crossed.is_open { crossed.flows_downhill(old @rooms) }
+    }
+
+    // No earlier hatch has touched this one's cells.
+    prove every gap in hatch.gaps {
+      @rooms[hatch.near].cells[gap.from] == (old @rooms)[hatch.near].cells[gap.from]
+        and @rooms[hatch.far].cells[gap.to] == (old @rooms)[hatch.far].cells[gap.to]
     }
 
     hatch.let_through(edit @rooms)
   }
 }
 
+// Whether only the cells at these hatches differ from what they were.
+spec fn is_untouched_away_from(hatches: [Hatch], rooms: [Room], before: [Room]) -> Bool {
+  rooms.size == before.size and every k, room in before {
+    rooms[k].cells.size == room.cells.size and every cell, air in room.cells {
+      rooms[k].cells[cell] == air or any hatch in hatches {
+        any gap in hatch.gaps { hatch.is_at(gap, k, cell) }
+      }
+    }
+  }
+}
+
 fn Hatch.let_through(edit self, edit rooms: List<Room>) {
+  proved require @fits(rooms) and are_apart([self])
   claim air_in(rooms) == air_in(old rooms)
   claim rooms.size == old rooms.size
     and every k, room in old rooms { rooms[k].air() == room.air() + @flow_into(k) }
   claim @is_open or every gap in @gaps { gap.flow == 0 }
+  claim if @is_open { @flows_downhill(old rooms) }
+  claim @joins_the_cells_of(old self) and @is_open == old @is_open
+  claim is_untouched_away_from([old self], rooms, old rooms)
 
   for done, edit gap in @gaps {
     invariant air_in(rooms) == air_in(old rooms)
     invariant rooms.size == old rooms.size and every k, room in old rooms {
       rooms[k].air()
         == room.air() + gained(k, @near, @far, @gaps[..done].sum(crossed => crossed.flow))
+    }
+
+    invariant @joins_the_cells_of(old self)
+    invariant every k, room in old rooms {
+      rooms[k].cells.size == room.cells.size and every cell, air in room.cells {
+        rooms[k].cells[cell] == air
+          or any n in 0..done { (old self).is_at((old @gaps)[n], k, cell) }
+      }
+    }
+
+    invariant if @is_open {
+      every crossed in @gaps[..done] {
+        crossed.flow == room.passed(
+          (old rooms)[@near].cells[crossed.from],
+          (old rooms)[@far].cells[crossed.to],
+        )
+      }
     }
 
     (here, there) = (rooms[@near].cells[gap.from], rooms[@far].cells[gap.to])

@@ -107,3 +107,15 @@ test "a shut hatch parts the station's air in two, whatever goes on at either si
   run(edit air, 500)
   expect accounted_for(air, shut + 1) == beyond and air.space > kilogram
 }
+
+test "air crosses an open hatch toward the lower pressure, from either side" {
+  (full, low) = (kilogram, 85 * kilopascal)
+  for (first, second, flow) in [(full, low, 5 * kilopascal), (low, full, -5 * kilopascal)] {
+    var air = three_rooms(first, second, 0)
+    expect air.open(0)
+    air.step()
+    expect air.hatches[0].gaps[0].flow == flow
+    expect air.rooms[0].cells == [first, first - flow]
+    expect air.rooms[1].cells == [second + flow, second]
+  }
+}

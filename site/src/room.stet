@@ -19,6 +19,15 @@ pub data Room { cells: List<Size>, gaps: List<Gap>, holes: List<Hole> = [] }
 
 pub spec fn Room.air(self) -> Int { @cells.sum() }
 
+// Bounds on the pressure in all of its cells.
+pub spec fn Room.is_at_most(self, level: Int) -> Bool {
+  every air in @cells { air <= level }
+}
+
+pub spec fn Room.is_at_least(self, level: Int) -> Bool {
+  every air in @cells { air >= level }
+}
+
 // All that its holes have ever let out.
 pub spec fn Room.lost(self) -> Int { @holes.sum(hole => hole.lost) }
 
@@ -59,9 +68,14 @@ pub fn Room.spread(edit self) {
   claim @air() == old @air()
   claim @holes == old @holes
 
-  // Air never piles up: no cell ends at a higher pressure than the highest that there was.
-  claim every highest: Int {
-    if (old @cells).all(air => air <= highest) { @cells.all(air => air <= highest) }
+  // Air never piles up or drains away: each cell ends between the lowest and the highest pressures
+  // that there were.
+  claim every level: Int {
+    if (old self).is_at_most(level) { @is_at_most(level) }
+  }
+
+  claim every level: Int {
+    if (old self).is_at_least(level) { @is_at_least(level) }
   }
 
   for edit gap in @gaps {
