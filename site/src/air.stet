@@ -429,6 +429,9 @@ fn Air.leak(edit self) {
 
 // ## The books
 
+// All the air in the rooms and the tanks.
+pub spec fn Air.aboard(self) -> Int { air_in(@rooms) + @tanks }
+
 // Where the air is, in whole kilograms.
 pub data Tally { rooms: Int, tanks: Int, space: Int }
 
@@ -442,6 +445,7 @@ pub fn Air.tally(self) -> Tally {
     (result.rooms + result.tanks + result.space) * kilogram == @supply
   }
 
+  claim result.aboard() == @aboard() / kilogram
   claim 0 <= @tanks - result.tanks * kilogram < kilogram
   claim 0 <= result.space * kilogram - @space < kilogram
 

@@ -45,6 +45,14 @@ pub type Game {
   pub readonly finished_at: Int? = none,
   events: List<Event> = [],
 }
+  // A game is finished just when every hole is patched.
+  claim (@finished_at is not none) == @station.is_airtight()
+  // Whatever is done after that, its time and the air aboard stay as they were, and so its score.
+  claim every method {
+    if old @finished_at is not none {
+      @finished_at == old @finished_at and @station.air.aboard() == old @station.air.aboard()
+    }
+  }
 
 pub fn Game.new(number: Size) -> Game {
   var here = Station(number)
@@ -57,6 +65,9 @@ pub fn Game.seconds(self) -> F32 { F32(@ticks) * tick_seconds }
 
 // The air that's left, in kilograms, once every leak is patched.
 pub fn Game.score(self) -> Int? {
+  claim (result is not none) == @station.is_airtight()
+  claim if result is some(score) { score == @station.air.aboard() / kilogram }
+
   if @finished_at is none { none } else { @station.air.tally().aboard() }
 }
 

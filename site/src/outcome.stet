@@ -9,6 +9,11 @@ pub type Standing = best | behind(best: Int) | helped
 
 // `was_helped` is whether the autopilot patched any of the leaks.
 pub fn Outcome.of(tally: Tally, best: Int, was_helped: Bool) -> Outcome {
+  claim result.score == tally.rooms + tally.tanks
+  claim if tally.rooms >= 0 and tally.tanks >= 0 and tally.space >= 0 {
+    0 <= result.score * 1000 - result.share * tally.supply() < tally.supply()
+  }
+
   share = tally.aboard() * 1000 / tally.supply()
   standing: Standing = if was_helped {
     :helped

@@ -36,6 +36,8 @@ pub type Station {
 
 // The same number always gives the same station.
 pub fn Station.new(number: Size) -> Station {
+  claim not result.is_airtight()
+
   var rng = random.new(number)
   deck = Deck(Plan.generate(edit rng))
   breached = least_connected(deck.plan)
@@ -63,11 +65,15 @@ fn least_connected(layout: Plan) -> Size {
 
 // Makes the breach in its room, and gives each pinhole a room of its own.
 fn puncture(deck: Deck, edit rooms: List<Room>, breached: Size, edit rng: Rng) -> List<Leak> {
+  claim breached < rooms.size and rooms[breached].is_holed()
+
   others = all_but_the_hub().filter(room => room != breached)
   pinhole_count = 3 + rng.below(3)
   holed = [breached] + rng.sample(others, pinhole_count)
   var leaks = List<Leak>()
   for k, room in holed {
+    invariant k == 0 or (breached < rooms.size and rooms[breached].is_holed())
+
     walls = deck.walls(room).filter(wall => can_be_holed(deck, room, wall))
     wall = rng.choice(walls) else panic("every room has some bare hull")
     bore = if room == breached { breach } else { pinholes[k - 1] }
@@ -87,9 +93,19 @@ fn can_be_holed(deck: Deck, room: Size, wall: Wall) -> Bool {
 
 pub fn Station.hole(self, leak: Leak) -> Hole { @air.rooms[leak.room].holes[leak.hole] }
 
-pub fn Station.patched_count(self) -> Size { @leaks.count(leak => @hole(leak).is_patched) }
+pub fn Station.patched_count(self) -> Size {
+  claim if @is_airtight() { result == @leaks.size }
 
-pub fn Station.is_airtight(self) -> Bool { not @air.rooms.any(room => room.is_holed()) }
+  @leaks.count(leak => @hole(leak).is_patched)
+}
+
+pub fn Station.is_airtight(self) -> Bool {
+  claim result == every room in @air.rooms {
+    every hole in room.holes { hole.is_patched }
+  }
+
+  not @air.rooms.any(room => room.is_holed())
+}
 
 pub fn Station.title(self, room: Size) -> Str { @deck.plan.modules[room].kind.title }
 
