@@ -97,7 +97,7 @@ spec fn air_in(rooms: [Room]) -> Int { rooms.sum(room => room.air()) }
 
 spec fn lost_from(rooms: [Room]) -> Int { rooms.sum(room => room.lost()) }
 
-spec fn is_balanced(hatch: Hatch, rooms: [Room]) -> Bool {
+pub spec fn is_balanced(hatch: Hatch, rooms: [Room]) -> Bool {
   every gap in hatch.gaps {
     -20 * kilopascal
       <= rooms[hatch.near].cells[gap.from] - rooms[hatch.far].cells[gap.to]
@@ -139,7 +139,7 @@ spec fn Hatch.joins_the_cells_of(self, other: Hatch) -> Bool {
     and every k, gap in other.gaps { @gaps[k].from == gap.from and @gaps[k].to == gap.to }
 }
 
-spec fn is_shut_in(room: Int, hatches: [Hatch]) -> Bool {
+pub spec fn is_shut_in(room: Int, hatches: [Hatch]) -> Bool {
   every hatch in hatches {
     if hatch.near == room or hatch.far == room { not hatch.is_open }
   }
@@ -150,6 +150,38 @@ spec fn Air.is_sealed(self, room: Int) -> Bool {
   is_shut_in(room, @hatches) and every k, pump in @pumps {
     if k == room { pump.setting == :off }
   }
+}
+
+// The main rules again, for a game, where one tick is several steps and then the caretaker's move.
+// A hatch opens after the steps, so it's judged by the pressures that they leave.
+pub spec fn Air.keeps_the_rules_since(self, before: Air) -> Bool {
+  @supply == before.supply
+    and @space >= before.space
+    and @opened_safely_since(before)
+    and @kept_sealed_rooms_since(before)
+}
+
+spec fn Air.opened_safely_since(self, before: Air) -> Bool {
+  @hatches.size == before.hatches.size and every k, hatch in before.hatches {
+    @hatches[k].joins_the_cells_of(hatch)
+      and (hatch.is_open or not @hatches[k].is_open or is_balanced(@hatches[k], @rooms))
+  }
+}
+
+spec fn Air.kept_sealed_rooms_since(self, before: Air) -> Bool {
+  @rooms.size == before.rooms.size and every k, room in before.rooms {
+    if before.is_sealed(k) {
+      room.air() - @rooms[k].air()
+        == if room.is_holed() { @rooms[k].lost() - room.lost() } else { 0 }
+    }
+  }
+}
+
+// Whether all that has happened is that hatches were shut, or were opened safely.
+pub spec fn Air.has_only_worked_hatches_since(self, before: Air) -> Bool {
+  (@rooms, @pumps, @tanks, @space, @supply)
+      == (before.rooms, before.pumps, before.tanks, before.space, before.supply)
+    and @opened_safely_since(before)
 }
 
 // The tanks start with `reserve` in them, and can take `headroom` more.

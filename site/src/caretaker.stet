@@ -22,6 +22,8 @@ pub type Progress = on_the_way | arrived | refused(hatch: Size)
 
 // Goes a little further toward a place on the floor. Any hatch on the way is left as it was found.
 pub fn Caretaker.travel(edit self, edit station: Station, goal: Vec2, seconds: F32) -> Progress {
+  claim station.air.has_only_worked_hatches_since(old station.air)
+
   goal_room = station.deck.room_at(goal) else panic("the goal isn't on the floor")
   module = copy station.deck.plan.modules[@room]
   (hatch, _) = route.first_hatch(station.air, @room, goal_room) else {
@@ -59,6 +61,8 @@ pub fn Caretaker.brake(edit self, seconds: F32) {
 
 // Moves on at the same velocity, unless the hull or a shut hatch is in the way.
 pub fn Caretaker.coast(edit self, edit station: Station, seconds: F32) {
+  claim station.air.has_only_worked_hatches_since(old station.air)
+
   module = copy station.deck.plan.modules[@room]
   next = module.kept_inside(@at + @velocity * seconds, girth)
   room = station.deck.room_at(next) else return

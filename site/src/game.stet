@@ -45,6 +45,8 @@ pub type Game {
   pub readonly finished_at: Int? = none,
   events: List<Event> = [],
 }
+  // Nothing in a game goes around the air's rules, as it could by swapping in other air.
+  claim every method { @station.air.keeps_the_rules_since(old @station.air) }
   // A game is finished just when every hole is patched.
   claim (@finished_at is not none) == @station.is_airtight()
   // Whatever is done after that, its time and the air aboard stay as they were, and so its score.
@@ -86,6 +88,13 @@ pub fn Game.act_on(edit self, target: Target) {
 }
 
 pub fn Game.toggle_hatch(edit self, hatch: Size) {
+  claim @station.air.hatches[hatch].is_open
+    == (not old @station.air.hatches[hatch].is_open
+      and old air.is_balanced(@station.air.hatches[hatch], @station.air.rooms))
+  claim every k, other in old @station.air.hatches {
+    k == hatch or @station.air.hatches[k] == other
+  }
+
   // The player's choice stands, even if the caretaker was going to shut this hatch.
   if @caretaker.left_open == hatch { @caretaker.left_open = none }
   if @station.air.hatches[hatch].is_open {
@@ -97,6 +106,8 @@ pub fn Game.toggle_hatch(edit self, hatch: Size) {
 
 // Shuts all of a room's hatches.
 pub fn Game.seal(edit self, room: Size) {
+  claim air.is_shut_in(room, @station.air.hatches)
+
   for hatch in route.hatches_of(@station.air, room) {
     if @station.air.hatches[hatch].is_open { @toggle_hatch(hatch) }
   }
@@ -131,10 +142,18 @@ fn Game.send(edit self, job: Job, room: Size, at: Vec2) {
 
 pub fn Game.tick(edit self) {
   @ticks += 1
-  for _ in 0..steps_a_second / ticks_a_second { @station.air.step() }
-  for room in 0..@station.air.pumps.size { @stop_pump_if_done(room) }
+  @move_air()
   if @errand.take() is some(errand) { @run(errand) } else { @caretaker.brake(tick_seconds) }
   @caretaker.coast(edit @station, tick_seconds)
+}
+
+fn Game.move_air(edit self) {
+  claim every k, hatch in old @station.air.hatches {
+    @station.air.hatches[k].is_open == hatch.is_open
+  }
+
+  for _ in 0..steps_a_second / ticks_a_second { @station.air.step() }
+  for room in 0..@station.air.pumps.size { @stop_pump_if_done(room) }
 }
 
 fn Game.stop_pump_if_done(edit self, room: Size) {
@@ -152,6 +171,10 @@ fn Game.stop_pump_if_done(edit self, room: Size) {
 
 // Carries the errand on for one tick, and keeps it if there's more to do.
 fn Game.run(edit self, errand: Errand) {
+  claim every k, room in old @station.air.rooms {
+    @station.air.rooms[k].cells == room.cells and @station.air.rooms[k].lost() == room.lost()
+  }
+
   match @caretaker.travel(edit @station, errand.stand, tick_seconds) {
     :on_the_way => @errand = errand
     :refused(hatch) => @events.push(:refused(hatch))

@@ -1,6 +1,6 @@
 // Finding a way through the station.
 import shading { Vec2 }
-import ./air { Air, hatch_limit }
+import ./air { Air, hatch_limit, is_shut_in }
 import ./plan { Module }
 
 pub fn can_pass(air: Air, hatch: Size) -> Bool {
@@ -14,6 +14,9 @@ pub fn beyond(air: Air, hatch: Size, room: Size) -> Size? {
 }
 
 pub fn hatches_of(air: Air, room: Size) -> List<Size> {
+  claim every hatch in result { hatch < air.hatches.size }
+  claim every k, hatch in air.hatches { result.has(k) == (hatch.near == room or hatch.far == room) }
+
   List
     .filled_by(air.hatches.size, k => Size(k))
     .filter(hatch => beyond(air, hatch, room) is not none)
@@ -21,6 +24,8 @@ pub fn hatches_of(air: Air, room: Size) -> List<Size> {
 
 // Whether all of a room's hatches are shut.
 pub fn is_shut(air: Air, room: Size) -> Bool {
+  claim result == is_shut_in(room, air.hatches)
+
   hatches_of(air, room).all(hatch => not air.hatches[hatch].is_open)
 }
 
