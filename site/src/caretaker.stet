@@ -1,5 +1,6 @@
 // The caretaker, who floats from room to room in a pressure suit.
 import shading { Vec2, saturate, vec2 }
+import ./deck { Deck }
 import ./route
 import ./station { Station }
 
@@ -18,11 +19,15 @@ pub data Caretaker {
   left_open: Size? = none,
 }
 
+// Whether the tile under the caretaker is the floor of the room that it's said to be in.
+pub spec fn Caretaker.is_in_its_room(self, deck: Deck) -> Bool { deck.room_at(@at) == some(@room) }
+
 pub type Progress = on_the_way | arrived | refused(hatch: Size)
 
 // Goes a little further toward a place on the floor. Any hatch on the way is left as it was found.
 pub fn Caretaker.travel(edit self, edit station: Station, goal: Vec2, seconds: F32) -> Progress {
   claim station.air.has_only_worked_hatches_since(old station.air)
+  claim @room == old @room and identical(@at, old @at)
 
   goal_room = station.deck.room_at(goal) else panic("the goal isn't on the floor")
   module = copy station.deck.plan.modules[@room]
@@ -62,6 +67,13 @@ pub fn Caretaker.brake(edit self, seconds: F32) {
 // Moves on at the same velocity, unless the hull or a shut hatch is in the way.
 pub fn Caretaker.coast(edit self, edit station: Station, seconds: F32) {
   claim station.air.has_only_worked_hatches_since(old station.air)
+  claim @room == old @room or station.has_open_way(old @room, @room)
+  claim if (old self).is_in_its_room(station.deck) { @is_in_its_room(station.deck) }
+
+  // This comes before the move, so that a hatch that's passed is still open when the tick ends.
+  if @left_open is some(hatch) and (station.deck.hatch_center(hatch) - @at).length() > 3.2 {
+    @shut_behind(edit station)
+  }
 
   module = copy station.deck.plan.modules[@room]
   next = module.kept_inside(@at + @velocity * seconds, girth)
@@ -72,9 +84,6 @@ pub fn Caretaker.coast(edit self, edit station: Station, seconds: F32) {
   }
 
   (@at, @room) = (next, room)
-  if @left_open is some(hatch) and (station.deck.hatch_center(hatch) - @at).length() > 3.2 {
-    @shut_behind(edit station)
-  }
 }
 
 fn Caretaker.shut_behind(edit self, edit station: Station) {

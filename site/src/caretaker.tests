@@ -48,3 +48,30 @@ test "the caretaker reaches the corner where a tube meets a room" {
   goal = here.deck.plan.modules[5].kept_inside(vec2(43.5, 25.5), girth)
   expect journey(edit caretaker, edit here, goal) == :arrived
 }
+
+test "a caretaker who's drifting at full speed is stopped by a shut hatch, from either side" {
+  var here = Station(each(1..=10))
+  for k, link in copy here.deck.plan.links {
+    door = here.deck.hatch_center(k)
+    for (from, to, side) in [
+      (link.near, link.far, link.side),
+      (link.far, link.near, link.side.opposite()),
+    ] {
+      start = Caretaker {
+        at: door - side.direction() * 2,
+        room: from,
+        velocity: side.direction() * top_speed,
+      }
+
+      here.air.shut(k)
+      expect drifted(start, edit here).room == from
+      is_open = here.air.open(k)
+      expect drifted(start, edit here).room == if is_open { to } else { from }
+    }
+  }
+}
+
+fn drifted(take caretaker: Caretaker, edit here: Station) -> Caretaker {
+  for _ in 0..60 { caretaker.coast(edit here, 1.0 / 60.0) }
+  caretaker
+}

@@ -19,6 +19,7 @@ pub type Deck {
   pub readonly floors: List<List<Tile>>,
   places: List<Place?>,
 }
+  claim @places.size == plan.width * plan.height
 
 pub fn Deck.new(take layout: Plan) -> Deck {
   var floors = List.filled(layout.modules.size, List<Tile>()), places = List<Place?>()
@@ -44,7 +45,11 @@ pub fn Deck.place(self, tile: Tile) -> Place? {
   @places[index_of(tile)]
 }
 
-pub fn Deck.room_at(self, at: Vec2) -> Size? { @place(Tile.under(at))?.room }
+pub fn Deck.room_at(self, at: Vec2) -> Size? {
+  claim never panics
+
+  @place(Tile.under(at))?.room
+}
 
 pub fn Deck.cell(self, tile: Tile) -> Size {
   @place(tile)?.cell else panic("there's no floor here")

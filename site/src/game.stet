@@ -47,6 +47,12 @@ pub type Game {
 }
   // Nothing in a game goes around the air's rules, as it could by swapping in other air.
   claim every method { @station.air.keeps_the_rules_since(old @station.air) }
+  // The caretaker is always on a room's floor, and only gets to another through an open hatch.
+  claim @caretaker.is_in_its_room(@station.deck) and @station.has_hatches_as_planned()
+  claim every method {
+    @caretaker.room == old @caretaker.room
+      or @station.has_open_way(old @caretaker.room, @caretaker.room)
+  }
   // A game is finished just when every hole is patched.
   claim (@finished_at is not none) == @station.is_airtight()
   // Whatever is done after that, its time and the air aboard stay as they were, and so its score.
@@ -60,7 +66,8 @@ pub fn Game.new(number: Size) -> Game {
   var here = Station(number)
   for _ in 0..seconds_to_wake * steps_a_second { here.air.step() }
   start = here.deck.pump_tile(station.hub).center() + shading.vec2(0, 4)
-  Game { station: here, caretaker: Caretaker { at: start } }
+  room = here.deck.room_at(start) else panic("the hub has a floor")
+  Game { station: here, caretaker: Caretaker { at: start, room } }
 }
 
 pub fn Game.seconds(self) -> F32 { F32(@ticks) * tick_seconds }

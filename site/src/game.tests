@@ -114,3 +114,52 @@ test "a touch on any hole means the hull right there" (number: u32) {
       and (at - leak.wall.center()).length() < 0.25
   }
 }
+
+// `errand` sends the caretaker to a room, and `slam` shuts the nearest hatch in the caretaker's
+// face.
+type Order = errand(u8, Job) | hatch(u8) | slam | seal(u8) | pump(u8, Setting)
+
+fn give(edit game: Game, order: Order) {
+  deck = copy game.station.deck
+  match order {
+    :errand(k, job) => {
+      room = Int(k) % plan.module_count
+      walls = deck.walls(room)
+      game.send(job, room, walls[Int(k) % walls.size].center())
+    }
+    :hatch(k) => game.toggle_hatch(Int(k) % deck.plan.links.size)
+    :slam => {
+      ahead = route.hatches_of(game.station.air, game.caretaker.room)
+        .min_by(hatch => (deck.hatch_center(hatch) - game.caretaker.at).length())
+      if ahead is some(hatch) and game.station.air.hatches[hatch].is_open {
+        game.toggle_hatch(hatch)
+      }
+    }
+    :seal(k) => game.seal(Int(k) % plan.module_count)
+    :pump(k, setting) => game.set_pump(Int(k) % plan.module_count, setting)
+  }
+}
+
+// The claims are about which room the caretaker is in. This is about where the caretaker is seen.
+test "whatever is ordered, the caretaker never jumps, and leaves a room by an open hatch's doorway" (
+  number: u32,
+  orders: [(Order, u8); 24],
+) {
+  set_time_limit(3m)
+  var game = Game(number)
+  for (order, ticks) in orders {
+    give(edit game, order)
+    for _ in 0..ticks {
+      before = copy game.caretaker
+      game.tick()
+      (deck, after) = (game.station.deck, game.caretaker)
+      expect (after.at - before.at).length() < 0.3
+      expect deck.plan.modules[after.room].distance(after.at) < -0.5
+      if after.room != before.room {
+        hatch = deck.hatch_between(before.room, after.room) else panic("these rooms aren't joined")
+        expect game.station.air.hatches[hatch].is_open
+        expect (deck.hatch_center(hatch) - after.at).length() < 1
+      }
+    }
+  }
+}

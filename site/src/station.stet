@@ -36,7 +36,7 @@ pub type Station {
 
 // The same number always gives the same station.
 pub fn Station.new(number: Size) -> Station {
-  claim not result.is_airtight()
+  claim not result.is_airtight() and result.has_hatches_as_planned()
 
   var rng = random.new(number)
   deck = Deck(Plan.generate(edit rng))
@@ -105,6 +105,22 @@ pub fn Station.is_airtight(self) -> Bool {
   }
 
   not @air.rooms.any(room => room.is_holed())
+}
+
+// Whether the floor plan joins two rooms by a hatch that's open.
+pub spec fn Station.has_open_way(self, one: Size, other: Size) -> Bool {
+  any k, link in @deck.plan.links {
+    ((link.near, link.far) == (one, other) or (link.near, link.far) == (other, one))
+      and k < @air.hatches.size
+      and @air.hatches[k].is_open
+  }
+}
+
+// Whether the air's hatches join the same rooms as the floor plan's.
+pub spec fn Station.has_hatches_as_planned(self) -> Bool {
+  @air.hatches.size == @deck.plan.links.size and every k, link in @deck.plan.links {
+    @air.hatches[k].near == link.near and @air.hatches[k].far == link.far
+  }
 }
 
 pub fn Station.title(self, room: Size) -> Str { @deck.plan.modules[room].kind.title }
