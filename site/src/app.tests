@@ -413,6 +413,7 @@ test "left to watch, the caretaker saves the station and moves on to another" {
   wait(13s)
   expect not tab.has_text(css("hgroup"), "Station 7 ")
   expect tab.has_text(css(".progress"), "0 of ") and figures(tab)[2] < 27
+  expect tab.count(css(".score")) == 0 and tab.stored(:local, "best") is none
 }
 
 // Plays station 7 through, using the greenhouse as an airlock for the breached quarters.
@@ -452,6 +453,50 @@ test "patching every leak gives a score, which is the air that's left" {
 
   tab.click("Try it again")
   expect tab.is_visible("Station 7 · 0:00") and tab.is_visible("0 of 4 leaks patched")
+}
+
+const helped = "The caretaker did some of it alone, so it can't be your best."
+
+fn finish_station(tab: BrowserTab) {
+  patch_every_leak(tab)
+  expect becomes_true(30s, () => tab.is_visible("Station 7 is airtight"))
+}
+
+test "a game in which the caretaker patched a leak alone isn't kept as the best, but the next can be" {
+  set_time_limit(12m)
+  tab = open_station()
+  tab.click("Watch")
+  expect becomes_true(30s, () => tab.is_visible("1 of 4 leaks patched"))
+  tab.click("Watch")
+  finish_station(tab)
+  expect tab.is_visible(helped) and tab.stored(:local, "best") is none
+
+  tab.click("Try it again")
+  finish_station(tab)
+  expect tab.is_visible("That's your best yet.") and tab.stored(:local, "best") is not none
+}
+
+test "taking over just before the caretaker's own patch goes on doesn't make it the player's" {
+  set_time_limit(12m)
+  tab = open_station()
+  tab.click("Watch")
+  expect becomes_true(30s, () => tab.has_text(css(".hint"), "The caretaker has found a hole."))
+  tab.click("Watch")
+  expect tab.is_visible("0 of 4 leaks patched")
+  expect becomes_true(10s, () => tab.is_visible("1 of 4 leaks patched"))
+  finish_station(tab)
+  expect tab.is_visible(helped) and tab.stored(:local, "best") is none
+}
+
+test "a worse game leaves the best as it was, and watching without a patch isn't help" {
+  set_time_limit(12m)
+  tab = open_station()
+  tab.store(:local, "best", "990")
+  tab.click("Watch")
+  wait(1500ms)
+  tab.click("Watch")
+  finish_station(tab)
+  expect tab.is_visible("Your best is 99.0%.") and tab.stored(:local, "best") == "990"
 }
 
 test "no air is lost while the help is open" {

@@ -19,7 +19,11 @@ pub type Autopilot { pub readonly intent: Intent = :seeking, rest_ticks: Int = t
 pub fn Autopilot.new() -> Autopilot { Autopilot {} }
 
 pub fn Autopilot.tick(edit self, edit game: Game) {
-  if game.errand is not none { return }
+  if game.errand is none { @rest_or_give_orders(edit game) }
+  game.leave_errand_to_autopilot()
+}
+
+fn Autopilot.rest_or_give_orders(edit self, edit game: Game) {
   @rest_ticks -= 1
   if @rest_ticks > 0 { return }
   (intent, rest) = give_orders(edit game)

@@ -46,3 +46,38 @@ test "nothing that a player does to the hatches and pumps makes a station imposs
 
   expect finishes(edit game)
 }
+
+// Station 7, with the caretaker sent to patch a hole, either by the player or by the autopilot.
+fn about_to_patch(is_autopilots: Bool) -> Game {
+  var game = Game(7), pilot = Autopilot()
+  if not is_autopilots {
+    game.act_on(:hull(game.station.leaks[1].room, game.station.leaks[1].wall.center()))
+  }
+
+  while game.errand?.job != some(:patch) {
+    pilot.tick(edit game)
+    game.tick()
+  }
+
+  game
+}
+
+fn finish_errand(edit game: Game) {
+  while game.errand is not none { game.tick() }
+}
+
+test "a patch is help if the autopilot ordered it or had charge of it for even a tick" {
+  (is_autopilots, is_watched) = (each(false, true), each(false, true))
+  var game = about_to_patch(is_autopilots), pilot = Autopilot()
+  if is_watched { pilot.tick(edit game) }
+  expect not game.was_helped
+  finish_errand(edit game)
+  expect game.station.patched_count() == 1 and game.was_helped == (is_autopilots or is_watched)
+}
+
+test "the player's own order replaces the autopilot's, and isn't help" {
+  var game = about_to_patch(true)
+  game.act_on(:hull(game.station.leaks[2].room, game.station.leaks[2].wall.center()))
+  finish_errand(edit game)
+  expect game.station.patched_count() == 1 and not game.was_helped
+}

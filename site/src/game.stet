@@ -22,8 +22,8 @@ pub const pump_tolerance = kilopascal / 4
 pub type Job = puff | patch
 
 // The caretaker goes to `stand`, and does the job at `at`. `ticks` is how long that has taken so
-// far.
-pub data Errand { job: Job, at: Vec2, stand: Vec2, ticks: Int = 0 }
+// far. `is_autopilots` is whether the autopilot gave it, or has been in charge at any time since.
+pub data Errand { job: Job, at: Vec2, stand: Vec2, ticks: Int = 0, is_autopilots: Bool = false }
 
 pub fn Errand.progress(self) -> F32 { F32(@ticks) / F32(patch_ticks) }
 
@@ -43,6 +43,8 @@ pub type Game {
   pub readonly ticks: Int = 0,
   // The tick at which the last leak was patched.
   pub readonly finished_at: Int? = none,
+  // Whether any of the autopilot's errands has patched a leak.
+  pub readonly was_helped: Bool = false,
   events: List<Event> = [],
 }
   // Nothing in a game goes around the air's rules, as it could by swapping in other air.
@@ -136,6 +138,11 @@ pub fn Game.next_setting(self, room: Size) -> Setting {
   if @station.fullness(room) < 0.1 { :filling } else { :emptying }
 }
 
+// The errand stays the autopilot's, even if the player takes over before it's done.
+pub fn Game.leave_errand_to_autopilot(edit self) {
+  if edit @errand is some(errand) { errand.is_autopilots = true }
+}
+
 fn Game.send(edit self, job: Job, room: Size, at: Vec2) {
   module = @station.deck.plan.modules[room]
   @errand = Errand {
@@ -190,16 +197,17 @@ fn Game.run(edit self, errand: Errand) {
       @caretaker.turn(errand.at - errand.stand, tick_seconds)
       @errand = Errand { ..errand, ticks: errand.ticks + 1 }
     }
-    :arrived => @finish_patch(errand.at)
+    :arrived => @finish_patch(errand)
   }
 }
 
-fn Game.finish_patch(edit self, at: Vec2) {
-  leak = @station.patch_near(at) else {
+fn Game.finish_patch(edit self, errand: Errand) {
+  leak = @station.patch_near(errand.at) else {
     @events.push(:missed)
     return
   }
 
   @events.push(:patched(leak.room))
+  if errand.is_autopilots { @was_helped = true }
   if @station.is_airtight() { @finished_at = @ticks }
 }

@@ -32,8 +32,6 @@ var pilot: Autopilot? = if named_station() is none { Autopilot() } else { none }
 pub live intent = @pilot?.intent
 pub live is_watching = @pilot is not none
 
-var was_helped = false
-
 // The best share of a station's air that the player has saved, in thousandths.
 live best = storage.slot("best", 0)
 
@@ -69,7 +67,7 @@ pub fn start(number: Size) {
   @round += 1
   show_outcome.stop()
   withdraw_advice()
-  (@chosen_room, @was_helped, @outcome) = (0, false, none)
+  (@chosen_room, @outcome) = (0, none)
   @viewport = Viewport { window: @viewport.window }
   if @is_watching { @pilot = Autopilot() }
   read_instruments()
@@ -99,9 +97,8 @@ pub fn advance(milliseconds: F64) -> List<Event> {
 }
 
 fn note_patch() {
-  if @is_watching { @was_helped = true }
   if @game.score() is none or @is_watching { return }
-  finished = Outcome.of(@game.station.air.tally(), @best.value, @was_helped)
+  finished = Outcome.of(@game.station.air.tally(), @best.value, @game.was_helped)
   if finished.standing == :best { @best.set(finished.share) }
   show_outcome(finished)
 }
