@@ -89,9 +89,7 @@ pub type Air {
     @pumps.size == old @pumps.size
       and every k, pump in old @pumps { @pumps[k].setting == pump.setting }
   }
-  claim every method except [patch] {
-    every k, room in old @rooms { @rooms[k].has_the_holes_of(room) }
-  }
+  claim every method except [patch] { @has_the_holes_of(old self) }
 
 spec fn air_in(rooms: [Room]) -> Int { rooms.sum(room => room.air()) }
 
@@ -175,6 +173,12 @@ spec fn Air.kept_sealed_rooms_since(self, before: Air) -> Bool {
         == if room.is_holed() { @rooms[k].lost() - room.lost() } else { 0 }
     }
   }
+}
+
+// Whether no hole has been made or patched.
+pub spec fn Air.has_the_holes_of(self, other: Air) -> Bool {
+  @rooms.size == other.rooms.size
+    and every k, room in other.rooms { @rooms[k].has_the_holes_of(room) }
 }
 
 // Whether all that has happened is that hatches were shut, or were opened safely.

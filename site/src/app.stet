@@ -12,6 +12,10 @@ import ./panels
 import ./session
 import ./words
 
+// Nothing is stored but the best, and only by way of `judge`, whose claims say when.
+claim never uses Storage.set except [session.keep_best]
+claim never uses session.keep_best except [session.judge]
+
 var screen: HTMLCanvasElement? = none
 var has_gpu: Bool? = none
 

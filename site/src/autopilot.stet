@@ -19,6 +19,11 @@ pub type Autopilot { pub readonly intent: Intent = :seeking, rest_ticks: Int = t
 pub fn Autopilot.new() -> Autopilot { Autopilot {} }
 
 pub fn Autopilot.tick(edit self, edit game: Game) {
+  // It only patches by errands, and any that it leaves is marked as its own.
+  claim game.station.air.has_the_holes_of(old game.station.air)
+  claim game.errand is none or game.is_on_autopilots_errand()
+  claim game.was_helped == old game.was_helped
+
   if game.errand is none { @rest_or_give_orders(edit game) }
   game.leave_errand_to_autopilot()
 }

@@ -55,6 +55,12 @@ pub type Game {
     @caretaker.room == old @caretaker.room
       or @station.has_open_way(old @caretaker.room, @caretaker.room)
   }
+  // It becomes a helped game just when an errand of the autopilot's patches a hole, and stays one.
+  claim every pub method {
+    @was_helped
+      == (old @was_helped
+        or (old @is_on_autopilots_errand() and not @station.air.has_the_holes_of(old @station.air)))
+  }
   // A game is finished just when every hole is patched.
   claim (@finished_at is not none) == @station.is_airtight()
   // Whatever is done after that, its time and the air aboard stay as they were, and so its score.
@@ -64,7 +70,13 @@ pub type Game {
     }
   }
 
+pub spec fn Game.is_on_autopilots_errand(self) -> Bool {
+  @errand is some(errand) and errand.is_autopilots
+}
+
 pub fn Game.new(number: Size) -> Game {
+  claim not result.was_helped and result.finished_at is none
+
   var here = Station(number)
   for _ in 0..seconds_to_wake * steps_a_second { here.air.step() }
   start = here.deck.pump_tile(station.hub).center() + shading.vec2(0, 4)
@@ -155,6 +167,10 @@ fn Game.send(edit self, job: Job, room: Size, at: Vec2) {
 // ## Time
 
 pub fn Game.tick(edit self) {
+  // Only an errand patches a hole, and time doesn't change whose errand it is.
+  claim old @errand is not none or @station.air.has_the_holes_of(old @station.air)
+  claim @errand is none or @is_on_autopilots_errand() == old @is_on_autopilots_errand()
+
   @ticks += 1
   @move_air()
   if @errand.take() is some(errand) { @run(errand) } else { @caretaker.brake(tick_seconds) }
@@ -162,6 +178,7 @@ pub fn Game.tick(edit self) {
 }
 
 fn Game.move_air(edit self) {
+  claim @station.air.has_the_holes_of(old @station.air) and @was_helped == old @was_helped
   claim every k, hatch in old @station.air.hatches {
     @station.air.hatches[k].is_open == hatch.is_open
   }
@@ -185,6 +202,9 @@ fn Game.stop_pump_if_done(edit self, room: Size) {
 
 // Carries the errand on for one tick, and keeps it if there's more to do.
 fn Game.run(edit self, errand: Errand) {
+  claim @was_helped
+    == (old @was_helped
+      or (errand.is_autopilots and not @station.air.has_the_holes_of(old @station.air)))
   claim every k, room in old @station.air.rooms {
     @station.air.rooms[k].cells == room.cells and @station.air.rooms[k].lost() == room.lost()
   }

@@ -14,6 +14,9 @@ pub fn Outcome.of(tally: Tally, best: Int, was_helped: Bool) -> Outcome {
     0 <= result.score * 1000 - result.share * tally.supply() < tally.supply()
   }
 
+  claim (result.standing == :best) == (not was_helped and result.share > best)
+  claim (result.standing == :helped) == was_helped
+
   share = tally.aboard() * 1000 / tally.supply()
   standing: Standing = if was_helped {
     :helped

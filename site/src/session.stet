@@ -97,11 +97,23 @@ pub fn advance(milliseconds: F64) -> List<Event> {
 }
 
 fn note_patch() {
-  if @game.score() is none or @is_watching { return }
-  finished = Outcome.of(@game.station.air.tally(), @best.value, @game.was_helped)
-  if finished.standing == :best { @best.set(finished.share) }
-  show_outcome(finished)
+  if not @is_watching and judge(@game, @best.value) is some(finished) { show_outcome(finished) }
 }
+
+// Gives a finished game its outcome, and keeps it if it's the best.
+fn judge(played: Game, to_beat: Int) -> Outcome? {
+  claim result?.score == played.score()
+  claim before keep_best(share) {
+    played.station.is_airtight() and not played.was_helped and share > to_beat
+  }
+
+  if played.score() is none { return none }
+  finished = Outcome.of(played.station.air.tally(), to_beat, played.was_helped)
+  if finished.standing == :best { keep_best(finished.share) }
+  finished
+}
+
+fn keep_best(share: Int) { @best.set(share) }
 
 // It waits a moment, so that the last patch can be seen going on.
 action show_outcome(finished: Outcome) {

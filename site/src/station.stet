@@ -135,6 +135,8 @@ pub const patch_reach: F32 = 1.3
 
 // Patches the open hole that's within reach of a place, and returns it, if there is one.
 pub fn Station.patch_near(edit self, at: Vec2) -> Leak? {
+  claim (result is none) == @air.has_the_holes_of(old @air)
+
   leak = try @leaks.first_where(
     leak => not @hole(leak).is_patched and (leak.wall.center() - at).length() <= patch_reach
   )
