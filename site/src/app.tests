@@ -499,6 +499,22 @@ test "a worse game leaves the best as it was, and watching without a patch isn't
   expect tab.is_visible("Your best is 99.0%.") and tab.stored(:local, "best") == "990"
 }
 
+test "looking around a finished station changes neither its score nor the best" {
+  set_time_limit(12m)
+  tab = open_station()
+  finish_station(tab)
+  (space, best, clock) = (figures(tab)[2], tab.stored(:local, "best"), tab.texts(css("hgroup p")))
+  tab.click("Look around")
+  tab.click("Refill")
+  tab.click("Seal")
+  touch(tab, Station(7).leaks[0].wall.center())
+  expect becomes_true(5s, () => tab.has_text(css("body"), "There's no hole there."))
+  wait(2s)
+  expect figures(tab)[2] == space and figures(tab)[0] + figures(tab)[1] == 1216 - space
+  expect tab.count(css(".score")) == 0 and tab.texts(css("hgroup p")) == clock
+  expect best is not none and tab.stored(:local, "best") == best
+}
+
 test "no air is lost while the help is open" {
   set_time_limit(12m)
   tab = open_station()

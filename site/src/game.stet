@@ -61,6 +61,10 @@ pub type Game {
       == (old @was_helped
         or (old @is_on_autopilots_errand() and not @station.air.has_the_holes_of(old @station.air)))
   }
+  // Working the hatches and pumps leaves an errand as it was, and so doesn't make it the player's.
+  claim every pub method except [tick, act_on, leave_errand_to_autopilot] {
+    identical(@errand, old @errand)
+  }
   // A game is finished just when every hole is patched.
   claim (@finished_at is not none) == @station.is_airtight()
   // Whatever is done after that, its time and the air aboard stay as they were, and so its score.
@@ -100,6 +104,8 @@ pub fn Game.take_events(edit self) -> List<Event> { replace(edit @events, []) }
 // Hatches and pumps are worked from afar. For the rest, the caretaker has to go there.
 
 pub fn Game.act_on(edit self, target: Target) {
+  claim if target is :hatch(_) | :pump(_) { identical(@errand, old @errand) }
+
   match target {
     :hatch(number) => @toggle_hatch(number)
     :pump(room) => @set_pump(room, @next_setting(room))
