@@ -18,28 +18,46 @@ The Seal, Pump out and Refill buttons work on the room that you last touched. Th
 
 One room was breached before you woke, and its hatches won't open. To get in, seal the room next to it and pump out both rooms, since the breached one still has some air. On the way out, the room that you emptied meets a full one. Seal that and pump it out too if the tanks have the space, which is only two rooms or so. Otherwise seal the room that you emptied, and refill it. At any hatch, you can seal the rooms on both sides and pump both out, and if the tanks fill first, refill both. A hatch that refuses tells you which steps you need.
 
-Scroll or pinch to zoom, and drag to pan. The arrow keys aim, E touches, and ? shows the rest. Your best share of the air is kept in the browser, unless the caretaker patched a leak alone.
+Scroll or pinch to zoom, and drag to pan. The arrow keys aim, E touches, and ? shows the rest. Your best share of the air is kept in the browser, unless the caretaker patched a leak alone. A patch counts as the caretaker's if the autopilot ordered it, even if you take over before it's on, or if Watch was on while your own was under way.
 
 ## The rules
-Air is counted in whole units, in a grid of cells. These are **proved** of every method that changes a station's air (site/src/air.stet and room.stet), and other modules can't write its fields:
+**An open question:** should any time spent watching keep a game from being your best? Today only the autopilot's patches do, since the page opens with it at work. So you can let it find a hole, and then touch that hole yourself.
+
+### Proved
+Each of these is about calls that return. A panic, such as an index that's out of range, isn't ruled out.
+
+**The air** (air.stet and room.stet) is counted in whole units, in a grid of cells, and other modules can't write its fields.
 
 - Air in rooms, tanks and space always adds up to the starting supply. No cell holds less than nothing, the tanks never overflow, and what has gone to space never comes back.
-- A shut hatch opens when it's asked to if the pressures on its two faces are within 20 kPa, and never opens otherwise. It can always be shut.
-- A sealed room without a hole neither loses air nor gains any. Sealed means that its hatches are shut and its pump is off.
+- A shut hatch opens when it's asked to if the pressures on its two faces are within 20 kPa, and never opens otherwise. It can always be shut, and Seal shuts all of a room's.
+- A sealed room without a hole neither loses air nor gains any. One with a hole loses only what the hole lets out, and all of that goes to space. Sealed means that its hatches are shut and its pump is off.
+- A room's air only changes by what passes its hatches, its pump and its holes. Nothing passes a shut hatch, a pump that's off or a patched hole, and a pump never runs backward.
+- Air crosses an open hatch from each cell to the one that faces it, toward the lower pressure, and never overshoots. If one room's pressure is above the other's throughout, by 0.00003 kPa or more, some does cross. Spreading within a room never takes a cell above the room's highest pressure, or below its lowest.
+- Working a hatch, a pump or a patch moves no air by itself. The air's movement never opens or shuts a hatch, sets a pump or patches a hole.
 - A room without an open hole never gets one, and once no room has one, nothing more goes to space.
+- The ledger's three figures, rounded to kilograms, add up to the supply if that's a whole number of kilograms.
 
-Two smaller things are proved too. The amount that one cell passes to another always goes toward the lower pressure, and never overshoots. The ledger's three figures, rounded to kilograms, add up to the supply if that's a whole number of kilograms.
+The supply, the limit on opening a hatch, and the rule for sealed rooms are proved again of every order and every tick of a game (game.stet), so a game can't go around them by swapping in other air. The rest are proved of the air alone.
 
-It's also proved that the steps chosen for a refused hatch never pump into full tanks or refill from empty ones, and only involve the rooms on its two sides (advice.stet).
+**The score** is the air in the rooms and the tanks, rounded down to kilograms. A game has one just when every hole is patched, and nothing that's done afterward changes it. The score that's worked out for the dialog is that same number.
 
-These are **only tested**:
+**The caretaker** is always on the floor of some room, and only gets to another if a hatch joins the two and is open at the end of that tick. The caretaker never opens one against more than 20 kPa. That the crossing is at the doorway is only tested.
 
-- That a refusal's words name those steps, that the hatch opens 15 seconds after they're taken, and that they're the ones that save air. The tests read the message and obey it, all through stations 1 to 100 and after random play.
-- That a generated station's cells, hatches and holes match its floor plan, and that its supply is whole kilograms.
-- That holes leak, pumps pump and open hatches even rooms out, at sensible rates.
+**The best** is only stored from a finished game that wasn't helped, with a share above the one that it's given to beat. A game becomes helped just when one of the autopilot's errands patches a hole, and stays so. Any errand that's under way after the autopilot's turn is marked as its own, and stays so until it ends or you give another. The proof stops at the page's wiring, so it's only tested that the autopilot gets its turns, that the share to beat is the stored one, and that a better game does get stored. It also relies on Stet's experimental model of a page.
+
+**The advice** for a refused hatch never pumps into full tanks or refills from empty ones, and only involves the rooms on its two sides (advice.stet).
+
+### Checked as it runs
+When a station is built, the air checks that each room has a pump, that each hatch joins cells that exist in two different rooms, and that no cell is at a hatch twice. The proofs of the flows rely on that. A test builds all 10,000 stations that the page can ask for.
+
+### Only tested
+- That a refusal's words name its steps, that the hatch opens 15 seconds after they're taken, and that they're the ones that save air. The tests read the message and obey it, all through stations 1 to 100 and after random play.
+- That a generated station's cells, doorways and holes match its floor plan, that the leaks which the page counts are all of its holes, and that its supply is whole kilograms.
+- That holes leak and pumps pump at all, that they and the hatches do so at sensible rates, and that a pump stops when it's done.
 - That the draft leads to a hole, and that tracer leaves by one and stays in a sound, sealed room.
 - That a station can be finished. The autopilot finishes forty, and others after random use of the hatches and pumps.
-- The score, the caretaker's movement, the page's text, and the picture. Tests look in it for the sky, hull, furniture, tanks, hatches, pumps, mist, tracer, frost, patches and caretaker.
+- That a patch has to be near its hole, and that the caretaker gets where it's sent, never jumps, keeps clear of the hull and shuts hatches again.
+- The page's text, and the picture. Tests play whole games through the page, with help and without, and read the score and the stored best. They look in the picture for the sky, hull, furniture, tanks, hatches, pumps, mist, tracer, frost, patches and caretaker.
 
 It has only been drawn by Chromium's software GPU, so its frame rate on a real one isn't known.
 
