@@ -39,6 +39,15 @@ test "a touch on a hatch shuts it and opens it, and the breached room's refuses"
   expect send_to(edit game, game.station.deck.hatch_center(barred)) == [:refused(barred)]
 }
 
+test "a sealed room is sealed again after a puff that's released just inside its hatch" {
+  var game = Game(7)
+  (reactor, hatch) = (3, 2)
+  game.seal(reactor)
+  at = game.station.deck.hatch_center(hatch) + vec2(0, 2.8)
+  expect send_to(edit game, at) == [:puffed(at)] and game.caretaker.room == reactor
+  expect route.is_shut(game.station.air, reactor)
+}
+
 test "a touch on a pump empties its room and then stops, and the next touch fills it" {
   var game = Game(7)
   room = game.station.leaks[0].room
