@@ -78,6 +78,11 @@ pub spec fn Game.is_on_autopilots_errand(self) -> Bool {
   @errand is some(errand) and errand.is_autopilots
 }
 
+// Whether a hatch is open, and not just for the caretaker to get through.
+spec fn Game.is_to_stay_open(self, hatch: Size) -> Bool {
+  @station.air.hatches[hatch].is_open and @caretaker.left_open != some(hatch)
+}
+
 pub fn Game.new(number: Size) -> Game {
   claim not result.was_helped and result.finished_at is none
 
@@ -176,6 +181,10 @@ pub fn Game.tick(edit self) {
   // Only an errand patches a hole, and time doesn't change whose errand it is.
   claim old @errand is not none or @station.air.has_the_holes_of(old @station.air)
   claim @errand is none or @is_on_autopilots_errand() == old @is_on_autopilots_errand()
+
+  // Once an errand is over, every hatch is as it was found, or as it has been set since.
+  claim every k in 0..@station.air.hatches.size { @is_to_stay_open(k) == old @is_to_stay_open(k) }
+  claim @errand is not none or @caretaker.left_open is none
 
   @ticks += 1
   @move_air()
