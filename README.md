@@ -41,7 +41,7 @@ The supply, the limit on opening a hatch, and the rule for sealed rooms are prov
 
 **The score** is the air in the rooms and the tanks, rounded down to kilograms. A game has one just when every hole is patched, and nothing that's done afterward changes it. The score that's worked out for the dialog is that same number.
 
-**The caretaker** is always on the floor of some room, and only gets to another if a hatch joins the two and is open at the end of that tick. The caretaker never opens one against more than 20 kPa. That the crossing is at the doorway is only tested.
+**The caretaker** is always on the floor of some room, and only gets to another if a hatch joins the two and is open at the end of that tick. The caretaker never opens one against more than 20 kPa. By the end of an errand, any hatch that the caretaker opened is shut again, and time never shuts any other. That the crossing is at the doorway is only tested.
 
 **The best** is only stored from a finished game that wasn't helped, with a share above the one that it's given to beat. A game becomes helped just when one of the autopilot's errands patches a hole, and stays so. Any errand that's under way after the autopilot's turn is marked as its own, and stays so until it ends or you give another. The proof stops at the page's wiring, so it's only tested that the autopilot gets its turns, that the share to beat is the stored one, and that a better game does get stored. It also relies on Stet's experimental model of a page.
 
@@ -56,7 +56,7 @@ When a station is built, the air checks that each room has a pump, that each hat
 - That holes leak and pumps pump at all, that they and the hatches do so at sensible rates, and that a pump stops when it's done.
 - That the draft leads to a hole, and that tracer leaves by one and stays in a sound, sealed room.
 - That a station can be finished. The autopilot finishes forty, and others after random use of the hatches and pumps.
-- That a patch has to be near its hole, and that the caretaker gets where it's sent, never jumps, keeps clear of the hull and shuts hatches again.
+- That a patch has to be near its hole, and that the caretaker gets where it's sent, never jumps and keeps clear of the hull.
 - The page's text, and the picture. Tests play whole games through the page, with help and without, and read the score and the stored best. They look in the picture for the sky, hull, furniture, tanks, hatches, pumps, mist, tracer, frost, patches and caretaker.
 
 It has only been drawn by Chromium's software GPU, so its frame rate on a real one isn't known.

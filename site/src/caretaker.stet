@@ -86,6 +86,6 @@ pub fn Caretaker.coast(edit self, edit station: Station, seconds: F32) {
   (@at, @room) = (next, room)
 }
 
-fn Caretaker.shut_behind(edit self, edit station: Station) {
+pub fn Caretaker.shut_behind(edit self, edit station: Station) {
   if @left_open.take() is some(hatch) { station.air.shut(hatch) }
 }

@@ -189,6 +189,9 @@ pub fn Game.tick(edit self) {
   @ticks += 1
   @move_air()
   if @errand.take() is some(errand) { @run(errand) } else { @caretaker.brake(tick_seconds) }
+
+  // An errand may end too near a hatch for the caretaker to have shut it on the way.
+  if @errand is none { @caretaker.shut_behind(edit @station) }
   @caretaker.coast(edit @station, tick_seconds)
 }
 
