@@ -37,7 +37,7 @@ Each of these is about calls that return. A panic, such as an index that's out o
 - A room without an open hole never gets one, and once no room has one, nothing more goes to space.
 - The ledger's three figures, rounded to kilograms, add up to the supply if that's a whole number of kilograms.
 
-The supply, the limit on opening a hatch, and the rule for sealed rooms are proved again of every order and every tick of a game (game.stet), so a game can't go around them by swapping in other air. The rest are proved of the air alone.
+The supply, the limit on opening a hatch, and the rule for sealed rooms are proved again of every order and every tick of a game (game.stet), so a game can't go around them by swapping in other air. The rest are proved of the air alone. In a game, a pump only starts when it's ordered to, and an order to one pump leaves the others as they were.
 
 **The score** is the air in the rooms and the tanks, rounded down to kilograms. A game has one just when every hole is patched, and nothing that's done afterward changes it. The score that's worked out for the dialog is that same number.
 

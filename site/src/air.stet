@@ -181,6 +181,13 @@ pub spec fn Air.has_the_holes_of(self, other: Air) -> Bool {
     and every k, room in other.rooms { @rooms[k].has_the_holes_of(room) }
 }
 
+// Whether each pump is either off, or still set as it was.
+pub spec fn Air.has_started_no_pump_since(self, before: Air) -> Bool {
+  @pumps.size == before.pumps.size and every k, pump in before.pumps {
+    @pumps[k].setting == :off or @pumps[k].setting == pump.setting
+  }
+}
+
 // Whether all that has happened is that hatches were shut, or were opened safely.
 pub spec fn Air.has_only_worked_hatches_since(self, before: Air) -> Bool {
   (@rooms, @pumps, @tanks, @space, @supply)

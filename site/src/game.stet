@@ -49,6 +49,10 @@ pub type Game {
 }
   // Nothing in a game goes around the air's rules, as it could by swapping in other air.
   claim every method { @station.air.keeps_the_rules_since(old @station.air) }
+  // A pump only starts when it's told to, so none drains a room that was left sealed.
+  claim every method except [set_pump, act_on] {
+    @station.air.has_started_no_pump_since(old @station.air)
+  }
   // The caretaker is always on a room's floor, and only gets to another through an open hatch.
   claim @caretaker.is_in_its_room(@station.deck) and @station.has_hatches_as_planned()
   claim every method {
@@ -110,6 +114,9 @@ pub fn Game.take_events(edit self) -> List<Event> { replace(edit @events, []) }
 
 pub fn Game.act_on(edit self, target: Target) {
   claim if target is :hatch(_) | :pump(_) { identical(@errand, old @errand) }
+  claim every k, pump in old @station.air.pumps {
+    target == :pump(k) or @station.air.pumps[k].setting == pump.setting
+  }
 
   match target {
     :hatch(number) => @toggle_hatch(number)
@@ -152,6 +159,10 @@ pub fn Game.unseal(edit self, room: Size) {
 }
 
 pub fn Game.set_pump(edit self, room: Size, setting: Setting) {
+  claim every k, pump in old @station.air.pumps {
+    @station.air.pumps[k].setting == if k == room { setting } else { pump.setting }
+  }
+
   @station.air.set_pump(room, setting)
 }
 
