@@ -43,7 +43,7 @@ The supply, the limit on opening a hatch, and the rule for sealed rooms are prov
 
 **The caretaker** is always on the floor of some room, and only gets to another if a hatch joins the two and is open at the end of that tick. The caretaker never opens one against more than 20 kPa. By the end of an errand, any hatch that the caretaker opened is shut again, and time never shuts any other. That the crossing is at the doorway is only tested.
 
-**The best** is only stored from a finished game that wasn't helped, with a share above the one that it's given to beat. A game becomes helped just when one of the autopilot's errands patches a hole, and stays so. Any errand that's under way after the autopilot's turn is marked as its own, and stays so until it ends or you give another. The proof stops at the page's wiring, so it's only tested that the autopilot gets its turns, that the share to beat is the stored one, and that a better game does get stored. It also relies on Stet's experimental model of a page.
+**The best** is only stored from a finished game that wasn't helped, with a share above the one that it's given to beat. That share is the game's own score, in thousandths of its supply. A game becomes helped just when one of the autopilot's errands patches a hole, and stays so. Any errand that's under way after the autopilot's turn is marked as its own, and stays so until it ends or you give another. The proof stops at the page's wiring, so it's only tested that the autopilot gets its turns, that the share to beat is the stored one, and that a better game's share does reach the storage. It also relies on Stet's experimental model of a page.
 
 **The advice** for a refused hatch never pumps into full tanks or refills from empty ones, and only involves the rooms on its two sides (advice.stet).
 
@@ -53,6 +53,7 @@ When a station is built, the air checks that each room has a pump, that each hat
 ### Only tested
 - That a refusal's words name its steps, that the hatch opens 15 seconds after they're taken, and that they're the ones that save air. The tests read the message and obey it, all through stations 1 to 100 and after random play.
 - That a generated station's cells, doorways and holes match its floor plan, that the leaks which the page counts are all of its holes, and that its supply is whole kilograms.
+- That air spreads within a room at all, and toward the lower pressure.
 - That holes leak and pumps pump at all, that they and the hatches do so at sensible rates, and that a pump stops when it's done.
 - That the draft leads to a hole, and that tracer leaves by one and stays in a sound, sealed room.
 - That a station can be finished. The autopilot finishes forty, and others after random use of the hatches and pumps.

@@ -107,6 +107,11 @@ fn judge(played: Game, to_beat: Int) -> Outcome? {
     played.station.is_airtight() and not played.was_helped and share > to_beat
   }
 
+  // What's kept is the score, in thousandths of the supply.
+  claim before keep_best(share) {
+    played.score() is some(score) and share == score * 1000 / played.station.air.tally().supply()
+  }
+
   if played.score() is none { return none }
   finished = Outcome.of(played.station.air.tally(), to_beat, played.was_helped)
   if finished.standing == :best { keep_best(finished.share) }
