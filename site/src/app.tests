@@ -350,6 +350,15 @@ test "the keys aim at a hatch and shut it, and work the room's pump" {
   expect tab.attribute("Seal", "aria-pressed") == "true"
 }
 
+test "a room stays sealed if S is held a little too long" {
+  set_time_limit(12m)
+  tab = open_station()
+  tab.key_down("s")
+  tab.key_repeat("s")
+  tab.key_up("s")
+  expect tab.attribute("Seal", "aria-pressed") == "true"
+}
+
 test "each room has its own furniture" {
   set_time_limit(12m)
   (tab, here) = (open_station(), Station(7))
