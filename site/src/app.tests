@@ -1,5 +1,6 @@
 import shading { Vec2 }
 import test_tabs { BrowserTab, becomes_true, css, open_tab, wait }
+import ./input
 import ./route
 import ./station { Station }
 import ./viewport { Viewport }
@@ -357,6 +358,29 @@ test "a room stays sealed if S is held a little too long" {
   tab.key_repeat("s")
   tab.key_up("s")
   expect tab.attribute("Seal", "aria-pressed") == "true"
+}
+
+// All that the page says, and which of its buttons are down.
+fn showing(tab: BrowserTab) -> (Text, List<Text>) {
+  (tab.screen(), tab.texts(css(`[aria-pressed="true"]`)))
+}
+
+test "a held arrow goes on aiming, and any other key that's held acts just once" {
+  set_time_limit(12m)
+  tab = open_station()
+  tab.key_down("down")
+  for _ in 0..2 { tab.key_repeat("down") }
+  tab.key_up("down")
+  expect tab.is_visible("Shut the hatch between the Hub and the Reactor.")
+
+  for command in input.commands.filter(command => command.id is not :aim(_)) {
+    before = showing(tab)
+    tab.key_down(command.keys)
+    pressed = showing(tab)
+    tab.key_repeat(command.keys)
+    tab.key_up(command.keys)
+    expect pressed != before and showing(tab) == pressed
+  }
 }
 
 test "each room has its own furniture" {
