@@ -68,6 +68,9 @@ pub const commands: List<Command<Action>> = [
 
 pub fn press_key(event: KeyEvent) {
   action = @listener.press(event, commands) else return
+
+  // A key that's held repeats, and a second press of most of them would undo the first.
+  if event.repeat and action is not :aim(_) { return }
   match action {
     :aim(side) => nudge(side)
     :touch => touch()
