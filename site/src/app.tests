@@ -351,6 +351,18 @@ test "the keys aim at a hatch and shut it, and work the room's pump" {
   expect tab.attribute("Seal", "aria-pressed") == "true"
 }
 
+test "the keys' aim can still be seen when it's out in space, between two rooms" {
+  set_time_limit(12m)
+  tab = open_station()
+  outside = Station(7).deck.pump_tile(0).center() + vec2(-8, 4)
+  draw(tab)
+  expect colors_around(tab, outside, 0.6).all(seen => brightness(seen) < 70)
+
+  for _ in 0..8 { tab.press("left") }
+  draw(tab)
+  expect colors_around(tab, outside, 0.6).any(seen => brightness(seen) > 110)
+}
+
 test "a room stays sealed if S is held a little too long" {
   set_time_limit(12m)
   tab = open_station()
