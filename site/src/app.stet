@@ -45,7 +45,7 @@ task play {
     events = session.advance(now - last_frame)
     last_frame = now
     scene.follow(session.game, events, F32(session.seconds))
-    scene.draw(canvas, session.game, session.viewport, input.hovered)
+    scene.draw(canvas, session.game, session.viewport, input.aim)
   }
 }
 

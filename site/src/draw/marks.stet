@@ -13,9 +13,12 @@ const plain = rgb(0.7, 0.85, 1)
 // A dashed ring, which turns solid as `progress` goes from 0.0 to 1.0.
 pub data Mark { at: Vec2, radius: F32, color: Rgb, progress: F32 = 0 }
 
-pub fn marks(game: Game, hovered: Target?) -> List<Mark> {
+pub fn marks(game: Game, aim: Vec2?) -> List<Mark> {
   var all = List<Mark>()
-  if hovered is some(target) { all.push(mark_for(game, target)) }
+  if aim is some(at) and target.under(game.station.deck, at) is some(found) {
+    all.push(mark_for(game, found))
+  }
+
   if game.errand is some(errand) {
     all.push(match errand.job {
       :puff => Mark { at: errand.at, radius: 0.6, color: tracer_green, progress: 1 }
@@ -31,8 +34,8 @@ pub fn marks(game: Game, hovered: Target?) -> List<Mark> {
   all
 }
 
-fn mark_for(game: Game, target: Target) -> Mark {
-  match target {
+fn mark_for(game: Game, found: Target) -> Mark {
+  match found {
     :hatch(number) => Mark { at: game.station.deck.hatch_center(number), radius: 2.8, color: plain }
     :pump(room) => Mark {
       at: game.station.deck.pump_tile(room).center(),

@@ -5,7 +5,6 @@ import graphics { Frame, RenderPass }
 import shading { Vec2, black, transparent, vec2 }
 import ../draft
 import ../game { Event, Game }
-import ../target { Target }
 import ../viewport { Viewport }
 import ./figure { Figure }
 import ./film
@@ -63,13 +62,7 @@ pub fn Scene.follow(edit self, game: Game, events: [Event], time: F32) {
   @tracer.step(currents, @time, seconds)
 }
 
-pub fn Scene.draw(
-  self,
-  canvas: HTMLCanvasElement,
-  game: Game,
-  viewport: Viewport,
-  hovered: Target?,
-) {
+pub fn Scene.draw(self, canvas: HTMLCanvasElement, game: Game, viewport: Viewport, aim: Vec2?) {
   var frame = Frame.new(canvas)
   is_upright = viewport.is_upright()
   (width, height) = if is_upright {
@@ -86,7 +79,7 @@ pub fn Scene.draw(
     @draw_outriggers(edit pass, Tanks.of(game.station.air), light)
     @draw_inside(edit pass, game, light)
     @draw_hull(edit pass, game, light)
-    draw_caretaker(edit pass, game, hovered, light)
+    draw_caretaker(edit pass, game, aim, light)
   })
 
   glow = film.bloom(edit frame, picture)
@@ -168,8 +161,8 @@ fn Scene.draw_hull(self, edit pass: RenderPass, game: Game, light: Light) {
   )
 }
 
-fn draw_caretaker(edit pass: RenderPass, game: Game, hovered: Target?, light: Light) {
-  (figures, rings) = (Buffer.of([Figure.of(game)]), Buffer.of(marks.marks(game, hovered)))
+fn draw_caretaker(edit pass: RenderPass, game: Game, aim: Vec2?, light: Light) {
+  (figures, rings) = (Buffer.of([Figure.of(game)]), Buffer.of(marks.marks(game, aim)))
   pass.draw_quads(
     figures,
     :premultiplied,
