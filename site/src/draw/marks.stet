@@ -1,9 +1,9 @@
-// Marks that show what the pointer is over, and where the caretaker is going.
+// Marks that show what's aimed at, and where the caretaker is going.
 import math { tau }
 import shading { Quad, Rgb, Rgba, Vec2, fract, rgb, sin }
 import ../game { Game }
 import ../station { patch_reach }
-import ../target { Target }
+import ../target
 import ./light { Light }
 
 const tracer_green = rgb(0.5, 1.3, 0.2)
@@ -15,10 +15,7 @@ pub data Mark { at: Vec2, radius: F32, color: Rgb, progress: F32 = 0 }
 
 pub fn marks(game: Game, aim: Vec2?) -> List<Mark> {
   var all = List<Mark>()
-  if aim is some(at) and target.under(game.station.deck, at) is some(found) {
-    all.push(mark_for(game, found))
-  }
-
+  if aim is some(at) { all.push(mark_for(game, at)) }
   if game.errand is some(errand) {
     all.push(match errand.job {
       :puff => Mark { at: errand.at, radius: 0.6, color: tracer_green, progress: 1 }
@@ -34,7 +31,10 @@ pub fn marks(game: Game, aim: Vec2?) -> List<Mark> {
   all
 }
 
-fn mark_for(game: Game, found: Target) -> Mark {
+// The keys have no pointer of their own, so an aim gets a ring even if there's nothing to touch.
+fn mark_for(game: Game, aim: Vec2) -> Mark {
+  found = target.under(game.station.deck, aim)
+    else return Mark { at: aim, radius: 0.6, color: plain }
   match found {
     :hatch(number) => Mark { at: game.station.deck.hatch_center(number), radius: 2.8, color: plain }
     :pump(room) => Mark {
