@@ -351,6 +351,24 @@ test "the keys aim at a hatch and shut it, and work the room's pump" {
   expect tab.attribute("Seal", "aria-pressed") == "true"
 }
 
+fn label_x(tab: BrowserTab, title: Str) -> F64 { tab.bounding_box(css(".gauges b", text: title)).x }
+
+test "the keys zoom in and out, and the view follows their aim" {
+  set_time_limit(12m)
+  tab = open_station()
+  wait(200ms)
+  (hub, galley) = (label_x(tab, "Hub"), label_x(tab, "Galley"))
+  for _ in 0..3 { tab.press("+") }
+  expect label_x(tab, "Hub") - label_x(tab, "Galley") > (hub - galley) * 3.0
+  expect label_x(tab, "Galley") < 0.0
+
+  for _ in 0..34 { tab.press("left") }
+  expect 0.0 < label_x(tab, "Galley") < 700.0
+
+  for _ in 0..3 { tab.press("-") }
+  expect (label_x(tab, "Hub"), label_x(tab, "Galley")) == (hub, galley)
+}
+
 test "the keys' aim can still be seen when it's out in space, between two rooms" {
   set_time_limit(12m)
   tab = open_station()
