@@ -18,7 +18,7 @@ The Seal, Pump out and Refill buttons work on the room that you last touched. Th
 
 One room was breached before you woke, and its hatches won't open. To get in, seal the room next to it and pump out both rooms, since the breached one still has some air. On the way out, the room that you emptied meets a full one. Seal that and pump it out too if the tanks have the space, which is only two rooms or so. Otherwise seal the room that you emptied, and refill it. At any hatch, you can seal the rooms on both sides and pump both out, and if the tanks fill first, refill both. A hatch that refuses tells you which steps you need.
 
-Scroll or pinch to zoom, and drag to pan. The arrow keys aim, E touches, and ? shows the rest. Only the arrows repeat while they're held. Your best share of the air is kept in the browser, unless the caretaker patched a leak alone. A patch counts as the caretaker's if the autopilot ordered it, even if you take over before it's on, or if Watch was on while your own was under way.
+Scroll or pinch to zoom, and drag to pan. The arrow keys aim, and the view follows them. + and - zoom, E touches, and ? shows the rest. Only the arrows repeat while they're held. Your best share of the air is kept in the browser, unless the caretaker patched a leak alone. A patch counts as the caretaker's if the autopilot ordered it, even if you take over before it's on, or if Watch was on while your own was under way.
 
 ## The rules
 **An open question:** should any time spent watching keep a game from being your best? Today only the autopilot's patches do, since the page opens with it at work. So you can let it find a hole, and then touch that hole yourself.

@@ -390,9 +390,10 @@ test "a room stays sealed if S is held a little too long" {
   expect tab.attribute("Seal", "aria-pressed") == "true"
 }
 
-// All that the page says, and which of its buttons are down.
-fn showing(tab: BrowserTab) -> (Text, List<Text>) {
-  (tab.screen(), tab.texts(css(`[aria-pressed="true"]`)))
+// All that the page says, which of its buttons are down, and where its view is.
+fn showing(tab: BrowserTab) -> (Text, List<Text>, F64, F64) {
+  hub = tab.bounding_box(css(".gauges b", text: "Hub"))
+  (tab.screen(), tab.texts(css(`[aria-pressed="true"]`)), hub.x, hub.y)
 }
 
 test "a held arrow goes on aiming, and any other key that's held acts just once" {
@@ -404,11 +405,11 @@ test "a held arrow goes on aiming, and any other key that's held acts just once"
   expect tab.is_visible("Shut the hatch between the Hub and the Reactor.")
 
   for command in input.commands.filter(command => command.id is not :aim(_)) {
-    before = showing(tab)
-    tab.key_down(command.keys)
+    (key, before) = (command.keys.replace("plus", "+"), showing(tab))
+    tab.key_down(key)
     pressed = showing(tab)
-    tab.key_repeat(command.keys)
-    tab.key_up(command.keys)
+    tab.key_repeat(key)
+    tab.key_up(key)
     expect pressed != before and showing(tab) == pressed
   }
 }

@@ -1,6 +1,6 @@
 // The pointer and the keyboard. Both aim at a place in the station, and touch it.
 import shading { Vec2, vec2 }
-import extra/gestures
+import extra/gestures { Motion }
 import widgets/shortcuts { Command }
 import ./plan
 import ./session
@@ -50,13 +50,18 @@ pub fn turn_wheel(event: PointerEvent) {
 
 // ## The keyboard
 
-pub type Action = aim(Side) | touch | seal | pump_out | refill | watch | new_station | help
+// Three presses go from the whole station to the closest view.
+const zoom_step = 1.6
+
+pub type Action = aim(Side) | zoom_in | zoom_out | touch | seal | pump_out | refill | watch | new_station | help
 
 pub const commands: List<Command<Action>> = [
   Command { id: :aim(:west), label: "Aim left", keys: "left" },
   Command { id: :aim(:east), label: "Aim right", keys: "right" },
   Command { id: :aim(:north), label: "Aim up", keys: "up" },
   Command { id: :aim(:south), label: "Aim down", keys: "down" },
+  Command { id: :zoom_in, label: "Zoom in", keys: "plus" },
+  Command { id: :zoom_out, label: "Zoom out", keys: "-" },
   Command { id: :touch, label: "Touch what's aimed at", keys: "e" },
   Command { id: :seal, label: "Seal or open the room", keys: "s" },
   Command { id: :pump_out, label: "Pump the room out", keys: "p" },
@@ -66,13 +71,18 @@ pub const commands: List<Command<Action>> = [
   Command { id: :help, label: "Show how to play", keys: "?" },
 ]
 
+// Some keyboards need Shift for a plus. The help lists the key just once.
+const shifted_plus = Command { id: Action.zoom_in, label: "Zoom in", keys: "shift+plus" }
+
 pub fn press_key(event: KeyEvent) {
-  action = @listener.press(event, commands) else return
+  action = @listener.press(event, commands + [shifted_plus]) else return
 
   // A key that's held repeats, and a second press of most of them would undo the first.
   if event.repeat and action is not :aim(_) { return }
   match action {
     :aim(side) => nudge(side)
+    :zoom_in => zoom(zoom_step)
+    :zoom_out => zoom(1.0 / zoom_step)
     :touch => touch()
     :seal => session.toggle_seal()
     :pump_out => session.toggle_pump(:emptying)
@@ -84,7 +94,16 @@ pub fn press_key(event: KeyEvent) {
 }
 
 // The keys begin aiming from the caretaker.
+fn keys_aim() -> Vec2 { @aim else session.game.caretaker.at }
+
 fn nudge(side: Side) {
-  moved = (@aim else session.game.caretaker.at) + session.viewport.turned(side.direction())
+  moved = keys_aim() + session.viewport.turned(side.direction())
   @aim = moved.max(Vec2.zero()).min(vec2(F32(plan.width), F32(plan.height)))
+  session.look(session.viewport.pan_to(keys_aim()))
+}
+
+fn zoom(scale: F64) {
+  pixel = session.viewport.to_window(keys_aim())
+  session.look(Motion { x: F64(pixel.x), y: F64(pixel.y), scale })
+  session.look(session.viewport.pan_to(keys_aim()))
 }

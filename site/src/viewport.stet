@@ -47,6 +47,18 @@ pub fn Viewport.follow(edit self, motion: Motion) {
   @placement.y = @placement.y.clamp(-slack * F64(@window.y), 0.0)
 }
 
+// The shortest pan that brings a place into the middle half of the window.
+pub fn Viewport.pan_to(self, at: Vec2) -> Motion {
+  pixel = @to_window(at)
+  wanted = pixel.max(@window * 0.25).min(@window * 0.75)
+  Motion {
+    x: F64(wanted.x),
+    y: F64(wanted.y),
+    dx: F64(wanted.x - pixel.x),
+    dy: F64(wanted.y - pixel.y),
+  }
+}
+
 pub fn Viewport.camera(self) -> Camera2d {
   top_left = @to_world(Vec2.zero())
   Camera2d { top_left, size: @to_world(@window) - top_left }
@@ -72,4 +84,25 @@ test "zooming keeps what's under the pointer there, and panning stops at the edg
 
   viewport.follow(Motion { x: 0.0, y: 0.0, dx: 9000.0, dy: 9000.0 })
   expect (viewport.camera().top_left - whole.top_left).length() < 0.01
+}
+
+test "from any view, a pan to a place shows it, clear of the panels" (
+  zooms: List<(u8, u8, u8)>,
+  x: u8,
+  y: u8,
+) {
+  window = each(vec2(1280, 720), vec2(390, 800))
+  var viewport = Viewport { window }
+  for (across, down, scale) in zooms {
+    viewport.follow(Motion {
+      x: F64(across) * 5.0,
+      y: F64(down) * 3.0,
+      scale: 0.5 + F64(scale) / 64.0,
+    })
+  }
+
+  at = middle * 2.0 * vec2(F32(x), F32(y)) / 255.0
+  viewport.follow(viewport.pan_to(at))
+  pixel = viewport.to_window(at)
+  expect -0.1 < pixel.x < window.x + 0.1 and 55 < pixel.y < window.y - 55
 }
