@@ -606,6 +606,22 @@ test "the help says how to get through a hatch that refuses, and no advice cover
   )
 }
 
+test "on a phone that's on its side, the help opens at its first step" {
+  set_time_limit(12m)
+  tab = open_in(vec2(800, 360))
+  tab.click("How to play")
+  wait(500ms)
+  expect tab.bounding_box(css(".help b", text: "Follow the mist.")).y
+    > tab.bounding_box(css(".help")).y
+}
+
+test "in a narrow window, the help still lists the keys" {
+  set_time_limit(12m)
+  tab = open_in(vec2(600, 800))
+  tab.press("?")
+  expect tab.is_visible("Keys")
+}
+
 test "the game goes on where it was after the GPU is lost and found" {
   set_time_limit(12m)
   tab = open_station()
