@@ -622,6 +622,26 @@ test "in a narrow window, the help still lists the keys" {
   expect tab.is_visible("Keys")
 }
 
+test "in a window of any shape, the help opens at its title, has every key, and can be left" {
+  set_time_limit(12m)
+  tab = open_station()
+  for width in [320, 600, 1280] {
+    for height in [320, 560, 900] {
+      tab.resize(width, height)
+      tab.press("?")
+      wait(300ms)
+      (box, title) = (tab.bounding_box(css(".help")), tab.bounding_box(css(".help h2")))
+      expect 0.0 <= box.y <= title.y and box.y + box.height <= F64(height)
+      expect not tab.overflows_horizontally(css(".help"))
+
+      tab.click("Keys")
+      for command in input.commands { expect tab.is_visible(command.label) }
+      tab.click("Back to the station")
+      expect tab.count(css(".help")) == 0
+    }
+  }
+}
+
 test "the game goes on where it was after the GPU is lost and found" {
   set_time_limit(12m)
   tab = open_station()
