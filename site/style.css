@@ -167,6 +167,7 @@ dialog footer {
 .score p { margin: 6px 0; }
 .score .figure { font-size: 48px; font-weight: 700; line-height: 1.2; color: var(--mended); }
 .help { width: min(600px, 100vw - 24px); max-width: none; }
+.help h2 { outline: none; }
 .help li { margin-block: 6px; color: var(--dim); }
 .help li b { color: #fff; }
 

@@ -32,7 +32,8 @@ pub view Score(outcome: Outcome) {
 
 pub view Help() {
   <Dialog class="help" aria-label="How to play" on.close={session.show_help(false)}>
-    <h2>"How to play"</h2>
+    // A dialog scrolls to what has the focus, so in a short window that has to be at its top.
+    <h2 tabindex="-1" autofocus>"How to play"</h2>
     <p>
       "The station is leaking, and no more air is coming. Your score is the air that's left when every leak is patched."
     </p>
@@ -58,12 +59,12 @@ pub view Help() {
     <p class="muted">
       "Scroll or pinch to zoom, and drag to pan. The air waits while you read this."
     </p>
-    <details class="wide-only">
+    <details>
       <summary>"Keys"</summary>
       <shortcuts.Sheet commands={input.commands}/>
     </details>
     <footer>
-      <button class="primary" autofocus on.click={session.show_help(false)}>
+      <button class="primary" on.click={session.show_help(false)}>
         "Back to the station"
       </button>
     </footer>
