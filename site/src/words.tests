@@ -106,6 +106,20 @@ test "with the tanks empty, the advice isn't to refill, and it opens the hatch" 
   expect opens(edit game, quarters_hatch)
 }
 
+test "with the tanks full, the advice works while one room is being pumped into the other" {
+  var game = Game(7)
+  game.seal(1)
+  game.set_pump(0, :emptying)
+  run_for(edit game, 20)
+  expect game.station.air.tally().tanks == 400
+
+  game.set_pump(1, :emptying)
+  game.set_pump(2, :filling)
+  game.tick()
+  obey(edit game, refusal_at(edit game, quarters_hatch))
+  expect opens(edit game, quarters_hatch)
+}
+
 test "going to the breach first, and obeying each refusal, makes a station airtight" {
   set_time_limit(3m)
   var game = Game(each(1..=100))
