@@ -64,9 +64,7 @@ pub view Help() {
       <shortcuts.Sheet commands={input.commands}/>
     </details>
     <footer>
-      <button class="primary" on.click={session.show_help(false)}>
-        "Back to the station"
-      </button>
+      <button class="primary" on.click={session.show_help(false)}>"Back to the station"</button>
     </footer>
   </Dialog>
 }

@@ -23,3 +23,29 @@ test "a forecast of 15 seconds is close to what happens in every room" {
     expect outlook.pressure(k).is_near(F64(real.pressure()), F64(error))
   }
 }
+
+// Whether one pump keeps another going depends on which of them runs first. So the room that's
+// pumped into the breached one is the station's first, and then its last.
+test "a forecast is as close while two pumps share tanks that are full, or empty" {
+  var game = Game(each(1..=4))
+  (breached, full) = (game.station.leaks[0].room, each(0, game.station.air.rooms.size - 1))
+  if breached == full { return }
+  game.seal(full)
+  setting = each(Setting.emptying, :filling)
+  for room in 0..game.station.air.rooms.size {
+    if room != full and room != breached { game.set_pump(room, setting) }
+  }
+
+  for _ in 0..60 * ticks_a_second { game.tick() }
+  expect game.station.air.tanks == if setting == :emptying { game.station.air.capacity } else { 0 }
+
+  for room in 0..game.station.air.rooms.size { game.set_pump(room, :off) }
+  game.set_pump(full, :emptying)
+  game.set_pump(breached, :filling)
+  var outlook = Forecast.of(game.station.air)
+  for _ in 0..15 * ticks_a_second { game.tick() }
+  outlook.run(15)
+  for k, real in game.station.air.rooms {
+    expect outlook.pressure(k).is_near(F64(real.pressure()), F64(2 * kilopascal))
+  }
+}

@@ -53,7 +53,17 @@ pub fn turn_wheel(event: PointerEvent) {
 // Three presses go from the whole station to the closest view.
 const zoom_step = 1.6
 
-pub type Action = aim(Side) | zoom_in | zoom_out | touch | seal | pump_out | refill | watch | new_station | help
+pub type Action =
+  | aim(Side)
+  | zoom_in
+  | zoom_out
+  | touch
+  | seal
+  | pump_out
+  | refill
+  | watch
+  | new_station
+  | help
 
 pub const commands: List<Command<Action>> = [
   Command { id: :aim(:west), label: "Aim left", keys: "left" },

@@ -250,3 +250,35 @@ test "the help's way through always works: pump out both rooms, and failing that
   take_steps(edit game, [(:refill, near), (:refill, far)])
   expect opens(edit game, hatch)
 }
+
+// A station and a hatch of its breached room. The room beyond that was sealed, and then the rest
+// ran their pumps for a while.
+fn after_pumping_the_rest(number: Size, others: Setting) -> (Game, Size) {
+  var game = Game(number)
+  breached = game.station.leaks[0].room
+  hatch = route.hatches_of(game.station.air, breached)[0]
+  game.seal(route.beyond(game.station.air, hatch, breached) else panic("it's that room's hatch"))
+  for room in 0..game.station.air.rooms.size {
+    if not route.is_shut(game.station.air, room) { game.set_pump(room, others) }
+  }
+
+  run_for(edit game, 20)
+  stop_pumps(edit game)
+  (game, hatch)
+}
+
+test "whatever the pumps on a hatch's two sides are doing, obeying its refusal works" {
+  set_time_limit(3m)
+  (before, hatch) = after_pumping_the_rest(each(1..=6), each(Setting.off, :emptying, :filling))
+  (near, far) = (before.station.air.hatches[hatch].near, before.station.air.hatches[hatch].far)
+  for near_pump in Setting.all {
+    for far_pump in Setting.all {
+      var game = copy before
+      game.set_pump(near, near_pump)
+      game.set_pump(far, far_pump)
+      game.tick()
+      obey(edit game, refusal_at(edit game, hatch))
+      expect opens(edit game, hatch)
+    }
+  }
+}
