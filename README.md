@@ -51,7 +51,7 @@ The supply, the limit on opening a hatch, and the rule for sealed rooms are prov
 When a station is built, the air checks that each room has a pump, that each hatch joins cells that exist in two different rooms, and that no cell is at a hatch twice. The proofs of the flows rely on that. A test builds all 10,000 stations that the page can ask for.
 
 ### Only tested
-- That a refusal's words name its steps, that the hatch opens 15 seconds after they're taken, and that they're the ones that save air. The tests read the message and obey it, all through stations 1 to 100 and after random play.
+- That a refusal's words name its steps, that the hatch opens 15 seconds after they're taken, and that they're the ones that save air. The tests read the message and obey it, all through stations 1 to 100, after random play, and with the pumps on its two sides at every setting.
 - That a generated station's cells, doorways and holes match its floor plan, that the leaks which the page counts are all of its holes, and that its supply is whole kilograms.
 - That air spreads within a room at all, and toward the lower pressure.
 - That holes leak and pumps pump at all, that they and the hatches do so at sensible rates, and that a pump stops when it's done.
@@ -76,7 +76,7 @@ A room that's pumped is always sealed. Steps that you've already taken are left 
 
 The message stays for 15 seconds, or until the hatch is opened. If the tanks fill or empty meanwhile and no longer allow its steps, it's replaced.
 
-The steps can fail if something else moves the air during the wait. That means other pumps, or a caretaker who is still on an errand and opens a room that you've sealed. The hatch then gives new advice.
+The forecast allows for pumps that are already running. The steps can still fail if something else moves the air during the wait. That means the pumps of other rooms, or a caretaker who is still on an errand and opens a room that you've sealed. The hatch then gives new advice.
 
 ## The code
 It's all in site/src.

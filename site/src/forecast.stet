@@ -55,11 +55,16 @@ pub fn Forecast.run(edit self, seconds: Int) {
       body.add(-body.pressure * body.bore * F64(stride))
       @tanks += body.run_pump(@tanks, @capacity - @tanks)
     }
+
+    // The game only looks at the tanks once every pump has run, so one pump can keep another going.
+    for edit body in @rooms {
+      if body.pump == :emptying and @capacity - @tanks < 1.0 { body.pump = :off }
+      if body.pump == :filling and @tanks < 1.0 { body.pump = :off }
+    }
   }
 }
 
-// Returns how much went to the tanks. As in the game, a pump stops by itself once its room or the
-// tanks can give or take no more.
+// Returns how much went to the tanks. As in the game, a pump stops by itself once its room is done.
 fn Body.run_pump(edit self, stored: F64, space: F64) -> F64 {
   (direction, to_go, allowed) = match @pump {
     :off => return 0.0
@@ -69,6 +74,6 @@ fn Body.run_pump(edit self, stored: F64, space: F64) -> F64 {
 
   moved = min(min(to_go * pump_share, F64(pump_stroke)) * F64(stride), allowed)
   @add(-direction * moved)
-  if moved == allowed or to_go < F64(pump_tolerance) { @pump = :off }
+  if to_go < F64(pump_tolerance) { @pump = :off }
   direction * moved
 }
