@@ -41,7 +41,7 @@ The supply, the limit on opening a hatch, and the rule for sealed rooms are prov
 
 **The score** is the air in the rooms and the tanks, rounded down to kilograms. A game has one just when every hole is patched, and nothing that's done afterward changes it. The score that's worked out for the dialog is that same number.
 
-**The caretaker** is always on the floor of some room, and only gets to another if a hatch joins the two and is open at the end of that tick. The caretaker never opens one against more than 20 kPa. By the end of an errand, any hatch that the caretaker opened is shut again, and time never shuts any other. That the crossing is at the doorway is only tested.
+**The caretaker** is always on the floor of some room, and only gets to another if a hatch joins the two and is open at the end of that tick. The caretaker never opens one against more than 20 kPa. Once the caretaker has no errand left, any hatch that it opened is shut again, unless an order to the hatches has come in between, and time never shuts any other. That the crossing is at the doorway is only tested.
 
 **The best** is only stored from a finished game that wasn't helped, with a share above the one that it's given to beat. That share is the game's own score, in thousandths of its supply. A game becomes helped just when one of the autopilot's errands patches a hole, and stays so. Any errand that's under way after the autopilot's turn is marked as its own, and stays so until it ends or you give another. The proof stops at the page's wiring, so it's only tested that the autopilot gets its turns, that the share to beat is the stored one, and that a better game's share does reach the storage. It also relies on Stet's experimental model of a page.
 

@@ -59,6 +59,10 @@ pub type Game {
     @caretaker.room == old @caretaker.room
       or @station.has_open_way(old @caretaker.room, @caretaker.room)
   }
+  // A hatch stays as it was last set, except while the caretaker holds it open to get through.
+  claim every pub method except [act_on, toggle_hatch, seal, unseal] {
+    every k in 0..@station.air.hatches.size { @is_to_stay_open(k) == old @is_to_stay_open(k) }
+  }
   // It becomes a helped game just when an errand of the autopilot's patches a hole, and stays one.
   claim every pub method {
     @was_helped
@@ -116,6 +120,10 @@ pub fn Game.act_on(edit self, target: Target) {
   claim if target is :hatch(_) | :pump(_) { identical(@errand, old @errand) }
   claim every k, pump in old @station.air.pumps {
     target == :pump(k) or @station.air.pumps[k].setting == pump.setting
+  }
+
+  claim every k in 0..@station.air.hatches.size {
+    target == :hatch(k) or @is_to_stay_open(k) == old @is_to_stay_open(k)
   }
 
   match target {
@@ -193,8 +201,7 @@ pub fn Game.tick(edit self) {
   claim old @errand is not none or @station.air.has_the_holes_of(old @station.air)
   claim @errand is none or @is_on_autopilots_errand() == old @is_on_autopilots_errand()
 
-  // Once an errand is over, every hatch is as it was found, or as it has been set since.
-  claim every k in 0..@station.air.hatches.size { @is_to_stay_open(k) == old @is_to_stay_open(k) }
+  // With no errand, the caretaker holds no hatch open.
   claim @errand is not none or @caretaker.left_open is none
 
   @ticks += 1
