@@ -21,7 +21,10 @@ One room was breached before you woke, and its hatches won't open. To get in, se
 Scroll or pinch to zoom, and drag to pan. The arrow keys aim, and the view follows them. + and - zoom, E touches, and ? shows the rest. Only the arrows repeat while they're held. Your best share of the air is kept in the browser, unless the caretaker patched a leak alone. A patch counts as the caretaker's if the autopilot ordered it, even if you take over before it's on, or if Watch was on while your own was under way.
 
 ## The rules
-**An open question:** should any time spent watching keep a game from being your best? Today only the autopilot's patches do, since the page opens with it at work. So you can let it find a hole, and then touch that hole yourself.
+### Open questions
+- **Should any time spent watching keep a game from being your best?** Today only the autopilot's patches do, since the page opens with it at work. So you can let it find each hole, touch that hole yourself, and keep a best of 85 to 91% for four to six touches. A second try at a station whose holes you know counts too, and gives 91 to 95%.
+- **Should a refused hatch's advice allow for the caretaker's errand?** Today it doesn't, so it fails about once in 400 times if the caretaker is still on the way somewhere. The errand could be dropped, or the advice could say to wait for it.
+- **Should leaving a game ask first?** Today N, New station and a reload all drop a game that's under way, at once.
 
 ### Proved
 Each of these is about calls that return. A panic, such as an index that's out of range, isn't ruled out.
@@ -58,6 +61,7 @@ When a station is built, the air checks that each room has a pump, that each hat
 - That the draft leads to a hole, and that tracer leaves by one and stays in a sound, sealed room.
 - That a station can be finished. The autopilot finishes forty, and others after random use of the hatches and pumps.
 - That a patch has to be near its hole, and that the caretaker gets where it's sent, never jumps and keeps clear of the hull.
+- That the keys' aim is always drawn and in view, that a held key acts once, and that all of the help can be reached in a small window.
 - The page's text, and the picture. Tests play whole games through the page, with help and without, and read the score and the stored best. They look in the picture for the sky, hull, furniture, tanks, hatches, pumps, mist, tracer, frost, patches and caretaker.
 
 It has only been drawn by Chromium's software GPU, so its frame rate on a real one isn't known.
