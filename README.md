@@ -61,7 +61,7 @@ When a station is built, the air checks that each room has a pump, that each hat
 - That the draft leads to a hole, and that tracer leaves by one and stays in a sound, sealed room.
 - That a station can be finished. The autopilot finishes forty, and others after random use of the hatches and pumps.
 - That a patch has to be near its hole, and that the caretaker gets where it's sent, never jumps and keeps clear of the hull.
-- That the keys' aim is always drawn and in view, that a held key acts once, and that all of the help can be reached in a small window.
+- That the keys' aim is drawn wherever it is and the view follows it, that a held key acts once, and that all of the help can be reached in a small window.
 - The page's text, and the picture. Tests play whole games through the page, with help and without, and read the score and the stored best. They look in the picture for the sky, hull, furniture, tanks, hatches, pumps, mist, tracer, frost, patches and caretaker.
 
 It has only been drawn by Chromium's software GPU, so its frame rate on a real one isn't known.
