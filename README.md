@@ -21,10 +21,9 @@ One room was breached before you woke, and its hatches won't open. To get in, se
 Scroll or pinch to zoom, and drag to pan. The arrow keys aim, and the view follows them. + and - zoom, E touches, and ? shows the rest. Only the arrows repeat while they're held. Your best share of the air is kept in the browser, unless the caretaker patched a leak alone. A patch counts as the caretaker's if the autopilot ordered it, even if you take over before it's on, or if Watch was on while your own was under way.
 
 ## The rules
-### Open questions
-- **Should any time spent watching keep a game from being your best?** Today only the autopilot's patches do, since the page opens with it at work. So you can let it find each hole, touch that hole yourself, and keep a best of 85 to 91% for four to six touches. A second try at a station whose holes you know counts too, and gives 91 to 95%.
-- **Should a refused hatch's advice allow for the caretaker's errand?** Today it doesn't, so it fails about once in 400 times if the caretaker is still on the way somewhere. The errand could be dropped, or the advice could say to wait for it.
-- **Should leaving a game ask first?** Today N, New station and a reload all drop a game that's under way, at once.
+- **Leaving a game asks first.** If Watch is off, and some of the leaks are patched but not all, N and New station ask "Leave this station?". Stay has the focus, and Escape means Stay. Stay goes on just where the game was. Leave starts another station, and leaves the best as it was. At any other time they act at once, and a reload doesn't ask.
+- **Watching doesn't keep a game from being your best.** Only the autopilot's patches do, since the page opens watching, and a newcomer's first game should count. A second try at a station counts too.
+- **A refused hatch's advice doesn't allow for an errand.** Sealing a room doesn't stop the caretaker, and the hatch gives new advice if the old fails.
 
 ### Proved
 Each of these is about calls that return. A panic, such as an index that's out of range, isn't ruled out.
