@@ -31,7 +31,7 @@ Each of these is about calls that return. A panic, such as an index that's out o
 **The air** (air.stet and room.stet) is counted in whole units, in a grid of cells, and other modules can't write its fields.
 
 - Air in rooms, tanks and space always adds up to the starting supply. No cell holds less than nothing, the tanks never overflow, and what has gone to space never comes back.
-- A shut hatch opens when it's asked to if the pressures on its two faces are within 20 kPa, and never opens otherwise. It can always be shut, and Seal shuts all of a room's.
+- A shut hatch opens when it's asked to if the pressures on its two faces are within 20 kPa, and never opens otherwise. It can always be shut.
 - A sealed room without a hole neither loses air nor gains any. One with a hole loses only what the hole lets out, and all of that goes to space. Sealed means that its hatches are shut and its pump is off.
 - A room's air only changes by what passes its hatches, its pump and its holes. Nothing passes a shut hatch, a pump that's off or a patched hole, and a pump never runs backward.
 - Air crosses an open hatch from each cell to the one that faces it, toward the lower pressure, and never overshoots. If one room's pressure is above the other's throughout, by 0.00003 kPa or more, some does cross. Spreading within a room never takes a cell above the room's highest pressure, or below its lowest.
@@ -40,6 +40,8 @@ Each of these is about calls that return. A panic, such as an index that's out o
 - The ledger's three figures, rounded to kilograms, add up to the supply if that's a whole number of kilograms.
 
 The supply, the limit on opening a hatch, and the rule for sealed rooms are proved again of every order and every tick of a game (game.stet), so a game can't go around them by swapping in other air. The rest are proved of the air alone. In a game, a pump only starts when it's ordered to, and an order to one pump leaves the others as they were.
+
+**Seal** shuts all of a room's hatches, and opening a sealed room opens just those of its hatches that are within 20 kPa. Neither moves a hatch that isn't that room's. That the button does the right one of the two, to the room that you chose, is only tested.
 
 **The score** is the air in the rooms and the tanks, rounded down to kilograms. A game has one just when every hole is patched, and nothing that's done afterward changes it. The score that's worked out for the dialog is that same number.
 

@@ -187,6 +187,35 @@ test "a sealed room's gauge holds if it's sound, and falls if it has a hole" {
   expect falling.has("Reactor") and not falling.has("Greenhouse")
 }
 
+test "pressing Seal on a sealed room opens its own hatches, and leaves another room sealed" {
+  set_time_limit(12m)
+  (tab, here) = (open_station(), Station(7))
+  (greenhouse, reactor) = (1, 3)
+  for room in [reactor, greenhouse] {
+    // Starting a pump and stopping it chooses the room, and sends the caretaker through no hatch.
+    for _ in 0..2 { touch(tab, here.deck.pump_tile(room).center()) }
+    tab.click("Seal")
+  }
+
+  tab.click("Seal")
+  wait(200ms)
+  expect tab.has_text(css(advice_toast), pump_both)
+
+  // The advice covers the hint for as long as it's up.
+  expect becomes_true(20s, () => tab.is_visible(css(".hint")))
+  hints = List.filled_by(here.air.hatches.size, hatch => {
+    point_at(tab, here.deck.hatch_center(hatch))
+    tab.texts(css(".hint"))[0]
+  })
+
+  expect hints[0] == "Shut the hatch between the Hub and the Greenhouse."
+
+  // Hatch 1 is the one that refused, and 2 and 7 are the Reactor's.
+  for hatch, hint in hints {
+    expect hint.starts_with("Shut the hatch") == (hatch is not 1 | 2 | 7)
+  }
+}
+
 test "the page says what a touch would do, and why a hatch refuses" {
   set_time_limit(12m)
   (tab, here) = (open_station(), Station(7))

@@ -91,6 +91,15 @@ spec fn Game.is_to_stay_open(self, hatch: Size) -> Bool {
   @station.air.hatches[hatch].is_open and @caretaker.left_open != some(hatch)
 }
 
+// Whether each hatch that isn't this room's is as it was, and is to be left as it was going to be.
+spec fn Game.has_left_other_hatches_since(self, before: Game, room: Size) -> Bool {
+  every k, hatch in before.station.air.hatches {
+    if hatch.near != room and hatch.far != room {
+      @station.air.hatches[k] == hatch and @is_to_stay_open(k) == before.is_to_stay_open(k)
+    }
+  }
+}
+
 pub fn Game.new(number: Size) -> Game {
   claim not result.was_helped and result.finished_at is none
 
@@ -154,14 +163,31 @@ pub fn Game.toggle_hatch(edit self, hatch: Size) {
 // Shuts all of a room's hatches.
 pub fn Game.seal(edit self, room: Size) {
   claim air.is_shut_in(room, @station.air.hatches)
+  claim @has_left_other_hatches_since(old self, room)
 
   for hatch in route.hatches_of(@station.air, room) {
     if @station.air.hatches[hatch].is_open { @toggle_hatch(hatch) }
   }
 }
 
+// Opens those of a room's hatches that are within the limit.
 pub fn Game.unseal(edit self, room: Size) {
-  for hatch in route.hatches_of(@station.air, room) {
+  claim every k, hatch in old @station.air.hatches {
+    if hatch.near == room or hatch.far == room {
+      @station.air.hatches[k].is_open
+        == (hatch.is_open or air.is_balanced(hatch, old @station.air.rooms))
+    }
+  }
+
+  claim @has_left_other_hatches_since(old self, room)
+
+  own = route.hatches_of(@station.air, room)
+  for done, hatch in own {
+    invariant every k, was in old @station.air.hatches {
+      @station.air.hatches[k].is_open
+        == (was.is_open or (own[..done].has(k) and air.is_balanced(was, old @station.air.rooms)))
+    }
+
     if not @station.air.hatches[hatch].is_open { @toggle_hatch(hatch) }
   }
 }

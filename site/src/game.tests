@@ -48,6 +48,23 @@ test "a sealed room is sealed again after a puff that's released just inside its
   expect route.is_shut(game.station.air, reactor)
 }
 
+fn shut_hatches(game: Game) -> List<(Text, Text)> {
+  game.station.air.hatches
+    .filter(hatch => not hatch.is_open)
+    .map(hatch => (Text(game.station.title(hatch.near)), Text(game.station.title(hatch.far))))
+}
+
+test "sealing a room and opening it again leave another room sealed, and the rest open" {
+  var game = Game(7)
+  (greenhouse, reactor) = (1, 3)
+  game.seal(reactor)
+  game.seal(greenhouse)
+  game.unseal(greenhouse)
+  expect shut_hatches(game)
+    == [("Greenhouse", "Quarters"), ("Hub", "Reactor"), ("Reactor", "Workshop")]
+  expect game.take_events() == [:refused(1)]
+}
+
 test "a touch on a pump empties its room and then stops, and the next touch fills it" {
   var game = Game(7)
   room = game.station.leaks[0].room
