@@ -7,7 +7,8 @@ import ./viewport { Viewport }
 import ./draw/furniture
 import ./draw/outriggers
 import ./helpers {
-  brightness, color, colors_around, draw, hue, hues_around, open_station, point_at, touch,
+  brightness, color, colors_around, draw, hue, hues_around, open_station, patch_every_leak,
+  point_at, touch,
 }
 
 with test_tabs
@@ -507,24 +508,6 @@ test "left to watch, the caretaker saves the station and moves on to another" {
   expect not tab.has_text(css("hgroup"), "Station 7 ")
   expect tab.has_text(css(".progress"), "0 of ") and figures(tab)[2] < 27
   expect tab.count(css(".score")) == 0 and tab.stored(:local, "best") is none
-}
-
-// Plays station 7 through, using the greenhouse as an airlock for the breached quarters.
-fn patch_every_leak(tab: BrowserTab) {
-  here = Station(7)
-  for leak in here.leaks[1..] {
-    touch(tab, leak.wall.center())
-    wait(8s)
-  }
-
-  expect tab.is_visible("3 of 4 leaks patched")
-  touch(tab, here.deck.pump_tile(1).center() + vec2(2, 0))
-  wait(6s)
-  tab.click("Seal")
-  tab.click("Pump out")
-  touch(tab, here.deck.pump_tile(2).center())
-  wait(7s)
-  touch(tab, here.leaks[0].wall.center())
 }
 
 test "patching every leak gives a score, which is the air that's left" {

@@ -1,6 +1,7 @@
 // Helpers for the tests that open the page. They use a small window, and mostly station 7.
 import shading { Vec2, vec2 }
 import test_tabs { BrowserTab, TestColor, css, open_blank_tab, wait }
+import ./station { Station }
 import ./viewport { Viewport }
 
 pub const window = vec2(800, 560)
@@ -44,6 +45,24 @@ pub fn touch(tab: BrowserTab, at: Vec2, size: Vec2 = window) {
   point_at(tab, at, size: size)
   tab.pointer_down()
   tab.pointer_up()
+}
+
+// Plays station 7 through, using the greenhouse as an airlock for the breached quarters.
+pub fn patch_every_leak(tab: BrowserTab) {
+  here = Station(7)
+  for leak in here.leaks[1..] {
+    touch(tab, leak.wall.center())
+    wait(8s)
+  }
+
+  expect tab.is_visible("3 of 4 leaks patched")
+  touch(tab, here.deck.pump_tile(1).center() + vec2(2, 0))
+  wait(6s)
+  tab.click("Seal")
+  tab.click("Pump out")
+  touch(tab, here.deck.pump_tile(2).center())
+  wait(7s)
+  touch(tab, here.leaks[0].wall.center())
 }
 
 // The nearest of a few plain colors, or :dull for one that's dark or gray.

@@ -22,7 +22,11 @@ const ticks_between_readings = 15
 
 const last_station = 9999
 
+// Each function that changes or replaces the game claims not to while the help is open.
 pub var game = Game(named_station() else any_station())
+
+// To prove those claims, Stet has to be shown that there is such a thing as a game.
+pub spec fn example_game() -> Game { Game(7) }
 
 // How many games there have been before this one.
 pub var round = 0
@@ -63,6 +67,8 @@ fn any_station() -> Size { 1 + Random.below(last_station) }
 pub fn start_another() { start(any_station()) }
 
 pub fn start(number: Size) {
+  claim if old @is_help_open { identical(@game, old @game) }
+
   @game = Game(number)
   @round += 1
   show_outcome.stop()
@@ -79,6 +85,8 @@ pub fn watch(is_on: Bool) {
 
 // Moves the game on, and returns what happened. A hidden tab gets no frames, so the gap is limited.
 pub fn advance(milliseconds: F64) -> List<Event> {
+  claim if old @is_help_open { identical(@game, old @game) }
+
   if @is_help_open { return [] }
   @unspent += min(milliseconds, 100.0)
   while @unspent >= tick_milliseconds {
@@ -188,6 +196,8 @@ pub fn look(motion: Motion) { @viewport.follow(motion) }
 // Any of these takes over from the autopilot.
 
 pub fn touch(target: Target) {
+  claim if old @is_help_open { identical(@game, old @game) }
+
   watch(false)
   @game.act_on(target)
   @chosen_room = target.room() else @chosen_room
@@ -195,6 +205,8 @@ pub fn touch(target: Target) {
 }
 
 pub fn toggle_seal() {
+  claim if old @is_help_open { identical(@game, old @game) }
+
   watch(false)
   if @readings.gauges[@chosen_room].is_shut {
     @game.unseal(@chosen_room)
@@ -206,6 +218,8 @@ pub fn toggle_seal() {
 }
 
 pub fn toggle_pump(setting: Setting) {
+  claim if old @is_help_open { identical(@game, old @game) }
+
   watch(false)
   is_on = @game.station.air.pumps[@chosen_room].setting == setting
   @game.set_pump(@chosen_room, if is_on { :off } else { setting })
