@@ -22,6 +22,7 @@ Scroll or pinch to zoom, and drag to pan. The arrow keys aim, and the view follo
 
 ## The rules
 - **Leaving a game asks first.** If Watch is off, and some of the leaks are patched but not all, N and New station ask "Leave this station?". Stay has the focus, and Escape means Stay. Stay goes on just where the game was. Leave starts another station, and leaves the best as it was. At any other time they act at once, and a reload doesn't ask.
+- **The station waits while the help is open.** The air, the clock and the caretaker stop, and no order is taken. A score that's due waits too, and so does the count of 12 seconds after which a finished station that's being watched gives way to the next.
 - **Watching doesn't keep a game from being your best.** Only the autopilot's patches do, since the page opens watching, and a newcomer's first game should count. A second try at a station counts too.
 - **A refused hatch's advice doesn't allow for an errand.** Sealing a room doesn't stop the caretaker, and the hatch gives new advice if the old fails.
 

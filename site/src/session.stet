@@ -69,6 +69,7 @@ pub fn start_another() { start(any_station()) }
 pub fn start(number: Size) {
   claim if old @is_help_open { identical(@game, old @game) }
 
+  if @is_help_open { return }
   @game = Game(number)
   @round += 1
   show_outcome.stop()
@@ -133,6 +134,7 @@ action show_outcome(finished: Outcome) {
   restart if running
 
   await sleep(1500ms)
+  await until not @is_help_open
   @outcome = finished
 }
 
@@ -144,7 +146,12 @@ pub fn show_help(is_open: Bool) { @is_help_open = is_open }
 task keep_working {
   run while @is_watching and @readings.patched == @readings.leaks
 
-  await sleep(12s)
+  // It counts a second at a time, so that the count can stop while the help is open.
+  for _ in 0..12 {
+    await sleep(1s)
+    await until not @is_help_open
+  }
+
   start_another()
 }
 
@@ -193,11 +200,13 @@ pub fn resize(window: Vec2) {
 pub fn look(motion: Motion) { @viewport.follow(motion) }
 
 // ## Orders
-// Any of these takes over from the autopilot.
+// Any of these takes over from the autopilot. A dialog doesn't stop a press that began before it
+// opened, so they have to check for one.
 
 pub fn touch(target: Target) {
   claim if old @is_help_open { identical(@game, old @game) }
 
+  if @is_help_open { return }
   watch(false)
   @game.act_on(target)
   @chosen_room = target.room() else @chosen_room
@@ -207,6 +216,7 @@ pub fn touch(target: Target) {
 pub fn toggle_seal() {
   claim if old @is_help_open { identical(@game, old @game) }
 
+  if @is_help_open { return }
   watch(false)
   if @readings.gauges[@chosen_room].is_shut {
     @game.unseal(@chosen_room)
@@ -220,6 +230,7 @@ pub fn toggle_seal() {
 pub fn toggle_pump(setting: Setting) {
   claim if old @is_help_open { identical(@game, old @game) }
 
+  if @is_help_open { return }
   watch(false)
   is_on = @game.station.air.pumps[@chosen_room].setting == setting
   @game.set_pump(@chosen_room, if is_on { :off } else { setting })
