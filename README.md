@@ -22,7 +22,7 @@ Scroll or pinch to zoom, and drag to pan. The arrow keys aim, and the view follo
 
 ## The rules
 - **Leaving a game asks first.** If Watch is off, and some of the leaks are patched but not all, N and New station ask "Leave this station?". Stay has the focus, and Escape means Stay. Stay goes on just where the game was. Leave starts another station, and leaves the best as it was. At any other time they act at once, and a reload doesn't ask.
-- **The station waits while the help is open.** The air, the clock and the caretaker stop, and no order is taken. A score that's due waits too, and so does the count of 12 seconds after which a finished station that's being watched gives way to the next.
+- **The station waits while the help or that question is open.** The air, the clock and the caretaker stop, and no order is taken. A score that's due waits too, and so does the count of 12 seconds after which a finished station that's being watched gives way to the next.
 - **Watching doesn't keep a game from being your best.** Only the autopilot's patches do, since the page opens watching, and a newcomer's first game should count. A second try at a station counts too.
 - **A refused hatch's advice doesn't allow for an errand.** Sealing a room doesn't stop the caretaker, and the hatch gives new advice if the old fails.
 
@@ -49,6 +49,8 @@ The supply, the limit on opening a hatch, and the rule for sealed rooms are prov
 **The caretaker** is always on the floor of some room, and only gets to another if a hatch joins the two and is open at the end of that tick. The caretaker never opens one against more than 20 kPa. Once the caretaker has no errand left, any hatch that it opened is shut again, unless an order to the hatches has come in between, and time never shuts any other. That the crossing is at the doorway is only tested.
 
 **The best** is only stored from a finished game that wasn't helped, with a share above the one that it's given to beat. That share is the game's own score, in thousandths of its supply. A game becomes helped just when one of the autopilot's errands patches a hole, and stays so. Any errand that's under way after the autopilot's turn is marked as its own, and stays so until it ends or you give another. The proof stops at the page's wiring, so it's only tested that the autopilot gets its turns, that the share to beat is the stored one, and that a better game's share does reach the storage. It also relies on Stet's experimental model of a page.
+
+**While the help or the question is open,** no tick, order or new station changes the game (session.stet). With Watch off and some of the leaks patched but not all, asking for a new station opens the question, and leaves the game as it was. These rely on the same model of a page. It's only tested that N and the button go that way, that they act at once at other times, that Stay and Leave do as they say, and that the game goes on afterward.
 
 **The advice** for a refused hatch never pumps into full tanks or refills from empty ones, and only involves the rooms on its two sides (advice.stet).
 

@@ -152,7 +152,8 @@ canvas.aiming { cursor: pointer; }
 .toast[data-kind="success"] { border-color: var(--mended); }
 .toast:not([data-kind="warning"]):has(~ .toast:not([data-kind="warning"])),
 .toast button { display: none; }
-main:has(.toast) .hint:not(.foremost), main:has(.foremost, .help) .toasts { visibility: hidden; }
+main:has(.toast) .hint:not(.foremost),
+main:has(.foremost, .help, .question) .toasts { visibility: hidden; }
 
 dialog { border: 1px solid var(--edge); background: rgb(9 14 28 / 0.94); user-select: text; }
 dialog::backdrop { background: rgb(2 3 10 / 0.35); backdrop-filter: none; }
@@ -163,7 +164,7 @@ dialog footer {
   gap: 8px;
   margin-top: 18px;
 }
-.score { text-align: center; }
+.score, .question { text-align: center; }
 .score p { margin: 6px 0; }
 .score .figure { font-size: 48px; font-weight: 700; line-height: 1.2; color: var(--mended); }
 .help { width: min(600px, 100vw - 24px); max-width: none; }

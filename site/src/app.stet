@@ -65,7 +65,8 @@ view Page() {
     ></canvas>
     if @has_gpu == false { <p class="no-gpu">"This page needs WebGPU."</p> } else { <Instruments/> }
     if session.outcome is some(outcome) { <dialogs.Score outcome={outcome}/> }
-    if session.is_help_open { <dialogs.Help/> }
+    if session.pause == :help { <dialogs.Help/> }
+    if session.pause == :question { <dialogs.Question/> }
     <toasts.ToastList/>
     <tooltips.Tooltips/>
   </main>

@@ -1,5 +1,5 @@
-// The score at the end of a game, and the page of help.
-import widgets/dialog { Dialog }
+// The score at the end of a game, the question before one is left, and the page of help.
+import widgets/dialog { AlertDialog, Dialog }
 import widgets/shortcuts
 import ./input
 import ./outcome { Outcome }
@@ -30,8 +30,19 @@ pub view Score(outcome: Outcome) {
   </Dialog>
 }
 
+pub view Question() {
+  <AlertDialog class="question" aria-label="Leave this station?" on.close={session.resume()}>
+    <h2>"Leave this station?"</h2>
+    <p class="muted">"This game will be lost."</p>
+    <footer>
+      <button class="primary" autofocus on.click={session.resume()}>"Stay"</button>
+      <button on.click={session.leave()}>"Leave"</button>
+    </footer>
+  </AlertDialog>
+}
+
 pub view Help() {
-  <Dialog class="help" aria-label="How to play" on.close={session.show_help(false)}>
+  <Dialog class="help" aria-label="How to play" on.close={session.resume()}>
     // A dialog scrolls to what has the focus, so in a short window that has to be at its top.
     <h2 tabindex="-1" autofocus>"How to play"</h2>
     <p>
@@ -64,7 +75,7 @@ pub view Help() {
       <shortcuts.Sheet commands={input.commands}/>
     </details>
     <footer>
-      <button class="primary" on.click={session.show_help(false)}>"Back to the station"</button>
+      <button class="primary" on.click={session.resume()}>"Back to the station"</button>
     </footer>
   </Dialog>
 }

@@ -98,8 +98,8 @@ pub fn press_key(event: KeyEvent) {
     :pump_out => session.toggle_pump(:emptying)
     :refill => session.toggle_pump(:filling)
     :watch => session.watch(not session.is_watching)
-    :new_station => session.start_another()
-    :help => session.show_help(true)
+    :new_station => session.offer_to_leave()
+    :help => session.show_help()
   }
 }
 

@@ -128,11 +128,11 @@ pub view Menu() {
       aria-label="New station"
       data-tip="Leave this station for another"
       data-tip-keys="N"
-      on.click={session.start_another()}
+      on.click={session.offer_to_leave()}
     >
       <Icon name={icons.satellite}/><span class="wide-only">"New station"</span>
     </button>
-    <button class="ghost small" aria-label="How to play" on.click={session.show_help(true)}>
+    <button class="ghost small" aria-label="How to play" on.click={session.show_help()}>
       <Icon name={icons.circle_question_mark}/><span class="wide-only">"How to play"</span>
     </button>
   </nav>

@@ -22,7 +22,7 @@ const ticks_between_readings = 15
 
 const last_station = 9999
 
-// Each function that changes or replaces the game claims not to while the help is open.
+// Each function that changes or replaces the game claims not to during a pause.
 pub var game = Game(named_station() else any_station())
 
 // To prove those claims, Stet has to be shown that there is such a thing as a game.
@@ -41,7 +41,10 @@ live best = storage.slot("best", 0)
 
 // The game that the player has just finished, until they've seen its score.
 pub var outcome: Outcome? = none
-pub var is_help_open = false
+
+// The station waits while the help is open, and while the player is asked whether to leave it.
+pub type Pause = help | question
+pub var pause: Pause? = none
 
 // The advice that a refusal's toast is giving, while that's up.
 pub var shown_advice: Advice? = none
@@ -66,10 +69,25 @@ fn any_station() -> Size { 1 + Random.below(last_station) }
 
 pub fn start_another() { start(any_station()) }
 
-pub fn start(number: Size) {
-  claim if old @is_help_open { identical(@game, old @game) }
+// Starts another station, but asks first if that would throw away the player's work.
+pub fn offer_to_leave() {
+  claim if old (not @is_watching and 0 < @game.station.patched_count() < @game.station.leaks.size) {
+    identical(@game, old @game) and @pause == :question
+  }
 
-  if @is_help_open { return }
+  is_under_way = @game.station.patched_count() > 0 and not @game.station.is_airtight()
+  if is_under_way and not @is_watching { @pause = :question } else { start_another() }
+}
+
+pub fn leave() {
+  resume()
+  start_another()
+}
+
+pub fn start(number: Size) {
+  claim if old @pause is not none { identical(@game, old @game) }
+
+  if @pause is not none { return }
   @game = Game(number)
   @round += 1
   show_outcome.stop()
@@ -86,9 +104,9 @@ pub fn watch(is_on: Bool) {
 
 // Moves the game on, and returns what happened. A hidden tab gets no frames, so the gap is limited.
 pub fn advance(milliseconds: F64) -> List<Event> {
-  claim if old @is_help_open { identical(@game, old @game) }
+  claim if old @pause is not none { identical(@game, old @game) }
 
-  if @is_help_open { return [] }
+  if @pause is not none { return [] }
   @unspent += min(milliseconds, 100.0)
   while @unspent >= tick_milliseconds {
     if edit @pilot is some(pilot) { pilot.tick(edit @game) }
@@ -134,22 +152,24 @@ action show_outcome(finished: Outcome) {
   restart if running
 
   await sleep(1500ms)
-  await until not @is_help_open
+  await until @pause is none
   @outcome = finished
 }
 
 pub fn dismiss_outcome() { @outcome = none }
 
-pub fn show_help(is_open: Bool) { @is_help_open = is_open }
+pub fn show_help() { @pause = :help }
+
+pub fn resume() { @pause = none }
 
 // The autopilot goes from one station to the next for as long as it's left to.
 task keep_working {
   run while @is_watching and @readings.patched == @readings.leaks
 
-  // It counts a second at a time, so that the count can stop while the help is open.
+  // It counts a second at a time, so that the count can stop during a pause.
   for _ in 0..12 {
     await sleep(1s)
-    await until not @is_help_open
+    await until @pause is none
   }
 
   start_another()
@@ -204,9 +224,9 @@ pub fn look(motion: Motion) { @viewport.follow(motion) }
 // opened, so they have to check for one.
 
 pub fn touch(target: Target) {
-  claim if old @is_help_open { identical(@game, old @game) }
+  claim if old @pause is not none { identical(@game, old @game) }
 
-  if @is_help_open { return }
+  if @pause is not none { return }
   watch(false)
   @game.act_on(target)
   @chosen_room = target.room() else @chosen_room
@@ -214,9 +234,9 @@ pub fn touch(target: Target) {
 }
 
 pub fn toggle_seal() {
-  claim if old @is_help_open { identical(@game, old @game) }
+  claim if old @pause is not none { identical(@game, old @game) }
 
-  if @is_help_open { return }
+  if @pause is not none { return }
   watch(false)
   if @readings.gauges[@chosen_room].is_shut {
     @game.unseal(@chosen_room)
@@ -228,9 +248,9 @@ pub fn toggle_seal() {
 }
 
 pub fn toggle_pump(setting: Setting) {
-  claim if old @is_help_open { identical(@game, old @game) }
+  claim if old @pause is not none { identical(@game, old @game) }
 
-  if @is_help_open { return }
+  if @pause is not none { return }
   watch(false)
   is_on = @game.station.air.pumps[@chosen_room].setting == setting
   @game.set_pump(@chosen_room, if is_on { :off } else { setting })

@@ -74,3 +74,107 @@ test "whatever is under way when the help opens, nothing changes until it's shut
     :next_station => expect becomes_true(2s, () => tab.has_text(css(".progress"), "0 of "))
   }
 }
+
+// ## Leaving a game
+
+const question = "Leave this station?"
+
+// Station 7, just as its first patch has gone on, which is in the Stores.
+fn open_with_one_patch() -> BrowserTab {
+  tab = open_station()
+  helpers.touch(tab, Station(7).leaks[3].wall.center())
+  expect becomes_true(10s, () => tab.is_visible("Patched a leak in the Stores."))
+  tab
+}
+
+fn has_just_begun(tab: BrowserTab) -> Bool {
+  tab.count(css("dialog")) == 0
+    and tab.texts(css("hgroup p"))[0].ends_with(" 0:00")
+    and tab.texts(css(".progress"))[0].starts_with("0 of ")
+}
+
+test "N asks before it leaves a game that's under way, and Escape goes on where that was" {
+  set_time_limit(12m)
+  tab = open_with_one_patch()
+  wait(1s)
+  before = state_of(tab)
+  tab.press("n")
+  expect tab.texts(css("dialog h2")) == [question] and tab.is_focused("Stay")
+  expect tab.texts(css("dialog button")) == ["Stay", "Leave"] and not tab.is_visible(css(".toast"))
+  expect_nothing_to_change(tab, false)
+
+  tab.press("escape")
+  expect state_of(tab) == before and tab.count(css(`[aria-pressed="true"]`)) == 0
+  expect tab.is_visible("Station 7 · 0:05") and tab.is_visible("1 of 4 leaks patched")
+  wait(3s)
+  expect tab.is_visible("Station 7 · 0:08")
+}
+
+test "the question stops the caretaker and a press, and a click beside it lets no key through" {
+  set_time_limit(12m)
+  (tab, here) = (open_with_one_patch(), Station(7))
+  helpers.touch(tab, here.leaks[1].wall.center())
+  point_at(tab, here.deck.pump_tile(1).center())
+  tab.pointer_down()
+  tab.key_down("n")
+  tab.key_repeat("n")
+  tab.key_up("n")
+  expect tab.is_visible(question)
+  expect_nothing_to_change(tab, true)
+
+  tab.point_at(css("dialog"), -40.0, -40.0)
+  tab.pointer_down()
+  tab.pointer_up()
+  expect tab.is_visible(question)
+  expect_nothing_to_change(tab, false)
+
+  tab.click("Stay")
+  expect tab.is_visible("1 of 4 leaks patched")
+  expect becomes_true(10s, () => tab.is_visible("2 of 4 leaks patched"))
+}
+
+test "New station asks too, pressing it again stays, and Leave keeps the best as it was" {
+  set_time_limit(12m)
+  tab = open_with_one_patch()
+  tab.store(:local, "best", "900")
+  for key in ["enter", "space"] {
+    tab.press_in("New station", key)
+    expect tab.is_visible(question)
+    tab.press(key)
+    expect not tab.is_visible(question) and tab.has_text(css("hgroup"), "Station 7 ")
+  }
+
+  tab.click("New station")
+  tab.click("Leave")
+  expect has_just_begun(tab) and tab.stored(:local, "best") == "900"
+  wait(1500ms)
+  expect tab.texts(css("hgroup p"))[0].ends_with(" 0:01")
+}
+
+type Stage = unpatched | watched | finished
+
+test "N leaves at once before any patch, with Watch on, and after the last patch" {
+  set_time_limit(12m)
+  stage = each(Stage.unpatched, :watched, :finished)
+  tab = if stage == :watched { open_with_one_patch() } else { open_station() }
+  match stage {
+    :unpatched => wait(2s)
+    :watched => tab.click("Watch")
+    :finished => {
+      patch_every_leak(tab)
+      expect becomes_true(30s, () => tab.is_visible("Station 7 is airtight"))
+      tab.click("Look around")
+    }
+  }
+
+  expect not has_just_begun(tab)
+  tab.press("n")
+  expect has_just_begun(tab)
+}
+
+test "a reload doesn't ask" {
+  set_time_limit(12m)
+  tab = open_with_one_patch()
+  tab.reload()
+  expect has_just_begun(tab)
+}
