@@ -1,0 +1,94 @@
+// The panels and the station each keep to their own part of the window.
+import shading { Vec2, vec2 }
+import test_tabs { BoundingBox, BrowserTab, css, wait }
+import ./station { Station }
+import ./tiles { Slab }
+import ./draw/hull
+import ./helpers { open_station }
+
+with test_tabs
+
+const panels = "hgroup, .ledger, .top nav, .progress, .hint, .room"
+
+// Where the page has put a station. `origin` is the pixel of its plan's corner.
+data Drawn { origin: Vec2, tile_pixels: F32, is_upright: Bool }
+
+// This goes by the gauges, each of which is over its room's pump, and not by the page's own sums.
+fn Drawn.of(tab: BrowserTab, here: Station) -> Drawn {
+  window = tab.bounding_box(css("canvas"))
+  gauges = tab.bounding_boxes(css(".gauges li"))
+    .map(box => vec2(F32(box.x + box.width / 2.0), F32(box.y + box.height / 2.0)))
+  pumps = List.filled_by(gauges.size, room => here.deck.pump_tile(room).center())
+  span = pumps.sum(pump => (pump - pumps[0]).length())
+  unplaced = Drawn {
+    origin: Vec2.zero(),
+    tile_pixels: gauges.sum(gauge => (gauge - gauges[0]).length()) / span,
+    is_upright: window.height > window.width,
+  }
+
+  Drawn { ..unplaced, origin: gauges[0] - unplaced.pixel(pumps[0]) }
+}
+
+fn Drawn.pixel(self, at: Vec2) -> Vec2 {
+  @origin + (if @is_upright { vec2(at.y, at.x) } else { at }) * @tile_pixels
+}
+
+fn Drawn.box(self, slab: Slab) -> BoundingBox {
+  (from, to) = (@pixel(slab.center - slab.half), @pixel(slab.center + slab.half))
+  BoundingBox {
+    x: F64(from.x),
+    y: F64(from.y),
+    width: F64(to.x - from.x),
+    height: F64(to.y - from.y),
+  }
+}
+
+fn with_hull(floor: Slab) -> Slab { Slab { ..floor, half: floor.half + hull.thickness } }
+
+fn panels_over(tab: BrowserTab, box: BoundingBox) -> List<BoundingBox> {
+  tab.bounding_boxes(css(panels)).filter(panel => panel.overlaps(box))
+}
+
+fn covered_rooms(tab: BrowserTab, here: Station) -> List<Text> {
+  drawn = Drawn.of(tab, here)
+  here.deck.plan.modules
+    .filter(module => not panels_over(tab, drawn.box(with_hull(module.body))).is_empty())
+    .map(module => Text(module.kind.title))
+}
+
+fn point_at(tab: BrowserTab, pixel: Vec2) {
+  tab.point_at(css("canvas"), F64(pixel.x), F64(pixel.y))
+}
+
+test "on a small phone, the frost on station 9's lowest wall is in plain view, as is its top wall" {
+  set_time_limit(12m)
+  (tab, here) = (open_station(address: "/?station=9"), Station(9))
+  tab.resize(360, 640)
+  wait(30s)
+  expect covered_rooms(tab, here) == []
+
+  // The last leak is the Laboratory's.
+  helpers.draw(tab)
+  wall = here.leaks[5].wall
+  frost = Drawn.of(tab, here).pixel(wall.center() - wall.side.direction() * 0.2)
+  seen = tab.color_at(css("canvas"), F64(frost.x), F64(frost.y))
+  expect helpers.hue(seen) == :blue
+}
+
+test "on a small phone, station 8's holes are under no panel, and it stays put as the hint changes" {
+  set_time_limit(12m)
+  (tab, here) = (open_station(address: "/?station=8"), Station(8))
+  tab.resize(360, 640)
+  wait(200ms)
+  expect covered_rooms(tab, here) == []
+
+  (drawn, pump) = (Drawn.of(tab, here), here.deck.pump_tile(0).center())
+  for (at, hint) in [
+    (pump, "Pump the Hub into the tanks."),
+    (pump + vec2(2, 2), "Go there and release a puff of tracer."),
+  ] {
+    point_at(tab, drawn.pixel(at))
+    wait(200ms)
+    expect tab.texts(css(".hint")) == [hint] and Drawn.of(tab, here) == drawn
+  }
+}
