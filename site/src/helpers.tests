@@ -6,9 +6,10 @@ import ./viewport { Viewport }
 
 pub const window = vec2(800, 560)
 
-pub fn open_station(address: Str = "/?station=7") -> BrowserTab {
+pub fn open_station(address: Str = "/?station=7", has_touch_screen: Bool = false) -> BrowserTab {
   tab = open_blank_tab()
   tab.add_gpu()
+  if has_touch_screen { tab.add_touch_screen() }
   tab.resize(800, 560)
   tab.set_frame_rate(10)
   tab.set_gpu_drawing(false)

@@ -1,12 +1,11 @@
 // The panels and the station each keep to their own part of the window.
 import shading { Vec2, vec2 }
-import test_tabs { BoundingBox, BrowserTab, css, wait }
+import test_tabs { BoundingBox, BrowserTab, becomes_true, css, wait }
+import ./plan
 import ./station { Station }
 import ./tiles { Slab }
 import ./draw/hull
 import ./helpers { open_station }
-
-with test_tabs
 
 const panels = "hgroup, .ledger, .top nav, .progress, .hint, .room"
 
@@ -60,7 +59,8 @@ fn point_at(tab: BrowserTab, pixel: Vec2) {
   tab.point_at(css("canvas"), F64(pixel.x), F64(pixel.y))
 }
 
-test "on a small phone, the frost on station 9's lowest wall is in plain view, as is its top wall" {
+test "on a small phone, the frost on station 9's lowest wall is in plain view, as is its top wall"
+    with test_tabs {
   set_time_limit(12m)
   (tab, here) = (open_station(address: "/?station=9"), Station(9))
   tab.resize(360, 640)
@@ -75,7 +75,8 @@ test "on a small phone, the frost on station 9's lowest wall is in plain view, a
   expect helpers.hue(seen) == :blue
 }
 
-test "on a small phone, station 8's holes are under no panel, and it stays put as the hint changes" {
+test "on a small phone, station 8's holes are under no panel, and it stays put as the hint changes"
+    with test_tabs {
   set_time_limit(12m)
   (tab, here) = (open_station(address: "/?station=8"), Station(8))
   tab.resize(360, 640)
@@ -90,5 +91,77 @@ test "on a small phone, station 8's holes are under no panel, and it stays put a
     point_at(tab, drawn.pixel(at))
     wait(200ms)
     expect tab.texts(css(".hint")) == [hint] and Drawn.of(tab, here) == drawn
+  }
+}
+
+// Every station is drawn in the same frame, so what's clear of that is clear of any station.
+const frame = Slab.between(Vec2.zero(), vec2(F32(plan.width), F32(plan.height)))
+
+test "every room's floor and hull are inside the frame" (number: u32) {
+  for module in Station(number).deck.plan.modules {
+    for part in [module.body, module.across, module.down].map(with_hull) {
+      expect frame.distance(part.center - part.half) < 0
+      expect frame.distance(part.center + part.half) < 0
+    }
+  }
+}
+
+// Common windows, and then the narrowest at which the style sheet uses each of its layouts.
+const windows: List<(Int, Int)> = [
+  (360, 640), (390, 800), (800, 390), (1280, 800), (568, 320), (768, 1024), (1920, 1080),
+  (320, 568), (621, 500), (901, 600),
+]
+
+// Where the station is in each window. It has to be all in view, clear of every panel, and about as
+// large as they allow.
+fn drawn_in_each_window(tab: BrowserTab, here: Station) -> List<Drawn> {
+  windows.map(((width, height)) => {
+    tab.resize(width, height)
+    wait(100ms)
+    drawn = Drawn.of(tab, here)
+    box = drawn.box(frame)
+    expect tab.bounding_boxes(css(panels)).size == 6
+    expect (width, height, panels_over(tab, box)) == (width, height, [])
+
+    // A gauge is placed to the nearest pixel, so the box may be out by one or two.
+    expect box.x > -2.0 and box.x + box.width < F64(width + 2)
+    expect box.y > 0.0 and box.y + box.height < F64(height)
+    expect box.width > F64(width - 4) or box.height > F64(height - 230)
+    drawn
+  })
+}
+
+test "in any window, the panels are clear of the station, which stays put whatever the hint says"
+    with test_tabs {
+  set_time_limit(12m)
+
+  // Buttons are taller on a touch screen. Station 26 has the most leaks to count, and its first is
+  // in the room with the longest name.
+  tab = open_station(address: "/?station=26", has_touch_screen: each(false, true))
+  here = Station(26)
+  at_first = drawn_in_each_window(tab, here)
+
+  // Apart from a hatch's advice, this is the longest hint. The help keeps it from changing.
+  tab.click("Watch")
+  expect becomes_true(30s, () => tab.has_text(css(".hint"), "has sealed the Greenhouse"))
+  tab.click("How to play")
+  expect drawn_in_each_window(tab, here) == at_first
+}
+
+test "the station stays put even for a hatch's advice, which may lie over it" with test_tabs {
+  set_time_limit(12m)
+  (tab, here) = (open_station(), Station(7))
+  for (width, height) in windows {
+    tab.resize(width, height)
+    wait(100ms)
+    drawn = Drawn.of(tab, here)
+    for (at, words) in [
+      (here.deck.pump_tile(0).center(), "Pump the Hub"),
+      (here.deck.hatch_center(1), "kPa across this hatch"),
+    ] {
+      point_at(tab, drawn.pixel(at))
+      wait(100ms)
+      expect tab.has_text(css(".hint"), words) and Drawn.of(tab, here) == drawn
+    }
   }
 }
