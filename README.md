@@ -23,6 +23,7 @@ Scroll or pinch to zoom, and drag to pan. The arrow keys aim, and the view follo
 ## The rules
 - **Leaving a game asks first.** If Watch is off, and some of the leaks are patched but not all, N and New station ask "Leave this station?". Stay has the focus, and Escape means Stay. Stay goes on just where the game was. Leave starts another station, and leaves the best as it was. At any other time they act at once, and a reload doesn't ask.
 - **The station waits while the help or that question is open.** The air, the clock and the caretaker stop, and no order is taken. A score that's due waits too, and so does the count of 12 seconds after which a finished station that's being watched gives way to the next.
+- **No panel hides a room.** The whole station is fitted between the panels, and doesn't move or change size when the hint's words change. A refused hatch's advice and other passing messages may lie over it, as may the rooms' own names and gauges.
 - **Watching doesn't keep a game from being your best.** Only the autopilot's patches do, since the page opens watching, and a newcomer's first game should count. A second try at a station counts too.
 - **A refused hatch's advice doesn't allow for an errand.** Sealing a room doesn't stop the caretaker, and the hatch gives new advice if the old fails.
 
@@ -66,6 +67,7 @@ When a station is built, the air checks that each room has a pump, that each hat
 - That a station can be finished. The autopilot finishes forty, and others after random use of the hatches and pumps.
 - That a patch has to be near its hole, and that the caretaker gets where it's sent, never jumps and keeps clear of the hull.
 - That the keys' aim is drawn wherever it is and the view follows it, that a held key acts once, and that all of the help can be reached in a small window.
+- That the panels are clear of every room's floor and hull, and that the hint doesn't move the station. The tests measure them in eleven windows, from 320 by 568 to 1920 by 1080, with a mouse and with a touch screen. In a wider font, a long hint could take another line, and rise over the station's edge.
 - The page's text, and the picture. Tests play whole games through the page, with help and without, and read the score and the stored best. They look in the picture for the sky, hull, furniture, tanks, hatches, pumps, mist, tracer, frost, patches and caretaker.
 
 It has only been drawn by Chromium's software GPU, so its frame rate on a real one isn't known.

@@ -18,7 +18,8 @@ main { font-variant-numeric: tabular-nums; user-select: none; }
 canvas { position: fixed; inset: 0; width: 100%; height: 100%; touch-action: none; outline: none; }
 canvas.aiming { cursor: pointer; }
 
-/* The bars let touches through to the station, except on their controls. */
+/* The station is fitted between the bars, so their heights mustn't depend on what they say. They
+   let touches through to it, except on their controls. */
 .top, .bottom {
   position: fixed;
   inset-inline: 0;
@@ -88,9 +89,12 @@ canvas.aiming { cursor: pointer; }
 .gauges .falling span { color: #ffcf8a; }
 .gauges .falling span::before { content: "▾"; margin-right: 2px; }
 
+/* The first row has room for any hint but a hatch's advice. The hint's margin keeps it from adding
+   to that, so a longer one rises out of the bar. */
 .bottom {
   bottom: 0;
   grid-template-columns: 1fr minmax(0, auto) 1fr;
+  grid-template-rows: minmax(calc(2lh + 18px), auto);
   align-items: end;
   font-size: 13px;
 }
@@ -115,7 +119,7 @@ canvas.aiming { cursor: pointer; }
   background: var(--mended);
   box-shadow: 0 0 8px var(--mended);
 }
-.hint { padding: 8px 16px; text-align: center; }
+.hint { margin-top: -100vh; padding: 8px 16px; text-align: center; }
 .room {
   justify-self: end;
   display: flex;
@@ -179,18 +183,22 @@ dialog footer {
   .toasts { --toasts-inset: auto 0 48px 0; }
 }
 
+@media (max-width: 1100px) {
+  .bottom { grid-template: calc(1lh + 10px) / auto 1fr; gap: 4px; padding: 6px; font-size: 12px; }
+  .hint { grid-area: 1 / 1 / 2 / 3; justify-self: center; padding: 4px 12px; }
+}
+
 @media (max-width: 900px) {
   .top { grid-template-columns: 1fr auto; padding: 6px 12px; }
   .top h1 { font-size: 13px; }
   .top hgroup { display: flex; flex-wrap: wrap; align-items: baseline; gap: 0 10px; }
   .ledger { grid-area: 2 / 1 / 3 / 3; }
-  .bottom { grid-template-columns: auto 1fr; gap: 4px; padding: 6px; font-size: 12px; }
-  .hint { grid-area: 1 / 1 / 2 / 3; justify-self: center; padding: 4px 12px; }
 }
 
 @media (max-width: 620px) {
-  .top { padding-bottom: 44px; background: linear-gradient(rgb(2 3 10 / 0.88) 78%, transparent); }
-  .bottom { grid-template-columns: 1fr; }
+  .top { padding-bottom: 28px; background: linear-gradient(rgb(2 3 10 / 0.88) 88%, transparent); }
+  .top hgroup { display: block; }
+  .bottom { grid-template: calc(2lh + 10px) / 1fr; }
   .hint { grid-area: 1 / 1; }
   .progress {
     position: fixed;

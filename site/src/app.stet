@@ -2,6 +2,7 @@
 import browser
 import gpu
 import graphics
+import page
 import shading { vec2 }
 import widgets/toasts
 import widgets/tooltips
@@ -10,6 +11,7 @@ import ./draw/scene { Scene }
 import ./input
 import ./panels
 import ./session
+import ./viewport { Bars }
 import ./words
 
 // Nothing is stored but the best, and only by way of `judge`, whose claims say when.
@@ -41,12 +43,20 @@ task play {
   loop {
     now = await Window.next_frame()
     graphics.resize_to_display(canvas)
-    session.resize(vec2(F32(canvas.client_width), F32(canvas.client_height)))
+    session.resize(vec2(F32(canvas.client_width), F32(canvas.client_height)), Bars {
+      top: height_of(".top"),
+      bottom: height_of(".bottom"),
+    })
+
     events = session.advance(now - last_frame)
     last_frame = now
     scene.follow(session.game, events, F32(session.seconds))
     scene.draw(canvas, session.game, session.viewport, input.aim)
   }
+}
+
+fn height_of(bar: Str) -> F32 {
+  F32(page.rect(bar)?.height else panic("the bars are drawn whenever there's a GPU"))
 }
 
 view Page() {

@@ -3,7 +3,6 @@ import test_tabs { BrowserTab, becomes_true, css, open_tab, wait }
 import ./input
 import ./route
 import ./station { Station }
-import ./viewport { Viewport }
 import ./draw/furniture
 import ./draw/outriggers
 import ./helpers {
@@ -271,13 +270,13 @@ test "on a phone, advice can be read whole and at leisure, and followed" {
   }
 
   steps = if are_tanks_full { refill_both } else { pump_both }
-  touch(tab, here.deck.hatch_center(1), size: phone)
+  touch(tab, here.deck.hatch_center(1))
   wait(10s)
   expect tab.has_text(css(advice_toast), steps) and can_be_read(tab, advice_toast, phone)
 
   // Touching a pump chooses its room, and starts to pump that out if the tanks allow.
   for room in [1, 2] {
-    touch(tab, here.deck.pump_tile(room).center(), size: phone)
+    touch(tab, here.deck.pump_tile(room).center())
     wait(500ms)
     expect can_be_read(tab, advice_toast, phone)
     if room == 1 { tab.click("Seal") }
@@ -285,7 +284,7 @@ test "on a phone, advice can be read whole and at leisure, and followed" {
   }
 
   wait(15s)
-  touch(tab, here.deck.hatch_center(1), size: phone)
+  touch(tab, here.deck.hatch_center(1))
   expect tab.is_visible("Shut the hatch between the Greenhouse and the Quarters.")
 }
 
@@ -293,12 +292,12 @@ test "pointing at a hatch and being stopped by it give the same advice, clear of
   set_time_limit(12m)
   size = each(phone, vec2(960, 600), vec2(1410, 800))
   (tab, here) = (open_in(size), Station(7))
-  point_at(tab, here.deck.hatch_center(1), size: size)
+  point_at(tab, here.deck.hatch_center(1))
   expect tab.has_text(css(".hint"), pump_both) and can_be_read(tab, ".hint", size)
 
-  touch(tab, here.leaks[0].wall.center(), size: size)
+  touch(tab, here.leaks[0].wall.center())
   expect becomes_true(10s, () => tab.count(css(advice_toast)) == 1)
-  touch(tab, here.deck.pump_tile(1).center() + vec2(2, 0), size: size)
+  touch(tab, here.deck.pump_tile(1).center() + vec2(2, 0))
   wait(1s)
   expect tab.has_text(css(advice_toast), pump_both) and can_be_read(tab, advice_toast, size)
 }
@@ -706,7 +705,7 @@ test "on a phone the station stands on its end, and a touch lands where it's dra
   (tab, here) = (open_station(), Station(7))
   tab.resize(390, 800)
   wait(200ms)
-  upright = Viewport { window: vec2(390, 800) }
+  upright = helpers.whole_view(tab)
   door = upright.to_window(here.deck.hatch_center(0))
   lamp = upright.to_window(here.deck.hatch_center(0) + vec2(2, 0))
   tab.point_at(css("canvas"), F64(door.x), F64(door.y))
@@ -727,7 +726,7 @@ test "each gauge is over its own room's pump" {
   wait(200ms)
   for room in 0..here.air.rooms.size {
     label = tab.bounding_box(css(".gauges b", text: here.title(room)))
-    pump = Viewport { window: helpers.window }.to_window(here.deck.pump_tile(room).center())
+    pump = helpers.whole_view(tab).to_window(here.deck.pump_tile(room).center())
     expect (label.x + label.width / 2.0).is_near(F64(pump.x), 1.5)
     expect 5.0 < F64(pump.y) - (label.y + label.height) < 20.0
   }

@@ -2,9 +2,7 @@
 import shading { Vec2, vec2 }
 import test_tabs { BrowserTab, TestColor, css, open_blank_tab, wait }
 import ./station { Station }
-import ./viewport { Viewport }
-
-pub const window = vec2(800, 560)
+import ./viewport { Bars, Viewport }
 
 pub fn open_station(address: Str = "/?station=7", has_touch_screen: Bool = false) -> BrowserTab {
   tab = open_blank_tab()
@@ -24,9 +22,19 @@ pub fn draw(tab: BrowserTab) {
   tab.set_gpu_drawing(false)
 }
 
+// The view of the whole station, in the tab as it's laid out now.
+pub fn whole_view(tab: BrowserTab) -> Viewport {
+  [window, top, bottom] = tab.bounding_boxes(css("canvas, .top, .bottom"))[..]
+    else panic("the page has a canvas and two bars")
+  Viewport {
+    window: vec2(F32(window.width), F32(window.height)),
+    bars: Bars { top: F32(top.height), bottom: F32(bottom.height) },
+  }
+}
+
 // The color that's drawn at a place in the world.
 pub fn color(tab: BrowserTab, at: Vec2) -> TestColor {
-  pixel = Viewport { window }.to_window(at)
+  pixel = whole_view(tab).to_window(at)
   tab.color_at(css("canvas"), F64(pixel.x), F64(pixel.y))
 }
 
@@ -37,13 +45,13 @@ pub fn colors_around(tab: BrowserTab, center: Vec2, radius: F32) -> List<TestCol
   List.filled_by(25, k => color(tab, center + vec2(F32(k % 5 - 2), F32(k / 5 - 2)) * (radius / 2)))
 }
 
-pub fn point_at(tab: BrowserTab, at: Vec2, size: Vec2 = window) {
-  pixel = Viewport { window: size }.to_window(at)
+pub fn point_at(tab: BrowserTab, at: Vec2) {
+  pixel = whole_view(tab).to_window(at)
   tab.point_at(css("canvas"), F64(pixel.x), F64(pixel.y))
 }
 
-pub fn touch(tab: BrowserTab, at: Vec2, size: Vec2 = window) {
-  point_at(tab, at, size: size)
+pub fn touch(tab: BrowserTab, at: Vec2) {
+  point_at(tab, at)
   tab.pointer_down()
   tab.pointer_up()
 }

@@ -67,12 +67,15 @@ test "on a small phone, the frost on station 9's lowest wall is in plain view, a
   wait(30s)
   expect covered_rooms(tab, here) == []
 
-  // The last leak is the Laboratory's.
-  helpers.draw(tab)
+  // The Laboratory's hole is the smallest, so for a while its frost only shows in the lamp. That's
+  // seen once the caretaker's tracer has gone.
   wall = here.leaks[5].wall
+  helpers.touch(tab, wall.center() - wall.side.direction() * 3.0)
+  wait(25s)
+  helpers.draw(tab)
   frost = Drawn.of(tab, here).pixel(wall.center() - wall.side.direction() * 0.2)
   seen = tab.color_at(css("canvas"), F64(frost.x), F64(frost.y))
-  expect helpers.hue(seen) == :blue
+  expect helpers.hue(seen) == :white
 }
 
 test "on a small phone, station 8's holes are under no panel, and it stays put as the hint changes"
@@ -109,7 +112,7 @@ test "every room's floor and hull are inside the frame" (number: u32) {
 // Common windows, and then the narrowest at which the style sheet uses each of its layouts.
 const windows: List<(Int, Int)> = [
   (360, 640), (390, 800), (800, 390), (1280, 800), (568, 320), (768, 1024), (1920, 1080),
-  (320, 568), (621, 500), (901, 600),
+  (320, 568), (621, 500), (901, 600), (1101, 600),
 ]
 
 // Where the station is in each window. It has to be all in view, clear of every panel, and about as

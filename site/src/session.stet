@@ -12,7 +12,7 @@ import ./outcome { Outcome }
 import ./readings { Readings }
 import ./route
 import ./target { Target }
-import ./viewport { Viewport }
+import ./viewport { Bars, Viewport }
 import ./words
 
 const tick_milliseconds = 1000.0 / 60.0
@@ -93,7 +93,7 @@ pub fn start(number: Size) {
   show_outcome.stop()
   withdraw_advice()
   (@chosen_room, @outcome) = (0, none)
-  @viewport = Viewport { window: @viewport.window }
+  @viewport = Viewport { window: @viewport.window, bars: @viewport.bars }
   if @is_watching { @pilot = Autopilot() }
   read_instruments()
 }
@@ -213,8 +213,8 @@ fn review_advice() {
 }
 
 // A window of a new size shows the whole station again.
-pub fn resize(window: Vec2) {
-  if @viewport.window != window { @viewport = Viewport { window } }
+pub fn resize(window: Vec2, bars: Bars) {
+  if (@viewport.window, @viewport.bars) != (window, bars) { @viewport = Viewport { window, bars } }
 }
 
 pub fn look(motion: Motion) { @viewport.follow(motion) }
