@@ -1,5 +1,5 @@
 # Air on a Drifting Station
-An old space station is leaking, and its caretaker has a fixed supply of air. Mist drifts through the rooms toward four to six hidden holes, and frost slowly grows around them. Your score is the air that's left when all of them are patched. It's written in Stet, and needs a browser that has WebGPU.
+An old space station is leaking, and its caretaker has a fixed supply of air. Mist drifts through the rooms toward four to six hidden holes, and frost slowly grows around them, which at first only shows in the caretaker's lamp. Your score is the air that's left when all of them are patched. It's written in Stet, and needs a browser that has WebGPU.
 
     stet run     # builds it, and serves it at http://127.0.0.1:8080
     stet prove   # proves the claims
