@@ -20,12 +20,27 @@ One room was breached before you woke, and its hatches won't open. To get in, se
 
 Scroll or pinch to zoom, and drag to pan. The arrow keys aim, and the view follows them. + and - zoom, E touches, and ? shows the rest. Only the arrows repeat while they're held. Your best share of the air is kept in the browser, unless the caretaker patched a leak alone. A patch counts as the caretaker's if the autopilot ordered it, even if you take over before it's on, or if Watch was on while your own was under way.
 
+## Storms
+A storm is a second kind of game, which rewards preparing, and can be lost. Storm or T starts one at random, and leaves Watch as it was. `/?storm=7` opens storm 7 with Watch off, even if a station is named too. Numbers run from 0 to 9999, and any other is ignored. Storm 7 has station 7's rooms, all at 100 kPa, with no holes, every hatch open, and 120 kg in the tanks. No more air ever comes.
+
+- **There are four waves.** Wave n begins with a 20-second warning that marks n + 1 different rooms, never the Hub. Then debris strikes n of those at once, and makes one hole in each. Nothing announces which. The first warning begins at 0:00. Each later one begins when every hole is patched, or 60 seconds after the last strike, whichever comes first. The storm's number alone settles the marks and the holes' places.
+- **A hole only ever appears at a strike,** in a room that was marked for the 20 seconds before. The strike itself moves no air, works no hatch or pump, and stops no errand. Patches stay on. The rules for the supply, for hatches and for sealed rooms hold throughout.
+- **Pressure tears a hole wider.** In a room that's above 20 kPa at the strike, it's as big as an ordinary station's breach. Otherwise it's as small as the smallest pinhole. It keeps that size, and starts without frost. A room can be struck again, even while it's leaking, but at least three tiles from any earlier hole.
+- **A storm is weathered** once the fourth wave has struck and every hole is patched. Its score is the air that's left.
+- **It's lost** as soon as more than half the supply is in space, even if the last patch lands at that instant. Then the air, the clock and the caretaker stop, and there's no score. Orders do nothing, and don't even take over from Watch.
+- **A dialog gives either ending.** It lists each wave that struck, with the whole kilograms lost through that wave's holes. Each is rounded up or down so that they add up to the ledger's Space.
+- **Storms keep a best share of their own,** by the same rules. Neither kind of game changes the other's best.
+- **Watch plays storms too.** It pumps out marked rooms without knowing which will be struck, and starts another storm 12 seconds after either ending.
+
+One question is open. Should a storm's dialog open while Watch is on? An ordinary station's score doesn't, but the ticket makes no exception, so a storm's does, and goes when the next storm starts.
+
 ## The rules
-- **Leaving a game asks first.** If Watch is off, and some of the leaks are patched but not all, N and New station ask "Leave this station?". Stay has the focus, and Escape means Stay. Stay goes on just where the game was. Leave starts another station, and leaves the best as it was. At any other time they act at once, and a reload doesn't ask.
-- **The station waits while the help or that question is open.** The air, the clock and the caretaker stop, and no order is taken. A score that's due waits too, and so does the count of 12 seconds after which a finished station that's being watched gives way to the next.
-- **No panel hides a room.** The whole station is fitted between the panels, and doesn't move or change size when the hint's words change. A refused hatch's advice and other passing messages may lie over it, as may the rooms' own names and gauges.
+- **Once a game has ended, its result never changes.**
+- **Leaving a game asks first.** If Watch is off and a game is under way, New station, Storm and their keys ask "Leave this station?". An ordinary station is under way while some of its leaks are patched but not all, and a storm from its first strike until its end. Stay has the focus, and Escape means Stay. Stay goes on just where the game was. Leave starts the kind of game that you asked for, and leaves the bests as they were. At any other time they act at once, and a reload doesn't ask.
+- **The station waits while the help or that question is open.** The air, the clock, the caretaker and a storm's warnings and strikes stop, and no order is taken. An ending's dialog that's due waits too, and so does the count of 12 seconds after which a finished game that's being watched gives way to the next.
+- **No panel hides a room.** The whole station is fitted between the panels, and doesn't move or change size when the hint's words change, or as a storm's waves pass. A refused hatch's advice and other passing messages may lie over it, as may the rooms' own names and gauges.
 - **Watching doesn't keep a game from being your best.** Only the autopilot's patches do, since the page opens watching, and a newcomer's first game should count. A second try at a station counts too.
-- **A refused hatch's advice doesn't allow for an errand.** Sealing a room doesn't stop the caretaker, and the hatch gives new advice if the old fails.
+- **A refused hatch's advice doesn't allow for an errand or a strike.** Sealing a room doesn't stop the caretaker, and the hatch gives new advice if the old fails.
 
 ### Proved
 Each of these is about calls that return. A panic, such as an index that's out of range, isn't ruled out.
@@ -86,7 +101,7 @@ A room that's pumped is always sealed. Steps that you've already taken are left 
 
 The message stays for 15 seconds, or until the hatch is opened. If the tanks fill or empty meanwhile and no longer allow its steps, it's replaced.
 
-The forecast allows for pumps that are already running. The steps can still fail if something else moves the air during the wait. That means the pumps of other rooms, or a caretaker who is still on an errand and opens a room that you've sealed. The hatch then gives new advice.
+The forecast allows for pumps that are already running. The steps can still fail if something else moves the air during the wait. That means the pumps of other rooms, a storm's strike, or a caretaker who is still on an errand and opens a room that you've sealed. The hatch then gives new advice.
 
 ## The code
 It's all in site/src.
