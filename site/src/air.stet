@@ -1,6 +1,6 @@
 // All of a station's air: in its rooms, in its tanks, and lost to space. Other modules can only
 // change it through these methods, so the rules here hold whatever they do.
-import ./room { Gap, Room, kilogram, kilopascal }
+import ./room { Bore, Gap, Hole, Room, kilogram, kilopascal }
 
 // A hatch won't open against a greater difference in pressure than this.
 pub const hatch_limit = 20 * kilopascal
@@ -62,8 +62,10 @@ pub type Air {
     (@tanks <= old @tanks or any pump in old @pumps { pump.setting == :emptying })
       and (@tanks >= old @tanks or any pump in old @pumps { pump.setting == :filling })
   }
-  // A room that's sound stays sound, so a patch never comes off.
-  claim every method {
+  // A hole keeps its place and its size, and a patch never comes off.
+  claim every method { @has_kept_the_holes_of(old self) }
+  // A room that's sound stays sound, unless it's punctured.
+  claim every method except [puncture] {
     @rooms.size == old @rooms.size
       and every k, room in old @rooms { room.is_holed() or not @rooms[k].is_holed() }
   }
@@ -71,7 +73,7 @@ pub type Air {
   claim every method {
     if not (old @rooms).any(room => room.is_holed()) { @space == old @space }
   }
-  // Working a hatch, a pump or a patch moves no air. That takes time.
+  // Working a hatch, a pump or a patch moves no air, and nor does making a hole. That takes time.
   claim every pub method except [step] {
     @tanks == old @tanks
       and @space == old @space
@@ -89,7 +91,7 @@ pub type Air {
     @pumps.size == old @pumps.size
       and every k, pump in old @pumps { @pumps[k].setting == pump.setting }
   }
-  claim every method except [patch] { @has_the_holes_of(old self) }
+  claim every method except [patch, puncture] { @has_the_holes_of(old self) }
 
 spec fn air_in(rooms: [Room]) -> Int { rooms.sum(room => room.air()) }
 
@@ -181,6 +183,11 @@ pub spec fn Air.has_the_holes_of(self, other: Air) -> Bool {
     and every k, room in other.rooms { @rooms[k].has_the_holes_of(room) }
 }
 
+pub spec fn Air.has_kept_the_holes_of(self, before: Air) -> Bool {
+  @rooms.size == before.rooms.size
+    and every k, room in before.rooms { @rooms[k].has_kept_the_holes_of(room) }
+}
+
 // Whether each pump is either off, or still set as it was.
 pub spec fn Air.has_started_no_pump_since(self, before: Air) -> Bool {
   @pumps.size == before.pumps.size and every k, pump in before.pumps {
@@ -260,6 +267,15 @@ pub fn Air.patch(edit self, room: Size, hole: Size) {
   claim every k, other in old @rooms { k == room or @rooms[k] == other }
 
   @rooms[room].holes[hole].is_patched = true
+}
+
+// ## What debris does
+
+pub fn Air.puncture(edit self, room: Size, cell: Size, bore: Bore) {
+  claim @rooms[room].holes == old @rooms[room].holes + [Hole { cell, bore }]
+  claim every k, other in old @rooms { k == room or @rooms[k] == other }
+
+  @rooms[room].holes.push(Hole { cell, bore })
 }
 
 // ## What the air does

@@ -40,6 +40,16 @@ pub spec fn Room.has_the_holes_of(self, other: Room) -> Bool {
   }
 }
 
+// Whether it still has each hole that it had, in the same place and of the same size, and none of
+// their patches has come off.
+pub spec fn Room.has_kept_the_holes_of(self, before: Room) -> Bool {
+  @holes.size >= before.holes.size and every k, hole in before.holes {
+    @holes[k].cell == hole.cell
+      and @holes[k].bore == hole.bore
+      and (@holes[k].is_patched or not hole.is_patched)
+  }
+}
+
 // The average over its cells, as a gauge on the wall would show it.
 pub fn Room.pressure(self) -> Int { @cells.sum() / @cells.size }
 

@@ -17,6 +17,9 @@ const pinholes: [Bore; _] = [5500, 3400, 2400, 1700, 1200]
 const breach: Bore = 8000
 const breach_pressure = 40 * kilopascal
 
+// Above this pressure, a room's own air tears the hole that debris makes as wide as a breach.
+const tearing_pressure = 20 * kilopascal
+
 // The tanks have room for the air of two rooms or so, which is too little to empty the station.
 const reserve = 120 * kilogram
 const headroom = 280 * kilogram
@@ -24,8 +27,8 @@ const headroom = 280 * kilogram
 // The caretaker starts in the hub, which never has a hole.
 pub const hub = 0
 
-// Where one of the air's holes is in the hull.
-pub data Leak { room: Size, hole: Size, wall: Wall }
+// Where one of the air's holes is in the hull. `wave` is the wave of a storm that made it.
+pub data Leak { room: Size, hole: Size, wall: Wall, wave: Size? = none }
 
 pub type Station {
   pub readonly number: Size,
@@ -41,22 +44,41 @@ pub fn Station.new(number: Size) -> Station {
   var rng = random.new(number)
   deck = Deck(Plan.generate(edit rng))
   breached = least_connected(deck.plan)
-  var rooms = List.filled_by(plan.module_count, k => {
-    pressure = if k == breached { breach_pressure } else { kilogram }
-    Room { cells: List.filled(deck.floors[k].size, pressure), gaps: deck.gaps(k) }
-  })
+  var rooms = List.filled_by(
+    plan.module_count,
+    k => room_at(deck, k, if k == breached { breach_pressure } else { kilogram }),
+  )
 
   // The breached room keeps a whole number of kilograms, as every other room does.
   rooms[breached].cells[0] += (-rooms[breached].cells.sum()).floor_mod(kilogram)
   leaks = puncture(deck, edit rooms, breached, edit rng)
-  pumps = List.filled_by(plan.module_count, k => Pump { cell: deck.cell(deck.pump_tile(k)) })
-  hatches = deck.plan.links.map(
-    link => deck.hatch(link, is_open: link.near != breached and link.far != breached)
-  )
-  Station { number, deck, leaks, air: Air.new(rooms, pumps, hatches, reserve, headroom) }
+  Station { number, deck, leaks, air: fitted_out(deck, rooms, breached) }
 }
 
-fn all_but_the_hub() -> List<Size> { List.filled_by(plan.module_count - 1, k => Size(k + 1)) }
+// The same rooms before anything has happened to them: full, sound, and with every hatch open.
+pub fn Station.intact(number: Size) -> Station {
+  claim result.is_airtight() and result.has_hatches_as_planned()
+
+  var rng = random.new(number)
+  deck = Deck(Plan.generate(edit rng))
+  rooms = List.filled_by(plan.module_count, k => room_at(deck, k, kilogram))
+  Station { number, deck, leaks: [], air: fitted_out(deck, rooms, none) }
+}
+
+fn room_at(deck: Deck, room: Size, pressure: Size) -> Room {
+  Room { cells: List.filled(deck.floors[room].size, pressure), gaps: deck.gaps(room) }
+}
+
+// Gives the rooms their pumps, tanks and hatches. Only a breached room's hatches are shut.
+fn fitted_out(deck: Deck, take rooms: List<Room>, breached: Size?) -> Air {
+  pumps = List.filled_by(plan.module_count, k => Pump { cell: deck.cell(deck.pump_tile(k)) })
+  hatches = deck.plan.links.map(
+    link => deck.hatch(link, is_open: breached != some(link.near) and breached != some(link.far))
+  )
+  Air.new(rooms, pumps, hatches, reserve, headroom)
+}
+
+pub fn all_but_the_hub() -> List<Size> { List.filled_by(plan.module_count - 1, k => Size(k + 1)) }
 
 // A room at the edge of the station.
 fn least_connected(layout: Plan) -> Size {
@@ -86,7 +108,7 @@ fn puncture(deck: Deck, edit rooms: List<Room>, breached: Size, edit rng: Rng) -
 
 // A hole is away from the tubes, at a place where a tile's edge lies close to the hull as it's
 // drawn.
-fn can_be_holed(deck: Deck, room: Size, wall: Wall) -> Bool {
+pub fn can_be_holed(deck: Deck, room: Size, wall: Wall) -> Bool {
   module = deck.plan.modules[room]
   module.body.distance(wall.center()).abs() < 0.2 and module.tube_distance(wall.center()) > 1.0
 }
@@ -128,6 +150,25 @@ pub fn Station.title(self, room: Size) -> Str { @deck.plan.modules[room].kind.ti
 // A room's pressure, where 1.0 is 100 kPa.
 pub fn Station.fullness(self, room: Size) -> F32 {
   F32(@air.rooms[room].pressure()) / F32(kilogram)
+}
+
+// Debris from a storm's wave makes a hole in a room's wall.
+pub fn Station.strike(edit self, room: Size, wall: Wall, wave: Size) {
+  claim @air.rooms[room].holes
+    == old @air.rooms[room].holes + [
+      Hole {
+        cell: @deck.cell(wall.tile),
+        bore: if old @air.rooms[room].pressure() > 20 * kilopascal { breach } else { pinholes[4] },
+      },
+    ]
+
+  is_torn = @air.rooms[room].pressure() > tearing_pressure
+  @leaks.push(Leak { room, hole: @air.rooms[room].holes.size, wall, wave })
+  @air.puncture(
+    room,
+    @deck.cell(wall.tile),
+    if is_torn { breach } else { pinholes[pinholes.size - 1] },
+  )
 }
 
 // A patch covers the hull for this many tiles around its middle.

@@ -64,3 +64,42 @@ test "every station that the page can ask for can be built" {
   set_time_limit(2m)
   for number in 0..=9999 { expect Station(number).leaks.size >= 4 }
 }
+
+test "an intact station has the same rooms, all full and sound, with every hatch open" (
+  number: u32,
+) {
+  station = Station.intact(number)
+  expect station.deck.floors == Station(number).deck.floors and station.leaks == []
+  expect station.air.rooms.all(room => room.holes == [] and room.cells.all(air => air == kilogram))
+  expect station.air.hatches.all(hatch => hatch.is_open) and station.air.tally().tanks == 120
+}
+
+test "debris tears a breach in a room that's above 20 kPa, and makes the smallest pinhole otherwise" {
+  (pressure, bore) =
+    each((kilogram, 8000), (20 * kilopascal + 1, 8000), (20 * kilopascal, 1200), (0, 1200))
+  var station = Station.intact(7)
+  rooms = List.filled_by(
+    plan.module_count,
+    k => room_at(station.deck, k, if k == 3 { pressure } else { kilogram }),
+  )
+  station.air = fitted_out(station.deck, rooms, none)
+  station.strike(3, station.deck.walls(3)[0], 1)
+  expect station.hole(station.leaks[0]).bore == bore
+
+  // The hub's air comes in by the open hatch, and makes it no wider.
+  run_for(edit station, 5)
+  expect station.fullness(3) > 0.3 and station.hole(station.leaks[0]).bore == bore
+}
+
+test "a room that's struck again keeps its patch, and each new hole needs its own" {
+  var station = Station.intact(7)
+  walls = [0, 20, 40].map(k => station.deck.walls(3)[k])
+  station.strike(3, walls[0], 1)
+  expect station.patch_near(walls[0].center()) is not none and station.is_airtight()
+
+  station.strike(3, walls[1], 2)
+  station.strike(3, walls[2], 3)
+  expect station.patch_near(walls[2].center())?.wave == 3
+  run_for(edit station, 1)
+  expect station.leaks.map(leak => station.hole(leak).lost > 0) == [false, true, false]
+}
