@@ -188,6 +188,10 @@ pub spec fn Air.has_kept_the_holes_of(self, before: Air) -> Bool {
     and every k, room in before.rooms { @rooms[k].has_kept_the_holes_of(room) }
 }
 
+pub spec fn Air.was_patched_since(self, before: Air) -> Bool {
+  any k, room in before.rooms { k < @rooms.size and @rooms[k].was_patched_since(room) }
+}
+
 // Whether each pump is either off, or still set as it was.
 pub spec fn Air.has_started_no_pump_since(self, before: Air) -> Bool {
   @pumps.size == before.pumps.size and every k, pump in before.pumps {

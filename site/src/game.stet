@@ -5,6 +5,7 @@ import ./caretaker { Caretaker, girth }
 import ./room { kilogram, kilopascal }
 import ./route
 import ./station { Station, steps_a_second }
+import ./storm { Storm }
 import ./target { Target }
 
 pub const ticks_a_second = 60
@@ -18,6 +19,8 @@ const patch_ticks = 80
 
 // A pump stops once its room is this close to empty, or to full.
 pub const pump_tolerance = kilopascal / 4
+
+pub type Kind = station | storm
 
 pub type Job = puff | patch
 
@@ -35,13 +38,17 @@ pub type Event =
   | missed
   | tanks_full
   | tanks_empty
+  | warned
+  | struck
+  | lost
 
 pub type Game {
   pub readonly station: Station,
   pub readonly caretaker: Caretaker,
+  pub readonly storm: Storm? = none,
   pub readonly errand: Errand? = none,
   pub readonly ticks: Int = 0,
-  // The tick at which the last leak was patched.
+  // The tick at which the last leak was patched, if that saved the station.
   pub readonly finished_at: Int? = none,
   // Whether any of the autopilot's errands has patched a leak.
   pub readonly was_helped: Bool = false,
@@ -67,20 +74,39 @@ pub type Game {
   claim every pub method {
     @was_helped
       == (old @was_helped
-        or (old @is_on_autopilots_errand() and not @station.air.has_the_holes_of(old @station.air)))
+        or (old @is_on_autopilots_errand() and @station.air.was_patched_since(old @station.air)))
   }
   // Working the hatches and pumps leaves an errand as it was, and so doesn't make it the player's.
   claim every pub method except [tick, act_on, leave_errand_to_autopilot] {
     identical(@errand, old @errand)
   }
-  // A game is finished just when every hole is patched.
-  claim (@finished_at is not none) == @station.is_airtight()
+  // A game is finished just when every hole is patched, unless a wave is to come or it's lost.
+  claim (@finished_at is not none) == @is_saved()
   // Whatever is done after that, its time and the air aboard stay as they were, and so its score.
   claim every method {
     if old @finished_at is not none {
       @finished_at == old @finished_at and @station.air.aboard() == old @station.air.aboard()
     }
   }
+
+pub fn Game.kind(self) -> Kind {
+  if @storm is none { :station } else { :storm }
+}
+
+pub fn Game.is_lost(self) -> Bool {
+  @storm is not none and 2 * @station.air.space > @station.air.supply
+}
+
+fn Game.is_saved(self) -> Bool {
+  is_wave_to_come = @storm is some(weather) and weather.strikes() < storm.wave_count
+  @station.is_airtight() and not is_wave_to_come and not @is_lost()
+}
+
+pub fn Game.has_ended(self) -> Bool { @finished_at is not none or @is_lost() }
+
+pub fn Game.is_marked(self, room: Size) -> Bool {
+  @storm is some(weather) and weather.is_marked(room)
+}
 
 pub spec fn Game.is_on_autopilots_errand(self) -> Bool {
   @errand is some(errand) and errand.is_autopilots
@@ -105,16 +131,33 @@ pub fn Game.new(number: Size) -> Game {
 
   var here = Station(number)
   for _ in 0..seconds_to_wake * steps_a_second { here.air.step() }
-  start = here.deck.pump_tile(station.hub).center() + shading.vec2(0, 4)
-  room = here.deck.room_at(start) else panic("the hub has a floor")
-  Game { station: here, caretaker: Caretaker { at: start, room } }
+  Game { caretaker: caretaker_in_the_hub(here), station: here }
+}
+
+pub fn Game.in_storm(number: Size) -> Game {
+  claim not result.was_helped and result.finished_at is none and result.station.is_airtight()
+
+  here = Station.intact(number)
+  Game { caretaker: caretaker_in_the_hub(here), storm: Storm(number, here.deck), station: here }
+}
+
+fn caretaker_in_the_hub(here: Station) -> Caretaker {
+  at = here.deck.pump_tile(station.hub).center() + shading.vec2(0, 4)
+  Caretaker { at, room: here.deck.room_at(at) else panic("the hub has a floor") }
 }
 
 pub fn Game.seconds(self) -> F32 { F32(@ticks) * tick_seconds }
 
-// The air that's left, in kilograms, once every leak is patched.
+// The air that's left, in kilograms, once every leak is patched for good.
 pub fn Game.score(self) -> Int? {
-  claim (result is not none) == @station.is_airtight()
+  claim match @storm {
+    none => (result is not none) == @station.is_airtight()
+    some(weather) => (result is not none)
+      == (@station.is_airtight()
+        and weather.strikes() == 4
+        and 2 * @station.air.space <= @station.air.supply)
+  }
+
   claim if result is some(score) { score == @station.air.aboard() / kilogram }
 
   if @finished_at is none { none } else { @station.air.tally().aboard() }
@@ -224,12 +267,16 @@ fn Game.send(edit self, job: Job, room: Size, at: Vec2) {
 
 pub fn Game.tick(edit self) {
   // Only an errand patches a hole, and time doesn't change whose errand it is.
-  claim old @errand is not none or @station.air.has_the_holes_of(old @station.air)
+  claim old @errand is not none or not @station.air.was_patched_since(old @station.air)
   claim @errand is none or @is_on_autopilots_errand() == old @is_on_autopilots_errand()
 
   // With no errand, the caretaker holds no hatch open.
-  claim @errand is not none or @caretaker.left_open is none
+  claim old @is_lost() or @errand is not none or @caretaker.left_open is none
 
+  // Once a storm is lost, everything stops.
+  claim if old @is_lost() { identical(self, old self) }
+
+  if @is_lost() { return }
   @ticks += 1
   @move_air()
   if @errand.take() is some(errand) { @run(errand) } else { @caretaker.brake(tick_seconds) }
@@ -237,6 +284,14 @@ pub fn Game.tick(edit self) {
   // An errand may end too near a hatch for the caretaker to have shut it on the way.
   if @errand is none { @caretaker.shut_behind(edit @station) }
   @caretaker.coast(edit @station, tick_seconds)
+  if @is_lost() { @events.push(:lost) } else { @move_storm() }
+}
+
+// This comes last in a tick, so that a warning follows the last patch at once.
+fn Game.move_storm(edit self) {
+  if edit @storm is some(weather) and weather.tick(edit @station) is some(turn) {
+    @events.push(if turn == :warned { :warned } else { :struck })
+  }
 }
 
 fn Game.move_air(edit self) {
@@ -266,7 +321,7 @@ fn Game.stop_pump_if_done(edit self, room: Size) {
 fn Game.run(edit self, errand: Errand) {
   claim @was_helped
     == (old @was_helped
-      or (errand.is_autopilots and not @station.air.has_the_holes_of(old @station.air)))
+      or (errand.is_autopilots and @station.air.was_patched_since(old @station.air)))
   claim every k, room in old @station.air.rooms {
     @station.air.rooms[k].cells == room.cells and @station.air.rooms[k].lost() == room.lost()
   }
@@ -291,5 +346,5 @@ fn Game.finish_patch(edit self, errand: Errand) {
 
   @events.push(:patched(leak.room))
   if errand.is_autopilots { @was_helped = true }
-  if @station.is_airtight() { @finished_at = @ticks }
+  if @is_saved() { @finished_at = @ticks }
 }

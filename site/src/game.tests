@@ -189,3 +189,117 @@ test "whatever is ordered, the caretaker never jumps, and leaves a room by an op
     }
   }
 }
+
+// ## Storms
+
+fn marked_rooms(game: Game) -> List<Size> {
+  List.filled_by(plan.module_count, k => Size(k)).filter(room => game.is_marked(room))
+}
+
+fn run_until_it_ends(edit game: Game) {
+  while not game.has_ended() { game.tick() }
+}
+
+test "a struck room that's sealed loses its own air fast, and one that was pumped out very little" {
+  var sealed = Game.in_storm(7), emptied = Game.in_storm(7)
+  marked = marked_rooms(sealed)
+  for room in marked {
+    sealed.seal(room)
+    emptied.seal(room)
+    emptied.set_pump(room, :emptying)
+  }
+
+  run_for(edit sealed, 50)
+  run_for(edit emptied, 21)
+  for room in marked { emptied.set_pump(room, :filling) }
+  run_for(edit emptied, 29)
+
+  [leak] = sealed.station.leaks[..] else panic("the first wave makes one hole")
+  expect emptied.station.leaks == [leak] and marked.has(leak.room)
+  for k, room in sealed.station.air.rooms {
+    expect (room.pressure() < kilogram) == (k == leak.room)
+  }
+
+  expect 40 <= sealed.station.air.tally().space <= 55 and 0 < emptied.station.air.tally().space < 12
+}
+
+test "a strike moves no air, works no hatch or pump, and stops no errand" {
+  var game = Game.in_storm(7)
+  room = marked_rooms(game)[each(0, 1)]
+  run_for(edit game, 19)
+  game.seal(room)
+  game.set_pump(room, :emptying)
+  at = game.station.deck.pump_tile(8).center() + vec2(2, 2)
+  touch(edit game, at)
+  for _ in 1..ticks_a_second { game.tick() }
+
+  var unstruck = Game { ..game, storm: none }
+  game.tick()
+  unstruck.tick()
+  (air, calm) = (game.station.air, unstruck.station.air)
+  expect game.take_events() == [:struck] and game.errand?.at == at and air.space == 0
+  expect (air.hatches, air.pumps, air.tanks) == (calm.hatches, calm.pumps, calm.tanks)
+  expect air.rooms.map(it => it.cells) == calm.rooms.map(it => it.cells)
+}
+
+test "a storm that's left alone is lost with just over half of its air gone, and then stands still" {
+  var game = Game.in_storm(7)
+  run_until_it_ends(edit game)
+  expect game.take_events() == [:struck, :warned, :struck, :warned, :struck, :lost]
+  expect game.score() is none and game.station.air.tally().space == 652
+  losses = game.storm?.losses(game.station) else panic("it's a storm")
+  expect losses.size == 3 and losses.sum() == 652
+
+  before = copy game
+  run_for(edit game, 90)
+  expect (game.ticks, game.station.air.rooms) == (before.ticks, before.station.air.rooms)
+}
+
+test "an ordinary station is never lost, and gets no warning" {
+  set_time_limit(2m)
+  var game = Game(7)
+  run_for(edit game, 600)
+  expect game.station.air.tally().space > 700 and not game.has_ended() and game.take_events() == []
+}
+
+// Storm 7 after its fourth strike, with every hole patched at once but the last.
+fn with_one_hole_left() -> Game {
+  var game = Game.in_storm(7)
+  while game.station.leaks.size < 10 {
+    game.tick()
+    for leak in copy game.station.leaks[..min(game.station.leaks.size, 9)] {
+      _ = game.station.patch_near(leak.wall.center())
+    }
+
+    expect not game.has_ended()
+  }
+
+  _ = game.take_events()
+  game
+}
+
+test "the last patch weathers a storm a tick before half the air has gone, but not as it goes" {
+  set_time_limit(2m)
+  ticks_early = each(0, 1)
+  var game = with_one_hole_left()
+  last = copy game.station.leaks[9]
+  expect send_to(edit game, last.wall.center() - last.wall.side.direction() * 2.0) is [:puffed(_)]
+  var doomed = copy game
+  run_until_it_ends(edit doomed)
+
+  // The patch is all but on, and the caretaker is there.
+  while game.ticks < doomed.ticks - 1 - ticks_early { game.tick() }
+  game.errand = Errand {
+    job: :patch,
+    at: last.wall.center(),
+    stand: game.caretaker.at,
+    ticks: patch_ticks,
+  }
+
+  game.tick()
+  expect game.station.patched_count() == 10
+
+  run_for(edit game, 70)
+  expect game.is_lost() == (ticks_early == 0)
+  expect game.score() == (if ticks_early == 0 { none } else { some(651) })
+}

@@ -29,12 +29,13 @@ pub fn hint(game: Game, target: Target) -> Text {
 
 pub fn news(station: Station, event: Event) -> Text? {
   match event {
-    :puffed(_) => none
+    :puffed(_) | :warned | :lost => none
     :refused(hatch) => refusal(station, hatch)
     :patched(room) => "Patched a leak in the {station.title(room)}."
     :missed => "There's no hole there. Tracer will show just where it is."
     :tanks_full => "The tanks are full, so the pump has stopped."
     :tanks_empty => "The tanks are empty, so the pump has stopped."
+    :struck => "Debris has struck the station."
   }
 }
 
