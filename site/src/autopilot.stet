@@ -1,5 +1,6 @@
 // How the caretaker works when nobody is playing. It gives the same orders as a player can. It
-// knows which rooms have holes, but finds each hole by following the draft.
+// knows which rooms have holes, but finds each hole by following the draft. In a storm it only
+// knows which rooms are marked, and not which of those will be struck.
 import shading { Vec2 }
 import ./air { Setting, hatch_limit }
 import ./draft
@@ -11,7 +12,17 @@ import ./tiles { Tile }
 // It follows the draft for this many tiles before it releases another puff.
 const stride: F32 = 4
 
-pub type Intent = seeking | tracing(room: Size) | patching | locking_through(room: Size) | tidying
+// It pumps a marked room down to this, where 1.0 is 100 kPa. That keeps a hole small, and leaves a
+// draft to follow.
+const braced_fullness: F32 = 0.18
+
+pub type Intent =
+  | seeking
+  | tracing(room: Size)
+  | patching
+  | locking_through(room: Size)
+  | bracing
+  | tidying
 
 // It rests between orders, so that someone who's watching can keep up.
 pub type Autopilot { pub readonly intent: Intent = :seeking, rest_ticks: Int = ticks_a_second }
@@ -37,6 +48,11 @@ fn Autopilot.rest_or_give_orders(edit self, edit game: Game) {
 
 // Returns what it's up to, and how long to rest once the caretaker has done as it was told.
 fn give_orders(edit game: Game) -> (Intent, Duration) {
+  if game.storm?.is_warning == true {
+    brace(edit game)
+    return (:bracing, 200ms)
+  }
+
   here = game.caretaker.room
   goal = nearest_holed_room(game) else {
     tidy(edit game)
@@ -128,6 +144,27 @@ fn even_out(edit game: Game, one: Size, other: Size) {
   has_room = game.station.air.tanks < game.station.air.capacity - 10 * kilogram
   stop_pumps(edit game)
   if has_room { game.set_pump(high, :emptying) } else { game.set_pump(low, :filling) }
+}
+
+// Seals the marked rooms, and pumps out as many as the tanks can take, the emptiest first. To make
+// space there, it refills the sound rooms that aren't marked.
+fn brace(edit game: Game) {
+  stop_pumps(edit game)
+  var space = game.station.air.capacity - game.station.air.tanks - 10 * kilogram
+  rooms = List.filled_by(game.station.air.rooms.size, k => Size(k))
+  for room in rooms.sorted_by(room => game.station.air.rooms[room].pressure()) {
+    if game.is_marked(room) {
+      game.seal(room)
+      if space > 0 and game.station.fullness(room) > braced_fullness {
+        game.set_pump(room, :emptying)
+        space -= game.station.air.rooms[room].cells.sum()
+      }
+    } else if game.station.air.rooms[room].is_holed() {
+      game.seal(room)
+    } else if game.station.fullness(room) < 0.95 and game.station.air.tanks > 15 * kilogram {
+      game.set_pump(room, :filling)
+    }
+  }
 }
 
 fn stop_pumps(edit game: Game) {

@@ -81,3 +81,33 @@ test "the player's own order replaces the autopilot's, and isn't help" {
   finish_errand(edit game)
   expect game.station.patched_count() == 1 and not game.was_helped
 }
+
+// ## Storms
+
+test "the autopilot weathers storms 1 to 20, with most of the air, and never misses a hole" {
+  set_time_limit(3m)
+  var game = Game.in_storm(each(1..=20))
+  expect finishes(edit game) and game.station.patched_count() == 10
+  expect game.station.air.tally().aboard() * 100 > game.station.air.tally().supply() * 75
+  expect not game.take_events().has(:missed)
+}
+
+test "it has both of the first wave's rooms under 20 kPa in time, and leaves the rest full" {
+  var game = Game.in_storm(each(1..=20)), pilot = Autopilot()
+  for _ in 0..19 * ticks_a_second {
+    pilot.tick(edit game)
+    game.tick()
+  }
+
+  for room in 0..plan.module_count {
+    fullness = game.station.fullness(room)
+    expect if game.is_marked(room) { fullness < 0.2 } else { fullness == 1 }
+  }
+}
+
+test "it can take over a storm that was left alone until its second wave had struck" {
+  set_time_limit(3m)
+  var game = Game.in_storm(each(1..=8))
+  for _ in 0..101 * ticks_a_second { game.tick() }
+  expect game.station.leaks.size == 3 and finishes(edit game)
+}

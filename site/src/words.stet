@@ -46,6 +46,7 @@ pub fn narration(station: Station, intent: Intent) -> Text {
       "The caretaker has sealed the {station.title(room)}, and is tracing its draft."
     :patching => "The caretaker has found a hole."
     :locking_through(room) => "The caretaker is pumping, to get into the {station.title(room)}."
+    :bracing => "The caretaker is pumping out marked rooms."
     :tidying =>
       "The station is airtight, with {station.air.tally().aboard().with_commas()} kg left."
   }
