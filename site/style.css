@@ -8,6 +8,7 @@
   --tanks: #ffc04d;
   --space: #ff5f73;
   --mended: #5df2b0;
+  --alarm: #ffe14d;
   --dim: #9db0c9;
   --glass: rgb(7 11 22 / 0.78);
   --edge: rgb(140 180 255 / 0.16);
@@ -86,6 +87,8 @@ canvas.aiming { cursor: pointer; }
 }
 .gauges small { font-size: 9px; color: inherit; opacity: 0.7; }
 .gauges .chosen b { opacity: 1; color: #fff; }
+.gauges .marked b { opacity: 1; color: var(--alarm); }
+.gauges .marked svg { display: inline; width: 12px; height: 12px; margin-right: 3px; vertical-align: -2px; }
 .gauges .falling span { color: #ffcf8a; }
 .gauges .falling span::before { content: "▾"; margin-right: 2px; }
 
@@ -112,6 +115,8 @@ canvas.aiming { cursor: pointer; }
   padding: 8px 14px;
   white-space: nowrap;
 }
+.progress.stormy { display: grid; gap: 0; padding-block: 2px; line-height: 1.25; }
+.wave strong { margin-left: 6px; color: var(--alarm); }
 .leaks { display: flex; gap: 5px; }
 .leaks i { width: 9px; height: 9px; border: 1.5px solid var(--space); border-radius: 50%; }
 .leaks i.patched {
@@ -188,6 +193,11 @@ dialog footer {
   .hint { grid-area: 1 / 1 / 2 / 3; justify-self: center; padding: 4px 12px; }
 }
 
+/* At these widths, the menu's words would crowd the title. */
+@media (max-width: 780px), (900px < width <= 1100px) {
+  .top nav .wide-only { display: none; }
+}
+
 @media (max-width: 900px) {
   .top { grid-template-columns: 1fr auto; padding: 6px 12px; }
   .top h1 { font-size: 13px; }
@@ -197,6 +207,7 @@ dialog footer {
 
 @media (max-width: 620px) {
   .top { padding-bottom: 28px; background: linear-gradient(rgb(2 3 10 / 0.88) 88%, transparent); }
+  .top { column-gap: 4px; }
   .top hgroup { display: block; }
   .bottom { grid-template: calc(2lh + 10px) / 1fr; }
   .hint { grid-area: 1 / 1; }
@@ -208,7 +219,13 @@ dialog footer {
     border: 0;
     background: none;
   }
+  .progress.stormy { display: flex; gap: 10px; line-height: inherit; }
   .room { justify-self: center; }
   .gauges li { font-size: 10px; line-height: 12px; }
   .gauges b { font-size: 8px; }
+}
+
+@media (max-width: 355px) {
+  .top h1 { font-size: 12px; letter-spacing: 0; }
+  .top nav { gap: 0; }
 }

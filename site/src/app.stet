@@ -76,7 +76,7 @@ view Page() {
     if @has_gpu == false { <p class="no-gpu">"This page needs WebGPU."</p> } else { <Instruments/> }
     if session.outcome is some(outcome) { <dialogs.Score outcome={outcome}/> }
     if session.pause == :help { <dialogs.Help/> }
-    if session.pause == :question { <dialogs.Question/> }
+    if session.pause is some(:question(next)) { <dialogs.Question next={next}/> }
     <toasts.ToastList/>
     <tooltips.Tooltips/>
   </main>
@@ -87,7 +87,9 @@ view Instruments() {
   <header class="top">
     <hgroup>
       <h1>"Air on a Drifting Station"</h1>
-      <p>"Station {session.readings.number} · {words.clock(session.readings.seconds)}"</p>
+      <p>
+        "{session.readings.kind.title} {session.readings.number} · {words.clock(session.readings.seconds)}"
+      </p>
     </hgroup>
     <panels.Ledger/>
     <panels.Menu/>

@@ -1,6 +1,7 @@
 // The score at the end of a game, the question before one is left, and the page of help.
 import widgets/dialog { AlertDialog, Dialog }
 import widgets/shortcuts
+import ./game { Kind }
 import ./input
 import ./outcome { Outcome }
 import ./session
@@ -24,19 +25,21 @@ pub view Score(outcome: Outcome) {
     </p>
     <footer>
       <button class="ghost" on.click={session.dismiss_outcome()}>"Look around"</button>
-      <button on.click={session.start(readings.number)}>"Try it again"</button>
-      <button class="primary" autofocus on.click={session.start_another()}>"Next station"</button>
+      <button on.click={session.start(readings.kind, readings.number)}>"Try it again"</button>
+      <button class="primary" autofocus on.click={session.start_another(readings.kind)}>
+        "Next {readings.kind.name}"
+      </button>
     </footer>
   </Dialog>
 }
 
-pub view Question() {
+pub view Question(next: Kind) {
   <AlertDialog class="question" aria-label="Leave this station?" on.close={session.resume()}>
     <h2>"Leave this station?"</h2>
     <p class="muted">"This game will be lost."</p>
     <footer>
       <button class="primary" autofocus on.click={session.resume()}>"Stay"</button>
-      <button on.click={session.leave()}>"Leave"</button>
+      <button on.click={session.leave(next)}>"Leave"</button>
     </footer>
   </AlertDialog>
 }

@@ -20,7 +20,10 @@ const patch_ticks = 80
 // A pump stops once its room is this close to empty, or to full.
 pub const pump_tolerance = kilopascal / 4
 
-pub type Kind = station | storm
+pub table Kind | title: Str {
+  station      | "Station"
+  storm        | "Storm"
+}
 
 pub type Job = puff | patch
 
@@ -103,6 +106,17 @@ fn Game.is_saved(self) -> Bool {
 }
 
 pub fn Game.has_ended(self) -> Bool { @finished_at is not none or @is_lost() }
+
+// Whether there's anything to lose by leaving.
+pub fn Game.is_under_way(self) -> Bool {
+  has_begun = if @storm is some(weather) {
+    weather.strikes() > 0
+  } else {
+    @station.patched_count() > 0
+  }
+
+  has_begun and not @has_ended()
+}
 
 pub fn Game.is_marked(self, room: Size) -> Bool {
   @storm is some(weather) and weather.is_marked(room)

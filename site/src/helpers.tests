@@ -1,7 +1,8 @@
 // Helpers for the tests that open the page. They use a small window, and mostly station 7.
 import shading { Vec2, vec2 }
-import test_tabs { BrowserTab, TestColor, css, open_blank_tab, wait }
-import ./station { Station }
+import test_tabs { BrowserTab, TestColor, becomes_true, css, open_blank_tab, wait }
+import ./station { Leak, Station }
+import ./storm { Storm }
 import ./viewport { Bars, Viewport }
 
 pub fn open_station(address: Str = "/?station=7", has_touch_screen: Bool = false) -> BrowserTab {
@@ -72,6 +73,32 @@ pub fn patch_every_leak(tab: BrowserTab) {
   touch(tab, here.deck.pump_tile(2).center())
   wait(7s)
   touch(tab, here.leaks[0].wall.center())
+}
+
+pub fn open_storm() -> BrowserTab { open_station(address: "/?storm=7") }
+
+// The ten holes that storm 7 makes, in order.
+pub fn storm_leaks() -> List<Leak> {
+  var here = Station.intact(7), storm = Storm(7, here.deck)
+  while here.leaks.size < 10 { _ = storm.tick(edit here) }
+  here.leaks
+}
+
+// Waits for one of storm 7's waves to strike, and patches its holes with every hatch open.
+pub fn patch_wave(tab: BrowserTab, wave: Size) {
+  leaks = wave * (wave + 1) / 2
+  expect becomes_true(21s, () => tab.is_visible("{leaks - wave} of {leaks} leaks patched"))
+  for k in leaks - wave..leaks {
+    touch(tab, storm_leaks()[k].wall.center())
+    expect becomes_true(20s, () => tab.is_visible("{k + 1} of {leaks} leaks patched"))
+  }
+}
+
+pub fn marked_rooms(tab: BrowserTab) -> List<Text> { tab.texts(css(`.gauges b:has([aria-label="Marked"])`)) }
+
+// Waits until the page's clock gets to a time, such as "0:19".
+pub fn wait_until(tab: BrowserTab, time: Str) {
+  expect becomes_true(5m, () => tab.texts(css("hgroup p"))[0].ends_with(" {time}"))
 }
 
 // The nearest of a few plain colors, or :dull for one that's dark or gray.

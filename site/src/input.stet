@@ -63,6 +63,7 @@ pub type Action =
   | refill
   | watch
   | new_station
+  | storm
   | help
 
 pub const commands: List<Command<Action>> = [
@@ -78,6 +79,7 @@ pub const commands: List<Command<Action>> = [
   Command { id: :refill, label: "Refill the room", keys: "f" },
   Command { id: :watch, label: "Watch, or take over", keys: "w" },
   Command { id: :new_station, label: "Go to a new station", keys: "n" },
+  Command { id: :storm, label: "Start a storm", keys: "t" },
   Command { id: :help, label: "Show how to play", keys: "?" },
 ]
 
@@ -98,7 +100,8 @@ pub fn press_key(event: KeyEvent) {
     :pump_out => session.toggle_pump(:emptying)
     :refill => session.toggle_pump(:filling)
     :watch => session.watch(not session.is_watching)
-    :new_station => session.offer_to_leave()
+    :new_station => session.offer_to_leave(:station)
+    :storm => session.offer_to_leave(:storm)
     :help => session.show_help()
   }
 }

@@ -3,6 +3,7 @@ import icons { Icon }
 import ./input
 import ./route
 import ./session
+import ./storm
 import ./words
 
 // Where the air is. The three parts always fill the bar.
@@ -27,11 +28,18 @@ pub view Ledger() {
 pub view Progress() {
   readings = session.readings
 
-  <p class="progress">
-    <span class="leaks">
-      for k in 0..readings.leaks { <i class.patched={k < readings.patched}></i> }
-    </span>
-    "{readings.patched} of {readings.leaks} leaks patched"
+  <p class="progress" class.stormy={readings.weather is not none}>
+    if readings.weather is some(weather) {
+      <span class="wave">
+        <span>"Wave {weather.wave} of {storm.wave_count}"</span>
+        if weather.seconds_left is some(seconds) { " " <strong>"Strike in {seconds} s"</strong> }
+      </span>
+    } else {
+      <span class="leaks">
+        for k in 0..readings.leaks { <i class.patched={k < readings.patched}></i> }
+      </span>
+    }
+    <span>"{readings.patched} of {readings.leaks} leaks patched"</span>
   </p>
 }
 
@@ -42,12 +50,18 @@ pub view Gauges() {
       at = session.viewport.to_window(gauge.at)
       <li
         class.falling={gauge.is_falling}
+        class.marked={gauge.is_marked}
         class.chosen={gauge.room == session.chosen_room}
         style.left="{at.x.round()}px"
         style.top="{at.y.round()}px"
         style.gap="{(session.viewport.tile_pixels() * 2.5).round()}px"
       >
-        <b>{gauge.title}</b>
+        <b>
+          if gauge.is_marked {
+            <i role="img" aria-label="Marked"><Icon name={icons.triangle_alert}/></i>
+          }
+          {gauge.title}
+        </b>
         <span>{gauge.kilopascals()}<small>" kPa"</small></span>
       </li>
     }
@@ -103,7 +117,9 @@ pub view Hint() {
     } else if session.intent is some(intent) {
       "{words.narration(session.game.station, intent)} "
       <span>"Touch the station to take over."</span>
-    } else if session.readings.patched == session.readings.leaks {
+    } else if session.readings.weather?.seconds_left is not none {
+      "Debris will strike all but one of the marked rooms. Seal them and pump them out."
+    } else if session.readings.has_ended {
       {words.narration(session.game.station, :tidying)}
     } else {
       "Follow the mist. Touch the floor for tracer, the hull to patch it, or a hatch to shut it."
@@ -128,9 +144,18 @@ pub view Menu() {
       aria-label="New station"
       data-tip="Leave this station for another"
       data-tip-keys="N"
-      on.click={session.offer_to_leave()}
+      on.click={session.offer_to_leave(:station)}
     >
       <Icon name={icons.satellite}/><span class="wide-only">"New station"</span>
+    </button>
+    <button
+      class="ghost small"
+      aria-label="Storm"
+      data-tip="Keep a station alive through four waves of debris"
+      data-tip-keys="T"
+      on.click={session.offer_to_leave(:storm)}
+    >
+      <Icon name={icons.cloud_lightning}/><span class="wide-only">"Storm"</span>
     </button>
     <button class="ghost small" aria-label="How to play" on.click={session.show_help()}>
       <Icon name={icons.circle_question_mark}/><span class="wide-only">"How to play"</span>

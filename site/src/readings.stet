@@ -1,7 +1,7 @@
 // What the station's instruments show.
 import shading { Vec2 }
 import ./air { Air, Setting, Tally }
-import ./game { Game, ticks_a_second }
+import ./game { Game, Kind, ticks_a_second }
 import ./room { kilogram, kilopascal }
 import ./route
 
@@ -13,13 +13,19 @@ pub data Gauge {
   pressure: Int,
   is_falling: Bool,
   is_shut: Bool,
+  is_marked: Bool,
   pump: Setting,
 }
 
 pub fn Gauge.kilopascals(self) -> Text { (F64(@pressure) / F64(kilopascal)).to_fixed(1) }
 
+// How far a storm has got. `seconds_left` is of its warning, and `losses` has the kilograms that
+// each wave has cost.
+pub data Weather { wave: Size, seconds_left: Int?, losses: List<Int> }
+
 // `capacity` is the most that the tanks can hold, in kilograms.
 pub data Readings {
+  kind: Kind,
   number: Size,
   seconds: Int,
   tally: Tally,
@@ -27,11 +33,14 @@ pub data Readings {
   patched: Size,
   leaks: Size,
   gauges: List<Gauge>,
+  weather: Weather?,
+  has_ended: Bool,
 }
 
 pub fn Readings.of(game: Game) -> Readings {
   station = game.station
   Readings {
+    kind: game.kind(),
     number: station.number,
     seconds: (game.finished_at else game.ticks) / ticks_a_second,
     tally: station.air.tally(),
@@ -39,6 +48,12 @@ pub fn Readings.of(game: Game) -> Readings {
     patched: station.patched_count(),
     leaks: station.leaks.size,
     gauges: List.filled_by(station.air.rooms.size, room => gauge(game, room)),
+    weather: game.storm.map(storm => Weather {
+      wave: storm.wave,
+      seconds_left: storm.seconds_left(),
+      losses: storm.losses(station),
+    }),
+    has_ended: game.has_ended(),
   }
 }
 
@@ -51,6 +66,7 @@ fn gauge(game: Game, room: Size) -> Gauge {
     pressure: air.rooms[room].pressure(),
     is_falling: outflow(air, room) > kilogram / 10_000,
     is_shut: route.is_shut(air, room),
+    is_marked: game.is_marked(room),
     pump: air.pumps[room].setting,
   }
 }

@@ -52,7 +52,9 @@ pub spec fn Room.has_kept_the_holes_of(self, before: Room) -> Bool {
 
 // Whether one of the holes that it had open has been patched.
 pub spec fn Room.was_patched_since(self, before: Room) -> Bool {
-  any k, hole in before.holes { k < @holes.size and @holes[k].is_patched and not hole.is_patched }
+  any k, hole in before.holes {
+    k < @holes.size and @holes[k].is_patched and not hole.is_patched
+  }
 }
 
 // The average over its cells, as a gauge on the wall would show it.

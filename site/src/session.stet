@@ -7,7 +7,7 @@ import widgets/toasts
 import ./advice { Advice }
 import ./air { Setting }
 import ./autopilot { Autopilot }
-import ./game { Event, Game }
+import ./game { Event, Game, Kind }
 import ./outcome { Outcome }
 import ./readings { Readings }
 import ./route
@@ -20,10 +20,14 @@ const tick_milliseconds = 1000.0 / 60.0
 // Figures that changed on every frame would be too restless to read.
 const ticks_between_readings = 15
 
-const last_station = 9999
+const last_number = 9999
 
 // Each function that changes or replaces the game claims not to during a pause.
-pub var game = Game(named_station() else any_station())
+pub var game = if named(:storm) is some(number) {
+  Game.in_storm(number)
+} else {
+  Game(named(:station) else any_number())
+}
 
 // To prove those claims, Stet has to be shown that there is such a thing as a game.
 pub spec fn example_game() -> Game { Game(7) }
@@ -31,8 +35,8 @@ pub spec fn example_game() -> Game { Game(7) }
 // How many games there have been before this one.
 pub var round = 0
 
-// The caretaker works alone until someone takes over, unless the address asked for a station.
-var pilot: Autopilot? = if named_station() is none { Autopilot() } else { none }
+// The caretaker works alone until someone takes over, unless the address asked for a game.
+var pilot: Autopilot? = if Kind.all.all(kind => named(kind) is none) { Autopilot() } else { none }
 pub live intent = @pilot?.intent
 pub live is_watching = @pilot is not none
 
@@ -43,7 +47,7 @@ live best = storage.slot("best", 0)
 pub var outcome: Outcome? = none
 
 // The station waits while the help is open, and while the player is asked whether to leave it.
-pub type Pause = help | question
+pub type Pause = help | question(next: Kind)
 pub var pause: Pause? = none
 
 // The advice that a refusal's toast is giving, while that's up.
@@ -59,36 +63,48 @@ pub var seconds = 0.0
 // The time that has passed and hasn't yet made a whole tick, in milliseconds.
 var unspent = tick_milliseconds / 4.0
 
-// The address can name a station, as in /?station=7.
-fn named_station() -> Size? {
-  number = try (try router.query("station")).parse_digits(10)
-  if number <= last_station { Size(number) } else { none }
+// The address can name a game, as in /?station=7 or /?storm=7.
+fn named(kind: Kind) -> Size? {
+  number = try (try router.query(kind.name)).parse_digits(10)
+  if number <= last_number { Size(number) } else { none }
 }
 
-fn any_station() -> Size { 1 + Random.below(last_station) }
+fn any_number() -> Size { 1 + Random.below(last_number) }
 
-pub fn start_another() { start(any_station()) }
+pub fn start_another(kind: Kind) { start(kind, any_number()) }
 
-// Starts another station, but asks first if that would throw away the player's work.
-pub fn offer_to_leave() {
-  claim if old (not @is_watching and 0 < @game.station.patched_count() < @game.station.leaks.size) {
-    identical(@game, old @game) and @pause == :question
+// Starts another game, but asks first if that would throw away the player's work.
+pub fn offer_to_leave(next: Kind) {
+  claim if old (not @is_watching
+      and @game.storm is none
+      and 0 < @game.station.patched_count() < @game.station.leaks.size) {
+    identical(@game, old @game) and @pause == :question(next)
   }
 
-  is_under_way = @game.station.patched_count() > 0 and not @game.station.is_airtight()
-  if is_under_way and not @is_watching { @pause = :question } else { start_another() }
+  claim if old (not @is_watching
+      and @game.storm is some(storm)
+      and storm.strikes() > 0
+      and not @game.has_ended()) {
+    identical(@game, old @game) and @pause == :question(next)
+  }
+
+  if @game.is_under_way() and not @is_watching {
+    @pause = :question(next)
+  } else {
+    start_another(next)
+  }
 }
 
-pub fn leave() {
+pub fn leave(next: Kind) {
   resume()
-  start_another()
+  start_another(next)
 }
 
-pub fn start(number: Size) {
+pub fn start(kind: Kind, number: Size) {
   claim if old @pause is not none { identical(@game, old @game) }
 
   if @pause is not none { return }
-  @game = Game(number)
+  @game = if kind == :storm { Game.in_storm(number) } else { Game(number) }
   @round += 1
   show_outcome.stop()
   withdraw_advice()
@@ -119,6 +135,7 @@ pub fn advance(milliseconds: F64) -> List<Event> {
   review_advice()
   events = @game.take_events()
   for event in events { announce(event) }
+  if events.any(event => event is :warned | :struck | :lost) { read_instruments() }
   if events.any(event => event is :patched(_)) { note_patch() }
   events
 }
@@ -162,9 +179,9 @@ pub fn show_help() { @pause = :help }
 
 pub fn resume() { @pause = none }
 
-// The autopilot goes from one station to the next for as long as it's left to.
+// The autopilot goes from one game to the next of its kind for as long as it's left to.
 task keep_working {
-  run while @is_watching and @readings.patched == @readings.leaks
+  run while @is_watching and @readings.has_ended
 
   // It counts a second at a time, so that the count can stop during a pause.
   for _ in 0..12 {
@@ -172,7 +189,7 @@ task keep_working {
     await until @pause is none
   }
 
-  start_another()
+  start_another(@game.kind())
 }
 
 fn read_instruments() {

@@ -1,0 +1,175 @@
+// Storms, as they're played through the page. Storm 7's first wave marks the Greenhouse and the
+// Cupola, and strikes the Cupola.
+import test_tabs { BrowserTab, becomes_true, css, wait }
+import ./station { Station }
+import ./helpers { marked_rooms, open_station, open_storm, patch_wave, touch, wait_until }
+
+with test_tabs
+
+const greenhouse = 1
+const cupola = 6
+
+fn heading(tab: BrowserTab) -> Text { tab.texts(css("hgroup p"))[0] }
+
+fn space(tab: BrowserTab) -> Int {
+  tab.texts(css(".ledger .space dd"))[0].to_int() else panic("it's a number")
+}
+
+// The rooms whose gauges don't read 100.0.
+fn fallen_rooms(tab: BrowserTab) -> List<Text> {
+  tab.texts(css(".gauges li")).filter(gauge => not gauge.ends_with("100.0 kPa"))
+}
+
+fn is_watching(tab: BrowserTab) -> Bool { tab.attribute("Watch", "aria-pressed") == "true" }
+
+test "a storm opens full and sound with two rooms marked, and its first wave strikes at 0:20" {
+  set_time_limit(12m)
+  tab = open_storm()
+  expect heading(tab) == "Storm 7 · 0:00" and not is_watching(tab)
+  expect tab.texts(css(".ledger dd")) == ["1,183", "120", "0", "1,303 kg"]
+  expect tab.is_visible("Wave 1 of 4") and tab.is_visible("Strike in 20 s")
+  expect marked_rooms(tab) == ["Greenhouse", "Cupola"]
+  expect tab.has_text(css(".hint"), "Debris will strike all but one of the marked rooms.")
+
+  wait_until(tab, "0:19")
+  expect fallen_rooms(tab) == [] and space(tab) == 0 and tab.is_visible("Strike in 1 s")
+  expect marked_rooms(tab) == ["Greenhouse", "Cupola"]
+
+  wait_until(tab, "0:22")
+  expect marked_rooms(tab) == [] and tab.texts(css(".wave")) == ["Wave 1 of 4"]
+  expect tab.is_visible("0 of 1 leaks patched")
+  expect tab.is_visible("Debris has struck the station.") and tab.count(css(".toast")) == 1
+  before = space(tab)
+  wait(2s)
+  expect 0 < before < space(tab)
+}
+
+test "sealing the marked rooms keeps a hole to one room's air, and pumping them out keeps it small" {
+  set_time_limit(12m)
+  is_pumped = each(false, true)
+  (tab, here) = (open_storm(), Station.intact(7))
+  for room in [greenhouse, cupola] {
+    // A touch on a pump chooses its room and starts it, and a second stops it.
+    for _ in 0..(if is_pumped { 1 } else { 2 }) { touch(tab, here.deck.pump_tile(room).center()) }
+    tab.click("Seal")
+  }
+
+  wait_until(tab, "0:21")
+  if is_pumped {
+    for room in [greenhouse, cupola] { touch(tab, here.deck.pump_tile(room).center()) }
+  }
+
+  wait_until(tab, "0:50")
+  if is_pumped {
+    expect 0 < space(tab) < 12
+  } else {
+    expect 40 <= space(tab) <= 55
+    expect fallen_rooms(tab).size == 1 and fallen_rooms(tab)[0].starts_with("Cupola")
+  }
+
+  expect tab.texts(css(".falling b")) == ["Cupola"]
+}
+
+const second_marks: List<Text> = ["Quarters", "Cupola", "Workshop"]
+
+test "the first patch brings the second warning and no score, and that waits for the help" {
+  set_time_limit(12m)
+  tab = open_storm()
+  patch_wave(tab, 1)
+  expect tab.is_visible("Wave 2 of 4") and tab.is_visible("Strike in 20 s")
+  expect marked_rooms(tab) == second_marks
+
+  expect becomes_true(11s, () => tab.is_visible("Strike in 10 s"))
+  expect tab.count(css("dialog")) == 0
+  tab.click("How to play")
+  wait(30s)
+  tab.click("Back to the station")
+  wait(9500ms)
+  expect marked_rooms(tab) == second_marks and tab.is_visible("1 of 1 leaks patched")
+  wait(600ms)
+  expect marked_rooms(tab) == [] and tab.is_visible("1 of 3 leaks patched")
+}
+
+// ## Starting and leaving
+
+const question = "Leave this station?"
+
+fn has_just_begun(tab: BrowserTab, kind: Str) -> Bool {
+  tab.count(css("dialog")) == 0
+    and heading(tab).starts_with(kind)
+    and heading(tab).ends_with(" 0:00")
+}
+
+test "an address opens a storm from 0 to 9999 even if it names a station, and ignores any other" {
+  set_time_limit(12m)
+  for (address, title) in [
+    ("/?storm=0", "Storm 0"),
+    ("/?station=8&storm=9999", "Storm 9999"),
+    ("/?storm=x&station=8", "Station 8"),
+  ] {
+    tab = open_station(address: address)
+    expect heading(tab) == "{title} · 0:00" and not is_watching(tab)
+    tab.close()
+  }
+
+  for address in ["/?storm=10000", "/?storm=x", "/?storm=-1", "/?storm="] {
+    tab = open_station(address: address)
+    expect has_just_begun(tab, "Station") and is_watching(tab) and tab.count(css(".wave")) == 0
+    tab.close()
+  }
+}
+
+test "Storm and T start a storm, and leave Watch as it was" {
+  set_time_limit(12m)
+  was_watching = each(false, true)
+  tab = open_station(address: if was_watching { "/" } else { "/?station=7" })
+  tab.click("Storm")
+  expect has_just_begun(tab, "Storm") and is_watching(tab) == was_watching
+  first = heading(tab)
+  tab.press("t")
+  expect has_just_begun(tab, "Storm") and heading(tab) != first and is_watching(tab) == was_watching
+}
+
+test "N leaves a storm at once before its first strike, or with Watch on" {
+  set_time_limit(12m)
+  is_watched = each(false, true)
+  tab = open_storm()
+  wait_until(tab, if is_watched { "0:21" } else { "0:10" })
+  if is_watched { tab.click("Watch") }
+  tab.press("n")
+  expect has_just_begun(tab, "Station") and marked_rooms(tab) == []
+}
+
+test "after a strike, every way of leaving asks first, and the storm waits for the answer" {
+  set_time_limit(12m)
+  tab = open_storm()
+  wait_until(tab, "0:25")
+  for key in ["n", "t"] {
+    tab.press(key)
+    expect tab.is_visible(question)
+    tab.press("escape")
+  }
+
+  // It still asks between waves, when every hole so far is patched.
+  patch_wave(tab, 1)
+  tab.click("Storm")
+  expect tab.is_visible(question)
+  wait(22s)
+  tab.click("Stay")
+  expect tab.is_visible("Strike in 20 s") and tab.is_visible("1 of 1 leaks patched")
+
+  tab.click("New station")
+  tab.click("Leave")
+  expect has_just_begun(tab, "Station")
+}
+
+test "on an ordinary station that's under way, T asks, and Leave starts a storm" {
+  set_time_limit(12m)
+  tab = open_station()
+  touch(tab, Station(7).leaks[3].wall.center())
+  expect becomes_true(10s, () => tab.is_visible("1 of 4 leaks patched"))
+  tab.press("t")
+  expect tab.is_visible(question)
+  tab.click("Leave")
+  expect has_just_begun(tab, "Storm") and tab.is_visible("Wave 1 of 4")
+}
