@@ -176,6 +176,9 @@ dialog footer {
 .score, .question { text-align: center; }
 .score p { margin: 6px 0; }
 .score .figure { font-size: 48px; font-weight: 700; line-height: 1.2; color: var(--mended); }
+.waves { display: flex; flex-wrap: wrap; justify-content: center; gap: 4px 18px; margin: 12px 0 0; font-size: 13px; }
+.waves dt { color: var(--dim); font-weight: 400; }
+.waves dd { margin: 0; color: var(--space); font-weight: 600; }
 .help { width: min(600px, 100vw - 24px); max-width: none; }
 .help h2 { outline: none; }
 .help li { margin-block: 6px; color: var(--dim); }

@@ -14,7 +14,7 @@ import ./session
 import ./viewport { Bars }
 import ./words
 
-// Nothing is stored but the best, and only by way of `judge`, whose claims say when.
+// Nothing is stored but the bests, and only by way of `judge`, whose claims say when.
 claim never uses Storage.set except [session.keep_best]
 claim never uses session.keep_best except [session.judge]
 
@@ -74,7 +74,7 @@ view Page() {
       on.wheel={input.turn_wheel(event)}
     ></canvas>
     if @has_gpu == false { <p class="no-gpu">"This page needs WebGPU."</p> } else { <Instruments/> }
-    if session.outcome is some(outcome) { <dialogs.Score outcome={outcome}/> }
+    if session.ending is some(ending) { <dialogs.Score ending={ending}/> }
     if session.pause == :help { <dialogs.Help/> }
     if session.pause is some(:question(next)) { <dialogs.Question next={next}/> }
     <toasts.ToastList/>

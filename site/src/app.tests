@@ -512,6 +512,7 @@ test "left to watch, the caretaker saves the station and moves on to another" {
 test "patching every leak gives a score, which is the air that's left" {
   set_time_limit(12m)
   tab = open_station()
+  tab.store(:local, "best_in_storms", "999")
   patch_every_leak(tab)
   expect tab.count(css(".score")) == 0
   expect becomes_true(30s, () => tab.is_visible("Station 7 is airtight"))
@@ -520,6 +521,7 @@ test "patching every leak gives a score, which is the air that's left" {
   expect tab.has_text(css(".score"), "You saved {left * 100 / 1216}.")
   expect tab.is_visible("That's your best yet.")
     and tab.stored(:local, "best") == "{left * 1000 / 1216}"
+  expect tab.stored(:local, "best_in_storms") == "999" and tab.count(css(".waves")) == 0
 
   // The last patch's toast covers the hint for a few seconds.
   expect tab.is_visible("Patched a leak in the Quarters.")

@@ -1,36 +1,66 @@
-// The score at the end of a game, the question before one is left, and the page of help.
+// How a game has ended, the question before one is left, and the page of help.
 import widgets/dialog { AlertDialog, Dialog }
 import widgets/shortcuts
 import ./game { Kind }
 import ./input
-import ./outcome { Outcome }
+import ./outcome { Ending, Outcome }
 import ./session
 import ./words
 
-pub view Score(outcome: Outcome) {
+pub view Score(ending: Ending) {
   readings = session.readings
 
-  <Dialog class="score" aria-label="Score" on.close={session.dismiss_outcome()}>
-    <h2>"Station {readings.number} is airtight"</h2>
-    <p class="figure">"{outcome.score.with_commas()} kg"</p>
-    <p>
-      "You saved {words.percent(outcome.share)} of the air, and patched {readings.leaks} leaks in {words.clock(readings.seconds)}."
-    </p>
-    <p class="muted">
-      match outcome.standing {
-        :helped => "The caretaker did some of it alone, so it can't be your best."
-        :best => "That's your best yet."
-        :behind(best) => "Your best is {words.percent(best)}."
+  <Dialog
+    class="score"
+    aria-label={if ending is :lost { "Storm lost" } else { "Score" }}
+    on.close={session.dismiss_ending()}
+  >
+    match ending {
+      :scored(outcome) => <Saved outcome={outcome}/>
+      :lost => {
+        <h2>"Storm {readings.number} is lost"</h2>
+        <p>
+          "More than half of the air had gone to space by {words.clock(readings.seconds)}, so there's no score."
+        </p>
       }
-    </p>
+    }
+    if readings.weather is some(weather) {
+      <dl class="waves" aria-label="Air lost through each wave's holes">
+        for k, kilograms in weather.losses key k {
+          <div><dt>"Wave {k + 1}"</dt><dd>"{kilograms} kg lost"</dd></div>
+        }
+      </dl>
+    }
     <footer>
-      <button class="ghost" on.click={session.dismiss_outcome()}>"Look around"</button>
+      <button class="ghost" on.click={session.dismiss_ending()}>"Look around"</button>
       <button on.click={session.start(readings.kind, readings.number)}>"Try it again"</button>
       <button class="primary" autofocus on.click={session.start_another(readings.kind)}>
         "Next {readings.kind.name}"
       </button>
     </footer>
   </Dialog>
+}
+
+view Saved(outcome: Outcome) {
+  readings = session.readings
+  (state, best) = if readings.kind == :storm {
+    ("weathered", "best in a storm")
+  } else {
+    ("airtight", "best")
+  }
+
+  <h2>"{readings.kind.title} {readings.number} is {state}"</h2>
+  <p class="figure">"{outcome.score.with_commas()} kg"</p>
+  <p>
+    "You saved {words.percent(outcome.share)} of the air, and patched {readings.leaks} leaks in {words.clock(readings.seconds)}."
+  </p>
+  <p class="muted">
+    match outcome.standing {
+      :helped => "The caretaker did some of it alone, so it can't be your best."
+      :best => "That's your {best} yet."
+      :behind(share) => "Your {best} is {words.percent(share)}."
+    }
+  </p>
 }
 
 pub view Question(next: Kind) {

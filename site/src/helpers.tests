@@ -94,7 +94,9 @@ pub fn patch_wave(tab: BrowserTab, wave: Size) {
   }
 }
 
-pub fn marked_rooms(tab: BrowserTab) -> List<Text> { tab.texts(css(`.gauges b:has([aria-label="Marked"])`)) }
+pub fn marked_rooms(tab: BrowserTab) -> List<Text> {
+  tab.texts(css(`.gauges b:has([aria-label="Marked"])`))
+}
 
 // Waits until the page's clock gets to a time, such as "0:19".
 pub fn wait_until(tab: BrowserTab, time: Str) {

@@ -7,6 +7,9 @@ pub data Outcome { score: Int, share: Int, standing: Standing }
 
 pub type Standing = best | behind(best: Int) | helped
 
+// A storm that's lost has no score.
+pub type Ending = scored(Outcome) | lost
+
 // `was_helped` is whether the autopilot patched any of the leaks.
 pub fn Outcome.of(tally: Tally, best: Int, was_helped: Bool) -> Outcome {
   claim result.score == tally.rooms + tally.tanks

@@ -112,7 +112,9 @@ pub view Hint() {
     and not route.can_pass(session.game.station.air, number)
 
   <p class="hint" class.foremost={@is_at_another_refusal}>
-    if input.hovered is some(target) {
+    if session.readings.is_lost {
+      "The storm is lost. More than half of the air has gone to space."
+    } else if input.hovered is some(target) {
       {words.hint(session.game, target)}
     } else if session.intent is some(intent) {
       "{words.narration(session.game.station, intent)} "

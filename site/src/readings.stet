@@ -35,6 +35,7 @@ pub data Readings {
   gauges: List<Gauge>,
   weather: Weather?,
   has_ended: Bool,
+  is_lost: Bool,
 }
 
 pub fn Readings.of(game: Game) -> Readings {
@@ -54,6 +55,7 @@ pub fn Readings.of(game: Game) -> Readings {
       losses: storm.losses(station),
     }),
     has_ended: game.has_ended(),
+    is_lost: game.is_lost(),
   }
 }
 

@@ -8,7 +8,7 @@ import ./advice { Advice }
 import ./air { Setting }
 import ./autopilot { Autopilot }
 import ./game { Event, Game, Kind }
-import ./outcome { Outcome }
+import ./outcome { Ending, Outcome }
 import ./readings { Readings }
 import ./route
 import ./target { Target }
@@ -22,7 +22,8 @@ const ticks_between_readings = 15
 
 const last_number = 9999
 
-// Each function that changes or replaces the game claims not to during a pause.
+// Each function that changes or replaces the game claims not to during a pause, and each one that
+// changes it claims not to once it's lost.
 pub var game = if named(:storm) is some(number) {
   Game.in_storm(number)
 } else {
@@ -40,11 +41,13 @@ var pilot: Autopilot? = if Kind.all.all(kind => named(kind) is none) { Autopilot
 pub live intent = @pilot?.intent
 pub live is_watching = @pilot is not none
 
-// The best share of a station's air that the player has saved, in thousandths.
+// The best share of a station's air that the player has saved, in thousandths. Storms have their
+// own.
 live best = storage.slot("best", 0)
+live best_in_storms = storage.slot("best_in_storms", 0)
 
-// The game that the player has just finished, until they've seen its score.
-pub var outcome: Outcome? = none
+// How the game has just ended, until the player has seen that.
+pub var ending: Ending? = none
 
 // The station waits while the help is open, and while the player is asked whether to leave it.
 pub type Pause = help | question(next: Kind)
@@ -106,9 +109,9 @@ pub fn start(kind: Kind, number: Size) {
   if @pause is not none { return }
   @game = if kind == :storm { Game.in_storm(number) } else { Game(number) }
   @round += 1
-  show_outcome.stop()
+  show_ending.stop()
   withdraw_advice()
-  (@chosen_room, @outcome) = (0, none)
+  (@chosen_room, @ending) = (0, none)
   @viewport = Viewport { window: @viewport.window, bars: @viewport.bars }
   if @is_watching { @pilot = Autopilot() }
   read_instruments()
@@ -120,11 +123,11 @@ pub fn watch(is_on: Bool) {
 
 // Moves the game on, and returns what happened. A hidden tab gets no frames, so the gap is limited.
 pub fn advance(milliseconds: F64) -> List<Event> {
-  claim if old @pause is not none { identical(@game, old @game) }
+  claim if old (@pause is not none or @game.is_lost()) { identical(@game, old @game) }
 
-  if @pause is not none { return [] }
+  if is_stopped() { return [] }
   @unspent += min(milliseconds, 100.0)
-  while @unspent >= tick_milliseconds {
+  while @unspent >= tick_milliseconds and not @game.is_lost() {
     if edit @pilot is some(pilot) { pilot.tick(edit @game) }
     @game.tick()
     @seconds += tick_milliseconds / 1000.0
@@ -137,43 +140,59 @@ pub fn advance(milliseconds: F64) -> List<Event> {
   for event in events { announce(event) }
   if events.any(event => event is :warned | :struck | :lost) { read_instruments() }
   if events.any(event => event is :patched(_)) { note_patch() }
+  if events.has(:lost) { note_loss() }
   events
 }
 
+fn is_stopped() -> Bool { @pause is not none or @game.is_lost() }
+
+// An ordinary station that's being watched gets no dialog.
 fn note_patch() {
-  if not @is_watching and judge(@game, @best.value) is some(finished) { show_outcome(finished) }
+  if @is_watching and @game.kind() == :station { return }
+  to_beat = if @game.kind() == :storm { @best_in_storms.value } else { @best.value }
+  if judge(@game, to_beat) is some(finished) { show_ending(:scored(finished)) }
+}
+
+fn note_loss() {
+  withdraw_advice()
+  show_ending(:lost)
 }
 
 // Gives a finished game its outcome, and keeps it if it's the best.
 fn judge(played: Game, to_beat: Int) -> Outcome? {
   claim result?.score == played.score()
-  claim before keep_best(share) {
-    played.station.is_airtight() and not played.was_helped and share > to_beat
+  claim before keep_best(kind, share) {
+    played.station.is_airtight()
+      and not played.was_helped
+      and share > to_beat
+      and (kind == :storm) == (played.storm is not none)
   }
 
   // What's kept is the score, in thousandths of the supply.
-  claim before keep_best(share) {
+  claim before keep_best(_, share) {
     played.score() is some(score) and share == score * 1000 / played.station.air.tally().supply()
   }
 
   if played.score() is none { return none }
   finished = Outcome.of(played.station.air.tally(), to_beat, played.was_helped)
-  if finished.standing == :best { keep_best(finished.share) }
+  if finished.standing == :best { keep_best(played.kind(), finished.share) }
   finished
 }
 
-fn keep_best(share: Int) { @best.set(share) }
+fn keep_best(kind: Kind, share: Int) {
+  if kind == :storm { @best_in_storms.set(share) } else { @best.set(share) }
+}
 
 // It waits a moment, so that the last patch can be seen going on.
-action show_outcome(finished: Outcome) {
+action show_ending(how: Ending) {
   restart if running
 
   await sleep(1500ms)
   await until @pause is none
-  @outcome = finished
+  @ending = how
 }
 
-pub fn dismiss_outcome() { @outcome = none }
+pub fn dismiss_ending() { @ending = none }
 
 pub fn show_help() { @pause = :help }
 
@@ -238,12 +257,12 @@ pub fn look(motion: Motion) { @viewport.follow(motion) }
 
 // ## Orders
 // Any of these takes over from the autopilot. A dialog doesn't stop a press that began before it
-// opened, so they have to check for one.
+// opened, so they have to check for one. In a storm that's lost, they do nothing.
 
 pub fn touch(target: Target) {
-  claim if old @pause is not none { identical(@game, old @game) }
+  claim if old (@pause is not none or @game.is_lost()) { identical(@game, old @game) }
 
-  if @pause is not none { return }
+  if is_stopped() { return }
   watch(false)
   @game.act_on(target)
   @chosen_room = target.room() else @chosen_room
@@ -251,9 +270,9 @@ pub fn touch(target: Target) {
 }
 
 pub fn toggle_seal() {
-  claim if old @pause is not none { identical(@game, old @game) }
+  claim if old (@pause is not none or @game.is_lost()) { identical(@game, old @game) }
 
-  if @pause is not none { return }
+  if is_stopped() { return }
   watch(false)
   if @readings.gauges[@chosen_room].is_shut {
     @game.unseal(@chosen_room)
@@ -265,9 +284,9 @@ pub fn toggle_seal() {
 }
 
 pub fn toggle_pump(setting: Setting) {
-  claim if old @pause is not none { identical(@game, old @game) }
+  claim if old (@pause is not none or @game.is_lost()) { identical(@game, old @game) }
 
-  if @pause is not none { return }
+  if is_stopped() { return }
   watch(false)
   is_on = @game.station.air.pumps[@chosen_room].setting == setting
   @game.set_pump(@chosen_room, if is_on { :off } else { setting })

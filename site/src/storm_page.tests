@@ -173,3 +173,100 @@ test "on an ordinary station that's under way, T asks, and Leave starts a storm"
   tab.click("Leave")
   expect has_just_begun(tab, "Storm") and tab.is_visible("Wave 1 of 4")
 }
+
+// ## Endings
+
+fn bests(tab: BrowserTab) -> (Text?, Text?) {
+  (tab.stored(:local, "best"), tab.stored(:local, "best_in_storms"))
+}
+
+fn losses(tab: BrowserTab) -> List<Int> {
+  tab.texts(css(".waves dd")).filter_map(text => text.replace(" kg lost", "").to_int())
+}
+
+fn instruments(tab: BrowserTab) -> List<Text> {
+  tab.texts(css(`hgroup p, .ledger dd, .progress, .gauges li, .room [aria-pressed="true"]`))
+}
+
+test "a storm that's left alone is lost before its fourth warning, and then nothing moves" {
+  set_time_limit(30m)
+  tab = open_storm()
+  for (pause, time, leaks) in [(19s, "0:20", 1), (79s, "1:40", 3), (79s, "3:00", 6)] {
+    wait(pause)
+    if leaks == 3 { expect marked_rooms(tab) == second_marks }
+    expect becomes_true(2s, () => tab.is_visible("0 of {leaks} leaks patched"))
+    expect heading(tab) == "Storm 7 · {time}"
+  }
+
+  expect becomes_true(59s, () => tab.is_visible("Storm 7 is lost"))
+  expect tab.is_visible("Wave 3 of 4") and space(tab) == 652 and tab.count(css(".figure")) == 0
+  expect tab.texts(css(".waves dt")) == ["Wave 1", "Wave 2", "Wave 3"]
+  expect losses(tab).sum() == 652 and bests(tab) == (none, none)
+  expect tab.texts(css("dialog button")) == ["Look around", "Try it again", "Next storm"]
+
+  tab.click("Look around")
+  before = instruments(tab)
+  for key in ["s", "p"] { tab.press(key) }
+  touch(tab, Station.intact(7).deck.pump_tile(cupola).center())
+  wait(30s)
+  expect instruments(tab) == before and tab.has_text(css(".hint"), "The storm is lost.")
+
+  tab.click("Watch")
+  wait(11500ms)
+  expect instruments(tab) == before
+  expect becomes_true(1s, () => has_just_begun(tab, "Storm"))
+}
+
+test "a storm that's weathered unaided sets a best for storms, and leaves the ordinary best" {
+  set_time_limit(30m)
+  tab = open_storm()
+  tab.store(:local, "best", "900")
+  for wave in 1..=4 {
+    expect tab.count(css("dialog")) == 0 and bests(tab) == (some("900"), none)
+    patch_wave(tab, wave)
+  }
+
+  expect becomes_true(2s, () => tab.is_visible("Storm 7 is weathered"))
+  left = 1303 - space(tab)
+  expect left < 1303 * 9 / 10 and tab.texts(css(".figure")) == ["{left.with_commas()} kg"]
+  expect tab.is_visible("10 of 10 leaks patched")
+    and tab.is_visible("That's your best in a storm yet.")
+  expect losses(tab).size == 4 and losses(tab).sum() == space(tab)
+  expect bests(tab) == (some("900"), some("{left * 1000 / 1303}"))
+
+  tab.click("Try it again")
+  expect heading(tab) == "Storm 7 · 0:00" and marked_rooms(tab) == ["Greenhouse", "Cupola"]
+}
+
+test "a storm in which the autopilot patched the first hole changes neither best" {
+  set_time_limit(30m)
+  tab = open_storm()
+  tab.store(:local, "best", "900")
+  wait(20s)
+  tab.click("Watch")
+  expect becomes_true(40s, () => tab.is_visible("1 of 1 leaks patched"))
+
+  // This takes over, and opens the Cupola, which the autopilot has sealed.
+  tab.click("Seal")
+  for wave in 2..=4 { patch_wave(tab, wave) }
+  expect becomes_true(2s, () => tab.is_visible("Storm 7 is weathered"))
+  expect tab.has_text(css("dialog"), "can't be your best") and bests(tab) == (some("900"), none)
+
+  tab.click("Next storm")
+  expect has_just_begun(tab, "Storm") and heading(tab) != "Storm 7 · 0:00"
+}
+
+test "Watch weathers a storm, and starts another 12 seconds later" {
+  set_time_limit(30m)
+  tab = open_storm()
+  tab.click("Watch")
+  wait(15s)
+  expect tab.has_text(css(".hint"), "The caretaker is pumping out marked rooms.")
+  expect fallen_rooms(tab).size == 2
+
+  wait(3m)
+  expect becomes_true(2m, () => tab.is_visible("10 of 10 leaks patched"))
+  wait(11500ms)
+  expect tab.is_visible("Storm 7 is weathered") and bests(tab) == (none, none)
+  expect becomes_true(1s, () => has_just_begun(tab, "Storm")) and is_watching(tab)
+}
