@@ -88,7 +88,8 @@ canvas.aiming { cursor: pointer; }
 .gauges small { font-size: 9px; color: inherit; opacity: 0.7; }
 .gauges .chosen b { opacity: 1; color: #fff; }
 .gauges .marked b { opacity: 1; color: var(--alarm); }
-.gauges .marked svg { display: inline; width: 12px; height: 12px; margin-right: 3px; vertical-align: -2px; }
+.gauges .marked i { position: absolute; bottom: 100%; left: calc(50% - 7px); }
+.gauges .marked svg { display: block; width: 14px; height: 14px; filter: drop-shadow(0 0 2px #000); }
 .gauges .falling span { color: #ffcf8a; }
 .gauges .falling span::before { content: "▾"; margin-right: 2px; }
 
@@ -115,7 +116,7 @@ canvas.aiming { cursor: pointer; }
   padding: 8px 14px;
   white-space: nowrap;
 }
-.progress.stormy { display: grid; gap: 0; padding-block: 2px; line-height: 1.25; }
+.progress.stormy { display: grid; gap: 0; padding-block: 6px; line-height: 1.25; }
 .wave strong { margin-left: 6px; color: var(--alarm); }
 .leaks { display: flex; gap: 5px; }
 .leaks i { width: 9px; height: 9px; border: 1.5px solid var(--space); border-radius: 50%; }
@@ -162,7 +163,7 @@ canvas.aiming { cursor: pointer; }
 .toast:not([data-kind="warning"]):has(~ .toast:not([data-kind="warning"])),
 .toast button { display: none; }
 main:has(.toast) .hint:not(.foremost),
-main:has(.foremost, .help, .question) .toasts { visibility: hidden; }
+main:has(.foremost, .help, .question, .waves) .toasts { visibility: hidden; }
 
 dialog { border: 1px solid var(--edge); background: rgb(9 14 28 / 0.94); user-select: text; }
 dialog::backdrop { background: rgb(2 3 10 / 0.35); backdrop-filter: none; }
@@ -176,7 +177,14 @@ dialog footer {
 .score, .question { text-align: center; }
 .score p { margin: 6px 0; }
 .score .figure { font-size: 48px; font-weight: 700; line-height: 1.2; color: var(--mended); }
-.waves { display: flex; flex-wrap: wrap; justify-content: center; gap: 4px 18px; margin: 12px 0 0; font-size: 13px; }
+.waves {
+  display: flex;
+  flex-wrap: wrap;
+  justify-content: space-evenly;
+  gap: 4px 8px;
+  margin: 12px 0 0;
+  font-size: 13px;
+}
 .waves dt { color: var(--dim); font-weight: 400; }
 .waves dd { margin: 0; color: var(--space); font-weight: 600; }
 .help { width: min(600px, 100vw - 24px); max-width: none; }
@@ -194,6 +202,7 @@ dialog footer {
 @media (max-width: 1100px) {
   .bottom { grid-template: calc(1lh + 10px) / auto 1fr; gap: 4px; padding: 6px; font-size: 12px; }
   .hint { grid-area: 1 / 1 / 2 / 3; justify-self: center; padding: 4px 12px; }
+  .progress.stormy { padding-block: 1px; }
 }
 
 /* At these widths, the menu's words would crowd the title. */
@@ -222,7 +231,7 @@ dialog footer {
     border: 0;
     background: none;
   }
-  .progress.stormy { display: flex; gap: 10px; line-height: inherit; }
+  .progress.stormy { display: flex; top: 81px; gap: 10px; padding-block: 0; }
   .room { justify-self: center; }
   .gauges li { font-size: 10px; line-height: 12px; }
   .gauges b { font-size: 8px; }

@@ -100,6 +100,24 @@ pub view Help() {
         "It has over 20 kPa across it. Going in or coming out, seal the rooms on both sides and pump both out. If the tanks fill first, refill both instead. The hatch says when one room is enough."
       </li>
     </ol>
+    <h3>"Storms"</h3>
+    <p class="muted">
+      "In a storm, the station starts sound, and four waves of debris strike it. Patch every hole after the fourth to weather it. It's lost if more than half of the air goes to space."
+    </p>
+    <ul>
+      <li>
+        <b>"Watch for the stripes. "</b>
+        "Each wave marks some rooms for 20 seconds, and then holes all but one of them. The next warning comes once every hole is patched, or after 60 seconds."
+      </li>
+      <li>
+        <b>"Seal the marked rooms, and pump them out. "</b>
+        "Above 20 kPa, a room's own air tears its hole wide. Otherwise it only gets a pinhole. The tanks take two rooms or so."
+      </li>
+      <li>
+        <b>"An empty room has no draft to follow. "</b>
+        "Refill it after the strike to find its hole, which stays small."
+      </li>
+    </ul>
     <p class="muted">
       "Scroll or pinch to zoom, and drag to pan. The air waits while you read this."
     </p>

@@ -1,6 +1,7 @@
 // Helpers for the tests that open the page. They use a small window, and mostly station 7.
 import shading { Vec2, vec2 }
 import test_tabs { BrowserTab, TestColor, becomes_true, css, open_blank_tab, wait }
+import ./plan { Module }
 import ./station { Leak, Station }
 import ./storm { Storm }
 import ./viewport { Bars, Viewport }
@@ -96,6 +97,17 @@ pub fn patch_wave(tab: BrowserTab, wave: Size) {
 
 pub fn marked_rooms(tab: BrowserTab) -> List<Text> {
   tab.texts(css(`.gauges b:has([aria-label="Marked"])`))
+}
+
+// Whether there are both yellow stripes and dark ones just outside the top right of a room's hull.
+pub fn is_striped(tab: BrowserTab, module: Module) -> Bool {
+  body = module.body
+  corner = body.center + (body.half - body.corner) * vec2(1, -1)
+  seen = List.filled_by(12, k => {
+    color(tab, corner + shading.direction(-0.45 - F32(k) * 0.06) * (body.corner + 1.35))
+  })
+
+  seen.any(it => it.r > 170 and it.g > 150 and it.b < 110) and seen.any(it => it.r < 130)
 }
 
 // Waits until the page's clock gets to a time, such as "0:19".

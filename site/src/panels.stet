@@ -34,6 +34,7 @@ pub view Progress() {
         <span>"Wave {weather.wave} of {storm.wave_count}"</span>
         if weather.seconds_left is some(seconds) { " " <strong>"Strike in {seconds} s"</strong> }
       </span>
+      " "
     } else {
       <span class="leaks">
         for k in 0..readings.leaks { <i class.patched={k < readings.patched}></i> }

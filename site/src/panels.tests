@@ -168,3 +168,42 @@ test "the station stays put even for a hatch's advice, which may lie over it" wi
     }
   }
 }
+
+test "in any window, a storm's marks and seconds can be seen, and its waves don't move the station"
+    with test_tabs {
+  set_time_limit(30m)
+  tab = open_station(address: "/?storm=7", has_touch_screen: each(false, true))
+  here = Station.intact(7)
+  at_first = drawn_in_each_window(tab, here)
+  for wave in 1..=3 {
+    tab.resize(800, 560)
+    helpers.patch_wave(tab, wave)
+  }
+
+  // A patch's toast, or a strike's, takes the place of the hint for a few seconds.
+  wait(5s)
+  expect drawn_in_each_window(tab, here) == at_first
+  for (width, height) in windows {
+    tab.resize(width, height)
+    wait(100ms)
+    expect tab.is_visible("Wave 4 of 4") and tab.has_text(css(".wave strong"), "Strike in ")
+    marks = tab.bounding_boxes(css(`[aria-label="Marked"]`))
+    expect marks.size == 5 and marks.all(mark => mark.width > 10.0 and panels_over(tab, mark) == [])
+
+    for panel in [tab.bounding_box(css(".progress")), tab.bounding_box(css(".top nav"))] {
+      expect panel.x >= 0.0 and panel.x + panel.width <= F64(width)
+      expect panels_over(tab, panel) == [panel]
+    }
+
+    expect not tab.overflows_horizontally(css("h1"))
+    if (width, height) is (360, 640) | (800, 390) {
+      helpers.draw(tab)
+      expect here.deck.plan.modules.count(module => helpers.is_striped(tab, module)) == 5
+    }
+  }
+
+  tab.resize(800, 560)
+  expect becomes_true(21s, () => tab.is_visible("6 of 10 leaks patched"))
+  wait(5s)
+  expect drawn_in_each_window(tab, here) == at_first
+}

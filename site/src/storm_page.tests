@@ -1,8 +1,12 @@
 // Storms, as they're played through the page. Storm 7's first wave marks the Greenhouse and the
 // Cupola, and strikes the Cupola.
+import shading { vec2 }
 import test_tabs { BrowserTab, becomes_true, css, wait }
 import ./station { Station }
-import ./helpers { marked_rooms, open_station, open_storm, patch_wave, touch, wait_until }
+import ./helpers {
+  brightness, color, colors_around, draw, hue, is_striped, marked_rooms, open_station, open_storm,
+  patch_wave, touch, wait_until,
+}
 
 with test_tabs
 
@@ -88,6 +92,50 @@ test "the first patch brings the second warning and no score, and that waits for
   expect marked_rooms(tab) == second_marks and tab.is_visible("1 of 1 leaks patched")
   wait(600ms)
   expect marked_rooms(tab) == [] and tab.is_visible("1 of 3 leaks patched")
+}
+
+// How many of the pixels along a line across the open sky, at the station's top left, are bright.
+fn bright_sky(tab: BrowserTab) -> Int {
+  List.filled_by(100, k => color(tab, vec2(2, F32(k) * 0.14))).count(seen => brightness(seen) > 150)
+}
+
+test "marked rooms are striped until debris streaks past, and its hole starts without frost" {
+  set_time_limit(12m)
+  (tab, modules) = (open_storm(), Station.intact(7).deck.plan.modules)
+  wait(19s)
+  draw(tab)
+  for room, module in modules {
+    expect is_striped(tab, module) == [greenhouse, cupola].has(room)
+  }
+
+  expect bright_sky(tab) == 0
+
+  wait(1200ms)
+  draw(tab)
+  expect bright_sky(tab) > 0
+
+  wall = helpers.storm_leaks()[0].wall
+  inside = wall.center() - wall.side.direction() * 0.7
+  wait(2s)
+  draw(tab)
+  expect bright_sky(tab) == 0 and not modules.any(module => is_striped(tab, module))
+  expect colors_around(tab, inside, 0.3).all(seen => brightness(seen) < 90)
+
+  wait(35s)
+  draw(tab)
+  expect colors_around(tab, inside, 0.3).count(seen => brightness(seen) > 130) > 12
+
+  patch_wave(tab, 1)
+  draw(tab)
+  expect hue(color(tab, wall.center() + wall.side.direction().perpendicular() * 0.4)) == :orange
+}
+
+test "the help explains storms, and that an empty room has no draft" {
+  set_time_limit(12m)
+  tab = open_storm()
+  tab.press("?")
+  expect tab.has_text(css(".help"), "four waves of debris")
+  expect tab.has_text(css(".help"), "An empty room has no draft to follow.")
 }
 
 // ## Starting and leaving

@@ -2,30 +2,29 @@
 import math { pi }
 import shading { Quad, Rgba, Vec2, exp, noise, rgb, saturate, sin, smoothstep, sqrt, vec2 }
 import ../room { kilogram }
-import ../station { Station }
+import ../station { Leak, Station }
 import ../tiles { box_distance }
 import ./figure { Figure }
 import ./light { Light, repeated }
 
 const widest: F32 = 2.6
 
-// The breach had been leaking for a while before the game began.
+// An ordinary station's breach had been leaking for a while before the game began.
 const head_start: F32 = 45
 
 // `lost` is how many kilograms have gone through the hole, and `mended` is how many seconds it has
 // been patched for.
 pub data Scar { at: Vec2, inward: Vec2, lost: F32 = 0, mended: F32 = 0 }
 
-pub fn scars(station: Station) -> List<Scar> {
-  station.leaks.map(leak => {
-    at = leak.wall.center()
-    Scar { at, inward: station.deck.plan.modules[leak.room].outward(at) * -1.0 }
-  })
+pub fn Scar.of(station: Station, leak: Leak) -> Scar {
+  at = leak.wall.center()
+  Scar { at, inward: station.deck.plan.modules[leak.room].outward(at) * -1.0 }
 }
 
 pub fn Scar.follow(edit self, station: Station, leak: Size, seconds: F32) {
   hole = station.hole(station.leaks[leak])
-  @lost = F32(hole.lost) / F32(kilogram) + (if leak == 0 { head_start } else { 0 })
+  is_breach = leak == 0 and station.leaks[leak].wave is none
+  @lost = F32(hole.lost) / F32(kilogram) + (if is_breach { head_start } else { 0 })
   if hole.is_patched { @mended += seconds }
 }
 

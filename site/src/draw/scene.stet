@@ -6,6 +6,7 @@ import shading { Vec2, black, transparent, vec2 }
 import ../draft
 import ../game { Event, Game }
 import ../viewport { Viewport }
+import ./debris
 import ./figure { Figure }
 import ./film
 import ./frost { Scar }
@@ -40,7 +41,7 @@ pub fn Scene.new(game: Game, time: F32) -> Scene {
     outriggers: Buffer.of(outriggers.outriggers(game.station.deck.plan)),
     doors: hatches.doors(game.station),
     fans: pumps.fans(game.station),
-    scars: frost.scars(game.station),
+    scars: game.station.leaks.map(leak => Scar.of(game.station, leak)),
     time,
   }
 }
@@ -56,6 +57,7 @@ pub fn Scene.follow(edit self, game: Game, events: [Event], time: F32) {
 
   for k, edit door in @doors { door.follow(game.station, k, seconds) }
   for k, edit fan in @fans { fan.follow(game.station, k, seconds) }
+  for leak in game.station.leaks[@scars.size..] { @scars.push(Scar.of(game.station, leak)) }
   for k, edit scar in @scars { scar.follow(game.station, k, seconds) }
   currents = Buffer.of(draft.currents(game.station))
   @mist.step(currents, @time, seconds)
@@ -80,6 +82,7 @@ pub fn Scene.draw(self, canvas: HTMLCanvasElement, game: Game, viewport: Viewpor
     @draw_inside(edit pass, game, light)
     @draw_hull(edit pass, game, light)
     draw_caretaker(edit pass, game, aim, light)
+    draw_storm(edit pass, game, light)
   })
 
   glow = film.bloom(edit frame, picture)
@@ -174,5 +177,21 @@ fn draw_caretaker(edit pass: RenderPass, game: Game, aim: Vec2?, light: Light) {
     :alpha,
     ring => ring.quad(),
     (pixel, ring) => ring.color_at(pixel.position_2d(), light),
+  )
+}
+
+fn draw_storm(edit pass: RenderPass, game: Game, light: Light) {
+  if game.storm is none { return }
+  pass.draw_quads(
+    Buffer.of(debris.hazards(game)),
+    :alpha,
+    hazard => hazard.quad(),
+    (pixel, hazard) => hazard.color_at(pixel.position_2d(), light),
+  )
+  pass.draw_quads(
+    Buffer.of(debris.streaks(game)),
+    :add,
+    streak => streak.quad(),
+    (pixel, streak) => streak.color_at(pixel.position_2d(), light),
   )
 }
