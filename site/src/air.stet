@@ -206,6 +206,17 @@ pub spec fn Air.has_only_worked_hatches_since(self, before: Air) -> Bool {
     and @opened_safely_since(before)
 }
 
+// Whether all that has happened is that new holes were made, which have let nothing out yet.
+pub spec fn Air.has_only_been_holed_since(self, before: Air) -> Bool {
+  (@hatches, @pumps, @tanks, @space, @supply)
+      == (before.hatches, before.pumps, before.tanks, before.space, before.supply)
+    and @has_kept_the_holes_of(before)
+    and not @was_patched_since(before)
+    and every k, room in before.rooms {
+      @rooms[k].cells == room.cells and @rooms[k].lost() == room.lost()
+    }
+}
+
 // The tanks start with `reserve` in them, and can take `headroom` more.
 pub fn Air.new(
   take rooms: List<Room>,
@@ -278,6 +289,7 @@ pub fn Air.patch(edit self, room: Size, hole: Size) {
 pub fn Air.puncture(edit self, room: Size, cell: Size, bore: Bore) {
   claim @rooms[room].holes == old @rooms[room].holes + [Hole { cell, bore }]
   claim every k, other in old @rooms { k == room or @rooms[k] == other }
+  claim @has_only_been_holed_since(old self)
 
   @rooms[room].holes.push(Hole { cell, bore })
 }

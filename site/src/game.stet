@@ -1,6 +1,6 @@
 // One attempt at saving a station: what the player can ask for, and what happens as time passes.
 import shading { Vec2 }
-import ./air { Setting }
+import ./air { Air, Setting }
 import ./caretaker { Caretaker, girth }
 import ./room { kilogram, kilopascal }
 import ./route
@@ -84,8 +84,32 @@ pub type Game {
     identical(@errand, old @errand)
   }
   // A game is finished just when every hole is patched, unless a wave is to come or it's lost.
-  claim (@finished_at is not none) == @is_saved()
-  // Whatever is done after that, its time and the air aboard stay as they were, and so its score.
+  claim (@finished_at is not none) == is_saved(@station, @storm)
+  // A hole keeps its place and its size, and a patch never comes off.
+  claim every method { @station.air.has_kept_the_holes_of(old @station.air) }
+  // A hole only ever appears in a room that a storm has had marked for the last 20 seconds.
+  claim every method {
+    every k, room in old @station.air.rooms {
+      @station.air.rooms[k].holes.size == room.holes.size
+        or (old @marked_for(k) == some(20 * 60 - 1) and not @is_marked(k))
+    }
+  }
+  // That count is true. It starts at 0, and only a tick moves it, by one.
+  claim every pub method except [tick] { identical(@storm, old @storm) and @ticks == old @ticks }
+  // A game stays of its kind, and one that's lost stays lost, with as much air in space and no
+  // score.
+  claim every method { @kind() == old @kind() }
+  claim every pub method {
+    if old @is_lost() {
+      @is_lost()
+        and @finished_at is none
+        and @ticks == old @ticks
+        and @station.air.space == old @station.air.space
+        and identical(@storm, old @storm)
+    }
+  }
+  // Whatever is done once it's finished, its time and the air aboard stay as they were, and so its
+  // score.
   claim every method {
     if old @finished_at is not none {
       @finished_at == old @finished_at and @station.air.aboard() == old @station.air.aboard()
@@ -97,12 +121,16 @@ pub fn Game.kind(self) -> Kind {
 }
 
 pub fn Game.is_lost(self) -> Bool {
-  @storm is not none and 2 * @station.air.space > @station.air.supply
+  claim result == (@storm is not none and @station.air.space > @station.air.aboard())
+
+  @storm is not none and is_over_half_gone(@station.air)
 }
 
-fn Game.is_saved(self) -> Bool {
-  is_wave_to_come = @storm is some(weather) and weather.strikes() < storm.wave_count
-  @station.is_airtight() and not is_wave_to_come and not @is_lost()
+fn is_over_half_gone(air: Air) -> Bool { 2 * air.space > air.supply }
+
+fn is_saved(here: Station, in_storm: Storm?) -> Bool {
+  weather = in_storm else return here.is_airtight()
+  here.is_airtight() and weather.strikes() == storm.wave_count and not is_over_half_gone(here.air)
 }
 
 pub fn Game.has_ended(self) -> Bool { @finished_at is not none or @is_lost() }
@@ -121,6 +149,8 @@ pub fn Game.is_under_way(self) -> Bool {
 pub fn Game.is_marked(self, room: Size) -> Bool {
   @storm is some(weather) and weather.is_marked(room)
 }
+
+spec fn Game.marked_for(self, room: Size) -> Int? { @storm?.marked_for(room) }
 
 pub spec fn Game.is_on_autopilots_errand(self) -> Bool {
   @errand is some(errand) and errand.is_autopilots
@@ -150,6 +180,7 @@ pub fn Game.new(number: Size) -> Game {
 
 pub fn Game.in_storm(number: Size) -> Game {
   claim not result.was_helped and result.finished_at is none and result.station.is_airtight()
+  claim result.storm is some(weather) and weather.strikes() == 0 and weather.ticks == 0
 
   here = Station.intact(number)
   Game { caretaker: caretaker_in_the_hub(here), storm: Storm(number, here.deck), station: here }
@@ -287,6 +318,13 @@ pub fn Game.tick(edit self) {
   // With no errand, the caretaker holds no hatch open.
   claim old @is_lost() or @errand is not none or @caretaker.left_open is none
 
+  // A room's time as a marked one starts at 0, and goes up with the clock.
+  claim every room: Size {
+    if not @is_lost() and @marked_for(room) is some(ticks) {
+      ticks == 0 or old @marked_for(room) == some(ticks - 1)
+    }
+  }
+
   // Once a storm is lost, everything stops.
   claim if old @is_lost() { identical(self, old self) }
 
@@ -360,5 +398,5 @@ fn Game.finish_patch(edit self, errand: Errand) {
 
   @events.push(:patched(leak.room))
   if errand.is_autopilots { @was_helped = true }
-  if @is_saved() { @finished_at = @ticks }
+  if is_saved(@station, @storm) { @finished_at = @ticks }
 }

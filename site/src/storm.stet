@@ -35,6 +35,7 @@ pub type Storm {
   // Wave n makes n holes.
   claim @waves.size == wave_count and every k, wave in @waves { wave.hits.size == k + 1 }
   claim 1 <= @wave <= wave_count
+  claim if @is_warning { @ticks < 20 * 60 }
   // Nothing that happens changes the marks or the holes' places.
   claim every method { identical(@waves, old @waves) }
 
@@ -83,10 +84,40 @@ pub fn Storm.seconds_left(self) -> Int? {
   if @is_warning { (warning_ticks - @ticks).ceil_div(ticks_a_second) } else { none }
 }
 
+// How many ticks a room has been marked for, if it is.
+pub spec fn Storm.marked_for(self, room: Size) -> Int? {
+  if @is_marked(room) { some(Int(@ticks)) } else { none }
+}
+
 pub type Turn = warned | struck
 
 // Moves the storm on, and says if a warning has just begun or a wave has just struck.
 pub fn Storm.tick(edit self, edit station: Station) -> Turn? {
+  // A warning lasts 20 seconds. The next begins once every hole is patched, or after 60 seconds.
+  claim (result == some(:struck)) == (old @is_warning and old @ticks + 1 == 20 * 60)
+  claim (result == some(:warned))
+    == (not old @is_warning
+      and old @wave < 4
+      and (old station.is_airtight() or old @ticks + 1 >= 60 * 60))
+  claim (@wave, @is_warning, @ticks) == match result {
+    none => (old @wave, old @is_warning, old @ticks + 1)
+    some(:struck) => (old @wave, false, 0)
+    some(:warned) => (old @wave + 1, true, 0)
+  }
+
+  // Only a strike touches the station. All that it does is to make holes, in rooms that were
+  // marked.
+  claim if result == some(:struck) {
+    not station.is_airtight()
+  } else {
+    identical(station, old station)
+  }
+
+  claim station.air.has_only_been_holed_since(old station.air)
+  claim every k, room in old station.air.rooms {
+    station.air.rooms[k] == room or (old self).is_marked(k)
+  }
+
   @ticks += 1
   if @is_warning {
     if @ticks < warning_ticks { return none }
