@@ -24,6 +24,7 @@ Scroll or pinch to zoom, and drag to pan. The arrow keys aim, and the view follo
 A storm is a second kind of game, which rewards preparing, and can be lost. Storm or T starts one at random, and leaves Watch as it was. `/?storm=7` opens storm 7 with Watch off, even if a station is named too. Numbers run from 0 to 9999, and any other is ignored. Storm 7 has station 7's rooms, all at 100 kPa, with no holes, every hatch open, and 120 kg in the tanks. No more air ever comes.
 
 - **There are four waves.** Wave n begins with a 20-second warning that marks n + 1 different rooms, never the Hub. Then debris strikes n of those at once, and makes one hole in each. Nothing announces which. The first warning begins at 0:00. Each later one begins when every hole is patched, or 60 seconds after the last strike, whichever comes first. The storm's number alone settles the marks and the holes' places.
+- **The page shows** the storm's number, the wave, a warning's seconds left, and how many of the leaks so far are patched. A marked room has stripes around it and a warning sign over its name.
 - **A hole only ever appears at a strike,** in a room that was marked for the 20 seconds before. The strike itself moves no air, works no hatch or pump, and stops no errand. Patches stay on. The rules for the supply, for hatches and for sealed rooms hold throughout.
 - **Pressure tears a hole wider.** In a room that's above 20 kPa at the strike, it's as big as an ordinary station's breach. Otherwise it's as small as the smallest pinhole. It keeps that size, and starts without frost. A room can be struck again, even while it's leaking, but at least three tiles from any earlier hole.
 - **A storm is weathered** once the fourth wave has struck and every hole is patched. Its score is the air that's left.
@@ -52,28 +53,38 @@ Each of these is about calls that return. A panic, such as an index that's out o
 - A sealed room without a hole neither loses air nor gains any. One with a hole loses only what the hole lets out, and all of that goes to space. Sealed means that its hatches are shut and its pump is off.
 - A room's air only changes by what passes its hatches, its pump and its holes. Nothing passes a shut hatch, a pump that's off or a patched hole, and a pump never runs backward.
 - Air crosses an open hatch from each cell to the one that faces it, toward the lower pressure, and never overshoots. If one room's pressure is above the other's throughout, by 0.00003 kPa or more, some does cross. Spreading within a room never takes a cell above the room's highest pressure, or below its lowest.
-- Working a hatch, a pump or a patch moves no air by itself. The air's movement never opens or shuts a hatch, sets a pump or patches a hole.
-- A room without an open hole never gets one, and once no room has one, nothing more goes to space.
+- Working a hatch, a pump or a patch moves no air by itself, and nor does making a hole. The air's movement never opens or shuts a hatch, sets a pump or patches a hole.
+- A hole keeps its place and its size, and a patch never comes off. A room without an open hole only gets one from debris, and while no room has one, nothing goes to space.
 - The ledger's three figures, rounded to kilograms, add up to the supply if that's a whole number of kilograms.
 
-The supply, the limit on opening a hatch, and the rule for sealed rooms are proved again of every order and every tick of a game (game.stet), so a game can't go around them by swapping in other air. The rest are proved of the air alone. In a game, a pump only starts when it's ordered to, and an order to one pump leaves the others as they were.
+The supply, the limit on opening a hatch, and the rule for sealed rooms are proved again of every order and every tick of a game (game.stet), storms included, so a game can't go around them by swapping in other air. The rest are proved of the air alone. In a game, a pump only starts when it's ordered to, and an order to one pump leaves the others as they were.
 
 **Seal** shuts all of a room's hatches, and opening a sealed room opens just those of its hatches that are within 20 kPa. Neither moves a hatch that isn't that room's. That the button does the right one of the two, to the room that you chose, is only tested.
 
-**The score** is the air in the rooms and the tanks, rounded down to kilograms. A game has one just when every hole is patched, and nothing that's done afterward changes it. The score that's worked out for the dialog is that same number.
+**The score** is the air in the rooms and the tanks, rounded down to kilograms. An ordinary game has one just when every hole is patched. A storm also needs its fourth wave to have struck, and no more than half of the supply in space. Nothing that's done afterward changes it. The score that's worked out for the dialog is that same number.
 
-**The caretaker** is always on the floor of some room, and only gets to another if a hatch joins the two and is open at the end of that tick. The caretaker never opens one against more than 20 kPa. Once the caretaker has no errand left, any hatch that it opened is shut again, unless an order to the hatches has come in between, and time never shuts any other. That the crossing is at the doorway is only tested.
+**A storm** (storm.stet and game.stet):
 
-**The best** is only stored from a finished game that wasn't helped, with a share above the one that it's given to beat. That share is the game's own score, in thousandths of its supply. A game becomes helped just when one of the autopilot's errands patches a hole, and stays so. Any errand that's under way after the autopilot's turn is marked as its own, and stays so until it ends or you give another. The proof stops at the page's wiring, so it's only tested that the autopilot gets its turns, that the share to beat is the stored one, and that a better game's share does reach the storage. It also relies on Stet's experimental model of a page.
+- A hole only ever appears in a room that has been marked for the last 20 seconds, as its mark goes. An ordinary station never gets one.
+- A strike makes at least one hole, and does nothing else to the air, the hatches or the pumps. A hole is a breach if its room's gauge is above 20 kPa, and the smallest pinhole otherwise.
+- A warning ends in a strike after 20 seconds. The next begins once every hole is patched, or 60 seconds after the strike, and there's no fifth. No order changes the storm, and nothing changes the marks and places that it began with.
+- It's lost just when more than half of the supply is in space. It then stays lost, with no score, and with the same clock and the same air in space. No tick and none of the page's orders changes it at all.
+- The waves' losses are each rounded by less than a kilogram, and add up to their total, rounded up. That each is what went through its wave's holes, and so that the total is the ledger's Space, is only tested.
 
-**While the help or the question is open,** no tick, order or new station changes the game (session.stet). With Watch off and some of the leaks patched but not all, asking for a new station opens the question, and leaves the game as it was. These rely on the same model of a page. It's only tested that N and the button go that way, that they act at once at other times, that Stay and Leave do as they say, and that the game goes on afterward.
+**The caretaker** is always on the floor of some room, and only gets to another if a hatch joins the two and is open at the end of that tick. The caretaker never opens one against more than 20 kPa. Unless a storm has been lost, once the caretaker has no errand left, any hatch that it opened is shut again, unless an order to the hatches has come in between, and time never shuts any other. That the crossing is at the doorway is only tested.
+
+**The best** is only stored from a finished game that wasn't helped, with a share above the one that it's given to beat, and for that kind of game. That share is the game's own score, in thousandths of its supply. A game becomes helped just when one of the autopilot's errands patches a hole, and stays so. Any errand that's under way after the autopilot's turn is marked as its own, and stays so until it ends or you give another. The proof stops at the page's wiring, so it's only tested that the autopilot gets its turns, that the share to beat is the one stored for that kind, and that a better game's share does reach that kind's place in the storage. It also relies on Stet's experimental model of a page.
+
+**While the help or the question is open,** no tick, order or new game changes the game (session.stet). With Watch off and a game of either kind under way, asking for another opens the question about the kind that was asked for, and leaves the game as it was. These rely on the same model of a page. It's only tested that N, T and their buttons go that way, that they act at once at other times, that Stay and Leave do as they say, and that the game goes on afterward.
 
 **The advice** for a refused hatch never pumps into full tanks or refills from empty ones, and only involves the rooms on its two sides (advice.stet).
 
 ### Checked as it runs
-When a station is built, the air checks that each room has a pump, that each hatch joins cells that exist in two different rooms, and that no cell is at a hatch twice. The proofs of the flows rely on that. A test builds all 10,000 stations that the page can ask for.
+When a station is built, the air checks that each room has a pump, that each hatch joins cells that exist in two different rooms, and that no cell is at a hatch twice. The proofs of the flows rely on that. A test builds all 10,000 stations that the page can ask for, and all 10,000 storms.
 
 ### Only tested
+- That wave n marks n + 1 different rooms, never the Hub, and holes n of them, three tiles or more from any earlier hole. A test goes through all 10,000 storms.
+- That a storm starts full and sound, that a strike stops no errand, and that the autopilot pumps out marked rooms and weathers storms 1 to 20. It can't read which will be struck, since that's private to storm.stet.
 - That a refusal's words name its steps, that the hatch opens 15 seconds after they're taken, and that they're the ones that save air. The tests read the message and obey it, all through stations 1 to 100, after random play, and with the pumps on its two sides at every setting.
 - That a generated station's cells, doorways and holes match its floor plan, that the leaks which the page counts are all of its holes, and that its supply is whole kilograms.
 - That air spreads within a room at all, and toward the lower pressure.
@@ -82,12 +93,12 @@ When a station is built, the air checks that each room has a pump, that each hat
 - That a station can be finished. The autopilot finishes forty, and others after random use of the hatches and pumps.
 - That a patch has to be near its hole, and that the caretaker gets where it's sent, never jumps and keeps clear of the hull.
 - That the keys' aim is drawn wherever it is and the view follows it, that a held key acts once, and that all of the help can be reached in a small window.
-- That the panels are clear of every room's floor and hull, and that the hint doesn't move the station. The tests measure them in eleven windows, from 320 by 568 to 1920 by 1080, with a mouse and with a touch screen. In a wider font, a long hint could take another line, and rise over the station's edge.
-- The page's text, and the picture. Tests play whole games through the page, with help and without, and read the score and the stored best. They look in the picture for the sky, hull, furniture, tanks, hatches, pumps, mist, tracer, frost, patches and caretaker.
+- That the panels are clear of every room's floor and hull, and that neither the hint nor a storm's waves move the station. The tests measure them in eleven windows, from 320 by 568 to 1920 by 1080, with a mouse and with a touch screen. In a wider font, a long hint could take another line, and rise over the station's edge.
+- The page's text, and the picture. Tests play whole games through the page, with help and without, and read the score and the stored best. They look in the picture for the sky, hull, furniture, tanks, hatches, pumps, mist, tracer, frost, patches, caretaker, a storm's stripes and its debris.
 
 It has only been drawn by Chromium's software GPU, so its frame rate on a real one isn't known.
 
-Mist and tracer are only for the eye. They go the way that the air does, with eddies added, at the square root of its speed, so that a faint draft and a rush can both be seen. The autopilot knows which rooms are holed, but finds each hole by following the draft, unless the room is empty.
+Mist and tracer are only for the eye. They go the way that the air does, with eddies added, at the square root of its speed, so that a faint draft and a rush can both be seen. The autopilot knows which rooms are holed, but finds each hole by following the draft, unless the room is empty. During a warning it leaves any holes, seals the marked rooms, and pumps as many as the tanks can take to just under 20 kPa.
 
 ### A refused hatch's advice
 A refusal gives the difference in pressure, the limit, and the first of these that's forecast to leave 18 kPa or less after 15 seconds. The 2 kPa to spare cover the forecast's error.
@@ -110,10 +121,11 @@ It's all in site/src.
 |-|-|
 | room, air | the rules, and their claims |
 | tiles, plan, deck, station | generating a station |
+| storm | a storm's waves: their marks, holes, timing and losses |
 | draft | how the air is moving, for the mist, the tracer and the autopilot |
 | advice, forecast | how to get through a hatch that refuses |
 | game, target, route, caretaker, autopilot, outcome | playing |
 | draw/ | the shaders. Start with scene.stet. There are no images |
 | app, session, input, viewport, readings, words, panels, dialogs | the page |
 
-The page uses Stet's look, icons, dialog, toasts, tooltips, shortcuts and extra/gestures. It leaves extra/zoomable, which enlarges finished markup, because the canvas has to be drawn again at each zoom to stay sharp.
+The page uses Stet's look, icons, dialog, toasts, tooltips, shortcuts and extra/gestures. It leaves extra/zoomable, which enlarges finished markup, because the canvas has to be drawn again at each zoom to stay sharp. It leaves extra/data_table too, since a storm's dialog lists four figures at most, with nothing to sort or filter.
