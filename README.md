@@ -67,7 +67,7 @@ The supply, the limit on opening a hatch, and the rule for sealed rooms are prov
 
 - A hole only ever appears in a room that has been marked for the last 20 seconds, as its mark goes. An ordinary station never gets one.
 - A strike makes at least one hole, and does nothing else to the air, the hatches or the pumps. A hole is a breach if its room's gauge is above 20 kPa, and the smallest pinhole otherwise.
-- A warning ends in a strike after 20 seconds. The next begins once every hole is patched, or 60 seconds after the strike, and there's no fifth. No order changes the storm, and nothing changes the marks and places that it began with.
+- A warning ends in a strike after 20 seconds. The next begins once every hole is patched, or 60 seconds after the strike, and there's no fifth. That the game keeps the storm's time between warnings is only tested. No order changes the storm, and nothing changes the marks and places that it began with.
 - It's lost just when more than half of the supply is in space. It then stays lost, with no score, and with the same clock and the same air in space. No tick and none of the page's orders changes it at all.
 - The waves' losses are each rounded by less than a kilogram, and add up to their total, rounded up. That each is what went through its wave's holes, and so that the total is the ledger's Space, is only tested.
 

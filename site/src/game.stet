@@ -96,9 +96,8 @@ pub type Game {
   }
   // That count is true. It starts at 0, and only a tick moves it, by one.
   claim every pub method except [tick] { identical(@storm, old @storm) and @ticks == old @ticks }
-  // A game stays of its kind, and one that's lost stays lost, with as much air in space and no
-  // score.
   claim every method { @kind() == old @kind() }
+  // A storm that's lost stays lost, with as much air in space, and no score.
   claim every pub method {
     if old @is_lost() {
       @is_lost()
