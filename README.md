@@ -32,14 +32,25 @@ A storm is a second kind of game, which rewards preparing, and can be lost. Stor
 - **A dialog gives either ending.** It lists each wave that struck, with the whole kilograms lost through that wave's holes. Each is rounded up or down so that they add up to the ledger's Space.
 - **Storms keep a best share of their own,** by the same rules. Neither kind of game changes the other's best.
 - **Watch plays storms too.** It pumps out marked rooms without knowing which will be struck, and starts another storm 12 seconds after either ending.
+- **A storm's dialog opens even while Watch is on,** and goes when the next storm starts. An ordinary station's score doesn't.
 
-One question is open. Should a storm's dialog open while Watch is on? An ordinary station's score doesn't, but the ticket makes no exception, so a storm's does, and goes when the next storm starts.
+## Restore
+Restore or R refills the low rooms and then opens the hatches, in a storm or on an ordinary station. It works on the whole station, whichever room is chosen.
+
+- **It sets every pump.** A room that's more than 5 kPa below the Hub starts refilling, and every other pump stops. It never pumps a room out.
+- **Each refill stops** once its room is within 5 kPa of the Hub, as the Hub is then, or when the tanks are empty. It doesn't start again if the room falls.
+- **When the last has stopped, every hatch opens and stays open,** even one that the caretaker was going to shut. If no room needed air, they open at once. It opens none before then.
+- **A hatch with over 20 kPa across it still refuses,** as it may if the tanks ran dry or the Hub was pumped out. It gives its advice, the others open, and Restore is over.
+- **The button shows as pressed until then.** A second press calls it off, as does any order to a hatch or a pump, Seal, or turning Watch on. It then opens nothing, and its pumps carry on as ordinary refills. That order takes effect as usual, so Refill stops a room that's already refilling.
+- **Errands, warnings and strikes don't call it off,** and it stops no errand. Losing the storm does call it off.
+- **It's an order like the others.** It takes over from Watch, waits for the help and the question, and does nothing in a lost storm. A new game starts without it, and it doesn't keep a game from being your best. Watch never uses it.
 
 ## The rules
 - **Once a game has ended, its result never changes.**
 - **Leaving a game asks first.** If Watch is off and a game is under way, New station, Storm and their keys ask "Leave this station?". An ordinary station is under way while some of its leaks are patched but not all, and a storm from its first strike until its end. Stay has the focus, and Escape means Stay. Stay goes on just where the game was. Leave starts the kind of game that you asked for, and leaves the bests as they were. At any other time they act at once, and a reload doesn't ask.
 - **The station waits while the help or that question is open.** The air, the clock, the caretaker and a storm's warnings and strikes stop, and no order is taken. An ending's dialog that's due waits too, and so does the count of 12 seconds after which a finished game that's being watched gives way to the next.
 - **No panel hides a room.** The whole station is fitted between the panels, and doesn't move or change size when the hint's words change, or as a storm's waves pass. A refused hatch's advice and other passing messages may lie over it, as may the rooms' own names and gauges.
+- **Every button is wholly inside the window,** down to 320 by 568.
 - **Watching doesn't keep a game from being your best.** Only the autopilot's patches do, since the page opens watching, and a newcomer's first game should count. A second try at a station counts too.
 - **A refused hatch's advice doesn't allow for an errand or a strike.** Sealing a room doesn't stop the caretaker, and the hatch gives new advice if the old fails.
 
