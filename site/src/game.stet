@@ -20,6 +20,9 @@ const patch_ticks = 80
 // A pump stops once its room is this close to empty, or to full.
 pub const pump_tolerance = kilopascal / 4
 
+// Restore refills a room that's more than this far below the hub.
+const restore_tolerance = 5 * kilopascal
+
 pub table Kind | title: Str {
   station      | "Station"
   storm        | "Storm"
@@ -41,6 +44,7 @@ pub type Event =
   | missed
   | tanks_full
   | tanks_empty
+  | restored
   | warned
   | struck
   | lost
@@ -55,6 +59,9 @@ pub type Game {
   pub readonly finished_at: Int? = none,
   // Whether any of the autopilot's errands has patched a leak.
   pub readonly was_helped: Bool = false,
+  // Whether Restore is waiting for its refills. Any other order to a pump calls it off, so every
+  // pump that's running then is one of those.
+  pub readonly is_restoring: Bool = false,
   events: List<Event> = [],
 }
   // Nothing in a game goes around the air's rules, as it could by swapping in other air.
@@ -238,6 +245,8 @@ pub fn Game.toggle_hatch(edit self, hatch: Size) {
     k == hatch or @station.air.hatches[k] == other
   }
 
+  @call_off_restore()
+
   // The player's choice stands, even if the caretaker was going to shut this hatch.
   if @caretaker.left_open == hatch { @caretaker.left_open = none }
   if @station.air.hatches[hatch].is_open {
@@ -252,6 +261,7 @@ pub fn Game.seal(edit self, room: Size) {
   claim air.is_shut_in(room, @station.air.hatches)
   claim @has_left_other_hatches_since(old self, room)
 
+  @call_off_restore()
   for hatch in route.hatches_of(@station.air, room) {
     if @station.air.hatches[hatch].is_open { @toggle_hatch(hatch) }
   }
@@ -268,6 +278,7 @@ pub fn Game.unseal(edit self, room: Size) {
 
   claim @has_left_other_hatches_since(old self, room)
 
+  @call_off_restore()
   own = route.hatches_of(@station.air, room)
   for done, hatch in own {
     invariant every k, was in old @station.air.hatches {
@@ -284,6 +295,7 @@ pub fn Game.set_pump(edit self, room: Size, setting: Setting) {
     @station.air.pumps[k].setting == if k == room { setting } else { pump.setting }
   }
 
+  @call_off_restore()
   @station.air.set_pump(room, setting)
 }
 
@@ -304,6 +316,40 @@ fn Game.send(edit self, job: Job, room: Size, at: Vec2) {
     job,
     at,
     stand: module.kept_inside(at, if job == :patch { 1.25 } else { girth }),
+  }
+}
+
+// ## Restore
+// It refills the rooms that are low, and then opens the hatches.
+
+pub fn Game.toggle_restore(edit self) {
+  if @is_restoring {
+    @call_off_restore()
+    return
+  }
+
+  for room in 0..@station.air.pumps.size {
+    @set_pump(room, if is_low(@station.air, room) { :filling } else { :off })
+  }
+
+  @is_restoring = true
+  @open_up_if_refilled()
+}
+
+// Its pumps carry on as ordinary refills.
+pub fn Game.call_off_restore(edit self) { @is_restoring = false }
+
+fn is_low(air: Air, room: Size) -> Bool {
+  air.rooms[station.hub].pressure() - air.rooms[room].pressure() > restore_tolerance
+}
+
+// A hatch refuses Restore as it would anyone.
+fn Game.open_up_if_refilled(edit self) {
+  if not @is_restoring or @station.air.pumps.any(pump => pump.setting == :filling) { return }
+  (@is_restoring, @caretaker.left_open) = (false, none)
+  @events.push(:restored)
+  for hatch in 0..@station.air.hatches.size {
+    if not @station.air.open(hatch) { @events.push(:refused(hatch)) }
   }
 }
 
@@ -335,7 +381,13 @@ pub fn Game.tick(edit self) {
   // An errand may end too near a hatch for the caretaker to have shut it on the way.
   if @errand is none { @caretaker.shut_behind(edit @station) }
   @caretaker.coast(edit @station, tick_seconds)
-  if @is_lost() { @events.push(:lost) } else { @move_storm() }
+  if @is_lost() {
+    @call_off_restore()
+    @events.push(:lost)
+  } else {
+    @open_up_if_refilled()
+    @move_storm()
+  }
 }
 
 // This comes last in a tick, so that a warning follows the last patch at once.
@@ -362,10 +414,12 @@ fn Game.stop_pump_if_done(edit self, room: Size) {
     :filling if tanks == 0 => @events.push(:tanks_empty)
     :emptying if pressure < pump_tolerance => {}
     :filling if pressure > kilogram - pump_tolerance => {}
+    :filling if @is_restoring and not is_low(@station.air, room) => {}
     else => return
   }
 
-  @set_pump(room, :off)
+  // This isn't an order, so it doesn't call Restore off.
+  @station.air.set_pump(room, :off)
 }
 
 // Carries the errand on for one tick, and keeps it if there's more to do.

@@ -29,7 +29,7 @@ pub fn hint(game: Game, target: Target) -> Text {
 
 pub fn news(station: Station, event: Event) -> Text? {
   match event {
-    :puffed(_) | :warned | :lost => none
+    :puffed(_) | :restored | :warned | :lost => none
     :refused(hatch) => refusal(station, hatch)
     :patched(room) => "Patched a leak in the {station.title(room)}."
     :missed => "There's no hole there. Tracer will show just where it is."
