@@ -133,8 +133,8 @@ canvas.aiming { cursor: pointer; }
   gap: 4px;
   padding: 3px 3px 3px 14px;
 }
-.room h2 { margin: 0 8px 0 0; font-size: 13px; }
-.room button { white-space: nowrap; }
+.room h2 { margin: 0 8px 0 0; overflow: hidden; font-size: 13px; text-overflow: ellipsis; }
+.bottom button { flex: none; white-space: nowrap; }
 .hint span { color: var(--dim); }
 .top button[aria-pressed="true"], .room button[aria-pressed="true"] {
   color: #1b1200;
@@ -210,6 +210,21 @@ dialog footer {
   .top nav .wide-only { display: none; }
 }
 
+/* At these, the orders only fit with their icons above their words. */
+@media (max-width: 780px) {
+  .bottom button {
+    flex-direction: column;
+    gap: 1px;
+    min-width: 42px;
+    padding: 0 4px;
+    font-size: 11px;
+    line-height: 1;
+  }
+  .bottom button svg { width: 14px; height: 14px; }
+  .room { gap: 0; padding-left: 8px; }
+  .room h2 { margin-right: 4px; font-size: 12px; }
+}
+
 @media (max-width: 900px) {
   .top { grid-template-columns: 1fr auto; padding: 6px 12px; }
   .top h1 { font-size: 13px; }
@@ -221,7 +236,7 @@ dialog footer {
   .top { padding-bottom: 28px; background: linear-gradient(rgb(2 3 10 / 0.88) 88%, transparent); }
   .top { column-gap: 4px; }
   .top hgroup { display: block; }
-  .bottom { grid-template: calc(2lh + 10px) / 1fr; }
+  .bottom { grid-template: calc(2lh + 10px) / minmax(0, 1fr); }
   .hint { grid-area: 1 / 1; }
   .progress {
     position: fixed;
@@ -232,7 +247,7 @@ dialog footer {
     background: none;
   }
   .progress.stormy { display: flex; top: 81px; gap: 10px; padding-block: 0; }
-  .room { justify-self: center; }
+  .room { justify-self: center; max-width: 100%; }
   .gauges li { font-size: 10px; line-height: 12px; }
   .gauges b { font-size: 8px; }
 }

@@ -151,6 +151,29 @@ test "in any window, the panels are clear of the station, which stays put whatev
   expect drawn_in_each_window(tab, here) == at_first
 }
 
+test "in any window, every button is wholly inside it and clear of the others" with test_tabs {
+  set_time_limit(12m)
+  tab = open_station(address: "/?storm=7", has_touch_screen: each(false, true))
+  here = Station.intact(7)
+
+  // The Greenhouse has the longest name.
+  helpers.touch(tab, here.deck.pump_tile(1).center() + vec2(2, 0))
+  for (width, height) in windows {
+    tab.resize(width, height)
+    wait(100ms)
+    expect tab.texts(css(".room h2")) == ["Greenhouse"] and covered_rooms(tab, here) == []
+    expect tab.texts(css(".bottom button")) == ["Seal", "Pump out", "Refill"]
+    expect not tab.overflows_horizontally(css(".room h2"))
+    buttons = tab.bounding_boxes(css("button"))
+    expect buttons.size == 7
+    for box in buttons {
+      expect box.x >= 0.0 and box.x + box.width <= F64(width)
+      expect box.y >= 0.0 and box.y + box.height <= F64(height)
+      expect buttons.count(other => other.overlaps(box)) == 1 and panels_over(tab, box).size == 1
+    }
+  }
+}
+
 test "the station stays put even for a hatch's advice, which may lie over it" with test_tabs {
   set_time_limit(12m)
   (tab, here) = (open_station(), Station(7))
