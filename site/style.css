@@ -102,14 +102,15 @@ canvas.aiming { cursor: pointer; }
   align-items: end;
   font-size: 13px;
 }
-.progress, .hint, .room {
+.restore, .progress, .hint, .room {
   margin: 0;
   border: 1px solid var(--edge);
   border-radius: 12px;
   background: var(--glass);
 }
+.overall { display: flex; align-items: end; gap: 6px; }
+.restore { display: flex; padding: 3px; }
 .progress {
-  justify-self: start;
   display: flex;
   align-items: center;
   gap: 10px;
@@ -136,7 +137,7 @@ canvas.aiming { cursor: pointer; }
 .room h2 { margin: 0 8px 0 0; overflow: hidden; font-size: 13px; text-overflow: ellipsis; }
 .bottom button { flex: none; white-space: nowrap; }
 .hint span { color: var(--dim); }
-.top button[aria-pressed="true"], .room button[aria-pressed="true"] {
+.top button[aria-pressed="true"], .bottom button[aria-pressed="true"] {
   color: #1b1200;
   background: var(--tanks);
 }
@@ -211,7 +212,7 @@ dialog footer {
 }
 
 /* At these, the orders only fit with their icons above their words. */
-@media (max-width: 780px) {
+@media (max-width: 780px), (1100px < width <= 1240px) {
   .bottom button {
     flex-direction: column;
     gap: 1px;
@@ -236,8 +237,7 @@ dialog footer {
   .top { padding-bottom: 28px; background: linear-gradient(rgb(2 3 10 / 0.88) 88%, transparent); }
   .top { column-gap: 4px; }
   .top hgroup { display: block; }
-  .bottom { grid-template: calc(2lh + 10px) / minmax(0, 1fr); }
-  .hint { grid-area: 1 / 1; }
+  .bottom { grid-template: calc(2lh + 10px) / auto minmax(0, 1fr); }
   .progress {
     position: fixed;
     top: 76px;
@@ -247,7 +247,7 @@ dialog footer {
     background: none;
   }
   .progress.stormy { display: flex; top: 81px; gap: 10px; padding-block: 0; }
-  .room { justify-self: center; max-width: 100%; }
+  .room { max-width: 100%; }
   .gauges li { font-size: 10px; line-height: 12px; }
   .gauges b { font-size: 8px; }
 }

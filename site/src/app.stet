@@ -95,7 +95,7 @@ view Instruments() {
     <panels.Menu/>
   </header>
   <footer class="bottom">
-    <panels.Progress/>
+    <div class="overall"><panels.Restore/><panels.Progress/></div>
     <panels.Hint/>
     <panels.RoomControls/>
   </footer>

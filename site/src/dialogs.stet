@@ -99,6 +99,10 @@ pub view Help() {
         <b>"Touch a hatch with red lamps, and do what it says. "</b>
         "It has over 20 kPa across it. Going in or coming out, seal the rooms on both sides and pump both out. If the tanks fill first, refill both instead. The hatch says when one room is enough."
       </li>
+      <li>
+        <b>"Press Restore to put the whole station back. "</b>
+        "It refills each room that's more than 5 kPa below the Hub, stops the other pumps, and then opens every hatch that can open. To call it off, press it again, or work a hatch or a pump."
+      </li>
     </ol>
     <h3>"Storms"</h3>
     <p class="muted">

@@ -61,6 +61,7 @@ pub type Action =
   | seal
   | pump_out
   | refill
+  | restore
   | watch
   | new_station
   | storm
@@ -77,6 +78,7 @@ pub const commands: List<Command<Action>> = [
   Command { id: :seal, label: "Seal or open the room", keys: "s" },
   Command { id: :pump_out, label: "Pump the room out", keys: "p" },
   Command { id: :refill, label: "Refill the room", keys: "f" },
+  Command { id: :restore, label: "Restore the station", keys: "r" },
   Command { id: :watch, label: "Watch, or take over", keys: "w" },
   Command { id: :new_station, label: "Go to a new station", keys: "n" },
   Command { id: :storm, label: "Start a storm", keys: "t" },
@@ -99,6 +101,7 @@ pub fn press_key(event: KeyEvent) {
     :seal => session.toggle_seal()
     :pump_out => session.toggle_pump(:emptying)
     :refill => session.toggle_pump(:filling)
+    :restore => session.toggle_restore()
     :watch => session.watch(not session.is_watching)
     :new_station => session.offer_to_leave(:station)
     :storm => session.offer_to_leave(:storm)

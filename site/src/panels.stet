@@ -69,6 +69,21 @@ pub view Gauges() {
   </ul>
 }
 
+// This works on the whole station, so it's kept apart from the room's controls.
+pub view Restore() {
+  <div class="restore">
+    <button
+      class="ghost small"
+      aria-pressed={session.readings.is_restoring}
+      data-tip="Refill the low rooms, and then open every hatch"
+      data-tip-keys="R"
+      on.click={session.toggle_restore()}
+    >
+      <Icon name={icons.rotate_ccw}/>"Restore"
+    </button>
+  </div>
+}
+
 // The controls of the room that was last touched.
 pub view RoomControls() {
   gauge = session.readings.gauges.get(session.chosen_room) else return

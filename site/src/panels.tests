@@ -7,7 +7,7 @@ import ./tiles { Slab }
 import ./draw/hull
 import ./helpers { open_station }
 
-const panels = "hgroup, .ledger, .top nav, .progress, .hint, .room"
+const panels = "hgroup, .ledger, .top nav, .restore, .progress, .hint, .room"
 
 // Where the page has put a station. `origin` is the pixel of its plan's corner.
 data Drawn { origin: Vec2, tile_pixels: F32, is_upright: Bool }
@@ -112,7 +112,7 @@ test "every room's floor and hull are inside the frame" (number: u32) {
 // Common windows, and then the narrowest at which the style sheet uses each of its layouts.
 const windows: List<(Int, Int)> = [
   (360, 640), (390, 800), (800, 390), (1280, 800), (568, 320), (768, 1024), (1920, 1080),
-  (320, 568), (621, 500), (901, 600), (1101, 600),
+  (320, 568), (621, 500), (781, 500), (901, 600), (1101, 600), (1241, 600),
 ]
 
 // Where the station is in each window. It has to be all in view, clear of every panel, and about as
@@ -123,7 +123,7 @@ fn drawn_in_each_window(tab: BrowserTab, here: Station) -> List<Drawn> {
     wait(100ms)
     drawn = Drawn.of(tab, here)
     box = drawn.box(frame)
-    expect tab.bounding_boxes(css(panels)).size == 6
+    expect tab.bounding_boxes(css(panels)).size == 7
     expect (width, height, panels_over(tab, box)) == (width, height, [])
 
     // A gauge is placed to the nearest pixel, so the box may be out by one or two.
@@ -162,10 +162,10 @@ test "in any window, every button is wholly inside it and clear of the others" w
     tab.resize(width, height)
     wait(100ms)
     expect tab.texts(css(".room h2")) == ["Greenhouse"] and covered_rooms(tab, here) == []
-    expect tab.texts(css(".bottom button")) == ["Seal", "Pump out", "Refill"]
+    expect tab.texts(css(".bottom button")) == ["Restore", "Seal", "Pump out", "Refill"]
     expect not tab.overflows_horizontally(css(".room h2"))
     buttons = tab.bounding_boxes(css("button"))
-    expect buttons.size == 7
+    expect buttons.size == 8
     for box in buttons {
       expect box.x >= 0.0 and box.x + box.width <= F64(width)
       expect box.y >= 0.0 and box.y + box.height <= F64(height)

@@ -34,6 +34,7 @@ pub data Readings {
   leaks: Size,
   gauges: List<Gauge>,
   weather: Weather?,
+  is_restoring: Bool,
   has_ended: Bool,
   is_lost: Bool,
 }
@@ -54,6 +55,7 @@ pub fn Readings.of(game: Game) -> Readings {
       seconds_left: storm.seconds_left(),
       losses: storm.losses(station),
     }),
+    is_restoring: game.is_restoring,
     has_ended: game.has_ended(),
     is_lost: game.is_lost(),
   }

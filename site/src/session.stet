@@ -118,6 +118,14 @@ pub fn start(kind: Kind, number: Size) {
 }
 
 pub fn watch(is_on: Bool) {
+  claim if old (@pause is not none or @game.is_lost()) { identical(@game, old @game) }
+
+  if @pause is not none { return }
+  if is_on and not @game.is_lost() {
+    @game.call_off_restore()
+    read_instruments()
+  }
+
   @pilot = if is_on { Autopilot() } else { none }
 }
 
@@ -138,7 +146,7 @@ pub fn advance(milliseconds: F64) -> List<Event> {
   review_advice()
   events = @game.take_events()
   for event in events { announce(event) }
-  if events.any(event => event is :warned | :struck | :lost) { read_instruments() }
+  if events.any(event => event is :restored | :warned | :struck | :lost) { read_instruments() }
   if events.any(event => event is :patched(_)) { note_patch() }
   if events.has(:lost) { note_loss() }
   events
@@ -290,5 +298,14 @@ pub fn toggle_pump(setting: Setting) {
   watch(false)
   is_on = @game.station.air.pumps[@chosen_room].setting == setting
   @game.set_pump(@chosen_room, if is_on { :off } else { setting })
+  read_instruments()
+}
+
+pub fn toggle_restore() {
+  claim if old (@pause is not none or @game.is_lost()) { identical(@game, old @game) }
+
+  if is_stopped() { return }
+  watch(false)
+  @game.toggle_restore()
   read_instruments()
 }

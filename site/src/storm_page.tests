@@ -233,7 +233,7 @@ fn losses(tab: BrowserTab) -> List<Int> {
 }
 
 fn instruments(tab: BrowserTab) -> List<Text> {
-  tab.texts(css(`hgroup p, .ledger dd, .progress, .gauges li, .room [aria-pressed="true"]`))
+  tab.texts(css(`hgroup p, .ledger dd, .progress, .gauges li, .bottom [aria-pressed="true"]`))
 }
 
 test "a storm that's left alone is lost before its fourth warning, and then nothing moves" {
@@ -254,10 +254,11 @@ test "a storm that's left alone is lost before its fourth warning, and then noth
 
   tab.click("Look around")
   before = instruments(tab)
-  for key in ["s", "p"] { tab.press(key) }
+  for key in ["r", "s", "p"] { tab.press(key) }
   touch(tab, Station.intact(7).deck.pump_tile(cupola).center())
   wait(30s)
   expect instruments(tab) == before and tab.has_text(css(".hint"), "The storm is lost.")
+  expect tab.attribute("Restore", "aria-pressed") == "false"
 
   tab.click("Watch")
   wait(11500ms)
