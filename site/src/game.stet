@@ -67,7 +67,7 @@ pub type Game {
   // Nothing in a game goes around the air's rules, as it could by swapping in other air.
   claim every method { @station.air.keeps_the_rules_since(old @station.air) }
   // A pump only starts when it's told to, so none drains a room that was left sealed.
-  claim every method except [set_pump, act_on] {
+  claim every method except [set_pump, act_on, toggle_restore] {
     @station.air.has_started_no_pump_since(old @station.air)
   }
   // The caretaker is always on a room's floor, and only gets to another through an open hatch.
@@ -76,9 +76,17 @@ pub type Game {
     @caretaker.room == old @caretaker.room
       or @station.has_open_way(old @caretaker.room, @caretaker.room)
   }
-  // A hatch stays as it was last set, except while the caretaker holds it open to get through.
-  claim every pub method except [act_on, toggle_hatch, seal, unseal] {
-    every k in 0..@station.air.hatches.size { @is_to_stay_open(k) == old @is_to_stay_open(k) }
+  // A hatch stays as it was last set, except while the caretaker holds it open to get through. The
+  // two methods that can finish a Restore have their own claims.
+  claim every pub method except [act_on, toggle_hatch, seal, unseal, toggle_restore, tick] {
+    @has_left_the_hatches_since(old self)
+  }
+  // Restore only starts when it's asked for, so once it's called off it stays off.
+  claim every method except [toggle_restore] { old @is_restoring or not @is_restoring }
+  // Restore never pumps a room out, so the tanks never gain while it's on.
+  claim if @is_restoring { not @has_a_pump(:emptying) }
+  claim every pub method {
+    if old @is_restoring { @station.air.tanks <= old @station.air.tanks }
   }
   // It becomes a helped game just when an errand of the autopilot's patches a hole, and stays one.
   claim every pub method {
@@ -167,6 +175,44 @@ spec fn Game.is_to_stay_open(self, hatch: Size) -> Bool {
   @station.air.hatches[hatch].is_open and @caretaker.left_open != some(hatch)
 }
 
+// Whether each hatch is to be left as it was going to be.
+spec fn Game.has_left_the_hatches_since(self, before: Game) -> Bool {
+  every k in 0..@station.air.hatches.size { @is_to_stay_open(k) == before.is_to_stay_open(k) }
+}
+
+// Whether each hatch is to stay open, but for those that were shut and refuse.
+spec fn Game.has_opened_up_since(self, before: Game) -> Bool {
+  every k, hatch in @station.air.hatches {
+    @is_to_stay_open(k)
+      or not (before.is_to_stay_open(k)
+        or hatch.is_open
+        or air.is_balanced(hatch, @station.air.rooms))
+  }
+}
+
+spec fn Game.has_a_pump(self, setting: Setting) -> Bool {
+  any pump in @station.air.pumps { pump.setting == setting }
+}
+
+spec fn Game.is_over_5_kpa_below_the_hub(self, room: Size) -> Bool {
+  @station.air.rooms[room].pressure() + 5 * kilopascal < @station.air.rooms[0].pressure()
+}
+
+// Whether just those refills go on whose rooms are still low, and that still have air to draw on
+// and space for it.
+spec fn Game.has_stopped_refills_since(self, before: Game) -> Bool {
+  every k, pump in before.station.air.pumps {
+    (@station.air.pumps[k].setting == :filling)
+      == (pump.setting == :filling and @needs_refilling(k))
+  }
+}
+
+spec fn Game.needs_refilling(self, room: Size) -> Bool {
+  @is_over_5_kpa_below_the_hub(room)
+    and @station.air.tanks > 0
+    and @station.air.rooms[room].pressure() <= kilogram - pump_tolerance
+}
+
 // Whether each hatch that isn't this room's is as it was, and is to be left as it was going to be.
 spec fn Game.has_left_other_hatches_since(self, before: Game, room: Size) -> Bool {
   every k, hatch in before.station.air.hatches {
@@ -177,7 +223,7 @@ spec fn Game.has_left_other_hatches_since(self, before: Game, room: Size) -> Boo
 }
 
 pub fn Game.new(number: Size) -> Game {
-  claim not result.was_helped and result.finished_at is none
+  claim not result.was_helped and result.finished_at is none and not result.is_restoring
 
   var here = Station(number)
   for _ in 0..seconds_to_wake * steps_a_second { here.air.step() }
@@ -187,6 +233,7 @@ pub fn Game.new(number: Size) -> Game {
 pub fn Game.in_storm(number: Size) -> Game {
   claim not result.was_helped and result.finished_at is none and result.station.is_airtight()
   claim result.storm is some(weather) and weather.strikes() == 0 and weather.ticks == 0
+  claim not result.is_restoring
 
   here = Station.intact(number)
   Game { caretaker: caretaker_in_the_hub(here), storm: Storm(number, here.deck), station: here }
@@ -221,6 +268,7 @@ pub fn Game.take_events(edit self) -> List<Event> { replace(edit @events, []) }
 
 pub fn Game.act_on(edit self, target: Target) {
   claim if target is :hatch(_) | :pump(_) { identical(@errand, old @errand) }
+  claim @is_restoring == (old @is_restoring and target is :floor(_, _) | :hull(_, _))
   claim every k, pump in old @station.air.pumps {
     target == :pump(k) or @station.air.pumps[k].setting == pump.setting
   }
@@ -245,6 +293,8 @@ pub fn Game.toggle_hatch(edit self, hatch: Size) {
     k == hatch or @station.air.hatches[k] == other
   }
 
+  claim not @is_restoring
+
   @call_off_restore()
 
   // The player's choice stands, even if the caretaker was going to shut this hatch.
@@ -259,7 +309,7 @@ pub fn Game.toggle_hatch(edit self, hatch: Size) {
 // Shuts all of a room's hatches.
 pub fn Game.seal(edit self, room: Size) {
   claim air.is_shut_in(room, @station.air.hatches)
-  claim @has_left_other_hatches_since(old self, room)
+  claim @has_left_other_hatches_since(old self, room) and not @is_restoring
 
   @call_off_restore()
   for hatch in route.hatches_of(@station.air, room) {
@@ -276,7 +326,7 @@ pub fn Game.unseal(edit self, room: Size) {
     }
   }
 
-  claim @has_left_other_hatches_since(old self, room)
+  claim @has_left_other_hatches_since(old self, room) and not @is_restoring
 
   @call_off_restore()
   own = route.hatches_of(@station.air, room)
@@ -294,6 +344,8 @@ pub fn Game.set_pump(edit self, room: Size, setting: Setting) {
   claim every k, pump in old @station.air.pumps {
     @station.air.pumps[k].setting == if k == room { setting } else { pump.setting }
   }
+
+  claim not @is_restoring
 
   @call_off_restore()
   @station.air.set_pump(room, setting)
@@ -323,6 +375,26 @@ fn Game.send(edit self, job: Job, room: Size, at: Vec2) {
 // It refills the rooms that are low, and then opens the hatches.
 
 pub fn Game.toggle_restore(edit self) {
+  // A second press calls it off, and does nothing else.
+  claim if old @is_restoring { identical(self, Game { ..old self, is_restoring: false }) }
+
+  // A first press sets every pump, and opens up at once if no room needs air.
+  claim if not old @is_restoring {
+    every k, pump in @station.air.pumps {
+      pump.setting == if (old self).is_over_5_kpa_below_the_hub(k) { :filling } else { :off }
+    }
+  }
+
+  claim if not old @is_restoring {
+    if @has_a_pump(:filling) {
+      @is_restoring
+        and @station.air.hatches == old @station.air.hatches
+        and @has_left_the_hatches_since(old self)
+    } else {
+      not @is_restoring and @has_opened_up_since(old self)
+    }
+  }
+
   if @is_restoring {
     @call_off_restore()
     return
@@ -337,7 +409,11 @@ pub fn Game.toggle_restore(edit self) {
 }
 
 // Its pumps carry on as ordinary refills.
-pub fn Game.call_off_restore(edit self) { @is_restoring = false }
+pub fn Game.call_off_restore(edit self) {
+  claim identical(self, Game { ..old self, is_restoring: false })
+
+  @is_restoring = false
+}
 
 fn is_low(air: Air, room: Size) -> Bool {
   air.rooms[station.hub].pressure() - air.rooms[room].pressure() > restore_tolerance
@@ -345,10 +421,26 @@ fn is_low(air: Air, room: Size) -> Bool {
 
 // A hatch refuses Restore as it would anyone.
 fn Game.open_up_if_refilled(edit self) {
+  claim if old (@is_restoring and not @has_a_pump(:filling)) {
+    not @is_restoring and @has_opened_up_since(old self) and @caretaker.left_open is none
+  } else {
+    identical(self, old self)
+  }
+
+  claim @station.air.has_only_worked_hatches_since(old @station.air)
+  claim every k, hatch in old @station.air.hatches {
+    @station.air.hatches[k].is_open or not hatch.is_open
+  }
+
   if not @is_restoring or @station.air.pumps.any(pump => pump.setting == :filling) { return }
   (@is_restoring, @caretaker.left_open) = (false, none)
   @events.push(:restored)
   for hatch in 0..@station.air.hatches.size {
+    invariant every k in 0..hatch {
+      @station.air.hatches[k].is_open
+        or not air.is_balanced(@station.air.hatches[k], @station.air.rooms)
+    }
+
     if not @station.air.open(hatch) { @events.push(:refused(hatch)) }
   }
 }
@@ -370,6 +462,17 @@ pub fn Game.tick(edit self) {
     }
   }
 
+  // Time leaves the hatches as they were set, until Restore's last refill has stopped. Only that
+  // ends it, or the storm's being lost.
+  claim if old @is_restoring and not @has_a_pump(:filling) and not @is_lost() {
+    not @is_restoring and @has_opened_up_since(old self)
+  } else {
+    @has_left_the_hatches_since(old self) and (@is_lost() or @is_restoring == old @is_restoring)
+  }
+
+  claim if @is_lost() and not old @is_lost() { not @is_restoring }
+  claim if old @is_restoring and not @is_lost() { @has_stopped_refills_since(old self) }
+
   // Once a storm is lost, everything stops.
   claim if old @is_lost() { identical(self, old self) }
 
@@ -381,6 +484,7 @@ pub fn Game.tick(edit self) {
   // An errand may end too near a hatch for the caretaker to have shut it on the way.
   if @errand is none { @caretaker.shut_behind(edit @station) }
   @caretaker.coast(edit @station, tick_seconds)
+  prove @has_left_the_hatches_since(old self)
   if @is_lost() {
     @call_off_restore()
     @events.push(:lost)
@@ -392,6 +496,8 @@ pub fn Game.tick(edit self) {
 
 // This comes last in a tick, so that a warning follows the last patch at once.
 fn Game.move_storm(edit self) {
+  claim @station.air.has_only_been_holed_since(old @station.air)
+
   if edit @storm is some(weather) and weather.tick(edit @station) is some(turn) {
     @events.push(if turn == :warned { :warned } else { :struck })
   }
@@ -403,8 +509,31 @@ fn Game.move_air(edit self) {
     @station.air.hatches[k].is_open == hatch.is_open
   }
 
+  claim @is_restoring == old @is_restoring
+  claim if @is_restoring {
+    @has_stopped_refills_since(old self) and @station.air.tanks <= old @station.air.tanks
+  }
+
   for _ in 0..steps_a_second / ticks_a_second { @station.air.step() }
-  for room in 0..@station.air.pumps.size { @stop_pump_if_done(room) }
+  @stop_finished_pumps()
+}
+
+fn Game.stop_finished_pumps(edit self) {
+  claim (@station.air.rooms, @station.air.hatches, @station.air.tanks, @station.air.space)
+    == old (@station.air.rooms, @station.air.hatches, @station.air.tanks, @station.air.space)
+  claim @is_restoring == old @is_restoring
+  claim if @is_restoring { @has_stopped_refills_since(old self) }
+
+  for room in 0..@station.air.pumps.size {
+    invariant if @is_restoring {
+      every k, pump in old @station.air.pumps {
+        (@station.air.pumps[k].setting == :filling)
+          == (pump.setting == :filling and (k >= room or (old self).needs_refilling(k)))
+      }
+    }
+
+    @stop_pump_if_done(room)
+  }
 }
 
 fn Game.stop_pump_if_done(edit self, room: Size) {
@@ -430,6 +559,8 @@ fn Game.run(edit self, errand: Errand) {
   claim every k, room in old @station.air.rooms {
     @station.air.rooms[k].cells == room.cells and @station.air.rooms[k].lost() == room.lost()
   }
+
+  claim @has_left_the_hatches_since(old self)
 
   match @caretaker.travel(edit @station, errand.stand, tick_seconds) {
     :on_the_way => @errand = errand

@@ -119,6 +119,7 @@ pub fn start(kind: Kind, number: Size) {
 
 pub fn watch(is_on: Bool) {
   claim if old (@pause is not none or @game.is_lost()) { identical(@game, old @game) }
+  claim if is_on and old (@pause is none and not @game.is_lost()) { not @game.is_restoring }
 
   if @pause is not none { return }
   if is_on and not @game.is_lost() {
