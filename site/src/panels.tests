@@ -48,6 +48,10 @@ fn panels_over(tab: BrowserTab, box: BoundingBox) -> List<BoundingBox> {
   tab.bounding_boxes(css(panels)).filter(panel => panel.overlaps(box))
 }
 
+fn is_inside(box: BoundingBox, width: Int, height: Int) -> Bool {
+  min(box.x, box.y) >= 0.0 and box.x + box.width <= F64(width) and box.y + box.height <= F64(height)
+}
+
 fn covered_rooms(tab: BrowserTab, here: Station) -> List<Text> {
   drawn = Drawn.of(tab, here)
   here.deck.plan.modules
@@ -123,7 +127,8 @@ fn drawn_in_each_window(tab: BrowserTab, here: Station) -> List<Drawn> {
     wait(100ms)
     drawn = Drawn.of(tab, here)
     box = drawn.box(frame)
-    expect tab.bounding_boxes(css(panels)).size == 7
+    boxes = tab.bounding_boxes(css(panels))
+    expect boxes.size == 7 and boxes.all(panel => is_inside(panel, width, height))
     expect (width, height, panels_over(tab, box)) == (width, height, [])
 
     // A gauge is placed to the nearest pixel, so the box may be out by one or two.
@@ -167,11 +172,20 @@ test "in any window, every button is wholly inside it and clear of the others" w
     buttons = tab.bounding_boxes(css("button"))
     expect buttons.size == 8
     for box in buttons {
-      expect box.x >= 0.0 and box.x + box.width <= F64(width)
-      expect box.y >= 0.0 and box.y + box.height <= F64(height)
+      expect is_inside(box, width, height)
       expect buttons.count(other => other.overlaps(box)) == 1 and panels_over(tab, box).size == 1
     }
   }
+}
+
+test "on the smallest phone, the score's buttons are wholly inside the window" with test_tabs {
+  set_time_limit(12m)
+  tab = open_station(has_touch_screen: true)
+  helpers.patch_every_leak(tab)
+  expect becomes_true(30s, () => tab.is_visible("Station 7 is airtight"))
+  tab.resize(320, 568)
+  wait(300ms)
+  expect tab.bounding_boxes(css("dialog button")).count(box => is_inside(box, 320, 568)) == 3
 }
 
 test "the station stays put even for a hatch's advice, which may lie over it" with test_tabs {
