@@ -50,7 +50,7 @@ Restore or R refills the low rooms and then opens the hatches, in a storm or on 
 - **Leaving a game asks first.** If Watch is off and a game is under way, New station, Storm and their keys ask "Leave this station?". An ordinary station is under way while some of its leaks are patched but not all, and a storm from its first strike until its end. Stay has the focus, and Escape means Stay. Stay goes on just where the game was. Leave starts the kind of game that you asked for, and leaves the bests as they were. At any other time they act at once, and a reload doesn't ask.
 - **The station waits while the help or that question is open.** The air, the clock, the caretaker and a storm's warnings and strikes stop, and no order is taken. An ending's dialog that's due waits too, and so does the count of 12 seconds after which a finished game that's being watched gives way to the next.
 - **No panel hides a room.** The whole station is fitted between the panels, and doesn't move or change size when the hint's words change, or as a storm's waves pass. A refused hatch's advice and other passing messages may lie over it, as may the rooms' own names and gauges.
-- **Every button is wholly inside the window,** down to 320 by 568.
+- **Every button is wholly inside the window,** down to 320 by 568. The help scrolls to its own.
 - **Watching doesn't keep a game from being your best.** Only the autopilot's patches do, since the page opens watching, and a newcomer's first game should count. A second try at a station counts too.
 - **A refused hatch's advice doesn't allow for an errand or a strike.** Sealing a room doesn't stop the caretaker, and the hatch gives new advice if the old fails.
 
@@ -72,6 +72,16 @@ The supply, the limit on opening a hatch, and the rule for sealed rooms are prov
 
 **Seal** shuts all of a room's hatches, and opening a sealed room opens just those of its hatches that are within 20 kPa. Neither moves a hatch that isn't that room's. That the button does the right one of the two, to the room that you chose, is only tested.
 
+**Restore** (game.stet):
+
+- It never pumps a room out. No pump is emptying while it's on, and the tanks don't gain.
+- A press starts refilling just the rooms whose gauges are more than 5 kPa below the Hub's, and stops every other pump. A refill goes on until its room no longer is, or the tanks are empty, or the room is full.
+- It opens no hatch while one of its refills is running, or once it has been called off. When the last stops, or at once if there are none, every hatch that's within 20 kPa is open, and the caretaker isn't going to shut it. It shuts none.
+- A second press calls it off and does nothing else. An order to a hatch or a pump, Seal, turning Watch on and losing the storm call it off too. No errand and no other tick does, and only a press starts it.
+- A press leaves the errand as it was, and doesn't make a game helped. A new game starts without it.
+
+That the button and R give that order and take over from Watch, that the button shows as pressed, and that a refusal gives its advice are only tested. So is that Restore comes to an end.
+
 **The score** is the air in the rooms and the tanks, rounded down to kilograms. An ordinary game has one just when every hole is patched. A storm also needs its fourth wave to have struck, and no more than half of the supply in space. Nothing that's done afterward changes it. The score that's worked out for the dialog is that same number.
 
 **A storm** (storm.stet and game.stet):
@@ -82,11 +92,11 @@ The supply, the limit on opening a hatch, and the rule for sealed rooms are prov
 - It's lost just when more than half of the supply is in space. It then stays lost, with no score, and with the same clock and the same air in space. No tick and none of the page's orders changes it at all.
 - The waves' losses are each rounded by less than a kilogram, and add up to their total, rounded up. That each is what went through its wave's holes, and so that the total is the ledger's Space, is only tested.
 
-**The caretaker** is always on the floor of some room, and only gets to another if a hatch joins the two and is open at the end of that tick. The caretaker never opens one against more than 20 kPa. Unless a storm has been lost, once the caretaker has no errand left, any hatch that it opened is shut again, unless an order to the hatches has come in between, and time never shuts any other. That the crossing is at the doorway is only tested.
+**The caretaker** is always on the floor of some room, and only gets to another if a hatch joins the two and is open at the end of that tick. The caretaker never opens one against more than 20 kPa. Unless a storm has been lost, once the caretaker has no errand left, any hatch that it opened is shut again, unless an order to the hatches has come in between or Restore has finished, and time never shuts any other. That the crossing is at the doorway is only tested.
 
 **The best** is only stored from a finished game that wasn't helped, with a share above the one that it's given to beat, and for that kind of game. That share is the game's own score, in thousandths of its supply. A game becomes helped just when one of the autopilot's errands patches a hole, and stays so. Any errand that's under way after the autopilot's turn is marked as its own, and stays so until it ends or you give another. The proof stops at the page's wiring, so it's only tested that the autopilot gets its turns, that the share to beat is the one stored for that kind, and that a better game's share does reach that kind's place in the storage. It also relies on Stet's experimental model of a page.
 
-**While the help or the question is open,** no tick, order or new game changes the game (session.stet). With Watch off and a game of either kind under way, asking for another opens the question about the kind that was asked for, and leaves the game as it was. These rely on the same model of a page. It's only tested that N, T and their buttons go that way, that they act at once at other times, that Stay and Leave do as they say, and that the game goes on afterward.
+**While the help or the question is open,** no tick, order, press of Watch or new game changes the game (session.stet). With Watch off and a game of either kind under way, asking for another opens the question about the kind that was asked for, and leaves the game as it was. These rely on the same model of a page. It's only tested that N, T and their buttons go that way, that they act at once at other times, that Stay and Leave do as they say, and that the game goes on afterward.
 
 **The advice** for a refused hatch never pumps into full tanks or refills from empty ones, and only involves the rooms on its two sides (advice.stet).
 
@@ -104,7 +114,7 @@ When a station is built, the air checks that each room has a pump, that each hat
 - That a station can be finished. The autopilot finishes forty, and others after random use of the hatches and pumps.
 - That a patch has to be near its hole, and that the caretaker gets where it's sent, never jumps and keeps clear of the hull.
 - That the keys' aim is drawn wherever it is and the view follows it, that a held key acts once, and that all of the help can be reached in a small window.
-- That the panels are clear of every room's floor and hull, and that neither the hint nor a storm's waves move the station. The tests measure them in eleven windows, from 320 by 568 to 1920 by 1080, with a mouse and with a touch screen. In a wider font, a long hint could take another line, and rise over the station's edge.
+- That the panels are clear of every room's floor and hull, that their buttons are wholly inside the window, and that neither the hint nor a storm's waves move the station. The tests measure them in thirteen windows, from 320 by 568 to 1920 by 1080, with a mouse and with a touch screen. In a wider font, a long hint could take another line, and rise over the station's edge.
 - The page's text, and the picture. Tests play whole games through the page, with help and without, and read the score and the stored best. They look in the picture for the sky, hull, furniture, tanks, hatches, pumps, mist, tracer, frost, patches, caretaker, a storm's stripes and its debris.
 
 It has only been drawn by Chromium's software GPU, so its frame rate on a real one isn't known.
