@@ -55,30 +55,30 @@ Restore or R refills the low rooms and then opens the hatches, in a storm or on 
 - **A refused hatch's advice doesn't allow for an errand or a strike.** Sealing a room doesn't stop the caretaker, and the hatch gives new advice if the old fails.
 
 ### Proved
-Each of these is about calls that return. A panic, such as an index that's out of range, isn't ruled out.
+No proof rules out a panic, such as from an index that's out of range, or covers what the page draws. The rules about the best, the help and the question also rely on Stet's experimental model of a page.
 
 **The air** (air.stet and room.stet) is counted in whole units, in a grid of cells, and other modules can't write its fields.
 
 - Air in rooms, tanks and space always adds up to the starting supply. No cell holds less than nothing, the tanks never overflow, and what has gone to space never comes back.
 - A shut hatch opens when it's asked to if the pressures on its two faces are within 20 kPa, and never opens otherwise. It can always be shut.
-- A sealed room without a hole neither loses air nor gains any. One with a hole loses only what the hole lets out, and all of that goes to space. Sealed means that its hatches are shut and its pump is off.
+- A sealed room without a hole neither loses air nor gains any. One with a hole loses only what the hole lets out, and all of that goes to space. Here, sealed means that its hatches are shut and its pump is off. The Seal button only shuts the hatches, and the caretaker can still open one to get through.
 - A room's air only changes by what passes its hatches, its pump and its holes. Nothing passes a shut hatch, a pump that's off or a patched hole, and a pump never runs backward.
 - Air crosses an open hatch from each cell to the one that faces it, toward the lower pressure, and never overshoots. If one room's pressure is above the other's throughout, by 0.00003 kPa or more, some does cross. Spreading within a room never takes a cell above the room's highest pressure, or below its lowest.
 - Working a hatch, a pump or a patch moves no air by itself, and nor does making a hole. The air's movement never opens or shuts a hatch, sets a pump or patches a hole.
 - A hole keeps its place and its size, and a patch never comes off. A room without an open hole only gets one from debris, and while no room has one, nothing goes to space.
 - The ledger's three figures, rounded to kilograms, add up to the supply if that's a whole number of kilograms.
 
-The supply, the limit on opening a hatch, and the rule for sealed rooms are proved again of every order and every tick of a game (game.stet), storms included, so a game can't go around them by swapping in other air. The rest are proved of the air alone. In a game, a pump only starts when it's ordered to, and an order to one pump leaves the others as they were.
+The rules for the supply, for opening a hatch and for sealed rooms are also proved of every order and every tick (a sixtieth of a second) of a game, storms included (game.stet). The rest are proved of the air alone. In a game, a pump only starts when it's ordered to, and an order to one pump leaves the others as they were.
 
 **Seal** shuts all of a room's hatches, and opening a sealed room opens just those of its hatches that are within 20 kPa. Neither moves a hatch that isn't that room's. That the button does the right one of the two, to the room that you chose, is only tested.
 
 **Restore** (game.stet):
 
 - It never pumps a room out. No pump is emptying while it's on, and the tanks don't gain.
-- A press starts refilling just the rooms whose gauges are more than 5 kPa below the Hub's, and stops every other pump. A refill goes on until its room no longer is, or the tanks are empty, or the room is full.
+- A press starts refilling just the rooms whose gauges are more than 5 kPa below the Hub's, and stops every other pump. A refill stops just when its room is within 5 kPa of the Hub, or is full, or the tanks are empty.
 - It opens no hatch while one of its refills is running, or once it has been called off. When the last stops, or at once if there are none, every hatch that's within 20 kPa is open, and the caretaker isn't going to shut it. It shuts none.
-- A second press calls it off and does nothing else. An order to a hatch or a pump, Seal, turning Watch on and losing the storm call it off too. No errand and no other tick does, and only a press starts it.
-- A press leaves the errand as it was, and doesn't make a game helped. A new game starts without it.
+- A second press calls it off and does nothing else. An order to a hatch or a pump, Seal, turning Watch on and losing the storm call it off too. Errands, warnings and strikes don't, and only a press starts it.
+- A press stops no errand, and doesn't keep a game from being your best. A new game starts without it.
 
 That the button and R give that order and take over from Watch, that the button shows as pressed, and that a refusal gives its advice are only tested. So is that Restore comes to an end.
 
@@ -87,16 +87,22 @@ That the button and R give that order and take over from Watch, that the button 
 **A storm** (storm.stet and game.stet):
 
 - A hole only ever appears in a room that has been marked for the last 20 seconds, as its mark goes. An ordinary station never gets one.
-- A strike makes at least one hole, and does nothing else to the air, the hatches or the pumps. A hole is a breach if its room's gauge is above 20 kPa, and the smallest pinhole otherwise.
-- A warning ends in a strike after 20 seconds. The next begins once every hole is patched, or 60 seconds after the strike, and there's no fifth. That the game keeps the storm's time between warnings is only tested. No order changes the storm, and nothing changes the marks and places that it began with.
+- A strike leaves the station leaking, and does nothing but make holes. A hole is a breach if its room's gauge is above 20 kPa, and the smallest pinhole otherwise. That a strike makes new holes when one is already open is only tested.
+- By the storm's own clock, a warning ends in a strike after 20 seconds. The next begins once every hole is patched, or 60 seconds after the strike, and there's no fifth. That this clock keeps time with the game's, and so that the waves come at all, is only tested.
+- No order changes the storm, and nothing changes the marks and the holes' places that it began with.
 - It's lost just when more than half of the supply is in space. It then stays lost, with no score, and with the same clock and the same air in space. No tick and none of the page's orders changes it at all.
 - The waves' losses are each rounded by less than a kilogram, and add up to their total, rounded up. That each is what went through its wave's holes, and so that the total is the ledger's Space, is only tested.
 
-**The caretaker** is always on the floor of some room, and only gets to another if a hatch joins the two and is open at the end of that tick. The caretaker never opens one against more than 20 kPa. Unless a storm has been lost, once the caretaker has no errand left, any hatch that it opened is shut again, unless an order to the hatches has come in between or Restore has finished, and time never shuts any other. That the crossing is at the doorway is only tested.
+**The caretaker** is always on the floor of some room, and only gets to another if a hatch joins the two and is open at the end of that tick. The caretaker never opens one against more than 20 kPa. Once its errands are over, it has shut each hatch that it opened, unless the hatches have been given an order since, Restore has finished or the storm is lost. It shuts no other. That it crosses at the doorway is only tested.
 
-**The best** is only stored from a finished game that wasn't helped, with a share above the one that it's given to beat, and for that kind of game. That share is the game's own score, in thousandths of its supply. A game becomes helped just when one of the autopilot's errands patches a hole, and stays so. Any errand that's under way after the autopilot's turn is marked as its own, and stays so until it ends or you give another. The proof stops at the page's wiring, so it's only tested that the autopilot gets its turns, that the share to beat is the one stored for that kind, and that a better game's share does reach that kind's place in the storage. It also relies on Stet's experimental model of a page.
+**The best** (session.stet and game.stet):
 
-**While the help or the question is open,** no tick, order, press of Watch or new game changes the game (session.stet). With Watch off and a game of either kind under way, asking for another opens the question about the kind that was asked for, and leaves the game as it was. These rely on the same model of a page. It's only tested that N, T and their buttons go that way, that they act at once at other times, that Stay and Leave do as they say, and that the game goes on afterward.
+- It's only stored from a finished game that wasn't helped, and whose share is above the one to beat. A share is the game's own score, in thousandths of its supply.
+- A game is helped just when one of the autopilot's errands has patched a hole. The autopilot, which is what plays while Watch is on, counts any errand that's under way as its own. That lasts until the errand ends or you give another.
+
+It's only tested that Watch runs the autopilot, that the share to beat is your best for that kind of game, and that a better share is then stored in its place.
+
+**While the help or the question is open,** no tick, order, press of Watch or new game changes the game (session.stet). With Watch off and a game of either kind under way, asking for another opens the question about the kind that was asked for, and leaves the game as it was. It's only tested that N, T and their buttons go that way, that they act at once at other times, that Stay and Leave do as they say, and that the game goes on afterward.
 
 **The advice** for a refused hatch never pumps into full tanks or refills from empty ones, and only involves the rooms on its two sides (advice.stet).
 
