@@ -1,5 +1,39 @@
 # Reviews
 
+## 2027-01-09, a second look, at 21438a1
+This looked where the review below didn't. That one's bug and questions are still open.
+
+### Bugs
+**1. A refused hatch's advice can fail if its steps are taken a couple of seconds apart.** It costs the player time and air, but the hatch then gives new advice.
+
+- **Input:** Open `/?station=7`. At 0:00 touch the Greenhouse's pump twice and press Seal, and then touch the Cupola's pump and press Seal. At 1:10 touch the hatch between the Hub and the Greenhouse. It says "22 kPa across this hatch, and it opens at 20. Pump out the Greenhouse. Seal the Hub and pump it out. Then wait 15 seconds." At 1:11 touch the Greenhouse's pump. At 1:14 touch the Hub's pump and press Seal. At 1:29 touch the hatch.
+- **Right answer:** It opens. README.md says that it does 15 seconds after the steps are taken, and that they only fail because of other rooms' pumps, a strike or an errand. None of those happens here, and a person needs a moment to get from one room's controls to another's.
+- **What it did:** The tanks filled, the advice changed to refilling both rooms, and at 1:29 the hatch refused with 38 kPa across it, more than before. It also refuses if the two pumps are started 2 seconds apart, and opens if that's 1 second. The new advice worked.
+- **How often:** Without the page, a player who took 3 seconds to read and 1.5 for each press obeyed 4,611 refusals on stations and storms, and 15 failed. In 13 of those the advice was replaced during the wait. The other two were "Refill" beside a leaking room in a storm, and gave no sign before the hatch refused again.
+
+**2. A refused hatch's advice shows an F8 key that does nothing.** It's minor.
+
+- **Input:** Open `/?station=7`. Aim with the arrow keys at the hatch between the Greenhouse and the Quarters, and press E. Then press F8, and Enter.
+- **Right answer:** The message shows no key, or else the key does something. Neither the help nor README.md mentions F8.
+- **What it did:** The message had a key cap marked "F8" after its words. F8 and Enter left the message and the focus as they were. The cap also appears if the hatch was clicked and a key is pressed afterward.
+
+**3. In a lost storm, a patch vanishes from the picture if the GPU is lost and found.** It's only cosmetic.
+
+- **Input:** Open `/?storm=7`, patch the Cupola's hole after the first strike, and leave the storm to be lost. Press Look around, and call `tab.lose_gpu()`, which stands for a computer's long sleep.
+- **Right answer:** The same picture of the station. README.md says that patches stay on.
+- **What it did:** It drew frost where the patch had been, while the panel still read "1 of 6 leaks patched".
+
+### For the owner to decide
+- **Should an ordinary station's score open if Watch is turned on just after the last patch?** README.md says that it doesn't open while Watch is on. Patch station 7's last leak yourself, and press W within 1.5 seconds: it opens, and goes when Watch starts the next station. The player did earn it, so the rule may only need rewording.
+
+### What was tried, and found sound
+- **The games that the last review left.** Watch finished stations 1200 to 9999, so all 10,000 have now been played, and weathered storms 1000 to 5143. It never missed a hole.
+- **Advice that's obeyed at once,** on many stations and storms, where the tests use only stations. It worked for all but 2 of 15,789 refusals in random play. Both were given and obeyed in the very tick of a strike, which no player could do.
+- **Windows between the tested ones.** At about 260 widths from 320 to 1456, with a mouse and with a touch screen, and with the longest names and hints put in, no button left the window and neither bar changed its height.
+- **Input, in Chromium.** Caps Lock, Enter held on a button, scrolling the help by keys, a right click, a drag that ends on a button, a tap with two fingers, a canceled touch, turning a phone, a window of 1 by 1, and 13 odd addresses. After a zoom by the wheel, the hint can describe where the pointer was until it next moves.
+- **Full storage** gives the score, with a notice that it couldn't be saved. The page's memory stayed near 6 MB through 48 new games.
+- **Not tried:** storms 5144 to 9999, hours of Watch, a real GPU, a real phone, or any browser but Chromium.
+
 ## 2027-01-09, at ee48565
 
 ### Bugs
