@@ -9,6 +9,17 @@ const quarters_hatch = 1
 
 type Deed = seal | pump_out | refill
 
+// How many ticks a player takes to get to the first step, and from each step to the next.
+type Delay = Int where 0 <= it <= 3 * ticks_a_second
+data Pace { first: Delay = 0, next: Delay = 0 }
+
+const extreme_paces = [
+  Pace {},
+  Pace { first: 180 },
+  Pace { next: 180 },
+  Pace { first: 180, next: 180 },
+]
+
 fn run_for(edit game: Game, seconds: Int) {
   for _ in 0..seconds * ticks_a_second { game.tick() }
 }
@@ -37,8 +48,11 @@ fn steps_in(station: Station, message: Str) -> List<(Deed, Size)> {
   steps
 }
 
-fn take_steps(edit game: Game, steps: [(Deed, Size)]) {
-  for (deed, room) in steps {
+// All that's to be done in one room is one sentence, and is done at once.
+fn take_steps(edit game: Game, steps: [(Deed, Size)], pace: Pace = Pace {}) {
+  for k, (deed, room) in steps {
+    delay = if k == 0 { pace.first } else if room != steps[k - 1].1 { pace.next } else { 0 }
+    for _ in 0..delay { game.tick() }
     match deed {
       :seal => game.seal(room)
       :pump_out => game.set_pump(room, :emptying)
@@ -49,7 +63,9 @@ fn take_steps(edit game: Game, steps: [(Deed, Size)]) {
   run_for(edit game, 15)
 }
 
-fn obey(edit game: Game, message: Str) { take_steps(edit game, steps_in(game.station, message)) }
+fn obey(edit game: Game, message: Str, pace: Pace = Pace {}) {
+  take_steps(edit game, steps_in(game.station, message), pace: pace)
+}
 
 // Waits until the caretaker has patched the leak, or has been stopped on the way.
 fn go_to_patch(edit game: Game, leak: Leak) {
@@ -169,6 +185,7 @@ fn refusing_hatches(game: Game) -> List<Size> {
 
 test "whatever has been done, a refusal asks only what the tanks allow, and obeying it works" (
   seed: u32,
+  pace: Pace,
 ) {
   set_time_limit(3m)
   var before = meddled_with(seed)
@@ -184,7 +201,35 @@ test "whatever has been done, a refusal asks only what the tanks allow, and obey
       if deed == :refill { expect air.tanks > 0 }
     }
 
-    obey(edit game, message)
+    obey(edit game, message, pace: pace)
+    expect opens(edit game, hatch)
+  }
+}
+
+// A sound room beside the Hub is sealed, and the rest are pumped and left to leak until the hatch
+// between them only just refuses. The tanks are then part full, so a few seconds can decide whether
+// a way through works.
+fn close_call(number: Size) -> (Game, Size)? {
+  var game = Game(number), rng = random.new(number)
+  air = copy game.station.air
+  hatch = try route.hatches_of(air, station.hub)
+    .first_where(hatch => not air.rooms[air.hatches[hatch].far].is_holed())
+  game.seal(air.hatches[hatch].far)
+  game.set_pump(station.hub, :emptying)
+  for _ in 0..3 * ticks_a_second + rng.below(3 * ticks_a_second) { game.tick() }
+  game.set_pump(station.hub, :off)
+  run_for(edit game, 10)
+  goal = (21 + rng.below(8)) * kilopascal
+  while game.station.air.strain(hatch) < goal { game.tick() }
+  (game, hatch)
+}
+
+test "in a close call, advice works at any pace from at once to 3 seconds a step" {
+  set_time_limit(3m)
+  (before, hatch) = close_call(each(1..=60)) else return
+  for pace in extreme_paces[..] + [Pace { first: 60, next: 120 }] {
+    var game = copy before
+    obey(edit game, refusal_at(edit game, hatch), pace: pace)
     expect opens(edit game, hatch)
   }
 }
