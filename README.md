@@ -52,7 +52,8 @@ Restore or R refills the low rooms and then opens the hatches, in a storm or on 
 - **No panel hides a room.** The whole station is fitted between the panels, and doesn't move or change size when the hint's words change, or as a storm's waves pass. A refused hatch's advice and other passing messages may lie over it, as may the rooms' own names and gauges.
 - **Every button is wholly inside the window,** down to 320 by 568. The help scrolls to its own.
 - **Watching doesn't keep a game from being your best.** Only the autopilot's patches do, since the page opens watching, and a newcomer's first game should count. A second try at a station counts too.
-- **A refused hatch's advice doesn't allow for an errand or a strike.** Sealing a room doesn't stop the caretaker, and the hatch gives new advice if the old fails.
+- **A refused hatch's advice allows 3 seconds a step.** A step is one sentence. Take them in order, the first within 3 seconds and each other within 3 seconds of the one before, and count the wait from the last.
+- **That advice doesn't allow for an errand or a strike.** Sealing a room doesn't stop the caretaker, and the hatch gives new advice if the old fails.
 
 ### Proved
 No proof rules out a panic, such as from an index that's out of range, or covers what the page draws. The rules about the best, the help and the question also rely on Stet's experimental model of a page.
@@ -112,7 +113,7 @@ When a station is built, the air checks that each room has a pump, that each hat
 ### Only tested
 - That wave n marks n + 1 different rooms, never the Hub, and holes n of them, three tiles or more from any earlier hole. A test goes through all 10,000 storms.
 - That a storm starts full and sound, that a strike stops no errand, and that the autopilot pumps out marked rooms and weathers storms 1 to 20. It can't read which will be struck, since that's private to storm.stet.
-- That a refusal's words name its steps, that the hatch opens 15 seconds after they're taken, and that they're the ones that save air. The tests read the message and obey it, all through stations 1 to 100, after random play, and with the pumps on its two sides at every setting.
+- That a refusal's words name its steps, that the hatch opens 15 seconds after the last, and that they're the ones that save air. The tests read the message and obey it, all through stations 1 to 100. They also obey it at up to 3 seconds a step, after random play, in close calls, and with the pumps on its two sides at every setting.
 - That a generated station's cells, doorways and holes match its floor plan, that the leaks which the page counts are all of its holes, and that its supply is whole kilograms.
 - That air spreads within a room at all, and toward the lower pressure.
 - That holes leak and pumps pump at all, that they and the hatches do so at sensible rates, and that a pump stops when it's done.
@@ -135,11 +136,13 @@ A refusal gives the difference in pressure, the limit, and the first of these th
 3. Refill the emptier room.
 4. Refill both.
 
+That way is then forecast with up to 3 seconds before each step. It stands if it still leaves 19.75 kPa or less, or 18 while a pump is running in an open room, where the forecast is rougher. Otherwise the advice is the first way that leaves 18 at every such pace.
+
 A room that's pumped is always sealed. Steps that you've already taken are left out, because a second press of a button undoes it. Tanks within a kilogram of full or empty count as full or empty.
 
 The message stays for 15 seconds, or until the hatch is opened. If the tanks fill or empty meanwhile and no longer allow its steps, it's replaced.
 
-The forecast allows for pumps that are already running. The steps can still fail if something else moves the air during the wait. That means the pumps of other rooms, a storm's strike, or a caretaker who is still on an errand and opens a room that you've sealed. The hatch then gives new advice.
+The forecast allows for pumps that are already running. The steps can still fail if they're taken out of order or more slowly than 3 seconds each, or if something else moves the air meanwhile. That means the pumps of other rooms, a storm's strike, or a caretaker who is still on an errand and opens a room that you've sealed. Rarely, a close call may also fail because the forecast is out by more than it had to spare. The hatch then gives new advice.
 
 ## The code
 It's all in site/src.

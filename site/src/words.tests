@@ -234,6 +234,24 @@ test "in a close call, advice works at any pace from at once to 3 seconds a step
   }
 }
 
+// The tanks fill as the seconds go by, so at some moment the pump only just has the space it needs.
+test "slow advice works at any moment while the open room outside a breach is being pumped out" {
+  set_time_limit(3m)
+  var before = Game(each(1..=4))
+  breached = before.station.leaks[0].room
+  hatch = route.hatches_of(before.station.air, breached)[0]
+  outside = route.beyond(before.station.air, hatch, breached) else panic("it's that room's hatch")
+  before.set_pump(breached, :emptying)
+  run_for(edit before, 5)
+  before.set_pump(outside, :emptying)
+  while before.station.air.pumps[outside].setting == :emptying {
+    for _ in 0..6 { before.tick() }
+    var game = copy before
+    obey(edit game, refusal_at(edit game, hatch), pace: Pace { first: 180, next: 180 })
+    expect opens(edit game, hatch)
+  }
+}
+
 // The game itself tries each way of pumping out. The advice may play safe close to the limit.
 test "where pumping out plainly works it's the advice, and one room is named if that's enough" (
   seed: u32,
@@ -241,29 +259,41 @@ test "where pumping out plainly works it's the advice, and one room is named if 
   set_time_limit(3m)
   var game = meddled_with(seed)
   stop_pumps(edit game)
-  air = game.station.air
-  for hatch in refusing_hatches(game) {
-    [low, high] = [air.hatches[hatch].near, air.hatches[hatch].far].sorted_by(
-      room => air.rooms[room].pressure()
-    )[..] else panic("a hatch has two sides")
-    steps = steps_in(game.station, hint(game, :hatch(hatch)))
-    saves_air = steps.all(((deed, _)) => deed != :refill)
-    has_space = air.tally().tanks < 399
-    if has_space and plainly_works(game, hatch, :pump_out, [high]) {
-      expect saves_air and steps.all(((_, room)) => room == high)
-    } else if has_space and plainly_works(game, hatch, :pump_out, [high, low]) {
-      expect saves_air
-    } else if not saves_air and plainly_works(game, hatch, :refill, [low]) {
-      expect steps.all(((_, room)) => room == low)
-    }
-  }
+  for hatch in refusing_hatches(game) { expect_thrift(game, hatch) }
 }
 
-fn plainly_works(before: Game, hatch: Size, deed: Deed, rooms: [Size]) -> Bool {
-  var game = copy before
-  take_steps(edit game, rooms.flat_map(room => [(Deed.seal, room), (deed, room)]))
-  game.station.air.strain(hatch)
-    <= if deed == :pump_out { 16 * kilopascal } else { 12 * kilopascal }
+test "in a close call, pumping out is still the advice if it works at every pace" {
+  set_time_limit(3m)
+  (game, hatch) = close_call(each(1..=60)) else return
+  expect_thrift(game, hatch, at_once: 35 * kilopascal / 2)
+}
+
+fn expect_thrift(game: Game, hatch: Size, at_once: Int = 16 * kilopascal) {
+  air = game.station.air
+  [low, high] = [air.hatches[hatch].near, air.hatches[hatch].far].sorted_by(
+    room => air.rooms[room].pressure()
+  )[..] else panic("a hatch has two sides")
+  steps = steps_in(game.station, hint(game, :hatch(hatch)))
+  saves_air = steps.all(((deed, _)) => deed != :refill)
+  if air.tally().tanks < 399 {
+    expect (saves_air and steps.all(((_, room)) => room == high))
+      or not plainly_works(game, hatch, :pump_out, [high], at_once)
+    expect saves_air or not plainly_works(game, hatch, :pump_out, [high, low], at_once)
+  }
+
+  expect saves_air
+    or steps.all(((_, room)) => room == low)
+    or not plainly_works(game, hatch, :refill, [low], 12 * kilopascal)
+}
+
+// Whether it leaves no more than `at_once` when it's taken at once, and 19.5 kPa at any pace.
+fn plainly_works(before: Game, hatch: Size, deed: Deed, rooms: [Size], at_once: Int) -> Bool {
+  steps = rooms.flat_map(room => [(Deed.seal, room), (deed, room)])
+  extreme_paces.all(pace => {
+    var game = copy before
+    take_steps(edit game, steps, pace: pace)
+    game.station.air.strain(hatch) <= if pace == Pace {} { at_once } else { 39 * kilopascal / 2 }
+  })
 }
 
 test "the advice leaves out the steps that have been taken, since a second press undoes one" {
@@ -316,13 +346,14 @@ test "whatever the pumps on a hatch's two sides are doing, obeying its refusal w
   set_time_limit(3m)
   (before, hatch) = after_pumping_the_rest(each(1..=6), each(Setting.off, :emptying, :filling))
   (near, far) = (before.station.air.hatches[hatch].near, before.station.air.hatches[hatch].far)
+  pace = each(Pace {}, Pace { first: 180, next: 180 })
   for near_pump in Setting.all {
     for far_pump in Setting.all {
       var game = copy before
       game.set_pump(near, near_pump)
       game.set_pump(far, far_pump)
       game.tick()
-      obey(edit game, refusal_at(edit game, hatch))
+      obey(edit game, refusal_at(edit game, hatch), pace: pace)
       expect opens(edit game, hatch)
     }
   }
