@@ -2,7 +2,7 @@
 
 import test_tabs { BrowserTab, css, wait }
 import ./station { Station }
-import ./helpers { open_station, touch, wait_until }
+import ./helpers { open_station, open_storm, point_at, touch, wait_until }
 
 with test_tabs
 
@@ -11,6 +11,7 @@ const deck = Station.intact(7).deck
 const greenhouse = 1
 const cupola = 6
 const hub_hatch = 0
+const quarters_hatch = 1
 
 const advice_toast = `.toast[data-kind="warning"]`
 
@@ -65,4 +66,52 @@ test "with the tanks nearly full, advice works if its steps are taken 3 seconds 
   expect message(tab).starts_with("22 kPa across this hatch, and it opens at 20. ")
   follow(tab, first: first, next: next)
   expect opens(tab, hub_hatch)
+}
+
+// ## While Restore is on
+
+const still_refilling = " across this hatch, and it opens at 20. Restore is still refilling."
+
+fn hint(tab: BrowserTab) -> Text { tab.texts(css(".hint")).join("") }
+
+// Storm 7 at 1:00, with the Greenhouse empty, the Quarters full, and the Hub well below them.
+fn open_with_the_hub_low() -> BrowserTab {
+  tab = open_storm()
+  seal(tab, greenhouse, true)
+  touch(tab, deck.pump_tile(cupola).center())
+  wait_until(tab, "1:00")
+  tab
+}
+
+test "during Restore, a hatch promises nothing, and afterward its advice works" {
+  set_time_limit(12m)
+  tab = open_with_the_hub_low()
+  tab.press("r")
+  point_at(tab, deck.hatch_center(quarters_hatch))
+  expect hint(tab).ends_with(still_refilling)
+
+  wait_until(tab, "1:05")
+  expect message(tab).ends_with(" Seal the Greenhouse and refill it. Then wait 15 seconds.")
+  follow(tab)
+  expect opens(tab, quarters_hatch)
+}
+
+test "once Restore is called off, a hatch says to wait for its refills, and then opens" {
+  set_time_limit(12m)
+  tab = open_with_the_hub_low()
+  for _ in 0..2 { tab.press("r") }
+  point_at(tab, deck.hatch_center(quarters_hatch))
+  expect hint(tab).ends_with(" opens at 20. Wait 15 seconds for the pumps.")
+  wait(15s)
+  expect opens(tab, quarters_hatch)
+}
+
+test "starting Restore takes down the advice that's showing" {
+  set_time_limit(12m)
+  tab = open_station()
+  touch(tab, deck.hatch_center(quarters_hatch))
+  wait(100ms)
+  expect message(tab).ends_with(" Then wait 15 seconds.")
+  tab.press("r")
+  expect tab.count(css(advice_toast)) == 0
 }
