@@ -1,6 +1,7 @@
 // A refused hatch's advice, as it's read and followed on the page.
 
-import test_tabs { BrowserTab, css, wait }
+import shading { vec2 }
+import test_tabs { BrowserTab, becomes_true, css, wait }
 import ./station { Station }
 import ./helpers { open_station, open_storm, point_at, touch, wait_until }
 
@@ -9,6 +10,7 @@ with test_tabs
 // These are the same in station 7 and in storm 7.
 const deck = Station.intact(7).deck
 const greenhouse = 1
+const quarters = 2
 const cupola = 6
 const hub_hatch = 0
 const quarters_hatch = 1
@@ -114,4 +116,42 @@ test "starting Restore takes down the advice that's showing" {
   expect message(tab).ends_with(" Then wait 15 seconds.")
   tab.press("r")
   expect tab.count(css(advice_toast)) == 0
+}
+
+// Whether each hatch's advice that's up says that Restore is refilling just when it is.
+fn agrees_with_restore(tab: BrowserTab) -> Bool {
+  is_restoring = tab.attribute("Restore", "aria-pressed") == "true"
+  tab.texts(css(".toast, .hint"))
+    .filter(text => text.contains("kPa across"))
+    .all(text => text.ends_with("Restore is still refilling.") == is_restoring)
+}
+
+type Ending = refilled | restore | hatch | pump | seal | pump_out | watch | new_station
+
+test "an errand is told that Restore is refilling, until that ends in any way" {
+  set_time_limit(12m)
+  ending = each(Ending.all)
+  (tab, beyond) = (open_station(), deck.pump_tile(quarters).center() + vec2(2, 0))
+  touch(tab, beyond)
+  expect becomes_true(10s, () => tab.count(css(advice_toast)) == 1)
+  tab.click("Restore")
+  expect agrees_with_restore(tab)
+
+  touch(tab, beyond)
+  wait(200ms)
+  expect message(tab).ends_with(still_refilling)
+  match ending {
+    :refilled => expect becomes_true(5s, () => tab.attribute("Restore", "aria-pressed") == "false")
+    :restore => tab.press("r")
+    :hatch => touch(tab, deck.hatch_center(quarters_hatch))
+    :pump => touch(tab, deck.pump_tile(cupola).center())
+    :seal => tab.press("s")
+    :pump_out => tab.press("p")
+    :watch => tab.press("w")
+    :new_station => tab.press("n")
+  }
+
+  expect tab.attribute("Restore", "aria-pressed") == "false" and agrees_with_restore(tab)
+  wait(500ms)
+  expect agrees_with_restore(tab)
 }

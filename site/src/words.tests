@@ -358,3 +358,22 @@ test "whatever the pumps on a hatch's two sides are doing, obeying its refusal w
     }
   }
 }
+
+test "whatever has been done, a hatch gives steps or a wait just when Restore is off" (seed: u32) {
+  set_time_limit(3m)
+  var game = meddled_with(seed)
+  game.toggle_restore()
+  loop {
+    for hatch in refusing_hatches(game) {
+      strain = game.station.air.strain(hatch).ceil_div(kilopascal)
+      message = hint(game, :hatch(hatch))
+      ending = message.strip_prefix("{strain} kPa across this hatch, and it opens at 20. ")
+        else panic("a refusal begins with the difference and the limit")
+      expect (ending == "Restore is still refilling.") == game.is_restoring
+      expect ending.contains("15 seconds") != game.is_restoring
+    }
+
+    if not game.is_restoring { break }
+    run_for(edit game, 1)
+  }
+}
