@@ -42,6 +42,7 @@ Restore or R refills the low rooms and then opens the hatches, in a storm or on 
 - **When the last has stopped, every hatch opens and stays open,** even one that the caretaker was going to shut. If no room needed air, they open at once. It opens none before then.
 - **A hatch with over 20 kPa across it still refuses,** as it may if the tanks ran dry or the Hub was pumped out. It gives its advice, the others open, and Restore is over.
 - **The button shows as pressed until then.** A second press calls it off, as does any order to a hatch or a pump, Seal, or turning Watch on. It then opens nothing, and its pumps carry on as ordinary refills. That order takes effect as usual, so Refill stops a room that's already refilling.
+- **No hatch gives steps or promises a wait while it's on.** One that's over the limit gives the difference and the limit, and then "Restore is still refilling." Those words go when Restore ends or is called off. Starting it takes down any advice that's showing.
 - **Errands, warnings and strikes don't call it off,** and it stops no errand. Losing the storm does call it off.
 - **It's an order like the others.** It takes over from Watch, waits for the help and the question, and does nothing in a lost storm. A new game starts without it, and it doesn't keep a game from being your best. Watch never uses it.
 
@@ -105,7 +106,7 @@ It's only tested that Watch runs the autopilot, that the share to beat is your b
 
 **While the help or the question is open,** no tick, order, press of Watch or new game changes the game (session.stet). With Watch off and a game of either kind under way, asking for another opens the question about the kind that was asked for, and leaves the game as it was. It's only tested that N, T and their buttons go that way, that they act at once at other times, that Stay and Leave do as they say, and that the game goes on afterward.
 
-**The advice** for a refused hatch never pumps into full tanks or refills from empty ones, and only involves the rooms on its two sides (advice.stet).
+**The advice** for a refused hatch never pumps into full tanks or refills from empty ones, and only involves the rooms on its two sides (advice.stet). A refusal is given advice just when Restore is off (refusal.stet). It's only tested that its words then name no step or wait, and that a message goes when Restore starts or ends.
 
 ### Checked as it runs
 When a station is built, the air checks that each room has a pump, that each hatch joins cells that exist in two different rooms, and that no cell is at a hatch twice. The proofs of the flows rely on that. A test builds all 10,000 stations that the page can ask for, and all 10,000 storms.
@@ -140,7 +141,7 @@ That way is then forecast with up to 3 seconds before each step. It stands if it
 
 A room that's pumped is always sealed. Steps that you've already taken are left out, because a second press of a button undoes it. Tanks within a kilogram of full or empty count as full or empty.
 
-The message stays for 15 seconds, or until the hatch is opened. If the tanks fill or empty meanwhile and no longer allow its steps, it's replaced.
+The message stays for 15 seconds, or until the hatch is opened or Restore is pressed. If the tanks fill or empty meanwhile and no longer allow its steps, it's replaced.
 
 The forecast allows for pumps that are already running. The steps can still fail if they're taken out of order or more slowly than 3 seconds each, or if something else moves the air meanwhile. That means the pumps of other rooms, a storm's strike, or a caretaker who is still on an errand and opens a room that you've sealed. Rarely, a close call may also fail because the forecast is out by more than it had to spare. The hatch then gives new advice.
 
@@ -153,7 +154,7 @@ It's all in site/src.
 | tiles, plan, deck, station | generating a station |
 | storm | a storm's waves: their marks, holes, timing and losses |
 | draft | how the air is moving, for the mist, the tracer and the autopilot |
-| advice, forecast | how to get through a hatch that refuses |
+| refusal, advice, forecast | what a hatch that refuses says, and how to get through it |
 | game, target, route, caretaker, autopilot, outcome | playing |
 | draw/ | the shaders. Start with scene.stet. There are no images |
 | app, session, input, viewport, readings, words, panels, dialogs | the page |

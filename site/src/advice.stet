@@ -32,8 +32,8 @@ pub data Step { room: Size, should_seal: Bool, pump: Setting? }
 
 pub data Advice { hatch: Size, steps: List<Step> }
 
-// A way through that's forecast to work at any pace. Only other pumps can spoil all of them, since the
-// tanks are larger than any two rooms, and so can always either empty both or fill both.
+// A way through that's forecast to work at any pace. Only other pumps can spoil all of them, since
+// the tanks are larger than any two rooms, and so can always either empty both or fill both.
 pub fn Advice.of(air: Air, hatch: Size) -> Advice {
   // It never says to pump into tanks that are full, or to refill from tanks that are empty.
   claim every step in result.steps {

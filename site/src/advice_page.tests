@@ -93,7 +93,7 @@ test "during Restore, a hatch promises nothing, and afterward its advice works" 
   expect hint(tab).ends_with(still_refilling)
 
   wait_until(tab, "1:05")
-  expect message(tab).ends_with(" Seal the Greenhouse and refill it. Then wait 15 seconds.")
+  expect message(tab).contains(" Seal the Greenhouse and refill it. Then wait 15 seconds.")
   follow(tab)
   expect opens(tab, quarters_hatch)
 }

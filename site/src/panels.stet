@@ -123,7 +123,7 @@ pub view RoomControls() {
 pub view Hint() {
   // One hatch's advice mustn't be read as another's.
   live is_at_another_refusal = input.hovered is some(:hatch(number))
-    and session.shown_advice is some(shown)
+    and session.shown_refusal is some(shown)
     and shown.hatch != number
     and not route.can_pass(session.game.station.air, number)
 

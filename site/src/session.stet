@@ -4,12 +4,12 @@ import shading { Vec2 }
 import storage
 import extra/gestures { Motion }
 import widgets/toasts
-import ./advice { Advice }
 import ./air { Setting }
 import ./autopilot { Autopilot }
 import ./game { Event, Game, Kind }
 import ./outcome { Ending, Outcome }
 import ./readings { Readings }
+import ./refusal { Refusal }
 import ./route
 import ./target { Target }
 import ./viewport { Bars, Viewport }
@@ -53,8 +53,8 @@ pub var ending: Ending? = none
 pub type Pause = help | question(next: Kind)
 pub var pause: Pause? = none
 
-// The advice that a refusal's toast is giving, while that's up.
-pub var shown_advice: Advice? = none
+// The refusal whose advice a toast is giving, while that's up.
+pub var shown_refusal: Refusal? = none
 
 pub var readings = Readings.of(@game)
 pub var chosen_room: Size = 0
@@ -124,7 +124,7 @@ pub fn watch(is_on: Bool) {
   if @pause is not none { return }
   if is_on and not @game.is_lost() {
     @game.call_off_restore()
-    read_instruments()
+    note_order()
   }
 
   @pilot = if is_on { Autopilot() } else { none }
@@ -226,35 +226,39 @@ fn read_instruments() {
 }
 
 fn announce(event: Event) {
-  text = words.news(@game.station, event) else return
   if event is :refused(hatch) {
-    show_advice(Advice.of(@game.station.air, hatch), text)
-  } else {
+    show_advice(Refusal.at(@game, hatch))
+  } else if words.news(@game.station, event) is some(text) {
     toasts.show(text, kind: if event is :patched(_) { :success } else { :info }, duration: 4s)
   }
 }
 
 // Advice stays up while it's read and followed. Only a toast with a button can be taken down early.
-action show_advice(advice: Advice, text: Text) {
+action show_advice(refused: Refusal) {
   restart if running
 
-  @shown_advice = advice
+  @shown_refusal = refused
+  text = words.explain(@game.station, refused)
   _ = await toasts.show_with_button(text, "Dismiss", kind: :warning, duration: 15s)
-  @shown_advice = none
+  @shown_refusal = none
 }
 
 fn withdraw_advice() {
   show_advice.stop()
-  @shown_advice = none
+  @shown_refusal = none
 }
 
-// Advice goes once its hatch is open, and is replaced if the tanks no longer allow it.
+// Advice goes once its hatch is open, and is replaced if the tanks no longer allow it. Word that
+// Restore is refilling goes once it isn't.
 fn review_advice() {
-  shown = @shown_advice else return
+  shown = @shown_refusal else return
   air = @game.station.air
-  if shown.suits_tanks(air) and not air.hatches[shown.hatch].is_open { return }
-  withdraw_advice()
-  if not route.can_pass(air, shown.hatch) { announce(:refused(shown.hatch)) }
+  if air.hatches[shown.hatch].is_open or (shown.advice is none and not @game.is_restoring) {
+    withdraw_advice()
+  } else if shown.advice is some(way) and not way.suits_tanks(air) {
+    withdraw_advice()
+    if not route.can_pass(air, shown.hatch) { announce(:refused(shown.hatch)) }
+  }
 }
 
 // A window of a new size shows the whole station again.
@@ -275,7 +279,7 @@ pub fn touch(target: Target) {
   watch(false)
   @game.act_on(target)
   @chosen_room = target.room() else @chosen_room
-  read_instruments()
+  note_order()
 }
 
 pub fn toggle_seal() {
@@ -289,7 +293,7 @@ pub fn toggle_seal() {
     @game.seal(@chosen_room)
   }
 
-  read_instruments()
+  note_order()
 }
 
 pub fn toggle_pump(setting: Setting) {
@@ -299,7 +303,7 @@ pub fn toggle_pump(setting: Setting) {
   watch(false)
   is_on = @game.station.air.pumps[@chosen_room].setting == setting
   @game.set_pump(@chosen_room, if is_on { :off } else { setting })
-  read_instruments()
+  note_order()
 }
 
 pub fn toggle_restore() {
@@ -307,6 +311,13 @@ pub fn toggle_restore() {
 
   if is_stopped() { return }
   watch(false)
+  withdraw_advice()
   @game.toggle_restore()
+  note_order()
+}
+
+// The page shows what an order has done without waiting for the next frame.
+fn note_order() {
   read_instruments()
+  review_advice()
 }

@@ -1,8 +1,9 @@
 // What the page says about the game.
-import ./advice { Advice, Step, seconds_to_wait }
+import ./advice { Step, seconds_to_wait }
 import ./air { hatch_limit }
 import ./autopilot { Intent }
 import ./game { Event, Game }
+import ./refusal { Refusal }
 import ./room { kilopascal }
 import ./route
 import ./station { Station }
@@ -16,7 +17,7 @@ pub fn hint(game: Game, target: Target) -> Text {
       "Shut the hatch {between(station, number)}."
     :hatch(number) if route.can_pass(station.air, number) =>
       "Open the hatch {between(station, number)}."
-    :hatch(number) => refusal(station, number)
+    :hatch(number) => explain(station, Refusal.at(game, number))
     :pump(room) => match game.next_setting(room) {
       :off => "Stop the pump in the {station.title(room)}."
       :emptying => "Pump the {station.title(room)} into the tanks."
@@ -27,10 +28,10 @@ pub fn hint(game: Game, target: Target) -> Text {
   }
 }
 
+// A refusal has more to say than its event does, so `explain` gives its words.
 pub fn news(station: Station, event: Event) -> Text? {
   match event {
-    :puffed(_) | :restored | :warned | :lost => none
-    :refused(hatch) => refusal(station, hatch)
+    :puffed(_) | :refused(_) | :restored | :warned | :lost => none
     :patched(room) => "Patched a leak in the {station.title(room)}."
     :missed => "There's no hole there. Tracer will show just where it is."
     :tanks_full => "The tanks are full, so the pump has stopped."
@@ -58,16 +59,16 @@ fn between(station: Station, number: Size) -> Text {
 }
 
 // The difference is rounded up, so that it never looks as though the hatch should have opened.
-fn refusal(station: Station, number: Size) -> Text {
-  strain = station.air.strain(number).ceil_div(kilopascal)
-  steps = Advice.of(station.air, number).steps.filter_map(step => instruction(station, step))
-  ending = if steps.is_empty() {
-    "Wait {seconds_to_wait} seconds for the pumps."
+pub fn explain(station: Station, refused: Refusal) -> Text {
+  strain = refused.strain.ceil_div(kilopascal)
+  opening = "{strain} kPa across this hatch, and it opens at {hatch_limit / kilopascal}."
+  way = refused.advice else return "{opening} Restore is still refilling."
+  steps = way.steps.filter_map(step => instruction(station, step))
+  if steps.is_empty() {
+    "{opening} Wait {seconds_to_wait} seconds for the pumps."
   } else {
-    "{steps.join(" ")} Then wait {seconds_to_wait} seconds."
+    "{opening} {steps.join(" ")} Then wait {seconds_to_wait} seconds."
   }
-
-  "{strain} kPa across this hatch, and it opens at {hatch_limit / kilopascal}. {ending}"
 }
 
 fn instruction(station: Station, step: Step) -> Text? {

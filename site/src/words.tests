@@ -29,7 +29,8 @@ fn refusal_at(edit game: Game, hatch: Size) -> Text {
   pointed = hint(game, :hatch(hatch))
   _ = game.take_events()
   game.act_on(:hatch(hatch))
-  expect game.take_events().map(event => news(game.station, event)) == [some(pointed)]
+  expect game.take_events() == [:refused(hatch)]
+  expect explain(game.station, Refusal.at(game, hatch)) == pointed
   pointed
 }
 
@@ -144,7 +145,7 @@ test "going to the breach first, and obeying each refusal, makes a station airti
     for _ in 0..game.station.air.rooms.size {
       go_to_patch(edit game, leak)
       some(:refused(hatch)) = game.take_events().last() else break
-      obey(edit game, news(game.station, :refused(hatch)) else panic("a refusal has a message"))
+      obey(edit game, explain(game.station, Refusal.at(game, hatch)))
       expect route.can_pass(game.station.air, hatch)
     }
   }
