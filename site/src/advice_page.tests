@@ -70,6 +70,17 @@ test "with the tanks nearly full, advice works if its steps are taken 3 seconds 
   expect opens(tab, hub_hatch)
 }
 
+test "the message is just its words, even once a key has been pressed" {
+  set_time_limit(12m)
+  tab = open_station()
+  touch(tab, deck.hatch_center(quarters_hatch))
+  tab.press("left")
+  wait(100ms)
+  expect message(tab)
+    == "63 kPa across this hatch, and it opens at 20. Seal the Greenhouse and pump it out."
+      + " Pump out the Quarters. Then wait 15 seconds."
+}
+
 // ## While Restore is on
 
 const still_refilling = " across this hatch, and it opens at 20. Restore is still refilling."
@@ -93,7 +104,7 @@ test "during Restore, a hatch promises nothing, and afterward its advice works" 
   expect hint(tab).ends_with(still_refilling)
 
   wait_until(tab, "1:05")
-  expect message(tab).contains(" Seal the Greenhouse and refill it. Then wait 15 seconds.")
+  expect message(tab).ends_with(" Seal the Greenhouse and refill it. Then wait 15 seconds.")
   follow(tab)
   expect opens(tab, quarters_hatch)
 }
