@@ -443,6 +443,39 @@ test "a held arrow goes on aiming, and any other key that's held acts just once"
   }
 }
 
+// The test above shows that each of the help's keys does something.
+test "no tip, message or question shows a key that the help doesn't list" {
+  set_time_limit(12m)
+  (tab, here) = (open_station(), Station(7))
+  tab.press("?")
+  tab.click("Keys")
+  listed = tab.texts(css("kbd"))
+  tab.press("escape")
+
+  var shown = List<Text>()
+  for button in ["Restore", "Seal", "Pump out", "Refill", "Watch", "New station", "Storm"] {
+    tab.hover(button)
+    wait(1s)
+    shown.append(tab.texts(css("kbd")))
+  }
+
+  expect shown.has("R")
+  for (at, words) in [
+    (here.leaks[3].wall.center(), "Patched a leak"),
+    (here.deck.hatch_center(1), "kPa across"),
+  ] {
+    touch(tab, at)
+    expect becomes_true(10s, () => tab.count(css(".toast"), showing: words) == 1)
+    tab.press("left")
+    shown.append(tab.texts(css("kbd")))
+  }
+
+  tab.press("n")
+  expect tab.is_visible("Leave this station?")
+  shown.append(tab.texts(css("kbd")))
+  expect shown.filter(key => not listed.has(key)) == []
+}
+
 test "each room has its own furniture" {
   set_time_limit(12m)
   (tab, here) = (open_station(), Station(7))
