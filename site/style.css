@@ -162,7 +162,7 @@ canvas.aiming { cursor: pointer; }
 }
 .toast[data-kind="success"] { border-color: var(--mended); }
 .toast:not([data-kind="warning"]):has(~ .toast:not([data-kind="warning"])),
-.toast button { display: none; }
+.toast button, .toast kbd { display: none; }
 main:has(.toast) .hint:not(.foremost),
 main:has(.foremost, .help, .question, .waves) .toasts { visibility: hidden; }
 
