@@ -104,7 +104,9 @@ test "during Restore, a hatch promises nothing, and afterward its advice works" 
   expect hint(tab).ends_with(still_refilling)
 
   wait_until(tab, "1:05")
-  expect message(tab).ends_with(" Seal the Greenhouse and refill it. Then wait 15 seconds.")
+  expect message(tab)
+    == "32 kPa across the hatch between the Greenhouse and the Quarters, and it opens at 20."
+      + " Seal the Greenhouse and refill it. Then wait 15 seconds."
   follow(tab)
   expect opens(tab, quarters_hatch)
 }
@@ -165,4 +167,36 @@ test "an errand is told that Restore is refilling, until that ends in any way" {
   expect tab.attribute("Restore", "aria-pressed") == "false" and agrees_with_restore(tab)
   wait(500ms)
   expect agrees_with_restore(tab)
+}
+
+// ## When a hatch refuses Restore or Seal
+
+test "the message counts the hatches that stayed shut, and gets you through the nearest" {
+  set_time_limit(12m)
+  tab = open_storm()
+  seal(tab, greenhouse, false)
+  wait_until(tab, "2:10")
+  tab.press(each("r", "s"))
+  expect becomes_true(2s, () => tab.count(css(advice_toast)) == 1)
+  expect message(tab).starts_with("2 hatches stayed shut. ")
+  expect message(tab).contains(" kPa across the hatch between the Hub and the Greenhouse, and it ")
+  follow(tab)
+  expect opens(tab, hub_hatch)
+}
+
+test "when four hatches stay shut, all of the message fits on the smallest phone" {
+  set_time_limit(12m)
+  tab = open_station(address: "/?storm=7", has_touch_screen: true)
+  for button in ["Seal", "Pump out"] { tab.click(button) }
+  wait_until(tab, "0:08")
+  tab.press("r")
+  for (width, height) in [(320, 568), (568, 320)] {
+    tab.resize(width, height)
+    wait(300ms)
+    expect message(tab)
+      .starts_with("4 hatches stayed shut. 100 kPa across the hatch between the Hub ")
+    box = tab.bounding_box(css(advice_toast))
+    expect helpers.is_inside(box, width, height)
+      and not tab.overflows_horizontally(css(advice_toast))
+  }
 }

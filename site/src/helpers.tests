@@ -1,6 +1,6 @@
 // Helpers for the tests that open the page. They use a small window, and mostly station 7.
 import shading { Vec2, vec2 }
-import test_tabs { BrowserTab, TestColor, becomes_true, css, open_blank_tab, wait }
+import test_tabs { BoundingBox, BrowserTab, TestColor, becomes_true, css, open_blank_tab, wait }
 import ./plan { Module }
 import ./station { Leak, Station }
 import ./storm { Storm }
@@ -32,6 +32,10 @@ pub fn whole_view(tab: BrowserTab) -> Viewport {
     window: vec2(F32(window.width), F32(window.height)),
     bars: Bars { top: F32(top.height), bottom: F32(bottom.height) },
   }
+}
+
+pub fn is_inside(box: BoundingBox, width: Int, height: Int) -> Bool {
+  min(box.x, box.y) >= 0.0 and box.x + box.width <= F64(width) and box.y + box.height <= F64(height)
 }
 
 // The color that's drawn at a place in the world.

@@ -5,7 +5,7 @@ import ./plan
 import ./station { Station }
 import ./tiles { Slab }
 import ./draw/hull
-import ./helpers { open_station }
+import ./helpers { is_inside, open_station }
 
 const panels = "hgroup, .ledger, .top nav, .restore, .progress, .hint, .room"
 
@@ -46,10 +46,6 @@ fn with_hull(floor: Slab) -> Slab { Slab { ..floor, half: floor.half + hull.thic
 
 fn panels_over(tab: BrowserTab, box: BoundingBox) -> List<BoundingBox> {
   tab.bounding_boxes(css(panels)).filter(panel => panel.overlaps(box))
-}
-
-fn is_inside(box: BoundingBox, width: Int, height: Int) -> Bool {
-  min(box.x, box.y) >= 0.0 and box.x + box.width <= F64(width) and box.y + box.height <= F64(height)
 }
 
 fn covered_rooms(tab: BrowserTab, here: Station) -> List<Text> {
