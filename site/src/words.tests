@@ -378,3 +378,60 @@ test "whatever has been done, a hatch gives steps or a wait just when Restore is
     run_for(edit game, 1)
   }
 }
+
+// The message that's left showing after these events.
+fn last_message(game: Game, events: [Event]) -> Text? {
+  events
+    .filter_map(event => if event is :refused(hatch) { Refusal.at(game, hatch) } else { none })
+    .last()
+    .map(refused => explain(game.station, refused))
+}
+
+// Those of these hatches that are first met by spreading out from the caretaker, a hatch at a time.
+fn nearest_of(game: Game, hatches: [Size]) -> List<Size> {
+  all = game.station.air.hatches
+  var reached: List<Size> = [game.caretaker.room]
+  loop {
+    met = hatches.filter(hatch => reached.has(all[hatch].near) or reached.has(all[hatch].far))
+    if not met.is_empty() { return met }
+    reached = all
+      .filter(hatch => reached.has(hatch.near) or reached.has(hatch.far))
+      .flat_map(hatch => [hatch.near, hatch.far])
+  }
+}
+
+test "after Restore or Seal, the message counts the hatches left shut, and is about the nearest" (
+  seed: u32,
+) {
+  set_time_limit(3m)
+  before = meddled_with(seed)
+  every_hatch = List.filled_by(before.station.air.hatches.size, k => Size(k))
+
+  // Each room is opened with Seal, and then the whole station with Restore.
+  for room in 0..=before.station.air.rooms.size {
+    var game = copy before
+    _ = game.take_events()
+    asked = if room < game.station.air.rooms.size {
+      game.unseal(room)
+      route.hatches_of(game.station.air, room)
+    } else {
+      game.toggle_restore()
+      while game.is_restoring { game.tick() }
+      copy every_hatch
+    }
+
+    (here, events) = (copy game.station, game.take_events())
+    shut = asked.filter(hatch => not here.air.hatches[hatch].is_open)
+    message = last_message(game, events) else {
+      expect shut == []
+      continue
+    }
+
+    count = if shut.size > 1 { "{shut.size} hatches stayed shut. " } else { "" }
+    expect nearest_of(game, shut).any(hatch => {
+      (near, far) = (here.air.hatches[hatch].near, here.air.hatches[hatch].far)
+      name = "the hatch between the {here.title(near)} and the {here.title(far)}"
+      message == count + hint(game, :hatch(hatch)).replace("this hatch", name)
+    })
+  }
+}
