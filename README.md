@@ -53,6 +53,7 @@ Restore or R refills the low rooms and then opens the hatches, in a storm or on 
 - **No panel hides a room.** The whole station is fitted between the panels, and doesn't move or change size when the hint's words change, or as a storm's waves pass. A refused hatch's advice and other passing messages may lie over it, as may the rooms' own names and gauges.
 - **Every button is wholly inside the window,** down to 320 by 568. The help scrolls to its own.
 - **Watching doesn't keep a game from being your best.** Only the autopilot's patches do, since the page opens watching, and a newcomer's first game should count. A second try at a station counts too.
+- **A hatch that refuses Restore or Seal is named,** as in "32 kPa across the hatch between the Greenhouse and the Quarters, and it opens at 20." If several refuse, the message begins with how many, as in "2 hatches stayed shut.", and advises on the one that's fewest hatches from the caretaker. The pointer's hint, a touch on a hatch and an errand say "this hatch".
 - **A refused hatch's advice allows 3 seconds a step.** A step is one sentence. Take them in order, the first within 3 seconds and each other within 3 seconds of the one before, and count the wait from the last.
 - **That advice doesn't allow for an errand or a strike.** Sealing a room doesn't stop the caretaker, and the hatch gives new advice if the old fails.
 
@@ -115,6 +116,7 @@ When a station is built, the air checks that each room has a pump, that each hat
 - That wave n marks n + 1 different rooms, never the Hub, and holes n of them, three tiles or more from any earlier hole. A test goes through all 10,000 storms.
 - That a storm starts full and sound, that a strike stops no errand, and that the autopilot pumps out marked rooms and weathers storms 1 to 20. It can't read which will be struck, since that's private to storm.stet.
 - That a refusal's words name its steps, that the hatch opens 15 seconds after the last, and that they're the ones that save air. The tests read the message and obey it, all through stations 1 to 100. They also obey it at up to 3 seconds a step, after random play, in close calls, and with the pumps on its two sides at every setting.
+- That the message after Restore or Seal counts the hatches that stayed shut, and names the nearest, and that no message shows a key.
 - That a generated station's cells, doorways and holes match its floor plan, that the leaks which the page counts are all of its holes, and that its supply is whole kilograms.
 - That air spreads within a room at all, and toward the lower pressure.
 - That holes leak and pumps pump at all, that they and the hatches do so at sensible rates, and that a pump stops when it's done.
@@ -141,7 +143,7 @@ That way is then forecast with up to 3 seconds before each step. It stands if it
 
 A room that's pumped is always sealed. Steps that you've already taken are left out, because a second press of a button undoes it. Tanks within a kilogram of full or empty count as full or empty.
 
-The message stays for 15 seconds, or until the hatch is opened or Restore is pressed. If the tanks fill or empty meanwhile and no longer allow its steps, it's replaced.
+The message stays for 15 seconds, or until the hatch is opened or Restore is pressed. If the tanks fill or empty meanwhile and no longer allow its steps, it's replaced by new advice for the same hatch.
 
 The forecast allows for pumps that are already running. The steps can still fail if they're taken out of order or more slowly than 3 seconds each, or if something else moves the air meanwhile. That means the pumps of other rooms, a storm's strike, or a caretaker who is still on an errand and opens a room that you've sealed. Rarely, a close call may also fail because the forecast is out by more than it had to spare. The hatch then gives new advice.
 

@@ -200,3 +200,19 @@ test "when four hatches stay shut, all of the message fits on the smallest phone
       and not tab.overflows_horizontally(css(advice_toast))
   }
 }
+
+test "when the tanks fill, the new advice still has the count and the hatch's name" {
+  set_time_limit(12m)
+  tab = open_storm()
+  seal(tab, greenhouse, true)
+  wait(6s)
+  tab.click("Seal")
+  touch(tab, deck.pump_tile(cupola).center())
+  wait(100ms)
+  first = message(tab)
+  expect first.starts_with("2 hatches stayed shut. ") and first.contains("pump it out")
+  expect becomes_true(14s, () => tab.is_visible("The tanks are full, so the pump has stopped."))
+  wait(200ms)
+  expect message(tab).starts_with("2 hatches stayed shut. ") and not message(tab).contains("pump")
+  expect message(tab).contains(" across the hatch between the Hub and the Greenhouse, ")
+}

@@ -36,10 +36,12 @@ pub data Errand { job: Job, at: Vec2, stand: Vec2, ticks: Int = 0, is_autopilots
 
 pub fn Errand.progress(self) -> F32 { F32(@ticks) / F32(patch_ticks) }
 
-// Something that the player should hear about.
+// Something that the player should hear about. A hatch that's `refused` was touched or was in the
+// caretaker's way. Those that `stayed_shut` refused one order of Restore or Seal.
 pub type Event =
   | puffed(at: Vec2)
   | refused(hatch: Size)
+  | stayed_shut(hatches: List<Size>)
   | patched(room: Size)
   | missed
   | tanks_full
@@ -336,8 +338,15 @@ pub fn Game.unseal(edit self, room: Size) {
         == (was.is_open or (own[..done].has(k) and air.is_balanced(was, old @station.air.rooms)))
     }
 
-    if not @station.air.hatches[hatch].is_open { @toggle_hatch(hatch) }
+    _ = @station.air.open(hatch)
   }
+
+  @report_shut(own)
+}
+
+fn Game.report_shut(edit self, asked: [Size]) {
+  shut = asked.filter(hatch => not @station.air.hatches[hatch].is_open)
+  if not shut.is_empty() { @events.push(:stayed_shut(shut)) }
 }
 
 pub fn Game.set_pump(edit self, room: Size, setting: Setting) {
@@ -441,8 +450,10 @@ fn Game.open_up_if_refilled(edit self) {
         or not air.is_balanced(@station.air.hatches[k], @station.air.rooms)
     }
 
-    if not @station.air.open(hatch) { @events.push(:refused(hatch)) }
+    _ = @station.air.open(hatch)
   }
+
+  @report_shut(List.filled_by(@station.air.hatches.size, k => Size(k)))
 }
 
 // ## Time

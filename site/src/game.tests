@@ -62,7 +62,7 @@ test "sealing a room and opening it again leave another room sealed, and the res
   game.unseal(greenhouse)
   expect shut_hatches(game)
     == [("Greenhouse", "Quarters"), ("Hub", "Reactor"), ("Reactor", "Workshop")]
-  expect game.take_events() == [:refused(1)]
+  expect game.take_events() == [:stayed_shut([1])]
 }
 
 test "a touch on a pump empties its room and then stops, and the next touch fills it" {
@@ -383,7 +383,7 @@ test "when the tanks run dry, Restore opens all but the hatches that refuse, and
   game.seal(3)
   game.toggle_restore()
   finish_restoring(edit game)
-  expect game.take_events() == [:tanks_empty, :restored, :refused(1)]
+  expect game.take_events() == [:tanks_empty, :restored, :stayed_shut([1])]
   expect shut_hatches(game) == [("Greenhouse", "Quarters")]
 }
 
@@ -483,7 +483,8 @@ test "after any orders, Restore comes to an end with the pumps off, and only a r
   expect rooms_set_to(game, :off).size == plan.module_count and game.station.air.tanks <= tanks
   events = game.take_events()
   for k, hatch in game.station.air.hatches {
-    expect hatch.is_open or (events.has(:refused(k)) and not route.can_pass(game.station.air, k))
+    is_reported = events.any(event => event is :stayed_shut(hatches) and hatches.has(k))
+    expect hatch.is_open or (is_reported and not route.can_pass(game.station.air, k))
   }
 
   open = game.station.air.hatches.map(hatch => hatch.is_open)

@@ -165,7 +165,8 @@ test "a hatch that refuses Restore says why" {
   wait(3s)
   tab.click("Restore")
   wait(200ms)
-  expect tab.count(css(".toast")) == 1 and tab.has_text(css(".toast"), "kPa across this hatch")
+  expect tab.count(css(".toast")) == 1
+    and tab.has_text(css(".toast"), "kPa across the hatch between the Hub")
   expect not is_pressed(tab, "Restore") and is_pressed(tab, "Seal") and running_pumps(tab) == []
 }
 

@@ -36,12 +36,19 @@ fn toll(air: Air, hatch: Size) -> Int {
 
 // The tolls on the best way between this room and each of the others.
 pub fn distances(air: Air, room: Size) -> List<Int> {
+  cheapest(air, room, hatch => toll(air, hatch))
+}
+
+// The fewest hatches between this room and each of the others, whether or not they'd open.
+pub fn hatch_counts(air: Air, room: Size) -> List<Int> { cheapest(air, room, _ => 1) }
+
+fn cheapest(air: Air, room: Size, price: fn(Size) -> Int) -> List<Int> {
   var best = List.filled(air.rooms.size, 100 * air.rooms.size)
   best[room] = 0
   for _ in 0..air.rooms.size {
     for k, hatch in air.hatches {
-      best[hatch.near] = min(best[hatch.near], best[hatch.far] + toll(air, k))
-      best[hatch.far] = min(best[hatch.far], best[hatch.near] + toll(air, k))
+      best[hatch.near] = min(best[hatch.near], best[hatch.far] + price(k))
+      best[hatch.far] = min(best[hatch.far], best[hatch.near] + price(k))
     }
   }
 

@@ -124,7 +124,7 @@ pub fn watch(is_on: Bool) {
   if @pause is not none { return }
   if is_on and not @game.is_lost() {
     @game.call_off_restore()
-    note_order()
+    read_instruments()
   }
 
   @pilot = if is_on { Autopilot() } else { none }
@@ -226,8 +226,8 @@ fn read_instruments() {
 }
 
 fn announce(event: Event) {
-  if event is :refused(hatch) {
-    show_advice(Refusal.at(@game, hatch))
+  if Refusal.of(@game, event) is some(refused) {
+    show_advice(refused)
   } else if words.news(@game.station, event) is some(text) {
     toasts.show(text, kind: if event is :patched(_) { :success } else { :info }, duration: 4s)
   }
@@ -248,17 +248,21 @@ fn withdraw_advice() {
   @shown_refusal = none
 }
 
-// Advice goes once its hatch is open, and is replaced if the tanks no longer allow it. Word that
-// Restore is refilling goes once it isn't.
+// Advice goes once its hatch is open, and is replaced if the tanks no longer allow it.
 fn review_advice() {
   shown = @shown_refusal else return
   air = @game.station.air
-  if air.hatches[shown.hatch].is_open or (shown.advice is none and not @game.is_restoring) {
-    withdraw_advice()
-  } else if shown.advice is some(way) and not way.suits_tanks(air) {
-    withdraw_advice()
-    if not route.can_pass(air, shown.hatch) { announce(:refused(shown.hatch)) }
-  }
+  is_possible = if shown.advice is some(way) { way.suits_tanks(air) } else { true }
+  if is_possible and not air.hatches[shown.hatch].is_open { return }
+  withdraw_advice()
+  if not route.can_pass(air, shown.hatch) { show_advice(shown.renewed(@game)) }
+}
+
+// A refusal without advice says that Restore is refilling, so it goes however that ends.
+task withdraw_word_of_restore {
+  run while @shown_refusal is some(shown) and shown.advice is none and not @game.is_restoring
+
+  withdraw_advice()
 }
 
 // A window of a new size shows the whole station again.
@@ -279,7 +283,7 @@ pub fn touch(target: Target) {
   watch(false)
   @game.act_on(target)
   @chosen_room = target.room() else @chosen_room
-  note_order()
+  read_instruments()
 }
 
 pub fn toggle_seal() {
@@ -293,7 +297,7 @@ pub fn toggle_seal() {
     @game.seal(@chosen_room)
   }
 
-  note_order()
+  read_instruments()
 }
 
 pub fn toggle_pump(setting: Setting) {
@@ -303,7 +307,7 @@ pub fn toggle_pump(setting: Setting) {
   watch(false)
   is_on = @game.station.air.pumps[@chosen_room].setting == setting
   @game.set_pump(@chosen_room, if is_on { :off } else { setting })
-  note_order()
+  read_instruments()
 }
 
 pub fn toggle_restore() {
@@ -313,11 +317,5 @@ pub fn toggle_restore() {
   watch(false)
   withdraw_advice()
   @game.toggle_restore()
-  note_order()
-}
-
-// The page shows what an order has done without waiting for the next frame.
-fn note_order() {
   read_instruments()
-  review_advice()
 }

@@ -31,7 +31,7 @@ pub fn hint(game: Game, target: Target) -> Text {
 // A refusal has more to say than its event does, so `explain` gives its words.
 pub fn news(station: Station, event: Event) -> Text? {
   match event {
-    :puffed(_) | :refused(_) | :restored | :warned | :lost => none
+    :puffed(_) | :refused(_) | :stayed_shut(_) | :restored | :warned | :lost => none
     :patched(room) => "Patched a leak in the {station.title(room)}."
     :missed => "There's no hole there. Tracer will show just where it is."
     :tanks_full => "The tanks are full, so the pump has stopped."
@@ -61,7 +61,10 @@ fn between(station: Station, number: Size) -> Text {
 // The difference is rounded up, so that it never looks as though the hatch should have opened.
 pub fn explain(station: Station, refused: Refusal) -> Text {
   strain = refused.strain.ceil_div(kilopascal)
-  opening = "{strain} kPa across this hatch, and it opens at {hatch_limit / kilopascal}."
+  shut = refused.stayed_shut.size
+  count = if shut > 1 { "{shut} hatches stayed shut. " } else { "" }
+  name = if shut > 0 { "the hatch {between(station, refused.hatch)}" } else { "this hatch" }
+  opening = "{count}{strain} kPa across {name}, and it opens at {hatch_limit / kilopascal}."
   way = refused.advice else return "{opening} Restore is still refilling."
   steps = way.steps.filter_map(step => instruction(station, step))
   if steps.is_empty() {

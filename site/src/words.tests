@@ -382,7 +382,7 @@ test "whatever has been done, a hatch gives steps or a wait just when Restore is
 // The message that's left showing after these events.
 fn last_message(game: Game, events: [Event]) -> Text? {
   events
-    .filter_map(event => if event is :refused(hatch) { Refusal.at(game, hatch) } else { none })
+    .filter_map(event => Refusal.of(game, event))
     .last()
     .map(refused => explain(game.station, refused))
 }
@@ -434,4 +434,20 @@ test "after Restore or Seal, the message counts the hatches left shut, and is ab
       message == count + hint(game, :hatch(hatch)).replace("this hatch", name)
     })
   }
+}
+
+test "advice that's renewed keeps to its hatch, and doesn't count one that has since opened" {
+  var game = Game.in_storm(7)
+  for room in [1, 2] { game.seal(room) }
+  game.set_pump(1, :emptying)
+  run_for(edit game, 3)
+  game.unseal(1)
+  events = game.take_events()
+  first = Refusal.of(game, events[0]) else panic("the Greenhouse's hatches refuse")
+  expect explain(game.station, first).starts_with("2 hatches stayed shut. ")
+
+  take_steps(edit game, [(:pump_out, 2)])
+  expect opens(edit game, quarters_hatch)
+  expect explain(game.station, first.renewed(game))
+    .starts_with("100 kPa across the hatch between the Hub and the Greenhouse, ")
 }

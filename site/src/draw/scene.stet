@@ -52,6 +52,10 @@ pub fn Scene.follow(edit self, game: Game, events: [Event], time: F32) {
   @time = time
   for event in events {
     if event is :refused(hatch) { @doors[hatch].rattle = 1 }
+    if event is :stayed_shut(shut) {
+      for hatch in shut { @doors[hatch].rattle = 1 }
+    }
+
     if event is :puffed(at) { @tracer.release(at) }
   }
 
