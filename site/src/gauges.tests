@@ -57,3 +57,32 @@ test "whole names come back with a zoom, or with a larger window" {
     expect tab.texts(css(".gauges li")) == titles.map(title => "{title} 100.0 kPa")
   }
 }
+
+// The smallest windows, and larger ones on both sides of where the style sheet changes the text.
+fn many_windows() -> List<(Int, Int)> {
+  wide = [568, 620, 621, 1101].flat_map(width => List.filled_by(16, k => (width, 320 + k * 9)))
+  wide + [(320, 568), (320, 900), (360, 640), (568, 569), (620, 621), (621, 622), (1280, 800)]
+}
+
+// Each room's label is at the middle of its bay. So if the largest would fit in a bay, none can
+// overlap another, whichever rooms are neighbors or are marked.
+test "in any window, the widest name and a marked room's label would fit in a bay" {
+  set_time_limit(12m)
+
+  // Between them these have every kind of room, a warning sign, and a gauge that's falling.
+  (address, here) = each(("/?storm=7", Station.intact(7)), ("/?station=6", Station(6)))
+  tab = open_station(address: address, has_touch_screen: each(true, false))
+  for (width, height) in many_windows() {
+    tab.resize(width, height)
+    wait(100ms)
+    expect_to_read_every_room(tab, here.deck.plan.modules.map(module => Text(module.kind.title)))
+
+    // A label is placed to the nearest pixel.
+    view = helpers.whole_view(tab)
+    bay = view.turned(here.deck.plan.modules[0].bay.bounds().half) * 2.0 * view.tile_pixels()
+    labels = tab.bounding_boxes(css(".gauges li"))
+    sign = if here.is_airtight() { tab.bounding_boxes(css(".gauges i"))[0].height } else { 0.0 }
+    expect labels.all(label => label.width + 2.0 <= F64(bay.x).floor())
+    expect labels.all(label => label.height + sign <= F64(bay.y).floor())
+  }
+}
