@@ -51,6 +51,7 @@ Restore or R refills the low rooms and then opens the hatches, in a storm or on 
 - **Leaving a game asks first.** If Watch is off and a game is under way, New station, Storm and their keys ask "Leave this station?". An ordinary station is under way while some of its leaks are patched but not all, and a storm from its first strike until its end. Stay has the focus, and Escape means Stay. Stay goes on just where the game was. Leave starts the kind of game that you asked for, and leaves the bests as they were. At any other time they act at once, and a reload doesn't ask.
 - **The station waits while the help or that question is open.** The air, the clock, the caretaker and a storm's warnings and strikes stop, and no order is taken. An ending's dialog that's due waits too, and so does the count of 12 seconds after which a finished game that's being watched gives way to the next.
 - **No panel hides a room.** The whole station is fitted between the panels, and doesn't move or change size when the hint's words change, or as a storm's waves pass. A refused hatch's advice and other passing messages may lie over it, as may the rooms' own names and gauges.
+- **No room's name or gauge overlaps another,** in windows down to 568 by 320 and 320 by 568. Where space is short, the long names are cut to Green, Quart, Lab, React and Work, "kPa" goes, and a warning sign is smaller. The text keeps its size, and zooming in brings back the whole names.
 - **Every button is wholly inside the window,** down to 320 by 568. The help scrolls to its own.
 - **Watching doesn't keep a game from being your best.** Only the autopilot's patches do, since the page opens watching, and a newcomer's first game should count. A second try at a station counts too.
 - **A hatch that refuses Restore or Seal is named,** as in "32 kPa across the hatch between the Greenhouse and the Quarters, and it opens at 20." If several refuse, the message begins with how many, as in "2 hatches stayed shut.", and advises on the one that's fewest hatches from the caretaker. The pointer's hint, a touch on a hatch and an errand say "this hatch".
@@ -125,6 +126,7 @@ When a station is built, the air checks that each room has a pump, that each hat
 - That a patch has to be near its hole, and that the caretaker gets where it's sent, never jumps and keeps clear of the hull.
 - That the keys' aim is drawn wherever it is and the view follows it, that a held key acts once, and that all of the help can be reached in a small window.
 - That the panels are clear of every room's floor and hull, that their buttons are wholly inside the window, and that neither the hint nor a storm's waves move the station. The tests measure them in thirteen windows, from 320 by 568 to 1920 by 1080, with a mouse and with a touch screen. In a wider font, a long hint could take another line, and rise over the station's edge.
+- That the rooms' names, gauges and warning signs are clear of each other. The tests measure every kind of room in 71 windows, with a mouse and with a touch screen, in one font.
 - The page's text, and the picture. Tests play whole games through the page, with help and without, and read the score and the stored best. They look in the picture for the sky, hull, furniture, tanks, hatches, pumps, mist, tracer, frost, patches, caretaker, a storm's stripes and its debris.
 
 It has only been drawn by Chromium's software GPU, so its frame rate on a real one isn't known.

@@ -93,6 +93,12 @@ canvas.aiming { cursor: pointer; }
 .gauges .falling span { color: #ffcf8a; }
 .gauges .falling span::before { content: "▾"; margin-right: 2px; }
 
+/* In the smallest window, a room has 40 by 35 pixels for its sign, its name and its pressure. */
+.gauges.cramped li { line-height: 1; }
+.gauges.cramped b { letter-spacing: 0; }
+.gauges.cramped i { left: calc(50% - 5.5px); }
+.gauges.cramped svg { width: 11px; height: 11px; }
+
 /* The first row has room for any hint but a hatch's advice. The hint's margin keeps it from adding
    to that, so a longer one rises out of the bar. */
 .bottom {
@@ -248,6 +254,8 @@ dialog footer {
   }
   .progress.stormy { display: flex; top: 81px; gap: 10px; padding-block: 0; }
   .room { max-width: 100%; }
+
+  /* Viewport.is_cramped allows for these sizes. */
   .gauges li { font-size: 10px; line-height: 12px; }
   .gauges b { font-size: 8px; }
 }

@@ -69,9 +69,10 @@ fn many_windows() -> List<(Int, Int)> {
 test "in any window, the widest name and a marked room's label would fit in a bay" {
   set_time_limit(12m)
 
-  // Between them these have every kind of room, a warning sign, and a gauge that's falling.
-  (address, here) = each(("/?storm=7", Station.intact(7)), ("/?station=6", Station(6)))
-  tab = open_station(address: address, has_touch_screen: each(true, false))
+  // Between them these have every kind of room. The Hub's pump makes every gauge fall.
+  here = Station.intact(each(7, 6))
+  tab = open_station(address: "/?storm={here.number}", has_touch_screen: each(true, false))
+  tab.press("p")
   for (width, height) in many_windows() {
     tab.resize(width, height)
     wait(100ms)
@@ -81,7 +82,7 @@ test "in any window, the widest name and a marked room's label would fit in a ba
     view = helpers.whole_view(tab)
     bay = view.turned(here.deck.plan.modules[0].bay.bounds().half) * 2.0 * view.tile_pixels()
     labels = tab.bounding_boxes(css(".gauges li"))
-    sign = if here.is_airtight() { tab.bounding_boxes(css(".gauges i"))[0].height } else { 0.0 }
+    sign = tab.bounding_boxes(css(".gauges i"))[0].height
     expect labels.all(label => label.width + 2.0 <= F64(bay.x).floor())
     expect labels.all(label => label.height + sign <= F64(bay.y).floor())
   }

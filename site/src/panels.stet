@@ -46,7 +46,9 @@ pub view Progress() {
 
 // Each room's name and pressure, above and below its pump.
 pub view Gauges() {
-  <ul class="gauges" aria-label="Rooms">
+  live is_cramped = session.viewport.is_cramped()
+
+  <ul class="gauges" class.cramped={@is_cramped} aria-label="Rooms">
     for gauge in session.readings.gauges {
       at = session.viewport.to_window(gauge.at)
       <li
@@ -61,9 +63,12 @@ pub view Gauges() {
           if gauge.is_marked {
             <i role="img" aria-label="Marked"><Icon name={icons.triangle_alert}/></i>
           }
-          {gauge.title}
+          {if @is_cramped { gauge.short_title } else { gauge.title }}
         </b>
-        <span>{gauge.kilopascals()}<small>" kPa"</small></span>
+        <span>
+          {gauge.kilopascals()}
+          if not @is_cramped { <small>" kPa"</small> }
+        </span>
       </li>
     }
   </ul>

@@ -9,24 +9,25 @@ pub const height = rows * bay_height
 
 const columns = 4
 const rows = 3
-const bay_width = 17
-const bay_height = 15
+pub const bay_width = 17
+pub const bay_height = 15
 pub const module_count = 9
 
 // A tube is three tiles wide.
 pub const tube_radius: F32 = 1.5
 
-pub table Kind | title: Str   | corner: F32 {
-  hub          | "Hub"        | 4.0
-  greenhouse   | "Greenhouse" | 3.0
-  quarters     | "Quarters"   | 2.0
-  galley       | "Galley"     | 2.0
-  laboratory   | "Laboratory" | 1.5
-  stores       | "Stores"     | 1.0
-  reactor      | "Reactor"    | 3.5
-  cupola       | "Cupola"     | 4.0
-  workshop     | "Workshop"   | 1.5
-  bridge       | "Bridge"     | 3.0
+// A short title has six letters at most, and is the start of just one whole one.
+pub table Kind | title: Str   | short_title: Str | corner: F32 {
+  hub          | "Hub" | "Hub" | 4.0
+  greenhouse   | "Greenhouse" | "Green" | 3.0
+  quarters     | "Quarters" | "Quart" | 2.0
+  galley       | "Galley" | "Galley" | 2.0
+  laboratory   | "Laboratory" | "Lab" | 1.5
+  stores       | "Stores" | "Stores" | 1.0
+  reactor      | "Reactor" | "React" | 3.5
+  cupola       | "Cupola" | "Cupola" | 4.0
+  workshop     | "Workshop" | "Work" | 1.5
+  bridge       | "Bridge" | "Bridge" | 3.0
 }
 
 // A place in the grid that can hold a module. Tubes run through its middle.

@@ -9,6 +9,7 @@ import ./route
 pub data Gauge {
   key room: Size,
   title: Text,
+  short_title: Text,
   at: Vec2,
   pressure: Int,
   is_falling: Bool,
@@ -66,6 +67,7 @@ fn gauge(game: Game, room: Size) -> Gauge {
   Gauge {
     room,
     title: game.station.title(room),
+    short_title: game.station.deck.plan.modules[room].kind.short_title,
     at: game.station.deck.pump_tile(room).center(),
     pressure: air.rooms[room].pressure(),
     is_falling: outflow(air, room) > kilogram / 10_000,

@@ -34,6 +34,13 @@ fn Viewport.fit(self) -> F32 {
   max(min(free.x / F32(plan.width), free.y / F32(plan.height)), 0.01)
 }
 
+// Whether neighboring rooms are too close for the longest name. That takes 79 pixels, or 67 where
+// the style sheet makes it smaller, and an eighth more in a wide font.
+pub fn Viewport.is_cramped(self) -> Bool {
+  bay = @turned(vec2(F32(plan.bay_width), F32(plan.bay_height))) * @tile_pixels()
+  bay.x < if @window.x > 620 { 90 } else { 76 }
+}
+
 // The pixel that the station's middle is at, when all of it is in view.
 fn Viewport.center(self) -> Vec2 { (@window + vec2(0, @bars.top - @bars.bottom)) / 2.0 }
 
