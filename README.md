@@ -32,7 +32,7 @@ A storm is a second kind of game, which rewards preparing, and can be lost. Stor
 - **A dialog gives either ending.** It lists each wave that struck, with the whole kilograms lost through that wave's holes. Each is rounded up or down so that they add up to the ledger's Space.
 - **Storms keep a best share of their own,** by the same rules. Neither kind of game changes the other's best.
 - **Watch plays storms too.** It pumps out marked rooms without knowing which will be struck, and starts another storm 12 seconds after either ending.
-- **A storm's dialog opens even while Watch is on,** and goes when the next storm starts. An ordinary station's score doesn't.
+- **A storm's dialog opens even while Watch is on,** and goes when the next storm starts. An ordinary station's score doesn't, if Watch was on for its last patch.
 
 ## Restore
 Restore or R refills the low rooms and then opens the hatches, in a storm or on an ordinary station. It works on the whole station, whichever room is chosen.
@@ -40,7 +40,7 @@ Restore or R refills the low rooms and then opens the hatches, in a storm or on 
 - **It sets every pump.** A room that's more than 5 kPa below the Hub starts refilling, and every other pump stops. It never pumps a room out.
 - **Each refill stops** once its room is within 5 kPa of the Hub, as the Hub is then, or when the tanks are empty. It doesn't start again if the room falls.
 - **When the last has stopped, every hatch opens and stays open,** even one that the caretaker was going to shut. If no room needed air, they open at once. It opens none before then.
-- **A hatch with over 20 kPa across it still refuses,** as it may if the tanks ran dry or the Hub was pumped out. It gives its advice, the others open, and Restore is over.
+- **A hatch with over 20 kPa across it still refuses,** as it may if the tanks ran dry or the Hub was pumped out. It gives its advice, the others open, and Restore is over. So a full, sealed room stays shut when its neighbors have leaked to over 20 kPa below it.
 - **The button shows as pressed until then.** A second press calls it off, as does any order to a hatch or a pump, Seal, or turning Watch on. It then opens nothing, and its pumps carry on as ordinary refills. That order takes effect as usual, so Refill stops a room that's already refilling.
 - **No hatch gives steps or promises a wait while it's on.** One that's over the limit gives the difference and the limit, and then "Restore is still refilling." Those words go when Restore ends or is called off. Starting it takes down any advice that's showing.
 - **Errands, warnings and strikes don't call it off,** and it stops no errand. Losing the storm does call it off.
@@ -53,6 +53,7 @@ Restore or R refills the low rooms and then opens the hatches, in a storm or on 
 - **No panel hides a room.** The whole station is fitted between the panels, and doesn't move or change size when the hint's words change, or as a storm's waves pass. A refused hatch's advice and other passing messages may lie over it, as may the rooms' own names and gauges.
 - **No room's name or gauge overlaps another,** in windows down to 568 by 320 and 320 by 568. Where space is short, the long names are cut to Green, Quart, Lab, React and Work, "kPa" goes, and a warning sign is smaller. The text keeps its size, and zooming in brings back the whole names.
 - **Every button is wholly inside the window,** down to 320 by 568. The help scrolls to its own.
+- **A score that you earned opens even if you turn Watch on just after your last patch.** It goes when Watch starts the next station.
 - **Watching doesn't keep a game from being your best.** Only the autopilot's patches do, since the page opens watching, and a newcomer's first game should count. A second try at a station counts too.
 - **A hatch that refuses Restore or Seal is named,** as in "32 kPa across the hatch between the Greenhouse and the Quarters, and it opens at 20." If several refuse, the message begins with how many, as in "2 hatches stayed shut.", and advises on the one that's fewest hatches from the caretaker. The pointer's hint, a touch on a hatch and an errand say "this hatch".
 - **A refused hatch's advice allows 3 seconds a step.** A step is one sentence. Take them in order, the first within 3 seconds and each other within 3 seconds of the one before, and count the wait from the last.

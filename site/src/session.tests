@@ -23,6 +23,18 @@ test "a finished station that's being watched stays while the help is open, and 
   expect becomes_true(12s, () => tab.has_text(css(".progress"), "0 of "))
 }
 
+test "a score that was earned opens if Watch is turned on just afterward, and goes with its station" {
+  set_time_limit(12m)
+  tab = open_station()
+  patch_every_leak(tab)
+  expect becomes_true(30s, () => tab.is_visible("4 of 4 leaks patched"))
+  tab.press("w")
+  expect tab.count(css(".score")) == 0 and tab.attribute("Watch", "aria-pressed") == "true"
+  expect becomes_true(2s, () => tab.is_visible("Station 7 is airtight"))
+  expect becomes_true(12s, () => tab.count(css(".score")) == 0)
+  expect tab.has_text(css(".progress"), "0 of ")
+}
+
 // The station's number, its clock and its instruments, the buttons that are down, and the title of
 // each dialog.
 fn state_of(tab: BrowserTab) -> List<Text> {
