@@ -19,7 +19,7 @@ data Pace { first: Int, next: Int }
 
 const at_once = [Pace { first: 0, next: 0 }]
 
-// Each may be anything up to 3 seconds, and a way does worst at one of the extremes.
+// Each may be anything up to 3 seconds, and trying the extremes is enough in practice.
 const any_pace = [
   Pace { first: 0, next: 0 },
   Pace { first: 0, next: 3 },

@@ -18,16 +18,16 @@ pub const tube_radius: F32 = 1.5
 
 // A short title has six letters at most, and is the start of just one whole one.
 pub table Kind | title: Str   | short_title: Str | corner: F32 {
-  hub          | "Hub" | "Hub" | 4.0
-  greenhouse   | "Greenhouse" | "Green" | 3.0
-  quarters     | "Quarters" | "Quart" | 2.0
-  galley       | "Galley" | "Galley" | 2.0
-  laboratory   | "Laboratory" | "Lab" | 1.5
-  stores       | "Stores" | "Stores" | 1.0
-  reactor      | "Reactor" | "React" | 3.5
-  cupola       | "Cupola" | "Cupola" | 4.0
-  workshop     | "Workshop" | "Work" | 1.5
-  bridge       | "Bridge" | "Bridge" | 3.0
+  hub          | "Hub"        | "Hub"            | 4.0
+  greenhouse   | "Greenhouse" | "Green"          | 3.0
+  quarters     | "Quarters"   | "Quart"          | 2.0
+  galley       | "Galley"     | "Galley"         | 2.0
+  laboratory   | "Laboratory" | "Lab"            | 1.5
+  stores       | "Stores"     | "Stores"         | 1.0
+  reactor      | "Reactor"    | "React"          | 3.5
+  cupola       | "Cupola"     | "Cupola"         | 4.0
+  workshop     | "Workshop"   | "Work"           | 1.5
+  bridge       | "Bridge"     | "Bridge"         | 3.0
 }
 
 // A place in the grid that can hold a module. Tubes run through its middle.
