@@ -305,9 +305,9 @@ test "pointing at a hatch and being stopped by it give the same advice, clear of
 test "advice changes when the tanks fill, and goes when its hatch opens or its station is left" {
   set_time_limit(12m)
   (tab, here) = (open_station(), Station(7))
-  tab.click("Pump out")
   touch(tab, here.deck.hatch_center(1))
   wait(200ms)
+  tab.click("Pump out")
   first = tab.texts(css(advice_toast))
   expect first.size == 1 and first[0].contains("pump it out")
   expect becomes_true(14s, () => tab.is_visible("The tanks are full, so the pump has stopped."))
