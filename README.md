@@ -150,6 +150,10 @@ The message stays for 15 seconds, or until the hatch is opened or Restore is pre
 
 The forecast allows for pumps that are already running. The steps can still fail if they're taken out of order or more slowly than 3 seconds each, or if something else moves the air meanwhile. That means the pumps of other rooms, a storm's strike, or a caretaker who is still on an errand and opens a room that you've sealed. Rarely, a close call may also fail because the forecast is out by more than it had to spare. The hatch then gives new advice.
 
+## Known faults
+- In a lost storm, a patch is drawn as frost once the GPU is lost and found.
+- In a small window, a button's tip can cover the end of a hatch's advice.
+
 ## The code
 It's all in site/src.
 
