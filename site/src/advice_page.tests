@@ -2,18 +2,10 @@
 
 import shading { vec2 }
 import test_tabs { BrowserTab, becomes_true, css, wait }
-import ./station { Station }
-import ./helpers { open_station, open_storm, point_at, touch, wait_until }
+import ./helpers/station_7 { cupola, deck, greenhouse, greenhouse_hatch, quarters, quarters_hatch }
+import ./helpers/tabs { is_inside, open_station, open_storm, point_at, touch, wait_until }
 
 with test_tabs
-
-// These are the same in station 7 and in storm 7.
-const deck = Station.intact(7).deck
-const greenhouse = 1
-const quarters = 2
-const cupola = 6
-const hub_hatch = 0
-const quarters_hatch = 1
 
 const advice_toast = `.toast[data-kind="warning"]`
 
@@ -63,11 +55,11 @@ test "with the tanks nearly full, advice works if its steps are taken 3 seconds 
   seal(tab, greenhouse, false)
   seal(tab, cupola, true)
   wait_until(tab, "1:10")
-  touch(tab, deck.hatch_center(hub_hatch))
+  touch(tab, deck.hatch_center(greenhouse_hatch))
   wait(100ms)
   expect message(tab).starts_with("22 kPa across this hatch, and it opens at 20. ")
   follow(tab, first: first, next: next)
-  expect opens(tab, hub_hatch)
+  expect opens(tab, greenhouse_hatch)
 }
 
 test "the message is just its words, even once a key has been pressed" {
@@ -181,7 +173,7 @@ test "the message counts the hatches that stayed shut, and gets you through the 
   expect message(tab).starts_with("2 hatches stayed shut. ")
   expect message(tab).contains(" kPa across the hatch between the Hub and the Greenhouse, and it ")
   follow(tab)
-  expect opens(tab, hub_hatch)
+  expect opens(tab, greenhouse_hatch)
 }
 
 test "when four hatches stay shut, all of the message fits on the smallest phone" {
@@ -196,8 +188,7 @@ test "when four hatches stay shut, all of the message fits on the smallest phone
     expect message(tab)
       .starts_with("4 hatches stayed shut. 100 kPa across the hatch between the Hub ")
     box = tab.bounding_box(css(advice_toast))
-    expect helpers.is_inside(box, width, height)
-      and not tab.overflows_horizontally(css(advice_toast))
+    expect is_inside(box, width, height) and not tab.overflows_horizontally(css(advice_toast))
   }
 }
 

@@ -5,9 +5,13 @@ import ./route
 import ./station { Station }
 import ./draw/furniture
 import ./draw/outriggers
-import ./helpers {
+import ./helpers/station_7 {
+  deck, galley, greenhouse, greenhouse_hatch, leak_in, quarters, quarters_hatch, reactor,
+  reactor_hatch, stores, workshop_hatch,
+}
+import ./helpers/tabs {
   brightness, color, colors_around, draw, hue, hues_around, open_station, patch_every_leak,
-  point_at, touch,
+  point_at, touch, whole_view,
 }
 
 with test_tabs
@@ -18,30 +22,30 @@ test "a browser without WebGPU is told so" {
 
 test "the station is drawn over the stars and the planet, and its breached room is lit red" {
   set_time_limit(12m)
-  (tab, here) = (open_station(), Station(7))
+  tab = open_station()
   draw(tab)
   expect brightness(tab.color_at(css("canvas"), 8.0, 200.0)) < 30
   planet = tab.color_at(css("canvas"), 790.0, 348.0)
   expect planet.b > 70
 
-  for k, module in here.deck.plan.modules {
+  for k, module in deck.plan.modules {
     corner = module.body.center - module.body.half + module.body.corner
     skin = color(tab, corner - vec2(0.707, 0.707) * (module.body.corner + 0.6))
     expect brightness(skin) > 70
 
     // There's a strip light in each corner, just inside the skin.
     strip = colors_around(tab, corner - vec2(0.707, 0.707) * (module.body.corner + 0.09), 0.12)
-    expect strip.any(seen => Int(seen.r) > Int(seen.g) + 50) == (k == here.leaks[0].room)
+    expect strip.any(seen => Int(seen.r) > Int(seen.g) + 50) == (k == quarters)
   }
 }
 
 test "ribbons of mist are drawn through the tubes" {
   set_time_limit(12m)
-  (tab, here) = (open_station(), Station(7))
+  tab = open_station()
   wait(8s)
   draw(tab)
-  misty = here.deck.plan.links.count(link => {
-    in_tube = here.deck.threshold(link)[1].toward(link.side, -1).center()
+  misty = deck.plan.links.count(link => {
+    in_tube = deck.threshold(link)[1].toward(link.side, -1).center()
     colors_around(tab, in_tube, 0.7).any(seen => seen.b > 90 and seen.g > seen.r)
   })
 
@@ -50,14 +54,15 @@ test "ribbons of mist are drawn through the tubes" {
 
 test "a hatch's lamp is green while it's open, amber once it's shut, and red if it would refuse" {
   set_time_limit(12m)
-  (tab, here) = (open_station(), Station(7))
-  barred = route.hatches_of(here.air, here.leaks[0].room)[0]
-  (door, side) =
-    (here.deck.hatch_center(0), here.deck.plan.links[0].side.direction().perpendicular())
-  barred_side = here.deck.plan.links[barred].side.direction().perpendicular()
+  tab = open_station()
+  (door, side) = (
+    deck.hatch_center(greenhouse_hatch),
+    deck.plan.links[greenhouse_hatch].side.direction().perpendicular(),
+  )
+  barred_side = deck.plan.links[quarters_hatch].side.direction().perpendicular()
   draw(tab)
   expect hue(color(tab, door + side * 2.0)) == :green
-  expect hue(color(tab, here.deck.hatch_center(barred) + barred_side * 2.0)) == :red
+  expect hue(color(tab, deck.hatch_center(quarters_hatch) + barred_side * 2.0)) == :red
   expect not hues_around(tab, door, 0.4).has(:orange)
 
   touch(tab, door)
@@ -69,9 +74,8 @@ test "a hatch's lamp is green while it's open, amber once it's shut, and red if 
 
 test "a pump's ring shows how full its room is, and turns amber while it runs" {
   set_time_limit(12m)
-  (tab, here) = (open_station(), Station(7))
-  (full, breached) =
-    (here.deck.pump_tile(1).center(), here.deck.pump_tile(here.leaks[0].room).center())
+  tab = open_station()
+  (full, breached) = (deck.pump_tile(greenhouse).center(), deck.pump_tile(quarters).center())
   draw(tab)
   expect hue(color(tab, full + vec2(-0.88, 0))) == :blue
   expect hue(color(tab, breached + vec2(0.88, 0))) == :blue
@@ -84,9 +88,11 @@ test "a pump's ring shows how full its room is, and turns amber while it runs" {
 
 test "the caretaker goes where the floor is touched, and a ring shows what the pointer is over" {
   set_time_limit(12m)
-  (tab, here) = (open_station(), Station(7))
-  (start, goal) =
-    (here.deck.pump_tile(0).center() + vec2(0, 4), here.deck.pump_tile(3).center() + vec2(2, -2))
+  tab = open_station()
+  (start, goal) = (
+    deck.pump_tile(station.hub).center() + vec2(0, 4),
+    deck.pump_tile(reactor).center() + vec2(2, -2),
+  )
   draw(tab)
   expect hues_around(tab, start, 0.7).has(:orange) and not hues_around(tab, goal, 0.7).has(:orange)
 
@@ -102,8 +108,8 @@ test "the caretaker goes where the floor is touched, and a ring shows what the p
 
 test "a puff of tracer glows green where it's released, and drifts away" {
   set_time_limit(12m)
-  (tab, here) = (open_station(), Station(7))
-  at = here.deck.pump_tile(0).center() + vec2(2.5, -2.5)
+  tab = open_station()
+  at = deck.pump_tile(station.hub).center() + vec2(2.5, -2.5)
   touch(tab, at)
   point_at(tab, vec2(1, 1))
   wait(1800ms)
@@ -117,8 +123,8 @@ test "a puff of tracer glows green where it's released, and drifts away" {
 
 test "frost grows around a hole, and melts once a patch is over it" {
   set_time_limit(12m)
-  (tab, here) = (open_station(), Station(7))
-  wall = here.leaks[1].wall
+  tab = open_station()
+  wall = leak_in(galley).wall
   inside = wall.center() - wall.side.direction() * 0.7
   draw(tab)
   expect colors_around(tab, inside, 0.3).all(seen => brightness(seen) < 90)
@@ -130,7 +136,7 @@ test "frost grows around a hole, and melts once a patch is over it" {
 
   touch(tab, wall.center())
   wait(8s)
-  touch(tab, here.deck.pump_tile(0).center() + vec2(2, -2))
+  touch(tab, deck.pump_tile(station.hub).center() + vec2(2, -2))
   wait(6s)
   draw(tab)
   expect hue(color(tab, wall.center() + wall.side.direction().perpendicular() * 0.4)) == :orange
@@ -171,7 +177,7 @@ test "the ledger shows air going to space and to the tanks, and always adds up" 
 test "a sealed room's gauge holds if it's sound, and falls if it has a hole" {
   set_time_limit(12m)
   (tab, here) = (open_station(), Station(7))
-  for room in [1, 3] {
+  for room in [greenhouse, reactor] {
     touch(tab, here.deck.pump_tile(room).center() + vec2(2, 2))
     expect tab.texts(css(".room h2")) == [here.title(room)]
     tab.click("Seal")
@@ -181,8 +187,8 @@ test "a sealed room's gauge holds if it's sound, and falls if it has a hole" {
   before = tab.texts(css(".gauges li"))
   wait(5s)
   after = tab.texts(css(".gauges li"))
-  expect before[1].starts_with("Greenhouse") and after[1] == before[1]
-  expect before[3].starts_with("Reactor") and after[3] < before[3]
+  expect before[greenhouse].starts_with("Greenhouse") and after[greenhouse] == before[greenhouse]
+  expect before[reactor].starts_with("Reactor") and after[reactor] < before[reactor]
   falling = tab.texts(css(".falling b"))
   expect falling.has("Reactor") and not falling.has("Greenhouse")
 }
@@ -190,7 +196,6 @@ test "a sealed room's gauge holds if it's sound, and falls if it has a hole" {
 test "pressing Seal on a sealed room opens its own hatches, and leaves another room sealed" {
   set_time_limit(12m)
   (tab, here) = (open_station(), Station(7))
-  (greenhouse, reactor) = (1, 3)
   for room in [reactor, greenhouse] {
     // Starting a pump and stopping it chooses the room, and sends the caretaker through no hatch.
     for _ in 0..2 { touch(tab, here.deck.pump_tile(room).center()) }
@@ -208,23 +213,24 @@ test "pressing Seal on a sealed room opens its own hatches, and leaves another r
     tab.texts(css(".hint"))[0]
   })
 
-  expect hints[0] == "Shut the hatch between the Hub and the Greenhouse."
+  expect hints[greenhouse_hatch] == "Shut the hatch between the Hub and the Greenhouse."
 
-  // Hatch 1 is the one that refused, and 2 and 7 are the Reactor's.
+  // The first is the one that refused, and the other two are the Reactor's.
+  shut = [quarters_hatch, reactor_hatch, workshop_hatch]
   for hatch, hint in hints {
-    expect hint.starts_with("Shut the hatch") == (hatch is not 1 | 2 | 7)
+    expect hint.starts_with("Shut the hatch") == not shut.has(hatch)
   }
 }
 
 test "the page says what a touch would do, and why a hatch refuses" {
   set_time_limit(12m)
-  (tab, here) = (open_station(), Station(7))
-  point_at(tab, here.deck.hatch_center(0))
+  tab = open_station()
+  point_at(tab, deck.hatch_center(greenhouse_hatch))
   expect tab.is_visible("Shut the hatch between the Hub and the Greenhouse.")
-  point_at(tab, here.deck.pump_tile(3).center())
+  point_at(tab, deck.pump_tile(reactor).center())
   expect tab.is_visible("Pump the Reactor into the tanks.")
 
-  touch(tab, here.deck.hatch_center(1))
+  touch(tab, deck.hatch_center(quarters_hatch))
   wait(200ms)
   expect tab.has_text(
     css(".toast"),
@@ -263,49 +269,49 @@ fn can_be_read(tab: BrowserTab, selector: Str, size: Vec2) -> Bool {
 test "on a phone, advice can be read whole and at leisure, and followed" {
   set_time_limit(12m)
   are_tanks_full = each(false, true)
-  (tab, here) = (open_in(phone), Station(7))
+  tab = open_in(phone)
   if are_tanks_full {
     tab.click("Pump out")
     expect becomes_true(20s, () => figures(tab)[1] == 400)
   }
 
   steps = if are_tanks_full { refill_both } else { pump_both }
-  touch(tab, here.deck.hatch_center(1))
+  touch(tab, deck.hatch_center(quarters_hatch))
   wait(10s)
   expect tab.has_text(css(advice_toast), steps) and can_be_read(tab, advice_toast, phone)
 
   // Touching a pump chooses its room, and starts to pump that out if the tanks allow.
-  for room in [1, 2] {
-    touch(tab, here.deck.pump_tile(room).center())
+  for room in [greenhouse, quarters] {
+    touch(tab, deck.pump_tile(room).center())
     wait(500ms)
     expect can_be_read(tab, advice_toast, phone)
-    if room == 1 { tab.click("Seal") }
+    if room == greenhouse { tab.click("Seal") }
     if are_tanks_full { tab.click("Refill") }
   }
 
   wait(15s)
-  touch(tab, here.deck.hatch_center(1))
+  touch(tab, deck.hatch_center(quarters_hatch))
   expect tab.is_visible("Shut the hatch between the Greenhouse and the Quarters.")
 }
 
 test "pointing at a hatch and being stopped by it give the same advice, clear of the controls" {
   set_time_limit(12m)
   size = each(phone, vec2(960, 600), vec2(1410, 800))
-  (tab, here) = (open_in(size), Station(7))
-  point_at(tab, here.deck.hatch_center(1))
+  tab = open_in(size)
+  point_at(tab, deck.hatch_center(quarters_hatch))
   expect tab.has_text(css(".hint"), pump_both) and can_be_read(tab, ".hint", size)
 
-  touch(tab, here.leaks[0].wall.center())
+  touch(tab, leak_in(quarters).wall.center())
   expect becomes_true(10s, () => tab.count(css(advice_toast)) == 1)
-  touch(tab, here.deck.pump_tile(1).center() + vec2(2, 0))
+  touch(tab, deck.pump_tile(greenhouse).center() + vec2(2, 0))
   wait(1s)
   expect tab.has_text(css(advice_toast), pump_both) and can_be_read(tab, advice_toast, size)
 }
 
 test "advice changes when the tanks fill, and goes when its hatch opens or its station is left" {
   set_time_limit(12m)
-  (tab, here) = (open_station(), Station(7))
-  touch(tab, here.deck.hatch_center(1))
+  tab = open_station()
+  touch(tab, deck.hatch_center(quarters_hatch))
   wait(200ms)
   tab.click("Pump out")
   first = tab.texts(css(advice_toast))
@@ -314,10 +320,10 @@ test "advice changes when the tanks fill, and goes when its hatch opens or its s
   wait(500ms)
   expect tab.count(css(advice_toast)) == 1 and tab.has_text(css(advice_toast), refill_both)
 
-  touch(tab, here.deck.pump_tile(2).center())
+  touch(tab, deck.pump_tile(quarters).center())
   tab.click("Refill")
   wait(1500ms)
-  touch(tab, here.deck.hatch_center(1))
+  touch(tab, deck.hatch_center(quarters_hatch))
   wait(500ms)
   expect tab.count(css(advice_toast)) == 0
 
@@ -333,15 +339,15 @@ test "advice changes when the tanks fill, and goes when its hatch opens or its s
 
 test "pointing at a second hatch that refuses shows its own advice, and not the first one's" {
   set_time_limit(12m)
-  (tab, here) = (open_station(), Station(7))
-  touch(tab, here.deck.pump_tile(0).center())
+  tab = open_station()
+  touch(tab, deck.pump_tile(station.hub).center())
   tab.click("Seal")
   wait(8s)
-  touch(tab, here.deck.hatch_center(0))
+  touch(tab, deck.hatch_center(greenhouse_hatch))
   wait(200ms)
   expect tab.is_visible(css(advice_toast)) and not tab.is_visible(css(".hint"))
 
-  point_at(tab, here.deck.hatch_center(1))
+  point_at(tab, deck.hatch_center(quarters_hatch))
   wait(200ms)
   expect tab.is_visible(css(".hint")) and not tab.is_visible(css(advice_toast))
   expect tab.has_text(css(".hint"), "the Quarters")
@@ -349,10 +355,10 @@ test "pointing at a second hatch that refuses shows its own advice, and not the 
 
 test "the wheel zooms in, and a drag pans without touching anything" {
   set_time_limit(12m)
-  (tab, here) = (open_station(), Station(7))
+  tab = open_station()
   label = css(".gauges b", text: "Hub")
   spread = tab.bounding_box(css(".gauges b", text: "Cupola")).x - tab.bounding_box(label).x
-  point_at(tab, here.deck.hatch_center(0))
+  point_at(tab, deck.hatch_center(greenhouse_hatch))
   tab.scroll_by(css("canvas"), 0.0, -400.0)
   zoomed = tab.bounding_box(label).x
   expect tab.bounding_box(css(".gauges b", text: "Cupola")).x - zoomed > spread * 1.2
@@ -386,22 +392,22 @@ test "the keys zoom in and out, and the view follows their aim" {
   set_time_limit(12m)
   tab = open_station()
   wait(200ms)
-  (hub, galley) = (label_x(tab, "Hub"), label_x(tab, "Galley"))
+  (hub_x, galley_x) = (label_x(tab, "Hub"), label_x(tab, "Galley"))
   for _ in 0..3 { tab.press("+") }
-  expect label_x(tab, "Hub") - label_x(tab, "Galley") > (hub - galley) * 3.0
+  expect label_x(tab, "Hub") - label_x(tab, "Galley") > (hub_x - galley_x) * 3.0
   expect label_x(tab, "Galley") < 0.0
 
   for _ in 0..34 { tab.press("left") }
   expect 0.0 < label_x(tab, "Galley") < 700.0
 
   for _ in 0..3 { tab.press("-") }
-  expect (label_x(tab, "Hub"), label_x(tab, "Galley")) == (hub, galley)
+  expect (label_x(tab, "Hub"), label_x(tab, "Galley")) == (hub_x, galley_x)
 }
 
 test "the keys' aim can still be seen when it's out in space, between two rooms" {
   set_time_limit(12m)
   tab = open_station()
-  outside = Station(7).deck.pump_tile(0).center() + vec2(-8, 4)
+  outside = deck.pump_tile(station.hub).center() + vec2(-8, 4)
   draw(tab)
   expect colors_around(tab, outside, 0.6).all(seen => brightness(seen) < 70)
 
@@ -446,7 +452,7 @@ test "a held arrow goes on aiming, and any other key that's held acts just once"
 // The test above shows that each of the help's keys does something.
 test "no tip, message or question shows a key that the help doesn't list" {
   set_time_limit(12m)
-  (tab, here) = (open_station(), Station(7))
+  tab = open_station()
   tab.press("?")
   tab.click("Keys")
   listed = tab.texts(css("kbd"))
@@ -461,8 +467,8 @@ test "no tip, message or question shows a key that the help doesn't list" {
 
   expect shown.has("R")
   for (at, words) in [
-    (here.leaks[3].wall.center(), "Patched a leak"),
-    (here.deck.hatch_center(1), "kPa across"),
+    (leak_in(stores).wall.center(), "Patched a leak"),
+    (deck.hatch_center(quarters_hatch), "kPa across"),
   ] {
     touch(tab, at)
     expect becomes_true(10s, () => tab.count(css(".toast"), showing: words) == 1)
@@ -478,23 +484,24 @@ test "no tip, message or question shows a key that the help doesn't list" {
 
 test "each room has its own furniture" {
   set_time_limit(12m)
-  (tab, here) = (open_station(), Station(7))
+  tab = open_station()
   draw(tab)
-  pieces = furniture.pieces(here.deck.plan)
+  pieces = furniture.pieces(deck.plan)
   for piece in pieces.filter(piece => piece.model == :core) {
     seen = color(tab, piece.at)
     expect seen.b > 150 and seen.r > seen.g
   }
 
-  // The greenhouse is room 1, and each room has four pieces.
-  expect colors_around(tab, pieces[4].at, 0.6).count(seen => Int(seen.g) > Int(seen.b) + 35) > 8
+  // Each room has four pieces.
+  plants = pieces[4 * greenhouse].at
+  expect colors_around(tab, plants, 0.6).count(seen => Int(seen.g) > Int(seen.b) + 35) > 8
 }
 
 test "the tanks fill one after another, and the wings, the dish and the capsule are there" {
   set_time_limit(12m)
-  (tab, here) = (open_station(), Station(7))
+  tab = open_station()
   draw(tab)
-  all = outriggers.outriggers(here.deck.plan)
+  all = outriggers.outriggers(deck.plan)
   expect Set.of(all.map(outrigger => outrigger.build)).size == 4
   for outrigger in all {
     seen = color(tab, outrigger.root + vec2(4.8, -1.6).rotate(outrigger.outward))
@@ -617,7 +624,7 @@ test "looking around a finished station changes neither its score nor the best" 
   tab.click("Look around")
   tab.click("Refill")
   tab.click("Seal")
-  touch(tab, Station(7).leaks[0].wall.center())
+  touch(tab, leak_in(quarters).wall.center())
   expect becomes_true(5s, () => tab.has_text(css("body"), "There's no hole there."))
   wait(2s)
   expect figures(tab)[2] == space and figures(tab)[0] + figures(tab)[1] == 1216 - space
@@ -640,7 +647,7 @@ test "no air is lost while the help is open" {
 test "the help says how to get through a hatch that refuses, and no advice covers it" {
   set_time_limit(12m)
   tab = open_station()
-  touch(tab, Station(7).deck.hatch_center(1))
+  touch(tab, deck.hatch_center(quarters_hatch))
   wait(200ms)
   expect tab.is_visible(css(advice_toast))
 
@@ -699,13 +706,13 @@ test "the game goes on where it was after the GPU is lost and found" {
   wait(7s)
   draw(tab)
   expect figures(tab)[2] > 32
-  expect hues_around(tab, Station(7).deck.pump_tile(0).center() + vec2(0, 4), 0.7).has(:orange)
+  expect hues_around(tab, deck.pump_tile(station.hub).center() + vec2(0, 4), 0.7).has(:orange)
 }
 
 test "night falls on the planet and on the hull" {
   set_time_limit(12m)
-  (tab, here) = (open_station(), Station(7))
-  capsule = outriggers.outriggers(here.deck.plan).first_where(it => it.build == :capsule)
+  tab = open_station()
+  capsule = outriggers.outriggers(deck.plan).first_where(it => it.build == :capsule)
     else panic("there's a capsule")
   cone = capsule.root + capsule.outward * 3.2
   draw(tab)
@@ -737,12 +744,12 @@ test "each new station is drawn afresh, with its own hatches and leaks" {
 
 test "on a phone the station stands on its end, and a touch lands where it's drawn" {
   set_time_limit(12m)
-  (tab, here) = (open_station(), Station(7))
+  tab = open_station()
   tab.resize(390, 800)
   wait(200ms)
-  upright = helpers.whole_view(tab)
-  door = upright.to_window(here.deck.hatch_center(0))
-  lamp = upright.to_window(here.deck.hatch_center(0) + vec2(2, 0))
+  upright = whole_view(tab)
+  door = upright.to_window(deck.hatch_center(greenhouse_hatch))
+  lamp = upright.to_window(deck.hatch_center(greenhouse_hatch) + vec2(2, 0))
   tab.point_at(css("canvas"), F64(door.x), F64(door.y))
   tab.pointer_down()
   tab.pointer_up()
@@ -761,7 +768,7 @@ test "each gauge is over its own room's pump" {
   wait(200ms)
   for room in 0..here.air.rooms.size {
     label = tab.bounding_box(css(".gauges b", text: here.title(room)))
-    pump = helpers.whole_view(tab).to_window(here.deck.pump_tile(room).center())
+    pump = whole_view(tab).to_window(here.deck.pump_tile(room).center())
     expect (label.x + label.width / 2.0).is_near(F64(pump.x), 1.5)
     expect 5.0 < F64(pump.y) - (label.y + label.height) < 20.0
   }
@@ -769,8 +776,8 @@ test "each gauge is over its own room's pump" {
 
 test "the caretaker's lamp lights the floor ahead" {
   set_time_limit(12m)
-  (tab, here) = (open_station(), Station(7))
-  hub = here.deck.pump_tile(0).center()
+  tab = open_station()
+  hub = deck.pump_tile(station.hub).center()
 
   // The caretaker starts south of the pump, and faces south. Mist only adds light, so the darkest
   // samples show the floor.

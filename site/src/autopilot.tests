@@ -1,4 +1,6 @@
 import ./plan
+import ./station
+import ./helpers/station_7 { galley, leak_in, reactor }
 
 // Lets the autopilot play for up to ten minutes, and returns whether it patched every leak.
 fn finishes(edit game: Game) -> Bool {
@@ -23,7 +25,7 @@ test "a station can still be patched after all of its rooms have emptied" {
   set_time_limit(2m)
   var game = Game(7)
   for _ in 0..1800 * ticks_a_second { game.tick() }
-  expect game.station.fullness(0) < 0.03
+  expect game.station.fullness(station.hub) < 0.03
   expect finishes(edit game)
 }
 
@@ -50,9 +52,7 @@ test "nothing that a player does to the hatches and pumps makes a station imposs
 // Station 7, with the caretaker sent to patch a hole, either by the player or by the autopilot.
 fn about_to_patch(is_autopilots: Bool) -> Game {
   var game = Game(7), pilot = Autopilot()
-  if not is_autopilots {
-    game.act_on(:hull(game.station.leaks[1].room, game.station.leaks[1].wall.center()))
-  }
+  if not is_autopilots { game.act_on(:hull(galley, leak_in(galley).wall.center())) }
 
   while game.errand?.job != some(:patch) {
     pilot.tick(edit game)
@@ -77,7 +77,7 @@ test "a patch is help if the autopilot ordered it or had charge of it for even a
 
 test "the player's own order replaces the autopilot's, and isn't help" {
   var game = about_to_patch(true)
-  game.act_on(:hull(game.station.leaks[2].room, game.station.leaks[2].wall.center()))
+  game.act_on(:hull(reactor, leak_in(reactor).wall.center()))
   finish_errand(edit game)
   expect game.station.patched_count() == 1 and not game.was_helped
 }

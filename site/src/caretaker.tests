@@ -1,6 +1,9 @@
 import ./plan
+import ./helpers/station_7 { quarters, quarters_hatch }
 
-fn in_the_hub(here: Station) -> Caretaker { Caretaker { at: here.deck.pump_tile(0).center() } }
+fn in_the_hub(here: Station) -> Caretaker {
+  Caretaker { at: here.deck.pump_tile(station.hub).center() }
+}
 
 // Travels for up to half a minute, and checks on the way that the caretaker stays on the floor.
 fn journey(edit caretaker: Caretaker, edit here: Station, goal: Vec2) -> Progress {
@@ -30,17 +33,17 @@ test "the caretaker gets anywhere that no hatch refuses" (number: u32, stops: Li
 test "the caretaker opens shut hatches to get through, and shuts them again" {
   var here = Station(7), caretaker = in_the_hub(here)
   for k in 0..here.air.hatches.size { here.air.shut(k) }
-  far = route.distances(here.air, 0).find(2) else panic("station 7 has a room two hatches away")
+  far = route.distances(here.air, station.hub).find(2)
+    else panic("station 7 has a room two hatches away")
   expect journey(edit caretaker, edit here, here.deck.pump_tile(far).center()) == :arrived
   expect here.air.hatches.all(hatch => not hatch.is_open)
 }
 
 test "the caretaker stops short of the breached room" {
   var here = Station(7), caretaker = in_the_hub(here)
-  breached = here.leaks[0].room
-  progress = journey(edit caretaker, edit here, here.deck.pump_tile(breached).center())
-  expect progress == :refused(route.hatches_of(here.air, breached)[0])
-  expect caretaker.room != breached
+  progress = journey(edit caretaker, edit here, here.deck.pump_tile(quarters).center())
+  expect progress == :refused(quarters_hatch)
+  expect caretaker.room != quarters
 }
 
 test "the caretaker reaches the corner where a tube meets a room" {

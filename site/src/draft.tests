@@ -1,3 +1,5 @@
+import ./helpers/station_7 { greenhouse_hatch }
+
 fn run_for(edit here: Station, seconds: Int) {
   for _ in 0..seconds * station.steps_a_second { here.air.step() }
 }
@@ -37,11 +39,14 @@ test "the air is still in a sealed room without a hole" {
 
 test "a speck passes an open hatch, but not a shut one or the hull" {
   var here = Station(7)
-  (door, forward) = (here.deck.hatch_center(0), here.deck.plan.links[0].side.direction())
+  (door, forward) = (
+    here.deck.hatch_center(greenhouse_hatch),
+    here.deck.plan.links[greenhouse_hatch].side.direction(),
+  )
   (before, beside) = (door - forward * 0.25, door - forward + forward.perpendicular() * 1.25)
   expect slide(currents(here), before, forward * 0.5) == door + forward * 0.25
   expect slide(currents(here), beside, forward.perpendicular() * 30.0) == beside
 
-  here.air.shut(0)
+  here.air.shut(greenhouse_hatch)
   expect slide(currents(here), before, forward * 0.5) == before
 }

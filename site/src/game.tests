@@ -1,6 +1,10 @@
 import shading { vec2 }
 import ./plan
 import ./route
+import ./helpers/station_7 {
+  cupola, galley, greenhouse, greenhouse_hatch, leak_in, quarters, quarters_hatch, reactor,
+  reactor_hatch, stores, storm_leaks, workshop,
+}
 
 fn run_for(edit game: Game, seconds: Int) {
   for _ in 0..seconds * ticks_a_second { game.tick() }
@@ -23,27 +27,26 @@ fn send_to(edit game: Game, at: Vec2) -> List<Event> {
 
 test "a touch on the floor sends the caretaker to release a puff there" {
   var game = Game(7)
-  at = game.station.deck.pump_tile(1).center() + vec2(2, 2)
+  at = game.station.deck.pump_tile(greenhouse).center() + vec2(2, 2)
   expect send_to(edit game, at) == [:puffed(at)]
   expect (game.caretaker.at - at).length() < 0.3
 }
 
 test "a touch on a hatch shuts it and opens it, and the breached room's refuses" {
   var game = Game(7)
-  touch(edit game, game.station.deck.hatch_center(0))
-  expect not game.station.air.hatches[0].is_open
-  touch(edit game, game.station.deck.hatch_center(0))
-  expect game.station.air.hatches[0].is_open and game.take_events() == []
+  touch(edit game, game.station.deck.hatch_center(greenhouse_hatch))
+  expect not game.station.air.hatches[greenhouse_hatch].is_open
+  touch(edit game, game.station.deck.hatch_center(greenhouse_hatch))
+  expect game.station.air.hatches[greenhouse_hatch].is_open and game.take_events() == []
 
-  barred = route.hatches_of(game.station.air, game.station.leaks[0].room)[0]
-  expect send_to(edit game, game.station.deck.hatch_center(barred)) == [:refused(barred)]
+  barred = game.station.deck.hatch_center(quarters_hatch)
+  expect send_to(edit game, barred) == [:refused(quarters_hatch)]
 }
 
 test "a sealed room is sealed again after a puff that's released just inside its hatch" {
   var game = Game(7)
-  (reactor, hatch) = (3, 2)
   game.seal(reactor)
-  at = game.station.deck.hatch_center(hatch) + vec2(0, 2.8)
+  at = game.station.deck.hatch_center(reactor_hatch) + vec2(0, 2.8)
   expect send_to(edit game, at) == [:puffed(at)] and game.caretaker.room == reactor
   expect route.is_shut(game.station.air, reactor)
 }
@@ -56,18 +59,17 @@ fn shut_hatches(game: Game) -> List<(Text, Text)> {
 
 test "sealing a room and opening it again leave another room sealed, and the rest open" {
   var game = Game(7)
-  (greenhouse, reactor) = (1, 3)
   game.seal(reactor)
   game.seal(greenhouse)
   game.unseal(greenhouse)
   expect shut_hatches(game)
     == [("Greenhouse", "Quarters"), ("Hub", "Reactor"), ("Reactor", "Workshop")]
-  expect game.take_events() == [:stayed_shut([1])]
+  expect game.take_events() == [:stayed_shut([quarters_hatch])]
 }
 
 test "a touch on a pump empties its room and then stops, and the next touch fills it" {
   var game = Game(7)
-  room = game.station.leaks[0].room
+  room = quarters
   touch(edit game, game.station.deck.pump_tile(room).center())
   run_for(edit game, 8)
   expect game.station.fullness(room) < 0.01 and game.station.air.pumps[room].setting == :off
@@ -80,19 +82,19 @@ test "a touch on a pump empties its room and then stops, and the next touch fill
 
 test "a pump says so when it has filled the tanks or emptied them" {
   var game = Game(7)
-  game.set_pump(0, :emptying)
+  game.set_pump(station.hub, :emptying)
   run_for(edit game, 20)
   expect game.take_events() == [:tanks_full]
 
   // Filling a station that still leaks goes on until the tanks run dry.
-  game.set_pump(0, :filling)
+  game.set_pump(station.hub, :filling)
   run_for(edit game, 90)
   expect game.take_events() == [:tanks_empty]
 }
 
 test "a patch in the wrong place mends nothing" {
   var game = Game(7)
-  leak = copy game.station.leaks[1]
+  leak = leak_in(galley)
   nearby = game.station.deck.walls(leak.room)
     .first_where(wall => 1.8 < (wall.center() - leak.wall.center()).length() < 2.8)
   expect send_to(edit game, nearby?.center() else panic("the hull goes on")) == [:missed]
@@ -101,20 +103,20 @@ test "a patch in the wrong place mends nothing" {
 
 test "the score is the air that's left once every leak is patched, and it stays put" {
   var game = Game(7)
-  leaks = copy game.station.leaks
-  for leak in leaks[1..] {
-    expect send_to(edit game, leak.wall.center()) == [:patched(leak.room)]
+  for room in [galley, reactor, stores] {
+    expect send_to(edit game, leak_in(room).wall.center()) == [:patched(room)]
   }
 
-  expect send_to(edit game, leaks[0].wall.center()) is [:refused(_)]
+  breach = leak_in(quarters).wall.center()
+  expect send_to(edit game, breach) is [:refused(_)]
   expect game.score() is none
 
   // The room outside the breach serves as an airlock.
   game.seal(game.caretaker.room)
 
-  for room in [game.caretaker.room, leaks[0].room] { game.set_pump(room, :emptying) }
+  for room in [game.caretaker.room, quarters] { game.set_pump(room, :emptying) }
   run_for(edit game, 8)
-  expect send_to(edit game, leaks[0].wall.center()) == [:patched(leaks[0].room)]
+  expect send_to(edit game, breach) == [:patched(quarters)]
 
   left = (game.station.air.supply - game.station.air.space) / kilogram
   expect game.score() == left
@@ -229,7 +231,7 @@ test "a strike moves no air, works no hatch or pump, and stops no errand" {
   run_for(edit game, 19)
   game.seal(room)
   game.set_pump(room, :emptying)
-  at = game.station.deck.pump_tile(8).center() + vec2(2, 2)
+  at = game.station.deck.pump_tile(workshop).center() + vec2(2, 2)
   touch(edit game, at)
   for _ in 1..ticks_a_second { game.tick() }
 
@@ -305,8 +307,6 @@ test "the last patch weathers a storm a tick before half the air has gone, but n
 }
 
 // ## Restore
-// Storm 7's first wave marks rooms 1 and 6, which are the Greenhouse and the Cupola, and strikes
-// the Cupola.
 
 fn rooms_set_to(game: Game, setting: Setting) -> List<Size> {
   List
@@ -315,7 +315,7 @@ fn rooms_set_to(game: Game, setting: Setting) -> List<Size> {
 }
 
 fn shortfall(game: Game, room: Size) -> Int {
-  game.station.air.rooms[0].pressure() - game.station.air.rooms[room].pressure()
+  game.station.air.rooms[station.hub].pressure() - game.station.air.rooms[room].pressure()
 }
 
 // Storm 7 at 0:10, with both of the marked rooms sealed and empty.
@@ -336,18 +336,18 @@ fn finish_restoring(edit game: Game) {
 
 test "Restore refills a room that's just over 5 kPa low, and stops any other pump" {
   var game = Game.in_storm(7)
-  game.seal(1)
-  game.set_pump(1, :emptying)
+  game.seal(greenhouse)
+  game.set_pump(greenhouse, :emptying)
   var almost = copy game
-  while shortfall(game, 1) <= 5 * kilopascal {
+  while shortfall(game, greenhouse) <= 5 * kilopascal {
     almost = copy game
     game.tick()
   }
 
-  for room in [0, 3] { game.set_pump(room, each(Setting.emptying, :filling)) }
+  for room in [station.hub, reactor] { game.set_pump(room, each(Setting.emptying, :filling)) }
   game.toggle_restore()
-  expect rooms_set_to(game, :filling) == [1] and rooms_set_to(game, :emptying) == []
-  expect game.is_restoring and route.is_shut(game.station.air, 1)
+  expect rooms_set_to(game, :filling) == [greenhouse] and rooms_set_to(game, :emptying) == []
+  expect game.is_restoring and route.is_shut(game.station.air, greenhouse)
 
   almost.toggle_restore()
   expect rooms_set_to(almost, :off).size == plan.module_count
@@ -357,7 +357,6 @@ test "Restore refills a room that's just over 5 kPa low, and stops any other pum
 test "each refill stops within 5 kPa of the Hub as it is then, and the hatches wait for the last" {
   // Station 7's Hub falls all the while, and its Quarters start at under 40 kPa.
   var game = Game(7)
-  (quarters, reactor) = (2, 3)
   game.seal(reactor)
   game.set_pump(reactor, :emptying)
   run_for(edit game, 1)
@@ -378,29 +377,29 @@ test "each refill stops within 5 kPa of the Hub as it is then, and the hatches w
 
 test "when the tanks run dry, Restore opens all but the hatches that refuse, and is over" {
   var game = Game(7)
-  game.set_pump(0, :filling)
+  game.set_pump(station.hub, :filling)
   while game.station.air.tanks > 20 * kilogram { game.tick() }
-  game.seal(3)
+  game.seal(reactor)
   game.toggle_restore()
   finish_restoring(edit game)
-  expect game.take_events() == [:tanks_empty, :restored, :stayed_shut([1])]
+  expect game.take_events() == [:tanks_empty, :restored, :stayed_shut([quarters_hatch])]
   expect shut_hatches(game) == [("Greenhouse", "Quarters")]
 }
 
 test "with the Hub pumped out, no room is below it, and its own hatches refuse Restore" {
   var game = Game.in_storm(7)
-  for room in [0, 2] { game.seal(room) }
-  game.set_pump(0, :emptying)
+  for room in [station.hub, quarters] { game.seal(room) }
+  game.set_pump(station.hub, :emptying)
   run_for(edit game, 3)
   game.toggle_restore()
   expect not game.is_restoring and rooms_set_to(game, :off).size == plan.module_count
-  for hatch in game.station.air.hatches { expect hatch.is_open == (hatch.near != 0) }
+  for hatch in game.station.air.hatches { expect hatch.is_open == (hatch.near != station.hub) }
 }
 
 test "Restore stops no errand, and keeps open a hatch that the caretaker was going to shut" {
   var game = Game.in_storm(7)
-  game.seal(3)
-  at = game.station.deck.pump_tile(3).center() + vec2(2, 2)
+  game.seal(reactor)
+  at = game.station.deck.pump_tile(reactor).center() + vec2(2, 2)
   touch(edit game, at)
   while game.caretaker.left_open is none { game.tick() }
   game.toggle_restore()
@@ -414,9 +413,9 @@ test "errands, a strike and a warning don't call Restore off" {
   game.toggle_restore()
   at = game.caretaker.at + vec2(2, 0)
   expect send_to(edit game, at) == [:puffed(at)]
-  game.send(:patch, 0, game.station.deck.walls(0)[0].center())
+  game.send(:patch, station.hub, game.station.deck.walls(station.hub)[0].center())
   run_for(edit game, 1)
-  _ = game.station.patch_near(game.station.leaks[0].wall.center())
+  _ = game.station.patch_near(storm_leaks()[0].wall.center())
   finish_restoring(edit game)
   expect game.take_events() == [:struck, :warned, :missed, :restored] and shut_hatches(game) == []
 }
@@ -426,7 +425,7 @@ type Interruption = restore | hatch | refused_hatch | pump | idle_pump | seal | 
 test "an order that calls Restore off does just what it would have done among ordinary refills" {
   var game = braced(), by_hand = braced()
   game.toggle_restore()
-  for room in [1, 6] { by_hand.set_pump(room, :filling) }
+  for room in [greenhouse, cupola] { by_hand.set_pump(room, :filling) }
   order = each(Interruption.all)
   if order == :restore { game.toggle_restore() }
 
@@ -435,18 +434,18 @@ test "an order that calls Restore off does just what it would have done among or
     run_for(edit played, 1)
     match order {
       :restore => {}
-      :hatch => played.act_on(:hatch(2))
-      :refused_hatch => played.act_on(:hatch(0))
+      :hatch => played.act_on(:hatch(reactor_hatch))
+      :refused_hatch => played.act_on(:hatch(greenhouse_hatch))
       :pump => played.act_on(:pump(1))
-      :idle_pump => played.set_pump(3, :off)
+      :idle_pump => played.set_pump(reactor, :off)
       // Neither of these has a hatch to move.
-      :seal => played.seal(1)
-      :unseal => played.unseal(7)
+      :seal => played.seal(greenhouse)
+      :unseal => played.unseal(galley)
     }
 
     expect not played.is_restoring
     run_for(edit played, 8)
-    expect route.is_shut(played.station.air, 6) and played.station.fullness(6) > 0.99
+    expect route.is_shut(played.station.air, cupola) and played.station.fullness(cupola) > 0.99
   }
 
   (air, usual) = (both[0].station.air, both[1].station.air)
@@ -455,14 +454,14 @@ test "an order that calls Restore off does just what it would have done among or
 
 test "losing a storm calls Restore off" {
   var game = Game.in_storm(7)
-  game.seal(2)
-  game.set_pump(2, :emptying)
+  game.seal(quarters)
+  game.set_pump(quarters, :emptying)
   run_for(edit game, 10)
   while (game.station.air.space + kilogram) * 2 < game.station.air.supply { game.tick() }
   game.toggle_restore()
   expect game.is_restoring
   run_until_it_ends(edit game)
-  expect game.is_lost() and not game.is_restoring and route.is_shut(game.station.air, 2)
+  expect game.is_lost() and not game.is_restoring and route.is_shut(game.station.air, quarters)
 }
 
 test "after any orders, Restore comes to an end with the pumps off, and only a refusal left shut" (

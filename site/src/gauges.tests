@@ -2,11 +2,12 @@
 
 import test_tabs { BoundingBox, BrowserTab, css, wait }
 import ./station { Station }
-import ./helpers { open_station, point_at, wait_until }
+import ./helpers/station_7 { deck, greenhouse }
+import ./helpers/tabs { marked_rooms, open_station, point_at, wait_until, whole_view }
 
 with test_tabs
 
-const titles = Station.intact(7).deck.plan.modules.map(module => Text(module.kind.title))
+const titles = deck.plan.modules.map(module => Text(module.kind.title))
 
 fn names(tab: BrowserTab) -> List<Text> { tab.texts(css(".gauges b")) }
 
@@ -34,7 +35,7 @@ test "on a phone that's on its side, storm 7's names and gauges are clear of eac
       wait(100ms)
       expect_to_read_every_room(tab, titles)
       if time == "0:00" {
-        expect helpers.marked_rooms(tab) == [names(tab)[1], "Cupola"]
+        expect marked_rooms(tab) == [names(tab)[greenhouse], "Cupola"]
       } else {
         expect tab.count(css(".falling")) > 0
       }
@@ -47,7 +48,7 @@ test "whole names come back with a zoom, or with a larger window" {
   tab = open_station(address: "/?storm=7", has_touch_screen: true)
   tab.resize(568, 320)
   wait(100ms)
-  point_at(tab, Station.intact(7).deck.pump_tile(1).center())
+  point_at(tab, deck.pump_tile(greenhouse).center())
   for _ in 0..2 { tab.press("+") }
   expect names(tab) == titles and overlapping(tab) == []
 
@@ -79,7 +80,7 @@ test "in any window, the widest name and a marked room's label would fit in a ba
     expect_to_read_every_room(tab, here.deck.plan.modules.map(module => Text(module.kind.title)))
 
     // A label is placed to the nearest pixel.
-    view = helpers.whole_view(tab)
+    view = whole_view(tab)
     bay = view.turned(here.deck.plan.modules[0].bay.bounds().half) * 2.0 * view.tile_pixels()
     labels = tab.bounding_boxes(css(".gauges li"))
     sign = tab.bounding_boxes(css(".gauges i"))[0].height

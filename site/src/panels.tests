@@ -5,7 +5,10 @@ import ./plan
 import ./station { Station }
 import ./tiles { Slab }
 import ./draw/hull
-import ./helpers { is_inside, open_station }
+import ./helpers/station_7 { greenhouse, quarters_hatch }
+import ./helpers/tabs {
+  draw, hue, is_inside, is_striped, open_station, patch_every_leak, patch_wave, touch,
+}
 
 const panels = "hgroup, .ledger, .top nav, .restore, .progress, .hint, .room"
 
@@ -70,12 +73,12 @@ test "on a small phone, the frost on station 9's lowest wall is in plain view, a
   // The Laboratory's hole is the smallest, so for a while its frost only shows in the lamp. That's
   // seen once the caretaker's tracer has gone.
   wall = here.leaks[5].wall
-  helpers.touch(tab, wall.center() - wall.side.direction() * 3.0)
+  touch(tab, wall.center() - wall.side.direction() * 3.0)
   wait(25s)
-  helpers.draw(tab)
+  draw(tab)
   frost = Drawn.of(tab, here).pixel(wall.center() - wall.side.direction() * 0.2)
   seen = tab.color_at(css("canvas"), F64(frost.x), F64(frost.y))
-  expect helpers.hue(seen) == :white
+  expect hue(seen) == :white
 }
 
 test "on a small phone, station 8's holes are under no panel, and it stays put as the hint changes"
@@ -86,7 +89,7 @@ test "on a small phone, station 8's holes are under no panel, and it stays put a
   wait(200ms)
   expect covered_rooms(tab, here) == []
 
-  (drawn, pump) = (Drawn.of(tab, here), here.deck.pump_tile(0).center())
+  (drawn, pump) = (Drawn.of(tab, here), here.deck.pump_tile(station.hub).center())
   for (at, hint) in [
     (pump, "Pump the Hub into the tanks."),
     (pump + vec2(2, 2), "Go there and release a puff of tracer."),
@@ -158,7 +161,7 @@ test "in any window, every button is wholly inside it and clear of the others" w
   here = Station.intact(7)
 
   // The Greenhouse has the longest name.
-  helpers.touch(tab, here.deck.pump_tile(1).center() + vec2(2, 0))
+  touch(tab, here.deck.pump_tile(greenhouse).center() + vec2(2, 0))
   for (width, height) in windows {
     tab.resize(width, height)
     wait(100ms)
@@ -177,7 +180,7 @@ test "in any window, every button is wholly inside it and clear of the others" w
 test "on the smallest phone, the score's buttons are wholly inside the window" with test_tabs {
   set_time_limit(12m)
   tab = open_station(has_touch_screen: true)
-  helpers.patch_every_leak(tab)
+  patch_every_leak(tab)
   expect becomes_true(30s, () => tab.is_visible("Station 7 is airtight"))
   tab.resize(320, 568)
   wait(300ms)
@@ -192,8 +195,8 @@ test "the station stays put even for a hatch's advice, which may lie over it" wi
     wait(100ms)
     drawn = Drawn.of(tab, here)
     for (at, words) in [
-      (here.deck.pump_tile(0).center(), "Pump the Hub"),
-      (here.deck.hatch_center(1), "kPa across this hatch"),
+      (here.deck.pump_tile(station.hub).center(), "Pump the Hub"),
+      (here.deck.hatch_center(quarters_hatch), "kPa across this hatch"),
     ] {
       point_at(tab, drawn.pixel(at))
       wait(100ms)
@@ -210,7 +213,7 @@ test "in any window, a storm's marks and seconds can be seen, and its waves don'
   at_first = drawn_in_each_window(tab, here)
   for wave in 1..=3 {
     tab.resize(800, 560)
-    helpers.patch_wave(tab, wave)
+    patch_wave(tab, wave)
   }
 
   // A patch's toast, or a strike's, takes the place of the hint for a few seconds.
@@ -230,8 +233,8 @@ test "in any window, a storm's marks and seconds can be seen, and its waves don'
 
     expect not tab.overflows_horizontally(css("h1"))
     if (width, height) is (360, 640) | (800, 390) {
-      helpers.draw(tab)
-      expect here.deck.plan.modules.count(module => helpers.is_striped(tab, module)) == 5
+      draw(tab)
+      expect here.deck.plan.modules.count(module => is_striped(tab, module)) == 5
     }
   }
 

@@ -1,21 +1,16 @@
-// Restore, as it's used through the page. Storm 7's first wave marks the Greenhouse and the Cupola,
-// and strikes the Cupola.
-
+// Restore, as it's used through the page.
 import test_tabs { BrowserTab, becomes_true, css, wait }
 import ./station { Station }
-import ./helpers { open_station, open_storm, point_at, touch, wait_until }
+import ./helpers/station_7 {
+  cupola, cupola_hatch, deck, greenhouse, greenhouse_hatch, quarters, quarters_hatch, reactor_hatch,
+}
+import ./helpers/tabs { open_station, open_storm, point_at, touch, wait_until }
 
 with test_tabs
 
-const greenhouse = 1
-const quarters = 2
-const cupola = 6
-
-// Station 7's hatches between the Hub and the Reactor, and those of the two marked rooms.
-const reactor_hatch = 2
-const marked_hatches: List<Size> = [0, 1, 5, 8]
-
-const deck = Station.intact(7).deck
+// Those of the two rooms that storm 7's first wave marks. The last is between the Cupola and the
+// Workshop.
+const marked_hatches: List<Size> = [greenhouse_hatch, quarters_hatch, cupola_hatch, 8]
 
 fn is_pressed(tab: BrowserTab, button: Str) -> Bool {
   tab.attribute(button, "aria-pressed") == "true"
@@ -128,7 +123,7 @@ test "on an ordinary station, it refills the breached room and opens it" {
   tab = open_station()
   wait_until(tab, "0:02")
   tab.click("Restore")
-  expect running_pumps(tab) == [quarters] and shut_hatches(tab) == [1]
+  expect running_pumps(tab) == [quarters] and shut_hatches(tab) == [quarters_hatch]
   wait_until(tab, "0:07")
   expect is_restored(tab) and 28 <= ledger(tab)[1] <= 38
 }

@@ -1,8 +1,8 @@
 // When a game waits, and when it's replaced.
 import test_tabs { BrowserTab, becomes_true, css, wait }
 import ./input
-import ./station { Station }
-import ./helpers { open_station, patch_every_leak, point_at }
+import ./helpers/station_7 { deck, galley, greenhouse, leak_in, stores }
+import ./helpers/tabs { open_station, patch_every_leak, point_at }
 
 with test_tabs
 
@@ -62,7 +62,7 @@ test "whatever is under way when the help opens, nothing changes until it's shut
       wait(2s)
     }
     :press => {
-      point_at(tab, Station(7).deck.pump_tile(1).center())
+      point_at(tab, deck.pump_tile(greenhouse).center())
       tab.pointer_down()
     }
     :score => {
@@ -94,7 +94,7 @@ const question = "Leave this station?"
 // Station 7, just as its first patch has gone on, which is in the Stores.
 fn open_with_one_patch() -> BrowserTab {
   tab = open_station()
-  helpers.touch(tab, Station(7).leaks[3].wall.center())
+  tabs.touch(tab, leak_in(stores).wall.center())
   expect becomes_true(10s, () => tab.is_visible("Patched a leak in the Stores."))
   tab
 }
@@ -124,9 +124,9 @@ test "N asks before it leaves a game that's under way, and Escape goes on where 
 
 test "the question stops the caretaker and a press, and a click beside it lets no key through" {
   set_time_limit(12m)
-  (tab, here) = (open_with_one_patch(), Station(7))
-  helpers.touch(tab, here.leaks[1].wall.center())
-  point_at(tab, here.deck.pump_tile(1).center())
+  tab = open_with_one_patch()
+  tabs.touch(tab, leak_in(galley).wall.center())
+  point_at(tab, deck.pump_tile(greenhouse).center())
   tab.pointer_down()
   tab.key_down("n")
   tab.key_repeat("n")

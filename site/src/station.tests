@@ -1,3 +1,5 @@
+import ./helpers/station_7 { reactor }
+
 fn run_for(edit station: Station, seconds: Int) {
   for _ in 0..seconds * steps_a_second { station.air.step() }
 }
@@ -22,7 +24,7 @@ test "the supply is whole kilograms, and the tanks can take any one room" (numbe
 test "the breached room's hatches are shut and refuse to open" (number: u32) {
   var station = Station(number)
   breached = station.leaks[0].room
-  expect breached != 0
+  expect breached != hub
   for k, link in copy station.deck.plan.links {
     expect station.air.open(k) == (link.near != breached and link.far != breached)
   }
@@ -80,25 +82,25 @@ test "debris tears a breach in a room that's above 20 kPa, and makes the smalles
   var station = Station.intact(7)
   rooms = List.filled_by(
     plan.module_count,
-    k => room_at(station.deck, k, if k == 3 { pressure } else { kilogram }),
+    k => room_at(station.deck, k, if k == reactor { pressure } else { kilogram }),
   )
   station.air = fitted_out(station.deck, rooms, none)
-  station.strike(3, station.deck.walls(3)[0], 1)
+  station.strike(reactor, station.deck.walls(reactor)[0], 1)
   expect station.hole(station.leaks[0]).bore == bore
 
   // The hub's air comes in by the open hatch, and makes it no wider.
   run_for(edit station, 5)
-  expect station.fullness(3) > 0.3 and station.hole(station.leaks[0]).bore == bore
+  expect station.fullness(reactor) > 0.3 and station.hole(station.leaks[0]).bore == bore
 }
 
 test "a room that's struck again keeps its patch, and each new hole needs its own" {
   var station = Station.intact(7)
-  walls = [0, 20, 40].map(k => station.deck.walls(3)[k])
-  station.strike(3, walls[0], 1)
+  walls = [0, 20, 40].map(k => station.deck.walls(reactor)[k])
+  station.strike(reactor, walls[0], 1)
   expect station.patch_near(walls[0].center()) is not none and station.is_airtight()
 
-  station.strike(3, walls[1], 2)
-  station.strike(3, walls[2], 3)
+  station.strike(reactor, walls[1], 2)
+  station.strike(reactor, walls[2], 3)
   expect station.patch_near(walls[2].center())?.wave == 3
   run_for(edit station, 1)
   expect station.leaks.map(leak => station.hole(leak).lost > 0) == [false, true, false]

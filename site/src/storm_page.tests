@@ -1,17 +1,13 @@
-// Storms, as they're played through the page. Storm 7's first wave marks the Greenhouse and the
-// Cupola, and strikes the Cupola.
+// Storms, as they're played through the page.
 import shading { vec2 }
 import test_tabs { BrowserTab, becomes_true, css, wait }
-import ./station { Station }
-import ./helpers {
+import ./helpers/station_7 { cupola, deck, greenhouse, leak_in, stores, storm_leaks }
+import ./helpers/tabs {
   brightness, color, colors_around, draw, hue, is_striped, marked_rooms, open_station, open_storm,
   patch_wave, touch, wait_until,
 }
 
 with test_tabs
-
-const greenhouse = 1
-const cupola = 6
 
 fn heading(tab: BrowserTab) -> Text { tab.texts(css("hgroup p"))[0] }
 
@@ -51,16 +47,16 @@ test "a storm opens full and sound with two rooms marked, and its first wave str
 test "sealing the marked rooms keeps a hole to one room's air, and pumping them out keeps it small" {
   set_time_limit(12m)
   is_pumped = each(false, true)
-  (tab, here) = (open_storm(), Station.intact(7))
+  tab = open_storm()
   for room in [greenhouse, cupola] {
     // A touch on a pump chooses its room and starts it, and a second stops it.
-    for _ in 0..(if is_pumped { 1 } else { 2 }) { touch(tab, here.deck.pump_tile(room).center()) }
+    for _ in 0..(if is_pumped { 1 } else { 2 }) { touch(tab, deck.pump_tile(room).center()) }
     tab.click("Seal")
   }
 
   wait_until(tab, "0:21")
   if is_pumped {
-    for room in [greenhouse, cupola] { touch(tab, here.deck.pump_tile(room).center()) }
+    for room in [greenhouse, cupola] { touch(tab, deck.pump_tile(room).center()) }
   }
 
   wait_until(tab, "0:50")
@@ -101,7 +97,7 @@ fn bright_sky(tab: BrowserTab) -> Int {
 
 test "marked rooms are striped until debris streaks past, and its hole starts without frost" {
   set_time_limit(12m)
-  (tab, modules) = (open_storm(), Station.intact(7).deck.plan.modules)
+  (tab, modules) = (open_storm(), deck.plan.modules)
   wait(19s)
   draw(tab)
   for room, module in modules {
@@ -114,7 +110,7 @@ test "marked rooms are striped until debris streaks past, and its hole starts wi
   draw(tab)
   expect bright_sky(tab) > 0
 
-  wall = helpers.storm_leaks()[0].wall
+  wall = storm_leaks()[0].wall
   inside = wall.center() - wall.side.direction() * 0.7
   wait(2s)
   draw(tab)
@@ -214,7 +210,7 @@ test "after a strike, every way of leaving asks first, and the storm waits for t
 test "on an ordinary station that's under way, T asks, and Leave starts a storm" {
   set_time_limit(12m)
   tab = open_station()
-  touch(tab, Station(7).leaks[3].wall.center())
+  touch(tab, leak_in(stores).wall.center())
   expect becomes_true(10s, () => tab.is_visible("1 of 4 leaks patched"))
   tab.press("t")
   expect tab.is_visible(question)
@@ -255,7 +251,7 @@ test "a storm that's left alone is lost before its fourth warning, and then noth
   tab.click("Look around")
   before = instruments(tab)
   for key in ["r", "s", "p"] { tab.press(key) }
-  touch(tab, Station.intact(7).deck.pump_tile(cupola).center())
+  touch(tab, deck.pump_tile(cupola).center())
   wait(30s)
   expect instruments(tab) == before and tab.has_text(css(".hint"), "The storm is lost.")
   expect tab.attribute("Restore", "aria-pressed") == "false"

@@ -3,9 +3,7 @@ import random
 import ./air { Setting }
 import ./game { ticks_a_second }
 import ./station { Leak }
-
-// On station 7, this hatch is between the Greenhouse and the breached Quarters.
-const quarters_hatch = 1
+import ./helpers/station_7 { greenhouse, quarters, quarters_hatch }
 
 type Deed = seal | pump_out | refill
 
@@ -92,7 +90,7 @@ test "once the breached room is nearly empty, only the room outside it is to be 
   var game = Game(7)
   run_for(edit game, 80)
   message = refusal_at(edit game, quarters_hatch)
-  expect steps_in(game.station, message) == [(:seal, 1), (:pump_out, 1)]
+  expect steps_in(game.station, message) == [(:seal, greenhouse), (:pump_out, greenhouse)]
   obey(edit game, message)
   expect opens(edit game, quarters_hatch)
 }
@@ -100,8 +98,8 @@ test "once the breached room is nearly empty, only the room outside it is to be 
 // Station 7, once the Hub's pump has run with the hatches open until the tanks stopped it.
 fn after_pumping_the_hub(setting: Setting) -> Game {
   var game = Game(7)
-  game.set_pump(0, setting)
-  while game.station.air.pumps[0].setting != :off { game.tick() }
+  game.set_pump(station.hub, setting)
+  while game.station.air.pumps[station.hub].setting != :off { game.tick() }
   game
 }
 
@@ -125,13 +123,13 @@ test "with the tanks empty, the advice isn't to refill, and it opens the hatch" 
 
 test "with the tanks full, the advice works while one room is being pumped into the other" {
   var game = Game(7)
-  game.seal(1)
-  game.set_pump(0, :emptying)
+  game.seal(greenhouse)
+  game.set_pump(station.hub, :emptying)
   run_for(edit game, 20)
   expect game.station.air.tally().tanks == 400
 
-  game.set_pump(1, :emptying)
-  game.set_pump(2, :filling)
+  game.set_pump(greenhouse, :emptying)
+  game.set_pump(quarters, :filling)
   game.tick()
   obey(edit game, refusal_at(edit game, quarters_hatch))
   expect opens(edit game, quarters_hatch)
@@ -300,13 +298,13 @@ fn plainly_works(before: Game, hatch: Size, deed: Deed, rooms: [Size], at_once: 
 test "the advice leaves out the steps that have been taken, since a second press undoes one" {
   var game = Game(7)
   start = "63 kPa across this hatch, and it opens at 20."
-  game.seal(1)
+  game.seal(greenhouse)
   expect refusal_at(edit game, quarters_hatch)
     == "{start} Pump out the Greenhouse. Pump out the Quarters. Then wait 15 seconds."
-  game.set_pump(1, :emptying)
+  game.set_pump(greenhouse, :emptying)
   expect refusal_at(edit game, quarters_hatch)
     == "{start} Pump out the Quarters. Then wait 15 seconds."
-  game.set_pump(2, :emptying)
+  game.set_pump(quarters, :emptying)
   expect refusal_at(edit game, quarters_hatch) == "{start} Wait 15 seconds for the pumps."
   run_for(edit game, 15)
   expect opens(edit game, quarters_hatch)
@@ -438,15 +436,15 @@ test "after Restore or Seal, the message counts the hatches left shut, and is ab
 
 test "advice that's renewed keeps to its hatch, and doesn't count one that has since opened" {
   var game = Game.in_storm(7)
-  for room in [1, 2] { game.seal(room) }
-  game.set_pump(1, :emptying)
+  for room in [greenhouse, quarters] { game.seal(room) }
+  game.set_pump(greenhouse, :emptying)
   run_for(edit game, 3)
-  game.unseal(1)
+  game.unseal(greenhouse)
   events = game.take_events()
   first = Refusal.of(game, events[0]) else panic("the Greenhouse's hatches refuse")
   expect explain(game.station, first).starts_with("2 hatches stayed shut. ")
 
-  take_steps(edit game, [(:pump_out, 2)])
+  take_steps(edit game, [(:pump_out, quarters)])
   expect opens(edit game, quarters_hatch)
   expect explain(game.station, first.renewed(game))
     .starts_with("100 kPa across the hatch between the Hub and the Greenhouse, ")

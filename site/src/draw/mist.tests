@@ -1,5 +1,6 @@
 import ../draft
 import ../game { Game }
+import ../station { hub }
 
 test "mist moves the way that the air does, and never leaves the floor" {
   station = Game(each(1..=3)).station
@@ -24,11 +25,11 @@ test "mist moves the way that the air does, and never leaves the floor" {
 
 test "there's no mist in a room that has been pumped out" {
   var game = Game(7)
-  game.seal(0)
-  game.set_pump(0, :emptying)
+  game.seal(hub)
+  game.set_pump(hub, :emptying)
   for _ in 0..600 { game.tick() }
   var mist = Mist(game.station.deck)
   mist.step(gpu.Buffer.of(draft.currents(game.station)), 0, 0)
-  in_the_hub = mist.knots.items().filter(knot => game.station.deck.room_at(knot.at) == 0)
+  in_the_hub = mist.knots.items().filter(knot => game.station.deck.room_at(knot.at) == hub)
   expect in_the_hub.size > 100 and in_the_hub.all(knot => knot.strength < 0.1)
 }

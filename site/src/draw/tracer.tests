@@ -1,5 +1,6 @@
 import ../draft
 import ../station { Station }
+import ../helpers/station_7 { galley, leak_in }
 
 // Releases a puff, and lets it drift in a draft that has had time to settle.
 fn drifted(edit here: Station, at: Vec2, seconds: Int) -> Tracer {
@@ -19,7 +20,7 @@ fn sealed_station() -> Station {
 
 test "in a sealed room with a hole, most of a puff leaves by the hole" {
   var here = sealed_station()
-  leak = copy here.leaks[1]
+  leak = leak_in(galley)
   tracer = drifted(edit here, here.deck.pump_tile(leak.room).center(), 20)
   escaped = tracer.motes.items().filter(mote => mote.has_escaped)
   expect escaped.size > motes_per_puff / 2

@@ -1,10 +1,9 @@
 // Helpers for the tests that open the page. They use a small window, and mostly station 7.
 import shading { Vec2, vec2 }
 import test_tabs { BoundingBox, BrowserTab, TestColor, becomes_true, css, open_blank_tab, wait }
-import ./plan { Module }
-import ./station { Leak, Station }
-import ./storm { Storm }
-import ./viewport { Bars, Viewport }
+import ../plan { Module }
+import ../viewport { Bars, Viewport }
+import ./station_7 { deck, galley, greenhouse, leak_in, quarters, reactor, stores, storm_leaks }
 
 pub fn open_station(address: Str = "/?station=7", has_touch_screen: Bool = false) -> BrowserTab {
   tab = open_blank_tab()
@@ -64,30 +63,22 @@ pub fn touch(tab: BrowserTab, at: Vec2) {
 
 // Plays station 7 through, using the greenhouse as an airlock for the breached quarters.
 pub fn patch_every_leak(tab: BrowserTab) {
-  here = Station(7)
-  for leak in here.leaks[1..] {
-    touch(tab, leak.wall.center())
+  for room in [galley, reactor, stores] {
+    touch(tab, leak_in(room).wall.center())
     wait(8s)
   }
 
   expect tab.is_visible("3 of 4 leaks patched")
-  touch(tab, here.deck.pump_tile(1).center() + vec2(2, 0))
+  touch(tab, deck.pump_tile(greenhouse).center() + vec2(2, 0))
   wait(6s)
   tab.click("Seal")
   tab.click("Pump out")
-  touch(tab, here.deck.pump_tile(2).center())
+  touch(tab, deck.pump_tile(quarters).center())
   wait(7s)
-  touch(tab, here.leaks[0].wall.center())
+  touch(tab, leak_in(quarters).wall.center())
 }
 
 pub fn open_storm() -> BrowserTab { open_station(address: "/?storm=7") }
-
-// The ten holes that storm 7 makes, in order.
-pub fn storm_leaks() -> List<Leak> {
-  var here = Station.intact(7), storm = Storm(7, here.deck)
-  while here.leaks.size < 10 { _ = storm.tick(edit here) }
-  here.leaks
-}
 
 // Waits for one of storm 7's waves to strike, and patches its holes with every hatch open.
 pub fn patch_wave(tab: BrowserTab, wave: Size) {
