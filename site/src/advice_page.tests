@@ -3,11 +3,12 @@
 import shading { vec2 }
 import test_tabs { BrowserTab, becomes_true, css, wait }
 import ./helpers/station_7 { cupola, deck, greenhouse, greenhouse_hatch, quarters, quarters_hatch }
-import ./helpers/tabs { is_inside, open_station, open_storm, point_at, touch, wait_until }
+import ./helpers/tabs {
+  advice_toast, is_inside, is_pressed, open_station, open_storm, point_at, seal_room, touch,
+  wait_until,
+}
 
 with test_tabs
-
-const advice_toast = `.toast[data-kind="warning"]`
 
 fn message(tab: BrowserTab) -> Text {
   [text] = tab.texts(css(advice_toast))[..] else panic("one hatch's advice is showing")
@@ -15,13 +16,7 @@ fn message(tab: BrowserTab) -> Text {
 }
 
 fn press_down(tab: BrowserTab, button: Str) {
-  if tab.attribute(button, "aria-pressed") != "true" { tab.click(button) }
-}
-
-// A touch on a pump chooses its room and starts it, and a second stops it.
-fn seal(tab: BrowserTab, room: Size, is_pumped: Bool) {
-  for _ in 0..(if is_pumped { 1 } else { 2 }) { touch(tab, deck.pump_tile(room).center()) }
-  tab.click("Seal")
+  if not is_pressed(tab, button) { tab.click(button) }
 }
 
 // Takes the steps that the message gives, a sentence at a time, and then waits for 15 seconds.
@@ -52,8 +47,8 @@ test "with the tanks nearly full, advice works if its steps are taken 3 seconds 
   set_time_limit(12m)
   (first, next) = each((1s, 3s), (0s, 0s), (3s, 3s))
   tab = open_station()
-  seal(tab, greenhouse, false)
-  seal(tab, cupola, true)
+  seal_room(tab, greenhouse)
+  seal_room(tab, cupola, is_pumped: true)
   wait_until(tab, "1:10")
   touch(tab, deck.hatch_center(greenhouse_hatch))
   wait(100ms)
@@ -82,7 +77,7 @@ fn hint(tab: BrowserTab) -> Text { tab.texts(css(".hint")).join("") }
 // Storm 7 at 1:00, with the Greenhouse empty, the Quarters full, and the Hub well below them.
 fn open_with_the_hub_low() -> BrowserTab {
   tab = open_storm()
-  seal(tab, greenhouse, true)
+  seal_room(tab, greenhouse, is_pumped: true)
   touch(tab, deck.pump_tile(cupola).center())
   wait_until(tab, "1:00")
   tab
@@ -125,7 +120,7 @@ test "starting Restore takes down the advice that's showing" {
 
 // Whether each hatch's advice that's up says that Restore is refilling just when it is.
 fn agrees_with_restore(tab: BrowserTab) -> Bool {
-  is_restoring = tab.attribute("Restore", "aria-pressed") == "true"
+  is_restoring = is_pressed(tab, "Restore")
   tab.texts(css(".toast, .hint"))
     .filter(text => text.contains("kPa across"))
     .all(text => text.ends_with("Restore is still refilling.") == is_restoring)
@@ -146,7 +141,7 @@ test "an errand is told that Restore is refilling, until that ends in any way" {
   wait(200ms)
   expect message(tab).ends_with(still_refilling)
   match ending {
-    :refilled => expect becomes_true(5s, () => tab.attribute("Restore", "aria-pressed") == "false")
+    :refilled => expect becomes_true(5s, () => not is_pressed(tab, "Restore"))
     :restore => tab.press("r")
     :hatch => touch(tab, deck.hatch_center(quarters_hatch))
     :pump => touch(tab, deck.pump_tile(cupola).center())
@@ -156,7 +151,7 @@ test "an errand is told that Restore is refilling, until that ends in any way" {
     :new_station => tab.press("n")
   }
 
-  expect tab.attribute("Restore", "aria-pressed") == "false" and agrees_with_restore(tab)
+  expect not is_pressed(tab, "Restore") and agrees_with_restore(tab)
   wait(500ms)
   expect agrees_with_restore(tab)
 }
@@ -166,7 +161,7 @@ test "an errand is told that Restore is refilling, until that ends in any way" {
 test "the message counts the hatches that stayed shut, and gets you through the nearest" {
   set_time_limit(12m)
   tab = open_storm()
-  seal(tab, greenhouse, false)
+  seal_room(tab, greenhouse)
   wait_until(tab, "2:10")
   tab.press(each("r", "s"))
   expect becomes_true(2s, () => tab.count(css(advice_toast)) == 1)
@@ -195,7 +190,7 @@ test "when four hatches stay shut, all of the message fits on the smallest phone
 test "when the tanks fill, the new advice still has the count and the hatch's name" {
   set_time_limit(12m)
   tab = open_storm()
-  seal(tab, greenhouse, true)
+  seal_room(tab, greenhouse, is_pumped: true)
   wait(6s)
   tab.click("Seal")
   touch(tab, deck.pump_tile(cupola).center())

@@ -5,13 +5,14 @@ import ./route
 import ./station { Station }
 import ./draw/furniture
 import ./draw/outriggers
+import ./helpers/colors { brightness, color, colors_around, draw, hue, hues_around }
 import ./helpers/station_7 {
   deck, galley, greenhouse, greenhouse_hatch, leak_in, quarters, quarters_hatch, reactor,
   reactor_hatch, stores, workshop_hatch,
 }
 import ./helpers/tabs {
-  brightness, color, colors_around, draw, hue, hues_around, open_station, patch_every_leak,
-  point_at, touch, whole_view,
+  advice_toast, finish_station, heading, is_pressed, ledger, open_station, patch_every_leak,
+  point_at, seal_room, state_of, touch, whole_view,
 }
 
 with test_tabs
@@ -143,12 +144,8 @@ test "frost grows around a hole, and melts once a patch is over it" {
   expect colors_around(tab, inside, 0.3).count(seen => seen.b > 130) < 3
 }
 
-fn figures(tab: BrowserTab) -> List<Int> {
-  tab.texts(css(".ledger dd")).filter_map(text => text.replace(",", "").replace(" kg", "").to_int())
-}
-
 fn station_number(tab: BrowserTab) -> Size {
-  tab.texts(css("hgroup p"))[0].words().list()[1].to_int() else panic("it has a number")
+  heading(tab).words().list()[1].to_int() else panic("it has a number")
 }
 
 test "the ledger shows air going to space and to the tanks, and always adds up" {
@@ -160,17 +157,18 @@ test "the ledger shows air going to space and to the tanks, and always adds up" 
   tab.click("Pump out")
   for _ in 0..4 {
     wait(1s)
-    [rooms, tanks, space, supply] = figures(tab)[..] else panic("the ledger has four figures")
-    expect rooms + tanks + space == supply and supply == 1216
+    shown = ledger(tab)
+    expect shown.rooms + shown.tanks + shown.space == shown.supply and shown.supply == 1216
   }
 
-  for k, part in ["rooms", "tanks", "space"] {
+  last = ledger(tab)
+  for (part, kilograms) in [("rooms", last.rooms), ("tanks", last.tanks), ("space", last.space)] {
     share = tab.bounding_box(css(".bar .{part}")).width / tab.bounding_box(css(".bar")).width
-    expect share.is_near(F64(figures(tab)[k]) / 1216.0, 0.002)
+    expect share.is_near(F64(kilograms) / 1216.0, 0.002)
   }
 
   // A pump moves 24 kg in a second, and this station's holes let out 3.5 kg.
-  expect 205 <= figures(tab)[1] <= 220 and 29 <= figures(tab)[2] <= 32
+  expect 205 <= last.tanks <= 220 and 29 <= last.space <= 32
   expect tab.is_visible("Station 7 · 0:04") or tab.is_visible("Station 7 · 0:03")
 }
 
@@ -196,12 +194,7 @@ test "a sealed room's gauge holds if it's sound, and falls if it has a hole" {
 test "pressing Seal on a sealed room opens its own hatches, and leaves another room sealed" {
   set_time_limit(12m)
   (tab, here) = (open_station(), Station(7))
-  for room in [reactor, greenhouse] {
-    // Starting a pump and stopping it chooses the room, and sends the caretaker through no hatch.
-    for _ in 0..2 { touch(tab, here.deck.pump_tile(room).center()) }
-    tab.click("Seal")
-  }
-
+  for room in [reactor, greenhouse] { seal_room(tab, room) }
   tab.click("Seal")
   wait(200ms)
   expect tab.has_text(css(advice_toast), pump_both)
@@ -240,7 +233,6 @@ test "the page says what a touch would do, and why a hatch refuses" {
 }
 
 const phone = vec2(390, 800)
-const advice_toast = `.toast[data-kind="warning"]`
 
 const pump_both =
   "Seal the Greenhouse and pump it out. Pump out the Quarters. Then wait 15 seconds."
@@ -272,7 +264,7 @@ test "on a phone, advice can be read whole and at leisure, and followed" {
   tab = open_in(phone)
   if are_tanks_full {
     tab.click("Pump out")
-    expect becomes_true(20s, () => figures(tab)[1] == 400)
+    expect becomes_true(20s, () => ledger(tab).tanks == 400)
   }
 
   steps = if are_tanks_full { refill_both } else { pump_both }
@@ -379,11 +371,11 @@ test "the keys aim at a hatch and shut it, and work the room's pump" {
   expect tab.is_visible("Open the hatch between the Hub and the Reactor.")
 
   tab.press("p")
-  expect tab.attribute("Pump out", "aria-pressed") == "true"
+  expect is_pressed(tab, "Pump out")
   tab.press("f")
-  expect tab.attribute("Pump out", "aria-pressed") == "false"
+  expect not is_pressed(tab, "Pump out")
   tab.press("s")
-  expect tab.attribute("Seal", "aria-pressed") == "true"
+  expect is_pressed(tab, "Seal")
 }
 
 fn label_x(tab: BrowserTab, title: Str) -> F64 { tab.bounding_box(css(".gauges b", text: title)).x }
@@ -422,13 +414,7 @@ test "a room stays sealed if S is held a little too long" {
   tab.key_down("s")
   tab.key_repeat("s")
   tab.key_up("s")
-  expect tab.attribute("Seal", "aria-pressed") == "true"
-}
-
-// All that the page says, which of its buttons are down, and where its view is.
-fn showing(tab: BrowserTab) -> (Text, List<Text>, F64, F64) {
-  hub = tab.bounding_box(css(".gauges b", text: "Hub"))
-  (tab.screen(), tab.texts(css(`[aria-pressed="true"]`)), hub.x, hub.y)
+  expect is_pressed(tab, "Seal")
 }
 
 test "a held arrow goes on aiming, and any other key that's held acts just once" {
@@ -440,12 +426,13 @@ test "a held arrow goes on aiming, and any other key that's held acts just once"
   expect tab.is_visible("Shut the hatch between the Hub and the Reactor.")
 
   for command in input.commands.filter(command => command.id is not :aim(_)) {
-    (key, before) = (command.keys.replace("plus", "+"), showing(tab))
+    key = command.keys.replace("plus", "+")
+    before = (tab.screen(), state_of(tab))
     tab.key_down(key)
-    pressed = showing(tab)
+    after_one = (tab.screen(), state_of(tab))
     tab.key_repeat(key)
     tab.key_up(key)
-    expect pressed != before and showing(tab) == pressed
+    expect after_one != before and (tab.screen(), state_of(tab)) == after_one
   }
 }
 
@@ -527,14 +514,14 @@ test "the tanks fill one after another, and the wings, the dish and the capsule 
 test "the caretaker works alone until the station is touched" {
   set_time_limit(12m)
   tab = open_station(address: "/")
-  expect tab.attribute("Watch", "aria-pressed") == "true"
+  expect is_pressed(tab, "Watch")
   expect tab.has_text(
     css(".hint"),
     "The caretaker is following the mist. Touch the station to take over.",
   )
 
   tab.click("Seal")
-  expect tab.attribute("Watch", "aria-pressed") == "false"
+  expect not is_pressed(tab, "Watch")
   expect tab.has_text(css(".hint"), "Follow the mist.")
 }
 
@@ -545,7 +532,7 @@ test "left to watch, the caretaker saves the station and moves on to another" {
   expect becomes_true(90s, () => tab.is_visible("4 of 4 leaks patched"))
   wait(13s)
   expect not tab.has_text(css("hgroup"), "Station 7 ")
-  expect tab.has_text(css(".progress"), "0 of ") and figures(tab)[2] < 27
+  expect tab.has_text(css(".progress"), "0 of ") and ledger(tab).space < 27
   expect tab.count(css(".score")) == 0 and tab.stored(:local, "best") is none
 }
 
@@ -556,7 +543,7 @@ test "patching every leak gives a score, which is the air that's left" {
   patch_every_leak(tab)
   expect tab.count(css(".score")) == 0
   expect becomes_true(30s, () => tab.is_visible("Station 7 is airtight"))
-  left = 1216 - figures(tab)[2]
+  left = 1216 - ledger(tab).space
   expect tab.texts(css(".figure")) == ["{left.with_commas()} kg"]
   expect tab.has_text(css(".score"), "You saved {left * 100 / 1216}.")
   expect tab.is_visible("That's your best yet.")
@@ -573,11 +560,6 @@ test "patching every leak gives a score, which is the air that's left" {
 }
 
 const helped = "The caretaker did some of it alone, so it can't be your best."
-
-fn finish_station(tab: BrowserTab) {
-  patch_every_leak(tab)
-  expect becomes_true(30s, () => tab.is_visible("Station 7 is airtight"))
-}
 
 test "a game in which the caretaker patched a leak alone isn't kept as the best, but the next can be" {
   set_time_limit(12m)
@@ -620,15 +602,15 @@ test "looking around a finished station changes neither its score nor the best" 
   set_time_limit(12m)
   tab = open_station()
   finish_station(tab)
-  (space, best, clock) = (figures(tab)[2], tab.stored(:local, "best"), tab.texts(css("hgroup p")))
+  (space, best, clock) = (ledger(tab).space, tab.stored(:local, "best"), heading(tab))
   tab.click("Look around")
   tab.click("Refill")
   tab.click("Seal")
   touch(tab, leak_in(quarters).wall.center())
   expect becomes_true(5s, () => tab.has_text(css("body"), "There's no hole there."))
   wait(2s)
-  expect figures(tab)[2] == space and figures(tab)[0] + figures(tab)[1] == 1216 - space
-  expect tab.count(css(".score")) == 0 and tab.texts(css("hgroup p")) == clock
+  expect ledger(tab).space == space and ledger(tab).rooms + ledger(tab).tanks == 1216 - space
+  expect tab.count(css(".score")) == 0 and heading(tab) == clock
   expect best is not none and tab.stored(:local, "best") == best
 }
 
@@ -637,11 +619,11 @@ test "no air is lost while the help is open" {
   tab = open_station()
   tab.click("How to play")
   wait(3s)
-  expect figures(tab)[2] == 17
+  expect ledger(tab).space == 17
 
   tab.click("Back to the station")
   wait(3s)
-  expect figures(tab)[2] > 22
+  expect ledger(tab).space > 22
 }
 
 test "the help says how to get through a hatch that refuses, and no advice covers it" {
@@ -705,7 +687,7 @@ test "the game goes on where it was after the GPU is lost and found" {
 
   wait(7s)
   draw(tab)
-  expect figures(tab)[2] > 32
+  expect ledger(tab).space > 32
   expect hues_around(tab, deck.pump_tile(station.hub).center() + vec2(0, 4), 0.7).has(:orange)
 }
 
@@ -727,10 +709,10 @@ test "each new station is drawn afresh, with its own hatches and leaks" {
   set_time_limit(12m)
   tab = open_station()
   for _ in 0..6 {
-    before = tab.texts(css("hgroup p"))
+    before = heading(tab)
     tab.press("n")
     wait(300ms)
-    expect tab.texts(css("hgroup p")) != before
+    expect heading(tab) != before
   }
 
   here = Station(station_number(tab))

@@ -3,7 +3,7 @@
 import test_tabs { BoundingBox, BrowserTab, css, wait }
 import ./station { Station }
 import ./helpers/station_7 { deck, greenhouse }
-import ./helpers/tabs { marked_rooms, open_station, point_at, wait_until, whole_view }
+import ./helpers/tabs { marked_rooms, open_station, point_at, pressures, wait_until, whole_view }
 
 with test_tabs
 
@@ -21,8 +21,7 @@ fn overlapping(tab: BrowserTab) -> List<BoundingBox> {
 fn expect_to_read_every_room(tab: BrowserTab, rooms: [Text]) {
   expect overlapping(tab) == []
   expect names(tab).flat_map(name => rooms.filter(title => title.starts_with(name))) == rooms
-  pressures = tab.texts(css(".gauges span")).filter_map(text => text.replace(" kPa", "").to_float())
-  expect pressures.size == rooms.size
+  expect pressures(tab).size == rooms.size
 }
 
 test "on a phone that's on its side, storm 7's names and gauges are clear of each other" {

@@ -5,10 +5,9 @@ import ./plan
 import ./station { Station }
 import ./tiles { Slab }
 import ./draw/hull
+import ./helpers/colors { draw, hue, is_striped }
 import ./helpers/station_7 { greenhouse, quarters_hatch }
-import ./helpers/tabs {
-  draw, hue, is_inside, is_striped, open_station, patch_every_leak, patch_wave, touch,
-}
+import ./helpers/tabs { finish_station, is_inside, open_station, patch_wave, touch }
 
 const panels = "hgroup, .ledger, .top nav, .restore, .progress, .hint, .room"
 
@@ -180,8 +179,7 @@ test "in any window, every button is wholly inside it and clear of the others" w
 test "on the smallest phone, the score's buttons are wholly inside the window" with test_tabs {
   set_time_limit(12m)
   tab = open_station(has_touch_screen: true)
-  patch_every_leak(tab)
-  expect becomes_true(30s, () => tab.is_visible("Station 7 is airtight"))
+  finish_station(tab)
   tab.resize(320, 568)
   wait(300ms)
   expect tab.bounding_boxes(css("dialog button")).count(box => is_inside(box, 320, 568)) == 3

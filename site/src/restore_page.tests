@@ -4,26 +4,16 @@ import ./station { Station }
 import ./helpers/station_7 {
   cupola, cupola_hatch, deck, greenhouse, greenhouse_hatch, quarters, quarters_hatch, reactor_hatch,
 }
-import ./helpers/tabs { open_station, open_storm, point_at, touch, wait_until }
+import ./helpers/tabs {
+  Ledger, is_pressed, ledger, open_station, open_storm, point_at, pressures, seal_room, touch,
+  wait_until,
+}
 
 with test_tabs
 
 // Those of the two rooms that storm 7's first wave marks. The last is between the Cupola and the
 // Workshop.
 const marked_hatches: List<Size> = [greenhouse_hatch, quarters_hatch, cupola_hatch, 8]
-
-fn is_pressed(tab: BrowserTab, button: Str) -> Bool {
-  tab.attribute(button, "aria-pressed") == "true"
-}
-
-// The ledger's Rooms, Tanks and Space.
-fn ledger(tab: BrowserTab) -> List<Int> {
-  tab.texts(css(".ledger dd")).filter_map(text => text.replace(",", "").to_int())
-}
-
-fn gauges(tab: BrowserTab) -> List<F64> {
-  tab.texts(css(".gauges span")).filter_map(text => text.replace(" kPa", "").to_float())
-}
 
 // The next two go by the hint, which says what a touch would do. They take no time.
 fn shut_hatches(tab: BrowserTab) -> List<Size> {
@@ -47,12 +37,7 @@ fn is_restored(tab: BrowserTab) -> Bool {
 // Storm 7 at a time, with the marked rooms sealed from the start.
 fn prepared_until(time: Str, is_pumped: Bool = true) -> BrowserTab {
   tab = open_storm()
-  for room in [greenhouse, cupola] {
-    // A touch on a pump chooses its room and starts it, and a second stops it.
-    for _ in 0..(if is_pumped { 1 } else { 2 }) { touch(tab, deck.pump_tile(room).center()) }
-    tab.click("Seal")
-  }
-
+  for room in [greenhouse, cupola] { seal_room(tab, room, is_pumped: is_pumped) }
   wait_until(tab, time)
   tab
 }
@@ -64,13 +49,13 @@ test "after a strike, R refills both rooms and then opens up, and waits for the 
   tab.press("r")
   if is_help_read {
     wait_until(tab, "0:23")
-    before = gauges(tab)
+    before = pressures(tab)
     tab.press("?")
     expect tab.has_text(css(".help"), "Press Restore to put the whole station back.")
     for key in ["r", "w"] { tab.press(key) }
     wait(30s)
     tab.press("escape")
-    expect gauges(tab) == before and shut_hatches(tab) == marked_hatches
+    expect pressures(tab) == before and shut_hatches(tab) == marked_hatches
   }
 
   wait_until(tab, "0:25")
@@ -78,10 +63,10 @@ test "after a strike, R refills both rooms and then opens up, and waits for the 
   expect shut_hatches(tab) == marked_hatches and is_pressed(tab, "Restore")
 
   wait_until(tab, "0:29")
-  expect is_restored(tab) and 126 <= ledger(tab)[1] <= 136
+  expect is_restored(tab) and 126 <= ledger(tab).tanks <= 136
 
   wait_until(tab, "0:40")
-  expect gauges(tab).count(pressure => pressure > 97.0) == 9 and ledger(tab)[2] < 8
+  expect pressures(tab).count(pressure => pressure > 97.0) == 9 and ledger(tab).space < 8
 }
 
 test "a second press calls it off, as does shutting a hatch, and its refills carry on" {
@@ -95,7 +80,7 @@ test "a second press calls it off, as does shutting a hatch, and its refills car
 
   wait_until(tab, "0:45")
   expect shut_hatches(tab).filter(hatch => hatch != reactor_hatch) == marked_hatches
-  expect shut_hatches(tab).has(reactor_hatch) == is_by_hatch and gauges(tab)[greenhouse] > 99.0
+  expect shut_hatches(tab).has(reactor_hatch) == is_by_hatch and pressures(tab)[greenhouse] > 99.0
 }
 
 test "a strike doesn't call it off" {
@@ -115,7 +100,7 @@ test "if no room needs air, every hatch opens at once" {
   tab.press("r")
   expect is_restored(tab) and not is_pressed(tab, "Seal")
   wait(1s)
-  expect ledger(tab) == [1183, 120, 0]
+  expect ledger(tab) == Ledger { rooms: 1183, tanks: 120, space: 0, supply: 1303 }
 }
 
 test "on an ordinary station, it refills the breached room and opens it" {
@@ -125,7 +110,7 @@ test "on an ordinary station, it refills the breached room and opens it" {
   tab.click("Restore")
   expect running_pumps(tab) == [quarters] and shut_hatches(tab) == [quarters_hatch]
   wait_until(tab, "0:07")
-  expect is_restored(tab) and 28 <= ledger(tab)[1] <= 38
+  expect is_restored(tab) and 28 <= ledger(tab).tanks <= 38
 }
 
 test "R takes over from Watch" {

@@ -2,7 +2,10 @@
 import test_tabs { BrowserTab, becomes_true, css, wait }
 import ./input
 import ./helpers/station_7 { deck, galley, greenhouse, leak_in, stores }
-import ./helpers/tabs { open_station, patch_every_leak, point_at }
+import ./helpers/tabs {
+  finish_station, has_just_begun, heading, is_pressed, open_station, patch_every_leak, point_at,
+  question, state_of,
+}
 
 with test_tabs
 
@@ -29,16 +32,10 @@ test "a score that was earned opens if Watch is turned on just afterward, and go
   patch_every_leak(tab)
   expect becomes_true(30s, () => tab.is_visible("4 of 4 leaks patched"))
   tab.press("w")
-  expect tab.count(css(".score")) == 0 and tab.attribute("Watch", "aria-pressed") == "true"
+  expect tab.count(css(".score")) == 0 and is_pressed(tab, "Watch")
   expect becomes_true(2s, () => tab.is_visible("Station 7 is airtight"))
   expect becomes_true(12s, () => tab.count(css(".score")) == 0)
   expect tab.has_text(css(".progress"), "0 of ")
-}
-
-// The station's number, its clock and its instruments, the buttons that are down, and the title of
-// each dialog.
-fn state_of(tab: BrowserTab) -> List<Text> {
-  tab.texts(css(`hgroup p, .ledger dd, .progress, .gauges li, [aria-pressed="true"], dialog h2`))
 }
 
 // Lets go of any press, tries every key, and waits for longer than any of the page's timers.
@@ -89,20 +86,12 @@ test "whatever is under way when the help opens, nothing changes until it's shut
 
 // ## Leaving a game
 
-const question = "Leave this station?"
-
 // Station 7, just as its first patch has gone on, which is in the Stores.
 fn open_with_one_patch() -> BrowserTab {
   tab = open_station()
   tabs.touch(tab, leak_in(stores).wall.center())
   expect becomes_true(10s, () => tab.is_visible("Patched a leak in the Stores."))
   tab
-}
-
-fn has_just_begun(tab: BrowserTab) -> Bool {
-  tab.count(css("dialog")) == 0
-    and tab.texts(css("hgroup p"))[0].ends_with(" 0:00")
-    and tab.texts(css(".progress"))[0].starts_with("0 of ")
 }
 
 test "N asks before it leaves a game that's under way, and Escape goes on where that was" {
@@ -116,7 +105,7 @@ test "N asks before it leaves a game that's under way, and Escape goes on where 
   expect_nothing_to_change(tab, false)
 
   tab.press("escape")
-  expect state_of(tab) == before and tab.count(css(`[aria-pressed="true"]`)) == 0
+  expect state_of(tab) == before and before.pressed == []
   expect tab.is_visible("Station 7 · 0:05") and tab.is_visible("1 of 4 leaks patched")
   wait(3s)
   expect tab.is_visible("Station 7 · 0:08")
@@ -158,9 +147,9 @@ test "New station asks too, pressing it again stays, and Leave keeps the best as
 
   tab.click("New station")
   tab.click("Leave")
-  expect has_just_begun(tab) and tab.stored(:local, "best") == "900"
+  expect has_just_begun(tab, :station) and tab.stored(:local, "best") == "900"
   wait(1500ms)
-  expect tab.texts(css("hgroup p"))[0].ends_with(" 0:01")
+  expect heading(tab).ends_with(" 0:01")
 }
 
 type Stage = unpatched | watched | finished
@@ -173,20 +162,19 @@ test "N leaves at once before any patch, with Watch on, and after the last patch
     :unpatched => wait(2s)
     :watched => tab.click("Watch")
     :finished => {
-      patch_every_leak(tab)
-      expect becomes_true(30s, () => tab.is_visible("Station 7 is airtight"))
+      finish_station(tab)
       tab.click("Look around")
     }
   }
 
-  expect not has_just_begun(tab)
+  expect not has_just_begun(tab, :station)
   tab.press("n")
-  expect has_just_begun(tab)
+  expect has_just_begun(tab, :station)
 }
 
 test "a reload doesn't ask" {
   set_time_limit(12m)
   tab = open_with_one_patch()
   tab.reload()
-  expect has_just_begun(tab)
+  expect has_just_begun(tab, :station)
 }

@@ -1,59 +1,47 @@
 // Storms, as they're played through the page.
 import shading { vec2 }
 import test_tabs { BrowserTab, becomes_true, css, wait }
+import ./helpers/colors { brightness, color, colors_around, draw, hue, is_striped }
 import ./helpers/station_7 { cupola, deck, greenhouse, leak_in, stores, storm_leaks }
 import ./helpers/tabs {
-  brightness, color, colors_around, draw, hue, is_striped, marked_rooms, open_station, open_storm,
-  patch_wave, touch, wait_until,
+  PageState, has_just_begun, heading, is_pressed, ledger, marked_rooms, open_station, open_storm,
+  patch_wave, question, seal_room, state_of, touch, wait_until,
 }
 
 with test_tabs
-
-fn heading(tab: BrowserTab) -> Text { tab.texts(css("hgroup p"))[0] }
-
-fn space(tab: BrowserTab) -> Int {
-  tab.texts(css(".ledger .space dd"))[0].to_int() else panic("it's a number")
-}
 
 // The rooms whose gauges don't read 100.0.
 fn fallen_rooms(tab: BrowserTab) -> List<Text> {
   tab.texts(css(".gauges li")).filter(gauge => not gauge.ends_with("100.0 kPa"))
 }
 
-fn is_watching(tab: BrowserTab) -> Bool { tab.attribute("Watch", "aria-pressed") == "true" }
-
 test "a storm opens full and sound with two rooms marked, and its first wave strikes at 0:20" {
   set_time_limit(12m)
   tab = open_storm()
-  expect heading(tab) == "Storm 7 · 0:00" and not is_watching(tab)
+  expect heading(tab) == "Storm 7 · 0:00" and not is_pressed(tab, "Watch")
   expect tab.texts(css(".ledger dd")) == ["1,183", "120", "0", "1,303 kg"]
   expect tab.is_visible("Wave 1 of 4") and tab.is_visible("Strike in 20 s")
   expect marked_rooms(tab) == ["Greenhouse", "Cupola"]
   expect tab.has_text(css(".hint"), "Debris will strike all but one of the marked rooms.")
 
   wait_until(tab, "0:19")
-  expect fallen_rooms(tab) == [] and space(tab) == 0 and tab.is_visible("Strike in 1 s")
+  expect fallen_rooms(tab) == [] and ledger(tab).space == 0 and tab.is_visible("Strike in 1 s")
   expect marked_rooms(tab) == ["Greenhouse", "Cupola"]
 
   wait_until(tab, "0:22")
   expect marked_rooms(tab) == [] and tab.texts(css(".wave")) == ["Wave 1 of 4"]
   expect tab.is_visible("0 of 1 leaks patched")
   expect tab.is_visible("Debris has struck the station.") and tab.count(css(".toast")) == 1
-  before = space(tab)
+  before = ledger(tab).space
   wait(2s)
-  expect 0 < before < space(tab)
+  expect 0 < before < ledger(tab).space
 }
 
 test "sealing the marked rooms keeps a hole to one room's air, and pumping them out keeps it small" {
   set_time_limit(12m)
   is_pumped = each(false, true)
   tab = open_storm()
-  for room in [greenhouse, cupola] {
-    // A touch on a pump chooses its room and starts it, and a second stops it.
-    for _ in 0..(if is_pumped { 1 } else { 2 }) { touch(tab, deck.pump_tile(room).center()) }
-    tab.click("Seal")
-  }
-
+  for room in [greenhouse, cupola] { seal_room(tab, room, is_pumped: is_pumped) }
   wait_until(tab, "0:21")
   if is_pumped {
     for room in [greenhouse, cupola] { touch(tab, deck.pump_tile(room).center()) }
@@ -61,9 +49,9 @@ test "sealing the marked rooms keeps a hole to one room's air, and pumping them 
 
   wait_until(tab, "0:50")
   if is_pumped {
-    expect 0 < space(tab) < 12
+    expect 0 < ledger(tab).space < 12
   } else {
-    expect 40 <= space(tab) <= 55
+    expect 40 <= ledger(tab).space <= 55
     expect fallen_rooms(tab).size == 1 and fallen_rooms(tab)[0].starts_with("Cupola")
   }
 
@@ -136,14 +124,6 @@ test "the help explains storms, and that an empty room has no draft" {
 
 // ## Starting and leaving
 
-const question = "Leave this station?"
-
-fn has_just_begun(tab: BrowserTab, kind: Str) -> Bool {
-  tab.count(css("dialog")) == 0
-    and heading(tab).starts_with(kind)
-    and heading(tab).ends_with(" 0:00")
-}
-
 test "an address opens a storm from 0 to 9999 even if it names a station, and ignores any other" {
   set_time_limit(12m)
   for (address, title) in [
@@ -152,13 +132,15 @@ test "an address opens a storm from 0 to 9999 even if it names a station, and ig
     ("/?storm=x&station=8", "Station 8"),
   ] {
     tab = open_station(address: address)
-    expect heading(tab) == "{title} · 0:00" and not is_watching(tab)
+    expect heading(tab) == "{title} · 0:00" and not is_pressed(tab, "Watch")
     tab.close()
   }
 
   for address in ["/?storm=10000", "/?storm=x", "/?storm=-1", "/?storm="] {
     tab = open_station(address: address)
-    expect has_just_begun(tab, "Station") and is_watching(tab) and tab.count(css(".wave")) == 0
+    expect has_just_begun(tab, :station)
+      and is_pressed(tab, "Watch")
+      and tab.count(css(".wave")) == 0
     tab.close()
   }
 }
@@ -168,10 +150,12 @@ test "Storm and T start a storm, and leave Watch as it was" {
   was_watching = each(false, true)
   tab = open_station(address: if was_watching { "/" } else { "/?station=7" })
   tab.click("Storm")
-  expect has_just_begun(tab, "Storm") and is_watching(tab) == was_watching
+  expect has_just_begun(tab, :storm) and is_pressed(tab, "Watch") == was_watching
   first = heading(tab)
   tab.press("t")
-  expect has_just_begun(tab, "Storm") and heading(tab) != first and is_watching(tab) == was_watching
+  expect has_just_begun(tab, :storm)
+    and heading(tab) != first
+    and is_pressed(tab, "Watch") == was_watching
 }
 
 test "N leaves a storm at once before its first strike, or with Watch on" {
@@ -181,7 +165,7 @@ test "N leaves a storm at once before its first strike, or with Watch on" {
   wait_until(tab, if is_watched { "0:21" } else { "0:10" })
   if is_watched { tab.click("Watch") }
   tab.press("n")
-  expect has_just_begun(tab, "Station") and marked_rooms(tab) == []
+  expect has_just_begun(tab, :station) and marked_rooms(tab) == []
 }
 
 test "after a strike, every way of leaving asks first, and the storm waits for the answer" {
@@ -204,7 +188,7 @@ test "after a strike, every way of leaving asks first, and the storm waits for t
 
   tab.click("New station")
   tab.click("Leave")
-  expect has_just_begun(tab, "Station")
+  expect has_just_begun(tab, :station)
 }
 
 test "on an ordinary station that's under way, T asks, and Leave starts a storm" {
@@ -215,7 +199,7 @@ test "on an ordinary station that's under way, T asks, and Leave starts a storm"
   tab.press("t")
   expect tab.is_visible(question)
   tab.click("Leave")
-  expect has_just_begun(tab, "Storm") and tab.is_visible("Wave 1 of 4")
+  expect has_just_begun(tab, :storm) and tab.is_visible("Wave 1 of 4")
 }
 
 // ## Endings
@@ -226,10 +210,6 @@ fn bests(tab: BrowserTab) -> (Text?, Text?) {
 
 fn losses(tab: BrowserTab) -> List<Int> {
   tab.texts(css(".waves dd")).filter_map(text => text.replace(" kg lost", "").to_int())
-}
-
-fn instruments(tab: BrowserTab) -> List<Text> {
-  tab.texts(css(`hgroup p, .ledger dd, .progress, .gauges li, .bottom [aria-pressed="true"]`))
 }
 
 test "a storm that's left alone is lost before its fourth warning, and then nothing moves" {
@@ -243,23 +223,25 @@ test "a storm that's left alone is lost before its fourth warning, and then noth
   }
 
   expect becomes_true(59s, () => tab.is_visible("Storm 7 is lost"))
-  expect tab.is_visible("Wave 3 of 4") and space(tab) == 652 and tab.count(css(".figure")) == 0
+  expect tab.is_visible("Wave 3 of 4")
+    and ledger(tab).space == 652
+    and tab.count(css(".figure")) == 0
   expect tab.texts(css(".waves dt")) == ["Wave 1", "Wave 2", "Wave 3"]
   expect losses(tab).sum() == 652 and bests(tab) == (none, none)
   expect tab.texts(css("dialog button")) == ["Look around", "Try it again", "Next storm"]
 
   tab.click("Look around")
-  before = instruments(tab)
+  before = state_of(tab)
   for key in ["r", "s", "p"] { tab.press(key) }
   touch(tab, deck.pump_tile(cupola).center())
   wait(30s)
-  expect instruments(tab) == before and tab.has_text(css(".hint"), "The storm is lost.")
-  expect tab.attribute("Restore", "aria-pressed") == "false"
+  expect state_of(tab) == before and tab.has_text(css(".hint"), "The storm is lost.")
+  expect not is_pressed(tab, "Restore")
 
   tab.click("Watch")
   wait(11500ms)
-  expect instruments(tab) == before
-  expect becomes_true(1s, () => has_just_begun(tab, "Storm"))
+  expect state_of(tab) == PageState { ..before, pressed: ["Watch"] }
+  expect becomes_true(1s, () => has_just_begun(tab, :storm))
 }
 
 test "a storm that's weathered unaided sets a best for storms, and leaves the ordinary best" {
@@ -272,11 +254,11 @@ test "a storm that's weathered unaided sets a best for storms, and leaves the or
   }
 
   expect becomes_true(2s, () => tab.is_visible("Storm 7 is weathered"))
-  left = 1303 - space(tab)
+  left = 1303 - ledger(tab).space
   expect left < 1303 * 9 / 10 and tab.texts(css(".figure")) == ["{left.with_commas()} kg"]
   expect tab.is_visible("10 of 10 leaks patched")
     and tab.is_visible("That's your best in a storm yet.")
-  expect losses(tab).size == 4 and losses(tab).sum() == space(tab)
+  expect losses(tab).size == 4 and losses(tab).sum() == ledger(tab).space
   expect bests(tab) == (some("900"), some("{left * 1000 / 1303}"))
 
   tab.click("Try it again")
@@ -298,7 +280,7 @@ test "a storm in which the autopilot patched the first hole changes neither best
   expect tab.has_text(css("dialog"), "can't be your best") and bests(tab) == (some("900"), none)
 
   tab.click("Next storm")
-  expect has_just_begun(tab, "Storm") and heading(tab) != "Storm 7 · 0:00"
+  expect has_just_begun(tab, :storm) and heading(tab) != "Storm 7 · 0:00"
 }
 
 test "Watch weathers a storm, and starts another 12 seconds later" {
@@ -313,5 +295,5 @@ test "Watch weathers a storm, and starts another 12 seconds later" {
   expect becomes_true(2m, () => tab.is_visible("10 of 10 leaks patched"))
   wait(11500ms)
   expect tab.is_visible("Storm 7 is weathered") and bests(tab) == (none, none)
-  expect becomes_true(1s, () => has_just_begun(tab, "Storm")) and is_watching(tab)
+  expect becomes_true(1s, () => has_just_begun(tab, :storm)) and is_pressed(tab, "Watch")
 }

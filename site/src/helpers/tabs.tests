@@ -1,7 +1,8 @@
-// Helpers for the tests that open the page. They use a small window, and mostly station 7.
+// Opening the page, reading it and playing through it. The tests use a small window, and mostly
+// station 7.
 import shading { Vec2, vec2 }
-import test_tabs { BoundingBox, BrowserTab, TestColor, becomes_true, css, open_blank_tab, wait }
-import ../plan { Module }
+import test_tabs { BoundingBox, BrowserTab, becomes_true, css, open_blank_tab, wait }
+import ../game { Kind }
 import ../viewport { Bars, Viewport }
 import ./station_7 { deck, galley, greenhouse, leak_in, quarters, reactor, stores, storm_leaks }
 
@@ -16,11 +17,66 @@ pub fn open_station(address: Str = "/?station=7", has_touch_screen: Bool = false
   tab
 }
 
-// Drawing is slow in a test, so it's only done just before the test looks.
-pub fn draw(tab: BrowserTab) {
-  tab.set_gpu_drawing(true)
-  wait(100ms)
-  tab.set_gpu_drawing(false)
+pub fn open_storm() -> BrowserTab { open_station(address: "/?storm=7") }
+
+// ## Reading the page
+
+pub const advice_toast = `.toast[data-kind="warning"]`
+pub const question = "Leave this station?"
+
+// As in "Storm 7 · 0:19".
+pub fn heading(tab: BrowserTab) -> Text { tab.texts(css("hgroup p"))[0] }
+
+// The ledger's figures, in kilograms.
+pub data Ledger { rooms: Int, tanks: Int, space: Int, supply: Int }
+
+pub fn ledger(tab: BrowserTab) -> Ledger {
+  [rooms, tanks, space, supply] = tab.texts(css(".ledger dd"))
+      .filter_map(text => text.replace(",", "").replace(" kg", "").to_int())[..]
+    else panic("the ledger has four figures")
+  Ledger { rooms, tanks, space, supply }
+}
+
+// What each room's gauge reads, in kPa.
+pub fn pressures(tab: BrowserTab) -> List<F64> {
+  tab.texts(css(".gauges span")).filter_map(text => text.replace(" kPa", "").to_float())
+}
+
+pub fn marked_rooms(tab: BrowserTab) -> List<Text> {
+  tab.texts(css(`.gauges b:has([aria-label="Marked"])`))
+}
+
+pub fn is_pressed(tab: BrowserTab, button: Str) -> Bool {
+  state = tab.attribute(button, "aria-pressed")
+  expect state == "true" or state == "false"
+  state == "true"
+}
+
+// `instruments` has the heading, the ledger, the progress and the gauges. `hub_name_at` changes
+// with any pan or zoom.
+pub data PageState {
+  instruments: List<Text>,
+  pressed: List<Text>,
+  dialog_titles: List<Text>,
+  hub_name_at: (F64, F64),
+}
+
+pub fn state_of(tab: BrowserTab) -> PageState {
+  hub_name = tab.bounding_box(css(".gauges b", text: "Hub"))
+  PageState {
+    instruments: tab.texts(css("hgroup p, .ledger dd, .progress, .gauges li")),
+    pressed: tab.texts(css(`[aria-pressed="true"]`)),
+    dialog_titles: tab.texts(css("dialog h2")),
+    hub_name_at: (hub_name.x, hub_name.y),
+  }
+}
+
+pub fn has_just_begun(tab: BrowserTab, kind: Kind) -> Bool {
+  progress = tab.texts(css(".progress"))[0]
+  tab.count(css("dialog")) == 0
+    and heading(tab).starts_with(if kind == :storm { "Storm " } else { "Station " })
+    and heading(tab).ends_with(" 0:00")
+    and progress.starts_with(if kind == :storm { "Wave 1 of 4" } else { "0 of " })
 }
 
 // The view of the whole station, in the tab as it's laid out now.
@@ -37,17 +93,11 @@ pub fn is_inside(box: BoundingBox, width: Int, height: Int) -> Bool {
   min(box.x, box.y) >= 0.0 and box.x + box.width <= F64(width) and box.y + box.height <= F64(height)
 }
 
-// The color that's drawn at a place in the world.
-pub fn color(tab: BrowserTab, at: Vec2) -> TestColor {
-  pixel = whole_view(tab).to_window(at)
-  tab.color_at(css("canvas"), F64(pixel.x), F64(pixel.y))
-}
+// ## Playing
 
-pub fn brightness(seen: TestColor) -> Int { (Int(seen.r) + Int(seen.g) + Int(seen.b)) / 3 }
-
-// The colors at points that are spread evenly over a square.
-pub fn colors_around(tab: BrowserTab, center: Vec2, radius: F32) -> List<TestColor> {
-  List.filled_by(25, k => color(tab, center + vec2(F32(k % 5 - 2), F32(k / 5 - 2)) * (radius / 2)))
+// Waits until the page's clock gets to a time, such as "0:19".
+pub fn wait_until(tab: BrowserTab, time: Str) {
+  expect becomes_true(5m, () => heading(tab).ends_with(" {time}"))
 }
 
 pub fn point_at(tab: BrowserTab, at: Vec2) {
@@ -59,6 +109,17 @@ pub fn touch(tab: BrowserTab, at: Vec2) {
   point_at(tab, at)
   tab.pointer_down()
   tab.pointer_up()
+}
+
+// A touch on a pump chooses its room and starts it, and a second stops it. Unlike a touch on the
+// floor, that sends the caretaker through no hatch.
+pub fn choose_room(tab: BrowserTab, room: Size) {
+  for _ in 0..2 { touch(tab, deck.pump_tile(room).center()) }
+}
+
+pub fn seal_room(tab: BrowserTab, room: Size, is_pumped: Bool = false) {
+  if is_pumped { touch(tab, deck.pump_tile(room).center()) } else { choose_room(tab, room) }
+  tab.click("Seal")
 }
 
 // Plays station 7 through, using the greenhouse as an airlock for the breached quarters.
@@ -78,7 +139,10 @@ pub fn patch_every_leak(tab: BrowserTab) {
   touch(tab, leak_in(quarters).wall.center())
 }
 
-pub fn open_storm() -> BrowserTab { open_station(address: "/?storm=7") }
+pub fn finish_station(tab: BrowserTab) {
+  patch_every_leak(tab)
+  expect becomes_true(30s, () => tab.is_visible("Station 7 is airtight"))
+}
 
 // Waits for one of storm 7's waves to strike, and patches its holes with every hatch open.
 pub fn patch_wave(tab: BrowserTab, wave: Size) {
@@ -88,42 +152,4 @@ pub fn patch_wave(tab: BrowserTab, wave: Size) {
     touch(tab, storm_leaks()[k].wall.center())
     expect becomes_true(20s, () => tab.is_visible("{k + 1} of {leaks} leaks patched"))
   }
-}
-
-pub fn marked_rooms(tab: BrowserTab) -> List<Text> {
-  tab.texts(css(`.gauges b:has([aria-label="Marked"])`))
-}
-
-// Whether there are both yellow stripes and dark ones just outside the top right of a room's hull.
-pub fn is_striped(tab: BrowserTab, module: Module) -> Bool {
-  body = module.body
-  corner = body.center + (body.half - body.corner) * vec2(1, -1)
-  seen = List.filled_by(12, k => {
-    color(tab, corner + shading.direction(-0.45 - F32(k) * 0.06) * (body.corner + 1.35))
-  })
-
-  seen.any(it => it.r > 170 and it.g > 150 and it.b < 110) and seen.any(it => it.r < 130)
-}
-
-// Waits until the page's clock gets to a time, such as "0:19".
-pub fn wait_until(tab: BrowserTab, time: Str) {
-  expect becomes_true(5m, () => tab.texts(css("hgroup p"))[0].ends_with(" {time}"))
-}
-
-// The nearest of a few plain colors, or :dull for one that's dark or gray.
-pub type Hue = dull | white | red | orange | green | blue
-
-pub fn hue(seen: TestColor) -> Hue {
-  (r, g, b) = (Int(seen.r), Int(seen.g), Int(seen.b))
-  if min(r, min(g, b)) > 170 and max(r, max(g, b)) - min(r, min(g, b)) < 60 { return :white }
-  if max(r, max(g, b)) < 140 or max(r, max(g, b)) - min(r, min(g, b)) < 50 { return :dull }
-  if r >= g and r > b {
-    return if g - b > 25 { :orange } else { :red }
-  }
-
-  if g > b { :green } else { :blue }
-}
-
-pub fn hues_around(tab: BrowserTab, center: Vec2, radius: F32) -> List<Hue> {
-  colors_around(tab, center, radius).map(hue)
 }
