@@ -3,9 +3,10 @@
 import shading { vec2 }
 import test_tabs { BrowserTab, becomes_true, css, wait }
 import ./helpers/station_7 { cupola, deck, greenhouse, greenhouse_hatch, quarters, quarters_hatch }
+import ./helpers/steps { begins_a_sentence, steps_in }
 import ./helpers/tabs {
-  advice_toast, is_inside, is_pressed, open_station, open_storm, point_at, seal_room, touch,
-  wait_until,
+  advice_toast, choose_room, is_inside, is_pressed, open_station, open_storm, point_at, seal_room,
+  touch, wait_until,
 }
 
 with test_tabs
@@ -15,22 +16,16 @@ fn message(tab: BrowserTab) -> Text {
   text
 }
 
-fn press_down(tab: BrowserTab, button: Str) {
-  if not is_pressed(tab, button) { tab.click(button) }
-}
-
 // Takes the steps that the message gives, a sentence at a time, and then waits for 15 seconds.
 fn follow(tab: BrowserTab, first: Duration = 0s, next: Duration = 0s) {
-  var delay = first
-  for sentence in message(tab).lower_ascii().split('.') {
-    if not (sentence.contains("pump ") or sentence.contains("refill ")) { continue }
-    room = deck.plan.modules.find_where(
-      module => sentence.contains(module.kind.title.lower_ascii())
-    ) else panic("a step names its room")
-    wait(replace(edit delay, next))
-    touch(tab, deck.pump_tile(room).center())
-    if sentence.contains("seal ") { press_down(tab, "Seal") }
-    press_down(tab, if sentence.contains("refill ") { "Refill" } else { "Pump out" })
+  steps = steps_in(deck, message(tab))
+  for k, (deed, room) in steps {
+    if begins_a_sentence(steps, k) {
+      wait(if k == 0 { first } else { next })
+      choose_room(tab, room)
+    }
+
+    if not is_pressed(tab, deed.button) { tab.click(deed.button) }
   }
 
   wait(15s)

@@ -1,5 +1,6 @@
 import ./plan
 import ./station
+import ./helpers/games { finish_errand, run_for }
 import ./helpers/station_7 { galley, leak_in, reactor }
 
 // Lets the autopilot play for up to ten minutes, and returns whether it patched every leak.
@@ -24,7 +25,7 @@ test "the autopilot saves most of the air on each of forty stations, and never m
 test "a station can still be patched after all of its rooms have emptied" {
   set_time_limit(2m)
   var game = Game(7)
-  for _ in 0..1800 * ticks_a_second { game.tick() }
+  run_for(edit game, 1800)
   expect game.station.fullness(station.hub) < 0.03
   expect finishes(edit game)
 }
@@ -60,10 +61,6 @@ fn about_to_patch(is_autopilots: Bool) -> Game {
   }
 
   game
-}
-
-fn finish_errand(edit game: Game) {
-  while game.errand is not none { game.tick() }
 }
 
 test "a patch is help if the autopilot ordered it or had charge of it for even a tick" {
@@ -108,6 +105,6 @@ test "it has both of the first wave's rooms under 20 kPa in time, and leaves the
 test "it can take over a storm that was left alone until its second wave had struck" {
   set_time_limit(3m)
   var game = Game.in_storm(each(1..=8))
-  for _ in 0..101 * ticks_a_second { game.tick() }
+  run_for(edit game, 101)
   expect game.station.leaks.size == 3 and finishes(edit game)
 }

@@ -1,8 +1,5 @@
+import ./helpers/games { run_air_for }
 import ./helpers/station_7 { greenhouse_hatch }
-
-fn run_for(edit here: Station, seconds: Int) {
-  for _ in 0..seconds * station.steps_a_second { here.air.step() }
-}
 
 // Where a speck is after it has drifted for a few minutes, or has reached a hole.
 fn drift(all: [Current], from: Vec2) -> Vec2 {
@@ -17,7 +14,7 @@ fn drift(all: [Current], from: Vec2) -> Vec2 {
 
 test "from the middle of any room, the draft leads to a hole" {
   var here = Station(each(1..=60))
-  run_for(edit here, 20)
+  run_air_for(edit here, 20)
   all = currents(here)
   for k in 0..plan.module_count {
     end = drift(all, here.deck.pump_tile(k).center())
@@ -27,9 +24,9 @@ test "from the middle of any room, the draft leads to a hole" {
 
 test "the air is still in a sealed room without a hole" {
   var here = Station(7)
-  run_for(edit here, 5)
+  run_air_for(edit here, 5)
   for k in 0..here.air.hatches.size { here.air.shut(k) }
-  run_for(edit here, 10)
+  run_air_for(edit here, 10)
   all = currents(here)
   for k, room in here.air.rooms {
     speed = velocity_at(all, here.deck.pump_tile(k).center()).length()

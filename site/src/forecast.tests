@@ -1,5 +1,6 @@
-import ./game { Game, ticks_a_second }
+import ./game { Game }
 import ./room { kilopascal }
+import ./helpers/games { run_for }
 
 test "a forecast of 15 seconds is close to what happens in every room" {
   var game = Game(each(1..=8))
@@ -13,7 +14,7 @@ test "a forecast of 15 seconds is close to what happens in every room" {
 
   game.set_pump(room, setting)
   outlook.set_pump(room, setting)
-  for _ in 0..15 * ticks_a_second { game.tick() }
+  run_for(edit game, 15)
   outlook.run(15)
 
   // A pump in an open room keeps up a strong draft, which depends on the shapes of the rooms.
@@ -36,14 +37,14 @@ test "a forecast is as close while two pumps share tanks that are full, or empty
     if room != full and room != breached { game.set_pump(room, setting) }
   }
 
-  for _ in 0..60 * ticks_a_second { game.tick() }
+  run_for(edit game, 60)
   expect game.station.air.tanks == if setting == :emptying { game.station.air.capacity } else { 0 }
 
   for room in 0..game.station.air.rooms.size { game.set_pump(room, :off) }
   game.set_pump(full, :emptying)
   game.set_pump(breached, :filling)
   var outlook = Forecast.of(game.station.air)
-  for _ in 0..15 * ticks_a_second { game.tick() }
+  run_for(edit game, 15)
   outlook.run(15)
   for k, real in game.station.air.rooms {
     expect outlook.pressure(k).is_near(F64(real.pressure()), F64(2 * kilopascal))

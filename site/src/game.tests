@@ -1,13 +1,10 @@
 import shading { vec2 }
 import ./plan
 import ./route
+import ./helpers/games { finish_restoring, run_for }
 import ./helpers/station_7 {
   cupola, galley, greenhouse, greenhouse_hatch, leak_in, quarters, quarters_hatch, reactor,
   reactor_hatch, stores, storm_leaks, workshop,
-}
-
-fn run_for(edit game: Game, seconds: Int) {
-  for _ in 0..seconds * ticks_a_second { game.tick() }
 }
 
 fn touch(edit game: Game, at: Vec2) {
@@ -328,10 +325,6 @@ fn braced() -> Game {
 
   run_for(edit game, 10)
   game
-}
-
-fn finish_restoring(edit game: Game) {
-  while game.is_restoring { game.tick() }
 }
 
 test "Restore refills a room that's just over 5 kPa low, and stops any other pump" {

@@ -1,8 +1,5 @@
+import ./helpers/games { run_air_for }
 import ./helpers/station_7 { reactor }
-
-fn run_for(edit station: Station, seconds: Int) {
-  for _ in 0..seconds * steps_a_second { station.air.step() }
-}
 
 test "a station hides four to six leaks, each in the hull beside its hole's cell" (number: u32) {
   station = Station(number)
@@ -34,7 +31,7 @@ test "with every hatch shut, just the rooms that have holes lose air" {
   var station = Station(7)
   for k in 0..station.air.hatches.size { station.air.shut(k) }
   before = station.air.rooms.map(room => room.cells.sum())
-  run_for(edit station, 5)
+  run_air_for(edit station, 5)
   for k, room in station.air.rooms {
     expect (room.cells.sum() < before[k]) == station.leaks.any(leak => leak.room == k)
   }
@@ -42,7 +39,7 @@ test "with every hatch shut, just the rooms that have holes lose air" {
 
 test "a station that's left alone loses about a tenth of its air in a minute" {
   var station = Station(7)
-  run_for(edit station, 60)
+  run_air_for(edit station, 60)
   tally = station.air.tally()
   expect 8 <= tally.space * 100 / tally.supply() <= 18
 }
@@ -58,7 +55,7 @@ test "a patch has to be within reach of a hole, and the last one makes the stati
     expect station.patched_count() == k + 1
   }
 
-  run_for(edit station, 1)
+  run_air_for(edit station, 1)
   expect station.is_airtight() and station.air.space == 0
 }
 
@@ -89,7 +86,7 @@ test "debris tears a breach in a room that's above 20 kPa, and makes the smalles
   expect station.hole(station.leaks[0]).bore == bore
 
   // The hub's air comes in by the open hatch, and makes it no wider.
-  run_for(edit station, 5)
+  run_air_for(edit station, 5)
   expect station.fullness(reactor) > 0.3 and station.hole(station.leaks[0]).bore == bore
 }
 
@@ -102,6 +99,6 @@ test "a room that's struck again keeps its patch, and each new hole needs its ow
   station.strike(reactor, walls[1], 2)
   station.strike(reactor, walls[2], 3)
   expect station.patch_near(walls[2].center())?.wave == 3
-  run_for(edit station, 1)
+  run_air_for(edit station, 1)
   expect station.leaks.map(leak => station.hole(leak).lost > 0) == [false, true, false]
 }

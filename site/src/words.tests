@@ -3,9 +3,9 @@ import random
 import ./air { Setting }
 import ./game { ticks_a_second }
 import ./station { Leak }
+import ./helpers/games { finish_errand, finish_restoring, run_for }
 import ./helpers/station_7 { greenhouse, quarters, quarters_hatch }
-
-type Deed = seal | pump_out | refill
+import ./helpers/steps { Deed, begins_a_sentence, steps_in }
 
 // How many ticks a player takes to get to the first step, and from each step to the next.
 type Delay = Int where 0 <= it <= 3 * ticks_a_second
@@ -18,10 +18,6 @@ const extreme_paces = [
   Pace { first: 180, next: 180 },
 ]
 
-fn run_for(edit game: Game, seconds: Int) {
-  for _ in 0..seconds * ticks_a_second { game.tick() }
-}
-
 // Touches a hatch that refuses, and returns its message. Pointing at it has to say the same.
 fn refusal_at(edit game: Game, hatch: Size) -> Text {
   pointed = hint(game, :hatch(hatch))
@@ -32,26 +28,13 @@ fn refusal_at(edit game: Game, hatch: Size) -> Text {
   pointed
 }
 
-// The steps that a message names, in order. Each of its sentences is about one room at most.
-fn steps_in(station: Station, message: Str) -> List<(Deed, Size)> {
-  var steps = List<(Deed, Size)>()
-  for sentence in message.lower_ascii().split('.') {
-    room = station.deck.plan.modules.find_where(
-      module => sentence.contains(module.kind.title.lower_ascii())
-    ) else continue
-    if sentence.contains("seal ") { steps.push((:seal, room)) }
-    if sentence.contains("pump ") { steps.push((:pump_out, room)) }
-    if sentence.contains("refill ") { steps.push((:refill, room)) }
-  }
-
-  steps
-}
-
-// All that's to be done in one room is one sentence, and is done at once.
+// Takes the steps a sentence at a time, and then waits for 15 seconds.
 fn take_steps(edit game: Game, steps: [(Deed, Size)], pace: Pace = Pace {}) {
   for k, (deed, room) in steps {
-    delay = if k == 0 { pace.first } else if room != steps[k - 1].1 { pace.next } else { 0 }
-    for _ in 0..delay { game.tick() }
+    if begins_a_sentence(steps, k) {
+      for _ in 0..(if k == 0 { pace.first } else { pace.next }) { game.tick() }
+    }
+
     match deed {
       :seal => game.seal(room)
       :pump_out => game.set_pump(room, :emptying)
@@ -63,13 +46,13 @@ fn take_steps(edit game: Game, steps: [(Deed, Size)], pace: Pace = Pace {}) {
 }
 
 fn obey(edit game: Game, message: Str, pace: Pace = Pace {}) {
-  take_steps(edit game, steps_in(game.station, message), pace: pace)
+  take_steps(edit game, steps_in(game.station.deck, message), pace: pace)
 }
 
 // Waits until the caretaker has patched the leak, or has been stopped on the way.
 fn go_to_patch(edit game: Game, leak: Leak) {
   game.act_on(:hull(leak.room, leak.wall.center()))
-  while game.errand is not none { game.tick() }
+  finish_errand(edit game)
 }
 
 fn opens(edit game: Game, hatch: Size) -> Bool {
@@ -81,7 +64,7 @@ test "at the start, the advice is to pump out, and it opens the breached room" {
   var game = Game(each(1..=100))
   hatch = route.hatches_of(game.station.air, game.station.leaks[0].room)[0]
   message = refusal_at(edit game, hatch)
-  expect steps_in(game.station, message).all(((deed, _)) => deed != :refill)
+  expect steps_in(game.station.deck, message).all(((deed, _)) => deed != :refill)
   obey(edit game, message)
   expect opens(edit game, hatch)
 }
@@ -90,7 +73,7 @@ test "once the breached room is nearly empty, only the room outside it is to be 
   var game = Game(7)
   run_for(edit game, 80)
   message = refusal_at(edit game, quarters_hatch)
-  expect steps_in(game.station, message) == [(:seal, greenhouse), (:pump_out, greenhouse)]
+  expect steps_in(game.station.deck, message) == [(:seal, greenhouse), (:pump_out, greenhouse)]
   obey(edit game, message)
   expect opens(edit game, quarters_hatch)
 }
@@ -107,7 +90,7 @@ test "with the tanks full, the advice isn't to pump out, and it opens the hatch"
   var game = after_pumping_the_hub(:emptying)
   expect game.station.air.tally().tanks == 400
   message = refusal_at(edit game, quarters_hatch)
-  expect steps_in(game.station, message).all(((deed, _)) => deed != :pump_out)
+  expect steps_in(game.station.deck, message).all(((deed, _)) => deed != :pump_out)
   obey(edit game, message)
   expect opens(edit game, quarters_hatch)
 }
@@ -116,7 +99,7 @@ test "with the tanks empty, the advice isn't to refill, and it opens the hatch" 
   var game = after_pumping_the_hub(:filling)
   expect game.station.air.tanks == 0
   message = refusal_at(edit game, quarters_hatch)
-  expect steps_in(game.station, message).all(((deed, _)) => deed != :refill)
+  expect steps_in(game.station.deck, message).all(((deed, _)) => deed != :refill)
   obey(edit game, message)
   expect opens(edit game, quarters_hatch)
 }
@@ -195,7 +178,7 @@ test "whatever has been done, a refusal asks only what the tanks allow, and obey
     message = refusal_at(edit game, hatch)
     strain = air.strain(hatch).ceil_div(kilopascal)
     expect message.starts_with("{strain} kPa across this hatch, and it opens at 20. ")
-    for (deed, _) in steps_in(game.station, message) {
+    for (deed, _) in steps_in(game.station.deck, message) {
       if deed == :pump_out { expect air.tanks < air.capacity }
       if deed == :refill { expect air.tanks > 0 }
     }
@@ -272,7 +255,7 @@ fn expect_thrift(game: Game, hatch: Size, at_once: Int = 16 * kilopascal) {
   [low, high] = [air.hatches[hatch].near, air.hatches[hatch].far].sorted_by(
     room => air.rooms[room].pressure()
   )[..] else panic("a hatch has two sides")
-  steps = steps_in(game.station, hint(game, :hatch(hatch)))
+  steps = steps_in(game.station.deck, hint(game, :hatch(hatch)))
   saves_air = steps.all(((deed, _)) => deed != :refill)
   if air.tally().tanks < 399 {
     expect (saves_air and steps.all(((_, room)) => room == high))
@@ -414,7 +397,7 @@ test "after Restore or Seal, the message counts the hatches left shut, and is ab
       route.hatches_of(game.station.air, room)
     } else {
       game.toggle_restore()
-      while game.is_restoring { game.tick() }
+      finish_restoring(edit game)
       copy every_hatch
     }
 

@@ -1,6 +1,7 @@
 import ../draft
 import ../game { Game }
 import ../station { hub }
+import ../helpers/games { run_for }
 
 test "mist moves the way that the air does, and never leaves the floor" {
   station = Game(each(1..=3)).station
@@ -27,7 +28,7 @@ test "there's no mist in a room that has been pumped out" {
   var game = Game(7)
   game.seal(hub)
   game.set_pump(hub, :emptying)
-  for _ in 0..600 { game.tick() }
+  run_for(edit game, 10)
   var mist = Mist(game.station.deck)
   mist.step(gpu.Buffer.of(draft.currents(game.station)), 0, 0)
   in_the_hub = mist.knots.items().filter(knot => game.station.deck.room_at(knot.at) == hub)

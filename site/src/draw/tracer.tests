@@ -1,10 +1,11 @@
 import ../draft
 import ../station { Station }
+import ../helpers/games { run_air_for }
 import ../helpers/station_7 { galley, leak_in }
 
 // Releases a puff, and lets it drift in a draft that has had time to settle.
 fn drifted(edit here: Station, at: Vec2, seconds: Int) -> Tracer {
-  for _ in 0..10 * station.steps_a_second { here.air.step() }
+  run_air_for(edit here, 10)
   currents = Buffer.of(draft.currents(here))
   var tracer = Tracer()
   tracer.release(at)
