@@ -1,5 +1,7 @@
-// Reading a hatch's advice as a player does, from its words alone.
+// Reading a hatch's advice as a player does, from its words alone, and doing as it says.
 import ../deck { Deck }
+import ../game { Game, ticks_a_second }
+import ./games { run_for }
 
 pub table Deed | word: Str | button: Str {
   seal         | "seal "   | "Seal"
@@ -24,4 +26,25 @@ pub fn steps_in(layout: Deck, message: Str) -> List<(Deed, Size)> {
 // All that's to be done in one room is one sentence, and is done at once.
 pub fn begins_a_sentence(steps: [(Deed, Size)], k: Size) -> Bool {
   k == 0 or steps[k].1 != steps[k - 1].1
+}
+
+// How many ticks a player takes to get to the first step, and from each step to the next.
+pub type Delay = Int where 0 <= it <= 3 * ticks_a_second
+pub data Delays { first: Delay = 0, next: Delay = 0 }
+
+// Takes the steps a sentence at a time, and then waits for 15 seconds.
+pub fn take_steps(edit game: Game, steps: [(Deed, Size)], pace: Delays = Delays {}) {
+  for k, (deed, room) in steps {
+    if begins_a_sentence(steps, k) {
+      for _ in 0..(if k == 0 { pace.first } else { pace.next }) { game.tick() }
+    }
+
+    match deed {
+      :seal => game.seal(room)
+      :pump_out => game.set_pump(room, :emptying)
+      :refill => game.set_pump(room, :filling)
+    }
+  }
+
+  run_for(edit game, 15)
 }
