@@ -2,11 +2,15 @@
 
 import shading { vec2 }
 import test_tabs { BrowserTab, becomes_true, css, wait }
-import ./helpers/station_7 { cupola, deck, greenhouse, greenhouse_hatch, quarters, quarters_hatch }
+import ./route
+import ./station { Station }
+import ./helpers/station_7 {
+  cupola, deck, greenhouse, greenhouse_hatch, leak_in, quarters, quarters_hatch,
+}
 import ./helpers/steps { begins_a_sentence, steps_in }
 import ./helpers/tabs {
-  advice_toast, choose_room, is_inside, is_pressed, open_station, open_storm, point_at, seal_room,
-  touch, wait_until,
+  advice_toast, choose_room, game_number, is_inside, is_pressed, ledger, open_in, open_station,
+  open_storm, point_at, seal_room, touch, wait_until,
 }
 
 with test_tabs
@@ -61,6 +65,113 @@ test "the message is just its words, even once a key has been pressed" {
   expect message(tab)
     == "63 kPa across this hatch, and it opens at 20. Seal the Greenhouse and pump it out."
       + " Pump out the Quarters. Then wait 15 seconds."
+}
+
+// ## Where it shows, and for how long
+
+const pump_both =
+  "Seal the Greenhouse and pump it out. Pump out the Quarters. Then wait 15 seconds."
+
+const refill_both = "Refill the Quarters. Seal the Greenhouse and refill it. Then wait 15 seconds."
+
+// Whether an element is all in the window, isn't cut short, and is clear of the room's controls.
+fn can_be_read(tab: BrowserTab, selector: Str) -> Bool {
+  window = tab.bounding_box(css("canvas"))
+  (box, controls) = (tab.bounding_box(css(selector)), tab.bounding_box(css(".room")))
+  tab.is_visible(css(selector))
+    and not tab.overflows_horizontally(css(selector))
+    and box.x >= 0.0
+    and box.x + box.width <= window.width
+    and box.y >= 0.0
+    and box.y + box.height <= window.height
+    and (box.y + box.height <= controls.y or box.x + box.width <= controls.x)
+}
+
+test "on a phone, advice can be read whole and at leisure, and followed" {
+  set_time_limit(12m)
+  are_tanks_full = each(false, true)
+  tab = open_in(390, 800)
+  if are_tanks_full {
+    tab.click("Pump out")
+    expect becomes_true(20s, () => ledger(tab).tanks == 400)
+  }
+
+  steps = if are_tanks_full { refill_both } else { pump_both }
+  touch(tab, deck.hatch_center(quarters_hatch))
+  wait(10s)
+  expect tab.has_text(css(advice_toast), steps) and can_be_read(tab, advice_toast)
+
+  // Touching a pump chooses its room, and starts to pump that out if the tanks allow.
+  for room in [greenhouse, quarters] {
+    touch(tab, deck.pump_tile(room).center())
+    wait(500ms)
+    expect can_be_read(tab, advice_toast)
+    if room == greenhouse { tab.click("Seal") }
+    if are_tanks_full { tab.click("Refill") }
+  }
+
+  wait(15s)
+  touch(tab, deck.hatch_center(quarters_hatch))
+  expect tab.is_visible("Shut the hatch between the Greenhouse and the Quarters.")
+}
+
+test "pointing at a hatch and being stopped by it give the same advice, clear of the controls" {
+  set_time_limit(12m)
+  (width, height) = each((390, 800), (960, 600), (1410, 800))
+  tab = open_in(width, height)
+  point_at(tab, deck.hatch_center(quarters_hatch))
+  expect tab.has_text(css(".hint"), pump_both) and can_be_read(tab, ".hint")
+
+  touch(tab, leak_in(quarters).wall.center())
+  expect becomes_true(10s, () => tab.count(css(advice_toast)) == 1)
+  touch(tab, deck.pump_tile(greenhouse).center() + vec2(2, 0))
+  wait(1s)
+  expect tab.has_text(css(advice_toast), pump_both) and can_be_read(tab, advice_toast)
+}
+
+test "advice changes when the tanks fill, and goes when its hatch opens or its station is left" {
+  set_time_limit(12m)
+  tab = open_station()
+  touch(tab, deck.hatch_center(quarters_hatch))
+  wait(200ms)
+  tab.click("Pump out")
+  first = tab.texts(css(advice_toast))
+  expect first.size == 1 and first[0].contains("pump it out")
+  expect becomes_true(14s, () => tab.is_visible("The tanks are full, so the pump has stopped."))
+  wait(500ms)
+  expect tab.count(css(advice_toast)) == 1 and tab.has_text(css(advice_toast), refill_both)
+
+  touch(tab, deck.pump_tile(quarters).center())
+  tab.click("Refill")
+  wait(1500ms)
+  touch(tab, deck.hatch_center(quarters_hatch))
+  wait(500ms)
+  expect tab.count(css(advice_toast)) == 0
+
+  tab.press("n")
+  here_now = Station(game_number(tab))
+  touch(tab, here_now.deck.hatch_center(route.hatches_of(here_now.air, here_now.leaks[0].room)[0]))
+  wait(200ms)
+  expect tab.count(css(advice_toast)) == 1
+  tab.press("n")
+  wait(500ms)
+  expect tab.count(css(advice_toast)) == 0
+}
+
+test "pointing at a second hatch that refuses shows its own advice, and not the first one's" {
+  set_time_limit(12m)
+  tab = open_station()
+  touch(tab, deck.pump_tile(station.hub).center())
+  tab.click("Seal")
+  wait(8s)
+  touch(tab, deck.hatch_center(greenhouse_hatch))
+  wait(200ms)
+  expect tab.is_visible(css(advice_toast)) and not tab.is_visible(css(".hint"))
+
+  point_at(tab, deck.hatch_center(quarters_hatch))
+  wait(200ms)
+  expect tab.is_visible(css(".hint")) and not tab.is_visible(css(advice_toast))
+  expect tab.has_text(css(".hint"), "the Quarters")
 }
 
 // ## While Restore is on

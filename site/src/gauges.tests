@@ -1,13 +1,48 @@
-// The rooms' names and gauges can be read in any window.
-
+// The rooms' names and gauges: what they say, and that they can be read in any window.
+import shading { vec2 }
 import test_tabs { BoundingBox, BrowserTab, css, wait }
 import ./station { Station }
-import ./helpers/station_7 { deck, greenhouse }
-import ./helpers/tabs { marked_rooms, open_station, point_at, pressures, wait_until, whole_view }
+import ./helpers/station_7 { deck, greenhouse, reactor }
+import ./helpers/tabs {
+  marked_rooms, open_station, point_at, pressures, touch, wait_until, whole_view,
+}
 
 with test_tabs
 
 const titles = deck.plan.modules.map(module => Text(module.kind.title))
+
+test "a sealed room's gauge holds if it's sound, and falls if it has a hole" {
+  set_time_limit(12m)
+  tab = open_station()
+  for room in [greenhouse, reactor] {
+    touch(tab, deck.pump_tile(room).center() + vec2(2, 2))
+    expect tab.texts(css(".room h2")) == [titles[room]]
+    tab.click("Seal")
+  }
+
+  wait(8s)
+  before = tab.texts(css(".gauges li"))
+  wait(5s)
+  after = tab.texts(css(".gauges li"))
+  expect before[greenhouse].starts_with("Greenhouse") and after[greenhouse] == before[greenhouse]
+  expect before[reactor].starts_with("Reactor") and after[reactor] < before[reactor]
+  falling = tab.texts(css(".falling b"))
+  expect falling.has("Reactor") and not falling.has("Greenhouse")
+}
+
+test "each gauge is over its own room's pump" {
+  set_time_limit(12m)
+  tab = open_station()
+  wait(200ms)
+  for room in 0..titles.size {
+    label = tab.bounding_box(css(".gauges b", text: titles[room]))
+    pump = whole_view(tab).to_window(deck.pump_tile(room).center())
+    expect (label.x + label.width / 2.0).is_near(F64(pump.x), 1.5)
+    expect 5.0 < F64(pump.y) - (label.y + label.height) < 20.0
+  }
+}
+
+// ## In small windows
 
 fn names(tab: BrowserTab) -> List<Text> { tab.texts(css(".gauges b")) }
 

@@ -1,4 +1,4 @@
-// The panels and the station each keep to their own part of the window.
+// The ledger, and how the panels and the station each keep to their own part of the window.
 import shading { Vec2, vec2 }
 import test_tabs { BoundingBox, BrowserTab, becomes_true, css, wait }
 import ./plan
@@ -7,7 +7,33 @@ import ./tiles { Slab }
 import ./draw/hull
 import ./helpers/colors { draw, hue, is_striped }
 import ./helpers/station_7 { greenhouse, quarters_hatch }
-import ./helpers/tabs { finish_station, is_inside, open_station, patch_wave, touch }
+import ./helpers/tabs { finish_station, is_inside, ledger, open_station, patch_wave, touch }
+
+test "the ledger shows air going to space and to the tanks, and always adds up" with test_tabs {
+  set_time_limit(12m)
+  tab = open_station()
+  expect tab.texts(css(".ledger dd")) == ["1,079", "120", "17", "1,216 kg"]
+  expect tab.is_visible("Station 7 · 0:00") and tab.is_visible("0 of 4 leaks patched")
+
+  tab.click("Pump out")
+  for _ in 0..4 {
+    wait(1s)
+    shown = ledger(tab)
+    expect shown.rooms + shown.tanks + shown.space == shown.supply and shown.supply == 1216
+  }
+
+  last = ledger(tab)
+  for (part, kilograms) in [("rooms", last.rooms), ("tanks", last.tanks), ("space", last.space)] {
+    share = tab.bounding_box(css(".bar .{part}")).width / tab.bounding_box(css(".bar")).width
+    expect share.is_near(F64(kilograms) / 1216.0, 0.002)
+  }
+
+  // A pump moves 24 kg in a second, and this station's holes let out 3.5 kg.
+  expect 205 <= last.tanks <= 220 and 29 <= last.space <= 32
+  expect tab.is_visible("Station 7 · 0:04") or tab.is_visible("Station 7 · 0:03")
+}
+
+// ## Layout
 
 const panels = "hgroup, .ledger, .top nav, .restore, .progress, .hint, .room"
 

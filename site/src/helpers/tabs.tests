@@ -19,6 +19,13 @@ pub fn open_station(address: Str = "/?station=7", has_touch_screen: Bool = false
 
 pub fn open_storm() -> BrowserTab { open_station(address: "/?storm=7") }
 
+pub fn open_in(width: Int, height: Int) -> BrowserTab {
+  tab = open_station()
+  tab.resize(width, height)
+  wait(200ms)
+  tab
+}
+
 // ## Reading the page
 
 pub const advice_toast = `.toast[data-kind="warning"]`
@@ -26,6 +33,10 @@ pub const question = "Leave this station?"
 
 // As in "Storm 7 · 0:19".
 pub fn heading(tab: BrowserTab) -> Text { tab.texts(css("hgroup p"))[0] }
+
+pub fn game_number(tab: BrowserTab) -> Size {
+  heading(tab).words().list()[1].to_int() else panic("it has a number")
+}
 
 // The ledger's figures, in kilograms.
 pub data Ledger { rooms: Int, tanks: Int, space: Int, supply: Int }
