@@ -1,7 +1,9 @@
 // An ordinary station's score, and the best. A storm's are in storm_page.tests.
 import test_tabs { becomes_true, css, wait }
 import ./helpers/station_7 { leak_in, quarters }
-import ./helpers/tabs { finish_station, heading, ledger, open_station, patch_every_leak, touch }
+import ./helpers/tabs {
+  finish_station, heading, is_pressed, ledger, open_station, patch_every_leak, touch,
+}
 
 with test_tabs
 
@@ -81,4 +83,16 @@ test "looking around a finished station changes neither its score nor the best" 
   expect ledger(tab).space == space and ledger(tab).rooms + ledger(tab).tanks == 1216 - space
   expect tab.count(css(".score")) == 0 and heading(tab) == clock
   expect best is not none and tab.stored(:local, "best") == best
+}
+
+test "a score that was earned opens if Watch is turned on just afterward, and goes with its station" {
+  set_time_limit(12m)
+  tab = open_station()
+  patch_every_leak(tab)
+  expect becomes_true(30s, () => tab.is_visible("4 of 4 leaks patched"))
+  tab.press("w")
+  expect tab.count(css(".score")) == 0 and is_pressed(tab, "Watch")
+  expect becomes_true(2s, () => tab.is_visible("Station 7 is airtight"))
+  expect becomes_true(12s, () => tab.count(css(".score")) == 0)
+  expect tab.has_text(css(".progress"), "0 of ")
 }

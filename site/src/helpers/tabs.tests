@@ -3,6 +3,7 @@
 import shading { Vec2, vec2 }
 import test_tabs { BoundingBox, BrowserTab, becomes_true, css, open_blank_tab, wait }
 import ../game { Kind }
+import ../input
 import ../viewport { Bars, Viewport }
 import ./station_7 { deck, galley, greenhouse, leak_in, quarters, reactor, stores, storm_leaks }
 
@@ -163,4 +164,13 @@ pub fn patch_wave(tab: BrowserTab, wave: Size) {
     touch(tab, storm_leaks()[k].wall.center())
     expect becomes_true(20s, () => tab.is_visible("{k + 1} of {leaks} leaks patched"))
   }
+}
+
+// Lets go of any press, tries every key, and waits for longer than any of the page's timers.
+pub fn expect_nothing_to_change(tab: BrowserTab, is_pressing: Bool) {
+  before = state_of(tab)
+  if is_pressing { tab.pointer_up() }
+  for command in input.commands { tab.press(command.keys.replace("plus", "+")) }
+  wait(16s)
+  expect state_of(tab) == before
 }

@@ -1,95 +1,17 @@
-// When a game waits, and when it's replaced.
+// Starting a game and leaving one. What's different about a storm is in storm_page.tests.
 import test_tabs { BrowserTab, becomes_true, css, wait }
-import ./input
 import ./helpers/station_7 { deck, galley, greenhouse, leak_in, stores }
 import ./helpers/tabs {
-  finish_station, has_just_begun, heading, is_pressed, open_station, patch_every_leak, point_at,
-  question, state_of,
+  expect_nothing_to_change, finish_station, has_just_begun, heading, open_station, point_at,
+  question, state_of, touch,
 }
 
 with test_tabs
 
-fn watch_until_airtight(tab: BrowserTab) {
-  tab.click("Watch")
-  expect becomes_true(90s, () => tab.is_visible("4 of 4 leaks patched"))
-}
-
-test "a finished station that's being watched stays while the help is open, and then moves on" {
-  set_time_limit(12m)
-  tab = open_station()
-  watch_until_airtight(tab)
-  tab.click("How to play")
-  wait(30s)
-  expect tab.has_text(css("hgroup"), "Station 7 ") and tab.is_visible("4 of 4 leaks patched")
-
-  tab.click("Back to the station")
-  expect becomes_true(12s, () => tab.has_text(css(".progress"), "0 of "))
-}
-
-test "a score that was earned opens if Watch is turned on just afterward, and goes with its station" {
-  set_time_limit(12m)
-  tab = open_station()
-  patch_every_leak(tab)
-  expect becomes_true(30s, () => tab.is_visible("4 of 4 leaks patched"))
-  tab.press("w")
-  expect tab.count(css(".score")) == 0 and is_pressed(tab, "Watch")
-  expect becomes_true(2s, () => tab.is_visible("Station 7 is airtight"))
-  expect becomes_true(12s, () => tab.count(css(".score")) == 0)
-  expect tab.has_text(css(".progress"), "0 of ")
-}
-
-// Lets go of any press, tries every key, and waits for longer than any of the page's timers.
-fn expect_nothing_to_change(tab: BrowserTab, is_pressing: Bool) {
-  before = state_of(tab)
-  if is_pressing { tab.pointer_up() }
-  for command in input.commands { tab.press(command.keys.replace("plus", "+")) }
-  wait(16s)
-  expect state_of(tab) == before
-}
-
-type UnderWay = autopilot | press | score | next_station
-
-test "whatever is under way when the help opens, nothing changes until it's shut" {
-  set_time_limit(12m)
-  under_way = each(UnderWay.autopilot, :press, :score, :next_station)
-  tab = open_station()
-  match under_way {
-    :autopilot => {
-      tab.click("Watch")
-      wait(2s)
-    }
-    :press => {
-      point_at(tab, deck.pump_tile(greenhouse).center())
-      tab.pointer_down()
-    }
-    :score => {
-      patch_every_leak(tab)
-      expect becomes_true(30s, () => tab.is_visible("4 of 4 leaks patched"))
-    }
-    :next_station => {
-      watch_until_airtight(tab)
-      wait(11s)
-    }
-  }
-
-  tab.press("?")
-  expect tab.texts(css("dialog h2")) == ["How to play"]
-  expect_nothing_to_change(tab, under_way == :press)
-
-  tab.press("escape")
-  match under_way {
-    :autopilot | :press => expect becomes_true(4s, () => tab.is_visible("Station 7 · 0:03"))
-    :score => expect becomes_true(2s, () => tab.is_visible("Station 7 is airtight"))
-    :next_station => expect becomes_true(2s, () => tab.has_text(css(".progress"), "0 of "))
-  }
-}
-
-// ## Leaving a game
-
 // Station 7, just as its first patch has gone on, which is in the Stores.
 fn open_with_one_patch() -> BrowserTab {
   tab = open_station()
-  tabs.touch(tab, leak_in(stores).wall.center())
+  touch(tab, leak_in(stores).wall.center())
   expect becomes_true(10s, () => tab.is_visible("Patched a leak in the Stores."))
   tab
 }
@@ -114,7 +36,7 @@ test "N asks before it leaves a game that's under way, and Escape goes on where 
 test "the question stops the caretaker and a press, and a click beside it lets no key through" {
   set_time_limit(12m)
   tab = open_with_one_patch()
-  tabs.touch(tab, leak_in(galley).wall.center())
+  touch(tab, leak_in(galley).wall.center())
   point_at(tab, deck.pump_tile(greenhouse).center())
   tab.pointer_down()
   tab.key_down("n")
