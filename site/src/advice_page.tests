@@ -9,8 +9,8 @@ import ./helpers/station_7 {
 }
 import ./helpers/steps { begins_a_sentence, steps_in }
 import ./helpers/tabs {
-  advice_toast, choose_room, game_number, is_inside, is_pressed, ledger, open_in, open_station,
-  open_storm, point_at, seal_room, touch, wait_until,
+  advice_toast, choose_room, game_number, hint, is_inside, is_pressed, ledger, open_in,
+  open_station, open_storm, point_at, seal_room, touch, wait_until,
 }
 
 with test_tabs
@@ -177,8 +177,6 @@ test "pointing at a second hatch that refuses shows its own advice, and not the 
 // ## While Restore is on
 
 const still_refilling = " across this hatch, and it opens at 20. Restore is still refilling."
-
-fn hint(tab: BrowserTab) -> Text { tab.texts(css(".hint")).join("") }
 
 // Storm 7 at 1:00, with the Greenhouse empty, the Quarters full, and the Hub well below them.
 fn open_with_the_hub_low() -> BrowserTab {

@@ -22,6 +22,11 @@ test "the autopilot saves most of the air on each of forty stations, and never m
   expect not game.take_events().has(:missed)
 }
 
+test "in charge from the first tick, it finishes station 7 at tick 3,258 with 1,107 kg" {
+  var game = Game(7)
+  expect finishes(edit game) and game.finished_at == 3258 and game.score() == 1107
+}
+
 test "a station can still be patched after all of its rooms have emptied" {
   set_time_limit(2m)
   var game = Game(7)
@@ -87,6 +92,12 @@ test "the autopilot weathers storms 1 to 20, with most of the air, and never mis
   expect finishes(edit game) and game.station.patched_count() == 10
   expect game.station.air.tally().aboard() * 100 > game.station.air.tally().supply() * 75
   expect not game.take_events().has(:missed)
+}
+
+test "in charge from the first tick, it weathers storm 7 at tick 14,192 with 1,138 kg" {
+  var game = Game.in_storm(7)
+  expect finishes(edit game) and game.finished_at == 14_192 and game.score() == 1138
+  expect game.storm?.losses(game.station) == some([2, 3, 98, 62])
 }
 
 test "it has both of the first wave's rooms under 20 kPa in time, and leaves the rest full" {

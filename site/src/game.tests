@@ -247,7 +247,7 @@ test "a storm that's left alone is lost with just over half of its air gone, and
   expect game.take_events() == [:struck, :warned, :struck, :warned, :struck, :lost]
   expect game.score() is none and game.station.air.tally().space == 652
   losses = game.storm?.losses(game.station) else panic("it's a storm")
-  expect losses.size == 3 and losses.sum() == 652
+  expect game.ticks == 12_779 and losses == [276, 278, 98]
 
   before = copy game
   run_for(edit game, 90)

@@ -5,7 +5,9 @@ import ./input
 import ./station
 import ./helpers/colors { brightness, colors_around, draw, hue }
 import ./helpers/station_7 { deck, greenhouse_hatch, leak_in, quarters_hatch, stores }
-import ./helpers/tabs { is_pressed, open_station, point_at, state_of, touch, whole_view }
+import ./helpers/tabs {
+  is_inside, is_pressed, open_in, open_station, point_at, state_of, touch, whole_view,
+}
 
 with test_tabs
 
@@ -45,6 +47,22 @@ test "on a phone the station stands on its end, and a touch lands where it's dra
     box = tab.bounding_box(css(bar))
     expect box.x >= 0.0 and box.x + box.width <= 390.0
   }
+}
+
+test "a window of a new size shows the whole station again, however it was zoomed" {
+  set_time_limit(12m)
+  (tab, names) = (open_in(800, 560), css(".gauges b"))
+  before = tab.bounding_boxes(names)
+  for _ in 0..3 { tab.press("+") }
+  expect tab.bounding_boxes(names) != before
+
+  for (width, height) in [(900, 600), (800, 560)] {
+    tab.resize(width, height)
+    wait(200ms)
+    expect tab.bounding_boxes(names).count(box => is_inside(box, width, height)) == 9
+  }
+
+  expect tab.bounding_boxes(names) == before
 }
 
 // ## The keys

@@ -2,11 +2,39 @@
 import test_tabs { BrowserTab, becomes_true, css, wait }
 import ./helpers/station_7 { deck, galley, greenhouse, leak_in, stores }
 import ./helpers/tabs {
-  expect_nothing_to_change, finish_station, has_just_begun, heading, open_station, point_at,
-  question, state_of, touch,
+  Ledger, expect_nothing_to_change, finish_station, game_number, has_just_begun, heading,
+  is_pressed, ledger, open_station, point_at, question, state_of, touch,
 }
 
 with test_tabs
+
+test "an address opens a station from 0 to 9999, with Watch off" {
+  set_time_limit(12m)
+  for (number, leaks, figures) in [
+    (0, 4, Ledger { rooms: 1084, tanks: 120, space: 18, supply: 1222 }),
+    (9999, 5, Ledger { rooms: 1068, tanks: 120, space: 19, supply: 1207 }),
+  ] {
+    tab = open_station(address: "/?station={number}")
+    expect heading(tab) == "Station {number} · 0:00" and not is_pressed(tab, "Watch")
+    expect tab.is_visible("0 of {leaks} leaks patched") and ledger(tab) == figures
+    tab.close()
+  }
+}
+
+test "an address with any other number opens a station at random, with Watch on" {
+  set_time_limit(12m)
+  var numbers = Set<Size>()
+  for number in ["10000", "-1", "x", ""] {
+    tab = open_station(address: "/?station={number}")
+    expect has_just_begun(tab, :station) and is_pressed(tab, "Watch") and game_number(tab) <= 9999
+    numbers.add(game_number(tab))
+    tab.close()
+  }
+
+  expect numbers.size > 1
+}
+
+// ## Leaving a game
 
 // Station 7, just as its first patch has gone on, which is in the Stores.
 fn open_with_one_patch() -> BrowserTab {

@@ -1,9 +1,13 @@
 // Working the hatches and the pumps, and the hints that say what a touch would do.
 import test_tabs { becomes_true, css, wait }
 import ./helpers/station_7 {
-  deck, greenhouse, greenhouse_hatch, quarters_hatch, reactor, reactor_hatch, workshop_hatch,
+  deck, greenhouse, greenhouse_hatch, leak_in, quarters, quarters_hatch, reactor, reactor_hatch,
+  stores, workshop_hatch,
 }
-import ./helpers/tabs { advice_toast, open_station, point_at, seal_room, touch }
+import ./helpers/tabs {
+  advice_toast, hint, is_pressed, ledger, open_station, point_at, pressures, seal_room, touch,
+  wait_until,
+}
 
 with test_tabs
 
@@ -39,14 +43,40 @@ test "pressing Seal on a sealed room opens its own hatches, and leaves another r
   expect becomes_true(20s, () => tab.is_visible(css(".hint")))
   hints = List.filled_by(deck.plan.links.size, hatch => {
     point_at(tab, deck.hatch_center(hatch))
-    tab.texts(css(".hint"))[0]
+    hint(tab)
   })
 
   expect hints[greenhouse_hatch] == "Shut the hatch between the Hub and the Greenhouse."
 
   // The first is the one that refused, and the other two are the Reactor's.
   shut = [quarters_hatch, reactor_hatch, workshop_hatch]
-  for hatch, hint in hints {
-    expect hint.starts_with("Shut the hatch") == not shut.has(hatch)
+  for hatch, words in hints {
+    expect words.starts_with("Shut the hatch") == not shut.has(hatch)
   }
+}
+
+test "the hint offers to patch the hull, to stop a running pump, and to refill an empty room" {
+  set_time_limit(12m)
+  (tab, pump) = (open_station(), deck.pump_tile(quarters).center())
+  point_at(tab, leak_in(stores).wall.center())
+  expect hint(tab) == "Go there and patch the hull."
+  touch(tab, pump)
+  expect hint(tab) == "Stop the pump in the Quarters."
+
+  wait_until(tab, "0:10")
+  expect pressures(tab)[quarters] == 0.2 and 171 <= ledger(tab).tanks <= 173
+  point_at(tab, pump)
+  expect hint(tab) == "Refill the Quarters from the tanks."
+}
+
+test "refilling the Hub of a leaking station empties the tanks, and the page says so" {
+  set_time_limit(12m)
+  (tab, news) = (open_station(), "The tanks are empty, so the pump has stopped.")
+  expect tab.texts(css(".room h2")) == ["Hub"]
+  tab.click("Refill")
+  wait_until(tab, "0:57")
+  expect is_pressed(tab, "Refill") and not tab.is_visible(news)
+  expect becomes_true(2s, () => tab.is_visible(news)) and ledger(tab).tanks == 0
+  wait(1s)
+  expect not is_pressed(tab, "Refill")
 }

@@ -2,7 +2,8 @@
 import test_tabs { becomes_true, css, wait }
 import ./helpers/station_7 { leak_in, quarters }
 import ./helpers/tabs {
-  finish_station, heading, is_pressed, ledger, open_station, patch_every_leak, touch,
+  finish_station, has_just_begun, heading, is_pressed, ledger, open_station, patch_every_leak,
+  touch,
 }
 
 with test_tabs
@@ -28,6 +29,19 @@ test "patching every leak gives a score, which is the air that's left" {
 
   tab.click("Try it again")
   expect tab.is_visible("Station 7 · 0:00") and tab.is_visible("0 of 4 leaks patched")
+}
+
+test "Enter at the score starts the next station afresh, and the new best stays stored" {
+  set_time_limit(12m)
+  tab = open_station()
+  finish_station(tab)
+  best = tab.stored(:local, "best")
+  expect best is not none and tab.is_focused("Next station")
+  expect tab.texts(css(".room h2")) == ["Quarters"]
+
+  tab.press("enter")
+  expect has_just_begun(tab, :station) and not is_pressed(tab, "Watch")
+  expect tab.texts(css(".room h2")) == ["Hub"] and tab.stored(:local, "best") == best
 }
 
 const helped = "The caretaker did some of it alone, so it can't be your best."

@@ -265,6 +265,15 @@ test "a storm that's weathered unaided sets a best for storms, and leaves the or
   expect heading(tab) == "Storm 7 · 0:00" and marked_rooms(tab) == ["Greenhouse", "Cupola"]
 }
 
+test "a worse storm leaves the best for storms as it was, and sets no ordinary best" {
+  set_time_limit(30m)
+  tab = open_storm()
+  tab.store(:local, "best_in_storms", "999")
+  for wave in 1..=4 { patch_wave(tab, wave) }
+  expect becomes_true(2s, () => tab.is_visible("Your best in a storm is 99.9%."))
+  expect bests(tab) == (none, some("999"))
+}
+
 test "a storm in which the autopilot patched the first hole changes neither best" {
   set_time_limit(30m)
   tab = open_storm()

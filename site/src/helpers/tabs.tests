@@ -35,6 +35,8 @@ pub const question = "Leave this station?"
 // As in "Storm 7 · 0:19".
 pub fn heading(tab: BrowserTab) -> Text { tab.texts(css("hgroup p"))[0] }
 
+pub fn hint(tab: BrowserTab) -> Text { tab.texts(css(".hint")).join("") }
+
 pub fn game_number(tab: BrowserTab) -> Size {
   heading(tab).words().list()[1].to_int() else panic("it has a number")
 }
