@@ -3,41 +3,52 @@ import ./advice { Advice }
 import ./game { Event, Game }
 import ./route
 
-// `strain` is the difference in pressure across the hatch. If it was Restore or Seal that asked,
-// `stayed_shut` has every hatch that refused it. Other modules can't make one of these, so all that
-// the page says of a refusal keeps to the claim here.
+// A touch or an errand asks just one hatch to open. Restore and Seal ask a group, and `stayed_shut`
+// has each of those that refused.
+pub type Asked = alone | in_a_group(stayed_shut: List<Size>)
+
+// What can be done about it.
+pub type Remedy = follow(Advice) | await_restore
+
+// `strain` is the difference in pressure across the hatch. Other modules can't make one of these,
+// so all that the page says of a refusal keeps to the claim here.
 pub type Refusal {
   pub readonly hatch: Size,
   pub readonly strain: Int,
-  pub readonly advice: Advice?,
-  pub readonly stayed_shut: List<Size>,
+  pub readonly asked: Asked,
+  pub readonly remedy: Remedy,
 }
 
-pub fn Refusal.at(game: Game, hatch: Size, take stayed_shut: List<Size> = []) -> Refusal {
+pub fn Refusal.at(game: Game, hatch: Size, take asked: Asked = :alone) -> Refusal {
   // Restore stops pumps early and any step would call it off, so there's no advice while it's on.
-  claim (result.advice is none) == game.is_restoring
+  claim (result.remedy is :await_restore) == game.is_restoring
 
   air = game.station.air
   Refusal {
     hatch,
     strain: air.strain(hatch),
-    advice: if game.is_restoring { none } else { Advice.of(air, hatch) },
-    stayed_shut,
+    asked,
+    remedy: if game.is_restoring { :await_restore } else { :follow(Advice.of(air, hatch)) },
   }
 }
 
 pub fn Refusal.of(game: Game, event: Event) -> Refusal? {
   match event {
     :refused(hatch) => Refusal.at(game, hatch)
-    :stayed_shut(hatches) => Refusal.at(game, nearest(game, hatches), stayed_shut: hatches)
+    :stayed_shut(hatches) => Refusal.at(game, nearest(game, hatches), asked: :in_a_group(hatches))
     else => none
   }
 }
 
 // The same hatch's refusal, as things are now.
 pub fn Refusal.renewed(self, game: Game) -> Refusal {
-  still_shut = @stayed_shut.filter(hatch => not game.station.air.hatches[hatch].is_open)
-  Refusal.at(game, @hatch, stayed_shut: still_shut)
+  asked: Asked = match @asked {
+    :alone => :alone
+    :in_a_group(hatches) =>
+      :in_a_group(hatches.filter(k => not game.station.air.hatches[k].is_open))
+  }
+
+  Refusal.at(game, @hatch, asked: asked)
 }
 
 // The one that's fewest hatches from the caretaker.

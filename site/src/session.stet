@@ -252,15 +252,17 @@ fn withdraw_advice() {
 fn review_advice() {
   shown = @shown_refusal else return
   air = @game.station.air
-  is_possible = if shown.advice is some(way) { way.suits_tanks(air) } else { true }
+  is_possible = if shown.remedy is :follow(way) { way.suits_tanks(air) } else { true }
   if is_possible and not air.hatches[shown.hatch].is_open { return }
   withdraw_advice()
   if not route.can_pass(air, shown.hatch) { show_advice(shown.renewed(@game)) }
 }
 
-// A refusal without advice says that Restore is refilling, so it goes however that ends.
+// The word that Restore is refilling goes however that ends.
 task withdraw_word_of_restore {
-  run while @shown_refusal is some(shown) and shown.advice is none and not @game.is_restoring
+  run while @shown_refusal is some(shown)
+    and shown.remedy is :await_restore
+    and not @game.is_restoring
 
   withdraw_advice()
 }

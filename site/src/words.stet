@@ -1,5 +1,5 @@
 // What the page says about the game.
-import ./advice { Step, seconds_to_wait }
+import ./advice { Advice, Step, seconds_to_wait }
 import ./air { hatch_limit }
 import ./autopilot { Intent }
 import ./game { Event, Game }
@@ -61,16 +61,31 @@ fn between(station: Station, number: Size) -> Text {
 // The difference is rounded up, so that it never looks as though the hatch should have opened.
 pub fn explain(station: Station, refused: Refusal) -> Text {
   strain = refused.strain.ceil_div(kilopascal)
-  shut = refused.stayed_shut.size
-  count = if shut > 1 { "{shut} hatches stayed shut. " } else { "" }
-  name = if shut > 0 { "the hatch {between(station, refused.hatch)}" } else { "this hatch" }
-  opening = "{count}{strain} kPa across {name}, and it opens at {hatch_limit / kilopascal}."
-  way = refused.advice else return "{opening} Restore is still refilling."
+  count = if refused.asked is :in_a_group(shut) and shut.size > 1 {
+    "{shut.size} hatches stayed shut. "
+  } else {
+    ""
+  }
+
+  name = match refused.asked {
+    :alone => "this hatch"
+    :in_a_group(_) => "the hatch {between(station, refused.hatch)}"
+  }
+
+  remedy = match refused.remedy {
+    :follow(way) => instructions(station, way)
+    :await_restore => "Restore is still refilling."
+  }
+
+  "{count}{strain} kPa across {name}, and it opens at {hatch_limit / kilopascal}. {remedy}"
+}
+
+fn instructions(station: Station, way: Advice) -> Text {
   steps = way.steps.filter_map(step => instruction(station, step))
   if steps.is_empty() {
-    "{opening} Wait {seconds_to_wait} seconds for the pumps."
+    "Wait {seconds_to_wait} seconds for the pumps."
   } else {
-    "{opening} {steps.join(" ")} Then wait {seconds_to_wait} seconds."
+    "{steps.join(" ")} Then wait {seconds_to_wait} seconds."
   }
 }
 
