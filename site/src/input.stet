@@ -15,7 +15,7 @@ pub var aim: Vec2? = none
 pub live hovered = if @aim is some(at) { target.under(session.game.station.deck, at) } else { none }
 
 fn touch() {
-  if @hovered is some(found) { session.touch(found) }
+  if @hovered is some(found) { session.give(:touch(found)) }
 }
 
 // ## The pointer
@@ -98,10 +98,10 @@ pub fn press_key(event: KeyEvent) {
     :zoom_in => zoom(zoom_step)
     :zoom_out => zoom(1.0 / zoom_step)
     :touch => touch()
-    :seal => session.toggle_seal()
-    :pump_out => session.toggle_pump(:emptying)
-    :refill => session.toggle_pump(:filling)
-    :restore => session.toggle_restore()
+    :seal => session.give(:seal)
+    :pump_out => session.give(:pump(:emptying))
+    :refill => session.give(:pump(:filling))
+    :restore => session.give(:restore)
     :watch => session.watch(not session.is_watching)
     :new_station => session.offer_to_leave(:station)
     :storm => session.offer_to_leave(:storm)

@@ -82,7 +82,7 @@ pub view Restore() {
       aria-pressed={session.readings.is_restoring}
       data-tip="Refill the low rooms, and then open every hatch"
       data-tip-keys="R"
-      on.click={session.toggle_restore()}
+      on.click={session.give(:restore)}
     >
       <Icon name={icons.rotate_ccw}/>"Restore"
     </button>
@@ -100,7 +100,7 @@ pub view RoomControls() {
       aria-pressed={gauge.is_shut}
       data-tip="Shut or open all of its hatches"
       data-tip-keys="S"
-      on.click={session.toggle_seal()}
+      on.click={session.give(:seal)}
     >
       <Icon name={icons.door_closed}/>"Seal"
     </button>
@@ -109,7 +109,7 @@ pub view RoomControls() {
       aria-pressed={gauge.pump == :emptying}
       data-tip="Move its air into the tanks"
       data-tip-keys="P"
-      on.click={session.toggle_pump(:emptying)}
+      on.click={session.give(:pump(:emptying))}
     >
       <Icon name={icons.fan}/>"Pump out"
     </button>
@@ -118,7 +118,7 @@ pub view RoomControls() {
       aria-pressed={gauge.pump == :filling}
       data-tip="Fill it from the tanks"
       data-tip-keys="F"
-      on.click={session.toggle_pump(:filling)}
+      on.click={session.give(:pump(:filling))}
     >
       <Icon name={icons.wind}/>"Refill"
     </button>

@@ -4,14 +4,13 @@ import shading { Vec2 }
 import storage
 import extra/gestures { Motion }
 import widgets/toasts
-import ./air { Setting }
 import ./autopilot { Autopilot }
 import ./game { Event, Game, Kind }
+import ./orders { Order }
 import ./outcome { Ending, Outcome }
 import ./readings { Readings }
 import ./refusal { Refusal }
 import ./route
-import ./target { Target }
 import ./viewport { Bars, Viewport }
 import ./words
 
@@ -274,50 +273,15 @@ pub fn resize(window: Vec2, bars: Bars) {
 
 pub fn look(motion: Motion) { @viewport.follow(motion) }
 
-// ## Orders
-// Any of these takes over from the autopilot. A dialog doesn't stop a press that began before it
-// opened, so they have to check for one. In a storm that's lost, they do nothing.
-
-pub fn touch(target: Target) {
+// Any order takes over from the autopilot. A dialog doesn't stop a press that began before it
+// opened, so this has to check for one. In a storm that's lost, it does nothing.
+pub fn give(order: Order) {
   claim if old (@pause is not none or @game.is_lost()) { identical(@game, old @game) }
 
   if is_stopped() { return }
   watch(false)
-  @game.act_on(target)
-  @chosen_room = target.room() else @chosen_room
-  read_instruments()
-}
-
-pub fn toggle_seal() {
-  claim if old (@pause is not none or @game.is_lost()) { identical(@game, old @game) }
-
-  if is_stopped() { return }
-  watch(false)
-  if @readings.gauges[@chosen_room].is_shut {
-    @game.unseal(@chosen_room)
-  } else {
-    @game.seal(@chosen_room)
-  }
-
-  read_instruments()
-}
-
-pub fn toggle_pump(setting: Setting) {
-  claim if old (@pause is not none or @game.is_lost()) { identical(@game, old @game) }
-
-  if is_stopped() { return }
-  watch(false)
-  is_on = @game.station.air.pumps[@chosen_room].setting == setting
-  @game.set_pump(@chosen_room, if is_on { :off } else { setting })
-  read_instruments()
-}
-
-pub fn toggle_restore() {
-  claim if old (@pause is not none or @game.is_lost()) { identical(@game, old @game) }
-
-  if is_stopped() { return }
-  watch(false)
-  withdraw_advice()
-  @game.toggle_restore()
+  order.carry_out(edit @game, @readings.gauges[@chosen_room])
+  if order is :restore { withdraw_advice() }
+  if order is :touch(target) and target.room() is some(room) { @chosen_room = room }
   read_instruments()
 }
