@@ -167,8 +167,15 @@ canvas.aiming { cursor: pointer; }
   pointer-events: none;
 }
 .toast[data-kind="success"] { border-color: var(--mended); }
-.toast:not([data-kind="warning"]):has(~ .toast:not([data-kind="warning"])),
+.toast:not([data-kind="warning"]):has(~ .toast:not([data-kind="warning"])) { display: none; }
+
+/* A hatch's message only has a button so that messages.stet can take it down early. Touches go
+   through toasts to the station, so the button is hidden, with the key that would get to it. */
 .toast button, .toast kbd { display: none; }
+
+/* A toast hides the hint, unless that has another hatch's advice. Toasts would lie over a dialog,
+   so they're hidden for the help, the question and a storm's ending. Only that ending lists the
+   waves, so .waves stands for its dialog. An ordinary score leaves its last patch's toast showing. */
 main:has(.toast) .hint:not(.foremost),
 main:has(.foremost, .help, .question, .waves) .toasts { visibility: hidden; }
 

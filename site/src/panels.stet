@@ -1,6 +1,7 @@
 // The instruments and the controls that lie over the picture.
 import icons { Icon }
 import ./input
+import ./messages
 import ./route
 import ./session
 import ./storm
@@ -128,7 +129,7 @@ pub view RoomControls() {
 pub view Hint() {
   // One hatch's advice mustn't be read as another's.
   live is_at_another_refusal = input.hovered is some(:hatch(number))
-    and session.shown_refusal is some(shown)
+    and messages.shown is some(shown)
     and shown.hatch != number
     and not route.can_pass(session.game.station.air, number)
 

@@ -3,16 +3,13 @@ import router
 import shading { Vec2 }
 import storage
 import extra/gestures { Motion }
-import widgets/toasts
 import ./autopilot { Autopilot }
 import ./game { Event, Game, Kind }
+import ./messages
 import ./orders { Order }
 import ./outcome { Ending, Outcome }
 import ./readings { Readings }
-import ./refusal { Refusal }
-import ./route
 import ./viewport { Bars, Viewport }
-import ./words
 
 const tick_milliseconds = 1000.0 / 60.0
 
@@ -51,9 +48,6 @@ pub var ending: Ending? = none
 // The station waits while the help is open, and while the player is asked whether to leave it.
 pub type Pause = help | question(next: Kind)
 pub var pause: Pause? = none
-
-// The refusal whose advice a toast is giving, while that's up.
-pub var shown_refusal: Refusal? = none
 
 pub var readings = Readings.of(@game)
 pub var chosen_room: Size = 0
@@ -109,7 +103,7 @@ pub fn start(kind: Kind, number: Size) {
   @game = if kind == :storm { Game.in_storm(number) } else { Game(number) }
   @round += 1
   show_ending.stop()
-  withdraw_advice()
+  messages.after_new_game()
   (@chosen_room, @ending) = (0, none)
   @viewport = Viewport { window: @viewport.window, bars: @viewport.bars }
   if @is_watching { @pilot = Autopilot() }
@@ -143,12 +137,11 @@ pub fn advance(milliseconds: F64) -> List<Event> {
     if @game.ticks % ticks_between_readings == 0 { read_instruments() }
   }
 
-  review_advice()
   events = @game.take_events()
-  for event in events { announce(event) }
+  messages.after_frame(@game, events)
   if events.any(event => event is :restored | :warned | :struck | :lost) { read_instruments() }
   if events.any(event => event is :patched(_)) { note_patch() }
-  if events.has(:lost) { note_loss() }
+  if events.has(:lost) { show_ending(:lost) }
   events
 }
 
@@ -159,11 +152,6 @@ fn note_patch() {
   if @is_watching and @game.kind() == :station { return }
   to_beat = if @game.kind() == :storm { @best_in_storms.value } else { @best.value }
   if judge(@game, to_beat) is some(finished) { show_ending(:scored(finished)) }
-}
-
-fn note_loss() {
-  withdraw_advice()
-  show_ending(:lost)
 }
 
 // Gives a finished game its outcome, and keeps it if it's the best.
@@ -224,48 +212,6 @@ fn read_instruments() {
   if @is_watching { @chosen_room = @game.caretaker.room }
 }
 
-fn announce(event: Event) {
-  if Refusal.of(@game, event) is some(refused) {
-    show_advice(refused)
-  } else if words.news(@game.station, event) is some(text) {
-    toasts.show(text, kind: if event is :patched(_) { :success } else { :info }, duration: 4s)
-  }
-}
-
-// Advice stays up while it's read and followed. Only a toast with a button can be taken down early.
-action show_advice(refused: Refusal) {
-  restart if running
-
-  @shown_refusal = refused
-  text = words.explain(@game.station, refused)
-  _ = await toasts.show_with_button(text, "Dismiss", kind: :warning, duration: 15s)
-  @shown_refusal = none
-}
-
-fn withdraw_advice() {
-  show_advice.stop()
-  @shown_refusal = none
-}
-
-// Advice goes once its hatch is open, and is replaced if the tanks no longer allow it.
-fn review_advice() {
-  shown = @shown_refusal else return
-  air = @game.station.air
-  is_possible = if shown.remedy is :follow(way) { way.suits_tanks(air) } else { true }
-  if is_possible and not air.hatches[shown.hatch].is_open { return }
-  withdraw_advice()
-  if not route.can_pass(air, shown.hatch) { show_advice(shown.renewed(@game)) }
-}
-
-// The word that Restore is refilling goes however that ends.
-task withdraw_word_of_restore {
-  run while @shown_refusal is some(shown)
-    and shown.remedy is :await_restore
-    and not @game.is_restoring
-
-  withdraw_advice()
-}
-
 // A window of a new size shows the whole station again.
 pub fn resize(window: Vec2, bars: Bars) {
   if (@viewport.window, @viewport.bars) != (window, bars) { @viewport = Viewport { window, bars } }
@@ -281,7 +227,7 @@ pub fn give(order: Order) {
   if is_stopped() { return }
   watch(false)
   order.carry_out(edit @game, @readings.gauges[@chosen_room])
-  if order is :restore { withdraw_advice() }
+  messages.after_order(order)
   if order is :touch(target) and target.room() is some(room) { @chosen_room = room }
   read_instruments()
 }
