@@ -1,6 +1,7 @@
 // These tests know of a refusal only what a player does: they read its words, and do as they say.
 import random
-import ./game { Game, ticks_a_second }
+import ./clock { ticks_a_second }
+import ./game { Game }
 import ./refusal { Refusal }
 import ./station { Station, steps_a_second }
 import ./words { explain, hint }

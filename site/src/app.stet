@@ -38,7 +38,7 @@ task play {
   run while @has_gpu == true and @screen is some(canvas)
   restart on session.round
 
-  var scene = Scene(session.game, F32(session.seconds))
+  var scene = Scene(session.game, F32(session.ticker.seconds))
   var last_frame = await Window.next_frame()
   loop {
     now = await Window.next_frame()
@@ -50,7 +50,7 @@ task play {
 
     events = session.advance(now - last_frame)
     last_frame = now
-    scene.follow(session.game, events, F32(session.seconds))
+    scene.follow(session.game, events, F32(session.ticker.seconds))
     scene.draw(canvas, session.game, session.viewport, input.aim)
   }
 }

@@ -3,8 +3,9 @@
 // knows which rooms are marked, and not which of those will be struck.
 import shading { Vec2 }
 import ./air { Setting, hatch_limit }
+import ./clock { ticks_a_second }
 import ./draft
-import ./game { Game, ticks_a_second }
+import ./game { Game }
 import ./room { kilogram }
 import ./route
 import ./tiles { Tile }

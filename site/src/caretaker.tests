@@ -1,3 +1,4 @@
+import ./clock { tick_seconds }
 import ./plan
 import ./helpers/station_7 { quarters, quarters_hatch }
 
@@ -8,9 +9,9 @@ fn in_the_hub(here: Station) -> Caretaker {
 // Travels for up to half a minute, and checks on the way that the caretaker stays on the floor.
 fn journey(edit caretaker: Caretaker, edit here: Station, goal: Vec2) -> Progress {
   for _ in 0..1800 {
-    progress = caretaker.travel(edit here, goal, 1.0 / 60.0)
+    progress = caretaker.travel(edit here, goal, tick_seconds)
     if progress != :on_the_way { return progress }
-    caretaker.coast(edit here, 1.0 / 60.0)
+    caretaker.coast(edit here, tick_seconds)
     expect here.deck.room_at(caretaker.at) == caretaker.room
     expect here.deck.plan.modules[caretaker.room].distance(caretaker.at) < -0.5
   }
@@ -75,6 +76,6 @@ test "a caretaker who's drifting at full speed is stopped by a shut hatch, from 
 }
 
 fn drifted(take caretaker: Caretaker, edit here: Station) -> Caretaker {
-  for _ in 0..60 { caretaker.coast(edit here, 1.0 / 60.0) }
+  for _ in 0..60 { caretaker.coast(edit here, tick_seconds) }
   caretaker
 }

@@ -2,14 +2,12 @@
 import shading { Vec2 }
 import ./air { Air, Setting }
 import ./caretaker { Caretaker, girth }
+import ./clock { tick_seconds, ticks_a_second }
 import ./room { kilogram, kilopascal }
 import ./route
 import ./station { Station, steps_a_second }
 import ./storm { Storm }
 import ./target { Target }
-
-pub const ticks_a_second = 60
-const tick_seconds: F32 = 1.0 / 60.0
 
 // The air has been leaking for this long when a game begins, so a draft is already blowing.
 const seconds_to_wake = 5

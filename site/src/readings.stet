@@ -1,7 +1,8 @@
 // What the station's instruments show.
 import shading { Vec2 }
 import ./air { Air, Setting, Tally }
-import ./game { Game, Kind, ticks_a_second }
+import ./clock { ticks_a_second }
+import ./game { Game, Kind }
 import ./room { kilogram, kilopascal }
 import ./route
 

@@ -4,14 +4,13 @@ import shading { Vec2 }
 import storage
 import extra/gestures { Motion }
 import ./autopilot { Autopilot }
+import ./clock { Ticker }
 import ./game { Event, Game, Kind }
 import ./messages
 import ./orders { Order }
 import ./outcome { Ending, Outcome }
 import ./readings { Readings }
 import ./viewport { Bars, Viewport }
-
-const tick_milliseconds = 1000.0 / 60.0
 
 // Figures that changed on every frame would be too restless to read.
 const ticks_between_readings = 15
@@ -53,11 +52,8 @@ pub var readings = Readings.of(@game)
 pub var chosen_room: Size = 0
 pub var viewport = Viewport {}
 
-// How long all the games have been played for. The orbit goes on from one to the next.
-pub var seconds = 0.0
-
-// The time that has passed and hasn't yet made a whole tick, in milliseconds.
-var unspent = tick_milliseconds / 4.0
+// It runs on from one game to the next, and so does the orbit.
+pub var ticker = Ticker()
 
 // The address can name a game, as in /?station=7 or /?storm=7.
 fn named(kind: Kind) -> Size? {
@@ -123,17 +119,15 @@ pub fn watch(is_on: Bool) {
   @pilot = if is_on { Autopilot() } else { none }
 }
 
-// Moves the game on, and returns what happened. A hidden tab gets no frames, so the gap is limited.
+// Moves the game on, and returns what happened.
 pub fn advance(milliseconds: F64) -> List<Event> {
   claim if old (@pause is not none or @game.is_lost()) { identical(@game, old @game) }
 
   if is_stopped() { return [] }
-  @unspent += min(milliseconds, 100.0)
-  while @unspent >= tick_milliseconds and not @game.is_lost() {
+  @ticker.add_frame(milliseconds)
+  while not @game.is_lost() and @ticker.take_tick() {
     if edit @pilot is some(pilot) { pilot.tick(edit @game) }
     @game.tick()
-    @seconds += tick_milliseconds / 1000.0
-    @unspent -= tick_milliseconds
     if @game.ticks % ticks_between_readings == 0 { read_instruments() }
   }
 

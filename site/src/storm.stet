@@ -1,7 +1,7 @@
 // A storm is four waves of debris. Each marks some rooms, and then strikes all but one of them.
 import random { Rng }
+import ./clock { ticks_a_second }
 import ./deck { Deck, Wall }
-import ./game { ticks_a_second }
 import ./room { kilogram }
 import ./station { Station }
 import ./tiles { Tile }

@@ -1,6 +1,7 @@
 // A storm's warning stripes, and the debris that streaks past at each strike.
 import shading { Quad, Rgba, Vec2, direction, random, rgb, sin, smoothstep, vec2 }
-import ../game { Game, ticks_a_second }
+import ../clock { ticks_a_second }
+import ../game { Game }
 import ../plan { Module }
 import ./hull
 import ./light { Light, repeated }

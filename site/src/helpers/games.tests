@@ -1,7 +1,8 @@
 // Playing without the page.
 import random
 import ../air { Setting }
-import ../game { Game, ticks_a_second }
+import ../clock { ticks_a_second }
+import ../game { Game }
 import ../route
 import ../station { Leak, Station, steps_a_second }
 

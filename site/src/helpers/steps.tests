@@ -1,6 +1,7 @@
 // Reading a hatch's advice as a player does, from its words alone, and doing as it says.
+import ../clock { ticks_a_second }
 import ../deck { Deck }
-import ../game { Game, ticks_a_second }
+import ../game { Game }
 import ./games { run_for }
 
 pub table Deed | word: Str | button: Str {
