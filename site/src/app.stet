@@ -6,10 +6,12 @@ import page
 import shading { vec2 }
 import widgets/toasts
 import widgets/tooltips
+import ./camera
 import ./dialogs
 import ./draw/scene { Scene }
 import ./input
 import ./panels
+import ./pause
 import ./session
 import ./viewport { Bars }
 import ./words
@@ -43,7 +45,7 @@ task play {
   loop {
     now = await Window.next_frame()
     graphics.resize_to_display(canvas)
-    session.resize(vec2(F32(canvas.client_width), F32(canvas.client_height)), Bars {
+    camera.resize(vec2(F32(canvas.client_width), F32(canvas.client_height)), Bars {
       top: height_of(".top"),
       bottom: height_of(".bottom"),
     })
@@ -51,7 +53,7 @@ task play {
     events = session.advance(now - last_frame)
     last_frame = now
     scene.follow(session.game, events, F32(session.ticker.seconds))
-    scene.draw(canvas, session.game, session.viewport, input.aim)
+    scene.draw(canvas, session.game, camera.viewport, input.aim)
   }
 }
 
@@ -75,8 +77,8 @@ view Page() {
     ></canvas>
     if @has_gpu == false { <p class="no-gpu">"This page needs WebGPU."</p> } else { <Instruments/> }
     if session.ending is some(ending) { <dialogs.Score ending={ending}/> }
-    if session.pause == :help { <dialogs.Help/> }
-    if session.pause is some(:question(next)) { <dialogs.Question next={next}/> }
+    if pause.reason == :help { <dialogs.Help/> }
+    if pause.reason is some(:question(next)) { <dialogs.Question next={next}/> }
     <toasts.ToastList/>
     <tooltips.Tooltips/>
   </main>

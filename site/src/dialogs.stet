@@ -4,6 +4,7 @@ import widgets/shortcuts
 import ./game { Kind }
 import ./input
 import ./outcome { Ending, Outcome }
+import ./pause
 import ./session
 import ./words
 
@@ -64,18 +65,18 @@ view Saved(outcome: Outcome) {
 }
 
 pub view Question(next: Kind) {
-  <AlertDialog class="question" aria-label="Leave this station?" on.close={session.resume()}>
+  <AlertDialog class="question" aria-label="Leave this station?" on.close={pause.resume()}>
     <h2>"Leave this station?"</h2>
     <p class="muted">"This game will be lost."</p>
     <footer>
-      <button class="primary" autofocus on.click={session.resume()}>"Stay"</button>
+      <button class="primary" autofocus on.click={pause.resume()}>"Stay"</button>
       <button on.click={session.leave(next)}>"Leave"</button>
     </footer>
   </AlertDialog>
 }
 
 pub view Help() {
-  <Dialog class="help" aria-label="How to play" on.close={session.resume()}>
+  <Dialog class="help" aria-label="How to play" on.close={pause.resume()}>
     // A dialog scrolls to what has the focus, so in a short window that has to be at its top.
     <h2 tabindex="-1" autofocus>"How to play"</h2>
     <p>
@@ -130,7 +131,7 @@ pub view Help() {
       <shortcuts.Sheet commands={input.commands}/>
     </details>
     <footer>
-      <button class="primary" on.click={session.resume()}>"Back to the station"</button>
+      <button class="primary" on.click={pause.resume()}>"Back to the station"</button>
     </footer>
   </Dialog>
 }

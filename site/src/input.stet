@@ -2,6 +2,8 @@
 import shading { Vec2, vec2 }
 import extra/gestures { Motion }
 import widgets/shortcuts { Command }
+import ./camera
+import ./pause
 import ./plan
 import ./session
 import ./target
@@ -22,7 +24,7 @@ fn touch() {
 // A press that moves is a pan or a pinch, and one that doesn't is a touch.
 
 fn aim_with(event: PointerEvent) {
-  @aim = session.viewport.to_world(vec2(F32(event.x), F32(event.y)))
+  @aim = camera.viewport.to_world(vec2(F32(event.x), F32(event.y)))
 }
 
 pub fn press(event: PointerEvent) {
@@ -30,7 +32,7 @@ pub fn press(event: PointerEvent) {
 }
 
 pub fn move(event: PointerEvent) {
-  if @pointers.move(event) is some(motion) { session.look(motion) }
+  if @pointers.move(event) is some(motion) { camera.look(motion) }
   aim_with(event)
 }
 
@@ -45,7 +47,7 @@ pub fn leave() { @aim = none }
 
 pub fn turn_wheel(event: PointerEvent) {
   event.prevent_default()
-  session.look(gestures.wheel(event, always_zooms: true))
+  camera.look(gestures.wheel(event, always_zooms: true))
 }
 
 // ## The keyboard
@@ -105,7 +107,7 @@ pub fn press_key(event: KeyEvent) {
     :watch => session.watch(not session.is_watching)
     :new_station => session.offer_to_leave(:station)
     :storm => session.offer_to_leave(:storm)
-    :help => session.show_help()
+    :help => pause.show_help()
   }
 }
 
@@ -113,13 +115,13 @@ pub fn press_key(event: KeyEvent) {
 fn keys_aim() -> Vec2 { @aim else session.game.caretaker.at }
 
 fn nudge(side: Side) {
-  moved = keys_aim() + session.viewport.turned(side.direction())
+  moved = keys_aim() + camera.viewport.turned(side.direction())
   @aim = moved.max(Vec2.zero()).min(vec2(F32(plan.width), F32(plan.height)))
-  session.look(session.viewport.pan_to(keys_aim()))
+  camera.look(camera.viewport.pan_to(keys_aim()))
 }
 
 fn zoom(scale: F64) {
-  pixel = session.viewport.to_window(keys_aim())
-  session.look(Motion { x: F64(pixel.x), y: F64(pixel.y), scale })
-  session.look(session.viewport.pan_to(keys_aim()))
+  pixel = camera.viewport.to_window(keys_aim())
+  camera.look(Motion { x: F64(pixel.x), y: F64(pixel.y), scale })
+  camera.look(camera.viewport.pan_to(keys_aim()))
 }

@@ -1,7 +1,9 @@
 // The instruments and the controls that lie over the picture.
 import icons { Icon }
+import ./camera
 import ./input
 import ./messages
+import ./pause
 import ./route
 import ./session
 import ./storm
@@ -47,18 +49,18 @@ pub view Progress() {
 
 // Each room's name and pressure, above and below its pump.
 pub view Gauges() {
-  live is_cramped = session.viewport.is_cramped()
+  live is_cramped = camera.viewport.is_cramped()
 
   <ul class="gauges" class.cramped={@is_cramped} aria-label="Rooms">
     for gauge in session.readings.gauges {
-      at = session.viewport.to_window(gauge.at)
+      at = camera.viewport.to_window(gauge.at)
       <li
         class.falling={gauge.is_falling}
         class.marked={gauge.is_marked}
         class.chosen={gauge.room == session.chosen_room}
         style.left="{at.x.round()}px"
         style.top="{at.y.round()}px"
-        style.gap="{(session.viewport.tile_pixels() * 2.5).round()}px"
+        style.gap="{(camera.viewport.tile_pixels() * 2.5).round()}px"
       >
         <b>
           if gauge.is_marked {
@@ -181,7 +183,7 @@ pub view Menu() {
     >
       <Icon name={icons.cloud_lightning}/><span class="wide-only">"Storm"</span>
     </button>
-    <button class="ghost small" aria-label="How to play" on.click={session.show_help()}>
+    <button class="ghost small" aria-label="How to play" on.click={pause.show_help()}>
       <Icon name={icons.circle_question_mark}/><span class="wide-only">"How to play"</span>
     </button>
   </nav>

@@ -1,16 +1,15 @@
 // The page's state: the game that's being played, and the part of it that the window shows.
 import router
-import shading { Vec2 }
 import storage
-import extra/gestures { Motion }
 import ./autopilot { Autopilot }
+import ./camera
 import ./clock { Ticker }
 import ./game { Event, Game, Kind }
 import ./messages
 import ./orders { Order }
 import ./outcome { Ending, Outcome }
+import ./pause
 import ./readings { Readings }
-import ./viewport { Bars, Viewport }
 
 // Figures that changed on every frame would be too restless to read.
 const ticks_between_readings = 15
@@ -44,13 +43,8 @@ live best_in_storms = storage.slot("best_in_storms", 0)
 // How the game has just ended, until the player has seen that.
 pub var ending: Ending? = none
 
-// The station waits while the help is open, and while the player is asked whether to leave it.
-pub type Pause = help | question(next: Kind)
-pub var pause: Pause? = none
-
 pub var readings = Readings.of(@game)
 pub var chosen_room: Size = 0
-pub var viewport = Viewport {}
 
 // It runs on from one game to the next, and so does the orbit.
 pub var ticker = Ticker()
@@ -70,47 +64,47 @@ pub fn offer_to_leave(next: Kind) {
   claim if old (not @is_watching
       and @game.storm is none
       and 0 < @game.station.patched_count() < @game.station.leaks.size) {
-    identical(@game, old @game) and @pause == :question(next)
+    identical(@game, old @game) and pause.reason == :question(next)
   }
 
   claim if old (not @is_watching
       and @game.storm is some(storm)
       and storm.strikes() > 0
       and not @game.has_ended()) {
-    identical(@game, old @game) and @pause == :question(next)
+    identical(@game, old @game) and pause.reason == :question(next)
   }
 
   if @game.is_under_way() and not @is_watching {
-    @pause = :question(next)
+    pause.ask_before(next)
   } else {
     start_another(next)
   }
 }
 
 pub fn leave(next: Kind) {
-  resume()
+  pause.resume()
   start_another(next)
 }
 
 pub fn start(kind: Kind, number: Size) {
-  claim if old @pause is not none { identical(@game, old @game) }
+  claim if old pause.reason is not none { identical(@game, old @game) }
 
-  if @pause is not none { return }
+  if pause.is_on() { return }
   @game = if kind == :storm { Game.in_storm(number) } else { Game(number) }
   @round += 1
   show_ending.stop()
   messages.after_new_game()
   (@chosen_room, @ending) = (0, none)
-  @viewport = Viewport { window: @viewport.window, bars: @viewport.bars }
+  camera.show_whole_station()
   if @is_watching { @pilot = Autopilot() }
   read_instruments()
 }
 
 pub fn watch(is_on: Bool) {
-  claim if old (@pause is not none or @game.is_lost()) { identical(@game, old @game) }
-  claim if is_on and old (@pause is none and not @game.is_lost()) { not @game.is_restoring }
+  claim if old (pause.reason is not none or @game.is_lost()) { identical(@game, old @game) }
+  claim if is_on and old (pause.reason is none and not @game.is_lost()) { not @game.is_restoring }
 
-  if @pause is not none { return }
+  if pause.is_on() { return }
   if is_on and not @game.is_lost() {
     @game.call_off_restore()
     read_instruments()
@@ -121,7 +115,7 @@ pub fn watch(is_on: Bool) {
 
 // Moves the game on, and returns what happened.
 pub fn advance(milliseconds: F64) -> List<Event> {
-  claim if old (@pause is not none or @game.is_lost()) { identical(@game, old @game) }
+  claim if old (pause.reason is not none or @game.is_lost()) { identical(@game, old @game) }
 
   if is_stopped() { return [] }
   @ticker.add_frame(milliseconds)
@@ -139,7 +133,7 @@ pub fn advance(milliseconds: F64) -> List<Event> {
   events
 }
 
-fn is_stopped() -> Bool { @pause is not none or @game.is_lost() }
+fn is_stopped() -> Bool { pause.is_on() or @game.is_lost() }
 
 // An ordinary station that's being watched gets no dialog.
 fn note_patch() {
@@ -178,15 +172,11 @@ action show_ending(how: Ending) {
   restart if running
 
   await sleep(1500ms)
-  await until @pause is none
+  await until not pause.is_on()
   @ending = how
 }
 
 pub fn dismiss_ending() { @ending = none }
-
-pub fn show_help() { @pause = :help }
-
-pub fn resume() { @pause = none }
 
 // The autopilot goes from one game to the next of its kind for as long as it's left to.
 task keep_working {
@@ -195,7 +185,7 @@ task keep_working {
   // It counts a second at a time, so that the count can stop during a pause.
   for _ in 0..12 {
     await sleep(1s)
-    await until @pause is none
+    await until not pause.is_on()
   }
 
   start_another(@game.kind())
@@ -206,17 +196,10 @@ fn read_instruments() {
   if @is_watching { @chosen_room = @game.caretaker.room }
 }
 
-// A window of a new size shows the whole station again.
-pub fn resize(window: Vec2, bars: Bars) {
-  if (@viewport.window, @viewport.bars) != (window, bars) { @viewport = Viewport { window, bars } }
-}
-
-pub fn look(motion: Motion) { @viewport.follow(motion) }
-
 // Any order takes over from the autopilot. A dialog doesn't stop a press that began before it
 // opened, so this has to check for one. In a storm that's lost, it does nothing.
 pub fn give(order: Order) {
-  claim if old (@pause is not none or @game.is_lost()) { identical(@game, old @game) }
+  claim if old (pause.reason is not none or @game.is_lost()) { identical(@game, old @game) }
 
   if is_stopped() { return }
   watch(false)
