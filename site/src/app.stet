@@ -6,9 +6,11 @@ import page
 import shading { vec2 }
 import widgets/toasts
 import widgets/tooltips
+import ./bests
 import ./camera
 import ./dialogs
 import ./draw/scene { Scene }
+import ./endings
 import ./input
 import ./panels
 import ./pause
@@ -17,8 +19,8 @@ import ./viewport { Bars }
 import ./words
 
 // Nothing is stored but the bests, and only by way of `judge`, whose claims say when.
-claim never uses Storage.set except [session.keep_best]
-claim never uses session.keep_best except [session.judge]
+claim never uses Storage.set except [bests.keep_best]
+claim never uses bests.keep_best except [bests.judge]
 
 var screen: HTMLCanvasElement? = none
 var has_gpu: Bool? = none
@@ -76,7 +78,7 @@ view Page() {
       on.wheel={input.turn_wheel(event)}
     ></canvas>
     if @has_gpu == false { <p class="no-gpu">"This page needs WebGPU."</p> } else { <Instruments/> }
-    if session.ending is some(ending) { <dialogs.Score ending={ending}/> }
+    if endings.shown is some(ending) { <dialogs.Score ending={ending}/> }
     if pause.reason == :help { <dialogs.Help/> }
     if pause.reason is some(:question(next)) { <dialogs.Question next={next}/> }
     <toasts.ToastList/>

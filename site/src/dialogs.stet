@@ -1,6 +1,7 @@
 // How a game has ended, the question before one is left, and the page of help.
 import widgets/dialog { AlertDialog, Dialog }
 import widgets/shortcuts
+import ./endings
 import ./game { Kind }
 import ./input
 import ./outcome { Ending, Outcome }
@@ -14,7 +15,7 @@ pub view Score(ending: Ending) {
   <Dialog
     class="score"
     aria-label={if ending is :lost { "Storm lost" } else { "Score" }}
-    on.close={session.dismiss_ending()}
+    on.close={endings.dismiss()}
   >
     match ending {
       :scored(outcome) => <Saved outcome={outcome}/>
@@ -33,7 +34,7 @@ pub view Score(ending: Ending) {
       </dl>
     }
     <footer>
-      <button class="ghost" on.click={session.dismiss_ending()}>"Look around"</button>
+      <button class="ghost" on.click={endings.dismiss()}>"Look around"</button>
       <button on.click={session.start(readings.kind, readings.number)}>"Try it again"</button>
       <button class="primary" autofocus on.click={session.start_another(readings.kind)}>
         "Next {readings.kind.name}"

@@ -1,15 +1,15 @@
-// The page's state: the game that's being played, and the part of it that the window shows.
+// The game that's being played on the page, and who is playing it. Only this file can change it.
 import router
-import storage
 import ./autopilot { Autopilot }
 import ./camera
 import ./clock { Ticker }
+import ./endings
 import ./game { Event, Game, Kind }
 import ./messages
 import ./orders { Order }
-import ./outcome { Ending, Outcome }
 import ./pause
 import ./readings { Readings }
+import ./station
 
 // Figures that changed on every frame would be too restless to read.
 const ticks_between_readings = 15
@@ -35,19 +35,15 @@ var pilot: Autopilot? = if Kind.all.all(kind => named(kind) is none) { Autopilot
 pub live intent = @pilot?.intent
 pub live is_watching = @pilot is not none
 
-// The best share of a station's air that the player has saved, in thousandths. Storms have their
-// own.
-live best = storage.slot("best", 0)
-live best_in_storms = storage.slot("best_in_storms", 0)
-
-// How the game has just ended, until the player has seen that.
-pub var ending: Ending? = none
-
 pub var readings = Readings.of(@game)
-pub var chosen_room: Size = 0
+
+// The room that Seal and the pump's buttons work on.
+pub var chosen_room: Size = station.hub
 
 // It runs on from one game to the next, and so does the orbit.
 pub var ticker = Ticker()
+
+// ## Starting a game
 
 // The address can name a game, as in /?station=7 or /?storm=7.
 fn named(kind: Kind) -> Size? {
@@ -92,13 +88,28 @@ pub fn start(kind: Kind, number: Size) {
   if pause.is_on() { return }
   @game = if kind == :storm { Game.in_storm(number) } else { Game(number) }
   @round += 1
-  show_ending.stop()
+  endings.after_new_game()
   messages.after_new_game()
-  (@chosen_room, @ending) = (0, none)
+  @chosen_room = station.hub
   camera.show_whole_station()
   if @is_watching { @pilot = Autopilot() }
   read_instruments()
 }
+
+// The autopilot goes from one game to the next of its kind for as long as it's left to.
+task keep_working {
+  run while @is_watching and @readings.has_ended
+
+  // It counts a second at a time, so that the count can stop during a pause.
+  for _ in 0..12 {
+    await sleep(1s)
+    await until not pause.is_on()
+  }
+
+  start_another(@game.kind())
+}
+
+// ## Playing it
 
 pub fn watch(is_on: Bool) {
   claim if old (pause.reason is not none or @game.is_lost()) { identical(@game, old @game) }
@@ -111,6 +122,19 @@ pub fn watch(is_on: Bool) {
   }
 
   @pilot = if is_on { Autopilot() } else { none }
+}
+
+// Any order takes over from the autopilot. A dialog doesn't stop a press that began before it
+// opened, so this has to check for one. In a storm that's lost, it does nothing.
+pub fn give(order: Order) {
+  claim if old (pause.reason is not none or @game.is_lost()) { identical(@game, old @game) }
+
+  if is_stopped() { return }
+  watch(false)
+  order.carry_out(edit @game, @readings.gauges[@chosen_room])
+  messages.after_order(order)
+  if order is :touch(target) and target.room() is some(room) { @chosen_room = room }
+  read_instruments()
 }
 
 // Moves the game on, and returns what happened.
@@ -128,83 +152,13 @@ pub fn advance(milliseconds: F64) -> List<Event> {
   events = @game.take_events()
   messages.after_frame(@game, events)
   if events.any(event => event is :restored | :warned | :struck | :lost) { read_instruments() }
-  if events.any(event => event is :patched(_)) { note_patch() }
-  if events.has(:lost) { show_ending(:lost) }
+  endings.after_frame(@game, events, @is_watching)
   events
 }
 
 fn is_stopped() -> Bool { pause.is_on() or @game.is_lost() }
 
-// An ordinary station that's being watched gets no dialog.
-fn note_patch() {
-  if @is_watching and @game.kind() == :station { return }
-  to_beat = if @game.kind() == :storm { @best_in_storms.value } else { @best.value }
-  if judge(@game, to_beat) is some(finished) { show_ending(:scored(finished)) }
-}
-
-// Gives a finished game its outcome, and keeps it if it's the best.
-fn judge(played: Game, to_beat: Int) -> Outcome? {
-  claim result?.score == played.score()
-  claim before keep_best(kind, share) {
-    played.station.is_airtight()
-      and not played.was_helped
-      and share > to_beat
-      and (kind == :storm) == (played.storm is not none)
-  }
-
-  // What's kept is the score, in thousandths of the supply.
-  claim before keep_best(_, share) {
-    played.score() is some(score) and share == score * 1000 / played.station.air.tally().supply()
-  }
-
-  if played.score() is none { return none }
-  finished = Outcome.of(played.station.air.tally(), to_beat, played.was_helped)
-  if finished.standing == :best { keep_best(played.kind(), finished.share) }
-  finished
-}
-
-fn keep_best(kind: Kind, share: Int) {
-  if kind == :storm { @best_in_storms.set(share) } else { @best.set(share) }
-}
-
-// It waits a moment, so that the last patch can be seen going on.
-action show_ending(how: Ending) {
-  restart if running
-
-  await sleep(1500ms)
-  await until not pause.is_on()
-  @ending = how
-}
-
-pub fn dismiss_ending() { @ending = none }
-
-// The autopilot goes from one game to the next of its kind for as long as it's left to.
-task keep_working {
-  run while @is_watching and @readings.has_ended
-
-  // It counts a second at a time, so that the count can stop during a pause.
-  for _ in 0..12 {
-    await sleep(1s)
-    await until not pause.is_on()
-  }
-
-  start_another(@game.kind())
-}
-
 fn read_instruments() {
   @readings = Readings.of(@game)
   if @is_watching { @chosen_room = @game.caretaker.room }
-}
-
-// Any order takes over from the autopilot. A dialog doesn't stop a press that began before it
-// opened, so this has to check for one. In a storm that's lost, it does nothing.
-pub fn give(order: Order) {
-  claim if old (pause.reason is not none or @game.is_lost()) { identical(@game, old @game) }
-
-  if is_stopped() { return }
-  watch(false)
-  order.carry_out(edit @game, @readings.gauges[@chosen_room])
-  messages.after_order(order)
-  if order is :touch(target) and target.room() is some(room) { @chosen_room = room }
-  read_instruments()
 }
