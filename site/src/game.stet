@@ -63,12 +63,17 @@ pub type Game {
   pub readonly is_restoring: Bool = false,
   events: List<Event> = [],
 }
+  // ## The air and its holes
   // Nothing in a game goes around the air's rules, as it could by swapping in other air.
   claim every method { @station.air.keeps_the_rules_since(old @station.air) }
   // A pump only starts when it's told to, so none drains a room that was left sealed.
   claim every method except [set_pump, act_on, toggle_restore] {
     @station.air.has_started_no_pump_since(old @station.air)
   }
+  // A hole keeps its place and its size, and a patch never comes off.
+  claim every method { @station.air.has_kept_the_holes_of(old @station.air) }
+
+  // ## The caretaker and the hatches
   // The caretaker is always on a room's floor, and only gets to another through an open hatch.
   claim @caretaker.is_in_its_room(@station.deck) and @station.has_hatches_as_planned()
   claim every method {
@@ -80,6 +85,8 @@ pub type Game {
   claim every pub method except [act_on, toggle_hatch, seal, unseal, toggle_restore, tick] {
     @has_left_the_hatches_since(old self)
   }
+
+  // ## Restore
   // Restore only starts when it's asked for, so once it's called off it stays off.
   claim every method except [toggle_restore] { old @is_restoring or not @is_restoring }
   // Restore never pumps a room out, so the tanks never gain while it's on.
@@ -87,6 +94,8 @@ pub type Game {
   claim every pub method {
     if old @is_restoring { @station.air.tanks <= old @station.air.tanks }
   }
+
+  // ## The autopilot's help
   // It becomes a helped game just when an errand of the autopilot's patches a hole, and stays one.
   claim every pub method {
     @was_helped
@@ -97,20 +106,31 @@ pub type Game {
   claim every pub method except [tick, act_on, leave_errand_to_autopilot] {
     identical(@errand, old @errand)
   }
-  // A game is finished just when every hole is patched, unless a wave is to come or it's lost.
-  claim (@finished_at is not none) == is_saved(@station, @storm)
-  // A hole keeps its place and its size, and a patch never comes off.
-  claim every method { @station.air.has_kept_the_holes_of(old @station.air) }
-  // A hole only ever appears in a room that a storm has had marked for the last 20 seconds.
+
+  // ## Storms
+  // A storm stays a storm, and an ordinary station never becomes one.
+  claim every method { @kind() == old @kind() }
+  // Only a tick moves the clock or the storm, and so the time that a room has been marked for.
+  claim every pub method except [tick] { identical(@storm, old @storm) and @ticks == old @ticks }
+  // A hole only ever appears in a room that a storm has had marked for the last 20 seconds. Those
+  // are 20 * 60 ticks, and the strike comes in the last, so one fewer had gone by before it.
   claim every method {
     every k, room in old @station.air.rooms {
       @station.air.rooms[k].holes.size == room.holes.size
         or (old @marked_for(k) == some(20 * 60 - 1) and not @is_marked(k))
     }
   }
-  // That count is true. It starts at 0, and only a tick moves it, by one.
-  claim every pub method except [tick] { identical(@storm, old @storm) and @ticks == old @ticks }
-  claim every method { @kind() == old @kind() }
+
+  // ## The end
+  // A game is finished just when every hole is patched, unless a wave is to come or it's lost.
+  claim (@finished_at is not none) == is_saved(@station, @storm)
+  // Whatever is done once it's finished, its time and the air aboard stay as they were, and so its
+  // score.
+  claim every method {
+    if old @finished_at is not none {
+      @finished_at == old @finished_at and @station.air.aboard() == old @station.air.aboard()
+    }
+  }
   // A storm that's lost stays lost, with as much air in space, and no score.
   claim every pub method {
     if old @is_lost() {
@@ -121,72 +141,6 @@ pub type Game {
         and identical(@storm, old @storm)
     }
   }
-  // Whatever is done once it's finished, its time and the air aboard stay as they were, and so its
-  // score.
-  claim every method {
-    if old @finished_at is not none {
-      @finished_at == old @finished_at and @station.air.aboard() == old @station.air.aboard()
-    }
-  }
-
-pub fn Game.kind(self) -> Kind {
-  if @storm is none { :station } else { :storm }
-}
-
-pub fn Game.is_lost(self) -> Bool {
-  claim result == (@storm is not none and @station.air.space > @station.air.aboard())
-
-  @storm is not none and is_over_half_gone(@station.air)
-}
-
-fn is_over_half_gone(air: Air) -> Bool { 2 * air.space > air.supply }
-
-fn is_saved(here: Station, in_storm: Storm?) -> Bool {
-  weather = in_storm else return here.is_airtight()
-  here.is_airtight() and weather.strikes() == storm.wave_count and not is_over_half_gone(here.air)
-}
-
-pub fn Game.has_ended(self) -> Bool { @finished_at is not none or @is_lost() }
-
-// Whether there's anything to lose by leaving.
-pub fn Game.is_under_way(self) -> Bool {
-  has_begun = if @storm is some(weather) {
-    weather.strikes() > 0
-  } else {
-    @station.patched_count() > 0
-  }
-
-  has_begun and not @has_ended()
-}
-
-pub fn Game.is_marked(self, room: Size) -> Bool {
-  @storm is some(weather) and weather.is_marked(room)
-}
-
-spec fn Game.marked_for(self, room: Size) -> Int? { @storm?.marked_for(room) }
-
-pub spec fn Game.is_on_autopilots_errand(self) -> Bool {
-  @errand is some(errand) and errand.is_autopilots
-}
-
-// Whether a hatch is open, and not just for the caretaker to get through.
-spec fn Game.is_to_stay_open(self, hatch: Size) -> Bool {
-  @station.air.hatches[hatch].is_open and @caretaker.left_open != some(hatch)
-}
-
-// Whether each hatch is to be left as it was going to be.
-spec fn Game.has_left_the_hatches_since(self, before: Game) -> Bool {
-  every k in 0..@station.air.hatches.size { @is_to_stay_open(k) == before.is_to_stay_open(k) }
-}
-
-// Whether each hatch that isn't this room's is as it was, and is to be left as it was going to be.
-spec fn Game.has_left_other_hatches_since(self, before: Game, room: Size) -> Bool {
-  every k, hatch in before.station.air.hatches {
-    if hatch.near != room and hatch.far != room {
-      @station.air.hatches[k] == hatch and @is_to_stay_open(k) == before.is_to_stay_open(k)
-    }
-  }
-}
 
 pub fn Game.new(number: Size) -> Game {
   claim not result.was_helped and result.finished_at is none and not result.is_restoring
@@ -210,7 +164,26 @@ fn caretaker_in_the_hub(here: Station) -> Caretaker {
   Caretaker { at, room: here.deck.room_at(at) else panic("the hub has a floor") }
 }
 
+// ## How it stands
+
+pub fn Game.kind(self) -> Kind {
+  if @storm is none { :station } else { :storm }
+}
+
 pub fn Game.seconds(self) -> F32 { F32(@ticks) * tick_seconds }
+
+pub fn Game.is_lost(self) -> Bool {
+  claim result == (@storm is not none and @station.air.space > @station.air.aboard())
+
+  @storm is not none and is_over_half_gone(@station.air)
+}
+
+fn is_over_half_gone(air: Air) -> Bool { 2 * air.space > air.supply }
+
+fn is_saved(here: Station, in_storm: Storm?) -> Bool {
+  weather = in_storm else return here.is_airtight()
+  here.is_airtight() and weather.strikes() == storm.wave_count and not is_over_half_gone(here.air)
+}
 
 // The air that's left, in kilograms, once every leak is patched for good.
 pub fn Game.score(self) -> Int? {
@@ -225,6 +198,23 @@ pub fn Game.score(self) -> Int? {
   claim if result is some(score) { score == @station.air.aboard() / kilogram }
 
   if @finished_at is none { none } else { @station.air.tally().aboard() }
+}
+
+pub fn Game.has_ended(self) -> Bool { @finished_at is not none or @is_lost() }
+
+// Whether there's anything to lose by leaving.
+pub fn Game.is_under_way(self) -> Bool {
+  has_begun = if @storm is some(weather) {
+    weather.strikes() > 0
+  } else {
+    @station.patched_count() > 0
+  }
+
+  has_begun and not @has_ended()
+}
+
+pub fn Game.is_marked(self, room: Size) -> Bool {
+  @storm is some(weather) and weather.is_marked(room)
 }
 
 pub fn Game.take_events(edit self) -> List<Event> { replace(edit @events, []) }
@@ -436,18 +426,29 @@ fn Game.stop_finished_pumps(edit self) {
 }
 
 fn Game.stop_pump_if_done(edit self, room: Size) {
-  (pressure, tanks) = (@station.air.rooms[room].pressure(), @station.air.tanks)
-  match @station.air.pumps[room].setting {
-    :emptying if tanks == @station.air.capacity => @events.push(:tanks_full)
-    :filling if tanks == 0 => @events.push(:tanks_empty)
-    :emptying if pressure < pump_tolerance => {}
-    :filling if pressure > kilogram - pump_tolerance => {}
-    :filling if @is_restoring and not is_low(@station.air, room) => {}
-    else => return
-  }
+  news = @news_of_tanks(room)
+  if news is some(event) { @events.push(event) }
 
   // This isn't an order, so it doesn't call Restore off.
-  @station.air.set_pump(room, :off)
+  if news is not none or @has_pumped_enough(room) { @station.air.set_pump(room, :off) }
+}
+
+// What to tell the player, if the tanks won't let a room's pump go on.
+fn Game.news_of_tanks(self, room: Size) -> Event? {
+  match @station.air.pumps[room].setting {
+    :emptying if @station.air.tanks == @station.air.capacity => :tanks_full
+    :filling if @station.air.tanks == 0 => :tanks_empty
+    else => none
+  }
+}
+
+fn Game.has_pumped_enough(self, room: Size) -> Bool {
+  match @station.air.pumps[room].setting {
+    :off => false
+    :emptying => @station.air.rooms[room].pressure() < pump_tolerance
+    :filling => @station.air.rooms[room].pressure() > kilogram - pump_tolerance
+      or (@is_restoring and not is_low(@station.air, room))
+  }
 }
 
 // Carries the errand on for one tick, and keeps it if there's more to do.
@@ -483,3 +484,31 @@ fn Game.finish_patch(edit self, errand: Errand) {
   if errand.is_autopilots { @was_helped = true }
   if is_saved(@station, @storm) { @finished_at = @ticks }
 }
+
+// ## The terms of the claims
+
+// Whether a hatch is open, and not just for the caretaker to get through.
+spec fn Game.is_to_stay_open(self, hatch: Size) -> Bool {
+  @station.air.hatches[hatch].is_open and @caretaker.left_open != some(hatch)
+}
+
+// Whether each hatch is to be left as it was going to be.
+spec fn Game.has_left_the_hatches_since(self, before: Game) -> Bool {
+  every k in 0..@station.air.hatches.size { @is_to_stay_open(k) == before.is_to_stay_open(k) }
+}
+
+// Whether each hatch that isn't this room's is as it was, and is to be left as it was going to be.
+spec fn Game.has_left_other_hatches_since(self, before: Game, room: Size) -> Bool {
+  every k, hatch in before.station.air.hatches {
+    if hatch.near != room and hatch.far != room {
+      @station.air.hatches[k] == hatch and @is_to_stay_open(k) == before.is_to_stay_open(k)
+    }
+  }
+}
+
+pub spec fn Game.is_on_autopilots_errand(self) -> Bool {
+  @errand is some(errand) and errand.is_autopilots
+}
+
+// How many ticks a storm has had a room marked for, if it's marked.
+spec fn Game.marked_for(self, room: Size) -> Int? { @storm?.marked_for(room) }
