@@ -1,6 +1,6 @@
 // All of a station's air: in its rooms, in its tanks, and lost to space. Other modules can only
 // change it through these methods, so the rules here hold whatever they do.
-import ./room { Bore, Gap, Hole, Room, kilogram, kilopascal }
+import ./room { Bore, Gap, Hole, Room, full_pressure, kilogram, kilopascal }
 
 // A hatch won't open against a greater difference in pressure than this.
 pub const hatch_limit = 20 * kilopascal
@@ -486,7 +486,7 @@ fn stroke(setting: Setting, air: Size, tanks: Size, capacity: Size) -> Int {
   match setting {
     :off => 0
     :emptying => min(pump_stroke, min(air, capacity - tanks))
-    :filling => -min(pump_stroke, min(max(kilogram - air, 0), tanks))
+    :filling => -min(pump_stroke, min(max(full_pressure - air, 0), tanks))
   }
 }
 

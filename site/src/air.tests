@@ -25,20 +25,20 @@ fn kilopascals(air: Air) -> List<Int> {
 
 test "a hatch opens at 20 kPa and refuses just above it, from either side" {
   for (difference, opens) in [(20 * kilopascal, true), (20 * kilopascal + 1, false)] {
-    var air = three_rooms(kilogram, kilogram - difference, kilogram)
+    var air = three_rooms(full_pressure, full_pressure - difference, full_pressure)
     expect air.open(0) == opens and air.open(1) == opens
   }
 }
 
 test "an open hatch evens out two rooms, and a shut one keeps the leak from them" {
-  var air = three_rooms(kilogram, 80 * kilopascal, kilogram)
+  var air = three_rooms(full_pressure, 80 * kilopascal, full_pressure)
   expect air.open(0)
   run(edit air, 3000)
   expect kilopascals(air) == [90, 90, 0]
 }
 
 test "pumping a room into the tanks lets its hatch open on a vacuum" {
-  var air = three_rooms(kilogram, kilogram, 0)
+  var air = three_rooms(full_pressure, full_pressure, 0)
   expect not air.open(1)
 
   air.set_pump(1, :emptying)
@@ -48,7 +48,7 @@ test "pumping a room into the tanks lets its hatch open on a vacuum" {
 }
 
 test "a pump stops when the tanks are full" {
-  var air = three_rooms(kilogram, kilogram, 0, headroom: kilogram / 2)
+  var air = three_rooms(full_pressure, full_pressure, 0, headroom: kilogram / 2)
   air.set_pump(0, :emptying)
   run(edit air, 100)
   expect kilopascals(air) == [75, 100, 0]
@@ -64,7 +64,7 @@ test "a pump fills a room to 100 kPa, or until the tanks are empty" {
 }
 
 test "a patch stops the loss, and the tally rounds against the caretaker" {
-  var air = three_rooms(kilogram, kilogram, kilogram)
+  var air = three_rooms(full_pressure, full_pressure, full_pressure)
   air.step()
   air.patch(2, 0)
   run(edit air, 100)
@@ -77,7 +77,7 @@ type HatchNumber = Int where 0 <= it < 2
 type Move = open(HatchNumber) | shut(HatchNumber) | pump(RoomNumber, Setting) | patch | wait(u8)
 
 test "whatever is done, the air adds up and no room goes over 100 kPa" (moves: List<Move>) {
-  var air = three_rooms(kilogram, 90 * kilopascal, 50 * kilopascal)
+  var air = three_rooms(full_pressure, 90 * kilopascal, 50 * kilopascal)
   for move in moves {
     match move {
       :open(hatch) => _ = air.open(hatch)
@@ -89,7 +89,7 @@ test "whatever is done, the air adds up and no room goes over 100 kPa" (moves: L
 
     cells = air.rooms.flat_map(room => room.cells)
     expect cells.sum() + air.tanks + air.space == 580 * kilopascal
-    expect cells.all(amount => amount <= kilogram)
+    expect cells.all(amount => amount <= full_pressure)
   }
 }
 
@@ -100,7 +100,7 @@ fn accounted_for(air: Air, first: Size) -> Int {
 
 test "a shut hatch parts the station's air in two, whatever goes on at either side" {
   shut = each(0, 1)
-  var air = three_rooms(kilogram, 90 * kilopascal, 80 * kilopascal)
+  var air = three_rooms(full_pressure, 90 * kilopascal, 80 * kilopascal)
   expect air.open(1 - shut)
   air.set_pump(0, each(Setting.off, :emptying, :filling))
   beyond = accounted_for(air, shut + 1)
@@ -109,7 +109,7 @@ test "a shut hatch parts the station's air in two, whatever goes on at either si
 }
 
 test "air crosses an open hatch toward the lower pressure, from either side" {
-  (full, low) = (kilogram, 85 * kilopascal)
+  (full, low) = (full_pressure, 85 * kilopascal)
   for (first, second, flow) in [(full, low, 5 * kilopascal), (low, full, -5 * kilopascal)] {
     var air = three_rooms(first, second, 0)
     expect air.open(0)

@@ -3,7 +3,7 @@
 import shading { Vec2, floor, fract, smoothstep, sqrt, vec2 }
 import ./deck { index_of }
 import ./plan
-import ./room { Gap, kilogram }
+import ./room { Gap, full_pressure, kilogram }
 import ./station { Station }
 import ./tiles { Tile }
 
@@ -48,7 +48,7 @@ fn add_room(edit all: List<Current>, station: Station, number: Size) {
   (room, tiles) = (station.air.rooms[number], station.deck.floors[number])
   for cell, tile in tiles {
     edit current = all[index_of(tile)]
-    (current.room, current.density) = (i32(number), F32(room.cells[cell]) / F32(kilogram))
+    (current.room, current.density) = (i32(number), F32(room.cells[cell]) / F32(full_pressure))
   }
 
   for gap in room.gaps { add_flow(edit all, tiles[gap.from], tiles[gap.to], gap.flow) }

@@ -2,7 +2,7 @@
 // following every cell would take too long for something that's asked on each frame.
 import ./air { Air, Setting, pump_stroke }
 import ./game { pump_tolerance }
-import ./room { kilogram }
+import ./room { full_pressure }
 import ./station { steps_a_second }
 
 // One stride of a forecast stands for this many of the air's steps.
@@ -69,7 +69,7 @@ fn Body.run_pump(edit self, stored: F64, space: F64) -> F64 {
   (direction, to_go, allowed) = match @pump {
     :off => return 0.0
     :emptying => (1.0, @pressure, space)
-    :filling => (-1.0, F64(kilogram) - @pressure, stored)
+    :filling => (-1.0, F64(full_pressure) - @pressure, stored)
   }
 
   moved = min(min(to_go * pump_share, F64(pump_stroke)) * F64(stride), allowed)

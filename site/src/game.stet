@@ -5,7 +5,7 @@ import shading { Vec2 }
 import ./air { Air, Setting }
 import ./caretaker { Caretaker, girth }
 import ./clock { tick_seconds, ticks_a_second }
-import ./room { kilogram, kilopascal }
+import ./room { full_pressure, kilogram, kilopascal }
 import ./route
 import ./station { Station, steps_a_second }
 import ./storm { Storm }
@@ -446,7 +446,7 @@ fn Game.has_pumped_enough(self, room: Size) -> Bool {
   match @station.air.pumps[room].setting {
     :off => false
     :emptying => @station.air.rooms[room].pressure() < pump_tolerance
-    :filling => @station.air.rooms[room].pressure() > kilogram - pump_tolerance
+    :filling => @station.air.rooms[room].pressure() > full_pressure - pump_tolerance
       or (@is_restoring and not is_low(@station.air, room))
   }
 }

@@ -216,7 +216,7 @@ test "a struck room that's sealed loses its own air fast, and one that was pumpe
   [leak] = sealed.station.leaks[..] else panic("the first wave makes one hole")
   expect emptied.station.leaks == [leak] and marked.has(leak.room)
   for k, room in sealed.station.air.rooms {
-    expect (room.pressure() < kilogram) == (k == leak.room)
+    expect (room.pressure() < full_pressure) == (k == leak.room)
   }
 
   expect 40 <= sealed.station.air.tally().space <= 55 and 0 < emptied.station.air.tally().space < 12

@@ -111,5 +111,5 @@ spec fn Game.has_stopped_refills_since(self, before: Game) -> Bool {
 spec fn Game.needs_refilling(self, room: Size) -> Bool {
   @is_over_5_kpa_below_the_hub(room)
     and @station.air.tanks > 0
-    and @station.air.rooms[room].pressure() <= kilogram - pump_tolerance
+    and @station.air.rooms[room].pressure() <= 100 * kilopascal - pump_tolerance
 }

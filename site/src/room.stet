@@ -1,9 +1,11 @@
 // The air in one room. It's counted in whole units, so that none is ever lost to rounding.
 // Every cell is the same size, so the air in a cell is also its pressure.
 
-// A cell holds a kilogram of air at the pressure that the station was built for, which is 100 kPa.
 pub const kilogram = 10_000_000
+
+// The station was built for 100 kPa, at which a cell holds a kilogram of air.
 pub const kilopascal = kilogram / 100
+pub const full_pressure = 100 * kilopascal
 
 // Two cells that touch. `flow` is what last passed between them, and is negative if it went from
 // `to` to `from`.

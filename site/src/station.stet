@@ -4,7 +4,7 @@ import shading { Vec2 }
 import ./air { Air, Pump }
 import ./deck { Deck, Wall }
 import ./plan { Plan }
-import ./room { Bore, Hole, Room, kilogram, kilopascal }
+import ./room { Bore, Hole, Room, full_pressure, kilogram, kilopascal }
 
 // The air takes this many steps in a second.
 pub const steps_a_second = 240
@@ -46,7 +46,7 @@ pub fn Station.new(number: Size) -> Station {
   breached = least_connected(deck.plan)
   var rooms = List.filled_by(
     plan.module_count,
-    k => room_at(deck, k, if k == breached { breach_pressure } else { kilogram }),
+    k => room_at(deck, k, if k == breached { breach_pressure } else { full_pressure }),
   )
 
   // The breached room keeps a whole number of kilograms, as every other room does.
@@ -61,7 +61,7 @@ pub fn Station.intact(number: Size) -> Station {
 
   var rng = random.new(number)
   deck = Deck(Plan.generate(edit rng))
-  rooms = List.filled_by(plan.module_count, k => room_at(deck, k, kilogram))
+  rooms = List.filled_by(plan.module_count, k => room_at(deck, k, full_pressure))
   Station { number, deck, leaks: [], air: fitted_out(deck, rooms, none) }
 }
 
@@ -149,7 +149,7 @@ pub fn Station.title(self, room: Size) -> Str { @deck.plan.modules[room].kind.ti
 
 // A room's pressure, where 1.0 is 100 kPa.
 pub fn Station.fullness(self, room: Size) -> F32 {
-  F32(@air.rooms[room].pressure()) / F32(kilogram)
+  F32(@air.rooms[room].pressure()) / F32(full_pressure)
 }
 
 // Debris from a storm's wave makes a hole in a room's wall.

@@ -69,17 +69,19 @@ test "an intact station has the same rooms, all full and sound, with every hatch
 ) {
   station = Station.intact(number)
   expect station.deck.floors == Station(number).deck.floors and station.leaks == []
-  expect station.air.rooms.all(room => room.holes == [] and room.cells.all(air => air == kilogram))
+  expect station.air.rooms.all(
+    room => room.holes == [] and room.cells.all(air => air == full_pressure)
+  )
   expect station.air.hatches.all(hatch => hatch.is_open) and station.air.tally().tanks == 120
 }
 
 test "debris tears a breach in a room that's above 20 kPa, and makes the smallest pinhole otherwise" {
   (pressure, bore) =
-    each((kilogram, 8000), (20 * kilopascal + 1, 8000), (20 * kilopascal, 1200), (0, 1200))
+    each((full_pressure, 8000), (20 * kilopascal + 1, 8000), (20 * kilopascal, 1200), (0, 1200))
   var station = Station.intact(7)
   rooms = List.filled_by(
     plan.module_count,
-    k => room_at(station.deck, k, if k == reactor { pressure } else { kilogram }),
+    k => room_at(station.deck, k, if k == reactor { pressure } else { full_pressure }),
   )
   station.air = fitted_out(station.deck, rooms, none)
   station.strike(reactor, station.deck.walls(reactor)[0], 1)
