@@ -5,7 +5,9 @@ import ./game { Game }
 import ./refusal { Refusal }
 import ./station { Station, steps_a_second }
 import ./words { explain, hint }
-import ./helpers/games { go_to_patch, meddled_with, opens, refusing_hatches, run_for }
+import ./helpers/games {
+  breach_of, go_to_patch, meddled_with, opens, pinholes_of, refusing_hatches, run_for,
+}
 import ./helpers/station_7 { greenhouse, quarters, quarters_hatch }
 import ./helpers/steps { Deed, Delays, steps_in, take_steps }
 
@@ -32,7 +34,7 @@ fn obey(edit game: Game, message: Str, pace: Delays = Delays {}) {
 
 test "at the start, the advice is to pump out, and it opens the breached room" {
   var game = Game(each(1..=100))
-  hatch = route.hatches_of(game.station.air, game.station.leaks[0].room)[0]
+  hatch = route.hatches_of(game.station.air, breach_of(game.station).room)[0]
   message = refusal_at(edit game, hatch)
   expect steps_in(game.station.deck, message).all(((deed, _)) => deed != :refill)
   obey(edit game, message)
@@ -91,7 +93,7 @@ test "with the tanks full, the advice works while one room is being pumped into 
 test "going to the breach first, and obeying each refusal, makes a station airtight" {
   set_time_limit(3m)
   var game = Game(each(1..=100))
-  for leak in copy game.station.leaks {
+  for leak in [breach_of(game.station)] + pinholes_of(game.station) {
     // The way to a hole has fewer hatches than the station has rooms.
     for _ in 0..game.station.air.rooms.size {
       go_to_patch(edit game, leak)
@@ -163,7 +165,7 @@ test "in a close call, advice works at any pace from at once to 3 seconds a step
 test "slow advice works at any moment while the open room outside a breach is being pumped out" {
   set_time_limit(3m)
   var before = Game(each(1..=4))
-  breached = before.station.leaks[0].room
+  breached = breach_of(before.station).room
   hatch = route.hatches_of(before.station.air, breached)[0]
   outside = route.beyond(before.station.air, hatch, breached) else panic("it's that room's hatch")
   before.set_pump(breached, :emptying)
@@ -255,7 +257,7 @@ test "the help's way through always works: pump out both rooms, and failing that
 // ran their pumps for a while.
 fn after_pumping_the_rest(number: Size, others: Setting) -> (Game, Size) {
   var game = Game(number)
-  breached = game.station.leaks[0].room
+  breached = breach_of(game.station).room
   hatch = route.hatches_of(game.station.air, breached)[0]
   game.seal(route.beyond(game.station.air, hatch, breached) else panic("it's that room's hatch"))
   for room in 0..game.station.air.rooms.size {

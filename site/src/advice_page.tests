@@ -4,6 +4,7 @@ import shading { vec2 }
 import test_tabs { BrowserTab, becomes_true, css, wait }
 import ./route
 import ./station { Station }
+import ./helpers/games { breach_of }
 import ./helpers/station_7 {
   cupola, deck, greenhouse, greenhouse_hatch, leak_in, quarters, quarters_hatch,
 }
@@ -150,7 +151,10 @@ test "advice changes when the tanks fill, and goes when its hatch opens or its s
 
   tab.press("n")
   here_now = Station(game_number(tab))
-  touch(tab, here_now.deck.hatch_center(route.hatches_of(here_now.air, here_now.leaks[0].room)[0]))
+  touch(
+    tab,
+    here_now.deck.hatch_center(route.hatches_of(here_now.air, breach_of(here_now).room)[0]),
+  )
   wait(200ms)
   expect tab.count(css(advice_toast)) == 1
   tab.press("n")

@@ -1,10 +1,10 @@
 import ./game { Game }
 import ./room { kilopascal }
-import ./helpers/games { run_for }
+import ./helpers/games { breach_of, pinholes_of, run_for }
 
 test "a forecast of 15 seconds is close to what happens in every room" {
   var game = Game(each(1..=8))
-  room = each(station.hub, game.station.leaks[0].room, game.station.leaks[1].room)
+  room = each(station.hub, breach_of(game.station).room, pinholes_of(game.station)[0].room)
   (is_sealed, setting) = (each(false, true), each(Setting.off, :emptying, :filling))
   var outlook = Forecast.of(game.station.air)
   if is_sealed {
@@ -29,7 +29,7 @@ test "a forecast of 15 seconds is close to what happens in every room" {
 // pumped into the breached one is the station's first, and then its last.
 test "a forecast is as close while two pumps share tanks that are full, or empty" {
   var game = Game(each(1..=4))
-  (breached, full) = (game.station.leaks[0].room, each(0, game.station.air.rooms.size - 1))
+  (breached, full) = (breach_of(game.station).room, each(0, game.station.air.rooms.size - 1))
   if breached == full { return }
   game.seal(full)
   setting = each(Setting.emptying, :filling)

@@ -150,6 +150,14 @@ test "frost grows around a hole, and melts once a patch is over it" {
   expect colors_around(tab, inside, 0.3).count(seen => seen.b > 130) < 3
 }
 
+test "the breach starts with frost, since it has been leaking for a while" {
+  set_time_limit(12m)
+  (tab, wall) = (open_station(), leak_in(quarters).wall)
+  draw(tab)
+  inside = wall.center() - wall.side.direction() * 0.7
+  expect colors_around(tab, inside, 0.3).count(seen => brightness(seen) > 90) > 12
+}
+
 test "each room has its own furniture" {
   set_time_limit(12m)
   tab = open_station()

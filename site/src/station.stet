@@ -11,10 +11,10 @@ pub const steps_a_second = 240
 
 // A station has the first three, four or five of these holes. The largest hides the draft of the
 // others until it's shut off or patched.
-const pinholes: [Bore; _] = [5500, 3400, 2400, 1700, 1200]
+const pinhole_bores: [Bore; _] = [5500, 3400, 2400, 1700, 1200]
 
 // It also has one larger hole, in a room that shut its own hatches when most of its air had gone.
-const breach: Bore = 8000
+const breach_bore: Bore = 8000
 const breach_pressure = 40 * kilopascal
 
 // Above this pressure, a room's own air tears the hole that debris makes as wide as a breach.
@@ -27,8 +27,11 @@ const headroom = 280 * kilogram
 // The caretaker starts in the hub, which never has a hole.
 pub const hub = 0
 
-// Where one of the air's holes is in the hull. `wave` is the wave of a storm that made it.
-pub data Leak { room: Size, hole: Size, wall: Wall, wave: Size? = none }
+// An ordinary station starts with one breach and some pinholes. A storm's holes are made by debris.
+pub type Origin = breach | pinhole | debris(wave: Size)
+
+// Where one of the air's holes is in the hull.
+pub data Leak { room: Size, hole: Size, wall: Wall, origin: Origin }
 
 pub type Station {
   pub readonly number: Size,
@@ -46,12 +49,12 @@ pub fn Station.new(number: Size) -> Station {
   breached = least_connected(deck.plan)
   var rooms = List.filled_by(
     plan.module_count,
-    k => room_at(deck, k, if k == breached { breach_pressure } else { full_pressure }),
+    k => filled_room(deck, k, if k == breached { breach_pressure } else { full_pressure }),
   )
 
   // The breached room keeps a whole number of kilograms, as every other room does.
   rooms[breached].cells[0] += (-rooms[breached].cells.sum()).floor_mod(kilogram)
-  leaks = puncture(deck, edit rooms, breached, edit rng)
+  leaks = lay_out_leaks(deck, edit rooms, breached, edit rng)
   Station { number, deck, leaks, air: fitted_out(deck, rooms, breached) }
 }
 
@@ -61,11 +64,11 @@ pub fn Station.intact(number: Size) -> Station {
 
   var rng = random.new(number)
   deck = Deck(Plan.generate(edit rng))
-  rooms = List.filled_by(plan.module_count, k => room_at(deck, k, full_pressure))
+  rooms = List.filled_by(plan.module_count, k => filled_room(deck, k, full_pressure))
   Station { number, deck, leaks: [], air: fitted_out(deck, rooms, none) }
 }
 
-fn room_at(deck: Deck, room: Size, pressure: Size) -> Room {
+fn filled_room(deck: Deck, room: Size, pressure: Size) -> Room {
   Room { cells: List.filled(deck.floors[room].size, pressure), gaps: deck.gaps(room) }
 }
 
@@ -86,7 +89,7 @@ fn least_connected(layout: Plan) -> Size {
 }
 
 // Makes the breach in its room, and gives each pinhole a room of its own.
-fn puncture(deck: Deck, edit rooms: List<Room>, breached: Size, edit rng: Rng) -> List<Leak> {
+fn lay_out_leaks(deck: Deck, edit rooms: List<Room>, breached: Size, edit rng: Rng) -> List<Leak> {
   claim breached < rooms.size and rooms[breached].is_holed()
 
   others = all_but_the_hub().filter(room => room != breached)
@@ -98,9 +101,10 @@ fn puncture(deck: Deck, edit rooms: List<Room>, breached: Size, edit rng: Rng) -
 
     walls = deck.walls(room).filter(wall => can_be_holed(deck, room, wall))
     wall = rng.choice(walls) else panic("every room has some bare hull")
-    bore = if room == breached { breach } else { pinholes[k - 1] }
+    origin: Origin = if room == breached { :breach } else { :pinhole }
+    bore = if origin == :breach { breach_bore } else { pinhole_bores[k - 1] }
     rooms[room].holes.push(Hole { cell: deck.cell(wall.tile), bore })
-    leaks.push(Leak { room, hole: 0, wall })
+    leaks.push(Leak { room, hole: 0, wall, origin })
   }
 
   leaks
@@ -158,16 +162,20 @@ pub fn Station.strike(edit self, room: Size, wall: Wall, wave: Size) {
     == old @air.rooms[room].holes + [
       Hole {
         cell: @deck.cell(wall.tile),
-        bore: if old @air.rooms[room].pressure() > 20 * kilopascal { breach } else { pinholes[4] },
+        bore: if old @air.rooms[room].pressure() > 20 * kilopascal {
+          breach_bore
+        } else {
+          pinhole_bores[4]
+        },
       },
     ]
 
   is_torn = @air.rooms[room].pressure() > tearing_pressure
-  @leaks.push(Leak { room, hole: @air.rooms[room].holes.size, wall, wave })
+  @leaks.push(Leak { room, hole: @air.rooms[room].holes.size, wall, origin: :debris(wave) })
   @air.puncture(
     room,
     @deck.cell(wall.tile),
-    if is_torn { breach } else { pinholes[pinholes.size - 1] },
+    if is_torn { breach_bore } else { pinhole_bores[pinhole_bores.size - 1] },
   )
 }
 

@@ -1,4 +1,4 @@
-import ./helpers/games { run_air_for }
+import ./helpers/games { breach_of, pinholes_of, run_air_for }
 import ./helpers/station_7 { reactor }
 
 test "a station hides four to six leaks, each in the hull beside its hole's cell" (number: u32) {
@@ -18,9 +18,16 @@ test "the supply is whole kilograms, and the tanks can take any one room" (numbe
   expect station.air.rooms.all(room => room.cells.size * kilogram <= headroom)
 }
 
+test "one leak is the breach, which is the largest, and the rest are pinholes" (number: u32) {
+  station = Station(number)
+  expect station.hole(breach_of(station)).bore == 8000
+  expect pinholes_of(station).count(leak => station.hole(leak).bore < 8000)
+    == station.leaks.size - 1
+}
+
 test "the breached room's hatches are shut and refuse to open" (number: u32) {
   var station = Station(number)
-  breached = station.leaks[0].room
+  breached = breach_of(station).room
   expect breached != hub
   for k, link in copy station.deck.plan.links {
     expect station.air.open(k) == (link.near != breached and link.far != breached)
@@ -81,15 +88,16 @@ test "debris tears a breach in a room that's above 20 kPa, and makes the smalles
   var station = Station.intact(7)
   rooms = List.filled_by(
     plan.module_count,
-    k => room_at(station.deck, k, if k == reactor { pressure } else { full_pressure }),
+    k => filled_room(station.deck, k, if k == reactor { pressure } else { full_pressure }),
   )
   station.air = fitted_out(station.deck, rooms, none)
   station.strike(reactor, station.deck.walls(reactor)[0], 1)
-  expect station.hole(station.leaks[0]).bore == bore
+  [leak] = station.leaks[..] else panic("the strike made one hole")
+  expect station.hole(leak).bore == bore
 
   // The hub's air comes in by the open hatch, and makes it no wider.
   run_air_for(edit station, 5)
-  expect station.fullness(reactor) > 0.3 and station.hole(station.leaks[0]).bore == bore
+  expect station.fullness(reactor) > 0.3 and station.hole(leak).bore == bore
 }
 
 test "a room that's struck again keeps its patch, and each new hole needs its own" {
@@ -100,7 +108,7 @@ test "a room that's struck again keeps its patch, and each new hole needs its ow
 
   station.strike(reactor, walls[1], 2)
   station.strike(reactor, walls[2], 3)
-  expect station.patch_near(walls[2].center())?.wave == 3
+  expect station.patch_near(walls[2].center())?.origin == some(:debris(3))
   run_air_for(edit station, 1)
   expect station.leaks.map(leak => station.hole(leak).lost > 0) == [false, true, false]
 }

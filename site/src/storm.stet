@@ -134,7 +134,7 @@ pub fn Storm.tick(edit self, edit station: Station) -> Turn? {
 // The kilograms that have gone through the holes of each wave that has struck.
 pub fn Storm.losses(self, station: Station) -> List<Int> {
   whole_kilograms(List.filled_by(@strikes(), k => {
-    station.leaks.filter(leak => leak.wave == some(k + 1)).sum(leak => station.hole(leak).lost)
+    station.leaks.filter(leak => leak.origin == :debris(k + 1)).sum(leak => station.hole(leak).lost)
   }))
 }
 

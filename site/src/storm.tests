@@ -17,7 +17,7 @@ test "in every storm, wave n marks n + 1 rooms but never the hub, and holes n, w
       expect marked.size == wave + 1 and not marked.has(station.hub)
 
       while storm.is_warning { _ = storm.tick(edit here) }
-      struck = here.leaks.filter(leak => leak.wave == some(wave)).map(leak => leak.room)
+      struck = here.leaks.filter(leak => leak.origin == :debris(wave)).map(leak => leak.room)
       expect struck.size == wave and Set.of(struck).size == wave
       expect struck.all(room => marked.has(room)) and marked_rooms(storm) == []
       patch_all(edit here)

@@ -21,10 +21,9 @@ pub fn Scar.of(station: Station, leak: Leak) -> Scar {
   Scar { at, inward: station.deck.plan.modules[leak.room].outward(at) * -1.0 }
 }
 
-pub fn Scar.follow(edit self, station: Station, leak: Size, seconds: F32) {
-  hole = station.hole(station.leaks[leak])
-  is_breach = leak == 0 and station.leaks[leak].wave is none
-  @lost = F32(hole.lost) / F32(kilogram) + (if is_breach { head_start } else { 0 })
+pub fn Scar.follow(edit self, station: Station, leak: Leak, seconds: F32) {
+  hole = station.hole(leak)
+  @lost = F32(hole.lost) / F32(kilogram) + (if leak.origin == :breach { head_start } else { 0 })
   if hole.is_patched { @mended += seconds }
 }
 

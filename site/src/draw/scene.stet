@@ -62,7 +62,7 @@ pub fn Scene.follow(edit self, game: Game, events: [Event], time: F32) {
   for k, edit door in @doors { door.follow(game.station, k, seconds) }
   for k, edit fan in @fans { fan.follow(game.station, k, seconds) }
   for leak in game.station.leaks[@scars.size..] { @scars.push(Scar.of(game.station, leak)) }
-  for k, edit scar in @scars { scar.follow(game.station, k, seconds) }
+  for k, edit scar in @scars { scar.follow(game.station, game.station.leaks[k], seconds) }
   currents = Buffer.of(draft.currents(game.station))
   @mist.step(currents, @time, seconds)
   @tracer.step(currents, @time, seconds)

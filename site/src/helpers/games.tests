@@ -6,6 +6,14 @@ import ../game { Game }
 import ../route
 import ../station { Leak, Station, steps_a_second }
 
+pub fn breach_of(here: Station) -> Leak {
+  here.leaks.first_where(leak => leak.origin == :breach) else panic("a storm has no breach")
+}
+
+pub fn pinholes_of(here: Station) -> List<Leak> {
+  here.leaks.filter(leak => leak.origin == :pinhole)
+}
+
 pub fn run_for(edit game: Game, seconds: Int) {
   for _ in 0..seconds * ticks_a_second { game.tick() }
 }
