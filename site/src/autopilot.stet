@@ -10,12 +10,36 @@ import ./room { kilogram }
 import ./route
 import ./tiles { Tile }
 
-// It follows the draft for this many tiles before it releases another puff.
+// It follows the draft for this many tiles before it releases another puff. It traces that in small
+// steps, so as not to pass over a hole's tile.
 const stride: F32 = 4
+const steps_a_stride = 40
 
-// It pumps a marked room down to this, where 1.0 is 100 kPa. That keeps a hole small, and leaves a
-// draft to follow.
+// It enters a room by going this share of the way from the hatch to the pump. That's past the tube,
+// and far enough in for the room to be sealed behind it.
+const entry_share: F32 = 0.62
+
+// A pump moves 24 kg in a second, so with less space in the tanks than this, or less air, it would
+// stop almost as soon as it started.
+const least_tank_space = 10 * kilogram
+const least_tank_air = 15 * kilogram
+
+// It pumps an airlock until the difference is this small. A leak may widen that again before the
+// caretaker gets to the hatch.
+const comfortable_strain = hatch_limit / 3
+
+// The rest are pressures, where 1.0 is 100 kPa. Below this one, a room has no draft to follow.
+const draftless_fullness: F32 = 0.03
+
+// It pumps a marked room down to this. That keeps a hole small, and leaves a draft to follow.
 const braced_fullness: F32 = 0.18
+
+// During a warning it refills a room nearly all the way, since that makes space in the tanks.
+const topped_up_fullness: F32 = 0.95
+
+// At the end it only refills a room until its hatches would open on a full one, with 5 kPa to
+// spare.
+const tidy_fullness: F32 = 0.85
 
 pub type Intent =
   | seeking
@@ -70,7 +94,7 @@ fn give_orders(edit game: Game) -> (Intent, Duration) {
   stop_pumps(edit game)
   if not game.station.air.hatches[hatch].is_open { game.toggle_hatch(hatch) }
   door = game.station.deck.hatch_center(hatch)
-  game.act_on(:floor(next, door.mix(game.station.deck.pump_tile(next).center(), 0.62)))
+  game.act_on(:floor(next, door.mix(game.station.deck.pump_tile(next).center(), entry_share)))
   (:seeking, if next == goal { 1500ms } else { 700ms })
 }
 
@@ -92,8 +116,8 @@ fn search(edit game: Game, room: Size) -> (Intent, Duration) {
     return (:tracing(room), 1500ms)
   }
 
-  // A room that's all but empty has no draft to follow, so there it goes by the frost.
-  is_empty = game.station.fullness(room) < 0.03
+  // In a room that's all but empty, it goes by the frost.
+  is_empty = game.station.fullness(room) < draftless_fullness
   end = downwind(game)
   for leak in copy game.station.leaks {
     is_found = leak.room == room and (is_empty or leak.wall.tile == Tile.under(end))
@@ -111,12 +135,12 @@ fn search(edit game: Game, room: Size) -> (Intent, Duration) {
 fn downwind(game: Game) -> Vec2 {
   currents = draft.currents(game.station)
   var at = game.caretaker.at
-  for _ in 0..40 {
+  for _ in 0..steps_a_stride {
     if draft.current_at(currents, at).outlet != Vec2.zero() { break }
     at = draft.slide(
       currents,
       at,
-      draft.velocity_at(currents, at).normalize_or_zero() * (stride / 40),
+      draft.velocity_at(currents, at).normalize_or_zero() * (stride / steps_a_stride),
     )
   }
 
@@ -129,7 +153,7 @@ fn downwind(game: Game) -> Vec2 {
 fn needs_airlock(game: Game, hatch: Size) -> Bool {
   air = game.station.air
   is_pumping = air.pumps.any(pump => pump.setting != :off)
-  not route.can_pass(air, hatch) or (is_pumping and air.strain(hatch) > hatch_limit / 3)
+  not route.can_pass(air, hatch) or (is_pumping and air.strain(hatch) > comfortable_strain)
 }
 
 // Empties the fuller of two rooms into the tanks. If those are full, it fills the other from them.
@@ -142,7 +166,7 @@ fn even_out(edit game: Game, one: Size, other: Size) {
     (other, one)
   }
 
-  has_room = game.station.air.tanks < game.station.air.capacity - 10 * kilogram
+  has_room = game.station.air.tanks < game.station.air.capacity - least_tank_space
   stop_pumps(edit game)
   if has_room { game.set_pump(high, :emptying) } else { game.set_pump(low, :filling) }
 }
@@ -151,7 +175,7 @@ fn even_out(edit game: Game, one: Size, other: Size) {
 // space there, it refills the sound rooms that aren't marked.
 fn brace(edit game: Game) {
   stop_pumps(edit game)
-  var space = game.station.air.capacity - game.station.air.tanks - 10 * kilogram
+  var space = game.station.air.capacity - game.station.air.tanks - least_tank_space
   rooms = List.filled_by(game.station.air.rooms.size, k => Size(k))
   for room in rooms.sorted_by(room => game.station.air.rooms[room].pressure()) {
     if game.is_marked(room) {
@@ -162,7 +186,8 @@ fn brace(edit game: Game) {
       }
     } else if game.station.air.rooms[room].is_holed() {
       game.seal(room)
-    } else if game.station.fullness(room) < 0.95 and game.station.air.tanks > 15 * kilogram {
+    } else if game.station.fullness(room) < topped_up_fullness
+        and game.station.air.tanks > least_tank_air {
       game.set_pump(room, :filling)
     }
   }
@@ -175,7 +200,7 @@ fn stop_pumps(edit game: Game) {
 // With every leak patched, it refills the rooms that are low, and opens the hatches one by one.
 fn tidy(edit game: Game) {
   for room in 0..game.station.air.pumps.size {
-    is_low = game.station.fullness(room) < 0.85 and game.station.air.tanks > 15 * kilogram
+    is_low = game.station.fullness(room) < tidy_fullness and game.station.air.tanks > least_tank_air
     game.set_pump(room, if is_low { :filling } else { :off })
   }
 
