@@ -40,7 +40,7 @@ fn follow(tab: BrowserTab, first: Duration = 0s, next: Duration = 0s) {
 fn opens(tab: BrowserTab, hatch: Size) -> Bool {
   touch(tab, deck.hatch_center(hatch))
   wait(500ms)
-  tab.texts(css(".hint")).any(hint => hint.starts_with("Shut the hatch"))
+  hint(tab).starts_with("Shut the hatch")
 }
 
 test "with the tanks nearly full, advice works if its steps are taken 3 seconds apart" {

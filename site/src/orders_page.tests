@@ -1,5 +1,7 @@
 // Working the hatches and the pumps, and the hints that say what a touch would do.
+import shading { vec2 }
 import test_tabs { becomes_true, css, wait }
+import ./helpers/colors { draw, hues_around }
 import ./helpers/station_7 {
   deck, greenhouse, greenhouse_hatch, leak_in, quarters, quarters_hatch, reactor, reactor_hatch,
   stores, workshop_hatch,
@@ -10,6 +12,31 @@ import ./helpers/tabs {
 }
 
 with test_tabs
+
+test "README.md's example finds and patches the leak in the Stores" {
+  set_time_limit(12m)
+  (tab, floor) = (open_station(), deck.pump_tile(stores).center() + vec2(2, -2))
+  touch(tab, floor)
+  wait(5s)
+  tab.click("Seal")
+  before = pressures(tab)[stores]
+  wait(3s)
+  expect tab.texts(css(".room h2")) == ["Stores"] and pressures(tab)[stores] < before - 0.5
+
+  // The hole is in the top wall, near its left end.
+  hole = deck.pump_tile(stores).center() + vec2(-5, -5.5)
+  touch(tab, floor)
+  wait(8s)
+  draw(tab)
+  expect hues_around(tab, hole, 1).has(:green)
+
+  touch(tab, hole)
+  expect becomes_true(5s, () => tab.is_visible("Patched a leak in the Stores."))
+  expect tab.is_visible("1 of 4 leaks patched")
+  after = pressures(tab)[stores]
+  wait(3s)
+  expect pressures(tab)[stores] == after
+}
 
 test "the page says what a touch would do, and why a hatch refuses" {
   set_time_limit(12m)
