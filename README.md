@@ -107,7 +107,7 @@ The proofs are in storm.stet and game.stet.
 - **A hole only ever appears at a strike,** in a room that was marked for the 20 seconds before. An ordinary station never gets one. *Proved.*
 - **A strike leaves the station leaking, and does nothing but make holes.** It moves no air, and works no hatch or pump. *Proved. That it stops no errand, and makes new holes when one is already open, is only tested.*
 - **Pressure tears a hole wider.** In a room that's above 20 kPa at the strike, it's as big as an ordinary station's breach. Otherwise it's as small as the smallest pinhole. *Proved. That it starts without frost is only tested.*
-- **A storm is lost** as soon as more than half the supply is in space, even if the last patch lands at that instant. It stays lost, with no score. The air, the clock and the caretaker stop, and orders do nothing. *Proved. That orders don't even take over from Watch is neither proved nor tested.*
+- **A storm is lost** as soon as more than half the supply is in space, even if the last patch lands at that instant. It stays lost, with no score. The air, the clock and the caretaker stop, and orders do nothing. *Proved. That orders don't even take over from Watch is only tested.*
 - **A dialog gives either ending,** and lists each wave that struck, with the whole kilograms lost through its holes. Each is rounded up or down so that they add up to the ledger's Space. *It's proved that each is rounded by less than a kilogram, and that they add up to their total, rounded up. The rest is only tested.*
 - **The page shows** the storm's number, the wave, a warning's seconds left, and how many of the leaks so far are patched. A marked room has stripes around it and a warning sign over its name. *Only tested.*
 

@@ -238,7 +238,9 @@ test "a storm that's left alone is lost before its fourth warning, and then noth
   expect state_of(tab) == before and tab.has_text(css(".hint"), "The storm is lost.")
   expect not is_pressed(tab, "Restore")
 
+  // An order doesn't even take over from Watch.
   tab.click("Watch")
+  tab.press("s")
   wait(11500ms)
   expect state_of(tab) == PageState { ..before, pressed: ["Watch"] }
   expect becomes_true(1s, () => has_just_begun(tab, :storm))
